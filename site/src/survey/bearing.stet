@@ -1,0 +1,102 @@
+// Quadrant bearings, such as North 42°15'30" East. No angle here is ever a float.
+
+// A number as it's written in a description.
+pub type Figure = Decimal(4)
+
+const whole = 10_000  // The units in a Figure of 1.
+const second = whole
+const minute = 60 * second
+const degree = 60 * minute
+const right_angle = 90 * degree
+
+pub type Impossible =
+  | negative
+  | over_90_degrees
+  | over_59_minutes
+  | over_59_seconds
+  | mixed_fraction
+
+// An angle from 0° to 90°, counted in ten-thousandths of a second.
+pub type Angle { ticks: Int } where 0 <= ticks <= right_angle
+
+// Only the last part may have a fraction, as in 42.5° or 42°15.5'.
+pub fn Angle.of(degrees: Figure, minutes: Figure, seconds: Figure) -> Angle fails Impossible {
+  spec written = degrees.units * 3600 + minutes.units * 60 + seconds.units
+  spec is_possible =
+    degrees >= 0 and 0 <= minutes < 60 and 0 <= seconds < 60 and written <= 90 * 3600 * 10_000
+  spec is_plain = degrees.units % 10_000 == 0 and minutes.units % 10_000 == 0
+  claim if not is_possible { fails }
+  claim if is_possible and is_plain { succeeds }
+  claim if succeeds { result.ticks == written }
+  claim if succeeds and is_plain {
+    result.degrees() * 10_000 == degrees.units
+      and result.minutes() * 10_000 == minutes.units
+      and result.seconds() == seconds
+  }
+
+  if degrees < 0 or minutes < 0 or seconds < 0 { fail :negative }
+  if degrees > 90 { fail :over_90_degrees }
+  if minutes >= 60 { fail :over_59_minutes }
+  if seconds >= 60 { fail :over_59_seconds }
+  if has_fraction(degrees) and (minutes > 0 or seconds > 0) { fail :mixed_fraction }
+  if has_fraction(minutes) and seconds > 0 { fail :mixed_fraction }
+  ticks = degrees.units * 3600 + minutes.units * 60 + seconds.units
+  if ticks > right_angle { fail :over_90_degrees }
+  Angle { ticks }
+}
+
+fn has_fraction(figure: Figure) -> Bool { figure.units % whole != 0 }
+
+// The nearest whole second, for a bearing that's worked out rather than written.
+pub fn Angle.nearest(radians: F64) -> Angle {
+  seconds = (radians.to_degrees() * 3600.0).round().to_int_clamped(0, 90 * 3600)
+  Angle { ticks: seconds * second }
+}
+
+pub fn Angle.degrees(self) -> Int { @ticks / degree }
+pub fn Angle.minutes(self) -> Int { @ticks % degree / minute }
+pub fn Angle.seconds(self) -> Figure { Figure.units(@ticks % minute) }
+pub fn Angle.radians(self) -> F64 { (F64(@ticks) / F64(degree)).to_radians() }
+
+// Such as 42°05'30", or 42°05'30.25".
+pub fn Angle.label(self) -> Text {
+  padding = if @seconds() < 10 { "0" } else { "" }
+  "{@degrees()}°{@minutes().zero_pad(2)}'{padding}{shortest(@seconds())}\""
+}
+
+// A figure with no zeros at the end of its fraction.
+pub fn shortest(figure: Figure) -> Text { "{figure}".without_trailing_zeros() }
+
+pub table Compass | letter: Str | word: Str {
+  north           | "N"         | "North"
+  east            | "E"         | "East"
+  south           | "S"         | "South"
+  west            | "W"         | "West"
+}
+
+pub fn Compass.is_pole(self) -> Bool { self is :north | :south }
+
+pub table Compass.opposite(self) -> Compass {
+  :north => :south
+  :south => :north
+  :east  => :west
+  :west  => :east
+}
+
+// A bearing faces north or south, and then turns by its angle toward east or west.
+pub data Bearing { from: Compass, angle: Angle, toward: Compass }
+  where from.is_pole() and not toward.is_pole()
+
+pub fn Bearing.due(point: Compass) -> Bearing {
+  if point.is_pole() {
+    Bearing { from: point, angle: Angle { ticks: 0 }, toward: :east }
+  } else {
+    Bearing { from: :north, angle: Angle { ticks: right_angle }, toward: point }
+  }
+}
+
+pub fn Bearing.label(self) -> Text {
+  if @angle.ticks == 0 { return "due {@from.word}" }
+  if @angle.ticks == right_angle { return "due {@toward.word}" }
+  "{@from.letter} {@angle.label()} {@toward.letter}"
+}
