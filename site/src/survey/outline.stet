@@ -1,0 +1,129 @@
+// The figure that some courses trace, and whether it has an area.
+import ./course { Course }
+import ./plane { Line, Point, origin }
+
+// Each side is its course, laid down where the one before it ended.
+pub type Outline { pub readonly courses: List<Course>, pub readonly sides: List<Line> }
+  claim @sides.size == @courses.size
+  claim every i, side in @sides {
+    side.from == (if i == 0 { origin } else { @sides[i - 1].to })
+      and side.to.east - side.from.east == @courses[i].offset().east
+      and side.to.north - side.from.north == @courses[i].offset().north
+  }
+
+pub fn Outline.new(courses: [Course]) -> Outline {
+  claim result.courses == courses
+
+  var sides = List<Line>(), from = origin
+  for course in courses {
+    to = from.plus(course.offset())
+    sides.push(Line { from, to })
+    from = to
+  }
+
+  Outline { courses, sides }
+}
+
+// Where the last course ends. The first one starts at the origin, so this is also the gap.
+pub fn Outline.end(self) -> Point { @sides.last()?.to else origin }
+
+pub fn Outline.perimeter(self) -> Int { @courses.sum(course => course.length) }
+
+// It takes three courses to go around anything. The tolerance is in micrometers.
+pub fn Outline.closes(self, tolerance: Int) -> Bool {
+  @sides.size >= 3 and @end().is_within(tolerance)
+}
+
+// The sides, with the last one drawn to the start. These are what an area is measured from.
+pub fn Outline.ring(self) -> List<Line> {
+  var ring = @sides
+  if ring.pop() is some(last) { ring.push(Line { from: last.from, to: origin }) }
+  ring
+}
+
+// Two sides that run into each other, by their positions.
+pub data Crossing { first: Size, second: Size }
+
+pub type Verdict = open | crossed(Crossing) | closed(square_meters: F64)
+
+pub fn Outline.verdict(self, tolerance: Int) -> Verdict {
+  spec miss = @end()
+  spec is_shut =
+    @sides.size >= 3 and miss.east * miss.east + miss.north * miss.north <= tolerance * tolerance
+  claim (result is :open) == not is_shut
+  claim (result is :closed(_)) == (is_shut and is_simple(@sides) and is_simple(@ring()))
+
+  if not @closes(tolerance) { return :open }
+
+  // Drawing the last side to the start moves it a little, which could hide a crossing or make one.
+  if find_crossing(@sides) is some(crossing) { return :crossed(crossing) }
+  ring = @ring()
+  if find_crossing(ring) is some(crossing) { return :crossed(crossing) }
+  :closed(area_within(ring))
+}
+
+// Neighbors share a corner, so they only clash if one runs back along the other.
+fn clash(sides: [Line], first: Size, second: Size) -> Bool {
+  require first < second < sides.size
+
+  if second == first + 1 { return sides[first].is_retraced_by(sides[second]) }
+  if first == 0 and second == sides.size - 1 { return sides[second].is_retraced_by(sides[first]) }
+  sides[first].meets(sides[second])
+}
+
+spec fn is_simple(sides: [Line]) -> Bool {
+  every second in 0..sides.size {
+    every first in 0..second { not clash(sides, first, second) }
+  }
+}
+
+fn find_crossing(sides: [Line]) -> Crossing? {
+  claim (result is none) == is_simple(sides)
+  claim if result is some(found) { found.first < found.second < sides.size }
+
+  for second in 0..sides.size {
+    for first in 0..second {
+      if clash(sides, first, second) { return Crossing { first, second } }
+    }
+  }
+
+  none
+}
+
+// This is the shoelace formula, which is exact until its last step.
+fn area_within(ring: [Line]) -> F64 {
+  doubled =
+    ring.sum(side => i128(side.from.east) * side.to.north - i128(side.to.east) * side.from.north)
+  F64(doubled.abs()) / 2e12
+}
+
+// The harm to rule out is an area for a boundary whose sides share a point anywhere but at a corner
+// between neighbors. `share_a_point` knows nothing of how crossings are found.
+pub proof fn no_area_for_a_crossing(
+  outline: Outline,
+  tolerance: Int,
+  first: Size,
+  second: Size,
+  along_first: Int,
+  along_second: Int,
+  steps: Int,
+) {
+  require first + 1 < second < outline.sides.size
+  require first > 0 or second < outline.sides.size - 1
+  require plane.share_a_point(
+    outline.sides[first],
+    outline.sides[second],
+    along_first,
+    along_second,
+    steps,
+  )
+  claim outline.verdict(tolerance) is not :closed(_)
+
+  plane.no_crossing_is_missed(
+    outline.sides[first],
+    outline.sides[second],
+    along_first,
+    along_second,
+    steps,
+  )
+}
