@@ -1,6 +1,5 @@
 // Cuts a description into words, numbers and marks, each of which knows where it was written.
 import ./numerals
-import ../survey/bearing { Figure }
 
 // A part of a text, in bytes.
 pub data Span { start: Size, end: Size } where start <= end
@@ -15,9 +14,6 @@ pub fn Span.join(self, other: Span) -> Span {
 pub data Token { span: Span, word: Text, starts_line: Bool }
 
 pub fn Token.is_number(self) -> Bool { numerals.starts_at(@word, 0) }
-
-// This is none for a number that can't be kept exactly, such as 1/3 or 12,5.
-pub fn Token.figure(self) -> Figure? { numerals.read(@word) }
 
 // The word at a position, or "" past either end.
 pub fn word_at(tokens: [Token], at: Int) -> Str {

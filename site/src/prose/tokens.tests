@@ -1,10 +1,12 @@
+import ../survey/bearing { Figure }
+
 fn words(text: Str) -> Text {
   without_asides(tokenize(text)).map(token => token.word).join("|")
 }
 
 fn figure(text: Str) -> Figure? {
   [only] = tokenize(text) else panic("{text} should be one token")
-  only.figure()
+  numerals.read(only.word)
 }
 
 test "a bearing is cut up however tightly it's written" {
@@ -44,6 +46,6 @@ test "only closed brackets hide their words" {
 test "any text can be cut up" (text: Text) {
   for token in tokenize(text) {
     expect not token.span.of(text).is_empty()
-    _ = token.figure()
+    _ = numerals.read(token.word)
   }
 }

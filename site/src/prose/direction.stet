@@ -1,0 +1,100 @@
+// Reads a direction, such as "North 42 degrees East", "N42°15'30"E" or "West".
+import ./distance
+import ./phrase { Part, Phrase, Problem, Reading, Role, part }
+import ./tokens { Token, skip, word_at }
+import ../survey/bearing { Angle, Bearing, Compass, Figure }
+
+// A `lone` compass word is often just prose, and a `broken` direction may be half typed.
+pub type Form = angled | lone | broken
+
+pub data Direction { form: Form, phrase: Phrase<Bearing> }
+
+const separators: List<Str> = [",", "-", ":", "and"]
+const angle_roles = [Role.degrees, Role.minutes, Role.seconds]
+
+pub fn compass(word: Str) -> Compass? {
+  Compass.all.first_where(point => word == point.name or word == point.letter.lower_ascii())
+}
+
+pub fn read(tokens: [Token], first: Size) -> Direction? {
+  from = try compass(tokens[first].word)
+  (numbers, after_angle) = read_angle(tokens, first + 1)
+  last = skip(tokens, after_angle, separators)
+  opening = part(tokens[first], if from.is_pole() { :pole } else { :side })
+
+  if compass(word_at(tokens, last)) is some(toward) and not numbers.is_empty() {
+    // "North 120'" is a distance if the next line goes on with "East 50'".
+    if not tokens[last].starts_line or numbers[0].role == :degrees {
+      parts = [opening] + numbers + [part(tokens[last], :side)]
+      reading = bearing_of(from, numbers, toward)
+      form: Form = if from.is_pole() == toward.is_pole() { :broken } else { :angled }
+      return Direction { form, phrase: Phrase { first, next: last + 1, parts, reading } }
+    }
+  }
+
+  if broken_end(tokens, first, after_angle) is some(next) {
+    reading: Reading<Bearing> = :refused(:broken_direction)
+    return Direction { form: :broken, phrase: Phrase { first, next, parts: [], reading } }
+  }
+
+  reading: Reading<Bearing> = :good(Bearing.due(from))
+  Direction { form: :lone, phrase: Phrase { first, next: first + 1, parts: [opening], reading } }
+}
+
+// A compass word mustn't be taken for due north when it begins something else, such as "North 42
+// degrees" or "North by East". This gives the end of such a phrase.
+fn broken_end(tokens: [Token], first: Size, after_angle: Size) -> Size? {
+  second = skip(tokens, first + 1, ["-", "by"])
+  word = word_at(tokens, second)
+  if compass(word) is not none or word is "easterly" | "westerly" { return second + 1 }
+  if after_angle == first + 1 { return none }
+  if distance.read(tokens, skip(tokens, first + 1, separators)) is none {
+    after_angle
+  } else {
+    none
+  }
+}
+
+// A number with no mark takes the next role, as in "N 42-15-30 E".
+fn read_angle(tokens: [Token], start: Size) -> (List<Part>, Size) {
+  var numbers = List<Part>(), next = start, place = 0
+  while place < angle_roles.size {
+    at = skip(tokens, next, separators)
+    number = tokens.get(at) else break
+    if not number.is_number() { break }
+    marked = marked_place(word_at(tokens, at + 1), place)
+    if marked is some(earlier) and earlier < place { break }
+    if marked is none and distance.read(tokens, at) is not none { break }
+
+    place = marked else place
+    numbers.push(part(number, angle_roles[place]))
+    next = at + (if marked is none { 1 } else { 2 })
+    place += 1
+  }
+
+  (numbers, next)
+}
+
+// A bare "m" or "s" is only a mark in its own place, since it could be meters or south.
+table marked_place(word: Str, expected: Int) -> Int? {
+  "°" or "degrees" or "degree" or "degs" or "deg" or "d" | _ => 0
+  "'" or "minutes" or "minute" or "mins" or "min" | _ => 1
+  "m" | 1 => 1
+  "\"" or "seconds" or "second" or "secs" or "sec" | _ => 2
+  "s" | 2 => 2
+  _   | _ => none
+}
+
+fn bearing_of(from: Compass, numbers: [Part], toward: Compass) -> Reading<Bearing> {
+  if not from.is_pole() or toward.is_pole() { return :refused(:wrong_axes) }
+  [degrees, minutes, seconds] =
+    angle_roles.filter_map(role => figure_for(numbers, role)) else return :refused(:unclear_number)
+  angle = Angle.of(degrees, minutes, seconds) catch reason { return :refused(:impossible(reason)) }
+  :good(Bearing { from, angle, toward })
+}
+
+// A part that's left out is zero.
+fn figure_for(numbers: [Part], role: Role) -> Figure? {
+  number = numbers.first_where(it => it.role == role) else return 0
+  number.figure()
+}

@@ -1,0 +1,30 @@
+// What the readers of directions and distances have in common.
+import ./numerals
+import ./tokens { Span, Token }
+import ../survey/bearing { Figure, Impossible }
+
+// Why a course can't be drawn.
+pub type Problem =
+  | impossible(Impossible)
+  | wrong_axes
+  | unclear_number
+  | out_of_range
+  | curve
+  | broken_direction
+  | no_direction
+  | no_distance
+
+pub type Reading<T> = good(T) | refused(Problem)
+
+pub type Role = pole | degrees | minutes | seconds | side | amount | unit
+
+// One word or number that a course depends on, and so one that a slip could be in.
+pub data Part { role: Role, span: Span, word: Text }
+
+pub fn part(token: Token, role: Role) -> Part { Part { role, span: token.span, word: token.word } }
+
+// This is none for a number that can't be kept exactly, such as 1/3 or 12,5.
+pub fn Part.figure(self) -> Figure? { numerals.read(@word) }
+
+// `first` and `next` are the positions of its first token, and of the one after its last.
+pub data Phrase<T> { first: Size, next: Size, parts: List<Part>, reading: Reading<T> }
