@@ -23,8 +23,9 @@ pub fn read(tokens: [Token], first: Size) -> Direction? {
   opening = part(tokens[first], if from.is_pole() { :pole } else { :side })
 
   if compass(word_at(tokens, last)) is some(toward) and not numbers.is_empty() {
-    // "North 120'" is a distance if the next line goes on with "East 50'".
-    if not tokens[last].starts_line or numbers[0].role == :degrees {
+    // A bearing may wrap, but in a list the next line is a course of its own, as in "East 50'".
+    could_wrap = numbers[0].role == :degrees and not toward.is_pole()
+    if could_wrap or not tokens[last].starts_line {
       parts = [opening] + numbers + [part(tokens[last], :side)]
       reading = bearing_of(from, numbers, toward)
       form: Form = if from.is_pole() == toward.is_pole() { :broken } else { :angled }
@@ -46,7 +47,11 @@ pub fn read(tokens: [Token], first: Size) -> Direction? {
 fn broken_end(tokens: [Token], first: Size, after_angle: Size) -> Size? {
   second = skip(tokens, first + 1, ["-", "by"])
   word = word_at(tokens, second)
-  if compass(word) is not none or word is "easterly" | "westerly" { return second + 1 }
+  if compass(word) is some(point) and not (point.is_pole() and tokens[second].starts_line) {
+    return second + 1
+  }
+
+  if word is "easterly" | "westerly" { return second + 1 }
   if after_angle == first + 1 { return none }
   if distance.read(tokens, skip(tokens, first + 1, separators)) is none {
     after_angle

@@ -1,0 +1,134 @@
+// Reads a whole description into its calls. A call is a course as it's written.
+import ./direction { Direction }
+import ./leads
+import ./phrase { Part, Phrase, Problem, Reading }
+import ./tokens { Span, Token, tokenize, without_asides, word_at }
+import ../survey/bearing { Bearing }
+import ../survey/course { Course, Length }
+
+pub data Call {
+  clause: Span,  // From its "thence" to the next call.
+  phrase: Span,  // From its direction to its distance.
+  parts: List<Part>,
+  reading: Reading<Course>,
+  reaches_beginning: Bool,
+}
+
+pub fn Call.course(self) -> Course? {
+  if @reading is :good(course) { course } else { none }
+}
+
+pub fn Call.problem(self) -> Problem? {
+  if @reading is :refused(problem) { problem } else { none }
+}
+
+// The `ties` lead from a landmark to the point of beginning, and aren't part of the boundary.
+pub data Description { ties: List<Call>, calls: List<Call> }
+
+pub fn Description.is_readable(self) -> Bool {
+  @ties.all(call => call.reading is :good(_)) and @calls.all(call => call.reading is :good(_))
+}
+
+// The courses up to the first call that's refused, since nothing after that has a place to start.
+pub fn courses_of(calls: [Call]) -> List<Course> {
+  var courses = List<Course>()
+  for call in calls { courses.push(call.course() else break) }
+  courses
+}
+
+pub fn read(text: Str) -> Description {
+  tokens = without_asides(tokenize(text))
+  var calls = List<Call>(), start = 0
+  for at in 0..=tokens.size {
+    if word_at(tokens, at) is "thence" | "" and start < at {
+      calls.append(read_passage(tokens[start..at]))
+      start = at
+    }
+  }
+
+  tie_count = count_ties(tokens, calls)
+  Description { ties: calls[..tie_count], calls: calls[tie_count..] }
+}
+
+// A description with ties commences at a landmark, and reaches the point of beginning partway.
+fn count_ties(tokens: [Token], calls: [Call]) -> Size {
+  arrival = calls.find_where(call => call.reaches_beginning) else return 0
+  commences = tokens.any(
+    token => token.span.start < calls[0].phrase.start and token.word.starts_with("commenc")
+  )
+  if commences and arrival + 1 < calls.size { arrival + 1 } else { 0 }
+}
+
+// A passage runs from one "thence" to the next. It usually holds one call, but may hold a list.
+fn read_passage(passage: [Token]) -> List<Call> {
+  follows_thence = passage[0].word == "thence"
+  words = if follows_thence { passage[1..] } else { passage }
+  found = leads.find(words, follows_thence)
+  if found.is_empty() and follows_thence { return [call_without_direction(passage)] }
+
+  var calls = List<Call>()
+  for i, lead in found {
+    start = if i == 0 and follows_thence { 0 } else { lead.phrase.first }
+    end = found.get(i + 1)?.phrase.first else words.size
+    calls.push(read_call(words, lead, start, end))
+  }
+
+  if follows_thence { calls[0].clause = calls[0].clause.join(passage[0].span) }
+  calls
+}
+
+fn call_without_direction(passage: [Token]) -> Call {
+  clause = span_of(passage)
+  Call {
+    clause,
+    phrase: clause,
+    parts: [],
+    reading: :refused(if mentions_curve(passage) { :curve } else { :no_direction }),
+    reaches_beginning: mentions_beginning(passage),
+  }
+}
+
+fn read_call(words: [Token], lead: Direction, start: Size, end: Size) -> Call {
+  length = leads.distance_for(words, lead, start, end)
+  first = min(lead.phrase.first, length?.first else end)
+  next = max(lead.phrase.next, length?.next else start)
+
+  // What follows "to" describes the corner, which may well be the start of a curve.
+  corner = next + (words[next..end].find_where(token => token.word == "to") else (end - next))
+  Call {
+    clause: span_of(words[start..end]),
+    phrase: span_of(words[first..next]),
+    parts: lead.phrase.parts + (length?.parts else []),
+    reading: if mentions_curve(words[start..corner]) {
+      :refused(:curve)
+    } else {
+      course_of(lead.phrase, length)
+    },
+    reaches_beginning: mentions_beginning(words[next..end]),
+  }
+}
+
+fn course_of(heading: Phrase<Bearing>, distance: Phrase<Length>?) -> Reading<Course> {
+  match (heading.reading, distance?.reading) {
+    (:refused(problem), _) | (_, some(:refused(problem))) => :refused(problem)
+    (_, none) => :refused(:no_distance)
+    (:good(bearing), some(:good(length))) => :good(Course { bearing, length })
+  }
+}
+
+fn span_of(words: [Token]) -> Span { words[0].span.join(words[words.size - 1].span) }
+
+fn mentions_curve(words: [Token]) -> Bool {
+  words.any(token => token.word is "curve" | "arc" | "radius")
+}
+
+// "The beginning of a curve" is some other place.
+fn mentions_beginning(words: [Token]) -> Bool {
+  for at, token in words {
+    if token.word is "pob" | "p.o.b" { return true }
+    is_other_place = word_at(words, at - 1) == "the" and word_at(words, at + 1) == "of"
+    if token.word == "beginning" and not is_other_place { return true }
+  }
+
+  false
+}

@@ -1,0 +1,105 @@
+// Each call as its bearing and its feet, or else as its problem.
+fn summarize(calls: [Call]) -> List<Text> {
+  calls.map(call => match call.reading {
+    :good(course) => "{course.bearing.label().replace("°00'00\"", "")} {course.length / 304_800}"
+    :refused(:no_direction) => "no direction"
+    :refused(:no_distance) => "no distance"
+    :refused(:broken_direction) => "broken"
+    :refused(:curve) => "curve"
+    :refused(_) => "refused"
+  })
+}
+
+fn calls_in(text: Str) -> List<Text> { summarize(read(text).calls) }
+
+test "each thence begins a call" {
+  text =
+    "Beginning at a stone; thence North 42 degrees East, 120 feet to a pin; THENCE West 80 feet."
+  expect calls_in(text) == ["N 42 E 120", "due West 80"]
+  first = read(text).calls[0]
+  expect first.phrase.of(text) == "North 42 degrees East, 120 feet"
+  expect first.clause.of(text) == "thence North 42 degrees East, 120 feet to a pin;"
+}
+
+test "a list of courses needs no thence" {
+  expect calls_in("N 42 E 120'\nSouth 80'\nS 10 W 5 feet")
+    == ["N 42 E 120", "due South 80", "S 10 W 5"]
+  expect calls_in(
+    "Beginning at a stake and running N 42 E 120 feet; thence these two: S 1 E 2 ft; S 3 W 4 ft"
+  ) == ["N 42 E 120", "S 1 E 2", "S 3 W 4"]
+}
+
+test "the course is picked out of the prose around it" {
+  text = each(
+    "thence along the north line of Smith's 40 acres, N 42 E, a distance of 120 feet",
+    "thence North along the wall, N 42 E 120 feet",
+    "thence along U.S. 1, N 42 E 120 feet",
+    "thence 120 feet N 42 E to a point 5 feet from the wall",
+    "thence N 42 E along a 20 foot lane, passing a pin at 50 feet, 120 feet in all",
+    "thence N 42 E (N 41 E by deed) (118 feet by deed) 120 feet",
+    "thence N 42 E 120 feet to a pin, from which an oak bears S 10 W, 12 feet",
+    "thence N 42 E 120 feet to a point 20 feet north of the\nNorth line",
+    "thence N 42 E 120 feet to the beginning of a curve",
+    "thence on a line bearing N 42 E 120 feet",
+    "Beginning at a pin S 10 W, 50 feet from the church; thence N 42 E 120 feet",
+  )
+  expect calls_in(text) == ["N 42 E 120"]
+}
+
+test "a compass word is a course only where it's meant as one" {
+  expect calls_in(
+    each(
+      "thence North along the wall, 120 feet",
+      "thence 120 feet due north",
+      "thence by the wall North 120 feet",
+    )
+  ) == ["due North 120"]
+  expect calls_in(each("thence along Smith's north line 120 feet", "thence northerly 120 feet"))
+    == ["no direction"]
+}
+
+test "a call that can't be drawn is kept, with its problem" {
+  expect calls_in("thence N 42 E; thence; thence North 42, 9 feet; thence N 94 E 9 feet")
+    == ["no distance", "no direction", "broken", "refused"]
+  expect calls_in("N 1 E 2 feet\nN 42\nS 3 W 4 feet") == ["N 1 E 2", "broken", "S 3 W 4"]
+  expect calls_in("thence North\nS 3 W 4 feet") == ["no distance", "S 3 W 4"]
+}
+
+test "a curve is refused, and never drawn as its chord" {
+  text = each(
+    "thence along a curve of radius 50 feet",
+    "thence along an arc whose chord is N 42 E 30 feet",
+    "thence N 42 E 30 feet along a curve to the left",
+  )
+  expect calls_in(text) == ["curve"]
+}
+
+test "courses stop at the first call that's refused" {
+  found = read("thence North 1 foot; thence N 94 E 2 feet; thence South 3 feet")
+  expect courses_of(found.calls).size == 1 and not found.is_readable()
+}
+
+test "the calls from a commencement to the point of beginning are ties" {
+  ties =
+    "Commencing at the church; thence North 1 foot; thence East 2 feet to the Point of Beginning"
+  found = read("{ties}; thence South 3 feet")
+  expect summarize(found.ties) == ["due North 1", "due East 2"]
+  expect summarize(found.calls) == ["due South 3"]
+  expect read(ties).ties.is_empty()
+  expect read("{ties}; thence South 3 feet".replace("Commencing", "Starting")).ties.is_empty()
+}
+
+const vocabulary: List<Str> = [
+  "thence", "N", "south", "E", "West", "42", "7.5", "°", "'", "feet", "m", "links", ",", ";", "\n",
+  "(", ")", "to", "the", "of", "by", "-", "beginning", "commencing", "N 42 E", "120 feet",
+]
+
+test "whatever is written, the calls are in order and don't overlap" (picks: List<u8>) {
+  found = read(picks.map(pick => vocabulary[Int(pick) % vocabulary.size]).join(" "))
+  var end = 0
+  for call in found.ties + found.calls {
+    expect end <= call.clause.start <= call.phrase.start < call.phrase.end <= call.clause.end
+    expect call.parts.all(part => call.phrase.join(part.span) == call.phrase)
+    end = call.clause.end
+  }
+}

@@ -1,0 +1,154 @@
+// The slips that people make in copying a course, each as the rewording that would undo it. These
+// are only guesses, and corrections.stet decides which to offer.
+import ./description { Call }
+import ./direction
+import ./distance
+import ./phrase { Part }
+import ./tokens { Span }
+import ../survey/bearing { Compass, shortest }
+import ../survey/course { Unit }
+
+// A slip with a lower `rarity` is the likelier one. Those that could explain many different gaps
+// by chance come last.
+pub table Slip    | rarity: Int | title: Str {
+  east_for_west   | 0           | "East and west mixed up"
+  north_for_south | 0           | "North and south mixed up"
+  swapped_digits  | 0           | "Two digits swapped"
+  backward        | 1           | "Written backward"
+  moved_point     | 1           | "Decimal point misplaced"
+  wrong_unit      | 1           | "Wrong unit"
+  swapped_parts   | 2           | "Parts of the angle swapped"
+  extra_digit     | 2           | "An extra digit"
+  wrong_digit     | 3           | "One digit wrong"
+  missing_digit   | 4           | "A digit left out"
+}
+
+pub data Edit { span: Span, words: Text }
+
+// Its edits are in the order of the text, and don't overlap.
+pub data Rewording { slip: Slip, edits: List<Edit> }
+
+// The part of the text that's `within`, once it has been reworded.
+pub fn Rewording.applied_to(self, text: Str, within: Span) -> Text {
+  var reworded = "", at = within.start
+  for change in @edits {
+    reworded.add(text[at..change.span.start])
+    reworded.add(change.words)
+    at = change.span.end
+  }
+
+  reworded + text[at..within.end]
+}
+
+pub fn rewordings(text: Str, call: Call) -> List<Rewording> {
+  var found = turnings(text, call.parts) + swapped_parts(call.parts)
+  for part in call.parts {
+    others = match part.role {
+      :pole | :side => []
+      :unit => other_units(part.word)
+      :degrees | :minutes | :seconds | :amount => other_numbers(part.word)
+    }
+
+    for (slip, words) in others {
+      found.push(Rewording { slip, edits: [Edit { span: part.span, words }] })
+    }
+  }
+
+  found
+}
+
+fn turnings(text: Str, parts: [Part]) -> List<Rewording> {
+  var found = List<Rewording>(), flips = List<Edit>()
+  for part in parts {
+    if part.role is not :pole | :side { continue }
+    point = direction.compass(part.word) else continue
+    flip = Edit { span: part.span, words: spelled_like(part.span.of(text), point.opposite()) }
+    found.push(Rewording {
+      slip: if point.is_pole() { :north_for_south } else { :east_for_west },
+      edits: [flip],
+    })
+
+    flips.push(flip)
+  }
+
+  if flips.size == 2 { found.push(Rewording { slip: :backward, edits: flips }) }
+  found
+}
+
+fn spelled_like(model: Str, point: Compass) -> Text {
+  word = if model.size == 1 { point.letter } else { point.word }
+  if model == model.lower_ascii() { return word.lower_ascii() }
+  if model == model.upper_ascii() { word.upper_ascii() } else { word }
+}
+
+fn swapped_parts(parts: [Part]) -> List<Rewording> {
+  angle = parts.filter(part => part.role is :degrees | :minutes | :seconds)
+  var found = List<Rewording>()
+  for i in 1..angle.size {
+    (left, right) = (angle[i - 1], angle[i])
+    edits = [
+      Edit { span: left.span, words: right.word },
+      Edit { span: right.span, words: left.word },
+    ]
+    found.push(Rewording { slip: :swapped_parts, edits })
+  }
+
+  found
+}
+
+fn other_units(word: Str) -> List<(Slip, Text)> {
+  // A mark such as ' has no space before it, and a word needs one.
+  space = if word is "'" | "\"" { " " } else { "" }
+  Unit.all
+    .filter(unit => distance.unit(word) != unit)
+    .map(unit => (Slip.wrong_unit, space + unit.plural))
+}
+
+fn other_numbers(word: Str) -> List<(Slip, Text)> {
+  number = word.replace(",", "")
+  if not number.bytes.all(byte => byte.is_digit() or byte == '.') { return [] }
+
+  var found = List<(Slip, Text)>()
+  for other in swapped_digits(number) { found.push((:swapped_digits, other)) }
+  for other in moved_points(number) { found.push((:moved_point, other)) }
+  for at in 0..=number.size {
+    (before, rest) = (number[..at], number[at..])
+    for digit in 0..=9 { found.push((:missing_digit, "{before}{digit}{rest}")) }
+    if rest.is_empty() or rest[0] == '.' { continue }
+    found.push((:extra_digit, before + rest[1..]))
+    for digit in 0..=9 { found.push((:wrong_digit, "{before}{digit}{rest[1..]}")) }
+  }
+
+  found.retain(((_, other)) => other != number and other.bytes.last() is some('0'..='9'))
+  if word.has(',') { found.map(((slip, other)) => (slip, other.with_commas())) } else { found }
+}
+
+// Digits on either side of a decimal point count as neighbors.
+fn swapped_digits(number: Str) -> List<Text> {
+  var found = List<Text>()
+  for left in 0..number.size {
+    right = left + (if number.get(left + 1) == '.' { 2 } else { 1 })
+    if number[left] == '.' or right >= number.size { continue }
+    var bytes = concat([number])
+    bytes.swap(left, right)
+    found.push(bytes.utf8_lossy())
+  }
+
+  found
+}
+
+fn moved_points(number: Str) -> List<Text> {
+  figure = bearing.Figure.read(number) else return []
+  var found = List<Text>()
+  for factor in [10, 100] {
+    if figure.units.checked_mul(factor) is some(larger) {
+      found.push(shortest(bearing.Figure.units(larger)))
+    }
+
+    if figure.units % factor == 0 {
+      found.push(shortest(bearing.Figure.units(figure.units / factor)))
+    }
+  }
+
+  found
+}
