@@ -31,6 +31,10 @@ pub fn Description.is_readable(self) -> Bool {
 
 // The courses up to the first call that's refused, since nothing after that has a place to start.
 pub fn courses_of(calls: [Call]) -> List<Course> {
+  claim result.size <= calls.size
+  claim every i, course in result { calls[i].reading == :good(course) }
+  claim if result.size < calls.size { calls[result.size].reading is :refused(_) }
+
   var courses = List<Course>()
   for call in calls { courses.push(call.course() else break) }
   courses

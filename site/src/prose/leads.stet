@@ -78,7 +78,8 @@ fn word_before<T>(passage: [Token], phrase: Phrase<T>) -> Str { word_at(passage,
 // The distance of a course whose words are `passage[start..end]`. It usually comes after the
 // direction, but one that comes after "to" as well is more likely about the corner.
 pub fn distance_for(passage: [Token], lead: Direction, start: Size, end: Size) -> Phrase<Length>? {
-  earlier = distances(passage, start, lead.phrase.first).last()
+  var before = distances(passage, start, lead.phrase.first)
+  earlier = before.pop()
   later = distances(passage, lead.phrase.next, end).first() else return earlier
   is_about_corner = passage[lead.phrase.next..later.first].any(token => token.word == "to")
   if is_about_corner and earlier is not none { earlier } else { later }

@@ -1,6 +1,5 @@
 // The slips that people make in copying a course, each as the rewording that would undo it. These
 // are only guesses, and corrections.stet decides which to offer.
-import ./description { Call }
 import ./direction
 import ./distance
 import ./phrase { Part }
@@ -40,9 +39,9 @@ pub fn Rewording.applied_to(self, text: Str, within: Span) -> Text {
   reworded + text[at..within.end]
 }
 
-pub fn rewordings(text: Str, call: Call) -> List<Rewording> {
-  var found = turnings(text, call.parts) + swapped_parts(call.parts)
-  for part in call.parts {
+pub fn rewordings(text: Str, parts: [Part]) -> List<Rewording> {
+  var found = turnings(text, parts) + swapped_parts(parts)
+  for part in parts {
     others = match part.role {
       :pole | :side => []
       :unit => other_units(part.word)

@@ -1,6 +1,10 @@
+import ./description
+
 fn tried(text: Str, slip: Slip) -> List<Text> {
   call = description.read(text).calls[0]
-  rewordings(text, call).filter(it => it.slip == slip).map(it => it.applied_to(text, call.phrase))
+  rewordings(text, call.parts)
+    .filter(it => it.slip == slip)
+    .map(it => it.applied_to(text, call.phrase))
 }
 
 test "a compass word is turned in the writer's own style" {

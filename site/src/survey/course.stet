@@ -2,8 +2,10 @@
 import ./bearing { Angle, Bearing, Figure }
 import ./plane { Point }
 
+pub const max_length = 1_000_000_000_000
+
 // In micrometers, from a millimeter to a thousand kilometers.
-pub type Length = Int where 1000 <= it <= 1_000_000_000_000
+pub type Length = Int where 1000 <= it <= max_length
 
 // The foot is the international foot, and the chain is Gunter's.
 pub table Unit | micrometers: Int | singular: Str | plural: Str {

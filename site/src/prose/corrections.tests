@@ -1,0 +1,100 @@
+const tenth_of_a_foot = 30_480
+
+// This closes to within a hundredth of a foot.
+const parcel = """
+  Beginning at a stone;
+  thence North 42°15' East, 120.00 feet;
+  thence South 63°30' East, 185.40 feet;
+  thence South 18°05' West, 147.25 feet;
+  thence North 56°19'16" West, 241.42 feet to the point of beginning.
+  """
+
+fn offered(text: Str) -> List<(Int, Slip, Text)> {
+  find(text, tenth_of_a_foot).map(it => (it.call + 1, it.slip, it.phrase))
+}
+
+test "a boundary that closes needs no correction" {
+  expect Outline(courses_of(description.read(parcel).calls)).closes(tenth_of_a_foot)
+  expect offered(parcel).is_empty()
+}
+
+test "each kind of slip is found and undone" {
+  (right, wrong, call, slip) = each(
+    ("42°15' East", "42°15' West", 0, Slip.east_for_west),
+    ("South 63", "North 63", 1, Slip.north_for_south),
+    ("South 18°05' West", "North 18°05' East", 2, Slip.backward),
+    ("185.40", "158.40", 1, Slip.swapped_digits),
+    ("63°30'", "36°30'", 1, Slip.swapped_digits),
+    ("147.25", "1472.5", 2, Slip.moved_point),
+    ("120.00 feet", "120.00 meters", 0, Slip.wrong_unit),
+    ("42°15'", "15°42'", 0, Slip.swapped_parts),
+    ("147.25", "1447.25", 2, Slip.extra_digit),
+    ("185.40", "135.40", 1, Slip.wrong_digit),
+    ("147.25", "17.25", 2, Slip.missing_digit),
+  )
+  best = find(parcel.replace(right, wrong), tenth_of_a_foot)[0]
+  expect (best.call, best.slip, best.text) == (call, slip, parcel)
+}
+
+test "an impossible bearing gets a correction too" {
+  expect offered(parcel.replace("18°05'", "118°05'"))
+    == [(3, :extra_digit, "South 18°05' West, 147.25 feet")]
+}
+
+test "two slips get no correction" {
+  expect offered(parcel.replace("185.40", "158.40").replace("42°", "24°")).is_empty()
+  expect offered(parcel.replace("185.40", "158.40").replace("42°", "142°")).is_empty()
+}
+
+test "where either of two courses could be wrong, both are offered, likeliest first" {
+  expect offered("North 50 ft\nEast 120 ft\nSouth 50 ft\nWest 210 ft")
+    == [(2, :swapped_digits, "East 210 ft"), (4, :swapped_digits, "West 120 ft")]
+  expect offered("North 50 ft\nEast 12 ft\nSouth 50 ft\nWest 112 ft")
+    == [(4, :extra_digit, "West 12 ft"), (2, :missing_digit, "East 112 ft")]
+}
+
+test "a correction that makes the outline cross itself comes last" {
+  // Turning the second course around would close this, but by running it back along the first.
+  found = find("North 30 ft\nNorth 10 ft\nEast 20 ft\nSouth 20 ft\nWest 20 ft", tenth_of_a_foot)
+  expect found.map(it => (it.phrase, it.verdict is :crossed(_))).sorted()
+    == [("North 10 ft", false), ("South 10 ft", true), ("South 40 ft", false)]
+  expect found[2].slip == :north_for_south
+}
+
+test "a tie is never corrected, and one that's refused stops all corrections" {
+  slipped = parcel.replace("185.40", "158.40")
+  expect offered("Commencing at an oak; thence N 9 E 5 feet to the point of {slipped}").size == 1
+  expect offered("Commencing at an oak; thence N 99 E 5 feet to the point of {slipped}").is_empty()
+}
+
+// This takes no short cuts: it confirms every rewording of every call.
+fn calls_to_blame(text: Str, tolerance: Int) -> List<Size> {
+  before = description.read(text)
+  var found = List<Size>()
+  for i, call in before.calls {
+    if slips.rewordings(text, call.parts)
+        .any(it => confirm(text, before, i, it, tolerance) is not none) {
+      found.push(i)
+    }
+  }
+
+  found
+}
+
+test "the short cuts miss no call that a full search would blame" {
+  set_time_limit(120s)
+  text = parcel.replace("120.00", each("120.20", "126.00", "210.00"))
+  tolerance = each(1, 5, 50) * tenth_of_a_foot
+  if Outline(courses_of(description.read(text).calls)).closes(tolerance) { return }
+  expect find(text, tolerance).map(it => it.call).sorted() == calls_to_blame(text, tolerance)
+}
+
+test "whichever digit is miscopied, its call is blamed, unless the boundary still closes" {
+  set_time_limit(120s)
+  at = each(0..parcel.size)
+  digit = parcel[at].to_digit(10) else return
+  text = "{parcel[..at]}{(digit + 7) % 10}{parcel[at + 1..]}"
+  found = description.read(text)
+  if found.is_readable() and Outline(courses_of(found.calls)).closes(tenth_of_a_foot) { return }
+  expect find(text, tenth_of_a_foot).any(it => it.call == parcel[..at].count("thence") - 1)
+}
