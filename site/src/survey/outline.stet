@@ -59,7 +59,7 @@ pub fn Outline.verdict(self, tolerance: Int) -> Verdict {
   if find_crossing(@sides) is some(crossing) { return :crossed(crossing) }
   ring = @ring()
   if find_crossing(ring) is some(crossing) { return :crossed(crossing) }
-  :closed(area_within(ring))
+  :closed(F64(doubled_area(ring).abs()) / 2e12)
 }
 
 // Neighbors share a corner, so they only clash if one runs back along the other.
@@ -90,12 +90,12 @@ fn find_crossing(sides: [Line]) -> Crossing? {
   none
 }
 
-// This is the shoelace formula, which is exact until its last step.
-fn area_within(ring: [Line]) -> F64 {
-  doubled =
-    ring.sum(side => i128(side.from.east) * side.to.north - i128(side.to.east) * side.from.north)
-  F64(doubled.abs()) / 2e12
+// This is the shoelace formula. It's negative for a ring that goes clockwise.
+fn doubled_area(ring: [Line]) -> i128 {
+  ring.sum(side => i128(side.from.east) * side.to.north - i128(side.to.east) * side.from.north)
 }
+
+pub fn Outline.is_clockwise(self) -> Bool { doubled_area(@ring()) <= 0 }
 
 // The harm to rule out is an area for a boundary whose sides share a point anywhere but at a corner
 // between neighbors. `share_a_point` knows nothing of how crossings are found.

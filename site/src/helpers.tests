@@ -1,0 +1,13 @@
+import test_tabs { BrowserTab, css, open_tab }
+
+// A lot of 30 by 40 feet, whose sides are parallel to the axes.
+pub const lot = "thence North 30 feet; thence East 40 feet; thence South 30 feet; thence West 40 feet to the beginning."
+
+pub fn open_with(text: Str) -> BrowserTab {
+  tab = open_tab("/")
+  tab.type(css("textarea"), text)
+  tab
+}
+
+pub fn gap(tab: BrowserTab) -> List<Text> { tab.texts(css("#gap dd")) }
+pub fn area(tab: BrowserTab) -> List<Text> { tab.texts(css("#area dd")) }

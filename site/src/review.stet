@@ -1,0 +1,59 @@
+// All that the page knows about a description, apart from its corrections.
+import ./figures { System }
+import ./prose/description { Description, courses_of }
+import ./prose/distance
+import ./survey/outline { Crossing, Outline }
+
+// An open boundary is `unfinished` until its words say that it has come back to the beginning.
+pub type Status =
+  | blank
+  | unreadable
+  | unfinished
+  | misses
+  | crossed(Crossing)
+  | closed(square_meters: F64)
+
+pub data Review { description: Description, outline: Outline, status: Status, system: System }
+
+pub fn Review.new(text: Str, tolerance: Int) -> Review {
+  claim result.description == description.read(text)
+  claim result.outline.courses == courses_of(result.description.calls)
+
+  // An area is only given for the whole boundary, and not for the part before a refused course.
+  claim if result.status is :closed(_) {
+    result.outline.courses.size == result.description.calls.size
+      and result.outline.verdict(tolerance) is :closed(_)
+  }
+
+  found = description.read(text)
+  traced = Outline(courses_of(found.calls))
+  Review {
+    status: status_of(found, traced, tolerance),
+    system: system_of(found),
+    description: found,
+    outline: traced,
+  }
+}
+
+fn status_of(found: Description, traced: Outline, tolerance: Int) -> Status {
+  last = found.calls.last() else return :blank
+  if not found.is_readable() { return :unreadable }
+  match traced.verdict(tolerance) {
+    :open => if last.reaches_beginning { :misses } else { :unfinished }
+    :crossed(crossing) => :crossed(crossing)
+    :closed(area) => :closed(area)
+  }
+}
+
+// The page reports in meters if most of the courses are written in them.
+fn system_of(found: Description) -> System {
+  metric = found.calls.count(
+    call => call.parts.any(part => part.role == :unit and distance.unit(part.word) == :meter)
+  )
+  if metric * 2 > found.calls.size { :meters } else { :feet }
+}
+
+// In micrometers. It's none while part of the boundary can't be read, since the end isn't known.
+pub fn Review.gap(self) -> F64? {
+  if @status is :blank | :unreadable { none } else { @outline.end().reach() }
+}

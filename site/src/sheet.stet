@@ -1,0 +1,71 @@
+// Fits the ground onto a sheet of drawing paper, with north at the top.
+import ./figures { System }
+import ./survey/plane { Line, Point }
+
+// A place on the sheet, from its top left corner.
+pub data Spot { x: F64, y: F64 }
+
+pub fn Spot.coordinates(self) -> Text { "{@x.to_fixed(2)},{@y.to_fixed(2)}" }
+
+// `scale` is the sheet's units to a micrometer, and is the same both ways.
+pub data Sheet { width: F64, height: F64, middle: Point, scale: F64 }
+
+// This leaves room for the labels around the outline.
+const margin = 56.0
+
+pub fn Sheet.fitting(points: [Point], width: F64, height: F64) -> Sheet {
+  (middle_east, across) = extent(points.map(point => point.east))
+  (middle_north, down) = extent(points.map(point => point.north))
+  scale = min((width - 2.0 * margin) / across, (height - 2.0 * margin) / down)
+  Sheet { width, height, middle: Point { east: middle_east, north: middle_north }, scale }
+}
+
+// The middle of some coordinates, and their spread, which is never zero.
+fn extent(coordinates: [plane.Coordinate]) -> (Int, F64) {
+  (low, high) = (coordinates.min() else 0, coordinates.max() else 0)
+  ((low + high) / 2, F64(max(high - low, 1000)))
+}
+
+pub fn Sheet.spot(self, point: Point) -> Spot {
+  Spot {
+    x: @width / 2.0 + F64(point.east - @middle.east) * @scale,
+    y: @height / 2.0 - F64(point.north - @middle.north) * @scale,
+  }
+}
+
+// The path along some lines that are joined end to end, as SVG's `points` has it.
+pub fn Sheet.path(self, lines: [Line]) -> Text {
+  first = lines.first() else return ""
+  ([first.from] + lines.map(line => line.to)).map(point => @spot(point).coordinates()).join(" ")
+}
+
+// Where a line's label goes. It's turned by `degrees` to lie along the line without being upside
+// down, and `outward` is -1 if the outside of the figure is then above it, or else 1.
+pub data Caption { middle: Spot, degrees: F64, outward: F64, room: F64 }
+
+pub fn Sheet.caption(self, line: Line, is_clockwise: Bool) -> Caption {
+  (from, to) = (@spot(line.from), @spot(line.to))
+  (across, down) = (to.x - from.x, to.y - from.y)
+  is_backward = across < 0.0 or (across == 0.0 and down > 0.0)
+  forward = if is_backward { -1.0 } else { 1.0 }
+  Caption {
+    middle: Spot { x: (from.x + to.x) / 2.0, y: (from.y + to.y) / 2.0 },
+    degrees: (down * forward).atan2(across * forward).to_degrees(),
+    outward: if is_clockwise { -forward } else { forward },
+    room: across.hypot(down),
+  }
+}
+
+pub data ScaleBar { width: F64, label: Text }
+
+// The longest round distance that takes no more than a fifth of the sheet's width.
+pub fn Sheet.scale_bar(self, system: System) -> ScaleBar {
+  unit_width = system.micrometers * @scale
+  most = @width / 5.0 / unit_width
+  power = 10.0.pow(most.log10().floor())
+  units = power * ([5.0, 2.0].first_where(step => step * power <= most) else 1.0)
+  ScaleBar {
+    width: units * unit_width,
+    label: "{units.to_fixed(6).without_trailing_zeros().with_commas()} {system.symbol}",
+  }
+}

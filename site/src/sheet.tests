@@ -1,0 +1,24 @@
+fn meters(east: Int, north: Int) -> Point {
+  Point { east: east * 1_000_000, north: north * 1_000_000 }
+}
+
+const sheet = Sheet.fitting([meters(0, 0), meters(100, 20)], 512.0, 512.0)
+
+test "the ground is centered at one scale, with north up" {
+  expect sheet.spot(meters(0, 0)).coordinates() == "56.00,296.00"
+  expect sheet.spot(meters(100, 20)).coordinates() == "456.00,216.00"
+}
+
+test "a caption is upright, and knows which side is outside" {
+  top = sheet.caption(Line { from: meters(0, 20), to: meters(100, 20) }, true)
+  bottom = sheet.caption(Line { from: meters(100, 0), to: meters(0, 0) }, true)
+  expect (top.degrees, top.outward) == (0.0, -1.0)
+  expect (bottom.degrees, bottom.outward) == (0.0, 1.0)
+}
+
+test "the scale bar is a round distance, drawn to scale" {
+  expect sheet.scale_bar(:meters).label == "20 m"
+    and sheet.scale_bar(:meters).width.is_near(80.0, 1e-9)
+  expect sheet.scale_bar(:feet).label == "50 ft"
+    and sheet.scale_bar(:feet).width.is_near(60.96, 1e-9)
+}

@@ -1,0 +1,100 @@
+// The drawing of the boundary, which surveyors call a plat.
+import extra/zoomable { Zoom, Zoomable }
+import ../desk
+import ../sheet { Sheet, Spot }
+import ../survey/plane { Point, origin }
+
+var zoom = Zoom()
+
+// Pens and lettering keep their size while the ground is enlarged.
+live pen = 1.0 / @zoom.scale
+live sides = desk.review.outline.sides
+live sheet = Sheet.fitting([origin] + @sides.map(side => side.to), 720.0, 560.0)
+live is_clockwise = desk.review.outline.is_clockwise()
+
+pub view Plat() {
+  <div class="plat" style.--pen={@pen}>
+    <Zoomable label="Plat" zoom={edit @zoom} most={32.0} fills>
+      <svg
+        viewBox="0 0 {@sheet.width} {@sheet.height}"
+        role="img"
+        aria-label="The boundary, with north at the top"
+      >
+        if desk.review.status is :closed(_) { <polygon class="land" points={@sheet.path(@sides)}/> }
+        if desk.review.status is :unfinished | :misses { <Gap/> }
+        for index, _ in @sides key index { <Side index={index}/> }
+        for index, side in @sides key index {
+          <circle class="corner" r="3.5" transform={pinned(@sheet.spot(side.to))}/>
+        }
+        if not @sides.is_empty() {
+          <Beginning/>
+          <ScaleBar/>
+        }
+      </svg>
+    </Zoomable>
+    <NorthArrow/>
+  </div>
+}
+
+fn pinned(spot: Spot) -> Text { "translate({spot.coordinates()}) scale({@pen})" }
+
+view Side(index: Size) {
+  side = @sides.get(index) else return
+  course = desk.review.outline.courses[index]
+  caption = @sheet.caption(side, @is_clockwise)
+  has_room = caption.room * @zoom.scale > 104.0
+  badge_offset = caption.outward * (if has_room { 33.0 } else { 15.0 })
+
+  <g class="side" data-course={index + 1}>
+    <polyline class="ink" points={@sheet.path([side])}/>
+    <g transform="{pinned(caption.middle)} rotate({caption.degrees})">
+      if has_room {
+        <text y={caption.outward * 12.0}>{course.bearing.label()}</text>
+        <text y={caption.outward * -12.0}>{desk.review.system.length(F64(course.length))}</text>
+      }
+      <g class="number-tag" transform="translate(0 {badge_offset}) rotate({-caption.degrees})">
+        <circle r="9"/>
+        <text>{index + 1}</text>
+      </g>
+    </g>
+  </g>
+}
+
+view Gap() {
+  end = desk.review.outline.end()
+
+  <g class="gap" class.misses={desk.review.status is :misses}>
+    <polyline points={@sheet.path([plane.Line { from: end, to: origin }])}/>
+    <circle r="9" transform={pinned(@sheet.spot(end))}/>
+  </g>
+}
+
+// The label goes on the side that's away from the middle of the sheet.
+view Beginning() {
+  spot = @sheet.spot(origin)
+
+  <g class="beginning" transform={pinned(spot)}>
+    <path d="M0 -8 L7 5 H-7 Z"/>
+    <text y={if spot.y < @sheet.height / 2.0 { -20 } else { 20 }}>
+      "P.O.B."
+    </text>
+  </g>
+}
+
+view ScaleBar() {
+  bar = @sheet.scale_bar(desk.review.system)
+
+  <g class="scale-bar" transform="translate(16 {@sheet.height - 16.0})">
+    <rect width={bar.width} height="4"/>
+    <rect class="filled" width={bar.width / 2.0} height="4"/>
+    <text x={bar.width + 6.0} y="2">{bar.label}</text>
+  </g>
+}
+
+view NorthArrow() {
+  <svg class="north-arrow" viewBox="-16 -40 32 64" aria-hidden="true">
+    <text y="-28">"N"</text>
+    <path d="M0 -22 L9 20 L0 12 Z"/>
+    <path class="filled" d="M0 -22 L-9 20 L0 12 Z"/>
+  </svg>
+}
