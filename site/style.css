@@ -11,6 +11,8 @@
   --grid: light-dark(#dceae9, #17303a);
   --land: light-dark(#f6e7b9, #3d3b24);
   --fault: light-dark(#bb2d22, #ff8f80);
+  --doubt: light-dark(#a85400, #ffb454);
+  --highlighter: light-dark(#ffd77a, #6b4a10);
   --mended: light-dark(#13795b, #5fd6ae);
 }
 

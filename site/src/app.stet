@@ -1,7 +1,7 @@
 // An editor for land descriptions, which draws the boundary as it's typed.
 import icons { Icon }
 import extra/panes { Pane, Panes }
-import ./desk
+import ./views/editor { Editor }
 import ./views/plat { Plat }
 import ./views/totals { Totals }
 
@@ -26,7 +26,7 @@ view Page() {
 
 view Words() {
   <section class="words">
-    <textarea aria-label="Description" value={desk.text} on.input={desk.write(value)}></textarea>
+    <Editor/>
   </section>
 }
 

@@ -1,5 +1,5 @@
 import test_tabs { css, open_tab }
-import ./helpers { area, gap, lot, open_with }
+import ./helpers { area, gap, lot, marked, open_with }
 
 with test_tabs
 
@@ -44,4 +44,23 @@ test "an empty description has no figures" {
   tab = open_with("")
   expect area(tab) == ["Not given", "No courses yet"]
   expect tab.count(css(".side")) == 0
+}
+
+test "the course with a slip is underlined, and the doubtful number picked out" {
+  tab = open_tab("/")
+  expect marked(tab, "likeliest") == [`South 51°40'30" East, 183.25 feet`]
+  expect tab.texts(css(".doubted")) == ["183.25"]
+  expect marked(tab, "sound").size == 5
+}
+
+test "a less likely course is underlined more lightly" {
+  tab = open_with(lot.replace("West 40", "West 140"))
+  expect marked(tab, "likeliest") == ["West 140 feet"]
+  expect marked(tab, "suspect") == ["East 40 feet"]
+}
+
+test "an impossible bearing is marked, but one that's half typed is only grayed" {
+  tab = open_with("thence North 95 degrees East, 5 feet; thence South 4")
+  expect marked(tab, "refused") == ["North 95 degrees East, 5 feet"]
+  expect marked(tab, "incomplete") == ["South 4"]
 }

@@ -11,3 +11,6 @@ pub fn open_with(text: Str) -> BrowserTab {
 
 pub fn gap(tab: BrowserTab) -> List<Text> { tab.texts(css("#gap dd")) }
 pub fn area(tab: BrowserTab) -> List<Text> { tab.texts(css("#area dd")) }
+
+// The phrases that the editor marks in one tone.
+pub fn marked(tab: BrowserTab, tone: Str) -> List<Text> { tab.texts(css("mark[data-tone={tone}]")) }

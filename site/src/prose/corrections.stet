@@ -10,6 +10,8 @@ import ../survey/plane { Point, origin }
 pub data Correction {
   key call: Size,
   slip: Slip,
+  changed: Span,  // The words that it replaces.
+  replacement: Text,
   phrase: Text,  // The call's new wording.
   text: Text,    // The whole description, with that in it.
   outline: Outline,
@@ -71,7 +73,18 @@ fn confirm(
   verdict = traced.verdict(tolerance)
   if verdict is :open { return none }
   phrase = after.calls[call].phrase.of(reworded)
-  Correction { call, slip: rewording.slip, phrase, text: reworded, outline: traced, verdict }
+  changed = rewording.span()
+  replacement = rewording.applied_to(text, changed)
+  Correction {
+    call,
+    slip: rewording.slip,
+    changed,
+    replacement,
+    phrase,
+    text: reworded,
+    outline: traced,
+    verdict,
+  }
 }
 
 fn differ_only_at(before: Description, after: Description, call: Size) -> Bool {

@@ -14,6 +14,11 @@ pub type Problem =
   | no_direction
   | no_distance
 
+// These are what a course looks like while it's still being typed.
+pub fn Problem.is_incomplete(self) -> Bool {
+  self is :broken_direction | :no_direction | :no_distance
+}
+
 pub type Reading<T> = good(T) | refused(Problem)
 
 pub type Role = pole | degrees | minutes | seconds | side | amount | unit

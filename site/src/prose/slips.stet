@@ -27,6 +27,9 @@ pub data Edit { span: Span, words: Text }
 // Its edits are in the order of the text, and don't overlap.
 pub data Rewording { slip: Slip, edits: List<Edit> }
 
+// From the first word that it changes to the last.
+pub fn Rewording.span(self) -> Span { @edits[0].span.join(@edits[@edits.size - 1].span) }
+
 // The part of the text that's `within`, once it has been reworded.
 pub fn Rewording.applied_to(self, text: Str, within: Span) -> Text {
   var reworded = "", at = within.start

@@ -44,6 +44,8 @@ pub fn Outline.ring(self) -> List<Line> {
 // Two sides that run into each other, by their positions.
 pub data Crossing { first: Size, second: Size }
 
+pub fn Crossing.involves(self, side: Size) -> Bool { side == @first or side == @second }
+
 pub type Verdict = open | crossed(Crossing) | closed(square_meters: F64)
 
 pub fn Outline.verdict(self, tolerance: Int) -> Verdict {

@@ -1,0 +1,42 @@
+// A plain textarea, laid over a copy of its text that carries the tints and underlines.
+import ../desk
+import ../marking { Mark }
+
+const hint = "Beginning at an iron pin; thence North 42 degrees East, 120 feet; thence…"
+
+live pieces = marking.pieces(desk.text, desk.review, desk.corrections)
+
+pub view Editor() {
+  <div class="editor">
+    <div class="leaf">
+      <div class="underlay" aria-hidden="true">
+        for index, piece in @pieces key index {
+          match piece {
+            :prose(words) => "{words}"
+            :marked(mark) => <Marked mark={mark}/>
+          }
+        }
+
+        // Without this, a last line that's empty would take no room.
+        " "
+      </div>
+      <textarea
+        id="description"
+        aria-label="Description"
+        placeholder={hint}
+        spellcheck="false"
+        autocapitalize="off"
+        value={desk.text}
+        on.input={desk.write(value)}
+      ></textarea>
+    </div>
+  </div>
+}
+
+view Marked(mark: Mark) {
+  <mark data-tone={mark.tone} data-course={mark.call.map(call => call + 1)}>
+    {mark.before}
+    if not mark.doubted.is_empty() { <span class="doubted">{mark.doubted}</span> }
+    {mark.after}
+  </mark>
+}
