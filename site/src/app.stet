@@ -2,6 +2,7 @@
 import icons { Icon }
 import extra/panes { Pane, Panes }
 import ./views/editor { Editor }
+import ./views/findings { Findings }
 import ./views/plat { Plat }
 import ./views/totals { Totals }
 
@@ -27,6 +28,7 @@ view Page() {
 view Words() {
   <section class="words">
     <Editor/>
+    <Findings/>
   </section>
 }
 

@@ -2,12 +2,14 @@
 import ./examples
 import ./prose/corrections
 import ./review { Review }
-
-const tolerance = 30_480
+import ./tolerance { Tolerance }
 
 pub var text: Text = examples.gull_point
+pub var tolerance = Tolerance.tenth_foot
 
-pub live review = Review(@text, tolerance)
-pub live corrections = corrections.find(@text, tolerance)
+pub live review = Review(@text, @tolerance.micrometers)
+pub live corrections = corrections.find(@text, @tolerance.micrometers)
 
 pub fn write(words: Str) { @text = words }
+
+pub fn set_tolerance(choice: Tolerance) { @tolerance = choice }

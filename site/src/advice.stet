@@ -1,0 +1,60 @@
+// What the page says about a description that isn't right yet.
+import ./prose/corrections
+import ./prose/description { Description }
+import ./prose/phrase { Problem }
+import ./prose/tokens { Span }
+
+pub table explain(problem: Problem) -> Str {
+  :impossible(:over_90_degrees) => "A bearing can't be more than 90 degrees."
+  :impossible(:over_59_minutes) => "Minutes have to be less than 60."
+  :impossible(:over_59_seconds) => "Seconds have to be less than 60."
+  :impossible(:negative)        => "A bearing can't be negative."
+  :impossible(:mixed_fraction)  => "Only the last part of an angle can have a fraction."
+  :wrong_axes                   => "A bearing starts from North or South, and turns toward East or West."
+  :unclear_number               => "A number here can't be kept exactly. Write it like 1,204.5, with at most four decimals."
+  :out_of_range                 => "A distance has to be between a millimeter and 1,000 kilometers."
+  :curve                        => "Curves can't be drawn. Write this as one or more straight courses."
+  :broken_direction             => "Finish the bearing, as in North 42°15' East."
+  :no_direction                 => "Give it a bearing, such as North 42 degrees East."
+  :no_distance                  => "Give it a distance with a unit, such as 120 feet."
+}
+
+pub data Refusal { key name: Text, problem: Problem, phrase: Span }
+
+pub fn refusals(found: Description) -> List<Refusal> {
+  var all = List<Refusal>()
+  for (kind, calls) in [("Tie", found.ties), ("Course", found.calls)] {
+    for index, call in calls {
+      all.push(Refusal {
+        name: "{kind} {index + 1}",
+        problem: call.problem() else continue,
+        phrase: call.phrase,
+      })
+    }
+  }
+
+  all
+}
+
+// Where to look when no slip explains a gap. A long list of leads would be no help.
+pub fn where_to_look(found: Description, tolerance: Int) -> Text {
+  var places = List<Text>()
+  for lead in corrections.leads(found.calls, tolerance) {
+    if lead.in_distance { places.push("the distance of course {lead.call + 1}") }
+    if lead.in_bearing { places.push("the bearing of course {lead.call + 1}") }
+  }
+
+  if found.calls.size < 3 {
+    return "It takes at least three courses to enclose a parcel."
+  }
+
+  if places.is_empty() {
+    return "A course may be missing, or more than one thing may be wrong."
+  }
+
+  if places.size > 3 {
+    return "Many courses could account for it, so check them all against the field notes."
+  }
+
+  "The direction of the gap points to {places.join(", or ")}."
+}

@@ -1,0 +1,117 @@
+// Says whether the boundary closes, and if it doesn't, what might be done.
+import icons { Icon }
+import ../advice
+import ../desk
+import ../prose/corrections { Correction }
+import ../tolerance { Tolerance }
+
+pub view Findings() {
+  <section class="findings" aria-label="Findings" tabindex="-1">
+    <header>
+      <Headline/>
+      <label>
+        "Tolerance"
+        <select value={desk.tolerance} on.change={desk.set_tolerance(value)}>
+          for choice in Tolerance.all { <option value={choice.name}>{choice.label}</option> }
+        </select>
+      </label>
+    </header>
+    <Explanation/>
+    if not desk.corrections.is_empty() {
+      <ol class="corrections">
+        for correction in desk.corrections { <Suggestion correction={correction}/> }
+      </ol>
+    }
+  </section>
+}
+
+view Headline() {
+  (tone, icon, words) = match desk.review.status {
+    :blank => ("quiet", icons.pen_line, "Write the first course")
+    :unreadable if advice.refusals(desk.review.description).all(it => it.problem.is_incomplete()) =>
+      ("quiet", icons.pen_line, "A course is unfinished")
+    :unreadable => ("fault", icons.circle_x, "A course is refused")
+    :unfinished => ("quiet", icons.route, "The boundary is still open")
+    :misses => ("fault", icons.triangle_alert, "The boundary doesn't close")
+    :crossed(_) => ("fault", icons.triangle_alert, "The boundary crosses itself")
+    :closed(_) => ("mended", icons.circle_check, "The boundary closes")
+  }
+
+  <h2 aria-live="polite" class.fault={tone == "fault"} class.mended={tone == "mended"}>
+    <Icon name={icon}/>{words}
+  </h2>
+}
+
+view Explanation() {
+  match desk.review.status {
+    :blank => <p>
+      "Try “thence North 42 degrees East, 120 feet”, or just N 42°15'30\" E 120'. "
+      "Distances can be in feet, meters, yards, rods, chains or links. Words in brackets are skipped."
+    </p>
+    :unreadable => <ul class="refusals">
+      for refusal in advice.refusals(desk.review.description) {
+        <li><strong>"{refusal.name}. "</strong>{advice.explain(refusal.problem)}</li>
+      }
+    </ul>
+    :unfinished | :misses if not desk.corrections.is_empty() => <p>
+      if desk.corrections.size == 1 {
+        "One change would close it. "
+      } else {
+        "Any one of these would close it. "
+      }
+      "Check it against the field notes."
+    </p>
+    :unfinished => <p>"Go on with the next course."</p>
+    :misses => <p>
+      "No common slip explains the gap. "
+      {advice.where_to_look(desk.review.description, desk.tolerance.micrometers)}
+    </p>
+    :crossed(crossing) => <p>
+      "Course {crossing.second + 1} runs into course {crossing.first + 1}, so there's no area to give."
+    </p>
+    :closed(_) => <p>
+      "It ends within {desk.tolerance.label} of where it began, and never crosses itself."
+    </p>
+  }
+}
+
+view Suggestion(correction: Correction) {
+  phrase = (desk.review.description.calls.get(correction.call) else return).phrase
+  changed = correction.changed
+  number = correction.call + 1
+
+  <li>
+    <div>
+      <h3>
+        "Course {number}: {correction.slip.title}"
+        if desk.corrections.size > 1 and desk.corrections[1].rank() > correction.rank() {
+          <span class="badge warning">"Most likely"</span>
+        }
+      </h3>
+      <p class="rewording">
+        {desk.text[phrase.start..changed.start]}
+        <del>{changed.of(desk.text)}</del>
+        <ins>{correction.replacement}</ins>
+        {desk.text[changed.end..phrase.end]}
+      </p>
+      <small>{outcome(correction)}</small>
+    </div>
+    <button
+      class.primary={correction.call == desk.corrections[0].call}
+      aria-label="Apply to course {number}"
+      on.click={desk.write(correction.text)}
+    >
+      "Apply"
+    </button>
+  </li>
+}
+
+fn outcome(correction: Correction) -> Text {
+  system = desk.review.system
+  gap = "Leaves a gap of {system.length(correction.outline.end().reach())}"
+  if correction.verdict is :closed(area) {
+    "{gap}, and encloses {system.area(area)}."
+  } else {
+    "{gap}, but the outline would cross itself."
+  }
+}

@@ -1,0 +1,78 @@
+import test_tabs { css, open_tab }
+import ../helpers { area, gap, lot, marked, open_with }
+
+with test_tabs
+
+fn headline(tab: test_tabs.BrowserTab) -> Text { tab.texts(css(".findings h2")).join("") }
+
+fn explanation(tab: test_tabs.BrowserTab) -> List<Text> {
+  tab.texts(css(".findings > p, .refusals li"))
+}
+
+test "a correction says what it would do, and then does it" {
+  tab = open_tab("/")
+  before = tab.value("Description")
+  expect headline(tab) == "The boundary doesn't close"
+  expect tab.texts(css(".corrections h3")) == ["Course 3: Two digits swapped"]
+  expect tab.texts(css(".corrections :is(del, ins)")) == ["183.25", "138.25"]
+  expect tab.texts(css(".corrections small"))
+    == ["Leaves a gap of 0.00 ft, and encloses 37,969 sq ft."]
+
+  tab.click("Apply to course 3")
+  expect tab.value("Description") == before.replace("183.25", "138.25")
+  expect headline(tab) == "The boundary closes"
+  expect area(tab) == ["37,969 sq ft", "0.872 acres"]
+  expect tab.count(css(".corrections li")) == 0 and marked(tab, "likeliest").is_empty()
+}
+
+test "a correction is only called most likely if no other is as likely" {
+  tab = open_with(lot.replace("West 40", "West 140"))
+  expect tab.texts(css(".corrections li:first-child .badge")) == ["Most likely"]
+  expect tab.count(css(".badge")) == 1
+  tab.type("Description", lot.replace("West 40", "West 70"))
+  expect tab.count(css(".corrections li")) == 2 and tab.count(css(".badge")) == 0
+}
+
+test "the second correction changes its own course" {
+  tab = open_with(lot.replace("West 40", "West 140"))
+  tab.click("Apply to course 2")
+  expect tab.value("Description") == lot.replace(" 40", " 140")
+}
+
+test "the tolerance decides whether a small gap closes" {
+  tab = open_with(lot.replace("West 40", "West 39.63"))
+  expect headline(tab) == "The boundary doesn't close"
+  tab.type("Tolerance", "0.5 ft")
+  expect explanation(tab) == ["It ends within 0.5 ft of where it began, and never crosses itself."]
+  expect gap(tab)[0] == "0.37 ft"
+  tab.type("Tolerance", "0.1 m")
+  expect area(tab)[0] == "Not given"
+}
+
+test "a gap that no slip explains still gets a lead" {
+  tab = open_with(lot.replace("West 40", "West 27.7"))
+  expect explanation(tab) == [
+    "No common slip explains the gap. The direction of the gap points to the distance of course 2, or the distance of course 4.",
+  ]
+  tab.type("Description", lot.replace("West 40", "West 27.7").replace("North 30", "North 17"))
+  expect explanation(tab)[0]
+    .ends_with("A course may be missing, or more than one thing may be wrong.")
+}
+
+test "each refused course is listed with its reason" {
+  tab = open_with("thence N 42°75' E 5 feet; thence West 5 feet; thence N 4 S 5 feet; thence N 4 E")
+  expect headline(tab) == "A course is refused"
+  expect explanation(tab) == [
+    "Course 1. Minutes have to be less than 60.",
+    "Course 3. A bearing starts from North or South, and turns toward East or West.",
+    "Course 4. Give it a distance with a unit, such as 120 feet.",
+  ]
+  tab.type("Description", "thence N 4 E")
+  expect headline(tab) == "A course is unfinished"
+}
+
+test "a crossing names its two courses, and marks them" {
+  tab = open_with("North 10 ft\nEast 20 ft\nNorth 10 ft\nWest 10 ft\nSouth 20 ft\nWest 10 ft")
+  expect explanation(tab) == ["Course 5 runs into course 2, so there's no area to give."]
+  expect marked(tab, "crossing") == ["East 20 ft", "South 20 ft"]
+}
