@@ -3,6 +3,7 @@ import ./figures { System }
 import ./prose/description { Description, courses_of }
 import ./prose/distance
 import ./survey/outline { Crossing, Outline }
+import ./survey/plane { Line }
 
 // An open boundary is `unfinished` until its words say that it has come back to the beginning.
 pub type Status =
@@ -51,6 +52,17 @@ fn system_of(found: Description) -> System {
     call => call.parts.any(part => part.role == :unit and distance.unit(part.word) == :meter)
   )
   if metric * 2 > found.calls.size { :meters } else { :feet }
+}
+
+// The ties, laid out so that they end at the point of beginning.
+pub fn Review.tie_lines(self) -> List<Line> {
+  courses = courses_of(@description.ties)
+  if courses.size < @description.ties.size { return [] }
+  traced = Outline(courses)
+  traced.sides.map(side => Line {
+    from: side.from.minus(traced.end()),
+    to: side.to.minus(traced.end()),
+  })
 }
 
 // In micrometers. It's none while part of the boundary can't be read, since the end isn't known.

@@ -39,6 +39,15 @@ pub fn Sheet.path(self, lines: [Line]) -> Text {
   ([first.from] + lines.map(line => line.to)).map(point => @spot(point).coordinates()).join(" ")
 }
 
+// Where two lines that meet do so. It's none if they lie along each other.
+pub fn Sheet.meeting(self, first: Line, second: Line) -> Spot? {
+  (a, b, c, d) = (@spot(first.from), @spot(first.to), @spot(second.from), @spot(second.to))
+  slant = (b.x - a.x) * (d.y - c.y) - (b.y - a.y) * (d.x - c.x)
+  if slant.abs() < 1.0 { return none }
+  share = (((c.x - a.x) * (d.y - c.y) - (c.y - a.y) * (d.x - c.x)) / slant).clamp(0.0, 1.0)
+  Spot { x: a.x + share * (b.x - a.x), y: a.y + share * (b.y - a.y) }
+}
+
 // Where a line's label goes. It's turned by `degrees` to lie along the line without being upside
 // down, and `outward` is -1 if the outside of the figure is then above it, or else 1.
 pub data Caption { middle: Spot, degrees: F64, outward: F64, room: F64 }

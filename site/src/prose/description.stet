@@ -29,6 +29,10 @@ pub fn Description.is_readable(self) -> Bool {
   @ties.all(call => call.reading is :good(_)) and @calls.all(call => call.reading is :good(_))
 }
 
+pub fn Description.call_at(self, offset: Int) -> Size? {
+  @calls.find_last_where(call => call.clause.start <= offset)
+}
+
 // The courses up to the first call that's refused, since nothing after that has a place to start.
 pub fn courses_of(calls: [Call]) -> List<Course> {
   claim result.size <= calls.size

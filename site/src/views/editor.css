@@ -48,6 +48,8 @@ mark {
   text-underline-offset: 0.3em;
 }
 
+mark.current { background: color-mix(in srgb, var(--color) 24%, transparent); }
+
 mark::before {
   content: attr(data-course);
   position: absolute;

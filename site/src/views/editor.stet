@@ -1,4 +1,5 @@
 // A plain textarea, laid over a copy of its text that carries the tints and underlines.
+import ../attention
 import ../desk
 import ../marking { Mark }
 
@@ -27,14 +28,23 @@ pub view Editor() {
         spellcheck="false"
         autocapitalize="off"
         value={desk.text}
-        on.input={desk.write(value)}
+        on.input={
+          desk.write(value)
+          attention.follow_caret(event.selection)
+        }
+        on.selectionchange={attention.follow_caret(event.selection)}
+        on.blur={attention.follow_caret(none)}
       ></textarea>
     </div>
   </div>
 }
 
 view Marked(mark: Mark) {
-  <mark data-tone={mark.tone} data-course={mark.call.map(call => call + 1)}>
+  <mark
+    class.current={mark.call is not none and mark.call == attention.course}
+    data-tone={mark.tone}
+    data-course={mark.call.map(call => call + 1)}
+  >
     {mark.before}
     if not mark.doubted.is_empty() { <span class="doubted">{mark.doubted}</span> }
     {mark.after}

@@ -1,6 +1,7 @@
 // Says whether the boundary closes, and if it doesn't, what might be done.
 import icons { Icon }
 import ../advice
+import ../attention
 import ../desk
 import ../prose/corrections { Correction }
 import ../tolerance { Tolerance }
@@ -50,7 +51,12 @@ view Explanation() {
     </p>
     :unreadable => <ul class="refusals">
       for refusal in advice.refusals(desk.review.description) {
-        <li><strong>"{refusal.name}. "</strong>{advice.explain(refusal.problem)}</li>
+        <li>
+          <button class="link" on.click={attention.go_to(refusal.phrase)}>
+            {refusal.name}
+          </button>". "
+          {advice.explain(refusal.problem)}
+        </li>
       }
     </ul>
     :unfinished | :misses if not desk.corrections.is_empty() => <p>
@@ -80,7 +86,12 @@ view Suggestion(correction: Correction) {
   changed = correction.changed
   number = correction.call + 1
 
-  <li>
+  <li
+    on.pointerenter={attention.point_at(correction.call)}
+    on.pointerleave={attention.point_at(none)}
+    on.focusin={attention.point_at(correction.call)}
+    on.focusout={attention.point_at(none)}
+  >
     <div>
       <h3>
         "Course {number}: {correction.slip.title}"
@@ -99,11 +110,17 @@ view Suggestion(correction: Correction) {
     <button
       class.primary={correction.call == desk.corrections[0].call}
       aria-label="Apply to course {number}"
-      on.click={desk.write(correction.text)}
+      on.click={apply(correction)}
     >
       "Apply"
     </button>
   </li>
+}
+
+// The suggestion goes from under the pointer, and so never hears it leave.
+fn apply(correction: Correction) {
+  desk.write(correction.text)
+  attention.point_at(none)
 }
 
 fn outcome(correction: Correction) -> Text {

@@ -23,7 +23,11 @@ text {
 .land { fill: var(--land); }
 .corner { fill: var(--chart); stroke: var(--ink); stroke-width: 1.5; }
 
-.side { --color: var(--ink); }
+.side { --color: var(--ink); cursor: pointer; }
+.side:is([data-tone="likeliest"], [data-tone="suspect"]) { --color: var(--doubt); }
+.side[data-tone="crossing"] { --color: var(--fault); }
+.side .halo { stroke: var(--color); stroke-width: calc(12px * var(--pen)); opacity: 0; transition: opacity 120ms; }
+.side.current .halo { opacity: 0.2; }
 .side .ink { stroke: var(--color); stroke-width: calc(2.25px * var(--pen)); }
 .side text { fill: var(--color); }
 .number-tag circle { fill: var(--color); }
@@ -36,6 +40,20 @@ text {
   stroke-width: calc(2px * var(--pen));
   stroke-dasharray: calc(1px * var(--pen)) calc(5px * var(--pen));
 }
+
+.ties, .preview {
+  stroke-width: calc(1.75px * var(--pen));
+  stroke-dasharray: calc(7px * var(--pen)) calc(6px * var(--pen));
+}
+
+.ties { stroke: var(--muted-foreground); }
+.preview { stroke: var(--mended); opacity: 0.8; }
+.crossing { fill: none; stroke: var(--fault); stroke-width: 2; }
+
+.legend, .invitation { position: absolute; margin: 0; pointer-events: none; }
+.legend { top: 14px; left: 16px; color: var(--mended); font-size: 0.8125rem; font-weight: 600; }
+.legend::before { content: ""; display: inline-block; width: 1.6rem; margin-right: 0.5rem; border-top: 2px dashed; vertical-align: middle; }
+.invitation { inset: 45% 1rem auto; color: var(--muted-foreground); font: italic 1.15rem var(--font-heading); text-align: center; }
 
 .beginning path { fill: var(--ink); stroke: var(--chart); stroke-width: 1.5; }
 .beginning text { font-size: 11px; font-weight: 700; letter-spacing: 0.04em; }

@@ -1,16 +1,29 @@
 // The drawing of the boundary, which surveyors call a plat.
 import extra/zoomable { Zoom, Zoomable }
+import ../attention
 import ../desk
+import ../marking
 import ../sheet { Sheet, Spot }
-import ../survey/plane { Point, origin }
+import ../survey/plane { Line, Point, origin }
 
 var zoom = Zoom()
 
 // Pens and lettering keep their size while the ground is enlarged.
 live pen = 1.0 / @zoom.scale
 live sides = desk.review.outline.sides
-live sheet = Sheet.fitting([origin] + @sides.map(side => side.to), 720.0, 560.0)
+live ties = desk.review.tie_lines()
+live previewed = attention.preview.map(it => it.outline.sides[it.call..].list()) else []
+live sheet = Sheet.fitting(points_to_show(), 720.0, 560.0)
 live is_clockwise = desk.review.outline.is_clockwise()
+
+// There's room for every preview, so that the sheet holds still under the pointer. A landmark
+// that's far away is left off, since the parcel would shrink to a dot.
+fn points_to_show() -> List<Point> {
+  reach = F64(desk.review.outline.perimeter()) / 3.0
+  near_ties = @ties.map(tie => tie.from).filter(point => point.reach() <= reach)
+  previews = desk.corrections.flat_map(it => it.outline.sides)
+  [origin] + (@sides + previews).map(side => side.to) + near_ties
+}
 
 pub view Plat() {
   <div class="plat" style.--pen={@pen}>
@@ -21,10 +34,18 @@ pub view Plat() {
         aria-label="The boundary, with north at the top"
       >
         if desk.review.status is :closed(_) { <polygon class="land" points={@sheet.path(@sides)}/> }
+        if not @ties.is_empty() { <polyline class="ties" points={@sheet.path(@ties)}/> }
+        if not @previewed.is_empty() {
+          <polyline class="preview" points={@sheet.path(@previewed)}/>
+        }
         if desk.review.status is :unfinished | :misses { <Gap/> }
         for index, _ in @sides key index { <Side index={index}/> }
         for index, side in @sides key index {
           <circle class="corner" r="3.5" transform={pinned(@sheet.spot(side.to))}/>
+        }
+        if desk.review.status is :crossed(crossing)
+            and @sheet.meeting(@sides[crossing.first], @sides[crossing.second]) is some(spot) {
+          <circle class="crossing" r="13" transform={pinned(spot)}/>
         }
         if not @sides.is_empty() {
           <Beginning/>
@@ -33,6 +54,12 @@ pub view Plat() {
       </svg>
     </Zoomable>
     <NorthArrow/>
+    if attention.preview is some(correction) {
+      <p class="legend">"With course {correction.call + 1} corrected"</p>
+    }
+    if desk.review.status is :blank {
+      <p class="invitation">"The boundary will be drawn here as you write."</p>
+    }
   </div>
 }
 
@@ -45,7 +72,16 @@ view Side(index: Size) {
   has_room = caption.room * @zoom.scale > 104.0
   badge_offset = caption.outward * (if has_room { 33.0 } else { 15.0 })
 
-  <g class="side" data-course={index + 1}>
+  <g
+    class="side"
+    class.current={attention.course == index}
+    data-course={index + 1}
+    data-tone={marking.tone_of(index, desk.review, desk.corrections)}
+    on.pointerenter={attention.point_at(index)}
+    on.pointerleave={attention.point_at(none)}
+    on.click={attention.go_to_course(index)}
+  >
+    <polyline class="halo" points={@sheet.path([side])}/>
     <polyline class="ink" points={@sheet.path([side])}/>
     <g transform="{pinned(caption.middle)} rotate({caption.degrees})">
       if has_room {
@@ -64,7 +100,7 @@ view Gap() {
   end = desk.review.outline.end()
 
   <g class="gap" class.misses={desk.review.status is :misses}>
-    <polyline points={@sheet.path([plane.Line { from: end, to: origin }])}/>
+    <polyline points={@sheet.path([Line { from: end, to: origin }])}/>
     <circle r="9" transform={pinned(@sheet.spot(end))}/>
   </g>
 }
@@ -72,12 +108,12 @@ view Gap() {
 // The label goes on the side that's away from the middle of the sheet.
 view Beginning() {
   spot = @sheet.spot(origin)
+  away = (spot.y - @sheet.height / 2.0).atan2(spot.x - @sheet.width / 2.0)
 
   <g class="beginning" transform={pinned(spot)}>
+    <title>"Point of beginning"</title>
     <path d="M0 -8 L7 5 H-7 Z"/>
-    <text y={if spot.y < @sheet.height / 2.0 { -20 } else { 20 }}>
-      "P.O.B."
-    </text>
+    <text x={away.cos() * 32.0} y={away.sin() * 22.0}>"P.O.B."</text>
   </g>
 }
 

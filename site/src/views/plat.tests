@@ -1,0 +1,61 @@
+import test_tabs { BrowserTab, css, open_tab }
+import ../helpers { lot, open_with }
+
+with test_tabs
+
+fn points(tab: BrowserTab, selector: Str) -> Text? { tab.attribute(css(selector), "points") }
+
+// The lot's 30 feet fill 448 units of the sheet, so its 40 feet take 597.33.
+test "the lot is drawn to scale, with north up and each side labeled" {
+  tab = open_with(lot)
+  expect points(tab, ".land") == "61.33,504.00 61.33,56.00 658.67,56.00 658.67,504.00 61.33,504.00"
+  expect points(tab, `.side[data-course="2"] .ink`) == "61.33,56.00 658.67,56.00"
+  expect tab.texts(css(`.side[data-course="2"] text`)) == ["due East", "40.00 ft", "2"]
+  expect tab.texts(css(".scale-bar text")) == ["5 ft"]
+}
+
+test "the gap runs from the end to the start" {
+  tab = open_with("North 30 ft\nEast 40 ft")
+  expect points(tab, ".gap polyline") == "658.67,56.00 61.33,504.00"
+}
+
+test "the likeliest correction is previewed, until another is pointed at" {
+  tab = open_with(lot.replace("West 40", "West 20"))
+  expect tab.texts(css(".legend")) == ["With course 2 corrected"]
+  expect points(tab, ".preview") == "61.33,56.00 360.00,56.00 360.00,504.00 61.33,504.00"
+  tab.hover("Apply to course 4")
+  expect tab.texts(css(".legend")) == ["With course 4 corrected"]
+  expect points(tab, ".preview") == "658.67,504.00 61.33,504.00"
+  tab.click("Apply to course 4")
+  expect tab.count(css(".preview")) == 0 and tab.count(css(".side.current")) == 0
+}
+
+test "a crossing is ringed where it happens" {
+  tab = open_with("North 10 ft\nEast 20 ft\nNorth 10 ft\nWest 10 ft\nSouth 20 ft\nWest 10 ft")
+  expect tab.attribute(css(".crossing"), "transform") == "translate(360.00,280.00) scale(1)"
+}
+
+test "ties lead up to the point of beginning, and aren't sides" {
+  tab = open_with("Commencing at an oak; thence East 2 feet to the point of beginning; {lot}")
+  expect tab.count(css(".side")) == 4
+  expect points(tab, ".ties") == "56.00,497.14 84.95,497.14"
+}
+
+test "a course lights up on the plat while the caret is in it" {
+  tab = open_with(lot)
+  expect tab.attribute(css(".side.current"), "data-course") == "4"
+  tab.click(css(`.side[data-course="2"] .number-tag`))
+  expect tab.is_focused("Description")
+  expect tab.texts(css("mark.current")) == ["East 40 feet"]
+}
+
+test "a click in the words picks out its course" {
+  tab = open_tab("/")
+  tab.resize(1366, 800)
+  phrase = tab.bounding_box(css(`mark[data-course="5"]`))
+  field = tab.bounding_box("Description")
+  tab.point_at("Description", phrase.x - field.x + 20.0, phrase.y - field.y + 8.0)
+  tab.pointer_down()
+  tab.pointer_up()
+  expect tab.attribute(css(".side.current"), "data-course") == "5"
+}
