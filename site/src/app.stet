@@ -1,6 +1,7 @@
 // An editor for land descriptions, which draws the boundary as it's typed.
 import icons { Icon }
 import extra/panes { Pane, Panes }
+import ./views/course_table { CourseTable }
 import ./views/editor { Editor }
 import ./views/findings { Findings }
 import ./views/plat { Plat }
@@ -21,6 +22,7 @@ view Page() {
           }
         </Panes>
       </div>
+      <CourseTable/>
     </main>
   </div>
 }

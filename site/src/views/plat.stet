@@ -74,6 +74,7 @@ view Side(index: Size) {
 
   <g
     class="side"
+    role="presentation"
     class.current={attention.course == index}
     data-course={index + 1}
     data-tone={marking.tone_of(index, desk.review, desk.corrections)}

@@ -1,0 +1,64 @@
+// The table of courses under the bench.
+import browser
+import icons { Icon }
+import extra/data_table { column }
+import ../attention
+import ../desk
+import ../traverse
+
+const columns = [
+  column("number", "Course", sortable: false),
+  column("bearing", "Bearing", sortable: false),
+  column("distance", "Distance", sortable: false, numeric: true),
+  column("latitude", "Latitude", sortable: false, numeric: true),
+  column("departure", "Departure", sortable: false, numeric: true),
+  column("northing", "Northing", sortable: false, numeric: true),
+  column("easting", "Easting", sortable: false, numeric: true),
+]
+
+live rows = traverse.rows(desk.review.outline, desk.review.system)
+
+fn download() {
+  Files.download(File([traverse.to_csv(@rows, desk.review.system)], "courses.csv"))
+}
+
+pub view CourseTable() {
+  live table = data_table.table(@rows, row => "{row.number}", columns, is_paged: false)
+  is_whole = @rows.size == desk.review.description.calls.size
+
+  <section class="courses">
+    <header>
+      <h2>"Table of courses"</h2>
+      <button class="ghost" disabled={@rows.is_empty() or not is_whole} on.click={download()}>
+        <Icon name={icons.download}/>"Download CSV"
+      </button>
+    </header>
+    <data_table.Table
+      table={@table}
+      label="Courses"
+      empty="There are no courses yet."
+      cards={false}
+    >
+      view cell(row, field) {
+        if field == "number" {
+          <button
+            class="link"
+            aria-label="Go to course {row.number}"
+            on.click={attention.go_to_course(row.number - 1)}
+          >
+            {row.number}
+          </button>
+        } else {
+          "{@table.cell_text(row, field)}"
+        }
+      }
+    </data_table.Table>
+    <p class="muted">
+      if not is_whole {
+        <strong>"The table stops at course {@rows.size + 1}, which can't be read. "</strong>
+      }
+      "Figures are in {desk.review.system.name}. Latitude and departure are how far a course goes north and east. "
+      "Northing and easting are where it ends, from the point of beginning."
+    </p>
+  </section>
+}
