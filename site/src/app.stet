@@ -1,10 +1,13 @@
 // An editor for land descriptions, which draws the boundary as it's typed.
 import icons { Icon }
 import extra/panes { Pane, Panes }
+import widgets/dialog
+import ./desk
 import ./views/course_table { CourseTable }
 import ./views/editor { Editor }
 import ./views/findings { Findings }
 import ./views/plat { Plat }
+import ./views/toolbar { Toolbar }
 import ./views/totals { Totals }
 
 const layout = [Pane { label: "Description", least: 340 }, Pane { label: "Drawing", least: 380 }]
@@ -13,6 +16,7 @@ view Page() {
   <div class="page">
     <header class="masthead">
       <h1><Icon name={icons.drafting_compass}/>"Boundary Description Writer"</h1>
+      <Toolbar/>
     </header>
     <main>
       <div class="bench">
@@ -24,12 +28,21 @@ view Page() {
       </div>
       <CourseTable/>
     </main>
+    <dialog.ConfirmDialog/>
   </div>
 }
 
 view Words() {
   <section class="words">
-    <Editor/>
+    <header>
+      <input
+        aria-label="Parcel name"
+        placeholder="Untitled parcel"
+        value={desk.parcel.name}
+        on.input={desk.rename(value)}
+      />
+    </header>
+    <Editor key={desk.open_id}/>
     <Findings/>
   </section>
 }

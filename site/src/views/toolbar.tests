@@ -1,0 +1,85 @@
+import test_tabs { BrowserTab, css, open_tab }
+import ../helpers { area, lot, open_with }
+
+with test_tabs
+
+fn pick(tab: BrowserTab, menu: Str, item: Str) {
+  tab.click(menu)
+  tab.click(item)
+}
+
+fn delete(tab: BrowserTab, answer: Str) {
+  pick(tab, "Parcels", "Delete this parcel…")
+  tab.click(answer)
+}
+
+test "a parcel's name, words and tolerance outlast a reload" {
+  tab = open_tab("/")
+  tab.click("New")
+  tab.type("Parcel name", "Lot 9")
+  tab.type("Description", lot)
+  tab.type("Tolerance", "1 ft")
+  tab.reload()
+  expect (tab.value("Parcel name"), tab.value("Description"), tab.value("Tolerance"))
+    == ("Lot 9", lot, "one_foot")
+}
+
+test "opening an example leaves the work that was open on the shelf" {
+  tab = open_with(lot)
+  pick(tab, "Examples", "Crosses itself")
+  expect area(tab)[1] == "The outline crosses itself"
+  pick(tab, "Parcels", "Gull Point lot")
+  expect tab.value("Description") == lot
+}
+
+test "the other examples show what their names say" {
+  tab = open_tab("/")
+  pick(tab, "Examples", "East for west, in chains")
+  expect tab.texts(css(".corrections h3"))[0].starts_with("Course 4: East and west mixed up")
+  tab.click("Apply to course 4")
+  expect area(tab)[1] == "7.060 acres"
+  pick(tab, "Examples", "Metric, from a landmark")
+  expect area(tab) == ["1,857.8 sq m", "0.186 hectares"]
+}
+
+test "pressing New twice makes one blank parcel" {
+  tab = open_tab("/")
+  tab.click("New")
+  tab.click("New")
+  tab.click("Parcels")
+  expect tab.texts(css("[role=menuitemradio]")) == ["Gull Point lot", "Untitled parcel"]
+}
+
+test "deleting asks first, and the last parcel leaves a blank one" {
+  tab = open_with(lot)
+  delete(tab, "Cancel")
+  expect tab.value("Description") == lot
+  delete(tab, "Delete")
+  expect (tab.value("Parcel name"), tab.value("Description")) == ("", "")
+}
+
+test "two tabs can work on different parcels at once" {
+  (first, second) = (open_tab("/"), open_tab("/"))
+  second.click("New")
+  first.type("Description", lot)
+  second.type("Description", "North 5 feet")
+  expect first.value("Description") == lot
+  pick(first, "Parcels", "Untitled parcel")
+  expect first.value("Description") == "North 5 feet"
+  delete(second, "Delete")
+  expect first.value("Description") == lot
+}
+
+test "the editor goes on working when nothing can be saved" {
+  tab = open_tab("/")
+  tab.set_storage_full(true)
+  tab.type("Description", lot)
+  expect tab.value("Description") == lot and area(tab)[0] == "1,200 sq ft"
+}
+
+test "saved text that's damaged gives way to the example" {
+  tab = open_tab("/")
+  tab.store(:local, "shelf", `{"parcels":[],"next_id":0,"last_opened":0}`)
+  tab.reload()
+  expect tab.value("Parcel name") == "Gull Point lot"
+}
