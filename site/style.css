@@ -38,22 +38,7 @@
 .toolbar { display: flex; gap: 0.25rem; }
 
 .bench { border-bottom: 1px solid var(--border); }
-.words, .drawing { display: flex; flex-direction: column; height: 100%; }
-.words { background: var(--paper); }
-.words > header { display: flex; align-items: center; gap: 0.25rem; padding: 0.9rem 1.25rem 0; }
-
-.words > header input {
-  flex: 1;
-  min-width: 0;
-  padding-inline: 0.5rem;
-  border-color: transparent;
-  background: none;
-  box-shadow: none;
-  color: var(--ink);
-  font: 600 1.4rem var(--font-heading);
-}
-
-.words > header input:hover { border-color: var(--border); }
+.drawing { display: flex; flex-direction: column; height: 100%; }
 
 /* The top of what's below stays in sight, to show that there's more. */
 @media screen and (min-width: 761px) {

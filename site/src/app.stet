@@ -2,18 +2,16 @@
 import icons { Icon }
 import extra/panes { Pane, Panes }
 import widgets/dialog
-import ./desk
 import ./views/course_table { CourseTable }
-import ./views/editor { Editor }
-import ./views/findings { Findings }
 import ./views/plat { Plat }
 import ./views/toolbar { Toolbar }
 import ./views/totals { Totals }
+import ./views/words { Words, hear_undo_keys, hear_undo_menu }
 
 const layout = [Pane { label: "Description", least: 340 }, Pane { label: "Drawing", least: 380 }]
 
 view Page() {
-  <div class="page">
+  <div class="page" on.keydown={hear_undo_keys(event)} on.beforeinput={hear_undo_menu(event)}>
     <header class="masthead">
       <h1><Icon name={icons.drafting_compass}/>"Boundary Description Writer"</h1>
       <Toolbar/>
@@ -30,21 +28,6 @@ view Page() {
     </main>
     <dialog.ConfirmDialog/>
   </div>
-}
-
-view Words() {
-  <section class="words">
-    <header>
-      <input
-        aria-label="Parcel name"
-        placeholder="Untitled parcel"
-        value={desk.parcel.name}
-        on.input={desk.rename(value)}
-      />
-    </header>
-    <Editor key={desk.open_id}/>
-    <Findings/>
-  </section>
 }
 
 view Drawing() {

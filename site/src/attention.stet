@@ -1,6 +1,5 @@
 // Which course the person is looking at, so that the words, the plat and the table can all show it.
 import ./desk
-import ./prose/tokens { Span }
 
 var caret: Int? = none
 var pointed: Size? = none
@@ -19,12 +18,12 @@ pub fn follow_caret(selection: (Int, Int)?) {
   @pointed = none
 }
 
-pub fn go_to(phrase: Span) {
+pub fn place_caret(offset: Size) {
   Window.focus("description")
-  Window.place_caret("description", desk.text[..phrase.end])
-  @caret = phrase.end
+  Window.place_caret("description", desk.text[..offset])
+  @caret = offset
 }
 
 pub fn go_to_course(call: Size) {
-  go_to((desk.review.description.calls.get(call) else return).phrase)
+  place_caret((desk.review.description.calls.get(call) else return).phrase.end)
 }

@@ -1,12 +1,17 @@
 // The parcel that's being worked on, and what follows from it. Every change is saved at once.
 import storage
 import ./examples
+import ./history { History }
 import ./prose/corrections
 import ./review { Review }
-import ./shelf { Change, Parcel, Shelf }
+import ./shelf { Parcel, Shelf }
 import ./tolerance { Tolerance }
 
-live saved = storage.slot("shelf", Shelf(examples.gull_point))
+// This is only ever about the open parcel, and is dropped if another tab saves anything.
+pub var history = History()
+
+live saved =
+  storage.slot("shelf", Shelf(examples.gull_point), on.outside_change: @history = History())
 
 // Each tab has its own parcel open.
 var chosen_id = @saved.value.last_opened
@@ -20,22 +25,38 @@ pub live tolerance = @parcel.tolerance
 pub live review = Review(@text, @tolerance.micrometers)
 pub live corrections = corrections.find(@text, @tolerance.micrometers)
 
-pub fn write(words: Str) { save(:text(words)) }
+pub fn type_text(words: Str) { save_key(Parcel { ..@parcel, text: words }) }
+pub fn type_name(name: Str) { save_key(Parcel { ..@parcel, name }) }
+pub fn rewrite(words: Str) { save_step(Parcel { ..@parcel, text: words }) }
+pub fn set_tolerance(choice: Tolerance) { save_step(Parcel { ..@parcel, tolerance: choice }) }
 
-pub fn rename(name: Str) { save(:name(name)) }
+pub fn undo() { save(@history.undo(@parcel)) }
+pub fn redo() { save(@history.redo(@parcel)) }
 
-pub fn set_tolerance(choice: Tolerance) { save(:tolerance(choice)) }
+fn save_key(changed: Parcel) {
+  @history.record_key(@parcel, Clock.now())
+  save(changed)
+}
 
-fn save(change: Change) {
+fn save_step(changed: Parcel) {
+  @history.record_step(@parcel)
+  save(changed)
+}
+
+fn save(take changed: Parcel) {
   id = @open_id
-  @saved.change(it => it.apply(id, change))
+  @saved.change(it => it.update(id, changed))
 }
 
 pub fn open(id: Int) {
+  if id != @open_id { @history = History() }
   @chosen_id = id
   @saved.change(it => it.last_opened = id)
 }
 
 pub fn add(new_parcel: Parcel) { open(@saved.change(it => it.add(new_parcel))) }
 
-pub fn remove(id: Int) { @saved.change(it => it.remove(id)) }
+pub fn remove(id: Int) {
+  @history = History()
+  @saved.change(it => it.remove(id))
+}

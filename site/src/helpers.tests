@@ -5,8 +5,14 @@ pub const lot = "thence North 30 feet; thence East 40 feet; thence South 30 feet
 
 pub fn open_with(text: Str) -> BrowserTab {
   tab = open_tab("/")
-  tab.type(css("textarea"), text)
+  write(tab, text)
   tab
+}
+
+// This pastes, which is much quicker than typing a key at a time.
+pub fn write(tab: BrowserTab, text: Str) {
+  tab.type("Description", "")
+  if not text.is_empty() { tab.paste("Description", text) }
 }
 
 pub fn gap(tab: BrowserTab) -> List<Text> { tab.texts(css("#gap dd")) }

@@ -8,8 +8,6 @@ pub fn Parcel.title(self) -> Str {
   if @name.is_blank() { "Untitled parcel" } else { @name }
 }
 
-pub type Change = name(Text) | text(Text) | tolerance(Tolerance)
-
 // An id is never used twice, so a tab that's behind can't mistake one parcel for another.
 pub type Shelf { pub readonly parcels: Map<Int, Parcel>, next_id: Int, pub last_opened: Int }
   claim @parcels.size > 0
@@ -37,15 +35,11 @@ pub fn Shelf.add(edit self, parcel: Parcel) -> Int {
   @next_id - 1
 }
 
-pub fn Shelf.apply(edit self, id: Int, change: Change) {
+pub fn Shelf.update(edit self, id: Int, parcel: Parcel) {
+  claim if old @parcels.has(id) { @parcels.get(id) == parcel }
   claim every other_id, other in old @parcels { other_id == id or @parcels.get(other_id) == other }
 
-  edit parcel = @parcels.get(id) else return
-  match change {
-    :name(name) => parcel.name = name
-    :text(text) => parcel.text = text
-    :tolerance(choice) => parcel.tolerance = choice
-  }
+  if @parcels.has(id) { @parcels[id] = parcel }
 }
 
 // A blank parcel takes the place of the last one.

@@ -29,7 +29,7 @@ pub view Editor() {
         autocapitalize="off"
         value={desk.text}
         on.input={
-          desk.write(value)
+          desk.type_text(value)
           attention.follow_caret(event.selection)
         }
         on.selectionchange={attention.follow_caret(event.selection)}

@@ -52,7 +52,7 @@ view Explanation() {
     :unreadable => <ul class="refusals">
       for refusal in advice.refusals(desk.review.description) {
         <li>
-          <button class="link" on.click={attention.go_to(refusal.phrase)}>
+          <button class="link" on.click={attention.place_caret(refusal.phrase.end)}>
             {refusal.name}
           </button>". "
           {advice.explain(refusal.problem)}
@@ -119,7 +119,7 @@ view Suggestion(correction: Correction) {
 
 // The suggestion goes from under the pointer, and so never hears it leave.
 fn apply(correction: Correction) {
-  desk.write(correction.text)
+  desk.rewrite(correction.text)
   attention.point_at(none)
 }
 

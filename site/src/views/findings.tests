@@ -1,5 +1,5 @@
 import test_tabs { css, open_tab }
-import ../helpers { area, gap, lot, marked, open_with }
+import ../helpers { area, gap, lot, marked, open_with, write }
 
 with test_tabs
 
@@ -29,7 +29,7 @@ test "a correction is only called most likely if no other is as likely" {
   tab = open_with(lot.replace("West 40", "West 140"))
   expect tab.texts(css(".corrections li:first-child .badge")) == ["Most likely"]
   expect tab.count(css(".badge")) == 1
-  tab.type("Description", lot.replace("West 40", "West 70"))
+  write(tab, lot.replace("West 40", "West 70"))
   expect tab.count(css(".corrections li")) == 2 and tab.count(css(".badge")) == 0
 }
 
@@ -54,7 +54,7 @@ test "a gap that no slip explains still gets a lead" {
   expect explanation(tab) == [
     "No common slip explains the gap. The direction of the gap points to the distance of course 2, or the distance of course 4.",
   ]
-  tab.type("Description", lot.replace("West 40", "West 27.7").replace("North 30", "North 17"))
+  write(tab, lot.replace("West 40", "West 27.7").replace("North 30", "North 17"))
   expect explanation(tab)[0]
     .ends_with("A course may be missing, or more than one thing may be wrong.")
 }

@@ -1,5 +1,5 @@
 import test_tabs { BrowserTab, css, open_tab }
-import ../helpers { area, lot, open_with }
+import ../helpers { area, lot, open_with, write }
 
 with test_tabs
 
@@ -17,7 +17,7 @@ test "a parcel's name, words and tolerance outlast a reload" {
   tab = open_tab("/")
   tab.click("New")
   tab.type("Parcel name", "Lot 9")
-  tab.type("Description", lot)
+  write(tab, lot)
   tab.type("Tolerance", "1 ft")
   tab.reload()
   expect (tab.value("Parcel name"), tab.value("Description"), tab.value("Tolerance"))
@@ -61,7 +61,7 @@ test "deleting asks first, and the last parcel leaves a blank one" {
 test "two tabs can work on different parcels at once" {
   (first, second) = (open_tab("/"), open_tab("/"))
   second.click("New")
-  first.type("Description", lot)
+  write(first, lot)
   second.type("Description", "North 5 feet")
   expect first.value("Description") == lot
   pick(first, "Parcels", "Untitled parcel")
@@ -73,7 +73,7 @@ test "two tabs can work on different parcels at once" {
 test "the editor goes on working when nothing can be saved" {
   tab = open_tab("/")
   tab.set_storage_full(true)
-  tab.type("Description", lot)
+  write(tab, lot)
   expect tab.value("Description") == lot and area(tab)[0] == "1,200 sq ft"
 }
 
