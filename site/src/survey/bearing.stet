@@ -95,8 +95,14 @@ pub fn Bearing.due(point: Compass) -> Bearing {
   }
 }
 
-pub fn Bearing.label(self) -> Text {
+// Such as N 42°05'30" E.
+pub fn Bearing.label(self) -> Text { @spelled(@from.letter, @toward.letter) }
+
+// Such as North 42°05'30" East.
+pub fn Bearing.in_words(self) -> Text { @spelled(@from.word, @toward.word) }
+
+fn Bearing.spelled(self, from: Str, toward: Str) -> Text {
   if @angle.ticks == 0 { return "due {@from.word}" }
   if @angle.ticks == right_angle { return "due {@toward.word}" }
-  "{@from.letter} {@angle.label()} {@toward.letter}"
+  "{from} {@angle.label()} {toward}"
 }

@@ -20,7 +20,7 @@ h2.mended { color: var(--mended); }
 p { margin: 0.25rem 0 0; }
 .refusals, .corrections { display: grid; gap: 0.5rem; margin: 0.6rem 0 0; padding: 0; list-style: none; }
 
-.corrections li {
+.offer {
   display: flex;
   align-items: center;
   justify-content: space-between;
@@ -32,7 +32,8 @@ p { margin: 0.25rem 0 0; }
   background: var(--paper);
 }
 
-.corrections button { flex: none; }
+.offer.closing { margin-top: 0.6rem; }
+.offer button { flex: none; }
 h3 { display: flex; flex-wrap: wrap; align-items: center; gap: 0 0.5rem; margin: 0; color: var(--doubt); font: 600 0.85rem/1.5 var(--font-sans); }
 small { color: var(--muted-foreground); }
 

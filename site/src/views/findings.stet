@@ -2,6 +2,7 @@
 import icons { Icon }
 import ../advice
 import ../attention
+import ../closing
 import ../desk
 import ../prose/corrections { Correction }
 import ../tolerance { Tolerance }
@@ -67,7 +68,7 @@ view Explanation() {
       }
       "Check it against the field notes."
     </p>
-    :unfinished => <p>"Go on with the next course."</p>
+    :unfinished => <NextCourse/>
     :misses => <p>
       "No common slip explains the gap. "
       {advice.where_to_look(desk.review.description, desk.tolerance.micrometers)}
@@ -81,12 +82,30 @@ view Explanation() {
   }
 }
 
+view NextCourse() {
+  if closing.propose(desk.text, desk.review, desk.tolerance.micrometers) is some(last) {
+    <p>"Go on with the next course, or finish with a straight line home."</p>
+    <div class="offer closing">
+      <div>
+        <p class="rewording">{last.phrase}</p>
+        <small>
+          "This is worked out from the other courses, so it would hide any slip in them."
+        </small>
+      </div>
+      <button on.click={desk.rewrite(last.text)}>"Add this course"</button>
+    </div>
+  } else {
+    <p>"Go on with the next course."</p>
+  }
+}
+
 view Suggestion(correction: Correction) {
   phrase = (desk.review.description.calls.get(correction.call) else return).phrase
   changed = correction.changed
   number = correction.call + 1
 
   <li
+    class="offer"
     on.pointerenter={attention.point_at(correction.call)}
     on.pointerleave={attention.point_at(none)}
     on.focusin={attention.point_at(correction.call)}

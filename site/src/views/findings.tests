@@ -76,3 +76,19 @@ test "a crossing names its two courses, and marks them" {
   expect explanation(tab) == ["Course 5 runs into course 2, so there's no area to give."]
   expect marked(tab, "crossing") == ["East 20 ft", "South 20 ft"]
 }
+
+test "an unfinished boundary can be finished with the line home" {
+  tab = open_with("thence North 30 feet; thence East 40 feet to a pin. ")
+  expect tab.texts(css(".closing .rewording")) == [`South 53°07'48" West, 50.00 feet`]
+  tab.click("Add this course")
+  expect tab.value("Description")
+    == `thence North 30 feet; thence East 40 feet to a pin; thence South 53°07'48" West, 50.00 feet to the point of beginning.`
+  expect area(tab)[0] == "600 sq ft" and not tab.is_visible("Add this course")
+}
+
+test "the line home isn't offered after one course, or once the words claim to be home" {
+  tab = open_with("thence North 30 feet")
+  expect explanation(tab) == ["Go on with the next course."]
+  write(tab, lot.replace("West 40", "West 27.7"))
+  expect not tab.is_visible("Add this course")
+}
