@@ -30,12 +30,13 @@
   display: flex;
   align-items: center;
   gap: 0.5rem;
-  margin: 0 auto 0 0;
+  margin: 0;
   color: var(--ink);
   font-size: 1.2rem;
 }
 
-.toolbar { display: flex; gap: 0.25rem; }
+.masthead p { margin: 0; color: var(--muted-foreground); }
+.toolbar { display: flex; gap: 0.25rem; margin-left: auto; }
 
 .bench { border-bottom: 1px solid var(--border); }
 .drawing { display: flex; flex-direction: column; height: 100%; }
@@ -43,4 +44,21 @@
 /* The top of what's below stays in sight, to show that there's more. */
 @media screen and (min-width: 761px) {
   .bench { height: max(100dvh - 6.75rem, 34rem); }
+}
+
+@media (max-width: 1240px) {
+  .masthead p { display: none; }
+}
+
+@media (max-width: 760px) {
+  .masthead { padding-inline: 0.75rem; }
+  .drawing { border-bottom: 1px solid var(--border); }
+}
+
+/* On paper the panes go one above the other, and the controls are left off. */
+@media print {
+  .page { print-color-adjust: exact; }
+  .page .toolbar, .bench button, .bench [role="separator"] { display: none; }
+  .bench div:has(.words, .drawing) { display: block; width: auto !important; height: auto; overflow: visible; }
+  .drawing { break-inside: avoid; }
 }

@@ -2,6 +2,7 @@
 import icons { Icon }
 import extra/panes { Pane, Panes }
 import widgets/dialog
+import ./screen
 import ./views/course_table { CourseTable }
 import ./views/plat { Plat }
 import ./views/toolbar { Toolbar }
@@ -14,15 +15,21 @@ view Page() {
   <div class="page" on.keydown={hear_undo_keys(event)} on.beforeinput={hear_undo_menu(event)}>
     <header class="masthead">
       <h1><Icon name={icons.drafting_compass}/>"Boundary Description Writer"</h1>
+      <p>"Draws a parcel as you describe it, and finds the slip if it won't close."</p>
       <Toolbar/>
     </header>
     <main>
       <div class="bench">
-        <Panes panes={layout}>
-          view pane(index) {
-            if index == 0 { <Words/> } else { <Drawing/> }
-          }
-        </Panes>
+        if screen.is_narrow {
+          <Drawing/>
+          <Words/>
+        } else {
+          <Panes panes={layout}>
+            view pane(index) {
+              if index == 0 { <Words/> } else { <Drawing/> }
+            }
+          </Panes>
+        }
       </div>
       <CourseTable/>
     </main>

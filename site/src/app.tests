@@ -64,3 +64,19 @@ test "an impossible bearing is marked, but one that's half typed is only grayed"
   expect marked(tab, "refused") == ["North 95 degrees East, 5 feet"]
   expect marked(tab, "incomplete") == ["South 4"]
 }
+
+test "the page fits a phone, and keeps its words when the layout changes" {
+  tab = open_with(lot)
+  tab.resize(360, 740)
+  expect not tab.overflows_horizontally(css("html"))
+  expect tab.bounding_box(css(".plat")).y < tab.bounding_box("Description").y
+  expect tab.value("Description") == lot
+}
+
+test "the field covers its underlines, and is just as wide" {
+  tab = open_with("{lot} ".repeat(6))
+  tab.resize(each(360, 1100), 800)
+  (under, field) = (tab.bounding_box(css(".underlay")), tab.bounding_box("Description"))
+  expect (under.x, under.y, under.width) == (field.x, field.y, field.width)
+  expect under.height <= field.height
+}

@@ -20,7 +20,7 @@ const salt_marsh = Parcel {
   name: "Salt marsh, 1871",
   tolerance: :one_foot,
   text: """
-    Beginning at a heap of stones on the bank of Eel Creek, from which a great oak bears S. 30° W. 40 links, and running N. 8½° W. 6 chains 25 links to a stake; thence N. 64° E. 4 chains 10 links by the widow Pell's meadow; thence S. 77¼° E. 5 chains 62 links to the old dike; thence S. 21¾° W. 4 chains 80 links along the dike; thence S. 40° W. 3 chains 36 links to the creek; thence N. 87°52' W. 7 chains 87 links to the place of beginning.
+    Beginning at a heap of stones on the bank of Eel Creek, from which a great oak bears S. 30° W. 40 links, and running N. 8½° W. 6 chains 25 links to a stake; thence N. 64° E. 4 chains 10 links by the widow Pell's meadow; thence S. 77¼° E. 5 chains 62 links to the old dike; thence S. 21¾° E. 4 chains 80 links along the dike; thence S. 40° E. 3 chains 36 links to the creek; thence N. 87°52' W. 7 chains 87 links to the place of beginning.
     """,
 }
 

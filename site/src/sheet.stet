@@ -65,6 +65,32 @@ pub fn Sheet.caption(self, line: Line, is_clockwise: Bool) -> Caption {
   }
 }
 
+// Which of eight ways from a point has the most room for a label, in radians clockwise from the
+// right.
+pub fn Sheet.clearest_way(self, point: Point, lines: [Line]) -> F64 {
+  from = @spot(point)
+  var best = 0.0, most_room = -1.0
+  for eighth in 0..8 {
+    way = F64(eighth * 45).to_radians()
+    label = Spot { x: from.x + 30.0 * way.cos(), y: from.y + 30.0 * way.sin() }
+    var room = F64.infinity()
+    for line in lines {
+      room = min(room, label.distance_to(@spot(line.from), @spot(line.to)))
+    }
+
+    if room > most_room { (best, most_room) = (way, room) }
+  }
+
+  best
+}
+
+fn Spot.distance_to(self, from: Spot, to: Spot) -> F64 {
+  (across, down) = (to.x - from.x, to.y - from.y)
+  along = ((@x - from.x) * across + (@y - from.y) * down) / max(across * across + down * down, 1e-9)
+  share = along.clamp(0.0, 1.0)
+  (from.x + share * across - @x).hypot(from.y + share * down - @y)
+}
+
 pub data ScaleBar { width: F64, label: Text }
 
 // The longest round distance that takes no more than a fifth of the sheet's width.

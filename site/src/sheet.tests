@@ -22,3 +22,9 @@ test "the scale bar is a round distance, drawn to scale" {
   expect sheet.scale_bar(:feet).label == "50 ft"
     and sheet.scale_bar(:feet).width.is_near(60.96, 1e-9)
 }
+
+test "a label goes where the lines aren't" {
+  corner = meters(0, 0)
+  lines = [meters(9, 0), meters(0, 9), meters(-9, 0)].map(end => Line { from: corner, to: end })
+  expect sheet.clearest_way(corner, lines).to_degrees().is_near(90.0, 1e-9)
+}

@@ -7,3 +7,7 @@ button.link { min-width: 1.5rem; }
 @media (max-width: 760px) {
   .courses { padding-inline: 1rem; }
 }
+
+@media print {
+  header button { display: none; }
+}

@@ -7,8 +7,8 @@ import ../desk
 import ../traverse
 
 const columns = [
-  column("number", "Course", sortable: false),
-  column("bearing", "Bearing", sortable: false),
+  column("number", "Course", sortable: false, width: 72),
+  column("bearing", "Bearing", sortable: false, width: 200),
   column("distance", "Distance", sortable: false, numeric: true),
   column("latitude", "Latitude", sortable: false, numeric: true),
   column("departure", "Departure", sortable: false, numeric: true),

@@ -45,7 +45,7 @@ mark {
   text-decoration-color: var(--color);
   text-decoration-skip-ink: none;
   text-decoration-thickness: 1.5px;
-  text-underline-offset: 0.3em;
+  text-underline-offset: 0.2em;
 }
 
 mark.current { background: color-mix(in srgb, var(--color) 24%, transparent); }
@@ -53,7 +53,7 @@ mark.current { background: color-mix(in srgb, var(--color) 24%, transparent); }
 mark::before {
   content: attr(data-course);
   position: absolute;
-  top: -1.05em;
+  top: -0.85em;
   left: 0;
   color: var(--color);
   font: 700 0.68rem/1 var(--font-sans);
@@ -73,4 +73,11 @@ mark:not([data-course])::before { content: "tie"; }
 
 @media (max-width: 760px) {
   .underlay, textarea { padding: 0.9rem 1rem; font-size: 1rem; }
+}
+
+@media print {
+  .editor { overflow: visible; }
+  .editor:focus-within { box-shadow: none; }
+  .underlay { color: inherit; font-size: 11pt; }
+  textarea { display: none; }
 }

@@ -8,6 +8,8 @@ const hint = "Beginning at an iron pin; thence North 42 degrees East, 120 feet; 
 live pieces = marking.pieces(desk.text, desk.review, desk.corrections)
 
 pub view Editor() {
+  var has_focus = false
+
   <div class="editor">
     <div class="leaf">
       <div class="underlay" aria-hidden="true">
@@ -32,8 +34,12 @@ pub view Editor() {
           desk.type_text(value)
           attention.follow_caret(event.selection)
         }
-        on.selectionchange={attention.follow_caret(event.selection)}
-        on.blur={attention.follow_caret(none)}
+        on.selectionchange={if @has_focus { attention.follow_caret(event.selection) }}
+        on.focus={@has_focus = true}
+        on.blur={
+          @has_focus = false
+          attention.follow_caret(none)
+        }
       ></textarea>
     </div>
   </div>

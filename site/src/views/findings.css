@@ -44,3 +44,7 @@ ins { color: var(--mended); font-weight: 700; text-decoration: none; }
 @media (max-width: 760px) {
   .findings { max-height: none; padding-inline: 1rem; }
 }
+
+@media print {
+  .findings { max-height: none; }
+}

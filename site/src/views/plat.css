@@ -20,6 +20,10 @@ text {
   user-select: none;
 }
 
+/* A rim of the ground's color keeps lettering clear of any line that runs behind it. */
+.side > g > text, .beginning text { stroke: var(--chart); stroke-width: 4px; stroke-linejoin: round; paint-order: stroke; }
+.land ~ .side text.inner { stroke: var(--land); }
+
 .land { fill: var(--land); }
 .corner { fill: var(--chart); stroke: var(--ink); stroke-width: 1.5; }
 
@@ -64,3 +68,13 @@ text {
 
 .north-arrow { position: absolute; top: 14px; right: 16px; width: 28px; pointer-events: none; }
 .north-arrow text { font: 700 15px var(--font-heading); }
+
+@media (max-width: 760px) {
+  .plat { flex: none; aspect-ratio: 420 / 340; max-height: 24rem; width: 100%; }
+  .north-arrow { top: 8px; right: 10px; width: 20px; }
+  .legend { top: 8px; left: 12px; }
+}
+
+@media print {
+  .plat { flex: none; height: 11cm; max-height: none; aspect-ratio: auto; }
+}

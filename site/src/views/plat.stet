@@ -3,6 +3,7 @@ import extra/zoomable { Zoom, Zoomable }
 import ../attention
 import ../desk
 import ../marking
+import ../screen
 import ../sheet { Sheet, Spot }
 import ../survey/plane { Line, Point, origin }
 
@@ -13,8 +14,15 @@ live pen = 1.0 / @zoom.scale
 live sides = desk.review.outline.sides
 live ties = desk.review.tie_lines()
 live previewed = attention.preview.map(it => it.outline.sides[it.call..].list()) else []
-live sheet = Sheet.fitting(points_to_show(), 720.0, 560.0)
+live paper = if screen.is_narrow { (420.0, 340.0) } else { (720.0, 560.0) }
+live sheet = Sheet.fitting(points_to_show(), @paper.0, @paper.1)
 live is_clockwise = desk.review.outline.is_clockwise()
+
+task show_all_of_each_parcel {
+  restart on desk.open_id
+
+  @zoom = Zoom()
+}
 
 // There's room for every preview, so that the sheet holds still under the pointer. A landmark
 // that's far away is left off, since the parcel would shrink to a dot.
@@ -87,7 +95,9 @@ view Side(index: Size) {
     <g transform="{pinned(caption.middle)} rotate({caption.degrees})">
       if has_room {
         <text y={caption.outward * 12.0}>{course.bearing.label()}</text>
-        <text y={caption.outward * -12.0}>{desk.review.system.length(F64(course.length))}</text>
+        <text class="inner" y={caption.outward * -12.0}>
+          {desk.review.system.length(F64(course.length))}
+        </text>
       }
       <g class="number-tag" transform="translate(0 {badge_offset}) rotate({-caption.degrees})">
         <circle r="9"/>
@@ -106,10 +116,10 @@ view Gap() {
   </g>
 }
 
-// The label goes on the side that's away from the middle of the sheet.
 view Beginning() {
   spot = @sheet.spot(origin)
-  away = (spot.y - @sheet.height / 2.0).atan2(spot.x - @sheet.width / 2.0)
+  gap = Line { from: desk.review.outline.end(), to: origin }
+  away = @sheet.clearest_way(origin, @sides + @ties + @previewed + [gap])
 
   <g class="beginning" transform={pinned(spot)}>
     <title>"Point of beginning"</title>

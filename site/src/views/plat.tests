@@ -1,5 +1,5 @@
-import test_tabs { BrowserTab, css, open_tab }
-import ../helpers { lot, open_with }
+import test_tabs { BrowserTab, css, open_tab, wait }
+import ../helpers { lot, open_with, write }
 
 with test_tabs
 
@@ -52,10 +52,23 @@ test "a course lights up on the plat while the caret is in it" {
 test "a click in the words picks out its course" {
   tab = open_tab("/")
   tab.resize(1366, 800)
+  expect tab.count(css(".side.current")) == 0
   phrase = tab.bounding_box(css(`mark[data-course="5"]`))
   field = tab.bounding_box("Description")
   tab.point_at("Description", phrase.x - field.x + 20.0, phrase.y - field.y + 8.0)
   tab.pointer_down()
   tab.pointer_up()
   expect tab.attribute(css(".side.current"), "data-course") == "5"
+}
+
+test "a short course gets its label once it's zoomed in on, until another parcel is opened" {
+  tab = open_with("North 100 ft\nEast 15 ft")
+  labels = css(`.side[data-course="2"] text`)
+  expect tab.texts(labels) == ["2"]
+  tab.click("Zoom in")
+  wait(1s)
+  expect tab.texts(labels) == ["due East", "15.00 ft", "2"]
+  tab.click("New")
+  write(tab, "North 100 ft\nEast 15 ft")
+  expect tab.texts(labels) == ["2"]
 }

@@ -27,6 +27,9 @@ pub view Toolbar() {
         <Icon name={icons.trash}/>"Delete this parcel…"
       </MenuItem>
     </Menu>
+    <button class="ghost wide-only" on.click={Window.print()}>
+      <Icon name={icons.printer}/>"Print"
+    </button>
     <button on.click={start_parcel()}><Icon name={icons.plus}/>"New"</button>
   </div>
 }

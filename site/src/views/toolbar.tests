@@ -35,8 +35,8 @@ test "opening an example leaves the work that was open on the shelf" {
 test "the other examples show what their names say" {
   tab = open_tab("/")
   pick(tab, "Examples", "East for west, in chains")
-  expect tab.texts(css(".corrections h3"))[0].starts_with("Course 4: East and west mixed up")
-  tab.click("Apply to course 4")
+  expect tab.texts(css(".corrections h3"))[0].starts_with("Course 5: East and west mixed up")
+  tab.click("Apply to course 5")
   expect area(tab)[1] == "7.060 acres"
   pick(tab, "Examples", "Metric, from a landmark")
   expect area(tab) == ["1,857.8 sq m", "0.186 hectares"]
