@@ -11,7 +11,7 @@ pub table explain(problem: Problem) -> Str {
   :impossible(:negative)        => "A bearing can't be negative."
   :impossible(:mixed_fraction)  => "Only the last part of an angle can have a fraction."
   :wrong_axes                   => "A bearing starts from North or South, and turns toward East or West."
-  :unclear_number               => "A number here can't be kept exactly. Write it like 1,204.5, with at most four decimals."
+  :unclear_number               => "A number is unclear. Write it like 1,204.5, with at most four decimals, and make any words agree with their figures."
   :out_of_range                 => "A distance has to be between a millimeter and 1,000 kilometers."
   :curve                        => "Curves can't be drawn. Write this as one or more straight courses."
   :broken_direction             => "Finish the bearing, as in North 42°15' East."

@@ -1,6 +1,7 @@
 // Reads a whole description into its calls. A call is a course as it's written.
 import ./direction { Direction }
 import ./leads
+import ./number_words
 import ./phrase { Part, Phrase, Problem, Reading }
 import ./tokens { Span, Token, tokenize, without_asides, word_at }
 import ../survey/bearing { Bearing }
@@ -45,7 +46,7 @@ pub fn courses_of(calls: [Call]) -> List<Course> {
 }
 
 pub fn read(text: Str) -> Description {
-  tokens = without_asides(tokenize(text))
+  tokens = without_asides(number_words.in_figures(tokenize(text)))
   var calls = List<Call>(), start = 0
   for at in 0..=tokens.size {
     if word_at(tokens, at) is "thence" | "" and start < at {
