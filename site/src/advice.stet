@@ -36,6 +36,12 @@ pub fn refusals(found: Description) -> List<Refusal> {
   all
 }
 
+pub table about_corrections(count: Size) -> Str {
+  1     => "One change would close it. Check it against the field notes."
+  2..=5 => "Any one of these would close it. Check them against the field notes."
+  else  => "So many changes would close it that the gap says little about which is right."
+}
+
 // Where to look when no slip explains a gap. A long list of leads would be no help.
 pub fn where_to_look(found: Description, tolerance: Int) -> Text {
   var places = List<Text>()

@@ -1,5 +1,6 @@
 // Which course the person is looking at, so that the words, the plat and the table can all show it.
 import ./desk
+import ./search
 
 var caret: Int? = none
 var pointed: Size? = none
@@ -8,8 +9,7 @@ var pointed: Size? = none
 pub live course = @pointed else desk.review.description.call_at(@caret else -1)
 
 // The correction to preview is the one under the pointer, or else the likeliest.
-pub live preview =
-  desk.corrections.first_where(it => it.call == @pointed) else desk.corrections.first()
+pub live preview = search.found.first_where(it => it.call == @pointed) else search.found.first()
 
 pub fn point_at(call: Size?) { @pointed = call }
 

@@ -2,7 +2,6 @@
 import storage
 import ./examples
 import ./history { History }
-import ./prose/corrections
 import ./review { Review }
 import ./shelf { Parcel, Shelf }
 import ./tolerance { Tolerance }
@@ -23,7 +22,6 @@ pub live text = @parcel.text
 pub live tolerance = @parcel.tolerance
 
 pub live review = Review(@text, @tolerance.micrometers)
-pub live corrections = corrections.find(@text, @tolerance.micrometers)
 
 pub fn type_text(words: Str) { save_key(Parcel { ..@parcel, text: words }) }
 pub fn type_name(name: Str) { save_key(Parcel { ..@parcel, name }) }

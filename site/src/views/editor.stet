@@ -2,10 +2,11 @@
 import ../attention
 import ../desk
 import ../marking { Mark }
+import ../search
 
 const hint = "Beginning at an iron pin; thence North 42 degrees East, 120 feet; thence…"
 
-live pieces = marking.pieces(desk.text, desk.review, desk.corrections)
+live pieces = marking.pieces(desk.text, desk.review, search.found)
 
 pub view Editor() {
   var has_focus = false

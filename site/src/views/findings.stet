@@ -5,6 +5,7 @@ import ../attention
 import ../closing
 import ../desk
 import ../prose/corrections { Correction }
+import ../search
 import ../tolerance { Tolerance }
 
 pub view Findings() {
@@ -19,9 +20,9 @@ pub view Findings() {
       </label>
     </header>
     <Explanation/>
-    if not desk.corrections.is_empty() {
+    if not search.found.is_empty() {
       <ol class="corrections">
-        for correction in desk.corrections { <Suggestion correction={correction}/> }
+        for correction in search.found { <Suggestion correction={correction}/> }
       </ol>
     }
   </section>
@@ -60,13 +61,9 @@ view Explanation() {
         </li>
       }
     </ul>
-    :unfinished | :misses if not desk.corrections.is_empty() => <p>
-      if desk.corrections.size == 1 {
-        "One change would close it. "
-      } else {
-        "Any one of these would close it. "
-      }
-      "Check it against the field notes."
+    :misses if search.is_busy => <p>"Looking for slips…"</p>
+    :unfinished | :misses if not search.found.is_empty() => <p>
+      {advice.about_corrections(search.found.size)}
     </p>
     :unfinished => <NextCourse/>
     :misses => <p>
@@ -114,7 +111,7 @@ view Suggestion(correction: Correction) {
     <div>
       <h3>
         "Course {number}: {correction.slip.title}"
-        if desk.corrections.size > 1 and desk.corrections[1].rank() > correction.rank() {
+        if search.found.size > 1 and search.found[1].rank() > correction.rank() {
           <span class="badge warning">"Most likely"</span>
         }
       </h3>
@@ -127,7 +124,7 @@ view Suggestion(correction: Correction) {
       <small>{outcome(correction)}</small>
     </div>
     <button
-      class.primary={correction.call == desk.corrections[0].call}
+      class.primary={correction.call == search.found[0].call}
       aria-label="Apply to course {number}"
       on.click={apply(correction)}
     >

@@ -4,6 +4,7 @@ import ../attention
 import ../desk
 import ../marking
 import ../screen
+import ../search
 import ../sheet { Sheet, Spot }
 import ../survey/plane { Line, Point, origin }
 
@@ -29,7 +30,7 @@ task show_all_of_each_parcel {
 fn points_to_show() -> List<Point> {
   reach = F64(desk.review.outline.perimeter()) / 3.0
   near_ties = @ties.map(tie => tie.from).filter(point => point.reach() <= reach)
-  previews = desk.corrections.flat_map(it => it.outline.sides)
+  previews = search.found.flat_map(it => it.outline.sides)
   [origin] + (@sides + previews).map(side => side.to) + near_ties
 }
 
@@ -85,7 +86,7 @@ view Side(index: Size) {
     role="presentation"
     class.current={attention.course == index}
     data-course={index + 1}
-    data-tone={marking.tone_of(index, desk.review, desk.corrections)}
+    data-tone={marking.tone_of(index, desk.review, search.found)}
     on.pointerenter={attention.point_at(index)}
     on.pointerleave={attention.point_at(none)}
     on.click={attention.go_to_course(index)}
