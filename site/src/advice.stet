@@ -14,7 +14,7 @@ pub table explain(problem: Problem) -> Str {
   :unclear_number               => "A number is unclear. Write it like 1,204.5, with at most four decimals, and make any words agree with their figures."
   :out_of_range                 => "A distance has to be between a millimeter and 1,000 kilometers."
   :curve                        => "Curves can't be drawn. Write this as one or more straight courses."
-  :broken_direction             => "Finish the bearing, as in North 42°15' East."
+  :broken_direction             => "Write the whole bearing, as in North 42°15' East."
   :no_direction                 => "Give it a bearing, such as North 42 degrees East."
   :no_distance                  => "Give it a distance with a unit, such as 120 feet."
 }

@@ -80,3 +80,8 @@ test "the field covers its underlines, and is just as wide" {
   expect (under.x, under.y, under.width) == (field.x, field.y, field.width)
   expect under.height <= field.height
 }
+
+test "nothing that's pressed or typed at random breaks the page" {
+  set_time_limit(120s)
+  open_tab("/").run_random_steps(120)
+}

@@ -40,6 +40,7 @@ test "the course is picked out of the prose around it" {
     "thence N 42 E 120 feet to a pin, from which an oak bears S 10 W, 12 feet",
     "thence N 42 E 120 feet to a point 20 feet north of the\nNorth line",
     "thence N 42 E 120 feet to the beginning of a curve",
+    "thence N 42 E along Main Street East to an old 5/8\" pin, 120 feet",
     "thence on a line bearing N 42 E 120 feet",
     "Beginning at a pin S 10 W, 50 feet from the church; thence N 42 E 120 feet",
   )
@@ -63,6 +64,23 @@ test "a call that can't be drawn is kept, with its problem" {
     == ["no distance", "no direction", "broken", "refused"]
   expect calls_in("N 1 E 2 feet\nN 42\nS 3 W 4 feet") == ["N 1 E 2", "broken", "S 3 W 4"]
   expect calls_in("thence North\nS 3 W 4 feet") == ["no distance", "S 3 W 4"]
+}
+
+test "a mistyped bearing is refused, and never read as due east" {
+  text = each(
+    "thence Nroth 42 degrees East, 120 feet",
+    "thence 42°15' East, 120 feet",
+    "thence North 42 degres East, 120 feet",
+    "thence North fourty degrees East, 120 feet",
+    "thence North 4O East, 120 feet",
+    "thence N 42 15 30 10 E 120 feet",
+  )
+  expect calls_in(text) == ["broken"]
+  expect calls_in("thence West 9 feet; thense Suoth 4 E 5 feet") == ["due West 9", "broken"]
+}
+
+test "a distance with a stray space in it is refused" {
+  expect calls_in(each("thence N 42 E 1 200 feet", "thence N 42 E 120. 50 feet")) == ["refused"]
 }
 
 test "a curve is refused, and never drawn as its chord" {

@@ -43,7 +43,8 @@ pub fn read(tokens: [Token], first: Size) -> Direction? {
 }
 
 // A compass word mustn't be taken for due north when it begins something else, such as "North 42
-// degrees" or "North by East". This gives the end of such a phrase.
+// degrees" or "North by East", or ends it, as in "Nroth 42 degrees East". This gives the end of
+// such a phrase.
 fn broken_end(tokens: [Token], first: Size, after_angle: Size) -> Size? {
   second = skip(tokens, first + 1, ["-", "by"])
   word = word_at(tokens, second)
@@ -52,12 +53,24 @@ fn broken_end(tokens: [Token], first: Size, after_angle: Size) -> Size? {
   }
 
   if word is "easterly" | "westerly" { return second + 1 }
+  if follows_angle(tokens, first) { return first + 1 }
   if after_angle == first + 1 { return none }
   if distance.read(tokens, skip(tokens, first + 1, separators)) is none {
     after_angle
   } else {
     none
   }
+}
+
+fn follows_angle(tokens: [Token], at: Size) -> Bool {
+  if at > 0 and tokens[at - 1].is_number() and not tokens[at].starts_line { return true }
+  for _, token in reverse tokens[..at] {
+    place = marked_place(token.word, 0)
+    if place == 0 { return true }
+    if place is none and not token.is_number() and not separators.has(token.word) { break }
+  }
+
+  false
 }
 
 // A number with no mark takes the next role, as in "N 42-15-30 E".

@@ -2,6 +2,7 @@
 // "along the north line" or "from which an oak bears N 10 E, 12 feet".
 import ./direction { Direction }
 import ./distance
+import ./numerals
 import ./phrase { Phrase }
 import ./tokens { Token, skip, word_at }
 import ../survey/course { Length }
@@ -19,14 +20,18 @@ pub fn find(passage: [Token], follows_thence: Bool) -> List<Direction> {
     }
 
     at = found.phrase.next
-    if leads.last() is some(earlier)
-        and found.form == :angled
-        and is_refined(passage, earlier, found) {
-      _ = leads.pop()
+    if word_before(passage, found.phrase) == "the" { continue }
+    if leads.last() is some(earlier) and is_same_course(passage, earlier, found) {
+      // In "thence North along the wall, N 2 E 120 feet", the bearing takes the place of "North".
+      if earlier.form == :lone and found.form != :lone {
+        leads[leads.size - 1] = found
+        continue
+      }
+
+      if found.form != :angled { continue }
     }
 
     is_first = follows_thence and leads.is_empty()
-    if word_before(passage, found.phrase) == "the" { continue }
     if (is_first and opens_course(passage, found)) or stands_alone(passage, found) {
       leads.push(found)
     }
@@ -35,11 +40,14 @@ pub fn find(passage: [Token], follows_thence: Bool) -> List<Direction> {
   leads
 }
 
-// In "thence North along the wall, N 2 E 120 feet", the bearing takes the place of "North".
-fn is_refined(passage: [Token], earlier: Direction, later: Direction) -> Bool {
-  earlier.form == :lone
+// A course goes on until it has its distance, or until the next item of a list.
+fn is_same_course(passage: [Token], earlier: Direction, later: Direction) -> Bool {
+  not starts_item(passage, later)
     and distances(passage, earlier.phrase.next, later.phrase.first).is_empty()
-    and not passage[later.phrase.first].starts_line
+}
+
+fn starts_item(passage: [Token], found: Direction) -> Bool {
+  word_before(passage, found.phrase) == ";" or passage[found.phrase.first].starts_line
 }
 
 fn opens_course(passage: [Token], found: Direction) -> Bool {
@@ -48,7 +56,7 @@ fn opens_course(passage: [Token], found: Direction) -> Bool {
   before = word_before(passage, found.phrase)
   before is "" | "," | "due" | "running"
     or distance.unit(before) is not none
-    or (found.form == :lone and distance_after(passage, found) is not none)
+    or distance_after(passage, found) is not none
 }
 
 // Whether a direction begins a course even though no "thence" announces it.
@@ -60,13 +68,12 @@ fn stands_alone(passage: [Token], found: Direction) -> Bool {
 
   if distance_after(passage, found) is some(length) {
     if word_at(passage, skip(passage, length.next, [","])) is "from" | "of" { return false }
-    if found.form == :lone { return true }
+    return true
   }
 
-  found.form == :angled
-    or (found.form == :broken
-      and (before == ";" or passage[found.phrase.first].starts_line)
-      and passage[found.phrase.first + 1].is_number())
+  is_half_typed =
+    found.form == :broken and numerals.starts_at(word_at(passage, found.phrase.first + 1), 0)
+  found.form == :angled or (is_half_typed and starts_item(passage, found))
 }
 
 fn distance_after(passage: [Token], found: Direction) -> Phrase<Length>? {
@@ -85,7 +92,7 @@ pub fn distance_for(passage: [Token], lead: Direction, start: Size, end: Size) -
   if is_about_corner and earlier is not none { earlier } else { later }
 }
 
-// This leaves out "passing a pin at 50 feet" and "along a 20 foot lane".
+// This leaves out "passing a pin at 50 feet", "along a 20 foot lane" and "an old 5/8 inch pin".
 fn distances(passage: [Token], start: Size, end: Size) -> List<Phrase<Length>> {
   var found = List<Phrase<Length>>(), at = start
   while at < end {
@@ -95,7 +102,14 @@ fn distances(passage: [Token], start: Size, end: Size) -> List<Phrase<Length>> {
     }
 
     at = length.next
-    if word_before(passage, length) is not "at" | "a" | "an" | "the" { found.push(length) }
+    if word_before(passage, length) is "at" | "a" | "an" | "the" { continue }
+    if distance.unit(length.parts[1].word) == :inch { continue }
+
+    // A stray space, as in "1 200 feet", mustn't leave just the last digits.
+    is_split = length.first > start and passage[length.first - 1].is_number()
+    found.push(
+      if is_split { Phrase { ..length, reading: :refused(:unclear_number) } } else { length }
+    )
   }
 
   found
