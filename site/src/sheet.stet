@@ -7,6 +7,8 @@ pub data Spot { x: F64, y: F64 }
 
 pub fn Spot.coordinates(self) -> Text { "{@x.to_fixed(2)},{@y.to_fixed(2)}" }
 
+fn Spot.apart_from(self, other: Spot) -> F64 { (@x - other.x).hypot(@y - other.y) }
+
 // `scale` is the sheet's units to a micrometer, and is the same both ways.
 pub data Sheet { width: F64, height: F64, middle: Point, scale: F64 }
 
@@ -52,8 +54,13 @@ pub fn Sheet.meeting(self, first: Line, second: Line) -> Spot? {
 // down, and `outward` is -1 if the outside of the figure is then above it, or else 1.
 pub data Caption { middle: Spot, degrees: F64, outward: F64, room: F64 }
 
-pub fn Sheet.caption(self, line: Line, is_clockwise: Bool) -> Caption {
-  (from, to) = (@spot(line.from), @spot(line.to))
+// If there's an obstacle on the line, the label goes on the longer stretch beside it.
+pub fn Sheet.caption(self, line: Line, is_clockwise: Bool, obstacle: Spot? = none) -> Caption {
+  var from = @spot(line.from), to = @spot(line.to)
+  if obstacle is some(spot) {
+    if spot.apart_from(from) > spot.apart_from(to) { to = spot } else { from = spot }
+  }
+
   (across, down) = (to.x - from.x, to.y - from.y)
   is_backward = across < 0.0 or (across == 0.0 and down > 0.0)
   forward = if is_backward { -1.0 } else { 1.0 }
@@ -88,7 +95,7 @@ fn Spot.distance_to(self, from: Spot, to: Spot) -> F64 {
   (across, down) = (to.x - from.x, to.y - from.y)
   along = ((@x - from.x) * across + (@y - from.y) * down) / max(across * across + down * down, 1e-9)
   share = along.clamp(0.0, 1.0)
-  (from.x + share * across - @x).hypot(from.y + share * down - @y)
+  @apart_from(Spot { x: from.x + share * across, y: from.y + share * down })
 }
 
 pub data ScaleBar { width: F64, label: Text }

@@ -28,3 +28,9 @@ test "a label goes where the lines aren't" {
   lines = [meters(9, 0), meters(0, 9), meters(-9, 0)].map(end => Line { from: corner, to: end })
   expect sheet.clearest_way(corner, lines).to_degrees().is_near(90.0, 1e-9)
 }
+
+test "a caption keeps clear of a crossing" {
+  line = Line { from: meters(0, 0), to: meters(100, 0) }
+  caption = sheet.caption(line, true, obstacle: sheet.spot(meters(40, 0)))
+  expect caption.middle.coordinates() == "336.00,296.00"
+}

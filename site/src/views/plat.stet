@@ -19,6 +19,12 @@ live paper = if screen.is_narrow { (420.0, 340.0) } else { (720.0, 560.0) }
 live sheet = Sheet.fitting(points_to_show(), @paper.0, @paper.1)
 live is_clockwise = desk.review.outline.is_clockwise()
 
+live crossing_spot = if desk.review.status is :crossed(crossing) {
+  @sheet.meeting(@sides[crossing.first], @sides[crossing.second])
+} else {
+  none
+}
+
 task show_all_of_each_parcel {
   restart on desk.open_id
 
@@ -42,24 +48,7 @@ pub view Plat() {
         role="img"
         aria-label="The boundary, with north at the top"
       >
-        if desk.review.status is :closed(_) { <polygon class="land" points={@sheet.path(@sides)}/> }
-        if not @ties.is_empty() { <polyline class="ties" points={@sheet.path(@ties)}/> }
-        if not @previewed.is_empty() {
-          <polyline class="preview" points={@sheet.path(@previewed)}/>
-        }
-        if desk.review.status is :unfinished | :misses { <Gap/> }
-        for index, _ in @sides key index { <Side index={index}/> }
-        for index, side in @sides key index {
-          <circle class="corner" r="3.5" transform={pinned(@sheet.spot(side.to))}/>
-        }
-        if desk.review.status is :crossed(crossing)
-            and @sheet.meeting(@sides[crossing.first], @sides[crossing.second]) is some(spot) {
-          <circle class="crossing" r="13" transform={pinned(spot)}/>
-        }
-        if not @sides.is_empty() {
-          <Beginning/>
-          <ScaleBar/>
-        }
+        if not @sides.is_empty() or not @previewed.is_empty() { <Layers/> }
       </svg>
     </Zoomable>
     <NorthArrow/>
@@ -72,12 +61,31 @@ pub view Plat() {
   </div>
 }
 
+// These go from the bottom up.
+view Layers() {
+  if desk.review.status is :closed(_) { <polygon class="land" points={@sheet.path(@sides)}/> }
+  if not @ties.is_empty() { <polyline class="ties" points={@sheet.path(@ties)}/> }
+  if not @previewed.is_empty() {
+    <polyline class="preview" points={@sheet.path(@previewed)}/>
+  }
+  if desk.review.status is :unfinished | :misses { <Gap/> }
+  for index, _ in @sides key index { <Side index={index}/> }
+  for index, side in @sides key index {
+    <circle class="corner" r="3.5" transform={pinned(@sheet.spot(side.to))}/>
+  }
+  if @crossing_spot is some(spot) { <circle class="crossing" r="13" transform={pinned(spot)}/> }
+  <Beginning/>
+  <ScaleBar/>
+}
+
 fn pinned(spot: Spot) -> Text { "translate({spot.coordinates()}) scale({@pen})" }
 
 view Side(index: Size) {
   side = @sides.get(index) else return
   course = desk.review.outline.courses[index]
-  caption = @sheet.caption(side, @is_clockwise)
+  tone = marking.tone_of(index, desk.review, search.found)
+  obstacle = if tone == :crossing { @crossing_spot } else { none }
+  caption = @sheet.caption(side, @is_clockwise, obstacle: obstacle)
   has_room = caption.room * @zoom.scale > 104.0
   badge_offset = caption.outward * (if has_room { 33.0 } else { 15.0 })
 
@@ -86,7 +94,7 @@ view Side(index: Size) {
     role="presentation"
     class.current={attention.course == index}
     data-course={index + 1}
-    data-tone={marking.tone_of(index, desk.review, search.found)}
+    data-tone={tone}
     on.pointerenter={attention.point_at(index)}
     on.pointerleave={attention.point_at(none)}
     on.click={attention.go_to_course(index)}
