@@ -59,6 +59,13 @@
 @media print {
   .page { print-color-adjust: exact; }
   .page .toolbar, .bench button, .bench [role="separator"] { display: none; }
-  .bench div:has(.words, .drawing) { display: block; width: auto !important; height: auto; overflow: visible; }
+
+  .bench div:has(.words, .drawing) {
+    display: block;
+    width: auto !important;
+    height: auto;
+    overflow: visible;
+  }
+
   .drawing { break-inside: avoid; }
 }

@@ -12,8 +12,7 @@ pub data Correction {
   slip: Slip,
   changed: Span,  // The words that it replaces.
   replacement: Text,
-  phrase: Text,  // The call's new wording.
-  text: Text,    // The whole description, with that in it.
+  text: Text,  // The whole description, with that in it.
   outline: Outline,
   verdict: Verdict,
 }
@@ -72,7 +71,6 @@ fn confirm(
   traced = Outline(courses_of(after.calls))
   verdict = traced.verdict(tolerance)
   if verdict is :open { return none }
-  phrase = after.calls[call].phrase.of(reworded)
   changed = rewording.span()
   replacement = rewording.applied_to(text, changed)
   Correction {
@@ -80,7 +78,6 @@ fn confirm(
     slip: rewording.slip,
     changed,
     replacement,
-    phrase,
     text: reworded,
     outline: traced,
     verdict,

@@ -9,8 +9,12 @@ const parcel = """
   thence North 56°19'16" West, 241.42 feet to the point of beginning.
   """
 
+fn new_phrase(found: Correction) -> Text {
+  description.read(found.text).calls[found.call].phrase.of(found.text)
+}
+
 fn offered(text: Str) -> List<(Int, Slip, Text)> {
-  find(text, tenth_of_a_foot).map(it => (it.call + 1, it.slip, it.phrase))
+  find(text, tenth_of_a_foot).map(it => (it.call + 1, it.slip, new_phrase(it)))
 }
 
 test "a boundary that closes needs no correction" {
@@ -56,7 +60,7 @@ test "where either of two courses could be wrong, both are offered, likeliest fi
 test "a correction that makes the outline cross itself comes last" {
   // Turning the second course around would close this, but by running it back along the first.
   found = find("North 30 ft\nNorth 10 ft\nEast 20 ft\nSouth 20 ft\nWest 20 ft", tenth_of_a_foot)
-  expect found.map(it => (it.phrase, it.verdict is :crossed(_))).sorted()
+  expect found.map(it => (new_phrase(it), it.verdict is :crossed(_))).sorted()
     == [("North 10 ft", false), ("South 10 ft", true), ("South 40 ft", false)]
   expect found[2].slip == :north_for_south
 }

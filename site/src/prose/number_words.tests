@@ -26,5 +26,6 @@ test "figures in brackets have to agree with their words" {
 
 test "a slip in words is corrected in figures" {
   text = "thence North thirty feet; thence East 30 feet; thence South 45 West twenty-four (24) feet"
-  expect corrections.find(text, 304_800).map(it => it.phrase) == ["South 45 West 42 feet"]
+  expect corrections.find(text, 304_800).map(it => it.text)
+    == [text.replace("twenty-four (24)", "42")]
 }

@@ -8,14 +8,14 @@ pub const max_length = 1_000_000_000_000
 pub type Length = Int where 1000 <= it <= max_length
 
 // The foot is the international foot, and the chain is Gunter's.
-pub table Unit | micrometers: Int | singular: Str | plural: Str {
-  foot         | 304_800          | "foot"        | "feet"
-  inch         | 25_400           | "inch"        | "inches"
-  yard         | 914_400          | "yard"        | "yards"
-  rod          | 5_029_200        | "rod"         | "rods"
-  chain        | 20_116_800       | "chain"       | "chains"
-  link         | 201_168          | "link"        | "links"
-  meter        | 1_000_000        | "meter"       | "meters"
+pub table Unit | micrometers: Int | plural: Str {
+  foot         | 304_800          | "feet"
+  inch         | 25_400           | "inches"
+  yard         | 914_400          | "yards"
+  rod          | 5_029_200        | "rods"
+  chain        | 20_116_800       | "chains"
+  link         | 201_168          | "links"
+  meter        | 1_000_000        | "meters"
 }
 
 // The micrometers in so many of this unit, to the nearest one.

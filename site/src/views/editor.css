@@ -66,7 +66,11 @@ mark:not([data-course])::before { content: "tie"; }
 [data-tone="suspect"], [data-tone="likeliest"] { --color: var(--doubt); }
 [data-tone="refused"], [data-tone="crossing"] { --color: var(--fault); }
 
-[data-tone="likeliest"], [data-tone="refused"] { text-decoration-line: underline; text-decoration-style: wavy; }
+[data-tone="likeliest"], [data-tone="refused"] {
+  text-decoration-line: underline;
+  text-decoration-style: wavy;
+}
+
 [data-tone="suspect"] { text-decoration-line: underline; text-decoration-style: dashed; }
 
 .doubted { padding: 0.1em 0; border-radius: 3px; background: var(--highlighter); }

@@ -28,19 +28,21 @@ pub view Findings() {
   </section>
 }
 
+type Mood = quiet | fault | mended
+
 view Headline() {
-  (tone, icon, words) = match desk.review.status {
-    :blank => ("quiet", icons.pen_line, "Write the first course")
+  (mood, icon, words) = match desk.review.status {
+    :blank => (Mood.quiet, icons.pen_line, "Write the first course")
     :unreadable if advice.refusals(desk.review.description).all(it => it.problem.is_incomplete()) =>
-      ("quiet", icons.pen_line, "A course is unfinished")
-    :unreadable => ("fault", icons.circle_x, "A course is refused")
-    :unfinished => ("quiet", icons.route, "The boundary is still open")
-    :misses => ("fault", icons.triangle_alert, "The boundary doesn't close")
-    :crossed(_) => ("fault", icons.triangle_alert, "The boundary crosses itself")
-    :closed(_) => ("mended", icons.circle_check, "The boundary closes")
+      (Mood.quiet, icons.pen_line, "A course is unfinished")
+    :unreadable => (Mood.fault, icons.circle_x, "A course is refused")
+    :unfinished => (Mood.quiet, icons.route, "The boundary is still open")
+    :misses => (Mood.fault, icons.triangle_alert, "The boundary doesn't close")
+    :crossed(_) => (Mood.fault, icons.triangle_alert, "The boundary crosses itself")
+    :closed(_) => (Mood.mended, icons.circle_check, "The boundary closes")
   }
 
-  <h2 aria-live="polite" class.fault={tone == "fault"} class.mended={tone == "mended"}>
+  <h2 aria-live="polite" class={mood.name}>
     <Icon name={icon}/>{words}
   </h2>
 }
@@ -49,7 +51,8 @@ view Explanation() {
   match desk.review.status {
     :blank => <p>
       "Try “thence North 42 degrees East, 120 feet”, or just N 42°15'30\" E 120'. "
-      "Distances can be in feet, meters, yards, rods, chains or links. Words in brackets are skipped."
+      "Distances can be in feet, meters, yards, rods, chains or links. "
+      "Words in brackets are skipped."
     </p>
     :unreadable => <ul class="refusals">
       for refusal in advice.refusals(desk.review.description) {

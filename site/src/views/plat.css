@@ -21,7 +21,13 @@ text {
 }
 
 /* A rim of the ground's color keeps lettering clear of any line that runs behind it. */
-.side > g > text, .beginning text { stroke: var(--chart); stroke-width: 4px; stroke-linejoin: round; paint-order: stroke; }
+.side > g > text, .beginning text {
+  stroke: var(--chart);
+  stroke-width: 4px;
+  stroke-linejoin: round;
+  paint-order: stroke;
+}
+
 .land ~ .side text.inner { stroke: var(--land); }
 
 .land { fill: var(--land); }
@@ -30,7 +36,14 @@ text {
 .side { --color: var(--ink); cursor: pointer; }
 .side:is([data-tone="likeliest"], [data-tone="suspect"]) { --color: var(--doubt); }
 .side[data-tone="crossing"] { --color: var(--fault); }
-.side .halo { stroke: var(--color); stroke-width: calc(12px * var(--pen)); opacity: 0; transition: opacity 120ms; }
+
+.side .halo {
+  stroke: var(--color);
+  stroke-width: calc(12px * var(--pen));
+  opacity: 0;
+  transition: opacity 120ms;
+}
+
 .side.current .halo { opacity: 0.2; }
 .side .ink { stroke: var(--color); stroke-width: calc(2.25px * var(--pen)); }
 .side text { fill: var(--color); }
@@ -56,8 +69,22 @@ text {
 
 .legend, .invitation { position: absolute; margin: 0; pointer-events: none; }
 .legend { top: 14px; left: 16px; color: var(--mended); font-size: 0.8125rem; font-weight: 600; }
-.legend::before { content: ""; display: inline-block; width: 1.6rem; margin-right: 0.5rem; border-top: 2px dashed; vertical-align: middle; }
-.invitation { inset: 45% 1rem auto; color: var(--muted-foreground); font: italic 1.15rem var(--font-heading); text-align: center; }
+
+.legend::before {
+  content: "";
+  display: inline-block;
+  width: 1.6rem;
+  margin-right: 0.5rem;
+  border-top: 2px dashed;
+  vertical-align: middle;
+}
+
+.invitation {
+  inset: 45% 1rem auto;
+  color: var(--muted-foreground);
+  font: italic 1.15rem var(--font-heading);
+  text-align: center;
+}
 
 .beginning path { fill: var(--ink); stroke: var(--chart); stroke-width: 1.5; }
 .beginning text { font-size: 11px; font-weight: 700; letter-spacing: 0.04em; }
