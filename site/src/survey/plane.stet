@@ -82,11 +82,13 @@ pub proof fn no_crossing_is_missed(a: Line, b: Line, along_a: Int, along_b: Int,
   require share_a_point(a, b, along_a, along_b, steps)
   claim a.meets(b)
 
+  // The point is in the box around each line, so the boxes overlap.
   mix_lies_between(a.from.east, a.to.east, along_a, steps)
   mix_lies_between(b.from.east, b.to.east, along_b, steps)
   mix_lies_between(a.from.north, a.to.north, along_a, steps)
   mix_lies_between(b.from.north, b.to.north, along_b, steps)
-  prove a.is_near(b)
+
+  // Neither line can lie wholly to one side of the other.
   ends_straddle(a, b, along_a, along_b, steps)
   ends_straddle(b, a, along_b, along_a, steps)
 }
