@@ -15,3 +15,10 @@ pub table Tolerance | micrometers: Int | label: Str {
 }
 
 pub Tolerance is Json
+
+test "each tolerance is as long as its label says" {
+  choice = each(Tolerance.all)
+  (amount, unit) = choice.label.cut(' ')
+  micrometers = (amount.to_float() else 0.0) * (if unit == "m" { 1e6 } else { 304_800.0 })
+  expect micrometers.is_near(F64(choice.micrometers), 0.01)
+}

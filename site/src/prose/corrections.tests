@@ -57,6 +57,11 @@ test "where either of two courses could be wrong, both are offered, likeliest fi
     == [(4, :extra_digit, "West 12 ft"), (2, :missing_digit, "East 112 ft")]
 }
 
+test "within one course, the likelier slip is offered ahead of the closer fit" {
+  found = find("North 50 ft\nEast 44 ft\nSouth 50 ft\nWest 24 ft", 30 * tenth_of_a_foot)
+  expect new_phrase(found[0]) == "West 42 ft"
+}
+
 test "a correction that makes the outline cross itself comes last" {
   // Turning the second course around would close this, but by running it back along the first.
   found = find("North 30 ft\nNorth 10 ft\nEast 20 ft\nSouth 20 ft\nWest 20 ft", tenth_of_a_foot)

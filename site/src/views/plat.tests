@@ -12,6 +12,13 @@ test "the lot is drawn to scale, with north up and each side labeled" {
   expect points(tab, `.side[data-course="2"] .ink`) == "61.33,56.00 658.67,56.00"
   expect tab.texts(css(`.side[data-course="2"] text`)) == ["due East", "40.00 ft", "2"]
   expect tab.texts(css(".scale-bar text")) == ["5 ft"]
+  expect tab.attribute(css(".scale-bar rect:not(.filled)"), "width")?.starts_with("74.66") == true
+}
+
+test "numbers go outside the lot, whichever way around it's described" {
+  tab = open_with(each(lot, "North 30 ft\nWest 40 ft\nSouth 30 ft\nEast 40 ft"))
+  top = tab.bounding_box(css(".land")).y
+  expect tab.bounding_box(css(`.side[data-course="2"] .number-tag`)).y < top
 }
 
 test "the gap runs from the end to the start" {
