@@ -63,7 +63,7 @@ for a crossed one, and the size of the area are only tested, partly against a mo
 squares on a grid.
 
 The proofs take each course's run north and east as given. That's worked out with floats and
-rounded to a micrometer, and is only tested. The sums and the tests for crossing are exact.
+rounded to a micrometer, and is only tested. It's proved that the gap is exactly their sum.
 
 It's also proved that adding, changing or deleting a parcel leaves the others on the shelf as they
 were. Saving the shelf, undo, the closing course, and all that the page draws are only tested.

@@ -25,7 +25,23 @@ pub fn Outline.new(courses: [Course]) -> Outline {
 }
 
 // Where the last course ends. The first one starts at the origin, so this is also the gap.
-pub fn Outline.end(self) -> Point { @sides.last()?.to else origin }
+pub fn Outline.end(self) -> Point {
+  claim result.east == @courses.sum(course => course.offset().east)
+  claim result.north == @courses.sum(course => course.offset().north)
+
+  proof if not @sides.is_empty() { adds_up(self, @sides.size - 1) }
+  @sides.last()?.to else origin
+}
+
+proof fn adds_up(outline: Outline, last: Size) {
+  require last < outline.sides.size
+  claim outline.sides[last].to.east
+    == outline.courses[..last + 1].sum(course => course.offset().east)
+  claim outline.sides[last].to.north
+    == outline.courses[..last + 1].sum(course => course.offset().north)
+
+  if last > 0 { adds_up(outline, last - 1) }
+}
 
 pub fn Outline.perimeter(self) -> Int { @courses.sum(course => course.length) }
 
