@@ -47,6 +47,16 @@ test "the course is picked out of the prose around it" {
   expect calls_in(text) == ["N 42 E 120"]
 }
 
+test "an offset or a part of the way isn't a course's length" {
+  rest = each(
+    " along a line 25 feet westerly of the centerline, a distance of 120 feet",
+    " to a point 25 feet from the wall, 120 feet",
+    ", 120 feet to a point 25 feet south of a pin",
+    ", 50 feet to a pin and continuing 70 feet, in all 120 feet to a post",
+  )
+  expect calls_in("thence North 42 degrees East{rest}") == ["N 42 E 120"]
+}
+
 test "a compass word is a course only where it's meant as one" {
   expect calls_in(
     each(

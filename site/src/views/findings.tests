@@ -92,3 +92,39 @@ test "the line home isn't offered after one course, or once the words claim to b
   write(tab, lot.replace("West 40", "West 27.7"))
   expect not tab.is_visible("Add this course")
 }
+
+test "a road's width isn't taken for the length of the course along it" {
+  tab = open_with(
+    "Beginning at a post; thence North along Shore Road, 50 feet wide, 120 feet; thence East 80 feet; thence South along a public 50 foot right of way, 120 feet; thence West 80 feet to the point of beginning."
+  )
+  expect area(tab)[0] == "9,600 sq ft"
+  expect tab.texts(css("#perimeter dd")) == ["400.00 ft", "4 courses"]
+  expect marked(tab, "sound")[0] == "North along Shore Road, 50 feet wide, 120 feet"
+  expect tab.texts(css("tbody td")).chunks(7).map(row => row[2])
+    == ["120.00", "80.00", "120.00", "80.00"]
+}
+
+test "a correction changes a course's total, and not a point that it passes" {
+  sound = "Beginning at a post; thence North 10 degrees East, passing at a distance of 50.00 feet an iron rod, and continuing for a total distance of 120.00 feet; thence South 80 degrees East, 80.00 feet; thence South 10 degrees West, parallel with and 80.00 feet distant from the first line, 120.00 feet; thence North 80 degrees West, 80.00 feet to the point of beginning."
+  tab = open_with(sound)
+  expect area(tab)[0] == "9,600 sq ft" and marked(tab, "sound").size == 4
+
+  write(tab, sound.replace("of 120.00", "of 210.00"))
+  expect gap(tab)[0] == "90.00 ft"
+  expect tab.texts(css(".corrections li:first-child h3")) == ["Course 1: Two digits swapped"]
+  expect tab.texts(css(".corrections li:first-child :is(del, ins)")) == ["210.00", "120.00"]
+  tab.click("Apply to course 1")
+  expect tab.value("Description") == sound
+}
+
+test "a course with two distances is refused, and the page says how to settle it" {
+  written = "thence North 42 degrees East, 50 feet to a pin and continuing 70 feet to a post"
+  tab = open_with(written)
+  expect headline(tab) == "A course is refused"
+  expect explanation(tab)
+    == ["Course 1. It has more than one distance. Those that aren't its length can go in brackets."]
+  expect marked(tab, "refused")
+    == ["North 42 degrees East, 50 feet to a pin and continuing 70 feet"]
+  write(tab, written.replace("70 feet", "(70 feet)"))
+  expect gap(tab)[0] == "50.00 ft"
+}
