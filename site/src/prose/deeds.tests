@@ -1,0 +1,150 @@
+// Writes deeds for a lot whose sides are known, in many wordings, and checks what's read from them.
+import ./corrections
+import ./description { Call }
+import ./slips { Slip }
+import ../advice
+import ../review { Review, Status }
+
+const tenth_of_a_foot = 30_480
+
+type Lot = square | slanted | tight
+
+table headings(lot: Lot) -> List<Str> {
+  :square  => ["North", "East", "South", "West"]
+  :slanted => ["North 10 degrees East", "S 80° E", "South 10°00' West", "N. 80 deg. W."]
+  :tight   => ["N42E", "S48E", "S42W", "N48W"]
+}
+
+table Layout | opening: Str                   | between: Str {
+  prose      | "Beginning at a post; thence " | "; thence "
+  lines      | ""                             | "\n"
+  items      | "Begin at a post and running " | "; "
+}
+
+// Each of these has a distance that isn't the course's length, which goes in place of the #.
+const asides: List<Str> = [
+  "along Shore Road, # feet wide",
+  "along a lane #' wide",
+  "along a way # feet in width",
+  "along a public # foot right of way",
+  "along Smith's # ft. right-of-way",
+  "along a strip having a width of # feet",
+  "along Route 9 East, # feet wide",
+  "to a point # feet from the wall",
+  "# feet from the wall",
+  "parallel with and # feet distant from the first line",
+  "distant # feet from the wall",
+  "along a line # feet west of the wall",
+  "#' west of the wall",
+  "# feet north-east of a pin",
+  "along a line # feet westerly of the centerline",
+  "# feet southeasterly from the wall",
+  "# feet south of a 20 foot right of way",
+  "passing at a distance of # feet an iron rod",
+  "passing an iron rod at a distance of # feet",
+  "passing a pin at # feet",
+]
+
+data Aside { wording: u8, feet: u8 }
+type Asides = List<Aside> where it.size <= 2
+
+fn worded(all: [Aside]) -> List<Text> {
+  all.map(it => asides[Int(it.wording) % asides.size].replace("#", "{Int(it.feet) + 1}.5"))
+}
+
+// Each of these says that the length is #, and mentions parts of it too.
+const totals: List<Str> = [
+  "50 feet to a pin and continuing for a total distance of # feet",
+  "50 feet to a pin and continuing 70 feet, in all # feet",
+  "50 feet to a pin and continuing 70 feet, in all, a distance of # feet",
+  "50 feet to a pin and continuing 70 feet, # feet in all",
+  "# feet in all, 50 feet along a wall and 70 feet along a fence",
+  "a total distance of # feet, the last 70 of them along 50 feet of wall",
+]
+
+// What's written around a side's length.
+data Wording { before: Asides = [], total: u8? = none, after: Asides = [] }
+
+fn side(heading: Str, feet: Int, wording: Wording) -> Text {
+  length = wording.total.map(pick => totals[Int(pick) % totals.size]) else "# feet"
+  pieces = [Text(heading)] + worded(wording.before) + [length.replace("#", "{feet}")]
+  (pieces + worded(wording.after)).join(", ")
+}
+
+// The lot is 120 by 80 feet, unless its first side has a slip.
+data Deed { lot: Lot, layout: Layout, has_slip: Bool, wordings: [Wording; 4] }
+
+fn Deed.feet(self) -> List<Int> {
+  [if @has_slip { 210 } else { 120 }, 80, 120, 80]
+}
+
+fn Deed.text(self) -> Text {
+  var sides = List<Text>()
+  for i, heading in headings(@lot) { sides.push(side(heading, @feet()[i], @wordings[i])) }
+  "{@layout.opening}{sides.join(@layout.between)} to the point of beginning."
+}
+
+fn Deed.plain(self) -> Deed { Deed { ..self, wordings: [Wording {}; 4] } }
+
+fn feet_of(calls: [Call]) -> List<Int?> {
+  calls.map(call => call.course().map(course => course.length / 304_800))
+}
+
+// Each correction, as its course, its slip, the words that it replaces and what it puts there.
+fn offered(text: Str) -> List<(Int, Slip, Text, Text)> {
+  corrections.find(text, tenth_of_a_foot)
+    .map(it => (it.call, it.slip, it.changed.of(text), it.replacement))
+}
+
+// The text has this deed's four sides, and the gap, area and corrections of its plain wording.
+fn expect_lot(text: Str, deed: Deed) {
+  plain_text = deed.plain().text()
+  (found, plain) = (Review(text, tenth_of_a_foot), Review(plain_text, tenth_of_a_foot))
+  expect feet_of(found.description.calls) == deed.feet().map(feet => some(feet))
+  expect found.outline.courses == plain.outline.courses
+  expect (found.status, found.gap()) == (plain.status, plain.gap())
+  expect (found.status is :closed(_)) != deed.has_slip
+  expect offered(text) == offered(plain_text)
+}
+
+test "no width, offset, point passed or part of a total changes the lot" (deed: Deed) {
+  set_time_limit(120s)
+  expect_lot(deed.text(), deed)
+}
+
+test "each width, offset and point passed is left out, on either side of the length" {
+  set_time_limit(120s)
+  aside = Aside { wording: u8(each(0..asides.size)), feet: 49 }
+  wording = each(Wording { before: [aside] }, Wording { after: [aside] })
+  (lot, layout) = each((Lot.square, Layout.prose), (:square, :lines), (:slanted, :items))
+  deed = Deed { lot, layout, has_slip: false, wordings: [wording; 4] }
+  expect_lot(deed.text(), deed)
+}
+
+const two_distances: List<Str> = [
+  "# feet to a pin and continuing % feet",
+  "# feet along the wall, % feet",
+  "# feet, or % feet",
+  "# feet and continuing on a line bearing N 5 E % feet",
+  "# feet in all, or a total distance of % feet",
+]
+
+test "a course with two distances that could be its length is refused, and never corrected" (
+  lot: Lot,
+  pick: u8,
+  other_feet: u8,
+  before: Asides,
+  after: Asides,
+) {
+  set_time_limit(120s)
+  both = two_distances[Int(pick) % two_distances.size].replace("%", "{Int(other_feet) + 1}")
+  wordings = [Wording { before, after }, Wording {}, Wording {}, Wording {}]
+
+  // An aside's distance always has a fraction, so this only replaces the first side's length.
+  text = Deed { lot, layout: :prose, has_slip: true, wordings }.text()
+    .replace("210 feet", both.replace("#", "120"))
+  calls = description.read(text).calls
+  expect feet_of(calls) == [none, 80, 120, 80]
+  expect advice.explain(calls[0].problem() else :curve).contains("more than one distance")
+  expect offered(text).is_empty()
+}
