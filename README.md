@@ -40,6 +40,27 @@ The slips that it tries, likeliest first, are:
 4. One wrong digit.
 5. A missing digit.
 
+## How the prose is read
+
+Prose can't always be settled. These rules cover the usual wording, and each says where it stops.
+
+**Which distance is the length.** The tint, the table and any correction go by this one.
+
+1. One that's called the total: `a total distance of 120 feet`, `in all 120 feet`, `120 feet in all`.
+2. Otherwise these are left out, and if one distance is left, it's the length.
+   - Widths: `50 feet wide`, `50 feet in width`, `a width of 50 feet`, `50 foot right of way`.
+   - Offsets: `25 feet from`, `25 feet distant from`, `25 feet west of`, `25 feet westerly of`.
+   - Points passed: `passing at a distance of 50 feet`, `passing a pin at a distance of 50 feet`.
+   - Mentions: a distance just after `at`, `a`, `an` or `the`, one in inches, a radius, and one that
+     belongs to another bearing, as in `an oak bears N 10 E, 12 feet`.
+3. If several are left, or several are called the total, the course is refused. Put those that
+   aren't its length in brackets.
+
+Only these wordings are known. Any other, such as `a wall 4 feet high`, counts as a possible length,
+so it gets the course refused, or is taken for the length if the course gives no other. A length
+that's worded like an offset or a mention is left out too, so `North 120 feet from the pin` has no
+distance. A total is taken to be its own course's, even if the writer meant several courses together.
+
 ## Its rules, and how they're kept
 
 **Degrees, minutes and seconds are kept exactly, and impossible bearings are refused.** It's
@@ -61,6 +82,12 @@ tolerance of the start. It's proved that there's none if two sides that aren't n
 point. That a side which runs back along its neighbor is caught, that a sound outline isn't taken
 for a crossed one, and the size of the area are only tested, partly against a model that counts
 squares on a grid.
+
+**A course that's left with two possible lengths is refused.** It's proved that the choice among a
+course's distances is a refusal if several are totals, or if none is and several are left, and that
+otherwise it's the one total or the one that's left. Finding the distances, telling what each one
+measures, and that a width, an offset or a point passed changes nothing are only tested, partly on
+generated deeds.
 
 The proofs take each course's run north and east as given. That's worked out with floats and
 rounded to a micrometer, and is only tested. It's proved that the gap is exactly their sum.

@@ -139,7 +139,7 @@ fn lead_for(call: Size, course: Course, needed: Point, tolerance: Int) -> Lead {
   }
 }
 
-// The rewordings that look right when the call is read by itself, with the likeliest first.
+// The rewordings that look right when the course is read by itself, with the likeliest first.
 fn promising(text: Str, call: Call, lead: Lead, tolerance: Int) -> List<Rewording> {
   parts = call.parts.filter(part => if part.role is :amount | :unit {
     lead.in_distance
@@ -147,9 +147,10 @@ fn promising(text: Str, call: Call, lead: Lead, tolerance: Int) -> List<Rewordin
     lead.in_bearing
   })
 
+  bare = bare_course(call)
   var found = List<(Rewording, Int)>()
   for rewording in slips.rewordings(text, parts) {
-    alone = description.read("thence " + rewording.applied_to(text, call.phrase))
+    alone = description.read("thence " + bare.map(it => rewording.applied_to(text, it)).join(", "))
     course = alone.calls.first()?.course() else continue
     miss = course.offset().minus(lead.needed)
     if miss.is_within(tolerance) { found.push((rewording, miss.reach().to_int_clamped())) }
@@ -157,4 +158,11 @@ fn promising(text: Str, call: Call, lead: Lead, tolerance: Int) -> List<Rewordin
 
   found.sort_by(((rewording, miss)) => (rewording.slip.rarity, miss))
   found.map(((rewording, _)) => rewording)
+}
+
+// A call's direction and its length, without the other distances that may stand between them.
+fn bare_course(call: Call) -> List<Span> {
+  call.parts
+    .chunks_by(part => part.role is :amount | :unit)
+    .map(parts => parts[0].span.join(parts[parts.size - 1].span))
 }

@@ -29,7 +29,7 @@ const asides: List<Str> = [
   "along a public # foot right of way",
   "along Smith's # ft. right-of-way",
   "along a strip having a width of # feet",
-  "along Route 9 East, # feet wide",
+  "along Main Street East, # feet wide",
   "to a point # feet from the wall",
   "# feet from the wall",
   "parallel with and # feet distant from the first line",

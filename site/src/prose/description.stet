@@ -1,6 +1,7 @@
 // Reads a whole description into its calls. A call is a course as it's written.
 import ./direction { Direction }
 import ./leads
+import ./lengths
 import ./number_words
 import ./phrase { Part, Phrase, Problem, Reading }
 import ./tokens { Span, Token, tokenize, without_asides, word_at }
@@ -98,7 +99,7 @@ fn call_without_direction(passage: [Token]) -> Call {
 }
 
 fn read_call(words: [Token], lead: Direction, start: Size, end: Size) -> Call {
-  length = leads.distance_for(words, lead, start, end)
+  length = lengths.of_course(words, lead, start, end)
   first = min(lead.phrase.first, length?.first else end)
   next = max(lead.phrase.next, length?.next else start)
 

@@ -57,6 +57,45 @@ test "an offset or a part of the way isn't a course's length" {
   expect calls_in("thence North 42 degrees East{rest}") == ["N 42 E 120"]
 }
 
+test "a total is the length, on whichever side it's called so" {
+  rest = each(
+    "50 feet to a pin and continuing 70 feet in all 120 feet",
+    "50 feet to a pin and continuing 70 feet, in all, 120 feet",
+    "50 feet to a pin and continuing 70 feet, 120 feet, more or less, in all",
+    "50 feet to a pin, and continuing N 42 E 70 feet, in all 120 feet",
+    "passing a pin at 50 feet, and continuing N 42 E for a total distance of 120 feet",
+    "120 feet in all 25 feet from the wall",
+    "50 feet to a pin, and on to a post at a total distance of 120 feet from the road",
+    "along a road 50 feet wide in all, 120 feet",
+  )
+  expect calls_in("thence N 42 E, {rest}") == ["N 42 E 120"]
+  expect calls_in("thence N 42 E, 120 feet, in all, 30 feet by the wall") == ["refused"]
+}
+
+test "what's said of a corner isn't a second distance" {
+  text = each(
+    "thence N 42 E 120 feet from which an oak bears S 10°15' W, a distance of 12 feet",
+    "thence N 42 E, passing a pin from which an oak bears S 10 W, 12 feet, 120 feet",
+    "thence N 42 E 120 feet, recorded as N 41°30' E 118 feet",
+    "thence N 42 E along a fence which bears N 41 E, 120 feet",
+    "thence N 42 E 120 feet to a wall, at an angle of 90°15'",
+    "thence N 42 E 120 feet to the beginning of a curve with a radius of 50 feet",
+    "thence N 42 E, passing a pin at 50 feet, to a post at a distance of 120 feet",
+    "thence N 42 E 120 feet. West of this corner is a well",
+    "Beginning at a pin S 10 W, 50 feet distant from the church; thence N 42 E 120 feet",
+  )
+  expect calls_in(text) == ["N 42 E 120"]
+}
+
+test "a course with only a width, an offset or a point passed has no distance" {
+  rest = each(
+    "along Shore Road, 50 feet wide",
+    "to a point 25 ft. from the wall",
+    "passing at a distance of 50 feet a pin",
+  )
+  expect calls_in("thence N 42 E {rest}") == ["no distance"]
+}
+
 test "a compass word is a course only where it's meant as one" {
   expect calls_in(
     each(

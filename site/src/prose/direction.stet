@@ -25,7 +25,10 @@ pub fn read(tokens: [Token], first: Size) -> Direction? {
   if compass(word_at(tokens, last)) is some(toward) and not numbers.is_empty() {
     // A bearing may wrap, but in a list the next line is a course of its own, as in "East 50'".
     could_wrap = numbers[0].role == :degrees and not toward.is_pole()
-    if could_wrap or not tokens[last].starts_line {
+
+    // "North, 25' west of the wall" has an offset in feet, and no minutes.
+    is_offset = numbers[0].role != :degrees and word_at(tokens, last + 1) == "of"
+    if (could_wrap or not tokens[last].starts_line) and not is_offset {
       parts = [opening] + numbers + [part(tokens[last], :side)]
       reading = bearing_of(from, numbers, toward)
       form: Form = if from.is_pole() == toward.is_pole() { :broken } else { :angled }
@@ -40,6 +43,12 @@ pub fn read(tokens: [Token], first: Size) -> Direction? {
 
   reading: Reading<Bearing> = :good(Bearing.due(from))
   Direction { form: :lone, phrase: Phrase { first, next: first + 1, parts: [opening], reading } }
+}
+
+// Such as the one in "an oak bears N 10 E" or "recorded as N 41 E".
+pub fn is_only_mentioned(tokens: [Token], found: Direction) -> Bool {
+  word_at(tokens, found.phrase.first - 1) is "bears" | "bearing" | "lies" | "lying" | "is" | "being"
+    | "of" | "as"
 }
 
 // A compass word mustn't be taken for due north when it begins something else, such as "North 42
@@ -94,7 +103,7 @@ fn read_angle(tokens: [Token], start: Size) -> (List<Part>, Size) {
 }
 
 // A bare "m" or "s" is only a mark in its own place, since it could be meters or south.
-table marked_place(word: Str, expected: Int) -> Int? {
+pub table marked_place(word: Str, expected: Int) -> Int? {
   "°" or "degrees" or "degree" or "degs" or "deg" or "d" | _ => 0
   "'" or "minutes" or "minute" or "mins" or "min" | _ => 1
   "m" | 1 => 1

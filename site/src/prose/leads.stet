@@ -1,13 +1,12 @@
-// Tells the directions and distances that make up courses from those that are only mentioned, as in
+// Tells the directions that begin courses from those that are only mentioned, as in
 // "along the north line" or "from which an oak bears N 10 E, 12 feet".
 import ./direction { Direction }
 import ./distance
+import ./lengths { Distance, before_a_distance }
 import ./numerals
 import ./phrase { Phrase }
 import ./tokens { Token, skip, word_at }
 import ../survey/course { Length }
-
-const before_a_distance: List<Str> = [",", "-", ":", "for", "a", "distance", "of", "about"]
 
 // The directions that begin courses. If the passage comes after a "thence", its first direction
 // gets the benefit of the doubt.
@@ -21,6 +20,7 @@ pub fn find(passage: [Token], follows_thence: Bool) -> List<Direction> {
 
     at = found.phrase.next
     if word_before(passage, found.phrase) == "the" { continue }
+    if leads.last() is some(earlier) and is_repeated(passage, earlier, found) { continue }
     if leads.last() is some(earlier) and is_same_course(passage, earlier, found) {
       // In "thence North along the wall, N 2 E 120 feet", the bearing takes the place of "North".
       if earlier.form == :lone and found.form != :lone {
@@ -43,7 +43,16 @@ pub fn find(passage: [Token], follows_thence: Bool) -> List<Direction> {
 // A course goes on until it has its distance, or until the next item of a list.
 fn is_same_course(passage: [Token], earlier: Direction, later: Direction) -> Bool {
   not starts_item(passage, later)
-    and distances(passage, earlier.phrase.next, later.phrase.first).is_empty()
+    and not lengths.distances(passage, earlier.phrase.next, later.phrase.first)
+      .any(it => it.could_be_length())
+}
+
+// As in "N 42 E, 50 feet to a pin, and continuing N 42 E for a total distance of 120 feet".
+fn is_repeated(passage: [Token], earlier: Direction, later: Direction) -> Bool {
+  later.phrase.reading == earlier.phrase.reading
+    and not starts_item(passage, later)
+    and (is_same_course(passage, earlier, later)
+      or own_distances(passage, later).any(it => it.sense == :total))
 }
 
 fn starts_item(passage: [Token], found: Direction) -> Bool {
@@ -52,23 +61,29 @@ fn starts_item(passage: [Token], found: Direction) -> Bool {
 
 fn opens_course(passage: [Token], found: Direction) -> Bool {
   if found.form == :angled { return true }
-  if word_at(passage, found.phrase.next) == "of" { return false }
+  if is_side_of(passage, found) { return false }
   before = word_before(passage, found.phrase)
   before is "" | "," | "due" | "running"
     or distance.unit(before) is not none
-    or distance_after(passage, found) is not none
+    or (distance_after(passage, found) is not none and has_length(passage, found))
 }
 
 // Whether a direction begins a course even though no "thence" announces it.
 fn stands_alone(passage: [Token], found: Direction) -> Bool {
-  before = word_before(passage, found.phrase)
-  if before is "bears" | "bearing" | "lies" | "lying" | "is" | "being" | "of" | "as" {
-    return false
+  if direction.is_only_mentioned(passage, found) or is_side_of(passage, found) { return false }
+
+  // An item of a list can come to its length by way of a width, an offset or a point passed.
+  nearest = own_distances(passage, found).first()?.sense
+  is_item = starts_item(passage, found) or word_before(passage, found.phrase) is ":" | "running"
+  if is_item
+      and nearest is some(:width | :offset | :passed | :total)
+      and has_length(passage, found) {
+    return true
   }
 
-  if distance_after(passage, found) is some(length) {
-    if word_at(passage, skip(passage, length.next, [","])) is "from" | "of" { return false }
-    return true
+  if distance_after(passage, found) is some(length) and not lengths.is_width(passage, length) {
+    return not lengths.is_offset(passage, length)
+      and word_at(passage, skip(passage, length.next, [","])) is not "from" | "of"
   }
 
   is_half_typed =
@@ -76,41 +91,36 @@ fn stands_alone(passage: [Token], found: Direction) -> Bool {
   found.form == :angled or (is_half_typed and starts_item(passage, found))
 }
 
+// As in "west of the wall".
+fn is_side_of(passage: [Token], found: Direction) -> Bool {
+  found.form != :angled and word_at(passage, found.phrase.next) == "of"
+}
+
+fn has_length(passage: [Token], found: Direction) -> Bool {
+  own_distances(passage, found).any(it => it.could_be_length())
+}
+
+// The distances after a direction, as far as a semicolon or whatever could be the next course.
+fn own_distances(passage: [Token], found: Direction) -> List<Distance> {
+  var end = found.phrase.next
+  while end < passage.size and passage[end].word != ";" {
+    other = direction.read(passage, end) else {
+      end += 1
+      continue
+    }
+
+    has_own =
+      distance_after(passage, other) is some(length) and not lengths.is_width(passage, length)
+    could_lead = other.form == :angled or passage[end].starts_line or has_own
+    if could_lead and not is_side_of(passage, other) { break }
+    end = other.phrase.next
+  }
+
+  lengths.distances(passage, found.phrase.next, end)
+}
+
 fn distance_after(passage: [Token], found: Direction) -> Phrase<Length>? {
   distance.read(passage, skip(passage, found.phrase.next, before_a_distance))
 }
 
 fn word_before<T>(passage: [Token], phrase: Phrase<T>) -> Str { word_at(passage, phrase.first - 1) }
-
-// The distance of a course whose words are `passage[start..end]`. It usually comes after the
-// direction, but one that comes after "to" as well is more likely about the corner.
-pub fn distance_for(passage: [Token], lead: Direction, start: Size, end: Size) -> Phrase<Length>? {
-  var before = distances(passage, start, lead.phrase.first)
-  earlier = before.pop()
-  later = distances(passage, lead.phrase.next, end).first() else return earlier
-  is_about_corner = passage[lead.phrase.next..later.first].any(token => token.word == "to")
-  if is_about_corner and earlier is not none { earlier } else { later }
-}
-
-// This leaves out "passing a pin at 50 feet", "along a 20 foot lane" and "an old 5/8 inch pin".
-fn distances(passage: [Token], start: Size, end: Size) -> List<Phrase<Length>> {
-  var found = List<Phrase<Length>>(), at = start
-  while at < end {
-    length = distance.read(passage[..end], at) else {
-      at += 1
-      continue
-    }
-
-    at = length.next
-    if word_before(passage, length) is "at" | "a" | "an" | "the" { continue }
-    if distance.unit(length.parts[1].word) == :inch { continue }
-
-    // A stray space, as in "1 200 feet", mustn't leave just the last digits.
-    is_split = length.first > start and passage[length.first - 1].is_number()
-    found.push(
-      if is_split { Phrase { ..length, reading: :refused(:unclear_number) } } else { length }
-    )
-  }
-
-  found
-}

@@ -9,6 +9,7 @@ pub type Problem =
   | wrong_axes
   | unclear_number
   | out_of_range
+  | several_distances
   | curve
   | broken_direction
   | no_direction

@@ -34,6 +34,7 @@ pub fn Rewording.span(self) -> Span { @edits[0].span.join(@edits[@edits.size - 1
 pub fn Rewording.applied_to(self, text: Str, within: Span) -> Text {
   var reworded = "", at = within.start
   for change in @edits {
+    if within.join(change.span) != within { continue }
     reworded.add(text[at..change.span.start])
     reworded.add(change.words)
     at = change.span.end

@@ -11,7 +11,7 @@ pub fn Span.join(self, other: Span) -> Span {
 }
 
 // `word` is in lower case, and look-alike marks are given one spelling.
-pub data Token { span: Span, word: Text, starts_line: Bool }
+pub data Token { span: Span, word: Text, starts_line: Bool, starts_sentence: Bool }
 
 pub fn Token.is_number(self) -> Bool { numerals.starts_at(@word, 0) }
 
@@ -28,17 +28,27 @@ pub fn skip(tokens: [Token], at: Size, words: [Str]) -> Size {
   next
 }
 
+// The position from which every word up to `at` is one of these.
+pub fn skip_back(tokens: [Token], at: Size, words: [Str]) -> Size {
+  var first = at
+  while words.has(word_at(tokens, first - 1)) { first -= 1 }
+  first
+}
+
 // Periods are dropped, so that "N. 42 deg. E." reads as "N 42 deg E" does.
 pub fn tokenize(text: Str) -> List<Token> {
-  var tokens = List<Token>(), start = 0, starts_line = true
+  var tokens = List<Token>(), start = 0, starts_line = true, starts_sentence = false
   while start < text.size {
     span = Span { start, end: token_end(text, start) }
     written = span.of(text)
     if written == "\n" {
       starts_line = true
-    } else if not written.is_blank() and written is not "." | "\u{a0}" {
-      tokens.push(Token { span, word: plain_spelling(written), starts_line })
-      starts_line = false
+    } else if written == "." {
+      // A short word may be an abbreviation, as in "25 ft. from the wall".
+      starts_sentence = (tokens.last()?.word.size else 0) > 3
+    } else if not written.is_blank() and written != "\u{a0}" {
+      tokens.push(Token { span, word: plain_spelling(written), starts_line, starts_sentence })
+      (starts_line, starts_sentence) = (false, false)
     }
 
     start = span.end

@@ -1,0 +1,193 @@
+// Tells a course's length from the other distances that its words give, as in "along Shore Road, 50
+// feet wide, 120 feet to a point 25 feet south of a pin".
+import ./direction { Direction }
+import ./distance
+import ./phrase { Phrase }
+import ./tokens { Token, skip, skip_back, word_at }
+import ../survey/course { Length }
+
+// What a distance measures. Nothing is said of a `plain` one, so it could be the length.
+pub type Sense = total | plain | width | offset | passed | mention
+
+pub data Distance { sense: Sense, phrase: Phrase<Length> }
+
+pub fn Distance.could_be_length(self) -> Bool { @sense is :total | :plain }
+
+pub const before_a_distance: List<Str> = [",", "-", ":", "for", "a", "distance", "of", "about"]
+
+// The length of a course whose words are `passage[start..end]`.
+pub fn of_course(passage: [Token], lead: Direction, start: Size, end: Size) -> Phrase<Length>? {
+  var all = List<Distance>()
+  gather(edit all, passage[..lead.phrase.first], start)
+  gather(edit all, passage[..end], lead.phrase.next)
+  choose(all)
+}
+
+pub fn distances(passage: [Token], start: Size, end: Size) -> List<Distance> {
+  var all = List<Distance>()
+  gather(edit all, passage[..end], start)
+  all
+}
+
+// A refusal has no parts, so that no correction can settle the matter by changing one of them.
+fn choose(all: [Distance]) -> Phrase<Length>? {
+  spec totals = all.count(it => it.sense == :total)
+  spec rivals = if totals > 0 { totals } else { all.count(it => it.sense == :plain) }
+  claim (result is none) == (rivals == 0)
+  claim if rivals > 1 { result?.reading == :refused(:several_distances) }
+  claim if rivals == 1 {
+    any it in all {
+      result == it.phrase and it.sense == (if totals > 0 { :total } else { :plain })
+    }
+  }
+
+  var left = all.filter(it => it.sense == :total)
+  if left.is_empty() { left = all.filter(it => it.sense == :plain) }
+  first = (try left.first()).phrase
+  if left.size == 1 { return first }
+  next = left[left.size - 1].phrase.next
+  Phrase { first: first.first, next, parts: [], reading: :refused(:several_distances) }
+}
+
+// Adds the distances from `start` on.
+fn gather(edit all: List<Distance>, words: [Token], start: Size) {
+  var at = start, since = start, sighted: Size? = none
+  while at < words.size {
+    // This steps over a bearing, whose minutes could be taken for feet.
+    if direction.read(words, at) is some(other) {
+      at = other.phrase.next
+      is_passing = is_sighting(words, other, since, all.any(it => it.could_be_length()))
+      sighted = if is_passing { skip(words, at, before_a_distance) } else { none }
+      continue
+    }
+
+    found = distance.read(words, at) else {
+      at += 1
+      continue
+    }
+
+    // A stray space, as in "1 200 feet", mustn't leave just the last digits.
+    is_split = at > start and words[at - 1].is_number()
+    all.push(Distance {
+      sense: if sighted == at { :mention } else { sense_of(words, found, start) },
+      phrase: if is_split { Phrase { ..found, reading: :refused(:unclear_number) } } else { found },
+    })
+
+    (at, since) = (found.next, found.next)
+  }
+
+  for marker in start..words.size {
+    for index in called_total(words, marker, all) { all[index].sense = :total }
+  }
+}
+
+// Whether the distance after a direction belongs to that, as in "an oak bears N 10 E, 12 feet". One
+// such as "a fence which bears N 10 E, 12 feet" may be the course's own, unless it already has one.
+fn is_sighting(words: [Token], other: Direction, since: Size, has_length: Bool) -> Bool {
+  first = other.phrase.first
+  if not direction.is_only_mentioned(words, other) { return false }
+  if words[since..first].any(it => it.word == "then" or it.word.starts_with("continu")) {
+    return false
+  }
+
+  has_length
+    or (word_at(words, first - 1) is "bears" | "lies"
+      and word_at(words, first - 2) is not "which" | "that")
+}
+
+// Totals are found afterward, since "in all" can stand between two distances.
+fn sense_of(words: [Token], found: Phrase<Length>, start: Size) -> Sense {
+  if is_width(words, found) { return :width }
+  if is_offset(words, found) { return :offset }
+  if is_passed(words, found, start) { return :passed }
+
+  // These are "along a 20 foot lane", "an old 5/8 inch pin", "a radius of 50 feet" and "90°15'".
+  before = word_at(words, found.first - 1)
+  unit = found.parts[1].word
+  is_mention = before is "at" | "a" | "an" | "the"
+    or distance.unit(unit) == :inch
+    or introduction(words, found) == "radius"
+    or (unit == "'" and direction.marked_place(before, 0) == 0)
+  if is_mention { :mention } else { :plain }
+}
+
+// The word that leads up to a distance, which is "at" in "at a distance of 50 feet".
+fn introduction(words: [Token], found: Phrase<Length>) -> Str {
+  word_at(words, skip_back(words, found.first, ["a", "distance", "of", "about"]) - 1)
+}
+
+pub fn is_width(words: [Token], found: Phrase<Length>) -> Bool {
+  if introduction(words, found) == "width" and word_at(words, found.first - 1) == "of" {
+    return true
+  }
+
+  at = skip(words, found.next, ["-"])
+  word = word_at(words, at)
+  word == "wide"
+    or (word == "in" and word_at(words, at + 1) == "width")
+    or (word == "right" and word_at(words, skip(words, at + 1, ["-", "of"])) == "way")
+}
+
+pub fn is_offset(words: [Token], found: Phrase<Length>) -> Bool {
+  var at = found.next, names_side = false
+  if at == words.size or words[at].starts_sentence { return false }
+  loop {
+    word = word_at(words, at)
+
+    // "From which" and "from thence" speak of the corner that has been reached.
+    if word == "from" {
+      return word_at(words, at + 1) is not "which" | "whence" | "there" | ""
+    }
+
+    if word == "of" { return names_side }
+    if names_a_side(word) {
+      names_side = true
+    } else if word is not "distant" | "due" | "-" {
+      return false
+    }
+
+    at += 1
+  }
+}
+
+// Such as "W", "west", "westerly" or "southwesterly".
+fn names_a_side(word: Str) -> Bool {
+  plain = word.trim_suffix("erly")
+  last = plain.strip_prefix("north") else plain.trim_prefix("south")
+  direction.compass(plain) is not none or last is "east" | "west"
+}
+
+// "To a post at a distance of 120 feet" is where the course ends, whatever it passed on the way.
+fn is_passed(words: [Token], found: Phrase<Length>, start: Size) -> Bool {
+  if introduction(words, found) != "at" { return false }
+  verb = words[start..found.first].last_where(
+    it => it.word is "passing" | "passes" | "pass" | "past" | "crossing" | "to"
+  )
+  verb is some(token) and token.word != "to"
+}
+
+// The positions in `all` of the distances that the word at `marker` calls the total.
+fn called_total(words: [Token], marker: Size, all: [Distance]) -> List<Size> {
+  word = words[marker].word
+  is_in_all = word is "all" | "total" and word_at(words, marker - 1) == "in"
+  if not is_in_all and word is not "total" | "totaling" | "totalling" { return [] }
+
+  start = skip(words, skip(words, marker + 1, ["length"]), before_a_distance)
+  later = all.find_where(it => it.phrase.first == start and it.sense != :width)
+  if not is_in_all { return [later else return []] }
+  end = skip_back(words, marker - 1, [",", "more", "or", "less"])
+  earlier = all.find_where(it => it.phrase.next == end and it.sense != :width)
+  (some(left), some(right)) = (earlier, later) else return [earlier, later].filter_map(it => it)
+
+  // Between two distances it goes with the one that no comma parts it from. Failing that, the later
+  // is the total if it's the longer, and otherwise there's no telling.
+  (parts_left, parts_right) = (word_at(words, marker - 2) == ",", words[marker + 1].word == ",")
+  if parts_left != parts_right {
+    return [if parts_left { right } else { left }]
+  }
+
+  if not all[right].could_be_length() { return [left] }
+  (:good(part), :good(whole)) =
+    (all[left].phrase.reading, all[right].phrase.reading) else return [left, right]
+  if whole > part { [right] } else { [left, right] }
+}
