@@ -40,6 +40,14 @@ test "there's no area while a course is refused, even if those before it close" 
   expect gap(tab) == ["Unknown"]
 }
 
+test "the way to the true point of beginning isn't part of the boundary" {
+  tab = open_with(
+    "Beginning at the corner of Section 4; thence North 200 feet to the true point of beginning; thence North 30 feet; thence East 40 feet; thence South 30 feet; thence West 40 feet to the true point of beginning."
+  )
+  expect marked(tab, "tie") == ["North 200 feet"] and marked(tab, "sound").size == 4
+  expect area(tab)[0] == "1,200 sq ft"
+}
+
 test "an empty description has no figures" {
   tab = open_with("")
   expect area(tab) == ["Not given", "No courses yet"]
