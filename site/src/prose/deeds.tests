@@ -7,6 +7,8 @@ import ../review { Review, Status }
 
 const tenth_of_a_foot = 30_480
 
+fn pick_from(all: [Str], pick: u8) -> Str { all[Int(pick) % all.size] }
+
 type Lot = square | slanted | tight
 
 table headings(lot: Lot) -> List<Str> {
@@ -49,7 +51,7 @@ data Aside { wording: u8, feet: u8 }
 type Asides = List<Aside> where it.size <= 2
 
 fn worded(all: [Aside]) -> List<Text> {
-  all.map(it => asides[Int(it.wording) % asides.size].replace("#", "{Int(it.feet) + 1}.5"))
+  all.map(it => pick_from(asides, it.wording).replace("#", "{Int(it.feet) + 1}.5"))
 }
 
 // Each of these says that the length is #, and mentions parts of it too.
@@ -66,7 +68,7 @@ const totals: List<Str> = [
 data Wording { before: Asides = [], total: u8? = none, after: Asides = [] }
 
 fn side(heading: Str, feet: Int, wording: Wording) -> Text {
-  length = wording.total.map(pick => totals[Int(pick) % totals.size]) else "# feet"
+  length = wording.total.map(pick => pick_from(totals, pick)) else "# feet"
   pieces = [Text(heading)] + worded(wording.before) + [length.replace("#", "{feet}")]
   (pieces + worded(wording.after)).join(", ")
 }
@@ -137,7 +139,7 @@ test "a course with two distances that could be its length is refused, and never
   after: Asides,
 ) {
   set_time_limit(120s)
-  both = two_distances[Int(pick) % two_distances.size].replace("%", "{Int(other_feet) + 1}")
+  both = pick_from(two_distances, pick).replace("%", "{Int(other_feet) + 1}")
   wordings = [Wording { before, after }, Wording {}, Wording {}, Wording {}]
 
   // An aside's distance always has a fraction, so this only replaces the first side's length.
@@ -147,4 +149,57 @@ test "a course with two distances that could be its length is refused, and never
   expect feet_of(calls) == [none, 80, 120, 80]
   expect advice.explain(calls[0].problem() else :curve).contains("more than one distance")
   expect offered(text).is_empty()
+}
+
+const openings: List<Str> = ["Beginning at", "Commencing at", "Starting from", "From"]
+
+// The words around the length of a tie that ends at the true point of beginning, and of one that
+// doesn't.
+const arrivals: List<Str> = [
+  "# to the true point of beginning",
+  "# to the TRUE POINT OF BEGINNING of this parcel",
+  "# to a pin, being the true\nplace of beginning",
+  "# to the true point and place of beginning",
+  "# to the true P.O.B.",
+  "to the true point of beginning, a distance of #",
+  "3 feet to a pin, and on to the true point of beginning, in all #",
+]
+
+const ways_there: List<Str> = [
+  "#",
+  "# to a pin on the true line",
+  "# to a point 25 feet south of the true point of beginning",
+  "along a line 25 feet from said true point of beginning, #",
+  "#, passing the true point of beginning at 2 feet",
+]
+
+data Approach { opening: u8, ways: List<u8>, arrival: u8 } where ways.size <= 4
+
+// The deed, after ties of 7 feet each and a last one of 200.
+fn Approach.before(self, deed: Deed) -> Text {
+  ties = @ways.map(way => "thence East {pick_from(ways_there, way).replace("#", "7 feet")}; ")
+  last = pick_from(arrivals, @arrival).replace("#", "200 feet")
+  boundary = deed.text().trim_prefix(deed.layout.opening)
+  "{pick_from(openings, @opening)} a corner; {ties.join("")}thence North {last}; thence {boundary}"
+}
+
+test "the courses up to the true point of beginning are ties, however the deed opens" (
+  approach: Approach,
+  lot: Lot,
+  has_slip: Bool,
+  ends_at_true: Bool,
+) {
+  set_time_limit(120s)
+  deed = Deed { lot, layout: :prose, has_slip, wordings: [Wording {}; 4] }
+  ending = if ends_at_true { "the true point of beginning." } else { "the point of beginning." }
+  text = approach.before(deed).trim_suffix("the point of beginning.") + ending
+  expect feet_of(description.read(text).ties) == approach.ways.map(_ => some(7)) + [some(200)]
+  expect_lot(text, deed)
+}
+
+test "a boundary that only ends at the true point of beginning has no ties" (deed: Deed) {
+  set_time_limit(120s)
+  text = deed.text().replace("the point of beginning", "the true point of beginning")
+  expect description.read(text).ties.is_empty()
+  expect_lot(text, deed)
 }
