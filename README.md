@@ -61,6 +61,12 @@ so it gets the course refused, or is taken for the length if the course gives no
 that's worded like an offset or a mention is left out too, so `North 120 feet from the pin` has no
 distance. A total is taken to be its own course's, even if the writer meant several courses together.
 
+**Which courses are ties.** When a course arrives at the `true point of beginning` and more courses
+follow, the courses up to that first arrival are ties, whichever word opens the description. After
+`Commencing`, a plain `point of beginning` does too. A course that only passes that point, or ends
+`25 feet south of` it, hasn't arrived. Other names, such as `the real point of beginning`, count as
+plain. The page reads one parcel, so put a second in a description of its own.
+
 ## Its rules, and how they're kept
 
 **Degrees, minutes and seconds are kept exactly, and impossible bearings are refused.** It's

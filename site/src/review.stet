@@ -40,7 +40,7 @@ fn status_of(found: Description, traced: Outline, tolerance: Int) -> Status {
   last = found.calls.last() else return :blank
   if not found.is_readable() { return :unreadable }
   match traced.verdict(tolerance) {
-    :open => if last.reaches_beginning { :misses } else { :unfinished }
+    :open => if last.reaches_beginning() { :misses } else { :unfinished }
     :crossed(crossing) => :crossed(crossing)
     :closed(area) => :closed(area)
   }

@@ -161,6 +161,7 @@ const arrivals: List<Str> = [
   "# to a pin, being the true\nplace of beginning",
   "# to the true point and place of beginning",
   "# to the true P.O.B.",
+  "#, crossing a brook, and ending at the true point of beginning",
   "to the true point of beginning, a distance of #",
   "3 feet to a pin, and on to the true point of beginning, in all #",
 ]

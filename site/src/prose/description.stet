@@ -1,4 +1,5 @@
 // Reads a whole description into its calls. A call is a course as it's written.
+import ./beginning { Destination }
 import ./direction { Direction }
 import ./leads
 import ./lengths
@@ -13,8 +14,10 @@ pub data Call {
   phrase: Span,  // From its direction to its distance.
   parts: List<Part>,
   reading: Reading<Course>,
-  reaches_beginning: Bool,
+  destination: Destination,
 }
+
+pub fn Call.reaches_beginning(self) -> Bool { @destination != :elsewhere }
 
 pub fn Call.course(self) -> Course? {
   if @reading is :good(course) { course } else { none }
@@ -60,13 +63,19 @@ pub fn read(text: Str) -> Description {
   Description { ties: calls[..tie_count], calls: calls[tie_count..] }
 }
 
-// A description with ties commences at a landmark, and reaches the point of beginning partway.
+// The ties end where a call first arrives at the true point of beginning, if more calls follow. In
+// a description that commences at a landmark, the word "true" can be left out.
 fn count_ties(tokens: [Token], calls: [Call]) -> Size {
-  arrival = calls.find_where(call => call.reaches_beginning) else return 0
+  followed = calls[..max(calls.size - 1, 0)]
+  if followed.find_where(call => call.destination == :true_beginning) is some(arrival) {
+    return arrival + 1
+  }
+
+  arrival = followed.find_where(call => call.reaches_beginning()) else return 0
   commences = tokens.any(
     token => token.span.start < calls[0].phrase.start and token.word.starts_with("commenc")
   )
-  if commences and arrival + 1 < calls.size { arrival + 1 } else { 0 }
+  if commences { arrival + 1 } else { 0 }
 }
 
 // A passage runs from one "thence" to the next. It usually holds one call, but may hold a list.
@@ -94,7 +103,7 @@ fn call_without_direction(passage: [Token]) -> Call {
     phrase: clause,
     parts: [],
     reading: :refused(if mentions_curve(passage) { :curve } else { :no_direction }),
-    reaches_beginning: mentions_beginning(passage),
+    destination: beginning.destination(passage, 0),
   }
 }
 
@@ -114,7 +123,7 @@ fn read_call(words: [Token], lead: Direction, start: Size, end: Size) -> Call {
     } else {
       course_of(lead.phrase, length)
     },
-    reaches_beginning: mentions_beginning(words[next..end]),
+    destination: beginning.destination(words[start..end], next - start),
   }
 }
 
@@ -130,15 +139,4 @@ fn span_of(words: [Token]) -> Span { words[0].span.join(words[words.size - 1].sp
 
 fn mentions_curve(words: [Token]) -> Bool {
   words.any(token => token.word is "curve" | "arc" | "radius")
-}
-
-// "The beginning of a curve" is some other place.
-fn mentions_beginning(words: [Token]) -> Bool {
-  for at, token in words {
-    if token.word is "pob" | "p.o.b" { return true }
-    is_other_place = word_at(words, at - 1) == "the" and word_at(words, at + 1) == "of"
-    if token.word == "beginning" and not is_other_place { return true }
-  }
-
-  false
 }

@@ -156,6 +156,19 @@ test "the calls from a commencement to the point of beginning are ties" {
   expect read("{ties}; thence South 3 feet".replace("Commencing", "Starting")).ties.is_empty()
 }
 
+test "the ties end at the first arrival at the true point of beginning that has courses after it" {
+  (first, second, ties) = each(
+    ("the point of beginning", "the T.P.O.B.", 2),
+    ("the true point of beginning", "the true point of beginning", 1),
+    ("the point of beginning", "a pin", 1),
+    ("a pin", "a pin", 0),
+  )
+  found = read(
+    "Commencing at an oak; thence North 1 foot to {first}; thence East 2 feet to {second}; thence South 3 feet to the true point of beginning"
+  )
+  expect (found.ties.size, found.calls.size) == (ties, 3 - ties)
+}
+
 const vocabulary: List<Str> = [
   "thence", "N", "south", "E", "West", "42", "7.5", "°", "'", "feet", "m", "links", ",", ";", "\n",
   "(", ")", "to", "the", "of", "by", "-", "beginning", "commencing", "N 42 E", "120 feet",

@@ -56,8 +56,8 @@ fn gather(edit all: List<Distance>, words: [Token], start: Size) {
     // This steps over a bearing, whose minutes could be taken for feet.
     if direction.read(words, at) is some(other) {
       at = other.phrase.next
-      is_passing = is_sighting(words, other, since, all.any(it => it.could_be_length()))
-      sighted = if is_passing { skip(words, at, before_a_distance) } else { none }
+      is_sighted = is_sighting(words, other, since, all.any(it => it.could_be_length()))
+      sighted = if is_sighted { skip(words, at, before_a_distance) } else { none }
       continue
     }
 
@@ -99,7 +99,7 @@ fn is_sighting(words: [Token], other: Direction, since: Size, has_length: Bool) 
 fn sense_of(words: [Token], found: Phrase<Length>, start: Size) -> Sense {
   if is_width(words, found) { return :width }
   if is_offset(words, found) { return :offset }
-  if is_passed(words, found, start) { return :passed }
+  if introduction(words, found) == "at" and is_passing(words[start..found.first]) { return :passed }
 
   // These are "along a 20 foot lane", "an old 5/8 inch pin", "a radius of 50 feet" and "90°15'".
   before = word_at(words, found.first - 1)
@@ -151,18 +151,17 @@ pub fn is_offset(words: [Token], found: Phrase<Length>) -> Bool {
 }
 
 // Such as "W", "west", "westerly" or "southwesterly".
-fn names_a_side(word: Str) -> Bool {
+pub fn names_a_side(word: Str) -> Bool {
   plain = word.trim_suffix("erly")
   last = plain.strip_prefix("north") else plain.trim_prefix("south")
   direction.compass(plain) is not none or last is "east" | "west"
 }
 
-// "To a post at a distance of 120 feet" is where the course ends, whatever it passed on the way.
-fn is_passed(words: [Token], found: Phrase<Length>, start: Size) -> Bool {
-  if introduction(words, found) != "at" { return false }
-  verb = words[start..found.first].last_where(
-    it => it.word is "passing" | "passes" | "pass" | "past" | "crossing" | "to"
-  )
+// Whether what comes after these words is passed on the way. After a "to" it's where the course
+// ends.
+pub fn is_passing(words: [Token]) -> Bool {
+  verb =
+    words.last_where(it => it.word is "passing" | "passes" | "pass" | "past" | "crossing" | "to")
   verb is some(token) and token.word != "to"
 }
 
