@@ -1,5 +1,5 @@
 import test_tabs { css, open_tab }
-import ./helpers { area, gap, lot, marked, open_with }
+import ./helpers { area, gap, lot, marked, open_with, write }
 
 with test_tabs
 
@@ -46,6 +46,18 @@ test "the way to the true point of beginning isn't part of the boundary" {
   )
   expect marked(tab, "tie") == ["North 200 feet"] and marked(tab, "sound").size == 4
   expect area(tab)[0] == "1,200 sq ft"
+}
+
+test "a closing remark isn't a course, unless it has a thence" {
+  sound = "Beginning at a pin; thence North 30 feet; thence East 40 feet; thence South 30 feet; thence West 40 feet to the point of beginning."
+  tab = open_with("{sound} Bearings are based on the line of Shore Road, North 42 degrees East.")
+  expect area(tab)[0] == "1,200 sq ft"
+  expect tab.texts(css("#perimeter dd")) == ["140.00 ft", "4 courses"]
+  expect tab.count(css("mark")) == 4
+
+  write(tab, "{sound} thence North 95 degrees East, 5 feet")
+  expect tab.texts(css(".refusals li")) == ["Course 5. A bearing can't be more than 90 degrees."]
+  expect area(tab)[0] == "Not given"
 }
 
 test "an empty description has no figures" {
