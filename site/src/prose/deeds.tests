@@ -204,3 +204,37 @@ test "a boundary that only ends at the true point of beginning has no ties" (dee
   expect description.read(text).ties.is_empty()
   expect_lot(text, deed)
 }
+
+const remarks: List<Str> = [
+  "Bearings are based on the line of Shore Road, North 42 degrees East.",
+  "BASIS OF BEARINGS: N. 42°15' E., 500.00 FT., PER PLAT.",
+  "(See the plat.) The west line runs North 95 degrees East.",
+  "North is taken from a line N 1 E.",
+  "Subject to an easement of 10 feet.",
+  "The road frontage is 400 feet in all.",
+  "The road follows a curve, S 3 W 20 feet, to the true point of beginning.",
+]
+
+const endings: List<Str> = [
+  "the point of beginning. ",
+  "the true point of beginning.\n",
+  "the point of beginning\n\n",
+  "the P.O.B. ",
+  "the point of beginning (an iron pin). ",
+  "the point of beginning, a pin from which an oak bears N. 10 deg. E. 12 ft. ",
+  "THE POINT OF BEGINNING, CONTAINING 9,600 SQ. FT. ",
+]
+
+test "no closing remark changes the lot" (
+  deed: Deed,
+  approach: Approach?,
+  ending: u8,
+  first: u8,
+  second: u8,
+) {
+  set_time_limit(120s)
+  prose = Deed { ..deed, layout: :prose }
+  written = approach?.before(prose) else prose.text()
+  text = written.trim_suffix("the point of beginning.") + pick_from(endings, ending)
+  expect_lot("{text}{pick_from(remarks, first)} {pick_from(remarks, second)}", prose)
+}
