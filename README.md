@@ -67,6 +67,14 @@ follow, the courses up to that first arrival are ties, whichever word opens the 
 `25 feet south of` it, hasn't arrived. Other names, such as `the real point of beginning`, count as
 plain. The page reads one parcel, so put a second in a description of its own.
 
+**Where the courses end.** Once a description that uses `thence` has come back to its point of
+beginning and that sentence has ended, only another `thence` starts a course, so a remark such as
+the basis of bearings is skipped. A sentence ends at a period or a blank line, and not at a semicolon
+or a single line break. After a word of up to three letters, which may be an abbreviation, the next
+has to have a capital too. A remark inside the last course's own sentence is part of that course.
+In a list with no `thence`, a bearing after the point of beginning still starts a course. If ties end
+their sentence and no `thence` follows, it takes three courses after them to count as the boundary.
+
 ## Its rules, and how they're kept
 
 **Degrees, minutes and seconds are kept exactly, and impossible bearings are refused.** It's

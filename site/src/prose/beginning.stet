@@ -24,7 +24,7 @@ pub fn destination(words: [Token], next: Size) -> Destination {
 }
 
 // Whether the word at `at` names the point of beginning, and not to measure from it or to pass it.
-fn is_arrival(words: [Token], at: Size) -> Bool {
+pub fn is_arrival(words: [Token], at: Size) -> Bool {
   word = words[at].word
   if word is not "beginning" | "pob" | "p.o.b" | "tpob" | "t.p.o.b" { return false }
 

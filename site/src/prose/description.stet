@@ -5,7 +5,7 @@ import ./leads
 import ./lengths
 import ./number_words
 import ./phrase { Part, Phrase, Problem, Reading }
-import ./tokens { Span, Token, tokenize, without_asides, word_at }
+import ./tokens { Span, Token, tokenize, without_asides }
 import ../survey/bearing { Bearing }
 import ../survey/course { Course, Length }
 
@@ -14,6 +14,7 @@ pub data Call {
   phrase: Span,  // From its direction to its distance.
   parts: List<Part>,
   reading: Reading<Course>,
+  follows_thence: Bool,
   destination: Destination,
 }
 
@@ -52,33 +53,72 @@ pub fn courses_of(calls: [Call]) -> List<Course> {
 pub fn read(text: Str) -> Description {
   tokens = without_asides(number_words.in_figures(tokenize(text)))
   var calls = List<Call>(), start = 0
-  for at in 0..=tokens.size {
-    if word_at(tokens, at) is "thence" | "" and start < at {
-      calls.append(read_passage(tokens[start..at]))
-      start = at
-    }
+  while start < tokens.size {
+    end = start + passage_size(tokens[start..])
+    calls.append(read_passage(tokens[start..end]))
+    start = end
   }
 
   tie_count = count_ties(tokens, calls)
-  Description { ties: calls[..tie_count], calls: calls[tie_count..] }
+  var boundary: List<Call> = calls[tie_count..]
+  if boundary.first_where(call => call.reaches_beginning()) is some(last) {
+    remarks = start_of_remarks(tokens, last)
+    boundary.retain(call => not call.is_remark(remarks))
+  }
+
+  Description { ties: calls[..tie_count], calls: boundary }
 }
 
-// The ties end where a call first arrives at the true point of beginning, if more calls follow. In
-// a description that commences at a landmark, the word "true" can be left out.
+// A passage runs to the next "thence", or to the end of a sentence in which a call arrives at the
+// point of beginning, so that a closing remark is no part of the last course.
+fn passage_size(words: [Token]) -> Size {
+  var has_arrived = false
+  for at in 1..words.size {
+    if words[at].word == "thence" or (has_arrived and words[at].starts_sentence) { return at }
+    if not has_arrived and beginning.is_arrival(words, at) {
+      has_arrived = words[0].word == "thence" or not leads.find(words[..at], false).is_empty()
+    }
+  }
+
+  words.size
+}
+
+// The offset in the text of the sentence after the last course's. A list has no remarks.
+fn start_of_remarks(tokens: [Token], last: Call) -> Size? {
+  if not tokens.any(token => token.word == "thence") { return none }
+  first = tokens.first_where(token => token.starts_sentence and token.span.start >= last.clause.end)
+  first?.span.start
+}
+
+fn Call.is_remark(self, remarks: Size?) -> Bool {
+  remarks is some(start) and start <= @clause.start and not @follows_thence
+}
+
+// The ties end where a call first arrives at the true point of beginning, if more courses follow.
+// In a description that commences at a landmark, the word "true" can be left out.
 fn count_ties(tokens: [Token], calls: [Call]) -> Size {
-  followed = calls[..max(calls.size - 1, 0)]
-  if followed.find_where(call => call.destination == :true_beginning) is some(arrival) {
+  if calls.find_where(call => call.destination == :true_beginning) is some(arrival)
+      and is_followed(tokens, calls, arrival) {
     return arrival + 1
   }
 
-  arrival = followed.find_where(call => call.reaches_beginning()) else return 0
+  arrival = calls.find_where(call => call.reaches_beginning()) else return 0
   commences = tokens.any(
     token => token.span.start < calls[0].phrase.start and token.word.starts_with("commenc")
   )
-  if commences { arrival + 1 } else { 0 }
+  if commences and is_followed(tokens, calls, arrival) { arrival + 1 } else { 0 }
 }
 
-// A passage runs from one "thence" to the next. It usually holds one call, but may hold a list.
+// What comes after an arrival may only be remarks. But a list that's long enough to enclose a
+// parcel is the boundary, even if it starts a sentence.
+fn is_followed(tokens: [Token], calls: [Call], arrival: Size) -> Bool {
+  remarks = start_of_remarks(tokens, calls[arrival])
+  rest = calls[arrival + 1..]
+  rest.any(call => not call.is_remark(remarks))
+    or rest.count(call => call.problem() != :no_distance) >= 3
+}
+
+// A passage usually holds one call, but may hold a list.
 fn read_passage(passage: [Token]) -> List<Call> {
   follows_thence = passage[0].word == "thence"
   words = if follows_thence { passage[1..] } else { passage }
@@ -92,7 +132,11 @@ fn read_passage(passage: [Token]) -> List<Call> {
     calls.push(read_call(words, lead, start, end))
   }
 
-  if follows_thence { calls[0].clause = calls[0].clause.join(passage[0].span) }
+  if follows_thence {
+    calls[0].clause = calls[0].clause.join(passage[0].span)
+    calls[0].follows_thence = true
+  }
+
   calls
 }
 
@@ -103,6 +147,7 @@ fn call_without_direction(passage: [Token]) -> Call {
     phrase: clause,
     parts: [],
     reading: :refused(if mentions_curve(passage) { :curve } else { :no_direction }),
+    follows_thence: true,
     destination: beginning.destination(passage, 0),
   }
 }
@@ -123,6 +168,7 @@ fn read_call(words: [Token], lead: Direction, start: Size, end: Size) -> Call {
     } else {
       course_of(lead.phrase, length)
     },
+    follows_thence: false,
     destination: beginning.destination(words[start..end], next - start),
   }
 }

@@ -91,6 +91,7 @@ test "a course with only a width, an offset or a point passed has no distance" {
   rest = each(
     "along Shore Road, 50 feet wide",
     "to a point 25 ft. from the wall",
+    "TO A POINT 25 FT. WEST OF THE WALL",
     "passing at a distance of 50 feet a pin",
   )
   expect calls_in("thence N 42 E {rest}") == ["no distance"]
@@ -169,9 +170,37 @@ test "the ties end at the first arrival at the true point of beginning that has 
   expect (found.ties.size, found.calls.size) == (ties, 3 - ties)
 }
 
+test "once the boundary is back at its beginning and the sentence is over, only a thence goes on" {
+  home = "thence 9 feet West to the point of beginning"
+  expect calls_in("{home}. Bearings are from a line N 42 E, 5 feet") == ["due West 9"]
+  expect calls_in("{home}; N 42 E 5 feet") == ["due West 9", "N 42 E 5"]
+  expect calls_in("{home}. Thence South 3 feet. Bearings are from a line N 42 E.")
+    == ["due West 9", "due South 3"]
+  expect calls_in("thence West to the point of beginning, 9 feet. Basis: N 42 E.") == ["due West 9"]
+  expect calls_in("thence to the P.O.B., N. 42 deg. E. 9 ft. Basis: S 1 W.") == ["N 42 E 9"]
+}
+
+test "a list goes on after the point of beginning, but its last course ends with its sentence" {
+  home = "West 9 feet to the point of beginning."
+  expect calls_in("{home}\nN 42 E 5 feet") == ["due West 9", "N 42 E 5"]
+  expect calls_in("{home} Subject to an easement of 10 feet.") == ["due West 9"]
+}
+
+test "a sentence that ends before the boundary does takes nothing from it" {
+  expect calls_in(
+    "Parcel 1. Beginning at a pin and running N 42 E by St. Anne's Road 9 feet; thence"
+  ) == ["N 42 E 9", "no direction"]
+  found = read(
+    "Commencing at an oak; thence East 2 feet to the point of beginning. North 3 feet; East 4 feet; S 53 W 5 feet."
+  )
+  expect summarize(found.ties) == ["due East 2"]
+  expect summarize(found.calls) == ["due North 3", "due East 4", "S 53 W 5"]
+}
+
 const vocabulary: List<Str> = [
   "thence", "N", "south", "E", "West", "42", "7.5", "°", "'", "feet", "m", "links", ",", ";", "\n",
   "(", ")", "to", "the", "of", "by", "-", "beginning", "commencing", "N 42 E", "120 feet",
+  ".", "true", "in all", "total", "wide", "from", "passing at", "bears",
 ]
 
 test "whatever is written, the calls are in order and don't overlap" (picks: List<u8>) {

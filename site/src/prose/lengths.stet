@@ -3,7 +3,7 @@
 import ./direction { Direction }
 import ./distance
 import ./phrase { Phrase }
-import ./tokens { Token, skip, skip_back, word_at }
+import ./tokens { Token, could_be_abbreviation, skip, skip_back, word_at }
 import ../survey/course { Length }
 
 // What a distance measures. Nothing is said of a `plain` one, so it could be the length.
@@ -130,7 +130,10 @@ pub fn is_width(words: [Token], found: Phrase<Length>) -> Bool {
 
 pub fn is_offset(words: [Token], found: Phrase<Length>) -> Bool {
   var at = found.next, names_side = false
-  if at == words.size or words[at].starts_sentence { return false }
+
+  // "120 feet. West of here is a well" has no offset, but "25 FT. WEST OF THE WALL" has.
+  is_over = words.get(at)?.starts_sentence else true
+  if is_over and not could_be_abbreviation(words[at - 1].word) { return false }
   loop {
     word = word_at(words, at)
 

@@ -37,18 +37,20 @@ pub fn skip_back(tokens: [Token], at: Size, words: [Str]) -> Size {
 
 // Periods are dropped, so that "N. 42 deg. E." reads as "N 42 deg E" does.
 pub fn tokenize(text: Str) -> List<Token> {
-  var tokens = List<Token>(), start = 0, starts_line = true, starts_sentence = false
+  var tokens = List<Token>(), start = 0, line_breaks = 1, follows_period = false
   while start < text.size {
     span = Span { start, end: token_end(text, start) }
     written = span.of(text)
     if written == "\n" {
-      starts_line = true
+      line_breaks += 1
     } else if written == "." {
-      // A short word may be an abbreviation, as in "25 ft. from the wall".
-      starts_sentence = (tokens.last()?.word.size else 0) > 3
+      follows_period = true
     } else if not written.is_blank() and written != "\u{a0}" {
+      starts_sentence = line_breaks > 1
+        or (follows_period and is_full_stop(word_at(tokens, tokens.size - 1), written))
+      starts_line = line_breaks > 0
       tokens.push(Token { span, word: plain_spelling(written), starts_line, starts_sentence })
-      (starts_line, starts_sentence) = (false, false)
+      (line_breaks, follows_period) = (0, false)
     }
 
     start = span.end
@@ -56,6 +58,14 @@ pub fn tokenize(text: Str) -> List<Token> {
 
   tokens
 }
+
+// Whether the period between two words ends a sentence. One inside a bearing never does.
+fn is_full_stop(word: Str, next: Str) -> Bool {
+  if word is "n" | "s" | "deg" | "degs" | "min" | "mins" | "sec" | "secs" { return false }
+  if could_be_abbreviation(word) { next[0] is 'A'..='Z' | '(' | '[' } else { next is not "," | ";" }
+}
+
+pub fn could_be_abbreviation(word: Str) -> Bool { word.size <= 3 or word.has('.') }
 
 fn token_end(text: Str, start: Size) -> Size {
   if numerals.starts_at(text, start) { return numerals.end(text, start) }
@@ -99,13 +109,15 @@ fn plain_spelling(written: Str) -> Text {
 // Leaves out whatever is in brackets. One that's never closed hides nothing, since its writer is
 // probably still typing.
 pub fn without_asides(tokens: [Token]) -> List<Token> {
-  var kept = List<Token>(), openings = List<Size>()
+  var kept = List<Token>(), openings = List<Size>(), hid_a_stop = false
   for token in tokens {
     if token.word is ")" | "]" and openings.pop() is some(opening) {
+      hid_a_stop = kept[opening].starts_sentence
       kept.truncate(opening)
     } else {
       if token.word is "(" | "[" { openings.push(kept.size) }
-      kept.push(token)
+      kept.push(Token { ..token, starts_sentence: token.starts_sentence or hid_a_stop })
+      hid_a_stop = false
     }
   }
 
