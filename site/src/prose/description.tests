@@ -133,6 +133,17 @@ test "a distance with a stray space in it is refused" {
   expect calls_in(each("thence N 42 E 1 200 feet", "thence N 42 E 120. 50 feet")) == ["refused"]
 }
 
+test "a garbled number is refused, and never read as its tail" {
+  length = each("1O5 feet", "l20 feet", "one hundred twnety five feet")
+  expect read("thence North 42 degrees East, {length}").calls.map(call => call.reading)
+    == [:refused(:unclear_number)]
+}
+
+test "a hundred is one hundred, and tight writing still reads" {
+  text = each("thence North 42 degrees East, a hundred and twenty feet", "thence N42E120ft")
+  expect calls_in(text) == ["N 42 E 120"]
+}
+
 test "a curve is refused, and never drawn as its chord" {
   text = each(
     "thence along a curve of radius 50 feet",
