@@ -1,6 +1,7 @@
 // Writes deeds for a lot whose sides are known, in many wordings, and checks what's read from them.
 import ./corrections
 import ./description { Call }
+import ./phrase { Problem }
 import ./slips { Slip }
 import ../advice
 import ../review { Review, Status }
@@ -237,4 +238,67 @@ test "no closing remark changes the lot" (
   written = approach?.before(prose) else prose.text()
   text = written.trim_suffix("the point of beginning.") + pick_from(endings, ending)
   expect_lot("{text}{pick_from(remarks, first)} {pick_from(remarks, second)}", prose)
+}
+
+// The ways in which a length follows its direction, each with the words up to the length.
+const lead_ins: List<Str> = [
+  "thence North 42 degrees East, ",
+  "thence North ",
+  "West ",
+  "thence N42E ",
+  "thence S 8 W, 50 feet to a pin and continuing for a total distance of ",
+]
+
+fn problems_in(text: Str) -> List<Problem?> {
+  description.read(text).calls.map(call => call.problem())
+}
+
+test "a length with any one digit scanned as something else is refused as unclear" {
+  set_time_limit(120s)
+  written = each("120", "1,205.75")
+  at = each(0..written.size)
+  if not written[at].is_digit() { return }
+  garbled = "{written[..at]}{each("O", "o", "l", "I", "B", "Z", "|")}{written[at + 1..]}"
+  for lead_in in lead_ins {
+    expect problems_in("{lead_in}{garbled} feet") == [some(:unclear_number)]
+  }
+}
+
+test "no letter in a length leaves a part of it to be drawn" {
+  set_time_limit(120s)
+  letter = Char(u8(each(65..=90)))
+  garbled = each("{letter}20", "1{letter}5", "12{letter}.50", "1{letter}{letter}5")
+  expect feet_of(description.read("thence N 42 E, {garbled} feet").calls) == [none]
+}
+
+const lengths_in_words: List<(Text, Int)> = [
+  ("forty-five", 45),
+  ("a hundred and twenty", 120),
+  ("one hundred twenty five", 125),
+  ("a thousand and sixty", 1060),
+  ("two thousand, three hundred and ninety-six", 2396),
+]
+
+// Each way to drop, double or change one letter, or to swap it with the next.
+fn misspellings(written: Str) -> List<Text> {
+  var all = List<Text>()
+  for at in 0..written.size {
+    if written[at] is not 'a'..='z' { continue }
+    (before, letter, after) = (written[..at], written[at..=at], written[at + 1..])
+    all.extend([before + after, "{before}{letter}{letter}{after}", "{before}x{after}"])
+    if after.get(0) is some('a'..='z') { all.push("{before}{after[..1]}{letter}{after[1..]}") }
+  }
+
+  all
+}
+
+test "a length in words is read whole or not at all, however one word is misspelled" {
+  set_time_limit(120s)
+  (written, feet) = lengths_in_words[each(0..lengths_in_words.size)]
+  lead_in = lead_ins[each(0..lead_ins.size)]
+  expect feet_of(description.read("{lead_in}{written} feet").calls) == [some(feet)]
+  for garbled in misspellings(written) {
+    drawn = feet_of(description.read("{lead_in}{garbled} feet").calls).filter_map(it => it)
+    expect (garbled, drawn.filter(it => it != feet)) == (garbled, [])
+  }
 }
