@@ -75,6 +75,13 @@ has to have a capital too. A remark inside the last course's own sentence is par
 In a list with no `thence`, a bearing after the point of beginning still starts a course. If ties end
 their sentence and no `thence` follows, it takes three courses after them to count as the boundary.
 
+**Which numbers are unclear.** A distance is refused, and not read from its tail, if letters are run
+together with its figures (`1O5 feet`, `l20 feet`), if a space splits it (`1 200 feet`), or if its
+words don't make one number (`one hundred twnety five feet`). `a hundred and twenty feet` and
+`N42E120ft` are sound. A misspelling is noticed if it comes after the hundreds or thousands, or is
+within one letter of `twenty` to `ninety`, `hundred` or `thousand`. A worse one at the start, as in
+`tweeeny five feet`, is taken for prose, and so are the `l` of `l 20 feet` and the `1` of `1, 200 feet`.
+
 ## Its rules, and how they're kept
 
 **Degrees, minutes and seconds are kept exactly, and impossible bearings are refused.** It's

@@ -1,6 +1,7 @@
 // Reads a whole description into its calls. A call is a course as it's written.
 import ./beginning { Destination }
 import ./direction { Direction }
+import ./garbled
 import ./leads
 import ./lengths
 import ./number_words
@@ -51,7 +52,7 @@ pub fn courses_of(calls: [Call]) -> List<Course> {
 }
 
 pub fn read(text: Str) -> Description {
-  tokens = without_asides(number_words.in_figures(tokenize(text)))
+  tokens = garbled.joined(text, without_asides(number_words.in_figures(tokenize(text))))
   var calls = List<Call>(), start = 0
   while start < tokens.size {
     end = start + passage_size(tokens[start..])

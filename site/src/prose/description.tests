@@ -87,12 +87,13 @@ test "what's said of a corner isn't a second distance" {
   expect calls_in(text) == ["N 42 E 120"]
 }
 
-test "a course with only a width, an offset or a point passed has no distance" {
+test "a course with only a width, an offset or a part of the way has no distance" {
   rest = each(
     "along Shore Road, 50 feet wide",
     "to a point 25 ft. from the wall",
     "TO A POINT 25 FT. WEST OF THE WALL",
     "passing at a distance of 50 feet a pin",
+    "50 feet to a pin, and continuing for a total distance of 120",
   )
   expect calls_in("thence N 42 E {rest}") == ["no distance"]
 }
@@ -141,6 +142,40 @@ test "a garbled number is refused, and never read as its tail" {
 
 test "a hundred is one hundred, and tight writing still reads" {
   text = each("thence North 42 degrees East, a hundred and twenty feet", "thence N42E120ft")
+  expect calls_in(text) == ["N 42 E 120"]
+}
+
+test "a number isn't cut short by the way that it's joined" {
+  length = each(
+    "one hundred, twenty",
+    "one-hundred-twenty",
+    "one hundred and 20",
+    "hundred and twenty",
+    "one hundred twnety",
+    "five and twenty",
+    "twenty point five",
+    "3 chains l5",
+  )
+  expect read("thence N 42 E, {length} links").calls.map(call => call.reading)
+    == [:refused(:unclear_number)]
+  expect calls_in("thence N 42 E, half a hundred feet") == ["no distance"]
+}
+
+test "a sound number isn't spoiled by what comes before it" {
+  text = each(
+    "thence N42d00'00\"E.120'",
+    "thence N 42 E a distance of120 feet",
+    "thence N 42 E along the wall,120 feet",
+    "thence N 42 E along Lot 5,Shore Rd.120 feet",
+    "thence N 42 E along Lot Two, one hundred twenty feet",
+    "thence N 42 E along Route Nine for one hundred twenty feet",
+    "thence N 42 E along the line one hundred twenty feet",
+    "thence N 42 E along Sixth 120 feet",
+    "thence North forty-two East a hundred twenty feet",
+    "thence N 42 E along a hundred foot lane, 120 feet",
+    "thence N 42 E along a road 5O feet wide, passing a pin at l05 feet, 120 feet",
+    "thence N 42 E 120 feet to a pin, from which an oak bears S10W12ft",
+  )
   expect calls_in(text) == ["N 42 E 120"]
 }
 
@@ -211,7 +246,8 @@ test "a sentence that ends before the boundary does takes nothing from it" {
 const vocabulary: List<Str> = [
   "thence", "N", "south", "E", "West", "42", "7.5", "°", "'", "feet", "m", "links", ",", ";", "\n",
   "(", ")", "to", "the", "of", "by", "-", "beginning", "commencing", "N 42 E", "120 feet",
-  ".", "true", "in all", "total", "wide", "from", "passing at", "bears",
+  ".", "true", "in all", "total", "wide", "from", "passing at", "bears", "1O5", "twnety five",
+  "a hundred",
 ]
 
 test "whatever is written, the calls are in order and don't overlap" (picks: List<u8>) {

@@ -20,6 +20,13 @@ pub fn of_course(passage: [Token], lead: Direction, start: Size, end: Size) -> P
   var all = List<Distance>()
   gather(edit all, passage[..lead.phrase.first], start)
   gather(edit all, passage[..end], lead.phrase.next)
+
+  // A part of the way mustn't stand in for a total that can't be read.
+  promises_total = any at in start..end {
+    passage[at].word == "total" and word_at(passage, at + 1) == "distance"
+  }
+
+  if promises_total and not all.any(it => it.sense == :total) { return none }
   choose(all)
 }
 
@@ -51,11 +58,12 @@ fn choose(all: [Distance]) -> Phrase<Length>? {
 
 // Adds the distances from `start` on.
 fn gather(edit all: List<Distance>, words: [Token], start: Size) {
-  var at = start, since = start, sighted: Size? = none
+  var at = start, since = start, after_bearing = start, sighted: Size? = none
   while at < words.size {
     // This steps over a bearing, whose minutes could be taken for feet.
     if direction.read(words, at) is some(other) {
       at = other.phrase.next
+      if other.form == :angled { after_bearing = at }
       is_sighted = is_sighting(words, other, since, all.any(it => it.could_be_length()))
       sighted = if is_sighted { skip(words, at, before_a_distance) } else { none }
       continue
@@ -66,8 +74,7 @@ fn gather(edit all: List<Distance>, words: [Token], start: Size) {
       continue
     }
 
-    // A stray space, as in "1 200 feet", mustn't leave just the last digits.
-    is_split = at > start and words[at - 1].is_number()
+    is_split = at > after_bearing and is_tail(words[at - 1], words[at])
     all.push(Distance {
       sense: if sighted == at { :mention } else { sense_of(words, found, start) },
       phrase: if is_split { Phrase { ..found, reading: :refused(:unclear_number) } } else { found },
@@ -79,6 +86,14 @@ fn gather(edit all: List<Distance>, words: [Token], start: Size) {
   for marker in start..words.size {
     for index in called_total(words, marker, all) { all[index].sense = :total }
   }
+}
+
+// "1 200 feet" and "S20 feet" mustn't leave just the last digits. A letter such as that S may be a
+// direction or a mark, so garbled.stet leaves it until the course's own direction is known.
+fn is_tail(earlier: Token, number: Token) -> Bool {
+  is_letter = earlier.word is "n" | "s" | "e" | "w" | "d" | "m"
+  earlier.is_number()
+    or (is_letter and (earlier.touches(number) or earlier.has_point_before(number)))
 }
 
 // Whether the distance after a direction belongs to that, as in "an oak bears N 10 E, 12 feet". One

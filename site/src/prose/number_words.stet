@@ -7,7 +7,7 @@ const small: List<Str> = [
   "twelve", "thirteen", "fourteen", "fifteen", "sixteen", "seventeen", "eighteen", "nineteen",
 ]
 
-const tens: List<Str> = [
+pub const tens: List<Str> = [
   "twenty", "thirty", "forty", "fifty", "sixty", "seventy", "eighty", "ninety",
 ]
 
@@ -28,6 +28,13 @@ fn number_at(tokens: [Token], at: Size) -> (Text, Size)? {
   if tokens[at].is_number() { return with_fraction(tokens, tokens[at].word, at + 1) }
   (whole, after_whole) = try thousands(tokens, at)
   (word, next) = with_fraction(tokens, "{whole}", after_whole)
+
+  // In "a hundred foot lane" the "a" belongs to the lane, and "half a hundred" isn't 100.
+  if tokens[at].word == "a"
+      and (word_at(tokens, next) == "foot" or word_at(tokens, at - 1) == "half") {
+    return none
+  }
+
   if word_at(tokens, next) != "(" or word_at(tokens, next + 2) != ")" { return (word, next) }
 
   // If the figures in brackets disagree with the words, the two together read as no number.
@@ -64,6 +71,10 @@ fn hundreds(tokens: [Token], at: Size) -> (Int, Size)? {
 }
 
 fn below_a_hundred(tokens: [Token], at: Size) -> (Int, Size)? {
+  if word_at(tokens, at) == "a" and word_at(tokens, at + 1) is "hundred" | "thousand" {
+    return (1, at + 1)
+  }
+
   if small.find(word_at(tokens, at)) is some(value) { return (value, at + 1) }
   round = 20 + 10 * (try tens.find(word_at(tokens, at)))
   last = skip(tokens, at + 1, ["-"])

@@ -4,6 +4,9 @@ import ../survey/bearing { Figure }
 const digits = ascii_set("0123456789")
 const fractions: List<(Text, Text)> = [("½", "1/2"), ("¼", "1/4"), ("¾", "3/4")]
 
+// This stands for a number that can't be made out. It starts as one does, but has no figure.
+pub const unclear = "0?"
+
 fn is_digit(text: Str, at: Int) -> Bool { text.get(at) is some('0'..='9') }
 
 // A point or a minus sign only begins a number after a space. Elsewhere it's punctuation, as in

@@ -11,9 +11,22 @@ pub fn Span.join(self, other: Span) -> Span {
 }
 
 // `word` is in lower case, and look-alike marks are given one spelling.
-pub data Token { span: Span, word: Text, starts_line: Bool, starts_sentence: Bool }
+pub data Token {
+  span: Span,
+  word: Text,
+  starts_line: Bool,
+  starts_sentence: Bool,
+  follows_period: Bool,
+}
 
 pub fn Token.is_number(self) -> Bool { numerals.starts_at(@word, 0) }
+
+pub fn Token.touches(self, next: Token) -> Bool { @span.end == next.span.start }
+
+// Whether a period is all that parts them.
+pub fn Token.has_point_before(self, next: Token) -> Bool {
+  next.follows_period and @span.end + 1 == next.span.start
+}
 
 // The word at a position, or "" past either end.
 pub fn word_at(tokens: [Token], at: Int) -> Str {
@@ -49,7 +62,14 @@ pub fn tokenize(text: Str) -> List<Token> {
       starts_sentence = line_breaks > 1
         or (follows_period and is_full_stop(word_at(tokens, tokens.size - 1), written))
       starts_line = line_breaks > 0
-      tokens.push(Token { span, word: plain_spelling(written), starts_line, starts_sentence })
+      tokens.push(Token {
+        span,
+        word: plain_spelling(written),
+        starts_line,
+        starts_sentence,
+        follows_period,
+      })
+
       (line_breaks, follows_period) = (0, false)
     }
 
