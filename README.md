@@ -59,7 +59,7 @@ Prose can't always be settled. These rules cover the usual wording, and each say
 Only these wordings are known. Any other, such as `a wall 4 feet high`, counts as a possible length,
 so it gets the course refused, or is taken for the length if the course gives no other. A length
 that's worded like an offset or a mention is left out too, so `North 120 feet from the pin` has no
-distance. A total is taken to be its own course's, even if the writer meant several courses together.
+distance, and nor has `North 3 chains, 25 links from the wall`, where the two make one offset. A total is taken to be its own course's, even if the writer meant several courses together.
 
 **Which courses are ties.** When a course arrives at the `true point of beginning` and more courses
 follow, the courses up to that first arrival are ties, whichever word opens the description. After

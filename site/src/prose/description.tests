@@ -67,6 +67,9 @@ test "a total is the length, on whichever side it's called so" {
     "120 feet in all 25 feet from the wall",
     "50 feet to a pin, and on to a post at a total distance of 120 feet from the road",
     "along a road 50 feet wide in all, 120 feet",
+    "50 feet to a pin, the total distance being approximately 120 feet",
+    "a total distance of some 120 feet",
+    "120 feet total distance",
   )
   expect calls_in("thence N 42 E, {rest}") == ["N 42 E 120"]
   expect calls_in("thence N 42 E, 120 feet, in all, 30 feet by the wall") == ["refused"]
@@ -81,8 +84,19 @@ test "what's said of a corner isn't a second distance" {
     "thence N 42 E 120 feet to a wall, at an angle of 90°15'",
     "thence N 42 E 120 feet to the beginning of a curve with a radius of 50 feet",
     "thence N 42 E, passing a pin at 50 feet, to a post at a distance of 120 feet",
+    "thence N 42 E 120 feet to a point 25 feet NW of a pin",
     "thence N 42 E 120 feet. West of this corner is a well",
     "Beginning at a pin S 10 W, 50 feet distant from the church; thence N 42 E 120 feet",
+  )
+  expect calls_in(text) == ["N 42 E 120"]
+}
+
+test "a width or an offset in feet doesn't finish a length in a larger unit" {
+  text = each(
+    "thence N 42 E 40 yards, 25 feet from the wall",
+    "N 42 E 40 yards, 50 feet wide",
+    "thence N 42 E, passing at a distance of 2 rods, 120 feet",
+    "thence N 42 E to a point 2 rods, 5 feet from the wall, 39 yards, 3 feet",
   )
   expect calls_in(text) == ["N 42 E 120"]
 }

@@ -120,7 +120,7 @@ fn own_distances(passage: [Token], found: Direction) -> List<Distance> {
 }
 
 fn distance_after(passage: [Token], found: Direction) -> Phrase<Length>? {
-  distance.read(passage, skip(passage, found.phrase.next, before_a_distance))
+  lengths.distance_at(passage, skip(passage, found.phrase.next, before_a_distance))
 }
 
 fn word_before<T>(passage: [Token], phrase: Phrase<T>) -> Str { word_at(passage, phrase.first - 1) }

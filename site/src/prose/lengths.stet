@@ -22,11 +22,14 @@ pub fn of_course(passage: [Token], lead: Direction, start: Size, end: Size) -> P
   gather(edit all, passage[..end], lead.phrase.next)
 
   // A part of the way mustn't stand in for a total that can't be read.
-  promises_total = any at in start..end {
-    passage[at].word == "total" and word_at(passage, at + 1) == "distance"
+  rest = passage[(all.last()?.phrase.next else start)..end]
+  promises_total = any at in 0..rest.size {
+    rest[at].word == "total"
+      and word_at(rest, at + 1) == "distance"
+      and word_at(rest, at + 2) == "of"
   }
 
-  if promises_total and not all.any(it => it.sense == :total) { return none }
+  if promises_total { return none }
   choose(all)
 }
 
@@ -69,7 +72,7 @@ fn gather(edit all: List<Distance>, words: [Token], start: Size) {
       continue
     }
 
-    found = distance.read(words, at) else {
+    found = distance_at(words, at) else {
       at += 1
       continue
     }
@@ -86,6 +89,22 @@ fn gather(edit all: List<Distance>, words: [Token], start: Size) {
   for marker in start..words.size {
     for index in called_total(words, marker, all) { all[index].sense = :total }
   }
+}
+
+// "10 rods, 5 feet" is one distance. But 25 feet is more than a rod, so "10 rods, 25 feet from the
+// wall" is a distance and then an offset.
+pub fn distance_at(words: [Token], first: Size) -> Phrase<Length>? {
+  whole = try distance.read(words, first)
+  last = whole.next - 2
+  if last == first or words[last - 1].word != "," { return whole }
+  if not (is_width(words, whole) or is_offset(words, whole) or introduction(words, whole) == "at") {
+    return whole
+  }
+
+  larger = distance.unit(words[last - 2].word) else return whole
+  is_too_long =
+    distance.read(words, last)?.reading is some(:good(rest)) and rest >= larger.micrometers
+  if is_too_long { distance.read(words[..last], first) } else { whole }
 }
 
 // "1 200 feet" and "S20 feet" mustn't leave just the last digits. A letter such as that S may be a
@@ -168,11 +187,11 @@ pub fn is_offset(words: [Token], found: Phrase<Length>) -> Bool {
   }
 }
 
-// Such as "W", "west", "westerly" or "southwesterly".
+// Such as "W", "NW", "west", "westerly" or "southwesterly".
 pub fn names_a_side(word: Str) -> Bool {
   plain = word.trim_suffix("erly")
   last = plain.strip_prefix("north") else plain.trim_prefix("south")
-  direction.compass(plain) is not none or last is "east" | "west"
+  direction.compass(plain) is not none or last is "east" | "west" | "ne" | "nw" | "se" | "sw"
 }
 
 // Whether what comes after these words is passed on the way. After a "to" it's where the course
@@ -189,7 +208,7 @@ fn called_total(words: [Token], marker: Size, all: [Distance]) -> List<Size> {
   is_in_all = word is "all" | "total" and word_at(words, marker - 1) == "in"
   if not is_in_all and word is not "total" | "totaling" | "totalling" { return [] }
 
-  start = skip(words, skip(words, marker + 1, ["length"]), before_a_distance)
+  start = skip(words, marker + 1, before_a_distance + ["length", "being", "is", "approximately"])
   later = all.find_where(it => it.phrase.first == start and it.sense != :width)
   if not is_in_all { return [later else return []] }
   end = skip_back(words, marker - 1, [",", "more", "or", "less"])
