@@ -12,8 +12,12 @@ pub data Direction { form: Form, phrase: Phrase<Bearing> }
 const separators: List<Str> = [",", "-", ":", "and"]
 const angle_roles = [Role.degrees, Role.minutes, Role.seconds]
 
-pub fn compass(word: Str) -> Compass? {
-  Compass.all.first_where(point => word == point.name or word == point.letter.lower_ascii())
+pub table compass(word: Str) -> Compass? {
+  "north" or "n" => :north
+  "east" or "e"  => :east
+  "south" or "s" => :south
+  "west" or "w"  => :west
+  else           => none
 }
 
 pub fn read(tokens: [Token], first: Size) -> Direction? {

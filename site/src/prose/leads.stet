@@ -20,6 +20,7 @@ pub fn find(passage: [Token], follows_thence: Bool) -> List<Direction> {
 
     at = found.phrase.next
     if word_before(passage, found.phrase) == "the" { continue }
+    if is_side_of(passage, found) and found.form == :lone { continue }
     if leads.last() is some(earlier) and is_repeated(passage, earlier, found) { continue }
     if leads.last() is some(earlier) and is_same_course(passage, earlier, found) {
       // In "thence North along the wall, N 2 E 120 feet", the bearing takes the place of "North".
@@ -65,39 +66,43 @@ fn opens_course(passage: [Token], found: Direction) -> Bool {
   before = word_before(passage, found.phrase)
   before is "" | "," | "due" | "running"
     or distance.unit(before) is not none
-    or (distance_after(passage, found) is not none and has_length(passage, found))
+    or (distance_after(passage, found) is not none
+      and own_distances(passage, found).any(it => it.could_be_length()))
 }
 
 // Whether a direction begins a course even though no "thence" announces it.
 fn stands_alone(passage: [Token], found: Direction) -> Bool {
   if direction.is_only_mentioned(passage, found) or is_side_of(passage, found) { return false }
 
-  // An item of a list can come to its length by way of a width, an offset or a point passed.
-  nearest = own_distances(passage, found).first()?.sense
-  is_item = starts_item(passage, found) or word_before(passage, found.phrase) is ":" | "running"
-  if is_item
-      and nearest is some(:width | :offset | :passed | :total)
-      and has_length(passage, found) {
-    return true
-  }
-
+  // "S 10 W, 50 feet from the church" only says where something is.
+  var is_location = false
   if distance_after(passage, found) is some(length) and not lengths.is_width(passage, length) {
-    return not lengths.is_offset(passage, length)
-      and word_at(passage, skip(passage, length.next, [","])) is not "from" | "of"
+    is_location = lengths.is_offset(passage, length)
+      or word_at(passage, skip(passage, length.next, [","])) is "from" | "of"
+    if not is_location { return true }
   }
 
+  if is_item_with_asides(passage, found) { return true }
+  if is_location { return false }
   is_half_typed =
     found.form == :broken and numerals.starts_at(word_at(passage, found.phrase.first + 1), 0)
   found.form == :angled or (is_half_typed and starts_item(passage, found))
 }
 
+// An item of a list can come to its length by way of a width, an offset or a point passed.
+fn is_item_with_asides(passage: [Token], found: Direction) -> Bool {
+  if not starts_item(passage, found) and word_before(passage, found.phrase) is not ":" | "running" {
+    return false
+  }
+
+  own = own_distances(passage, found)
+  own.first()?.sense is some(:width | :offset | :passed | :total)
+    and own.any(it => it.could_be_length())
+}
+
 // As in "west of the wall".
 fn is_side_of(passage: [Token], found: Direction) -> Bool {
   found.form != :angled and word_at(passage, found.phrase.next) == "of"
-}
-
-fn has_length(passage: [Token], found: Direction) -> Bool {
-  own_distances(passage, found).any(it => it.could_be_length())
 }
 
 // The distances after a direction, as far as a semicolon or whatever could be the next course.

@@ -14,6 +14,7 @@ pub data Distance { sense: Sense, phrase: Phrase<Length> }
 pub fn Distance.could_be_length(self) -> Bool { @sense is :total | :plain }
 
 pub const before_a_distance: List<Str> = [",", "-", ":", "for", "a", "distance", "of", "about"]
+const before_a_total = before_a_distance + ["length", "being", "is", "approximately"]
 
 // The length of a course whose words are `passage[start..end]`.
 pub fn of_course(passage: [Token], lead: Direction, start: Size, end: Size) -> Phrase<Length>? {
@@ -208,12 +209,18 @@ fn called_total(words: [Token], marker: Size, all: [Distance]) -> List<Size> {
   is_in_all = word is "all" | "total" and word_at(words, marker - 1) == "in"
   if not is_in_all and word is not "total" | "totaling" | "totalling" { return [] }
 
-  start = skip(words, marker + 1, before_a_distance + ["length", "being", "is", "approximately"])
-  later = all.find_where(it => it.phrase.first == start and it.sense != :width)
-  if not is_in_all { return [later else return []] }
+  start = skip(words, marker + 1, before_a_total)
   end = skip_back(words, marker - 1, [",", "more", "or", "less"])
-  earlier = all.find_where(it => it.phrase.next == end and it.sense != :width)
-  (some(left), some(right)) = (earlier, later) else return [earlier, later].filter_map(it => it)
+  next = all.partition_point(it => it.phrase.first < marker)
+  has_earlier =
+    is_in_all and all.get(next - 1) is some(it) and it.phrase.next == end and it.sense != :width
+  has_later = all.get(next) is some(it) and it.phrase.first == start and it.sense != :width
+  if not has_earlier {
+    return if has_later { [next] } else { [] }
+  }
+
+  if not has_later { return [next - 1] }
+  (left, right) = (next - 1, next)
 
   // Between two distances it goes with the one that no comma parts it from. Failing that, the later
   // is the total if it's the longer, and otherwise there's no telling.
