@@ -26,11 +26,11 @@ departures to download, and a layout for printing. **Examples** has four parcels
 | Distances | `120 feet`, `120.00'`, `36.576 m`, `6 chains 25 links`, and yards and rods |
 | Numbers in words | `forty-two (42)`, `one hundred twenty and one half` |
 | Lists | One course to a line, with no "thence" |
-| Ties | `Commencing at … to the point of beginning; thence …`, which isn't part of the boundary |
+| Ties | `Beginning at … to the true point of beginning; thence …`, which isn't part of the boundary |
 
 It skips whatever is in brackets, and passing mentions such as "an oak bears N 10 E, 12 feet".
-That's done by rules of thumb, so see that the right words are tinted. Curves are refused, and
-azimuths aren't read.
+That's done by the rules under "How the prose is read", so see that the right words are tinted.
+Curves are refused, and azimuths aren't read.
 
 The slips that it tries, likeliest first, are:
 
@@ -59,7 +59,10 @@ Prose can't always be settled. These rules cover the usual wording, and each say
 Only these wordings are known. Any other, such as `a wall 4 feet high`, counts as a possible length,
 so it gets the course refused, or is taken for the length if the course gives no other. A length
 that's worded like an offset or a mention is left out too, so `North 120 feet from the pin` has no
-distance, and nor has `North 3 chains, 25 links from the wall`, where the two make one offset. A total is taken to be its own course's, even if the writer meant several courses together.
+distance, and nor has `North 3 chains, 25 links from the wall`, where the two make one offset. A
+total is taken to be its own course's, even if the writer meant several courses together. If `in all`
+stands between two distances, it goes with the one that no comma parts it from. Where that doesn't
+decide, it goes with the later if that's the longer, and otherwise the course is refused.
 
 **Which courses are ties.** When a course arrives at the `true point of beginning` and more courses
 follow, the courses up to that first arrival are ties, whichever word opens the description. After
@@ -108,7 +111,7 @@ squares on a grid.
 course's distances is a refusal if several are totals, or if none is and several are left, and that
 otherwise it's the one total or the one that's left. Finding the distances, telling what each one
 measures, and that a width, an offset or a point passed changes nothing are only tested, partly on
-generated deeds.
+generated deeds. So are the rules for ties, closing remarks and unclear numbers.
 
 The proofs take each course's run north and east as given. That's worked out with floats and
 rounded to a micrometer, and is only tested. It's proved that the gap is exactly their sum.

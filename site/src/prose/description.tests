@@ -85,6 +85,7 @@ test "what's said of a corner isn't a second distance" {
     "thence N 42 E 120 feet to the beginning of a curve with a radius of 50 feet",
     "thence N 42 E, passing a pin at 50 feet, to a post at a distance of 120 feet",
     "thence N 42 E 120 feet to a point 25 feet NW of a pin",
+    "Beginning at a point\nNorth 9 feet from a pin and 5 feet up the bank; thence N 42 E 120 feet",
     "thence N 42 E 120 feet. West of this corner is a well",
     "Beginning at a pin S 10 W, 50 feet distant from the church; thence N 42 E 120 feet",
   )

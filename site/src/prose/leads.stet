@@ -96,8 +96,11 @@ fn is_item_with_asides(passage: [Token], found: Direction) -> Bool {
   }
 
   own = own_distances(passage, found)
-  own.first()?.sense is some(:width | :offset | :passed | :total)
-    and own.any(it => it.could_be_length())
+  length = own.first_where(it => it.could_be_length()) else return false
+  if own[0].sense != :offset { return own[0].sense is :width | :passed | :total }
+
+  // "North 9 feet from a pin and 5 feet up the bank" may only have wrapped onto a new line.
+  own.any(it => it.sense == :total) or before_a_distance.has(word_before(passage, length.phrase))
 }
 
 // As in "west of the wall".
