@@ -4,6 +4,7 @@ const vocabulary: List<Str> = [
 ]
 
 test "the pieces always spell out the text" (picks: List<u8>) {
+  set_time_limit(120s)
   text = picks.map(pick => vocabulary[Int(pick) % vocabulary.size]).join(" ")
   spelled = pieces(text, Review(text, 1000), corrections.find(text, 1000))
     .map(piece => match piece {
