@@ -71,6 +71,7 @@ test "a total is the length, on whichever side it's called so" {
     "a total distance of some 120 feet",
     "120 feet total distance",
   )
+  expect calls_in("thence total N 42 E") == ["no distance"]
   expect calls_in("thence N 42 E, {rest}") == ["N 42 E 120"]
   expect calls_in("thence N 42 E, 120 feet, in all, 30 feet by the wall") == ["refused"]
 }

@@ -210,10 +210,11 @@ fn called_total(words: [Token], marker: Size, all: [Distance]) -> List<Size> {
   if not is_in_all and word is not "total" | "totaling" | "totalling" { return [] }
 
   start = skip(words, marker + 1, before_a_total)
-  end = skip_back(words, marker - 1, [",", "more", "or", "less"])
   next = all.partition_point(it => it.phrase.first < marker)
-  has_earlier =
-    is_in_all and all.get(next - 1) is some(it) and it.phrase.next == end and it.sense != :width
+  has_earlier = is_in_all
+    and all.get(next - 1) is some(it)
+    and it.phrase.next == skip_back(words, marker - 1, [",", "more", "or", "less"])
+    and it.sense != :width
   has_later = all.get(next) is some(it) and it.phrase.first == start and it.sense != :width
   if not has_earlier {
     return if has_later { [next] } else { [] }
