@@ -26,21 +26,56 @@ spec fn mends(before: Description, after: Description, call: Size, tolerance: In
     and (every i in 0..before.calls.size {
       (after.calls[i].reading != before.calls[i].reading) == (i == call)
     })
+    and (every tie in after.ties { tie.reading is :good(_) })
     and courses_of(after.calls).size == after.calls.size
+    and after.calls.size >= 3
     and miss.east * miss.east + miss.north * miss.north <= tolerance * tolerance
+}
+
+// The words that are struck out lie in the call's own phrase, and putting the new ones in their
+// place gives the corrected text.
+spec fn Correction.shows_its_words(self, text: Str, before: Description) -> Bool {
+  @call < before.calls.size
+    and before.calls[@call].phrase.start <= @changed.start
+    and @changed.end <= before.calls[@call].phrase.end
+    and @changed.end <= text.size
+    and @text.bytes
+      == text.bytes[..@changed.start] + @replacement.bytes + text.bytes[@changed.end..]
+}
+
+// The outline and the verdict are those of the corrected text.
+spec fn Correction.shows_its_outcome(self, tolerance: Int) -> Bool {
+  @outline == Outline(courses_of(description.read(@text).calls))
+    and identical(@verdict, @outline.verdict(tolerance))
+    and @verdict is not :open
+}
+
+// All that someone who's offered this correction for these words can rely on.
+pub spec fn Correction.is_sound(self, text: Str, tolerance: Int) -> Bool {
+  mends(description.read(text), description.read(@text), @call, tolerance)
+    and @shows_its_words(text, description.read(text))
+    and @shows_its_outcome(tolerance)
 }
 
 // The best correction for each call that has one, with the likeliest first.
 pub fn find(text: Str, tolerance: Int) -> List<Correction> {
-  claim every found in result {
-    mends(description.read(text), description.read(found.text), found.call, tolerance)
+  claim every found in result { found.is_sound(text, tolerance) }
+  claim every i in 1..result.size { result[i - 1].rank() <= result[i].rank() }
+  claim every j in 0..result.size {
+    every i in 0..j { result[i].call != result[j].call }
   }
 
   before = description.read(text)
   if before.is_readable() and Outline(courses_of(before.calls)).closes(tolerance) { return [] }
 
   var found = List<Correction>()
-  for lead in leads(before.calls, tolerance) {
+  all_leads = leads(before.calls, tolerance)
+  for done, lead in all_leads {
+    invariant every it in found { done == all_leads.size or it.call < all_leads[done].call }
+    invariant every j in 0..found.size {
+      every i in 0..j { found[i].call != found[j].call }
+    }
+
     for rewording in promising(text, before.calls[lead.call], lead, tolerance) {
       found.push(confirm(text, before, lead.call, rewording, tolerance) else continue)
       break
@@ -62,17 +97,22 @@ fn confirm(
   tolerance: Int,
 ) -> Correction? {
   claim if result is some(found) {
-    found.call == call and mends(before, description.read(found.text), call, tolerance)
+    found.call == call
+      and mends(before, description.read(found.text), call, tolerance)
+      and found.shows_its_words(text, before)
+      and found.shows_its_outcome(tolerance)
   }
 
-  reworded = rewording.applied_to(text, Span { start: 0, end: text.size })
+  changed = rewording.span()
+  phrase = before.calls[call].phrase
+  if phrase.join(changed) != phrase { return none }
+  replacement = rewording.applied_to(text, changed)
+  reworded = "{text[..changed.start]}{replacement}{text[changed.end..]}"
   after = description.read(reworded)
   if not after.is_readable() or not differ_only_at(before, after, call) { return none }
   traced = Outline(courses_of(after.calls))
   verdict = traced.verdict(tolerance)
   if verdict is :open { return none }
-  changed = rewording.span()
-  replacement = rewording.applied_to(text, changed)
   Correction {
     call,
     slip: rewording.slip,
@@ -106,6 +146,10 @@ fn differ_only_at(before: Description, after: Description, call: Size) -> Bool {
 pub data Lead { call: Size, needed: Point, in_bearing: Bool, in_distance: Bool }
 
 pub fn leads(calls: [Call], tolerance: Int) -> List<Lead> {
+  claim every j in 0..result.size {
+    every i in 0..j { result[i].call < result[j].call }
+  }
+
   var end = origin
   for call in calls { end = end.plus(call.course()?.offset() else origin) }
 

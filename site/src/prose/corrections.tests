@@ -107,3 +107,34 @@ test "whichever digit is miscopied, its call is blamed, unless the boundary stil
   if found.is_readable() and Outline(courses_of(found.calls)).closes(tenth_of_a_foot) { return }
   expect find(text, tenth_of_a_foot).any(it => it.call == parcel[..at].count("thence") - 1)
 }
+
+test "a correction shows every word that it changes, even with others between them" {
+  text = parcel.replace("South 18°05' West", "North 18°05' (by compass) East")
+  best = find(text, tenth_of_a_foot)[0]
+  expect best.changed.of(text) == "North 18°05' (by compass) East"
+  expect best.replacement == "South 18°05' (by compass) West"
+  expect best.text == parcel.replace("18°05'", "18°05' (by compass)")
+}
+
+// The search never proposes these, so only this test sees them turned away.
+test "a rewording is turned away unless it mends its own call, and nothing else" {
+  text = "thence North 30 ft; thence East 40 ft; thence South 30 ft; thence West 70 ft"
+  (old_words, words, call, is_offered) = each(
+    ("70", "40", 3, true),
+    ("70", "40", 1, false),
+    ("70", "41", 3, false),
+    ("70 ft", "40 ft; thence North 0.01 ft", 3, false),
+    ("thence West 70", "thence West 40", 3, false),
+    (
+      "40 ft; thence South 30 ft; thence West 70",
+      "50 ft; thence South 30 ft; thence West 50",
+      1,
+      false,
+    ),
+  )
+  start = text.find_bytes(old_words) else panic("it's in the text")
+  edits = [slips.Edit { span: Span { start, end: start + old_words.size }, words }]
+  rewording = Rewording { slip: :wrong_digit, edits }
+  found = confirm(text, description.read(text), call, rewording, tenth_of_a_foot)
+  expect (found is not none) == is_offered
+}
