@@ -1,5 +1,5 @@
-// Corrections, kept with the words and the tolerance that they're for. A search can end after either
-// has changed, and applying what it found would then undo the typing.
+// Corrections, kept with the words and the tolerance that they're for. A search can end after
+// either has changed, and applying what it found would then undo the typing.
 import ./prose/corrections { Correction }
 
 pub data Question { text: Text, tolerance: Int }
@@ -22,7 +22,9 @@ pub fn Answer.is_for(self, asked: Question) -> Bool {
 
 pub fn Answer.corrections_for(self, asked: Question) -> List<Correction> {
   claim every it in result { it.is_sound(asked.text, asked.tolerance) }
-  claim if @is_for(asked) { identical(result, corrections.find(asked.text, asked.tolerance)) }
+  claim if @is_for(asked) {
+    identical(result, corrections.find(asked.text, asked.tolerance))
+  }
 
   if @is_for(asked) { @found } else { [] }
 }

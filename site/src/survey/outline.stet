@@ -69,39 +69,45 @@ pub fn Outline.verdict(self, tolerance: Int) -> Verdict {
   spec is_shut =
     @sides.size >= 3 and miss.east * miss.east + miss.north * miss.north <= tolerance * tolerance
   claim (result is :open) == not is_shut
-  claim (result is :closed(_)) == (is_shut and is_simple(@sides) and is_simple(@ring()))
+  claim (result is :closed(_))
+    == (is_shut and is_simple(@sides, tolerance) and is_simple(@ring(), tolerance))
 
   if not @closes(tolerance) { return :open }
 
   // Drawing the last side to the start moves it a little, which could hide a crossing or make one.
-  if find_crossing(@sides) is some(crossing) { return :crossed(crossing) }
+  if find_crossing(@sides, tolerance) is some(crossing) { return :crossed(crossing) }
   ring = @ring()
-  if find_crossing(ring) is some(crossing) { return :crossed(crossing) }
+  if find_crossing(ring, tolerance) is some(crossing) { return :crossed(crossing) }
   :closed(F64(doubled_area(ring).abs()) / 2e12)
 }
 
-// Neighbors share a corner, so they only clash if one runs back along the other.
-fn clash(sides: [Line], first: Size, second: Size) -> Bool {
+// Neighbors share a corner, so they only clash if one runs back along the other. The last
+// side may miss its corner with the first, and so cut across that, but only close to the start.
+fn clash(sides: [Line], first: Size, second: Size, tolerance: Int) -> Bool {
   require first < second < sides.size
 
   if second == first + 1 { return sides[first].is_retraced_by(sides[second]) }
-  if first == 0 and second == sides.size - 1 { return sides[second].is_retraced_by(sides[first]) }
+  if first == 0 and second == sides.size - 1 {
+    return sides[second].is_retraced_by(sides[first])
+      or sides[second].crosses_beyond(sides[first], tolerance)
+  }
+
   sides[first].meets(sides[second])
 }
 
-spec fn is_simple(sides: [Line]) -> Bool {
+spec fn is_simple(sides: [Line], tolerance: Int) -> Bool {
   every second in 0..sides.size {
-    every first in 0..second { not clash(sides, first, second) }
+    every first in 0..second { not clash(sides, first, second, tolerance) }
   }
 }
 
-fn find_crossing(sides: [Line]) -> Crossing? {
-  claim (result is none) == is_simple(sides)
+fn find_crossing(sides: [Line], tolerance: Int) -> Crossing? {
+  claim (result is none) == is_simple(sides, tolerance)
   claim if result is some(found) { found.first < found.second < sides.size }
 
   for second in 0..sides.size {
     for first in 0..second {
-      if clash(sides, first, second) { return Crossing { first, second } }
+      if clash(sides, first, second, tolerance) { return Crossing { first, second } }
     }
   }
 

@@ -112,3 +112,39 @@ test "a walk on a grid has an area just when it never revisits a point" (
     expect verdict is :crossed(_)
   }
 }
+
+// The last course starts 2 cm east of the first, and ends 2 cm west of it, so they cross halfway.
+test "a last course that crosses the first far from the start has no area" {
+  expect judge([due(:north, 30_000), due(:east, 2), slant(:south, 0.0076, :west, 30_000)])
+    == :crossed(Crossing { first: 0, second: 2 })
+}
+
+fn with_last_slanted(south: Int) -> List<Course> {
+  [
+    due(:north, 300),
+    due(:east, 400),
+    due(:south, south),
+    due(:west, 300),
+    slant(:south, 45, :west, 144),
+  ]
+}
+
+test "the last course may cut across the first as far as the tolerance from the start" {
+  expect judge([due(:north, 300), due(:east, 400), due(:south, 297), due(:west, 400)])
+    == :closed(11.94)
+
+  // These come in from the northeast, and cross 2 cm and then 4 cm north of the start.
+  expect judge(with_last_slanted(198)) is :closed(_)
+  expect judge(with_last_slanted(196)) == :crossed(Crossing { first: 0, second: 4 })
+}
+
+test "a boundary can begin partway along a straight side" {
+  angle: Figure = each(0.0001, 0.001, 0.01)
+  expect judge([
+    due(:north, 200),
+    due(:east, 400),
+    due(:south, 300),
+    due(:west, 400),
+    slant(:north, angle, each(Compass.east, Compass.west), each(99, 100, 102)),
+  ]) is :closed(_)
+}

@@ -66,6 +66,26 @@ pub fn Line.meets(self, other: Line) -> Bool {
 // Whether `next`, which starts where this line ends, runs back along it.
 pub fn Line.is_retraced_by(self, next: Line) -> Bool { @touches(next.to) or next.touches(@from) }
 
+// Whether this line crosses `first` farther than `radius` from where that starts. Two that lie
+// along each other don't count.
+pub fn Line.crosses_beyond(self, first: Line, radius: Int) -> Bool {
+  if @has_on_one_side(first) or first.has_on_one_side(self) { return false }
+
+  // They cross `part / whole` of the way along `first`.
+  (part, whole) = (@turn(first.from).abs(), (@turn(first.from) - @turn(first.to)).abs())
+  if whole == 0 { return false }
+  east = share_rounded_up((first.to.east - first.from.east).abs(), part, whole)
+  north = share_rounded_up((first.to.north - first.from.north).abs(), part, whole)
+  east * east + north * north > i128(radius) * radius
+}
+
+fn share_rounded_up(length: Int, part: i128, whole: i128) -> i128 {
+  require length >= 0, part >= 0, whole > 0
+  claim result * whole >= length * part
+
+  (part * length + whole - 1) / whole
+}
+
 // Whether the point that's `along_a / steps` of the way along `a` is also `along_b / steps` of the
 // way along `b`. This says what it means to cross, without any of the tests above.
 pub spec fn share_a_point(a: Line, b: Line, along_a: Int, along_b: Int, steps: Int) -> Bool {
