@@ -52,6 +52,12 @@ pub fn Outline.closes(self, tolerance: Int) -> Bool {
 
 // The sides, with the last one drawn to the start. These are what an area is measured from.
 pub fn Outline.ring(self) -> List<Line> {
+  claim result.size == @sides.size
+  claim every i, side in result {
+    side.from == @sides[i].from
+      and side.to == (if i == @sides.size - 1 { origin } else { @sides[i].to })
+  }
+
   var ring = @sides
   if ring.pop() is some(last) { ring.push(Line { from: last.from, to: origin }) }
   ring
@@ -121,8 +127,9 @@ fn doubled_area(ring: [Line]) -> i128 {
 
 pub fn Outline.is_clockwise(self) -> Bool { doubled_area(@ring()) <= 0 }
 
-// The harm to rule out is an area for a boundary whose sides share a point anywhere but at a corner
-// between neighbors. `share_a_point` knows nothing of how crossings are found.
+// The harm to rule out is an area for a boundary whose sides share a point that they shouldn't.
+// `share_a_point` knows nothing of how crossings are found. A side may share its end with the next,
+// and the last may come to the first anywhere within the tolerance of the start.
 pub proof fn no_area_for_a_crossing(
   outline: Outline,
   tolerance: Int,
@@ -132,8 +139,7 @@ pub proof fn no_area_for_a_crossing(
   along_second: Int,
   steps: Int,
 ) {
-  require first + 1 < second < outline.sides.size
-  require first > 0 or second < outline.sides.size - 1
+  require first < second < outline.sides.size
   require plane.share_a_point(
     outline.sides[first],
     outline.sides[second],
@@ -141,13 +147,56 @@ pub proof fn no_area_for_a_crossing(
     along_second,
     steps,
   )
+  require not (second == first + 1 and along_first == steps and along_second == 0)
+  require if first == 0 and second == outline.sides.size - 1 {
+    plane.is_beyond(outline.sides[0], tolerance, along_first, steps)
+  }
+
   claim outline.verdict(tolerance) is not :closed(_)
 
-  plane.no_crossing_is_missed(
-    outline.sides[first],
-    outline.sides[second],
+  (a, b) = (outline.sides[first], outline.sides[second])
+  if second == first + 1 {
+    plane.no_retracing_is_missed(a, b, along_first, along_second, steps)
+  } else if first > 0 or second < outline.sides.size - 1 {
+    plane.no_crossing_is_missed(a, b, along_first, along_second, steps)
+  } else if outline.closes(tolerance) {
+    plane.no_far_crossing_is_missed(a, b, tolerance, along_first, along_second, steps)
+  }
+
+  prove if outline.closes(tolerance) { clash(outline.sides, first, second, tolerance) }
+}
+
+// The ring that an area is measured from has no leeway: its sides only share their corners.
+pub proof fn no_area_for_a_crossed_ring(
+  outline: Outline,
+  tolerance: Int,
+  first: Size,
+  second: Size,
+  along_first: Int,
+  along_second: Int,
+  steps: Int,
+) {
+  require first < second < outline.ring().size
+  require plane.share_a_point(
+    outline.ring()[first],
+    outline.ring()[second],
     along_first,
     along_second,
     steps,
   )
+  require not (second == first + 1 and along_first == steps and along_second == 0)
+  require not (first == 0
+    and second == outline.ring().size - 1
+    and along_first == 0
+    and along_second == steps)
+  claim outline.verdict(tolerance) is not :closed(_)
+
+  (a, b) = (outline.ring()[first], outline.ring()[second])
+  if second == first + 1 {
+    plane.no_retracing_is_missed(a, b, along_first, along_second, steps)
+  } else if first > 0 or second < outline.ring().size - 1 {
+    plane.no_crossing_is_missed(a, b, along_first, along_second, steps)
+  } else {
+    plane.no_retracing_is_missed(b, a, along_second, along_first, steps)
+  }
 }

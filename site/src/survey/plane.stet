@@ -1,4 +1,5 @@
 // Points and lines on the ground. They're in whole micrometers, so that every test here is exact.
+part proofs/plane
 
 // This is far beyond any parcel, and leaves room to multiply two coordinates.
 pub type Coordinate = Int where -(1 << 60) <= it <= 1 << 60
@@ -69,21 +70,22 @@ pub fn Line.is_retraced_by(self, next: Line) -> Bool { @touches(next.to) or next
 // Whether this line crosses `first` farther than `radius` from where that starts. Two that lie
 // along each other don't count.
 pub fn Line.crosses_beyond(self, first: Line, radius: Int) -> Bool {
-  if @has_on_one_side(first) or first.has_on_one_side(self) { return false }
+  (near, far) = (@turn(first.from), @turn(first.to))
+  if near == far or @has_on_one_side(first) or first.has_on_one_side(self) { return false }
 
   // They cross `part / whole` of the way along `first`.
-  (part, whole) = (@turn(first.from).abs(), (@turn(first.from) - @turn(first.to)).abs())
-  if whole == 0 { return false }
+  (part, whole) = (near.abs(), near.abs() + far.abs())
   east = share_rounded_up((first.to.east - first.from.east).abs(), part, whole)
   north = share_rounded_up((first.to.north - first.from.north).abs(), part, whole)
   east * east + north * north > i128(radius) * radius
 }
 
 fn share_rounded_up(length: Int, part: i128, whole: i128) -> i128 {
-  require length >= 0, part >= 0, whole > 0
-  claim result * whole >= length * part
+  require length >= 0, 0 <= part <= whole, whole > 0
+  claim never panics
+  claim 0 <= result <= length and result * whole >= length * part
 
-  (part * length + whole - 1) / whole
+  i128(length).mul_div(part, whole, :ceiling) else never
 }
 
 // Whether the point that's `along_a / steps` of the way along `a` is also `along_b / steps` of the
@@ -98,30 +100,10 @@ pub spec fn share_a_point(a: Line, b: Line, along_a: Int, along_b: Int, steps: I
       == (steps - along_b) * b.from.north + along_b * b.to.north
 }
 
-pub proof fn no_crossing_is_missed(a: Line, b: Line, along_a: Int, along_b: Int, steps: Int) {
-  require share_a_point(a, b, along_a, along_b, steps)
-  claim a.meets(b)
-
-  // The point is in the box around each line, so the boxes overlap.
-  mix_lies_between(a.from.east, a.to.east, along_a, steps)
-  mix_lies_between(b.from.east, b.to.east, along_b, steps)
-  mix_lies_between(a.from.north, a.to.north, along_a, steps)
-  mix_lies_between(b.from.north, b.to.north, along_b, steps)
-
-  // Neither line can lie wholly to one side of the other.
-  ends_straddle(a, b, along_a, along_b, steps)
-  ends_straddle(b, a, along_b, along_a, steps)
-}
-
-proof fn mix_lies_between(from: Int, to: Int, along: Int, steps: Int) {
-  require 0 <= along <= steps
-  claim steps * min(from, to) <= (steps - along) * from + along * to <= steps * max(from, to)
-}
-
-// The shared point is in line with `a`, and is a mix of the ends of `b`.
-proof fn ends_straddle(a: Line, b: Line, along_a: Int, along_b: Int, steps: Int) {
-  require share_a_point(a, b, along_a, along_b, steps)
-  claim not a.has_on_one_side(b)
-
-  prove (steps - along_b) * a.turn(b.from) + along_b * a.turn(b.to) == 0
+// Whether the point that's `along / steps` of the way along a line is farther than `radius` from
+// its start.
+pub spec fn is_beyond(line: Line, radius: Int, along: Int, steps: Int) -> Bool {
+  east = along * (line.to.east - line.from.east)
+  north = along * (line.to.north - line.from.north)
+  east * east + north * north > steps * steps * radius * radius
 }
