@@ -1,8 +1,9 @@
 // All that the page knows about a description, apart from its corrections.
 import ./figures { System }
+import ./prose/corrections { Correction }
 import ./prose/description { Description, courses_of }
 import ./prose/distance
-import ./survey/outline { Crossing, Outline }
+import ./survey/outline { Crossing, Outline, Verdict }
 import ./survey/plane { Line }
 
 // An open boundary is `unfinished` until its words say that it has come back to the beginning.
@@ -18,12 +19,18 @@ pub data Review { description: Description, outline: Outline, status: Status, sy
 
 pub fn Review.new(text: Str, tolerance: Int) -> Review {
   claim result.description == description.read(text)
-  claim result.outline.courses == courses_of(result.description.calls)
+  claim result.outline == Outline(courses_of(result.description.calls))
 
   // An area is only given for the whole boundary, and not for the part before a refused course.
-  claim if result.status is :closed(_) {
+  claim if result.status is :closed(area) {
     result.outline.courses.size == result.description.calls.size
-      and result.outline.verdict(tolerance) is :closed(_)
+      and (every tie in result.description.ties { tie.reading is :good(_) })
+      and identical(result.outline.verdict(tolerance), Verdict.closed(area))
+  }
+
+  // Nor is the verdict ever held back from a boundary that can be read.
+  claim if result.description.is_readable() and not result.description.calls.is_empty() {
+    agrees_with(result.status, result.outline.verdict(tolerance))
   }
 
   found = description.read(text)
@@ -68,4 +75,21 @@ pub fn Review.tie_lines(self) -> List<Line> {
 // In micrometers. It's none while part of the boundary can't be read, since the end isn't known.
 pub fn Review.gap(self) -> F64? {
   if @status is :blank | :unreadable { none } else { @outline.end().reach() }
+}
+
+// Whoever applies a correction then sees the outline that was sketched, and the area or the
+// crossing that was promised.
+pub proof fn a_correction_keeps_its_word(it: Correction, text: Str, tolerance: Int) {
+  require it.is_sound(text, tolerance)
+  claim if Review(it.text, tolerance) returns applied {
+    applied.outline == it.outline and agrees_with(applied.status, it.verdict)
+  }
+}
+
+spec fn agrees_with(status: Status, verdict: Verdict) -> Bool {
+  match verdict {
+    :open => status is :unfinished | :misses
+    :crossed(crossing) => status == :crossed(crossing)
+    :closed(area) => identical(status, Status.closed(area))
+  }
 }

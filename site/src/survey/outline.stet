@@ -77,14 +77,19 @@ pub fn Outline.verdict(self, tolerance: Int) -> Verdict {
   claim (result is :open) == not is_shut
   claim (result is :closed(_))
     == (is_shut and is_simple(@sides, tolerance) and is_simple(@ring(), tolerance))
+  claim if result is :closed(area) { identical(area, square_meters(F64(@doubled_area().abs()))) }
+  claim if result is :crossed(it) {
+    it.first < it.second < @sides.size
+      and (clash(@sides, it.first, it.second, tolerance)
+        or clash(@ring(), it.first, it.second, tolerance))
+  }
 
   if not @closes(tolerance) { return :open }
 
   // Drawing the last side to the start moves it a little, which could hide a crossing or make one.
   if find_crossing(@sides, tolerance) is some(crossing) { return :crossed(crossing) }
-  ring = @ring()
-  if find_crossing(ring, tolerance) is some(crossing) { return :crossed(crossing) }
-  :closed(F64(doubled_area(ring).abs()) / 2e12)
+  if find_crossing(@ring(), tolerance) is some(crossing) { return :crossed(crossing) }
+  :closed(square_meters(F64(@doubled_area().abs())))
 }
 
 // Neighbors share a corner, so they only clash if one runs back along the other. The last
@@ -109,7 +114,9 @@ spec fn is_simple(sides: [Line], tolerance: Int) -> Bool {
 
 fn find_crossing(sides: [Line], tolerance: Int) -> Crossing? {
   claim (result is none) == is_simple(sides, tolerance)
-  claim if result is some(found) { found.first < found.second < sides.size }
+  claim if result is some(found) {
+    found.first < found.second < sides.size and clash(sides, found.first, found.second, tolerance)
+  }
 
   for second in 0..sides.size {
     for first in 0..second {
@@ -120,12 +127,40 @@ fn find_crossing(sides: [Line], tolerance: Int) -> Crossing? {
   none
 }
 
-// This is the shoelace formula. It's negative for a ring that goes clockwise.
-fn doubled_area(ring: [Line]) -> i128 {
-  ring.sum(side => i128(side.from.east) * side.to.north - i128(side.to.east) * side.from.north)
+// Twice the area of the strip between a side and the meridian through the start. Surveyors add
+// these up to work out an area by hand, and call it the method of double meridian distances.
+spec fn doubled_strip(side: Line) -> Int {
+  (side.from.east + side.to.east) * (side.to.north - side.from.north)
 }
 
-pub fn Outline.is_clockwise(self) -> Bool { doubled_area(@ring()) <= 0 }
+// This is the shoelace formula, in square micrometers. It's negative for a ring that goes
+// clockwise.
+fn Outline.doubled_area(self) -> i128 {
+  claim result == @ring().sum(doubled_strip)
+
+  ring = @ring()
+  var sum: i128 = 0
+  for done, side in ring {
+    spec corner = if done == 0 { origin } else { ring[done - 1].to }
+
+    invariant sum + corner.east * corner.north == ring[..done].sum(doubled_strip)
+
+    sum += i128(side.from.east) * side.to.north - i128(side.to.east) * side.from.north
+  }
+
+  sum
+}
+
+// The rounding is less than one part in a million million.
+fn square_meters(doubled_area: F64) -> F64 {
+  claim if 1.0 <= doubled_area <= 1e39 {
+    (result * 2.0 * 1_000_000.0 * 1_000_000.0 - doubled_area).abs() <= doubled_area * 1e-12
+  }
+
+  doubled_area / 2e12
+}
+
+pub fn Outline.is_clockwise(self) -> Bool { @doubled_area() <= 0 }
 
 // The harm to rule out is an area for a boundary whose sides share a point that they shouldn't.
 // `share_a_point` knows nothing of how crossings are found. A side may share its end with the next,

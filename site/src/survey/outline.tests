@@ -1,4 +1,5 @@
 import ./bearing { Angle, Bearing, Compass, Figure }
+import ./course { bearing_to }
 
 const centimeter = 10_000
 
@@ -147,4 +148,88 @@ test "a boundary can begin partway along a straight side" {
     due(:west, 400),
     slant(:north, angle, each(Compass.east, Compass.west), each(99, 100, 102)),
   ]) is :closed(_)
+}
+
+// The next tests stretch a string between pegs that are 10 cm apart, so most sides are slanted.
+data Peg { x: Int, y: Int } where 0 <= x <= 3 and 0 <= y <= 3
+
+fn judge_string(pegs: [Peg]) -> Verdict {
+  courses = legs(pegs).map(((from, to)) => {
+    run = Point { east: (to.x - from.x) * 100_000, north: (to.y - from.y) * 100_000 }
+    Course { bearing: bearing_to(run), length: run.reach().round().to_int_clamped() }
+  })
+
+  Outline(courses).verdict(1000)
+}
+
+fn legs(pegs: [Peg]) -> List<(Peg, Peg)> {
+  List.filled_by(pegs.size, i => (pegs[i], pegs[(i + 1) % pegs.size]))
+}
+
+// Two legs can only cross at a fraction of their way whose denominator is at most 18.
+fn is_tangled(pegs: [Peg]) -> Bool {
+  any steps in 1..=18 {
+    Set.of(legs(pegs).flat_map(leg => places_on(leg, steps))).size < pegs.size * steps
+  }
+}
+
+fn places_on(leg: (Peg, Peg), steps: Int) -> List<(Int, Int)> {
+  (a, b) = leg
+  List.filled_by(steps, i => (a.x * steps + (b.x - a.x) * i, a.y * steps + (b.y - a.y) * i))
+}
+
+// Pick's theorem: count the pegs inside, add half of those on the string, and take away one.
+fn squares_inside(pegs: [Peg]) -> F64 {
+  var squares = -1.0
+  for x in 0..=3 {
+    for y in 0..=3 {
+      if legs(pegs).any(leg => places_on(leg, 6).has((x * 6, y * 6))) {
+        squares += 0.5
+      } else if legs(pegs).count(leg => passes_east_of(leg, x, y)) % 2 == 1 {
+        squares += 1.0
+      }
+    }
+  }
+
+  squares
+}
+
+fn passes_east_of(leg: (Peg, Peg), x: Int, y: Int) -> Bool {
+  (a, b) = leg
+  (a.y > y) != (b.y > y) and F64(x - a.x) < F64((b.x - a.x) * (y - a.y)) / F64(b.y - a.y)
+}
+
+fn expect_as_model(pegs: [Peg]) {
+  if legs(pegs).any(((from, to)) => from == to) { return }
+  verdict = judge_string(pegs)
+  expect (verdict is :crossed(_)) == is_tangled(pegs)
+  expect verdict is not :open
+  if verdict is :closed(area) { expect area.is_near(squares_inside(pegs) / 100.0, 1e-5) }
+}
+
+test "every string around four pegs has the area that counting pegs gives, unless it's tangled" {
+  set_time_limit(120s)
+  all = List.filled_by(16, i => Peg { x: i % 4, y: i / 4 })
+  first = all[each(0, 1, 5)]
+  for second in all {
+    for third in all {
+      for fourth in all { expect_as_model([first, second, third, fourth]) }
+    }
+  }
+}
+
+type Pegs = List<Peg> where 3 <= it.size <= 7
+
+test "a longer string has the area that counting pegs gives, unless it's tangled" (pegs: Pegs) {
+  expect_as_model(pegs)
+}
+
+// The last course ends 2 cm south of the start, and passes 1 cm from the side of a notch.
+test "a crossing that's only made by drawing the last course to the start has no area" {
+  courses: List<Course> = [
+    due(:north, 300), due(:east, 100), due(:south, 301), due(:east, 100), due(:north, 200),
+    due(:east, 100), due(:south, 201), due(:west, 300),
+  ]
+  expect find_crossing(Outline(courses).sides, 3 * centimeter) is none
+  expect judge(courses) is :crossed(Crossing { second: 7, .. })
 }
