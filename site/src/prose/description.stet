@@ -17,7 +17,12 @@ pub data Call {
   reading: Reading<Course>,
   follows_thence: Bool,
   destination: Destination,
+  source: ProofOnly<Source?>,  // It's none for a call that has no direction.
 }
+
+// Where a call was found. Its passage is the description's `tokens[from..to]`, without any
+// "thence". Within that, its direction is at `lead`, and its words run from `start` to `end`.
+pub spec data Source { from: Int, to: Int, lead: Int, start: Int, end: Int }
 
 pub fn Call.reaches_beginning(self) -> Bool { @destination != :elsewhere }
 
@@ -51,12 +56,51 @@ pub fn courses_of(calls: [Call]) -> List<Course> {
   courses
 }
 
+fn tokens_of(text: Str) -> List<Token> {
+  garbled.joined(text, without_asides(number_words.in_figures(tokenize(text))))
+}
+
+// A course has the bearing of the direction in its clause, and the length of the one distance there
+// that could be its length. With none of those or with several, it's refused.
+spec fn Call.follows(self, words: [Token], lead: Direction, start: Size, end: Size) -> Bool {
+  given = lengths.distances_around(words, lead, start, end)
+  left = lengths.rivals(given)
+
+  // No correction can settle the matter by changing one of several distances.
+  if left.size > 1 and @parts != lead.phrase.parts { return false }
+  match @reading {
+    :good(course) => lead.phrase.reading == :good(course.bearing)
+      and left.size == 1
+      and left[0].phrase.reading == :good(course.length)
+      and @parts == lead.phrase.parts + left[0].phrase.parts
+    :refused(_) => lead.phrase.reading is :refused(_)
+      or left.size != 1
+      or left[0].phrase.reading is :refused(_)
+      or lengths.promises_total(words[..end], given, start)
+      or mentions_curve(words[start..end])
+  }
+}
+
+pub spec fn Call.is_read_from(self, tokens: [Token]) -> Bool {
+  opaque
+  it = @source else return @reading is :refused(:no_direction | :curve)
+  if not (0 <= it.from <= it.to <= tokens.size) { return false }
+  words = tokens[it.from..it.to]
+  0 <= it.start <= it.lead < it.end <= words.size
+    and @clause.join(span_of(words[it.start..it.end])) == @clause
+    and direction.read(words, it.lead) is some(lead)
+    and @follows(words, lead, it.start, it.end)
+}
+
 pub fn read(text: Str) -> Description {
-  tokens = garbled.joined(text, without_asides(number_words.in_figures(tokenize(text))))
+  claim every tie in result.ties { tie.is_read_from(tokens_of(text)) }
+  claim every call in result.calls { call.is_read_from(tokens_of(text)) }
+
+  tokens = tokens_of(text)
   var calls = List<Call>(), start = 0
   while start < tokens.size {
     end = start + passage_size(tokens[start..])
-    calls.append(read_passage(tokens[start..end]))
+    calls.append(read_passage(tokens, start, end))
     start = end
   }
 
@@ -120,9 +164,13 @@ fn is_followed(tokens: [Token], calls: [Call], arrival: Size) -> Bool {
 }
 
 // A passage usually holds one call, but may hold a list.
-fn read_passage(passage: [Token]) -> List<Call> {
+fn read_passage(tokens: [Token], first: Size, to: Size) -> List<Call> {
+  claim every call in result { call.is_read_from(tokens) }
+
+  passage = tokens[first..to]
   follows_thence = passage[0].word == "thence"
-  words = if follows_thence { passage[1..] } else { passage }
+  from = if follows_thence { first + 1 } else { first }
+  words = tokens[from..to]
   found = leads.find(words, follows_thence)
   if found.is_empty() and follows_thence { return [call_without_direction(passage)] }
 
@@ -130,7 +178,9 @@ fn read_passage(passage: [Token]) -> List<Call> {
   for i, lead in found {
     start = if i == 0 and follows_thence { 0 } else { lead.phrase.first }
     end = found.get(i + 1)?.phrase.first else words.size
-    calls.push(read_call(words, lead, start, end))
+    var call = read_call(words, lead, start, end)
+    call.source = proof_only(some(Source { from, to, lead: lead.phrase.first, start, end }))
+    calls.push(call)
   }
 
   if follows_thence {
@@ -150,10 +200,14 @@ fn call_without_direction(passage: [Token]) -> Call {
     reading: :refused(if mentions_curve(passage) { :curve } else { :no_direction }),
     follows_thence: true,
     destination: beginning.destination(passage, 0),
+    source: proof_only(none),
   }
 }
 
 fn read_call(words: [Token], lead: Direction, start: Size, end: Size) -> Call {
+  claim start < end <= words.size and result.clause == span_of(words[start..end])
+  claim result.follows(words, lead, start, end)
+
   length = lengths.of_course(words, lead, start, end)
   first = min(lead.phrase.first, length?.first else end)
   next = max(lead.phrase.next, length?.next else start)
@@ -171,6 +225,7 @@ fn read_call(words: [Token], lead: Direction, start: Size, end: Size) -> Call {
     },
     follows_thence: false,
     destination: beginning.destination(words[start..end], next - start),
+    source: proof_only(none),
   }
 }
 

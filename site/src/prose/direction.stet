@@ -21,6 +21,8 @@ pub table compass(word: Str) -> Compass? {
 }
 
 pub fn read(tokens: [Token], first: Size) -> Direction? {
+  claim if result is some(found) { found.phrase.first == first and first < found.phrase.next }
+
   from = try compass(tokens[first].word)
   (numbers, after_angle) = read_angle(tokens, first + 1)
   last = skip(tokens, after_angle, separators)

@@ -11,8 +11,17 @@ import ../survey/course { Length }
 // The directions that begin courses. If the passage comes after a "thence", its first direction
 // gets the benefit of the doubt.
 pub fn find(passage: [Token], follows_thence: Bool) -> List<Direction> {
+  claim every lead in result {
+    lead.phrase.first < passage.size and direction.read(passage, lead.phrase.first) == lead
+  }
+
+  claim every i in 1..result.size { result[i - 1].phrase.first < result[i].phrase.first }
+
   var leads = List<Direction>(), at = 0
   while at < passage.size {
+    invariant every lead in leads { lead.phrase.first < at }
+    invariant every i in 1..leads.size { leads[i - 1].phrase.first < leads[i].phrase.first }
+
     found = direction.read(passage, at) else {
       at += 1
       continue

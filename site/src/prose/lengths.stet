@@ -16,22 +16,53 @@ pub fn Distance.could_be_length(self) -> Bool { @sense is :total | :plain }
 pub const before_a_distance: List<Str> = [",", "-", ":", "for", "a", "distance", "of", "about"]
 const before_a_total = before_a_distance + ["length", "being", "is", "approximately"]
 
+// The distances that could be the length: those that are called the total, or else the plain ones.
+pub spec fn rivals(all: [Distance]) -> List<Distance> {
+  if all.any(it => it.sense == :total) {
+    all.filter(it => it.sense == :total)
+  } else {
+    all.filter(it => it.sense == :plain)
+  }
+}
+
 // The length of a course whose words are `passage[start..end]`.
 pub fn of_course(passage: [Token], lead: Direction, start: Size, end: Size) -> Phrase<Length>? {
+  spec given = distances_around(passage, lead, start, end)
+  spec left = rivals(given)
+  claim (result is none) == (left.is_empty() or promises_total(passage[..end], given, start))
+  claim if result is some(length) {
+    if left.size == 1 {
+      length == left[0].phrase
+    } else {
+      length.reading == :refused(:several_distances) and length.parts.is_empty()
+    }
+  }
+
+  all = distances_around(passage, lead, start, end)
+  if promises_total(passage[..end], all, start) { none } else { choose(all) }
+}
+
+// Those that come before a course's direction, and then those after it.
+pub fn distances_around(
+  passage: [Token],
+  lead: Direction,
+  start: Size,
+  end: Size,
+) -> List<Distance> {
   var all = List<Distance>()
   gather(edit all, passage[..lead.phrase.first], start)
   gather(edit all, passage[..end], lead.phrase.next)
+  all
+}
 
-  // A part of the way mustn't stand in for a total that can't be read.
-  rest = passage[(all.last()?.phrase.next else start)..end]
-  promises_total = any at in 0..rest.size {
+// A part of the way mustn't stand in for a total that comes after it, and can't be read.
+pub fn promises_total(words: [Token], all: [Distance], start: Size) -> Bool {
+  rest = words[(all.last()?.phrase.next else start)..]
+  any at in 0..rest.size {
     rest[at].word == "total"
       and word_at(rest, at + 1) == "distance"
       and word_at(rest, at + 2) == "of"
   }
-
-  if promises_total { return none }
-  choose(all)
 }
 
 pub fn distances(passage: [Token], start: Size, end: Size) -> List<Distance> {
@@ -43,10 +74,10 @@ pub fn distances(passage: [Token], start: Size, end: Size) -> List<Distance> {
 // A refusal has no parts, so that no correction can settle the matter by changing one of them.
 fn choose(all: [Distance]) -> Phrase<Length>? {
   spec totals = all.count(it => it.sense == :total)
-  spec rivals = if totals > 0 { totals } else { all.count(it => it.sense == :plain) }
-  claim (result is none) == (rivals == 0)
-  claim if rivals > 1 { result?.reading == :refused(:several_distances) }
-  claim if rivals == 1 {
+  spec count = if totals > 0 { totals } else { all.count(it => it.sense == :plain) }
+  claim (result is none) == (count == 0)
+  claim if count > 1 { result?.reading == :refused(:several_distances) }
+  claim if count == 1 {
     any it in all {
       result == it.phrase and it.sense == (if totals > 0 { :total } else { :plain })
     }
