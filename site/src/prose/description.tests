@@ -146,6 +146,13 @@ test "a mistyped bearing is refused, and never read as due east" {
   expect calls_in("thence West 9 feet; thense Suoth 4 E 5 feet") == ["due West 9", "broken"]
 }
 
+test "an angle that can't be made out is refused, and never left out" {
+  angle = each("½", "half", "fourty", "twnety", "IO", "¾")
+  expect calls_in("thence North {angle} East, 120 feet") == ["broken"]
+  expect calls_in("N 1 E 2 feet\nN {angle} E 120 feet") == ["N 1 E 2", "broken"]
+  expect calls_in("thence North along East Street, 120 feet") == ["due North 120"]
+}
+
 test "a distance with a stray space in it is refused" {
   expect calls_in(each("thence N 42 E 1 200 feet", "thence N 42 E 120. 50 feet")) == ["refused"]
 }

@@ -1,5 +1,6 @@
 // Reads a direction, such as "North 42 degrees East", "N42°15'30"E" or "West".
 import ./distance
+import ./garbled
 import ./phrase { Part, Phrase, Problem, Reading, Role, part }
 import ./tokens { Token, skip, word_at }
 import ../survey/bearing { Angle, Bearing, Compass, Figure }
@@ -24,7 +25,7 @@ pub fn read(tokens: [Token], first: Size) -> Direction? {
   claim if result is some(found) { found.phrase.first == first and first < found.phrase.next }
 
   from = try compass(tokens[first].word)
-  (numbers, after_angle) = read_angle(tokens, first + 1)
+  (numbers, after_angle, is_clear) = read_angle(tokens, first + 1)
   last = skip(tokens, after_angle, separators)
   opening = part(tokens[first], if from.is_pole() { :pole } else { :side })
 
@@ -36,7 +37,12 @@ pub fn read(tokens: [Token], first: Size) -> Direction? {
     is_offset = numbers[0].role != :degrees and word_at(tokens, last + 1) == "of"
     if (could_wrap or not tokens[last].starts_line) and not is_offset {
       parts = [opening] + numbers + [part(tokens[last], :side)]
-      reading = bearing_of(from, numbers, toward)
+      reading: Reading<Bearing> = if is_clear {
+        bearing_of(from, numbers, toward)
+      } else {
+        :refused(:unclear_number)
+      }
+
       form: Form = if from.is_pole() == toward.is_pole() { :broken } else { :angled }
       return Direction { form, phrase: Phrase { first, next: last + 1, parts, reading } }
     }
@@ -69,6 +75,13 @@ fn broken_end(tokens: [Token], first: Size, after_angle: Size) -> Size? {
 
   if word is "easterly" | "westerly" { return second + 1 }
   if follows_angle(tokens, first) { return first + 1 }
+
+  // Such as "North fourty East" or "N ½ E".
+  if compass(word_at(tokens, second + 1)) is some(:east | :west)
+      and garbled.is_spoiled_number(word) {
+    return second + 2
+  }
+
   if after_angle == first + 1 { return none }
   if distance.read(tokens, skip(tokens, first + 1, separators)) is none {
     after_angle
@@ -88,9 +101,10 @@ fn follows_angle(tokens: [Token], at: Size) -> Bool {
   false
 }
 
-// A number with no mark takes the next role, as in "N 42-15-30 E".
-fn read_angle(tokens: [Token], start: Size) -> (List<Part>, Size) {
-  var numbers = List<Part>(), next = start, place = 0
+// A number with no mark takes the next role, as in "N 42-15-30 E". This also gives the position
+// after the angle, and whether each such number is clearly a part of its own.
+fn read_angle(tokens: [Token], start: Size) -> (List<Part>, Size, Bool) {
+  var numbers = List<Part>(), next = start, place = 0, is_clear = true
   while place < angle_roles.size {
     at = skip(tokens, next, separators)
     number = tokens.get(at) else break
@@ -99,13 +113,23 @@ fn read_angle(tokens: [Token], start: Size) -> (List<Part>, Size) {
     if marked is some(earlier) and earlier < place { break }
     if marked is none and distance.read(tokens, at) is not none { break }
 
+    if marked is none and place > 0 and could_finish_number(tokens, at) { is_clear = false }
     place = marked else place
     numbers.push(part(number, angle_roles[place]))
     next = at + (if marked is none { 1 } else { 2 })
     place += 1
   }
 
-  (numbers, next)
+  (numbers, next, is_clear)
+}
+
+// Such as the last number of "42° 1/2", "42°.5" or "five and twenty".
+fn could_finish_number(tokens: [Token], at: Size) -> Bool {
+  (before, number) = (tokens[at - 1], tokens[at])
+  number.word.starts_with(".")
+    or (number.word.has('/') and not number.word.has(' ') and not number.word.has('-'))
+    or (before.word is "°" | "'" and before.has_point_before(number))
+    or (before.word == "and" and tokens[at - 2].is_number())
 }
 
 // A bare "m" or "s" is only a mark in its own place, since it could be meters or south.
@@ -122,6 +146,9 @@ fn bearing_of(from: Compass, numbers: [Part], toward: Compass) -> Reading<Bearin
   if not from.is_pole() or toward.is_pole() { return :refused(:wrong_axes) }
   [degrees, minutes, seconds] =
     angle_roles.filter_map(role => figure_for(numbers, role)) else return :refused(:unclear_number)
+
+  // The figure of "-0" has lost its sign.
+  if numbers.any(it => it.word.starts_with("-")) { return :refused(:impossible(:negative)) }
   angle = Angle.of(degrees, minutes, seconds) catch reason { return :refused(:impossible(reason)) }
   :good(Bearing { from, angle, toward })
 }

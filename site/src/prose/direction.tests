@@ -73,3 +73,29 @@ test "written parts are kept, or else the bearing is refused" (
     expect found is :refused(:impossible(_))
   }
 }
+
+test "a minus sign isn't lost on zero degrees" {
+  expect reading(each("N -0°30' E", "N -00 00 15 E")) == :refused(:impossible(:negative))
+}
+
+// Each of these could be a part of the number before it, so none can be taken for the next part.
+test "a stray fraction, or the second half of a number, isn't read as minutes or seconds" {
+  written = each(
+    "N 42°.5 E",
+    "N 42°15'.5 E",
+    "N 42° .5 E",
+    "N 42° 1/2 E",
+    "N 42°15' 1/2 E",
+    "North 42 degrees and 1/2 East",
+    "North 5 and 20 East",
+  )
+  expect reading(written) == :refused(:unclear_number)
+}
+
+test "a part with no mark of its own still follows the one before it" {
+  written =
+    each("N 42°30 E", "N. 42. 30. E.", "N 42 deg.30 E", "N 42 degrees and 30 E", "N.42°.30'.E.")
+  expect label(written) == "N 42°30'00\" E"
+  expect label(each("N 1/2 E", "N 0° 30 E")) == "N 0°30'00\" E"
+  expect label(each("N 42° 0.5' E", "N 42 0 30 E", "N 42 00.5 E")) == "N 42°00'30\" E"
+}

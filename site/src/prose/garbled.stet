@@ -33,6 +33,13 @@ pub fn joined(text: Str, take tokens: List<Token>) -> List<Token> {
   kept
 }
 
+// Whether a word that isn't read as a number may have been meant as one.
+pub fn is_spoiled_number(word: Str) -> Bool {
+  word is "½" | "¼" | "¾" | "half"
+    or word.bytes.all(byte => like_digits.has(byte))
+    or is_like_number_word(word)
+}
+
 fn is_expected(word: Str) -> Bool {
   before_a_number.has(word)
     or direction.compass(word) is not none
