@@ -21,12 +21,76 @@ pub table compass(word: Str) -> Compass? {
   else           => none
 }
 
+// Every number from `start` to `end`, with the role that the mark after it gives. One with no mark
+// takes the role after the last number's.
+spec fn numbers_between(tokens: [Token], start: Int, end: Int) -> List<Part> {
+  if not (0 <= start < end <= tokens.size) { return [] }
+  earlier = numbers_between(tokens, start, end - 1)
+  token = tokens[end - 1]
+  if not token.is_number() { return earlier }
+  place = marked_place(word_at(tokens, end), place_after(earlier)) else place_after(earlier)
+  earlier + [Part { role: angle_roles[place.clamp(0, 2)], span: token.span, word: token.word }]
+}
+
+spec fn place_after(numbers: [Part]) -> Int {
+  claim 0 <= result <= 3
+
+  match numbers.last()?.role {
+    none => 0
+    some(:degrees) => 1
+    some(:minutes) => 2
+    else => 3
+  }
+}
+
+// Degrees come before minutes and minutes before seconds, and none comes twice.
+spec fn are_in_order(numbers: [Part]) -> Bool {
+  match numbers.map(it => it.role) {
+    [] | [:degrees | :minutes | :seconds] => true
+    [:degrees, :minutes | :seconds] | [:minutes, :seconds] | [:degrees, :minutes, :seconds] => true
+    else => false
+  }
+}
+
+spec fn ticks_in(number: Part) -> Int {
+  seconds_in_one = match number.role {
+    :degrees => 3600
+    :minutes => 60
+    else => 1
+  }
+
+  (number.figure() else 0).units * seconds_in_one
+}
+
+// Each number is exact and possible, and the angle is their sum.
+spec fn add_up_to(numbers: [Part], angle: Angle) -> Bool {
+  angle.ticks == numbers.sum(ticks_in) and every it in numbers {
+    it.figure() is some(figure) and figure >= 0 and (it.role == :degrees or figure < 60)
+  }
+}
+
 pub fn read(tokens: [Token], first: Size) -> Direction? {
   claim if result is some(found) { found.phrase.first == first and first < found.phrase.next }
+
+  // A bearing is just what its words say, with no number between its compass words left out.
+  claim if result is some(found) and found.phrase.reading is :good(it) {
+    last = found.phrase.next - 1
+    if last == first {
+      compass(tokens[first].word) is some(point) and it == Bearing.due(point)
+    } else {
+      compass(tokens[first].word) == it.from
+        and compass(word_at(tokens, last)) == it.toward
+        and add_up_to(numbers_between(tokens, first + 1, last), it.angle)
+    }
+  }
 
   from = try compass(tokens[first].word)
   (numbers, after_angle, is_clear) = read_angle(tokens, first + 1)
   last = skip(tokens, after_angle, separators)
+  proof if last < tokens.size {
+    separators_are_not_numbers(tokens, first + 1, after_angle, last)
+  }
+
   opening = part(tokens[first], if from.is_pole() { :pole } else { :side })
 
   if compass(word_at(tokens, last)) is some(toward) and not numbers.is_empty() {
@@ -104,11 +168,19 @@ fn follows_angle(tokens: [Token], at: Size) -> Bool {
 // A number with no mark takes the next role, as in "N 42-15-30 E". This also gives the position
 // after the angle, and whether each such number is clearly a part of its own.
 fn read_angle(tokens: [Token], start: Size) -> (List<Part>, Size, Bool) {
+  require start <= tokens.size
+  claim start <= result.1 <= tokens.size
+  claim result.0 == numbers_between(tokens, start, result.1) and are_in_order(result.0)
+
   var numbers = List<Part>(), next = start, place = 0, is_clear = true
   while place < angle_roles.size {
+    invariant start <= next <= tokens.size and place == place_after(numbers)
+    invariant numbers == numbers_between(tokens, start, next) and are_in_order(numbers)
+
     at = skip(tokens, next, separators)
     number = tokens.get(at) else break
     if not number.is_number() { break }
+    proof separators_are_not_numbers(tokens, start, next, at)
     marked = marked_place(word_at(tokens, at + 1), place)
     if marked is some(earlier) and earlier < place { break }
     if marked is none and distance.read(tokens, at) is not none { break }
@@ -121,6 +193,14 @@ fn read_angle(tokens: [Token], start: Size) -> (List<Part>, Size, Bool) {
   }
 
   (numbers, next, is_clear)
+}
+
+proof fn separators_are_not_numbers(tokens: [Token], start: Size, from: Size, to: Size) {
+  require start <= from <= to <= tokens.size
+  require every i in from..to { separators.has(word_at(tokens, i)) }
+  claim numbers_between(tokens, start, to) == numbers_between(tokens, start, from)
+
+  if from < to { separators_are_not_numbers(tokens, start, from, to - 1) }
 }
 
 // Such as the last number of "42° 1/2", "42°.5" or "five and twenty".
@@ -143,6 +223,11 @@ pub table marked_place(word: Str, expected: Int) -> Int? {
 }
 
 fn bearing_of(from: Compass, numbers: [Part], toward: Compass) -> Reading<Bearing> {
+  proved require are_in_order(numbers)
+  claim if result is :good(it) {
+    it.from == from and it.toward == toward and add_up_to(numbers, it.angle)
+  }
+
   if not from.is_pole() or toward.is_pole() { return :refused(:wrong_axes) }
   [degrees, minutes, seconds] =
     angle_roles.filter_map(role => figure_for(numbers, role)) else return :refused(:unclear_number)
@@ -150,7 +235,26 @@ fn bearing_of(from: Compass, numbers: [Part], toward: Compass) -> Reading<Bearin
   // The figure of "-0" has lost its sign.
   if numbers.any(it => it.word.starts_with("-")) { return :refused(:impossible(:negative)) }
   angle = Angle.of(degrees, minutes, seconds) catch reason { return :refused(:impossible(reason)) }
+  prove figure_for(numbers, :degrees) == degrees
+  prove figure_for(numbers, :minutes) == minutes
+  prove figure_for(numbers, :seconds) == seconds
+  proof each_counts_once(numbers, degrees, minutes, seconds)
   :good(Bearing { from, angle, toward })
+}
+
+proof fn each_counts_once(numbers: [Part], degrees: Figure, minutes: Figure, seconds: Figure) {
+  require are_in_order(numbers)
+  require figure_for(numbers, :degrees) == degrees
+  require figure_for(numbers, :minutes) == minutes
+  require figure_for(numbers, :seconds) == seconds
+  claim numbers.sum(ticks_in) == degrees.units * 3600 + minutes.units * 60 + seconds.units
+
+  match numbers {
+    [] => {}
+    [a] => prove numbers.sum(ticks_in) == ticks_in(a)
+    [a, b] => prove numbers.sum(ticks_in) == ticks_in(a) + ticks_in(b)
+    [a, b, c, ..] => prove numbers.sum(ticks_in) == ticks_in(a) + ticks_in(b) + ticks_in(c)
+  }
 }
 
 // A part that's left out is zero.

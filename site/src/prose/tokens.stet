@@ -36,6 +36,8 @@ pub fn word_at(tokens: [Token], at: Int) -> Str {
 
 // The first position from `at` on that has none of these words.
 pub fn skip(tokens: [Token], at: Size, words: [Str]) -> Size {
+  claim at <= result and every i in at..result { words.has(word_at(tokens, i)) }
+
   var next = at
   while words.has(word_at(tokens, next)) { next += 1 }
   next

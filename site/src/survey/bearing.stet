@@ -17,7 +17,7 @@ pub type Impossible =
   | mixed_fraction
 
 // An angle from 0° to 90°, counted in ten-thousandths of a second.
-pub type Angle { ticks: Int } where 0 <= ticks <= right_angle
+pub type Angle { pub readonly ticks: Int } where 0 <= ticks <= right_angle
 
 // Only the last part may have a fraction, as in 42.5° or 42°15.5'.
 pub fn Angle.of(degrees: Figure, minutes: Figure, seconds: Figure) -> Angle fails Impossible {
