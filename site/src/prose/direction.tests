@@ -1,3 +1,4 @@
+import ./description
 import ./tokens { tokenize }
 
 fn reading(text: Str) -> Reading<Bearing> {
@@ -98,4 +99,56 @@ test "a part with no mark of its own still follows the one before it" {
   expect label(written) == "N 42°30'00\" E"
   expect label(each("N 1/2 E", "N 0° 30 E")) == "N 0°30'00\" E"
   expect label(each("N 42° 0.5' E", "N 42 0 30 E", "N 42 00.5 E")) == "N 42°00'30\" E"
+}
+
+test "any bearing that the page prints is read back as it was" (bearing: Bearing) {
+  for written in [bearing.label(), bearing.in_words()] {
+    calls = description.read("thence {written}, 10 feet").calls
+    course = calls[0].course() else panic("{written} was refused")
+
+    // Due north has no side to turn toward, and due east has no pole to turn from.
+    expect calls.size == 1 and course.bearing.angle == bearing.angle
+    expect course.bearing.from == bearing.from or bearing.angle == Angle.of(90, 0, 0)
+    expect course.bearing.toward == bearing.toward or bearing.angle == Angle.of(0, 0, 0)
+  }
+}
+
+const styles: List<Str> = [
+  "South D degrees M minutes C seconds West",
+  "south D degrees, M minutes and C seconds, west",
+  "S. D deg. M min. C sec. W.",
+  "SD°M'C\"W",
+  "S D\u{ba} M\u{2019} C\u{201d} W",
+  "SD-M-CW",
+  "S D M C W",
+  "S D:M:C W",
+  "S DdMmCs W",
+  "S D°\nM'\nC\"\nW",
+]
+
+type Written = Int where 0 <= it <= 99
+type Decimals = Int where 0 <= it <= 9999
+
+test "in every style, a course keeps its angle exactly, or is refused as impossible" (
+  degrees: Written,
+  minutes: Written,
+  seconds: Written,
+  decimals: Decimals?,
+) {
+  set_time_limit(120s)
+  ticks = ((degrees * 60 + minutes) * 60 + seconds) * 10_000 + (decimals else 0)
+  is_possible = minutes < 60 and seconds < 60 and ticks <= 3_240_000_000
+  for style in styles {
+    written = style
+      .replace("D", "{degrees}")
+      .replace("M", minutes.zero_pad(2))
+      .replace("C", "{seconds}{decimals.map(it => ".{it.zero_pad(4)}") else ""}")
+    [call] = description.read("thence {written}, 10 feet").calls else panic("{written} is one call")
+    if is_possible {
+      bearing = (call.course() else panic("{written} was refused")).bearing
+      expect (bearing.from, bearing.angle.ticks, bearing.toward) == (:south, ticks, :west)
+    } else {
+      expect call.problem() is some(:impossible(_))
+    }
+  }
 }

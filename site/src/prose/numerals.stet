@@ -37,15 +37,49 @@ fn fraction_end(text: Str, start: Size) -> Size? {
   text.bytes.skip(slash + 1, digits)
 }
 
+// Such as 42, 05 or 30.25, with up to nine digits before the point and four after it.
+spec fn is_plain(written: [u8]) -> Bool {
+  (whole, fraction) = written.cut('.')
+  1 <= whole.size <= 9
+    and (every byte in whole { '0' <= byte <= '9' })
+    and (fraction else []).size <= 4
+    and (every byte in (fraction else []) { '0' <= byte <= '9' })
+}
+
+spec fn plain_units(written: [u8]) -> Int {
+  (whole, fraction) = written.cut('.')
+  places = fraction else []
+  value_of_digits(whole, 10) * 10_000
+    + value_of_digits(places, 10) * 10.power(max(4 - places.size, 0))
+}
+
 // This is none unless the number can be kept exactly.
 pub fn read(written: Str) -> Figure? {
+  claim if is_plain(written) {
+    result is some(figure) and figure.units == plain_units(written)
+  }
+
   if written.strip_prefix("-") is some(rest) { return -(try read_unsigned(rest)) }
   read_unsigned(written)
 }
 
 fn read_unsigned(written: Str) -> Figure? {
+  claim if is_plain(written) {
+    result is some(figure) and figure.units == plain_units(written)
+  }
+
+  prove if is_plain(written) {
+    every byte in written.bytes { byte == '.' or '0' <= byte <= '9' }
+  }
+
   var spaced = written.replace("-", " ")
-  for (sign, plain) in fractions { spaced = spaced.replace(sign, " {plain}") }
+  for (sign, plain) in fractions {
+    invariant if is_plain(written) { spaced == written }
+
+    spaced = spaced.replace(sign, " {plain}")
+  }
+
+  prove if is_plain(written) { spaced.word_list() == [written.bytes] }
   match spaced.words().list() {
     [only] => if only.has('/') { read_fraction(only) } else { read_decimal(only) }
     [whole, fraction] if not whole.has('.') => Figure.units(
@@ -56,13 +90,41 @@ fn read_unsigned(written: Str) -> Figure? {
 }
 
 fn read_decimal(written: Str) -> Figure? {
+  claim if is_plain(written) {
+    result is some(figure) and figure.units == plain_units(written)
+  }
+
   (whole, fraction) = written.cut('.')
   groups = whole.split(',').list()
   if groups.size > 1 and (groups[0].size > 3 or groups[1..].any(group => group.size != 3)) {
     return none
   }
 
-  Figure.read("0{groups.join("")}.{fraction else "0"}")
+  prove if is_plain(written) { groups.size == 1 and groups[0] == whole }
+  prove if is_plain(written) { groups.join("") == whole }
+  units = try (try read_digits(groups.join(""))).checked_mul(10_000)
+  Figure.units(try units.checked_add(try ten_thousandths(fraction else "")))
+}
+
+fn read_digits(written: Str) -> Int? {
+  claim if written.size <= 9 and (every byte in written.bytes { '0' <= byte <= '9' }) {
+    result is some(number)
+      and number == value_of_digits(written, 10)
+      and 0 <= number < 1_000_000_000
+  }
+
+  if written.is_empty() { 0 } else { written.parse_digits(10) }
+}
+
+// Any digit after the fourth has to be zero.
+fn ten_thousandths(places: Str) -> Int? {
+  claim if places.size <= 4 and (every byte in places.bytes { '0' <= byte <= '9' }) {
+    result is some(number) and number == value_of_digits(places, 10) * 10.power(4 - places.size)
+  }
+
+  kept = places.first_bytes(4)
+  if not places.bytes[kept.size..].all(byte => byte == '0') { return none }
+  (try read_digits(kept)) * [10_000, 1000, 100, 10, 1][kept.size]
 }
 
 fn read_fraction(written: Str) -> Figure? {

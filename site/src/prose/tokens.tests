@@ -49,3 +49,20 @@ test "any text can be cut up" (text: Text) {
     _ = numerals.read(token.word)
   }
 }
+
+type Digit = Int where 0 <= it <= 9
+
+test "a decimal number reads as the standard library reads it" (
+  whole: List<Digit>,
+  places: List<Digit>,
+  zeros: Digit,
+) {
+  (before, after) = (whole.map(it => "{it}").join(""), places.map(it => "{it}").join(""))
+  written = "{before}.{after}{"0".repeat(zeros)}"
+  expect numerals.read(written) == Figure.read("0{written}")
+}
+
+test "the largest number that fits is kept, and the next is refused" {
+  expect figure("922337203685477.5807") == Figure.units(Int.max_value())
+  expect figure(each("922337203685477.5808", "922337203685478")) is none
+}

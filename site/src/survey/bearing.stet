@@ -53,6 +53,14 @@ pub fn Angle.nearest(radians: F64) -> Angle {
   Angle { ticks: seconds * second }
 }
 
+// An angle's parts add up to it, with nothing to carry.
+claim every angle: Angle {
+  angle.ticks == (angle.degrees() * 3600 + angle.minutes() * 60) * 10_000 + angle.seconds().units
+    and 0 <= angle.degrees() <= 90
+    and 0 <= angle.minutes() < 60
+    and 0 <= angle.seconds() < 60
+}
+
 pub fn Angle.degrees(self) -> Int { @ticks / degree }
 pub fn Angle.minutes(self) -> Int { @ticks % degree / minute }
 pub fn Angle.seconds(self) -> Figure { Figure.units(@ticks % minute) }
@@ -60,8 +68,70 @@ pub fn Angle.radians(self) -> F64 { (F64(@ticks) / F64(degree)).to_radians() }
 
 // Such as 42°05'30", or 42°05'30.25".
 pub fn Angle.label(self) -> Text {
-  padding = if @seconds() < 10 { "0" } else { "" }
-  "{@degrees()}°{@minutes().zero_pad(2)}'{padding}{shortest(@seconds())}\""
+  claim ticks_in_label(result) == @ticks
+
+  (seconds, fraction) = (@seconds().units / second, @seconds().units % second)
+  proof label_reads_back(@degrees(), @minutes(), seconds, decimals(fraction))
+  "{@degrees()}°{@minutes().zero_pad(2)}'{seconds.zero_pad(2)}{decimals(fraction)}\""
+}
+
+// Reads a label as a person would.
+spec fn ticks_in_label(label: [u8]) -> Int? {
+  (degrees, some(mark_and_rest)) = label.cut(0xC2) else return none  // A ° is these two bytes.
+  after_degrees = try mark_and_rest.strip_prefix([0xB0])
+  (minutes, some(after_minutes)) = after_degrees.cut('\'') else return none
+  seconds = try after_minutes.strip_suffix("\"")
+  if minutes.size != 2 or seconds.size < 2 { return none }
+  (
+    (try parsed_int(degrees)) * 3600 + (try parsed_int(minutes)) * 60
+      + (try parsed_int(seconds[..2]))
+  ) * 10_000 + (try ten_thousandths(seconds[2..]))
+}
+
+proof fn label_reads_back(degrees: Int, minutes: Int, seconds: Int, rest: [u8]) {
+  require 0 <= degrees <= 90, 0 <= minutes < 60, 0 <= seconds < 60
+
+  spec after_minutes = zero_padded(seconds, 2) + rest + "\"".bytes
+  spec after_degrees = zero_padded(minutes, 2) + "'".bytes + after_minutes
+  spec label = signed_decimal(degrees) + "°".bytes + after_degrees
+  claim if ten_thousandths(rest) is some(fraction) {
+    ticks_in_label(label) == (degrees * 3600 + minutes * 60 + seconds) * 10_000 + fraction
+  }
+
+  number_reads_back(degrees, 0)
+  number_reads_back(minutes, 2)
+  number_reads_back(seconds, 2)
+  prove zero_padded(minutes, 2).size == 2 and zero_padded(seconds, 2).size == 2
+  prove label.cut(0xC2) == (signed_decimal(degrees), some([0xB0] + after_degrees))
+  prove after_degrees.cut('\'') == (zero_padded(minutes, 2), some(after_minutes))
+  prove after_minutes.strip_suffix("\"") == zero_padded(seconds, 2) + rest
+  prove (zero_padded(seconds, 2) + rest)[..2] == zero_padded(seconds, 2)
+  prove (zero_padded(seconds, 2) + rest)[2..] == rest
+}
+
+spec fn ten_thousandths(written: [u8]) -> Int? {
+  if written.is_empty() { return 0 }
+  digits = try written.strip_prefix(".")
+  number = try parsed_int(digits)
+  match digits.size {
+    1 => number * 1000
+    2 => number * 100
+    3 => number * 10
+    4 => number
+    else => none
+  }
+}
+
+// The point and the digits for so many ten-thousandths, with no zeros at the end.
+fn decimals(fraction: Int) -> Text {
+  require 0 <= fraction < whole
+  claim ten_thousandths(result) == fraction
+
+  if fraction == 0 { return "" }
+  if fraction % 1000 == 0 { return ".{fraction / 1000}" }
+  if fraction % 100 == 0 { return ".{(fraction / 100).zero_pad(2)}" }
+  if fraction % 10 == 0 { return ".{(fraction / 10).zero_pad(3)}" }
+  ".{fraction.zero_pad(4)}"
 }
 
 // A figure with no zeros at the end of its fraction.
