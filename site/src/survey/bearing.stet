@@ -64,7 +64,12 @@ claim every angle: Angle {
 pub fn Angle.degrees(self) -> Int { @ticks / degree }
 pub fn Angle.minutes(self) -> Int { @ticks % degree / minute }
 pub fn Angle.seconds(self) -> Figure { Figure.units(@ticks % minute) }
-pub fn Angle.radians(self) -> F64 { (F64(@ticks) / F64(degree)).to_radians() }
+
+pub fn Angle.radians(self) -> F64 {
+  claim (result - F64(@ticks) * 3.141592653589793 / (180.0 * 3600.0 * 10_000.0)).abs() <= 1e-14
+
+  (F64(@ticks) / F64(degree)).to_radians()
+}
 
 // Such as 42°05'30", or 42°05'30.25".
 pub fn Angle.label(self) -> Text {
