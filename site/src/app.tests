@@ -34,6 +34,19 @@ test "an outline that crosses itself has no area" {
   expect tab.count(css(".land")) == 0
 }
 
+test "there's no area when the last course crosses the first, though it ends near the start" {
+  tab = open_with(`thence North 1000 ft; thence East 2 ft; thence S 0°20'37" W 1000.02 ft`)
+  tab.type("Tolerance", "5 ft")
+  expect gap(tab)[0] == "4.00 ft"
+  expect area(tab) == ["Not given", "The outline crosses itself"]
+}
+
+test "there's no area while a tie is refused" {
+  tab = open_with("Commencing at an oak; thence N 95 E 2 feet to the point of beginning; {lot}")
+  expect area(tab) == ["Not given", "A course can't be read"]
+  expect tab.count(css(".side")) == 4 and tab.count(css(".ties")) == 0
+}
+
 test "there's no area while a course is refused, even if those before it close" {
   tab = open_with("{lot} thence North 95 degrees East, 5 feet")
   expect area(tab) == ["Not given", "A course can't be read"]

@@ -59,5 +59,7 @@ pub fn Shelf.ids(self) -> List<Int> { @parcels.keys().sorted() }
 
 // This id if its parcel is still here, or else the oldest one's.
 pub fn Shelf.existing(self, id: Int) -> Int {
+  claim @parcels.has(result) and (result == id or not @parcels.has(id))
+
   if @parcels.has(id) { id } else { @ids()[0] }
 }

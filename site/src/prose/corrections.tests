@@ -1,3 +1,6 @@
+import ../survey/bearing { Angle, Bearing, Compass, Figure }
+import ../survey/course { bearing_to }
+
 const tenth_of_a_foot = 30_480
 
 // This closes to within a hundredth of a foot.
@@ -137,4 +140,70 @@ test "a rewording is turned away unless it mends its own call, and nothing else"
   rewording = Rewording { slip: :wrong_digit, edits }
   found = confirm(text, description.read(text), call, rewording, tenth_of_a_foot)
   expect (found is not none) == is_offered
+}
+
+type Minutes = Int where 0 <= it <= 90 * 60
+type Inches = Int where 120 <= it <= 6000
+data Leg { is_north: Bool, minutes: Minutes, is_east: Bool, inches: Inches }
+
+fn Leg.course(self) -> Course {
+  bearing = Bearing {
+    from: if @is_north { :north } else { :south },
+    angle: Angle.of(Figure(@minutes / 60), Figure(@minutes % 60), 0),
+    toward: if @is_east { :east } else { :west },
+  }
+
+  Course { bearing, length: @inches * 25_400 }
+}
+
+// These legs and then the way home, with each length before or after its bearing.
+fn written_out(legs: [Leg], is_length_first: Bool) -> Text {
+  courses = legs.map(leg => leg.course())
+  home = origin.minus(Outline(courses).end())
+  sides = courses.map(it => (it.bearing, F64(it.length))) + [(bearing_to(home), home.reach())]
+  sides
+    .map(((bearing, length)) => {
+      feet = "{(length / 304_800.0).to_fixed(2)} feet"
+      "thence {if is_length_first { "{feet} {bearing.label()}" } else { "{bearing.label()}, {feet}" }}"
+    })
+    .join(";\n")
+}
+
+// The proofs would let the search offer nothing at all.
+test "a slip in any parcel gets its course blamed, unless the boundary still closes" (
+  legs: [Leg; 3],
+  is_length_first: Bool,
+  call_pick: u8,
+  slip_pick: u16,
+) {
+  set_time_limit(120s)
+  sound = written_out(legs, is_length_first)
+  right = description.read(sound)
+
+  // The three legs came home by themselves.
+  if right.calls[3].problem() == :out_of_range { return }
+
+  // Each of these kinds of slip is undone by another of its kind.
+  call = Int(call_pick) % 4
+  kinds: List<Slip> = [
+    :east_for_west, :north_for_south, :backward, :swapped_digits, :wrong_digit, :wrong_unit,
+  ]
+  choices = slips.rewordings(sound, right.calls[call].parts)
+    .filter(it => it.slip == kinds[Int(slip_pick) % kinds.size])
+  if choices.is_empty() { return }
+  text = choices[Int(slip_pick) / kinds.size % choices.size].applied_to(sound, Span {
+    start: 0,
+    end: sound.size,
+  })
+
+  wrong = description.read(text)
+
+  // A distance in inches is only a mention, so that course has no length to correct.
+  if text.contains("inches") {
+    expect wrong.calls[call].problem() == :no_distance
+    return
+  }
+
+  if wrong.is_readable() and Outline(courses_of(wrong.calls)).closes(tenth_of_a_foot) { return }
+  expect (text, find(text, tenth_of_a_foot).any(it => it.call == call)) == (text, true)
 }
