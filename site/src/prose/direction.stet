@@ -1,4 +1,6 @@
 // Reads a direction, such as "North 42 degrees East", "N42°15'30"E" or "West".
+part proofs/direction
+
 import ./distance
 import ./garbled
 import ./phrase { Part, Phrase, Problem, Reading, Role, part }
@@ -195,14 +197,6 @@ fn read_angle(tokens: [Token], start: Size) -> (List<Part>, Size, Bool) {
   (numbers, next, is_clear)
 }
 
-proof fn separators_are_not_numbers(tokens: [Token], start: Size, from: Size, to: Size) {
-  require start <= from <= to <= tokens.size
-  require every i in from..to { separators.has(word_at(tokens, i)) }
-  claim numbers_between(tokens, start, to) == numbers_between(tokens, start, from)
-
-  if from < to { separators_are_not_numbers(tokens, start, from, to - 1) }
-}
-
 // Such as the last number of "42° 1/2", "42°.5" or "five and twenty".
 fn could_finish_number(tokens: [Token], at: Size) -> Bool {
   (before, number) = (tokens[at - 1], tokens[at])
@@ -235,26 +229,8 @@ fn bearing_of(from: Compass, numbers: [Part], toward: Compass) -> Reading<Bearin
   // The figure of "-0" has lost its sign.
   if numbers.any(it => it.word.starts_with("-")) { return :refused(:impossible(:negative)) }
   angle = Angle.of(degrees, minutes, seconds) catch reason { return :refused(:impossible(reason)) }
-  prove figure_for(numbers, :degrees) == degrees
-  prove figure_for(numbers, :minutes) == minutes
-  prove figure_for(numbers, :seconds) == seconds
   proof each_counts_once(numbers, degrees, minutes, seconds)
   :good(Bearing { from, angle, toward })
-}
-
-proof fn each_counts_once(numbers: [Part], degrees: Figure, minutes: Figure, seconds: Figure) {
-  require are_in_order(numbers)
-  require figure_for(numbers, :degrees) == degrees
-  require figure_for(numbers, :minutes) == minutes
-  require figure_for(numbers, :seconds) == seconds
-  claim numbers.sum(ticks_in) == degrees.units * 3600 + minutes.units * 60 + seconds.units
-
-  match numbers {
-    [] => {}
-    [a] => prove numbers.sum(ticks_in) == ticks_in(a)
-    [a, b] => prove numbers.sum(ticks_in) == ticks_in(a) + ticks_in(b)
-    [a, b, c, ..] => prove numbers.sum(ticks_in) == ticks_in(a) + ticks_in(b) + ticks_in(c)
-  }
 }
 
 // A part that's left out is zero.

@@ -20,7 +20,6 @@ pub fn find(passage: [Token], follows_thence: Bool) -> List<Direction> {
   var leads = List<Direction>(), at = 0
   while at < passage.size {
     invariant every lead in leads { lead.phrase.first < at }
-    invariant every i in 1..leads.size { leads[i - 1].phrase.first < leads[i].phrase.first }
 
     found = direction.read(passage, at) else {
       at += 1

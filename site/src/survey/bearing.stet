@@ -1,4 +1,5 @@
 // Quadrant bearings, such as North 42°15'30" East. No angle here is ever a float.
+part proofs/bearing
 
 // A number as it's written in a description.
 pub type Figure = Decimal(4)
@@ -91,27 +92,6 @@ spec fn ticks_in_label(label: [u8]) -> Int? {
     (try parsed_int(degrees)) * 3600 + (try parsed_int(minutes)) * 60
       + (try parsed_int(seconds[..2]))
   ) * 10_000 + (try ten_thousandths(seconds[2..]))
-}
-
-proof fn label_reads_back(degrees: Int, minutes: Int, seconds: Int, rest: [u8]) {
-  require 0 <= degrees <= 90, 0 <= minutes < 60, 0 <= seconds < 60
-
-  spec after_minutes = zero_padded(seconds, 2) + rest + "\"".bytes
-  spec after_degrees = zero_padded(minutes, 2) + "'".bytes + after_minutes
-  spec label = signed_decimal(degrees) + "°".bytes + after_degrees
-  claim if ten_thousandths(rest) is some(fraction) {
-    ticks_in_label(label) == (degrees * 3600 + minutes * 60 + seconds) * 10_000 + fraction
-  }
-
-  number_reads_back(degrees, 0)
-  number_reads_back(minutes, 2)
-  number_reads_back(seconds, 2)
-  prove zero_padded(minutes, 2).size == 2 and zero_padded(seconds, 2).size == 2
-  prove label.cut(0xC2) == (signed_decimal(degrees), some([0xB0] + after_degrees))
-  prove after_degrees.cut('\'') == (zero_padded(minutes, 2), some(after_minutes))
-  prove after_minutes.strip_suffix("\"") == zero_padded(seconds, 2) + rest
-  prove (zero_padded(seconds, 2) + rest)[..2] == zero_padded(seconds, 2)
-  prove (zero_padded(seconds, 2) + rest)[2..] == rest
 }
 
 spec fn ten_thousandths(written: [u8]) -> Int? {

@@ -197,8 +197,6 @@ pub proof fn no_area_for_a_crossing(
   } else if outline.closes(tolerance) {
     plane.no_far_crossing_is_missed(a, b, tolerance, along_first, along_second, steps)
   }
-
-  prove if outline.closes(tolerance) { clash(outline.sides, first, second, tolerance) }
 }
 
 // The ring that an area is measured from has no leeway: its sides only share their corners.

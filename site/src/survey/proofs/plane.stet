@@ -50,10 +50,6 @@ proof fn touches_its_points(line: Line, point: Point, along: Int, steps: Int) {
   require steps * point.east == (steps - along) * line.from.east + along * line.to.east
   require steps * point.north == (steps - along) * line.from.north + along * line.to.north
   claim line.touches(point)
-
-  mix_lies_between(line.from.east, line.to.east, along, steps)
-  mix_lies_between(line.from.north, line.to.north, along, steps)
-  prove steps * line.turn(point) == 0
 }
 
 // `first` starts at the origin, and `last` ends near it. Any point that they share is near it too,
@@ -72,24 +68,19 @@ pub proof fn no_far_crossing_is_missed(
   require is_beyond(first, radius, along_first, steps)
   claim last.is_retraced_by(first) or last.crosses_beyond(first, radius)
 
-  ends_straddle(first, last, along_first, along_last, steps)
   ends_straddle(last, first, along_last, along_first, steps)
   (near, far) = (last.turn(first.from), last.turn(first.to))
-  prove along_first * (near - far) == steps * near
   if last.from == last.to {
     touches_its_points(first, last.from, along_first, steps)
   } else if near == far {
-    prove near == 0
     overlap_is_retraced(first, last, radius, along_first, along_last, steps)
   } else {
+    // They cross at one point, and rounding only moves it farther out.
     (part, whole) = (near.abs(), near.abs() + far.abs())
-    prove along_first * whole == steps * part
     (across, up) = (first.to.east.abs(), first.to.north.abs())
     (east, north) = (share_rounded_up(across, part, whole), share_rounded_up(up, part, whole))
     rounding_up_stays_beyond(across, east, part, whole, along_first, steps)
     rounding_up_stays_beyond(up, north, part, whole, along_first, steps)
-    prove across * across == first.to.east * first.to.east
-    prove up * up == first.to.north * first.to.north
     prove steps * steps * (east * east + north * north) > steps * steps * radius * radius
     prove east * east + north * north > radius * radius
   }
@@ -106,9 +97,6 @@ proof fn rounding_up_stays_beyond(
   require length >= 0, along >= 0, steps > 0, whole > 0
   require along * whole == steps * part, share * whole >= length * part
   claim steps * steps * share * share >= along * along * length * length
-
-  prove steps * share * whole >= along * length * whole
-  prove steps * share >= along * length
 }
 
 spec fn dot(a: Point, b: Point) -> Int { a.east * b.east + a.north * b.north }
@@ -131,9 +119,6 @@ proof fn overlap_is_retraced(
 
   // Each end of `last` is a multiple of the end of `first`.
   (whole, start, end) = (dot(first.to, first.to), dot(last.from, first.to), dot(last.to, first.to))
-  prove whole > 0
-  prove (last.to.east - last.from.east) * first.turn(last.from) == 0
-  prove (last.to.north - last.from.north) * first.turn(last.from) == 0
   prove first.turn(last.from) == 0 and first.turn(last.to) == 0
   prove whole * last.from.east == start * first.to.east
   prove whole * last.from.north == start * first.to.north
@@ -145,14 +130,12 @@ proof fn overlap_is_retraced(
   prove end * end == whole * dot(last.to, last.to)
   is_farther(whole, end, radius, along_first, steps)
   prove start > end and start > 0
+
+  // Either `last` starts on `first`, or `first` ends on `last`.
   if start <= whole {
     touches_its_points(first, last.from, start, whole)
   } else {
     prove end < whole
-    prove whole * (start - end) * first.to.east
-      == whole * ((whole - end) * last.from.east + (start - whole) * last.to.east)
-    prove whole * (start - end) * first.to.north
-      == whole * ((whole - end) * last.from.north + (start - whole) * last.to.north)
     touches_its_points(last, first.to, start - whole, start - end)
   }
 }
