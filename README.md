@@ -10,6 +10,13 @@ has only been tried in Chromium.
     stet prove          # proves the claims
     stet release        # writes the site to site/dist
 
+## An open question
+
+May the last course cut across the first? A boundary that misses its start by a little often does.
+It's allowed within the tolerance of the start, and anywhere else the outline crosses itself and has
+no area. So a parcel that begins at a sharp corner can be within tolerance and still get no area,
+until the gap is smaller or the tolerance larger.
+
 ## Using it
 
 Write or paste a description. Each course that the page has understood is tinted and numbered, and
@@ -85,39 +92,81 @@ words don't make one number (`one hundred twnety five feet`). `a hundred and twe
 within one letter of `twenty` to `ninety`, `hundred` or `thousand`. A worse one at the start, as in
 `tweeeny five feet`, is taken for prose, and so are the `l` of `l 20 feet` and the `1` of `1, 200 feet`.
 
+**Which angles are unclear.** A number with no mark is the next part of the angle, as in `N 42°30 E`,
+unless it could finish the number before it. So `N 42°.5 E`, `N 42° 1/2 E` and `North five and twenty
+East` are refused. So is any part with a minus sign, and an angle that can't be made out, as in `North
+fourty East` or `N ½ E`. A word that's less like a number is taken for prose, so `North frtyy East` is
+due north. `N 4 2 E` and `N 4. 2 E` are 4°02'.
+
 ## Its rules, and how they're kept
 
-**Degrees, minutes and seconds are kept exactly, and impossible bearings are refused.** It's
-proved that an angle is exactly the sum of the three numbers that it's made from, and that whole
-degrees and minutes come back unchanged, with their seconds. It's proved that one is refused if
-it's negative or over 90°, or has 60 or more minutes or seconds, and that any other with whole
-degrees and minutes is accepted. Finding those numbers in the prose, refusing a bearing such as
-"North 42 South", and printing an angle are only tested.
+Each proof is about calls that return, so none rules out a panic. No proof covers what a view draws.
+Page tests read that back.
+
+**Degrees, minutes and seconds are kept exactly, and impossible bearings are refused.**
+
+- Proved: a bearing has the two compass words that it's written with, and its angle is exactly the
+  sum of all the numbers between them, each counted as its mark or its place says. It's refused if
+  one is negative, if it has 60 or more minutes or seconds, or if it's over 90°. Any other three
+  numbers with whole degrees and minutes make an angle, and come back unchanged.
+- Proved: a plain number such as `42` or `30.25` is read exactly, with up to nine digits before the
+  point and four after it. An angle is printed so that it reads back as the same angle.
+- Only tested: cutting the text into words and numbers, what each compass word and mark means, and
+  numbers with commas, fractions or words. So is telling a compass word by itself from a spoiled
+  bearing, that a possible bearing is accepted in each style, and the letters printed around an angle.
 
 **A suggested correction changes one course, and brings the gap within tolerance.** Every
-suggestion is checked by reading the whole corrected text again. It's proved that in each one that
-passes, exactly one course reads differently, every course can be read, and the end is within the
-tolerance of the start. That the search finds the slips above, the order of its suggestions, and
-that the page applies the one that it shows are only tested.
+suggestion is checked on every search, by reading the whole corrected text again.
 
-**No area is given for an outline that crosses itself or stays open.** It's proved that there's no
-area unless there are at least three courses, all of them can be read, and the end is within the
-tolerance of the start. It's proved that there's none if two sides that aren't neighbors share any
-point. That a side which runs back along its neighbor is caught, that a sound outline isn't taken
-for a crossed one, and the size of the area are only tested, partly against a model that counts
-squares on a grid.
+- Proved of each one that's offered: exactly one course reads differently, the ties read the same,
+  they all can be read, and the end is within the tolerance of the start. Its old words lie in that
+  course's phrase, and putting its new words in their place gives the corrected text. Its outline,
+  and its area or its crossing, are the ones that the page works out for that text. No course is
+  offered twice, and the list is in order of rank.
+- Proved: an answer, from the worker or not, gives out corrections only when it's asked about the
+  very words and tolerance that it was found for, and then gives all that the search found.
+- Only tested: that the page asks about the open parcel's words and tolerance, which is checked after
+  every event of every page test, and that it shows and applies what it's given. So is that the search
+  finds the slips above, partly on generated parcels, and how each slip is ranked. The proofs would
+  let it find nothing.
 
-**A course that's left with two possible lengths is refused.** It's proved that the choice among a
-course's distances is a refusal if several are totals, or if none is and several are left, and that
-otherwise it's the one total or the one that's left. Finding the distances, telling what each one
-measures, and that a width, an offset or a point passed changes nothing are only tested, partly on
-generated deeds. So are the rules for ties, closing remarks and unclear numbers.
+**No area is given for an outline that crosses itself or stays open.**
 
-The proofs take each course's run north and east as given. That's worked out with floats and
-rounded to a micrometer, and is only tested. It's proved that the gap is exactly their sum.
+- Proved: there's no area unless there are at least three courses, they and the ties can all be read,
+  and the end is within the tolerance of the start. The gap is exactly the sum of the courses' runs.
+- Proved: there's none if any two sides share a point, apart from the corner where one ends and the
+  next begins. The first and the last may also meet within the tolerance of the start. Once the last
+  is drawn to the start, as it is for the area, they may share only the start.
+- Proved: the area is the sum that the method of double meridian distances gives. That's exact until
+  it's made a float, and the change to square meters rounds it by less than one part in 10¹².
+- Only tested: that a sound outline isn't taken for a crossed one, and that the two courses named
+  really do meet, against models that walk a grid and count pegs. So is the change to square feet,
+  acres and hectares.
 
-It's also proved that adding, changing or deleting a parcel leaves the others on the shelf as they
-were. Saving the shelf, undo, the closing course, and all that the page draws are only tested.
+**A course's run north and east is right to a micrometer.** The rules above are about these runs.
+
+- Proved: each goes the way that the bearing names, and no farther than the course is long. Turning
+  a course mirrors them exactly. They're the length times the library's cosine and sine, to 0.501
+  micrometers, so long as those are from 0 to 1, and the angle is put in radians correctly.
+- Only tested: the library's sine and cosine, against a series that's summed in whole numbers.
+
+**A course that's left with two possible lengths is refused.**
+
+- Proved of every course and tie that's read from a description: its bearing is that of a direction
+  in its own clause, and its length is the one total found there, or with no total, the one distance
+  that's left. With none or with several it's refused, and with several the search is given none of
+  them to change. One with a sound bearing and one sound length is only refused for a curve, or for
+  a total that's promised and can't be read.
+- Only tested, partly on generated deeds: where each course starts and ends, finding its direction
+  and its distances, their sizes and what each one measures, and so that a width, an offset or a
+  point passed changes nothing. So are the rules for curves, ties, closing remarks and unclear numbers.
+
+**The closing course** is checked each time by reading the longer text. It's proved that one that's
+offered adds one course, leaves the others as they were, and ends within the tolerance. It may still
+cross them.
+
+**The shelf.** It's proved that adding, changing or deleting a parcel leaves the others as they
+were. Saving the shelf and undo are only tested.
 
 ## What was decided where the brief is silent
 
@@ -138,7 +187,8 @@ were. Saving the shelf, undo, the closing course, and all that the page draws ar
 |-|-|
 | survey/ | Bearings, courses and exact geometry |
 | prose/ | Reading a description, and finding its corrections |
-| review, marking, sheet, traverse, closing, advice, figures | What the page shows, as plain functions |
+| survey/proofs/, prose/proofs/ | Lemmas |
+| answer, review, marking, sheet, traverse, closing, advice, figures | What the page shows, as plain functions |
 | shelf, history, tolerance, examples | What's saved and undone |
 | desk, search, attention, screen | The page's state |
 | app, views/ | The markup and its styles |
