@@ -266,6 +266,11 @@ test "a sentence that ends before the boundary does takes nothing from it" {
   expect summarize(found.calls) == ["due North 3", "due East 4", "S 53 W 5"]
 }
 
+test "half of a bearing that can't be read isn't drawn as due north" {
+  written = each("North fiften East", "North-northeast", "10 degrees east of north")
+  expect calls_in("thence {written}, 120 feet") == ["broken"]
+}
+
 const vocabulary: List<Str> = [
   "thence", "N", "south", "E", "West", "42", "7.5", "°", "'", "feet", "m", "links", ",", ";", "\n",
   "(", ")", "to", "the", "of", "by", "-", "beginning", "commencing", "N 42 E", "120 feet",
