@@ -1,0 +1,48 @@
+// The harm to rule out is a course that's drawn as something that its writer didn't mean. Each test
+// builds one kind of wording from its parts, and another beside it has sound wordings that look
+// alike.
+import ./description
+
+// Each course as its bearing and its feet, or none if it's refused.
+fn drawn(text: Str) -> List<Text?> {
+  description.read(text).calls.map(call => call.course().map(course => {
+    feet = (F64(course.length) / 304_800.0).to_fixed(2).without_trailing_zeros()
+    "{course.bearing.label().replace("°00'00\"", "")} {feet}"
+  }))
+}
+
+fn expect_drawn(text: Str, meant: [Str]) {
+  expect (text, drawn(text)) == (text, meant.map(it => some(Text(it))))
+}
+
+fn expect_refused(text: Str) { expect (text, drawn(text)) == (text, [none]) }
+
+const lead_ins: List<Str> = ["thence", "thence along the wall,", "thence by the wall"]
+
+test "a compass word that turns toward another is never drawn as due that way" {
+  set_time_limit(120s)
+  pole = each("North", "S.")
+  turn = each("frtyy", "fiften", "XLII", "??", "a little", "half a point", "about 95°", "and", "by")
+  side = each("East", "w", "westerly", "northeast")
+  for lead_in in lead_ins { expect_refused("{lead_in} {pole} {turn} {side}, 120 feet") }
+}
+
+test "a compass word that's turned from is never drawn as due that way" {
+  turn = each("10 degrees", "95°15'", "a little")
+  rest = each("east of north", "W. of S.", "north of due west")
+  expect_refused("{each(lead_ins)} {turn} {rest}, 120 feet")
+}
+
+test "a compass word is still due that way when the prose has others" {
+  text = each(
+    "thence North following East Street 120 feet",
+    "thence North, just west of the wall, 120 feet",
+    "thence North by Smith's north and east lines, 120 feet",
+    "thence North along a line 25 feet west of North Street, 120 feet",
+    "thence North, making an angle of 90 degrees, 120 feet",
+    "thence North along Main Street East, westerly side, 120 feet",
+    "thence along West Street North 120 feet",
+    "thence along Old West Road, North 120 feet",
+  )
+  expect_drawn(text, ["due North 120"])
+}
