@@ -3,8 +3,10 @@ part proofs/direction
 
 import ./distance
 import ./garbled
+import ./grammar
+import ./lengths
 import ./phrase { Part, Phrase, Problem, Reading, Role, part }
-import ./tokens { Token, skip, word_at }
+import ./tokens { Token, skip, skip_back, word_at }
 import ../survey/bearing { Angle, Bearing, Compass, Figure }
 
 // A `lone` compass word is often just prose, and a `broken` direction may be half typed.
@@ -139,8 +141,8 @@ fn broken_end(tokens: [Token], first: Size, after_angle: Size) -> Size? {
     return second + 1
   }
 
-  if word is "easterly" | "westerly" { return second + 1 }
-  if follows_angle(tokens, first) { return first + 1 }
+  if compass(word) is none and lengths.names_a_side(word) { return second + 1 }
+  if follows_angle(tokens, first) or is_turned_from(tokens, first) { return first + 1 }
 
   // Such as "North fourty East" or "N ½ E".
   if compass(word_at(tokens, second + 1)) is some(:east | :west)
@@ -148,12 +150,42 @@ fn broken_end(tokens: [Token], first: Size, after_angle: Size) -> Size? {
     return second + 2
   }
 
-  if after_angle == first + 1 { return none }
+  if after_angle == first + 1 { return end_of_turn(tokens, first) }
   if distance.read(tokens, skip(tokens, first + 1, separators)) is none {
     after_angle
   } else {
     none
   }
+}
+
+// As in "10 degrees east of north", but not "west of North Street".
+fn is_turned_from(tokens: [Token], at: Size) -> Bool {
+  before = skip_back(tokens, at, ["due", "true", "magnetic"]) - 1
+  word_at(tokens, before) == "of"
+    and lengths.names_a_side(word_at(tokens, before - 1))
+    and not grammar.could_be_noun(tokens, at + 1)
+}
+
+// The end of a phrase such as "North a little East" or "North about 42 degrees", which comes to
+// another side or an angle before it comes to anything else.
+fn end_of_turn(tokens: [Token], first: Size) -> Size? {
+  if grammar.comes_before_a_name(word_at(tokens, first - 1)) { return none }
+  for at in skip(tokens, first + 1, [","])..tokens.size {
+    word = tokens[at].word
+    if word is "," | ";" or tokens[at].starts_sentence or grammar.comes_before_a_name(word) {
+      break
+    }
+
+    if distance.read(tokens, at) is not none { break }
+    if marked_place(word, 0) == 0 { return at + 1 }
+    if lengths.names_a_side(word) {
+      // A pole may begin the bearing itself, as in "North, N 2 E", and a new line the next course.
+      is_separate = compass(word) is some(point) and (point.is_pole() or tokens[at].starts_line)
+      return if is_separate or grammar.could_be_noun(tokens, at + 1) { none } else { at + 1 }
+    }
+  }
+
+  none
 }
 
 fn follows_angle(tokens: [Token], at: Size) -> Bool {

@@ -1,0 +1,27 @@
+// The little that the readers know about how English phrases begin and end.
+import ./tokens { Token }
+
+const ways: List<Str> = [
+  "across", "adjoining", "along", "at", "beside", "between", "bounded", "by", "crossing", "down",
+  "following", "from", "in", "into", "leaving", "near", "on", "over", "parallel", "passing", "past",
+  "through", "to", "toward", "towards", "up", "upon", "with",
+]
+
+// Whether a word begins to say which way a course goes, as in "along the wall" or "to a pin".
+pub fn tells_the_way(word: Str) -> Bool { ways.has(word) }
+
+pub fn comes_before_a_name(word: Str) -> Bool {
+  tells_the_way(word)
+    or word is "the" | "of" | "said"
+    or word.ends_with("'s")
+    or word.ends_with("\u{2019}s")
+}
+
+// Whether the word at `at` could be what the one before it describes, as in "West Bay".
+pub fn could_be_noun(tokens: [Token], at: Size) -> Bool {
+  token = tokens.get(at) else return false
+  token.word[0] is 'a'..='z'
+    and not token.starts_line
+    and not tells_the_way(token.word)
+    and token.word is not "a" | "about" | "and" | "approximately" | "distant" | "for" | "more"
+}
