@@ -93,6 +93,10 @@ test "a stray fraction, or the second half of a number, isn't read as minutes or
   expect reading(written) == :refused(:unclear_number)
 }
 
+test "a number that a space has split isn't read as two parts of the angle" {
+  expect reading(each("N 4. 2 E", "N 42. 5 E", "N 9 5 E")) == :refused(:unclear_number)
+}
+
 test "a part with no mark of its own still follows the one before it" {
   written =
     each("N 42°30 E", "N. 42. 30. E.", "N 42 deg.30 E", "N 42 degrees and 30 E", "N.42°.30'.E.")
