@@ -46,3 +46,24 @@ test "a compass word is still due that way when the prose has others" {
   )
   expect_drawn(text, ["due North 120"])
 }
+
+type Degrees = Int where 1 <= it <= 99
+type Digit = Int where 1 <= it <= 9
+
+test "a stray space never makes one angle into another" (degrees: Degrees, digit: Digit) {
+  set_time_limit(120s)
+  for angle in ["{degrees}", "{degrees}°", "{degrees}.{digit}", "{degrees}°3{digit}"] {
+    meant = drawn("thence N {angle} E 120 feet")
+    for at in 1..angle.char_count() {
+      head = angle.first_chars(at)
+      text = "thence N {head} {angle[head.size..]} E 120 feet"
+      expect (text, drawn(text).all(it => it is none or it == meant[0])) == (text, true)
+    }
+  }
+}
+
+test "parts with one digit are still read where they can't be one number" {
+  expect_drawn("N {each("4°2", "4 2'", "4-2", "4 02", "4 2 00")} E 9 feet", ["N 4°02'00\" E 9"])
+  expect_drawn("N {each("42 5", "42 5 00")} E 9 feet", ["N 42°05'00\" E 9"])
+  expect_drawn("N {each("90 0 0", "90. 0. 0.")} E 9 feet", ["due East 9"])
+}
