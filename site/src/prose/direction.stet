@@ -236,6 +236,17 @@ fn could_finish_number(tokens: [Token], at: Size) -> Bool {
     or (number.word.has('/') and not number.word.has(' ') and not number.word.has('-'))
     or (before.word is "°" | "'" and before.has_point_before(number))
     or (before.word == "and" and tokens[at - 2].is_number())
+    or could_be_last_digit(tokens, at)
+}
+
+// Such as the 2 of "N 4 2 E" or the 5 of "N 42. 5 E".
+fn could_be_last_digit(tokens: [Token], at: Size) -> Bool {
+  (before, number) = (tokens[at - 1], tokens[at])
+  if not before.is_number() or number.word.get(1) is some('0'..='9') { return false }
+  if tokens.get(at + 1) is some(next) and next.is_number() { return false }
+
+  // Two zeros come to the same either way.
+  (before.word.size == 1 or number.follows_period) and (before.word != "0" or number.word != "0")
 }
 
 // A bare "m" or "s" is only a mark in its own place, since it could be meters or south.
