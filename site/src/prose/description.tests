@@ -271,6 +271,21 @@ test "half of a bearing that can't be read isn't drawn as due north" {
   expect calls_in("thence {written}, 120 feet") == ["broken"]
 }
 
+test "a bearing to a witness tree isn't a course" {
+  oak = "to a pin from which an oak bears"
+  (text, meant) = each(
+    ("thence along the shore {oak} N 10 E, 12 feet", "no direction"),
+    ("thence N 42 E 120 feet {oak} due South 12 feet", "N 42 E 120"),
+    ("thence North to a pin N 10 E 12 feet from an oak, 120 feet", "due North 120"),
+  )
+  expect calls_in(text) == [meant]
+}
+
+test "a compass word in a name isn't a course's direction" {
+  way = each("by land of Smith, E. Jones and others", "northerly along Main Street East")
+  expect calls_in("thence {way}, 120 feet") == ["no direction"]
+}
+
 const vocabulary: List<Str> = [
   "thence", "N", "south", "E", "West", "42", "7.5", "°", "'", "feet", "m", "links", ",", ";", "\n",
   "(", ")", "to", "the", "of", "by", "-", "beginning", "commencing", "N 42 E", "120 feet",
