@@ -67,3 +67,41 @@ test "parts with one digit are still read where they can't be one number" {
   expect_drawn("N {each("42 5", "42 5 00")} E 9 feet", ["N 42°05'00\" E 9"])
   expect_drawn("N {each("90 0 0", "90. 0. 0.")} E 9 feet", ["due East 9"])
 }
+
+// Each has a direction that isn't the course's, which goes in place of the #.
+const mentions: List<Str> = [
+  "to a pin from which an oak bears # 12 feet",
+  "to a pin from which an oak bears, # 12 feet",
+  "to a pin from which an oak bears about # 12 feet",
+  "passing a pin from which an oak lies #, 12 feet",
+  "to a pin which is # 12 feet from an oak",
+  "to a pin # 12 feet from an oak",
+]
+
+test "a direction that's only mentioned changes nothing that's drawn" {
+  set_time_limit(120s)
+  mention = each(mentions).replace("#", each("S 10 W", "due South", "West"))
+  for own in ["N 42 E", "North", "northerly", "along the shore"] {
+    for text in ["thence {own} 120 feet {mention}", "thence {own} {mention}, 120 feet"] {
+      expect (text, drawn(text)) == (text, drawn("thence {own} 120 feet"))
+    }
+  }
+}
+
+test "a compass word in a name changes nothing that's drawn" {
+  name = each("Main Street East", "Lot E", "the shore, West Bay", "land of Smith, W. Jones")
+  own = each("N 42 E", "North", "northerly", "running northeasterly", "in a southerly direction")
+  expect drawn("thence {own} along {name}, 120 feet") == drawn("thence {own} 120 feet")
+}
+
+test "a course's own direction is still found late in its words" {
+  text = each(
+    "thence northerly along the wall # 120 feet",
+    "thence along the wall, # by the ditch, 120 feet",
+    "thence parallel to the road, #, 25 feet from the wall, 120 feet",
+    "thence to a pin which bears # 120 feet",
+    "thence 120 feet to a pin, #",
+    "thence on a bearing of # 120 feet",
+  )
+  expect_drawn(text.replace("#", each("North", "due North", "N 0 E")), ["due North 120"])
+}
