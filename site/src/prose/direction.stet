@@ -127,8 +127,20 @@ pub fn read(tokens: [Token], first: Size) -> Direction? {
 
 // Such as the one in "an oak bears N 10 E" or "recorded as N 41 E".
 pub fn is_only_mentioned(tokens: [Token], found: Direction) -> Bool {
-  word_at(tokens, found.phrase.first - 1) is "bears" | "bearing" | "lies" | "lying" | "is" | "being"
-    | "of" | "as"
+  word_at(tokens, verb_before(tokens, found)) is "bears" | "bearing" | "lies" | "lying" | "is"
+    | "being" | "of" | "as"
+}
+
+// As in "an oak bears N 10 E". The words "a fence which bears N 10 E" may be about the course
+// itself.
+pub fn is_sighted(tokens: [Token], found: Direction) -> Bool {
+  verb = verb_before(tokens, found)
+  word_at(tokens, verb) is "bears" | "lies" and word_at(tokens, verb - 1) is not "which" | "that"
+}
+
+fn verb_before(tokens: [Token], found: Direction) -> Int {
+  at = skip_back(tokens, found.phrase.first, [",", "due", "about", "approximately"]) - 1
+  if word_at(tokens, at) is "bears" | "lies" { at } else { found.phrase.first - 1 }
 }
 
 // A compass word mustn't be taken for due north when it begins something else, such as "North 42

@@ -2,6 +2,7 @@
 // "along the north line" or "from which an oak bears N 10 E, 12 feet".
 import ./direction { Direction }
 import ./distance
+import ./grammar
 import ./lengths { Distance, before_a_distance }
 import ./numerals
 import ./phrase { Phrase }
@@ -27,13 +28,16 @@ pub fn find(passage: [Token], follows_thence: Bool) -> List<Direction> {
     }
 
     at = found.phrase.next
-    if word_before(passage, found.phrase) == "the" { continue }
+    if word_before(passage, found.phrase) == "the" or direction.is_sighted(passage, found) {
+      continue
+    }
+
     if is_side_of(passage, found) and found.form == :lone { continue }
     if leads.last() is some(earlier) and is_repeated(passage, earlier, found) { continue }
     if leads.last() is some(earlier) and is_same_course(passage, earlier, found) {
       // In "thence North along the wall, N 2 E 120 feet", the bearing takes the place of "North".
       if earlier.form == :lone and found.form != :lone {
-        leads[leads.size - 1] = found
+        if not places_corner(passage, earlier.phrase.next, found) { leads[leads.size - 1] = found }
         continue
       }
 
@@ -41,6 +45,7 @@ pub fn find(passage: [Token], follows_thence: Bool) -> List<Direction> {
     }
 
     is_first = follows_thence and leads.is_empty()
+    if is_first and (places_corner(passage, 0, found) or ends_name(passage, found)) { continue }
     if (is_first and opens_course(passage, found)) or stands_alone(passage, found) {
       leads.push(found)
     }
@@ -68,11 +73,34 @@ fn starts_item(passage: [Token], found: Direction) -> Bool {
   word_before(passage, found.phrase) == ";" or passage[found.phrase.first].starts_line
 }
 
+// As in "to a pin N 10 E, 12 feet from an oak", where the course's words begin at `start`.
+fn places_corner(passage: [Token], start: Size, found: Direction) -> Bool {
+  words = passage[start..found.phrase.first]
+  to = words.find_last_where(it => it.word is "to" | "along" | ";" | ":") else return false
+  words[to].word == "to"
+    and word_at(words, to - 1) is not "parallel" | "perpendicular" | "adjacent" | "angle" | "angles"
+    and distance_after(passage, found) is some(length)
+    and lengths.is_offset(passage, length)
+}
+
+// A course that goes "northerly along Main Street East" doesn't go east.
+fn ends_name(passage: [Token], found: Direction) -> Bool {
+  heading = word_at(passage, skip(passage, 0, [",", "running", "in", "a", "an"]))
+  found.form == :lone
+    and lengths.names_a_side(heading)
+    and word_before(passage, found.phrase) is not "," | ";" | ":" | "due"
+    and not passage[found.phrase.first].starts_line
+    and direction.compass(heading.trim_suffix("erly"))
+      != direction.compass(passage[found.phrase.first].word)
+}
+
 fn opens_course(passage: [Token], found: Direction) -> Bool {
   if found.form == :angled { return true }
   if is_side_of(passage, found) { return false }
   before = word_before(passage, found.phrase)
-  before is "" | "," | "due" | "running"
+  is_name = found.form == :lone and grammar.could_be_noun(passage, found.phrase.next)
+  before is "" | "due" | "running"
+    or (before == "," and not is_name)
     or distance.unit(before) is not none
     or (distance_after(passage, found) is not none
       and own_distances(passage, found).any(it => it.could_be_length()))

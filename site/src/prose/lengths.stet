@@ -156,9 +156,7 @@ fn is_sighting(words: [Token], other: Direction, since: Size, has_length: Bool) 
     return false
   }
 
-  has_length
-    or (word_at(words, first - 1) is "bears" | "lies"
-      and word_at(words, first - 2) is not "which" | "that")
+  has_length or direction.is_sighted(words, other)
 }
 
 // Totals are found afterward, since "in all" can stand between two distances.
