@@ -286,6 +286,15 @@ test "a compass word in a name isn't a course's direction" {
   expect calls_in("thence {way}, 120 feet") == ["no direction"]
 }
 
+test "a part of a length isn't drawn as the whole" {
+  length = each("1 mile 200 feet", "120 ft. 6 in.", "ten rods and a half", "1, 200 feet")
+  expect calls_in("thence N 42 E, {length} to a pin") == ["refused"]
+}
+
+test "a length keeps its leading point" {
+  expect calls_in("thence N 42 E{each(",", "\u{a0}")}.5 chains") == ["N 42 E 33"]
+}
+
 const vocabulary: List<Str> = [
   "thence", "N", "south", "E", "West", "42", "7.5", "°", "'", "feet", "m", "links", ",", ";", "\n",
   "(", ")", "to", "the", "of", "by", "-", "beginning", "commencing", "N 42 E", "120 feet",
