@@ -105,3 +105,68 @@ test "a course's own direction is still found late in its words" {
   )
   expect_drawn(text.replace("#", each("North", "due North", "N 0 E")), ["due North 120"])
 }
+
+const before_lengths: List<Str> = [
+  "thence N 42 E, ",
+  "N 42 E ",
+  "thence North ",
+  "thence North along the wall a distance of ",
+]
+
+fn expect_length_refused(length: Str) {
+  for before in before_lengths { expect_refused("{before}{length} to a pin") }
+}
+
+test "a length in two units is refused if either can't be read" {
+  set_time_limit(120s)
+  (larger, smaller) = each(
+    ("1 mile", "200 feet"),
+    ("1 km", "200 m"),
+    ("6 rds.", "5 feet"),
+    ("6 chians", "25 links"),
+    ("6 chains", "25 lnks"),
+    ("6 ch.", "25 l."),
+    ("120 feet", "6 in."),
+    ("120 ft.", "6 ins."),
+    ("12 m", "50 cm"),
+    ("10 rods", "6 inches"),
+  )
+  length = "{larger}{each(" ", ", ", " and ")}{smaller}"
+  expect_length_refused(length)
+  expect_refused("thence N 42 E along the wall {length}")
+}
+
+test "a length is refused if a number that goes with it would be left out" {
+  set_time_limit(120s)
+  for joiner in [", ", "-", " or ", " and ", " to ", "+", ":", " ± "] {
+    expect_length_refused("1{joiner}200 feet")
+  }
+
+  for length in ["l 20 feet", "one half of one chain", "6 chains 25", "ten rods and a half"] {
+    expect_length_refused(length)
+  }
+}
+
+test "a leading point is kept after any space or punctuation" {
+  gap = each(" ", "\u{a0}", "\u{202f}", ",", ":", " ~", " =", "-")
+  expect_drawn("thence N 42 E{gap}.5 chains", ["N 42 E 33"])
+}
+
+test "a number that's about something else leaves a length alone" {
+  rest = each(
+    "along Lots 4, 5 and 6, 120 feet",
+    "by the deed of 1871, 120 feet",
+    "along 8 Mile Road 120 feet",
+    "along 3rd, 120 feet",
+    "in all 120 feet, 5 meters along a wall",
+    "120 feet, 2 in. pipe",
+    "120 feet 2-inch pipe",
+    "120 feet, 2 acres",
+    "120 feet. 2 acres in all",
+    "120 feet and 25 feet from the wall",
+    "120 feet\n2.",
+    "120 feet and 2)",
+  )
+  expect_drawn("thence N 42 E {rest}", ["N 42 E 120"])
+  expect_drawn("1. N 42 E 120 feet 2. S 10 E 50 feet", ["N 42 E 120", "S 10 E 50"])
+}
