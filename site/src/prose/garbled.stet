@@ -114,7 +114,7 @@ fn is_like_number_word(word: Str) -> Bool {
 }
 
 // Whether at most one letter is missing, added or wrong, or two have traded places.
-fn is_nearly(word: [u8], right: [u8]) -> Bool {
+pub fn is_nearly(word: [u8], right: [u8]) -> Bool {
   same = word.common_prefix(right).size
   ending = word[same..].common_suffix(right[same..]).size
   (written, meant) = (word[same..word.size - ending], right[same..right.size - ending])

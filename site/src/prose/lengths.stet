@@ -3,6 +3,7 @@
 import ./direction { Direction }
 import ./distance
 import ./phrase { Phrase }
+import ./remnants
 import ./tokens { Token, could_be_abbreviation, skip, skip_back, word_at }
 import ../survey/course { Length }
 
@@ -52,6 +53,12 @@ pub fn distances_around(
   var all = List<Distance>()
   gather(edit all, passage[..lead.phrase.first], start)
   gather(edit all, passage[..end], lead.phrase.next)
+  for edit it in all {
+    if remnants.come_after(passage, it.phrase.next) {
+      it.phrase.reading = :refused(:unclear_number)
+    }
+  }
+
   all
 }
 
@@ -109,7 +116,8 @@ fn gather(edit all: List<Distance>, words: [Token], start: Size) {
       continue
     }
 
-    is_split = at > after_bearing and is_tail(words[at - 1], words[at])
+    is_split = (at > after_bearing and is_tail(words[at - 1], words[at]))
+      or remnants.come_before(words, start, max(since, after_bearing), at)
     all.push(Distance {
       sense: if sighted == at { :mention } else { sense_of(words, found, start) },
       phrase: if is_split { Phrase { ..found, reading: :refused(:unclear_number) } } else { found },

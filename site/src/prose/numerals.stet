@@ -9,12 +9,14 @@ pub const unclear = "0?"
 
 fn is_digit(text: Str, at: Int) -> Bool { text.get(at) is some('0'..='9') }
 
-// A point or a minus sign only begins a number after a space. Elsewhere it's punctuation, as in
-// "N.42-15 E".
+// A minus sign only begins a number after a space, and a point after a space or punctuation. So
+// neither does in "N.42-15 E".
 pub fn starts_at(text: Str, at: Size) -> Bool {
-  follows_space = text.get(at - 1) is none | some(' ' | '\n' | '\t')
-  is_digit(text, at)
-    or (follows_space and text.get(at) is some('.' | '-') and is_digit(text, at + 1))
+  if is_digit(text, at) { return true }
+  if text.get(at) is not some('.' | '-') or not is_digit(text, at + 1) { return false }
+  var before = text[..at]
+  follows_space = "{before.next_back() else ' '}".is_blank()
+  follows_space or (text[at] == '.' and text[at - 1] is ',' | ':' | '=' | '~' | '-')
 }
 
 // Any punctuation between digits is taken in, so that "120,5" is refused and not read as 5.
