@@ -295,6 +295,10 @@ test "a length keeps its leading point" {
   expect calls_in("thence N 42 E{each(",", "\u{a0}")}.5 chains") == ["N 42 E 33"]
 }
 
+test "the size of a tree or a pin isn't added to the length" {
+  expect calls_in("thence N 42 E, 120 feet, {each("18 inch oak", "5/8\" iron rod")}") == ["refused"]
+}
+
 const vocabulary: List<Str> = [
   "thence", "N", "south", "E", "West", "42", "7.5", "°", "'", "feet", "m", "links", ",", ";", "\n",
   "(", ")", "to", "the", "of", "by", "-", "beginning", "commencing", "N 42 E", "120 feet",
