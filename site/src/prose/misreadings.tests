@@ -170,3 +170,23 @@ test "a number that's about something else leaves a length alone" {
   expect_drawn("thence N 42 E {rest}", ["N 42 E 120"])
   expect_drawn("1. N 42 E 120 feet 2. S 10 E 50 feet", ["N 42 E 120", "S 10 E 50"])
 }
+
+test "the size of what's at a corner never lengthens a course" {
+  (length, corner) = each(
+    ("120 feet", "18 inch oak"),
+    ("120'", "5/8\" iron rod"),
+    ("120.00 ft.", "2 in. pipe"),
+    ("40 yards", "4 foot wall"),
+    ("40 yds.", "4' fence"),
+    ("40 yards", "4 ft. post"),
+  )
+  text = "thence N 42 E {length}{each(" ", ", ", " - ", " to a ")}{corner}"
+  expect drawn(text) == [none] or drawn(text) == [some("N 42 E 120")]
+}
+
+test "inches still finish a length, whatever goes on from there" {
+  length = each("120'-6\"", "120 feet, 6 inches", "120 ft. 6 inch")
+  rest = each("", " to a pin", " more or less", " along the wall", " northerly", ". Two acres")
+  expect_drawn("thence N 42 E {length}{rest}", ["N 42 E 120.5"])
+  expect_drawn("thence {length} due North", ["due North 120.5"])
+}
