@@ -2,7 +2,8 @@
 // feet wide, 120 feet to a point 25 feet south of a pin".
 import ./direction { Direction }
 import ./distance
-import ./phrase { Phrase }
+import ./grammar
+import ./phrase { Phrase, Reading }
 import ./remnants
 import ./tokens { Token, could_be_abbreviation, skip, skip_back, word_at }
 import ../survey/course { Length }
@@ -118,9 +119,17 @@ fn gather(edit all: List<Distance>, words: [Token], start: Size) {
 
     is_split = (at > after_bearing and is_tail(words[at - 1], words[at]))
       or remnants.come_before(words, start, max(since, after_bearing), at)
+    reading: Reading<Length> = if is_split {
+      :refused(:unclear_number)
+    } else if could_end_in_size(words, found) {
+      :refused(:several_distances)
+    } else {
+      found.reading
+    }
+
     all.push(Distance {
       sense: if sighted == at { :mention } else { sense_of(words, found, start) },
-      phrase: if is_split { Phrase { ..found, reading: :refused(:unclear_number) } } else { found },
+      phrase: Phrase { ..found, reading },
     })
 
     (at, since) = (found.next, found.next)
@@ -145,6 +154,15 @@ pub fn distance_at(words: [Token], first: Size) -> Phrase<Length>? {
   is_too_long =
     distance.read(words, last)?.reading is some(:good(rest)) and rest >= larger.micrometers
   if is_too_long { distance.read(words[..last], first) } else { whole }
+}
+
+// In "120 feet, 18 inch oak" the inches may be the oak's.
+fn could_end_in_size(words: [Token], found: Phrase<Length>) -> Bool {
+  next = words.get(found.next) else return false
+  found.parts.size > 2
+    and words[found.next - 1].word is "inch" | "\"" | "foot" | "ft" | "'"
+    and grammar.could_be_noun(words, found.next)
+    and not (next.starts_sentence or next.word == "due" or names_a_side(next.word))
 }
 
 // "1 200 feet" and "S20 feet" mustn't leave just the last digits. A letter such as that S may be a
