@@ -299,6 +299,20 @@ test "the size of a tree or a pin isn't added to the length" {
   expect calls_in("thence N 42 E, 120 feet, {each("18 inch oak", "5/8\" iron rod")}") == ["refused"]
 }
 
+test "a first course with no thence isn't left out" {
+  (first, meant) = each(
+    ("North along the wall 30 feet", "due North 30"),
+    ("on a bearing of N 95 E 30 feet", "refused"),
+    ("northerly 30 feet", "no direction"),
+  )
+  expect calls_in("Beginning at a pin and running {first}; thence East 40 feet")
+    == [meant, "due East 40"]
+}
+
+test "a second leg isn't left out as a sighting" {
+  expect calls_in("thence N 42 E 120 feet, and on a bearing of S 10 E 50 feet") == ["refused"]
+}
+
 const vocabulary: List<Str> = [
   "thence", "N", "south", "E", "West", "42", "7.5", "°", "'", "feet", "m", "links", ",", ";", "\n",
   "(", ")", "to", "the", "of", "by", "-", "beginning", "commencing", "N 42 E", "120 feet",
