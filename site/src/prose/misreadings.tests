@@ -2,6 +2,7 @@
 // builds one kind of wording from its parts, and another beside it has sound wordings that look
 // alike.
 import ./description
+import ../review { Review }
 
 // Each course as its bearing and its feet, or none if it's refused.
 fn drawn(text: Str) -> List<Text?> {
@@ -189,4 +190,46 @@ test "inches still finish a length, whatever goes on from there" {
   rest = each("", " to a pin", " more or less", " along the wall", " northerly", ". Two acres")
   expect_drawn("thence N 42 E {length}{rest}", ["N 42 E 120.5"])
   expect_drawn("thence {length} due North", ["due North 120.5"])
+}
+
+const square = "thence East 9 feet; thence South 9 feet; thence West 9 feet; thence North 9 feet"
+
+fn has_area(text: Str) -> Bool { Review(text, 1000).status is :closed(_) }
+
+test "a course that leaves the outline open isn't passed over to give an area" {
+  set_time_limit(120s)
+  course = each(
+    "North 30 feet",
+    "North along the wall 30 feet",
+    "due North by the wall, 30 feet",
+    "30 feet North",
+    "northerly 30 feet",
+    "Nroth 30 feet",
+    "along the shore 30 feet",
+    "on a bearing of N 5 E 30 feet",
+    "on a line bearing N 95 E 30 feet",
+  )
+  text = each(
+    "Beginning at a pin and running {course}; {square}",
+    "Begin at a pin; run {course}; {square}",
+    "{square}, and {course}",
+    "{square}\n{course}",
+  )
+  expect not has_area(text)
+}
+
+test "each line of a list is a course, whichever way it says that it goes" {
+  way = each("along the wall", "by the shore,", "to a pin,", ", parallel with the road,")
+  text = "{each("", "Beginning at a pin:\n")}North {way} 30 feet\nEast {way} 40 feet"
+  expect_drawn(text, ["due North 30", "due East 40"])
+}
+
+test "what's said of the first corner still isn't a course" {
+  opening = each(
+    "Beginning at a pin 50 feet along the road and running",
+    "Beginning on a road 50 feet wide and running north and south;",
+    "Beginning on a wall running north 5 feet from the road;",
+    "North Street lot\nBeginning at a pin 50 feet along the road;",
+  )
+  expect has_area("{opening} {square}")
 }
