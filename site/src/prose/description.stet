@@ -57,7 +57,27 @@ pub fn courses_of(calls: [Call]) -> List<Course> {
 }
 
 fn tokens_of(text: Str) -> List<Token> {
-  garbled.joined(text, without_asides(number_words.in_figures(tokenize(text))))
+  var tokens = garbled.joined(text, without_asides(number_words.in_figures(tokenize(text))))
+  if opening_verb(tokens) is some(at) { tokens[at].word = "thence" }
+  tokens
+}
+
+// In "Beginning at a pin and running northerly 30 feet", the "running" does the work of a "thence".
+fn opening_verb(tokens: [Token]) -> Size? {
+  opening = tokens[..(tokens.find_where(it => it.word == "thence") else tokens.size)]
+  for at in 1..opening.size {
+    if opening[at].word is not "running" | "run" or opening[at - 1].word is not "and" | ";" {
+      continue
+    }
+
+    // What comes before a colon is about a whole list, and not its first course.
+    is_first_course = leads.find(opening[..at], false).is_empty()
+      and not opening[at..].any(it => it.word == ":")
+      and lengths.distances(opening, at, opening.size).any(it => it.could_be_length())
+    return if is_first_course { at } else { none }
+  }
+
+  none
 }
 
 // A course has the bearing of the direction in its clause, and the length of the one distance there

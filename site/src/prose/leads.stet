@@ -46,7 +46,9 @@ pub fn find(passage: [Token], follows_thence: Bool) -> List<Direction> {
 
     is_first = follows_thence and leads.is_empty()
     if is_first and (places_corner(passage, 0, found) or ends_name(passage, found)) { continue }
-    if (is_first and opens_course(passage, found)) or stands_alone(passage, found) {
+    if (is_first and opens_course(passage, found))
+        or stands_alone(passage, found)
+        or (not follows_thence and is_item_with_way(passage, found)) {
       leads.push(found)
     }
   }
@@ -123,6 +125,14 @@ fn stands_alone(passage: [Token], found: Direction) -> Bool {
   is_half_typed =
     found.form == :broken and numerals.starts_at(word_at(passage, found.phrase.first + 1), 0)
   found.form == :angled or (is_half_typed and starts_item(passage, found))
+}
+
+// Such as a line that reads "North along the wall, 30 feet".
+fn is_item_with_way(passage: [Token], found: Direction) -> Bool {
+  starts_item(passage, found)
+    and not direction.is_only_mentioned(passage, found)
+    and grammar.tells_the_way(word_at(passage, skip(passage, found.phrase.next, [","])))
+    and own_distances(passage, found).any(it => it.could_be_length())
 }
 
 // An item of a list can come to its length by way of a width, an offset or a point passed.

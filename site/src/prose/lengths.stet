@@ -182,7 +182,14 @@ fn is_sighting(words: [Token], other: Direction, since: Size, has_length: Bool) 
     return false
   }
 
-  has_length or direction.is_sighted(words, other)
+  direction.is_sighted(words, other) or (has_length and not begins_leg(words, first))
+}
+
+// As in "and on a bearing of S 10 E", where the direction is at `first`.
+fn begins_leg(words: [Token], first: Size) -> Bool {
+  on = skip_back(words, first, ["a", "line", "course", "bearing", "of"]) - 1
+  word_at(words, on) is "on" | "along"
+    and (words[on].starts_line or word_at(words, on - 1) is "and" | ";" | "running")
 }
 
 // Totals are found afterward, since "in all" can stand between two distances.
