@@ -313,6 +313,14 @@ test "a second leg isn't left out as a sighting" {
   expect calls_in("thence N 42 E 120 feet, and on a bearing of S 10 E 50 feet") == ["refused"]
 }
 
+test "a course in a list doesn't take the next one's length" {
+  expect calls_in("30 feet N 10 E\n40 feet S 80 E") == ["refused", "no distance"]
+}
+
+test "feet in a list aren't taken for minutes" {
+  expect calls_in("North 30', East 40'") == ["due North 30", "due East 40"]
+}
+
 const vocabulary: List<Str> = [
   "thence", "N", "south", "E", "West", "42", "7.5", "°", "'", "feet", "m", "links", ",", ";", "\n",
   "(", ")", "to", "the", "of", "by", "-", "beginning", "commencing", "N 42 E", "120 feet",
