@@ -233,3 +233,23 @@ test "what's said of the first corner still isn't a course" {
   )
   expect has_area("{opening} {square}")
 }
+
+test "however a list is laid out, no course is drawn with a part of another" {
+  set_time_limit(120s)
+  headings = each(["North", "East", "South"], ["N 10 E", "S 80 E", "S 10 W"])
+  item = each("@ #'", "@, # feet", "#' @", "# feet, @", "# feet @ to a pin")
+  var items = List<Text>()
+  for i, heading in headings {
+    items.push(item.replace("@", heading).replace("#", "{30 + i}"))
+  }
+
+  meant = drawn(items.map(it => "thence {it}").join("; "))
+  found = drawn(items.join(each("\n", "; ", ",\n")))
+  for i, course in found { expect course is none or course == meant[i] }
+  if item.starts_with("@") { expect found == meant and drawn(items.join(", ")) == meant }
+}
+
+test "a course can still wrap before its length" {
+  text = each("N 42 E\n120 feet\nS 10 E\n50 feet", "N 42 E 120 feet, S 10 E\n50 feet")
+  expect_drawn(text, ["N 42 E 120", "S 10 E 50"])
+}
