@@ -103,7 +103,12 @@ pub fn read(tokens: [Token], first: Size) -> Direction? {
 
     // "North, 25' west of the wall" has an offset in feet, and no minutes.
     is_offset = numbers[0].role != :degrees and word_at(tokens, last + 1) == "of"
-    if (could_wrap or not tokens[last].starts_line) and not is_offset {
+
+    // "North 30', East 40'" is two courses.
+    is_list = numbers[0].role != :degrees
+      and word_at(tokens, last - 1) == ","
+      and distance.unit(word_at(tokens, last - 2)) is not none
+    if (could_wrap or not tokens[last].starts_line) and not is_offset and not is_list {
       parts = [opening] + numbers + [part(tokens[last], :side)]
       reading: Reading<Bearing> = if is_clear {
         bearing_of(from, numbers, toward)

@@ -57,10 +57,26 @@ pub fn distances_around(
   for edit it in all {
     if remnants.come_after(passage, it.phrase.next) {
       it.phrase.reading = :refused(:unclear_number)
+    } else if follows_its_length(passage, lead)
+        and start_of_item(passage, it.phrase.first) > lead.phrase.first {
+      it.phrase.reading = :refused(:length_first)
     }
   }
 
   all
+}
+
+// In a list whose items read "30 feet N 10 E", the distance after a direction is the next item's.
+fn follows_its_length(passage: [Token], lead: Direction) -> Bool {
+  first = lead.phrase.first
+  unit = skip_back(passage, first, [",", "due"]) - 1
+  if distance.unit(word_at(passage, unit)) is none { return false }
+  item = start_of_item(passage, first)
+  item < unit and not passage[item..first].any(it => direction.compass(it.word) is not none)
+}
+
+fn start_of_item(passage: [Token], at: Size) -> Size {
+  passage[..=at].find_last_where(it => it.starts_line or it.word == ";") else 0
 }
 
 // A part of the way mustn't stand in for a total that comes after it, and can't be read.
