@@ -321,6 +321,10 @@ test "feet in a list aren't taken for minutes" {
   expect calls_in("North 30', East 40'") == ["due North 30", "due East 40"]
 }
 
+test "a course that's curving is refused too" {
+  expect calls_in("thence curving to the left N 42 E 120 feet") == ["curve"]
+}
+
 const vocabulary: List<Str> = [
   "thence", "N", "south", "E", "West", "42", "7.5", "°", "'", "feet", "m", "links", ",", ";", "\n",
   "(", ")", "to", "the", "of", "by", "-", "beginning", "commencing", "N 42 E", "120 feet",
