@@ -253,3 +253,31 @@ test "a course can still wrap before its length" {
   text = each("N 42 E\n120 feet\nS 10 E\n50 feet", "N 42 E 120 feet, S 10 E\n50 feet")
   expect_drawn(text, ["N 42 E 120", "S 10 E 50"])
 }
+
+test "a course that's said to curve is never drawn straight, wherever that's said" {
+  curve = each(
+    "along a curve",
+    "along a curved line",
+    "along the arc",
+    "along the curves of the road",
+    "along a chord",
+    "curving to the left",
+  )
+  text = each(
+    "#, N 42 E 120 feet",
+    "N 42 E, #, 120 feet",
+    "N 42 E 120 feet #",
+    "N 42 E 120 feet to a pin, #",
+  )
+  expect_refused("thence {text.replace("#", curve)}")
+}
+
+test "a straight course can still end at a curve" {
+  corner = each(
+    "a point on a curve",
+    "a point along the curve of Shore Road",
+    "where the road curves",
+    "a curving wall",
+  )
+  expect_drawn("thence N 42 E 120 feet to {corner}", ["N 42 E 120"])
+}
