@@ -238,7 +238,7 @@ fn read_call(words: [Token], lead: Direction, start: Size, end: Size) -> Call {
     clause: span_of(words[start..end]),
     phrase: span_of(words[first..next]),
     parts: lead.phrase.parts + (length?.parts else []),
-    reading: if mentions_curve(words[start..corner]) {
+    reading: if mentions_curve(words[start..corner]) or goes_on_to_curve(words[corner..end]) {
       :refused(:curve)
     } else {
       course_of(lead.phrase, length)
@@ -260,5 +260,18 @@ fn course_of(heading: Phrase<Bearing>, distance: Phrase<Length>?) -> Reading<Cou
 fn span_of(words: [Token]) -> Span { words[0].span.join(words[words.size - 1].span) }
 
 fn mentions_curve(words: [Token]) -> Bool {
-  words.any(token => token.word is "curve" | "arc" | "radius")
+  words.any(
+    token => token.word is "curve" | "curves" | "curved" | "curving" | "arc" | "chord" | "radius"
+  )
+}
+
+// As in "to a pin, along a curve", where the words are about the course again after the comma.
+fn goes_on_to_curve(words: [Token]) -> Bool {
+  claim if result { mentions_curve(words) }
+
+  any at in 1..words.size {
+    words[at - 1].word is "," | "and"
+      and words[at].word is "along" | "curving"
+      and mentions_curve(words[at..min(at + 3, words.size)])
+  }
 }
