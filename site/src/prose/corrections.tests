@@ -48,6 +48,12 @@ test "an impossible bearing gets a correction too" {
     == [(3, :extra_digit, "South 18°05' West, 147.25 feet")]
 }
 
+test "swapped digits are found in a number with a fraction" {
+  text = "N 12½ E 30 ft\nS 77½ E 40 ft\nS 21½ W 30 ft\nN 77½ W 40 ft"
+  expect offered(text)
+    == [(1, :swapped_digits, "N 21½ E 30 ft"), (3, :swapped_digits, "S 12½ W 30 ft")]
+}
+
 test "two slips get no correction" {
   expect offered(parcel.replace("185.40", "158.40").replace("42°", "24°")).is_empty()
   expect offered(parcel.replace("185.40", "158.40").replace("42°", "142°")).is_empty()
