@@ -117,6 +117,14 @@ test "whichever digit is miscopied, its call is blamed, unless the boundary stil
   expect find(text, tenth_of_a_foot).any(it => it.call == parcel[..at].count("thence") - 1)
 }
 
+test "a slip in the digits is undone, however the number is written" {
+  set_time_limit(120s)
+  fraction = each("", ".25", "¼", " ¼", " 1/4", "-1/4", " 25/100")
+  first_three = "North 30 ft\nEast 137{fraction} ft\nSouth 30 ft\n"
+  slipped = "{first_three}West {each("173", "187", "1337", "17")}{fraction} ft"
+  expect find(slipped, tenth_of_a_foot).any(it => it.text == "{first_three}West 137{fraction} ft")
+}
+
 test "a correction shows every word that it changes, even with others between them" {
   text = parcel.replace("South 18°05' West", "North 18°05' (by compass) East")
   best = find(text, tenth_of_a_foot)[0]
