@@ -2,6 +2,7 @@
 // are only guesses, and corrections.stet decides which to offer.
 import ./direction
 import ./distance
+import ./numerals
 import ./phrase { Part }
 import ./tokens { Span }
 import ../survey/bearing { Compass, shortest }
@@ -109,7 +110,7 @@ fn other_units(word: Str) -> List<(Slip, Text)> {
 
 fn other_numbers(word: Str) -> List<(Slip, Text)> {
   number = word.replace(",", "")
-  if not number.bytes.all(byte => byte.is_digit() or byte == '.') { return [] }
+  if not number.bytes.all(byte => byte.is_digit() or byte == '.') { return other_wholes(word) }
 
   var found = List<(Slip, Text)>()
   for other in swapped_digits(number) { found.push((:swapped_digits, other)) }
@@ -124,6 +125,16 @@ fn other_numbers(word: Str) -> List<(Slip, Text)> {
 
   found.retain(((_, other)) => other != number and other.bytes.last() is some('0'..='9'))
   if word.has(',') { found.map(((slip, other)) => (slip, other.with_commas())) } else { found }
+}
+
+// The slips in the whole part of a number such as 21½ or 21 1/2.
+fn other_wholes(word: Str) -> List<(Slip, Text)> {
+  end = word.bytes.skip(0, ascii_set("0123456789,"))
+  (whole, fraction) = (word[..end], word[end..])
+  if whole.is_empty() or fraction.starts_with("/") or numerals.read(word) is none { return [] }
+  other_numbers(whole)
+    .filter(((slip, _)) => slip != :moved_point)
+    .map(((slip, other)) => (slip, other + fraction))
 }
 
 // Digits on either side of a decimal point count as neighbors.
