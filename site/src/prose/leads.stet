@@ -48,7 +48,7 @@ pub fn find(passage: [Token], follows_thence: Bool) -> List<Direction> {
     if is_first and (places_corner(passage, 0, found) or ends_name(passage, found)) { continue }
     if (is_first and opens_course(passage, found))
         or stands_alone(passage, found)
-        or (not follows_thence and is_item_with_way(passage, found)) {
+        or (not follows_thence and is_item_with_way(passage, found, leads.is_empty())) {
       leads.push(found)
     }
   }
@@ -128,8 +128,13 @@ fn stands_alone(passage: [Token], found: Direction) -> Bool {
 }
 
 // Such as a line that reads "North along the wall, 30 feet".
-fn is_item_with_way(passage: [Token], found: Direction) -> Bool {
+fn is_item_with_way(passage: [Token], found: Direction, opens_list: Bool) -> Bool {
+  // Until there's a list, a new line may only be the opening sentence wrapping.
+  could_wrap = opens_list
+    and word_before(passage, found.phrase) is not "" | ";" | ":"
+    and not passage[found.phrase.first].starts_sentence
   starts_item(passage, found)
+    and not could_wrap
     and not direction.is_only_mentioned(passage, found)
     and grammar.tells_the_way(word_at(passage, skip(passage, found.phrase.next, [","])))
     and own_distances(passage, found).any(it => it.could_be_length())

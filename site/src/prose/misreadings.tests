@@ -229,6 +229,8 @@ test "what's said of the first corner still isn't a course" {
     "Beginning at a pin 50 feet along the road and running",
     "Beginning on a road 50 feet wide and running north and south;",
     "Beginning on a wall running north 5 feet from the road;",
+    "Beginning at a pin 50 feet\nnorth from the church and 20 feet along the wall;",
+    "Beginning at a pin that's found by going\nNorth along the road 50 feet;",
     "North Street lot\nBeginning at a pin 50 feet along the road;",
   )
   expect has_area("{opening} {square}")
