@@ -329,11 +329,16 @@ const vocabulary: List<Str> = [
   "thence", "N", "south", "E", "West", "42", "7.5", "°", "'", "feet", "m", "links", ",", ";", "\n",
   "(", ")", "to", "the", "of", "by", "-", "beginning", "commencing", "N 42 E", "120 feet",
   ".", "true", "in all", "total", "wide", "from", "passing at", "bears", "1O5", "twnety five",
-  "a hundred",
+  "a hundred", "and running", "along", "northerly", "due", "on a bearing of", "mile", "6 inch",
+  ".5", "½", "curve", ":", "\u{a0}",
 ]
 
-test "whatever is written, the calls are in order and don't overlap" (picks: List<u8>) {
-  found = read(picks.map(pick => vocabulary[Int(pick) % vocabulary.size]).join(" "))
+test "whatever is written, the calls are in order and don't overlap" (
+  picks: List<u8>,
+  is_tight: Bool,
+) {
+  words = picks.map(pick => vocabulary[Int(pick) % vocabulary.size])
+  found = read(words.join(if is_tight { "" } else { " " }))
   var end = 0
   for call in found.ties + found.calls {
     expect end <= call.clause.start <= call.phrase.start < call.phrase.end <= call.clause.end
