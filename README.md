@@ -10,12 +10,32 @@ has only been tried in Chromium.
     stet prove          # proves the claims
     stet release        # writes the site to site/dist
 
-## An open question
+## Open questions
 
-May the last course cut across the first? A boundary that misses its start by a little often does.
-It's allowed within the tolerance of the start, and anywhere else the outline crosses itself and has
-no area. So a parcel that begins at a sharp corner can be within tolerance and still get no area,
-until the gap is smaller or the tolerance larger.
+The brief doesn't settle these. The first four can put a wrong figure on the page and the fifth can
+lose work, so they need the owner's answer before a release.
+
+1. **May the last course cut across the first?** A boundary that misses its start by a little often
+   does. It's allowed within the tolerance of the start, and gets an area, though the brief gives none
+   to an outline that crosses itself. Anywhere else it has no area, so a parcel that begins at a sharp
+   corner can be within tolerance and still get none.
+2. **Should a second parcel or an exception be refused?** The page reads one parcel. If the first
+   opens with `Commencing` or ends at the `true point of beginning`, it's taken for ties, and the area
+   is the second's. Refusing a second `Beginning at` would also refuse deeds that say it after their ties.
+3. **Should only known wordings be read?** Today words that the page doesn't know are prose, so a few
+   courses are misread, as "How the prose is read" lists. Refusing them all would refuse many sound
+   deeds until their prose was put in brackets.
+4. **Should figures in brackets always be checked against their words?** `one hundred twenty (210)
+   feet` is refused, but `one hundred twenty feet (210')` is 120 feet, since the brackets may hold what
+   an older deed said.
+5. **Is saving safe enough?** Undo is forgotten on a reload, on opening another parcel, and when
+   another tab saves anything, so words that were erased by mistake are then gone. A browser that's
+   killed can lose its last minute. Saved parcels that can't be read give way to the example with no
+   message, though a copy stays in the browser's storage. Keeping versions would mean a new saved format.
+6. **Should `120 inches` be a length?** It's refused as having no distance, so where it's a slip for
+   feet it gets no correction. Reading it would let the size of a pin pass for a length.
+7. **Do `point of commencement` and `starting point` mean the beginning?** Today they don't, so a
+   boundary that misses them is called unfinished, and is offered a closing course.
 
 ## Using it
 
@@ -32,12 +52,12 @@ departures to download, and a layout for printing. **Examples** has four parcels
 | Bearings | `North 42 degrees East`, `N 42°15'30" E`, `N42-15-30E`, `S. 8½° W.`, `due West` |
 | Distances | `120 feet`, `120.00'`, `36.576 m`, `6 chains 25 links`, and yards and rods |
 | Numbers in words | `forty-two (42)`, `one hundred twenty and one half` |
-| Lists | One course to a line, with no "thence" |
+| Lists | One course to a line, bearing first, with no "thence" |
 | Ties | `Beginning at … to the true point of beginning; thence …`, which isn't part of the boundary |
 
 It skips whatever is in brackets, and passing mentions such as "an oak bears N 10 E, 12 feet".
 That's done by the rules under "How the prose is read", so see that the right words are tinted.
-Curves are refused, and azimuths aren't read.
+A course that's called a curve, an arc or a chord is refused, and azimuths aren't read.
 
 The slips that it tries, likeliest first, are:
 
@@ -47,9 +67,17 @@ The slips that it tries, likeliest first, are:
 4. One wrong digit.
 5. A missing digit.
 
+In a number such as `21½`, only the digits before the fraction are tried.
+
 ## How the prose is read
 
 Prose can't always be settled. These rules cover the usual wording, and each says where it stops.
+
+**Which direction is the course's.** It's the first bearing, or else the first compass word that's
+used as one. A sighting isn't (`an oak bears N 10 E`), nor is one that places the corner (`to a pin
+N 10 E 12 feet from an oak`), nor a name (`Smith, E. Jones`, `northerly along Main Street East`). But
+`along land of John West 120 feet` is due west, `North to a wall which bears N 80 E` takes the wall's
+bearing, and a sighting with no verb, as in `and a pine N 5 W 20 feet`, is a course of its own.
 
 **Which distance is the length.** The tint, the table and any correction go by this one.
 
@@ -77,6 +105,11 @@ follow, the courses up to that first arrival are ties, whichever word opens the 
 `25 feet south of` it, hasn't arrived. Other names, such as `the real point of beginning`, count as
 plain. The page reads one parcel, so put a second in a description of its own.
 
+**Where the courses start.** The first may follow `thence` or `and running`. With neither, it has to
+have a direction that can be read, so a list's first line is taken for prose if it says `Nroth 30 feet`.
+A full bearing that places the first corner is taken for a course, unless it's worded as a sighting
+or an offset. Number a list as `1)`, since `1. North 30 feet` is refused.
+
 **Where the courses end.** Once a description that uses `thence` has come back to its point of
 beginning and that sentence has ended, only another `thence` starts a course, so a remark such as
 the basis of bearings is skipped. A sentence ends at a period or a blank line, and not at a semicolon
@@ -90,13 +123,20 @@ together with its figures (`1O5 feet`, `l20 feet`), if a space splits it (`1 200
 words don't make one number (`one hundred twnety five feet`). `a hundred and twenty feet` and
 `N42E120ft` are sound. A misspelling is noticed if it comes after the hundreds or thousands, or is
 within one letter of `twenty` to `ninety`, `hundred` or `thousand`. A worse one at the start, as in
-`tweeeny five feet`, is taken for prose, and so are the `l` of `l 20 feet` and the `1` of `1, 200 feet`.
+`tweeeny five feet`, is taken for prose.
+
+A distance is also refused if a piece of it would be left over, as in `1 mile 200 feet`, `120 ft. 6
+in.`, `ten rods and a half`, `120 or 130 feet` and `1, 200 feet`, or if its last part could be the size
+of something, as in `120 feet, 18 inch oak`. After other words a number may belong to a name, so `along
+the wall, 1, 200 feet` is 200 feet, as `along Lot 1, 200 feet` is.
 
 **Which angles are unclear.** A number with no mark is the next part of the angle, as in `N 42°30 E`,
 unless it could finish the number before it. So `N 42°.5 E`, `N 42° 1/2 E` and `North five and twenty
 East` are refused. So is any part with a minus sign, and an angle that can't be made out, as in `North
-fourty East` or `N ½ E`. A word that's less like a number is taken for prose, so `North frtyy East` is
-due north. `N 4 2 E` and `N 4. 2 E` are 4°02'.
+fourty East` or `N ½ E`, or whose last digit could belong to the number before it, as in `N 4 2 E` or
+`N 42. 5 E`. A dash, as in `N–5–E`, isn't a minus sign. `North a little East`, `North-northeast` and
+`10 degrees east of north` are refused too. But an angle that other phrases part from its compass word
+is missed, so `North along the wall 42 degrees` is due north.
 
 ## Its rules, and how they're kept
 
@@ -134,6 +174,7 @@ suggestion is checked on every search, by reading the whole corrected text again
 
 - Proved: there's no area unless there are at least three courses, they and the ties can all be read,
   and the end is within the tolerance of the start. The gap is exactly the sum of the courses' runs.
+  That's about the courses that were found. That none is passed over is only tested.
 - Proved: there's none if any two sides share a point, apart from the corner where one ends and the
   next begins. The first and the last may also meet within the tolerance of the start. Once the last
   is drawn to the start, as it is for the area, they may share only the start.
@@ -163,7 +204,7 @@ suggestion is checked on every search, by reading the whole corrected text again
 
 **The closing course** is checked each time by reading the longer text. It's proved that one that's
 offered adds one course, leaves the others as they were, and ends within the tolerance. It may still
-cross them.
+cross them. That it keeps the words before it is only tested.
 
 **The shelf.** It's proved that adding, changing or deleting a parcel leaves the others as they
 were. Saving the shelf and undo are only tested.
