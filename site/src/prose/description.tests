@@ -325,6 +325,10 @@ test "a course that's curving is refused too" {
   expect calls_in("thence curving to the left N 42 E 120 feet") == ["curve"]
 }
 
+test "thousands of bearings with no length between them are read in good time" {
+  expect read("m 6 inch ° N 42 E ".repeat(10_000)).calls.all(call => call.course() is none)
+}
+
 const vocabulary: List<Str> = [
   "thence", "N", "south", "E", "West", "42", "7.5", "°", "'", "feet", "m", "links", ",", ";", "\n",
   "(", ")", "to", "the", "of", "by", "-", "beginning", "commencing", "N 42 E", "120 feet",
