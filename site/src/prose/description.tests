@@ -350,3 +350,14 @@ test "whatever is written, the calls are in order and don't overlap" (
     end = call.clause.end
   }
 }
+
+// These take far longer than the limit if each direction has the words around it read again.
+test "no wording that's repeated without end stalls the reader" {
+  set_time_limit(60s)
+  heading = each("N 42 E", "West")
+  for between in [",", "6 inch ,", "120 feet wide ,", "120 feet , recorded as"] {
+    expect not read("thence {"{heading} {between} ".repeat(6000)}").calls.is_empty()
+  }
+
+  expect read("{heading} beginning ".repeat(20_000)).ties.is_empty()
+}
