@@ -77,7 +77,8 @@ Prose can't always be settled. These rules cover the usual wording, and each say
 used as one. A sighting isn't (`an oak bears N 10 E`), nor is one that places the corner (`to a pin
 N 10 E 12 feet from an oak`), nor a name (`Smith, E. Jones`, `northerly along Main Street East`). But
 `along land of John West 120 feet` is due west, `North to a wall which bears N 80 E` takes the wall's
-bearing, and a sighting with no verb, as in `and a pine N 5 W 20 feet`, is a course of its own.
+bearing, and a sighting with no verb, as in `and a pine N 5 W 20 feet`, is a course of its own. So is a
+bearing that comes over 200 words after the course's own.
 
 **Which distance is the length.** The tint, the table and any correction go by this one.
 

@@ -137,11 +137,13 @@ pub fn read(text: Str) -> Description {
 // A passage runs to the next "thence", or to the end of a sentence in which a call arrives at the
 // point of beginning, so that a closing remark is no part of the last course.
 fn passage_size(words: [Token]) -> Size {
-  var has_arrived = false
+  var has_arrived = false, searched = 0
   for at in 1..words.size {
     if words[at].word == "thence" or (has_arrived and words[at].starts_sentence) { return at }
     if not has_arrived and beginning.is_arrival(words, at) {
-      has_arrived = words[0].word == "thence" or not leads.find(words[..at], false).is_empty()
+      has_arrived =
+        words[0].word == "thence" or not leads.find(words[searched..at], false).is_empty()
+      searched = at
     }
   }
 

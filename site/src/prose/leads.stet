@@ -9,6 +9,10 @@ import ./phrase { Phrase }
 import ./tokens { Token, skip, word_at }
 import ../survey/course { Length }
 
+// A course's length is looked for within this many words of its direction. With no such limit, the
+// time to read a passage would grow as the square of its size.
+const reach = 200
+
 // The directions that begin courses. If the passage comes after a "thence", its first direction
 // gets the benefit of the doubt.
 pub fn find(passage: [Token], follows_thence: Bool) -> List<Direction> {
@@ -59,6 +63,7 @@ pub fn find(passage: [Token], follows_thence: Bool) -> List<Direction> {
 // A course goes on until it has its distance, or until the next item of a list.
 fn is_same_course(passage: [Token], earlier: Direction, later: Direction) -> Bool {
   not starts_item(passage, later)
+    and later.phrase.first - earlier.phrase.next <= reach
     and not lengths.distances(passage, earlier.phrase.next, later.phrase.first)
       .any(it => it.could_be_length())
 }
@@ -162,7 +167,7 @@ fn is_side_of(passage: [Token], found: Direction) -> Bool {
 // The distances after a direction, as far as a semicolon or whatever could be the next course.
 fn own_distances(passage: [Token], found: Direction) -> List<Distance> {
   var end = found.phrase.next
-  while end < passage.size and passage[end].word != ";" {
+  while end < min(passage.size, found.phrase.next + reach) and passage[end].word != ";" {
     other = direction.read(passage, end) else {
       end += 1
       continue
