@@ -1,0 +1,34 @@
+// Whole descriptions, and the figures that are given for them.
+import ./prose/corrections
+
+const tenth_of_a_foot = 30_480
+
+const lot = "Beginning at a pin; thence North 120 feet; thence East 80 feet; thence South 120 feet; thence West 80 feet to the point of beginning."
+
+fn reviewed(text: Str) -> Review { Review(text, tenth_of_a_foot) }
+
+fn area_of(text: Str) -> Text? {
+  found = reviewed(text)
+  if found.status is :closed(area) { found.system.area(area) } else { none }
+}
+
+const small_lot = "Beginning at a pipe; thence North 10 feet; thence East 20 feet; thence South 10 feet; thence West 20 feet to the point of beginning."
+
+test "a deed of two parcels has no gap, area or correction" {
+  to_true = lot.replace("the point", "the true point")
+  text = each(
+    "{to_true} Parcel 2: {small_lot}",
+    "{to_true.replace("North 120", "North 210")} Parcel 2: {small_lot}",
+    "{lot} EXCEPTING: {small_lot}",
+  )
+  expect (area_of(text), reviewed(text).gap()) == (none, none)
+  expect corrections.find(text, tenth_of_a_foot).is_empty()
+}
+
+test "a deed that says Beginning at after its tie is one parcel" {
+  text = lot.replace(
+    "Beginning at a pin",
+    "Commencing at a stone; thence East 50 feet to the point of beginning. Beginning at that point",
+  )
+  expect reviewed(text).description.ties.size == 1 and area_of(text) == "9,600 sq ft"
+}
