@@ -302,3 +302,65 @@ test "a length in words is read whole or not at all, however one word is misspel
     expect (garbled, drawn.filter(it => it != feet)) == (garbled, [])
   }
 }
+
+const first_endings: List<Str> = [
+  "the point of beginning. ",
+  "the true point of beginning.\n\n",
+  "the P.O.B.; ",
+  "the place of beginning\n",
+  "the point of beginning at a post, ",
+]
+
+const second_openings: List<Str> = [
+  "Beginning at",
+  "Parcel 2: BEGINNING AT",
+  "excepting a strip commencing at",
+  "and beginning\nat",
+]
+
+// What follows the second opening. It needn't close, or be readable.
+const second_courses: List<Str> = [
+  "; thence N 5 E 10 feet",
+  "; thence northerly to the shore",
+  " and running northerly 10 feet",
+  ":\nNorth 10 feet\nEast 20 feet\nSouth 10 feet\nWest 20 feet to the point of beginning.",
+  "; thence North 10 feet; thence East 20 feet; thence South 10 feet; thence West 20 feet.",
+  "; thence North 10 feet; thence East 21 feet; thence South 10 feet; thence West 12 feet.",
+]
+
+test "no figure or correction is given for a deed that goes on to a second parcel" (
+  deed: Deed,
+  approach: Approach?,
+  ending: u8,
+  opening: u8,
+  courses: u8,
+) {
+  set_time_limit(120s)
+  first = (approach?.before(deed) else deed.text()).trim_suffix("the point of beginning.")
+    + pick_from(first_endings, ending)
+  text = "{first}{pick_from(second_openings, opening)} a pipe{pick_from(second_courses, courses)}"
+  found = Review(text, tenth_of_a_foot)
+  expect (text, found.status is :closed(_), found.gap(), offered(text)) == (text, false, none, [])
+}
+
+test "words that only look like a second parcel leave the lot alone" {
+  deed = Deed {
+    lot: :square,
+    layout: :prose,
+    has_slip: each(false, true),
+    wordings: [Wording {}; 4],
+  }
+
+  boundary = deed.text().trim_prefix("Beginning at a post; ")
+  two_ties = "Commencing at an oak; thence East 7 feet; thence North 7 feet"
+  text = each(
+    "{deed.text()} Subject to a path beginning at the road.",
+    "{deed.text()} Bearings are from a line commencing at the church, N 42 E.",
+    "{deed.text()} (Excepting: Beginning at a pipe; thence North 10 feet.)",
+    "{two_ties} to the point of beginning. Beginning at that point; {boundary}",
+    "{two_ties}; thence East 7 feet to the true point of beginning at a post; {boundary}",
+    "{two_ties}; thence East 7 feet to the P.O.B., said point of beginning at a post; {boundary}",
+    "{two_ties}; thence East 7 feet to a post. Beginning at that post; {boundary}",
+  )
+  expect_lot(text, deed)
+}
