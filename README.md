@@ -104,7 +104,15 @@ decide, it goes with the later if that's the longer, and otherwise the course is
 follow, the courses up to that first arrival are ties, whichever word opens the description. After
 `Commencing`, a plain `point of beginning` does too. A course that only passes that point, or ends
 `25 feet south of` it, hasn't arrived. Other names, such as `the real point of beginning`, count as
-plain. The page reads one parcel, so put a second in a description of its own.
+plain.
+
+**Where a second parcel starts.** Once three or more courses have arrived at a point of beginning, a
+later `Beginning at` or `Commencing at` with a course after it starts a second parcel. Those words are
+marked, nothing after them is read, and there's no gap, area or correction. Ties count toward the
+three, so a deed that says `Beginning at that point` after three ties is refused until that's taken
+out. A bearing with no `thence` and no distance isn't a course here. The rule misses a parcel that
+opens in other words, such as `Starting at`, or that follows one whose words never arrive. The first
+can then still be taken for ties.
 
 **Where the courses start.** The first may follow `thence` or `and running`. With neither, it has to
 have a direction that can be read, so a list's first line is taken for prose if it says `Nroth 30 feet`.

@@ -6,20 +6,26 @@ import ./review { Review }
 
 pub type Tone = tie | sound | suspect | likeliest | incomplete | refused | crossing
 
-// A call's phrase, cut around the words that a correction would change. `call` is none for a tie.
-pub data Mark { call: Size?, tone: Tone, before: Text, doubted: Text, after: Text }
+// A call's phrase, cut around the words that a correction would change. `call` is none for a tie,
+// and for the words that open a second parcel.
+pub data Mark { call: Size?, label: Text, tone: Tone, before: Text, doubted: Text, after: Text }
 
 pub type Piece = prose(Text) | marked(Mark)
 
 pub fn pieces(text: Str, reviewed: Review, found: [Correction]) -> List<Piece> {
   var marks = List<(Span, Mark)>()
   for tie in reviewed.description.ties {
-    marks.push((tie.phrase, mark(text, tie, none, fault_in(tie) else :tie, none)))
+    marks.push((tie.phrase, mark(text, tie.phrase, none, "tie", fault_in(tie) else :tie, none)))
   }
 
   for index, call in reviewed.description.calls {
     doubted = found.first_where(it => it.call == index)?.changed
-    marks.push((call.phrase, mark(text, call, index, tone_of(index, reviewed, found), doubted)))
+    tone = tone_of(index, reviewed, found)
+    marks.push((call.phrase, mark(text, call.phrase, index, "{index + 1}", tone, doubted)))
+  }
+
+  if reviewed.description.second_parcel is some(opening) {
+    marks.push((opening, mark(text, opening, none, "second parcel", :refused, none)))
   }
 
   var all = List<Piece>(), at = 0
@@ -31,11 +37,11 @@ pub fn pieces(text: Str, reviewed: Review, found: [Correction]) -> List<Piece> {
   all + [Piece.prose(text[at..])]
 }
 
-fn mark(text: Str, written: Call, call: Size?, tone: Tone, doubted: Span?) -> Mark {
-  phrase = written.phrase
+fn mark(text: Str, phrase: Span, call: Size?, label: Str, tone: Tone, doubted: Span?) -> Mark {
   inner = doubted else Span { start: phrase.end, end: phrase.end }
   Mark {
     call,
+    label,
     tone,
     before: text[phrase.start..inner.start],
     doubted: inner.of(text),

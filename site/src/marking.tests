@@ -1,6 +1,6 @@
 const vocabulary: List<Str> = [
   "thence", "North 30 ft", "East 12 ft", "South 30 ft", "West 21 ft", "N 94° E", "(é)", "\n",
-  "commencing", "beginning",
+  "commencing", "beginning", "beginning at", "to the point of beginning",
 ]
 
 test "the pieces always spell out the text" (picks: List<u8>) {

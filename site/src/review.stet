@@ -10,6 +10,7 @@ import ./survey/plane { Line }
 pub type Status =
   | blank
   | unreadable
+  | two_parcels
   | unfinished
   | misses
   | crossed(Crossing)
@@ -28,7 +29,12 @@ pub fn Review.new(text: Str, tolerance: Int) -> Review {
       and identical(result.outline.verdict(tolerance), Verdict.closed(area))
   }
 
-  // Nor is the verdict ever held back from a boundary that can be read.
+  // Words that go on to a second parcel get no figure for either.
+  claim if result.description.second_parcel is not none {
+    result.status is :two_parcels and result.gap() is none
+  }
+
+  // The verdict is never held back from a boundary that can be read.
   claim if result.description.is_readable() and not result.description.calls.is_empty() {
     agrees_with(result.status, result.outline.verdict(tolerance))
   }
@@ -44,6 +50,7 @@ pub fn Review.new(text: Str, tolerance: Int) -> Review {
 }
 
 fn status_of(found: Description, traced: Outline, tolerance: Int) -> Status {
+  if found.second_parcel is not none { return :two_parcels }
   last = found.calls.last() else return :blank
   if not found.is_readable() { return :unreadable }
   match traced.verdict(tolerance) {
@@ -74,7 +81,7 @@ pub fn Review.tie_lines(self) -> List<Line> {
 
 // In micrometers. It's none while part of the boundary can't be read, since the end isn't known.
 pub fn Review.gap(self) -> F64? {
-  if @status is :blank | :unreadable { none } else { @outline.end().reach() }
+  if @status is :blank | :unreadable | :two_parcels { none } else { @outline.end().reach() }
 }
 
 // Whoever applies a correction then sees the outline that was sketched, and the area or the

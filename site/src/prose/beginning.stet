@@ -39,3 +39,12 @@ pub fn is_arrival(words: [Token], at: Size) -> Bool {
   comma = words[..at].find_last_where(it => it.word == ",") else 0
   not is_offset and not lengths.is_passing(words[comma..at])
 }
+
+// Whether "Beginning at" or "Commencing at" stands at `at`, and isn't the end of a name such as
+// "the point of beginning at a pin".
+pub fn is_opening(words: [Token], at: Size) -> Bool {
+  words[at].word is "beginning" | "commencing"
+    and word_at(words, at + 1) == "at"
+    and (words[at].starts_sentence
+      or word_at(words, at - 1) is not "of" | "the" | "said" | "true" | "to")
+}

@@ -26,6 +26,7 @@ spec fn mends(before: Description, after: Description, call: Size, tolerance: In
     and (every i in 0..before.calls.size {
       (after.calls[i].reading != before.calls[i].reading) == (i == call)
     })
+    and after.second_parcel is none
     and (every tie in after.ties { tie.reading is :good(_) })
     and courses_of(after.calls).size == after.calls.size
     and after.calls.size >= 3
@@ -65,7 +66,10 @@ pub fn find(text: Str, tolerance: Int) -> List<Correction> {
     every i in 0..j { result[i].call != result[j].call }
   }
 
+  claim if description.read(text).second_parcel is not none { result.is_empty() }
+
   before = description.read(text)
+  if before.second_parcel is not none { return [] }
   if before.is_readable() and Outline(courses_of(before.calls)).closes(tolerance) { return [] }
 
   var found = List<Correction>()

@@ -35,10 +35,13 @@ pub fn Call.problem(self) -> Problem? {
 }
 
 // The `ties` lead from a landmark to the point of beginning, and aren't part of the boundary.
-pub data Description { ties: List<Call>, calls: List<Call> }
+// `second_parcel` is the words that open another parcel. Nothing is read from there on.
+pub data Description { ties: List<Call>, calls: List<Call>, second_parcel: Span? }
 
 pub fn Description.is_readable(self) -> Bool {
-  @ties.all(call => call.reading is :good(_)) and @calls.all(call => call.reading is :good(_))
+  @second_parcel is none
+    and @ties.all(call => call.reading is :good(_))
+    and @calls.all(call => call.reading is :good(_))
 }
 
 pub fn Description.call_at(self, offset: Int) -> Size? {
@@ -117,12 +120,9 @@ pub fn read(text: Str) -> Description {
   claim every call in result.calls { call.is_read_from(tokens_of(text)) }
 
   tokens = tokens_of(text)
-  var calls = List<Call>(), start = 0
-  while start < tokens.size {
-    end = start + passage_size(tokens[start..])
-    calls.append(read_passage(tokens, start, end))
-    start = end
-  }
+  var calls = calls_before(tokens, tokens.size)
+  second = start_of_second_parcel(tokens, calls)
+  if second is some(at) { calls = calls_before(tokens, at) }
 
   tie_count = count_ties(tokens, calls)
   var boundary: List<Call> = calls[tie_count..]
@@ -131,7 +131,57 @@ pub fn read(text: Str) -> Description {
     boundary.retain(call => not call.is_remark(remarks))
   }
 
-  Description { ties: calls[..tie_count], calls: boundary }
+  second_parcel = second.map(at => span_of(tokens[at..at + 2]))
+  Description { ties: calls[..tie_count], calls: boundary, second_parcel }
+}
+
+fn calls_before(tokens: [Token], limit: Size) -> List<Call> {
+  claim every call in result { call.is_read_from(tokens) }
+
+  var calls = List<Call>(), start = 0
+  while start < limit {
+    end = start + passage_size(tokens[start..limit])
+    calls.append(read_passage(tokens, start, end))
+    start = end
+  }
+
+  calls
+}
+
+// Ties count toward the three courses, since a whole parcel can look like ties to the next.
+fn start_of_second_parcel(tokens: [Token], calls: [Call]) -> Size? {
+  if calls.size < 3 { return none }
+  for call in calls[2..] {
+    arrival = arrival_of(tokens, call) else continue
+    for at in arrival..tokens.size {
+      if not beginning.is_opening(tokens, at) { continue }
+      return if has_course_after(tokens, calls, at) { at } else { none }
+    }
+
+    break
+  }
+
+  none
+}
+
+// The position of the word by which a call arrives at the point of beginning.
+fn arrival_of(tokens: [Token], call: Call) -> Size? {
+  if not call.reaches_beginning() { return none }
+  first = tokens.partition_point(it => it.span.start < call.clause.start)
+  words = tokens[first..tokens.partition_point(it => it.span.start < call.clause.end)]
+  for at in 0..words.size {
+    if beginning.is_arrival(words, at) and not beginning.is_opening(words, at) { return first + at }
+  }
+
+  none
+}
+
+// A bearing with no "thence" and no distance is only a remark.
+fn has_course_after(tokens: [Token], calls: [Call], at: Size) -> Bool {
+  opening_verb(tokens[at..]) is not none or calls.any(call => {
+    call.phrase.start > tokens[at].span.start
+      and (call.follows_thence or call.problem() != :no_distance)
+  })
 }
 
 // A passage runs to the next "thence", or to the end of a sentence in which a call arrives at the

@@ -24,7 +24,8 @@ fn download() {
 
 pub view CourseTable() {
   live table = data_table.table(@rows, row => "{row.number}", columns, is_paged: false)
-  is_whole = @rows.size == desk.review.description.calls.size
+  has_every_call = @rows.size == desk.review.description.calls.size
+  is_whole = has_every_call and desk.review.status is not :two_parcels
 
   <section class="courses">
     <header>
@@ -54,8 +55,10 @@ pub view CourseTable() {
       }
     </data_table.Table>
     <p class="muted">
-      if not is_whole {
+      if not has_every_call {
         <strong>"The table stops at course {@rows.size + 1}, which can't be read. "</strong>
+      } else if not is_whole {
+        <strong>"The table stops at the second parcel. "</strong>
       }
       "Figures are in {desk.review.system.name}. Latitude and departure are how far a course goes north and east. "
       "Northing and easting are where it ends, from the point of beginning."

@@ -51,7 +51,7 @@ mark {
 mark.current { background: color-mix(in srgb, var(--color) 24%, transparent); }
 
 mark::before {
-  content: attr(data-course);
+  content: attr(data-label);
   position: absolute;
   top: -0.85em;
   left: 0;
@@ -59,8 +59,6 @@ mark::before {
   font: 700 0.68rem/1 var(--font-sans);
   white-space: nowrap;
 }
-
-mark:not([data-course])::before { content: "tie"; }
 
 [data-tone="tie"], [data-tone="incomplete"] { --color: var(--muted-foreground); }
 [data-tone="suspect"], [data-tone="likeliest"] { --color: var(--doubt); }

@@ -51,6 +51,7 @@ view Marked(mark: Mark) {
     class.current={mark.call is not none and mark.call == attention.course}
     data-tone={mark.tone}
     data-course={mark.call.map(call => call + 1)}
+    data-label={mark.label}
   >
     {mark.before}
     if not mark.doubted.is_empty() { <span class="doubted">{mark.doubted}</span> }

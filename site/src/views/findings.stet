@@ -36,6 +36,7 @@ view Headline() {
     :unreadable if advice.refusals(desk.review.description).all(it => it.problem.is_incomplete()) =>
       (Mood.quiet, icons.pen_line, "A course is unfinished")
     :unreadable => (Mood.fault, icons.circle_x, "A course is refused")
+    :two_parcels => (Mood.fault, icons.circle_x, "A second parcel is refused")
     :unfinished => (Mood.quiet, icons.route, "The boundary is still open")
     :misses => (Mood.fault, icons.triangle_alert, "The boundary doesn't close")
     :crossed(_) => (Mood.fault, icons.triangle_alert, "The boundary crosses itself")
@@ -64,6 +65,7 @@ view Explanation() {
         </li>
       }
     </ul>
+    :two_parcels => <SecondParcel/>
     :misses if search.is_busy => <p>"Looking for slips…"</p>
     :unfinished | :misses if not search.found.is_empty() => <p>
       {advice.about_corrections(search.found.size)}
@@ -80,6 +82,18 @@ view Explanation() {
       "It ends within {desk.tolerance.label} of where it began, and never crosses itself."
     </p>
   }
+}
+
+view SecondParcel() {
+  opening = desk.review.description.second_parcel else return
+
+  <p>
+    "A second parcel starts with “"
+    <button class="link" on.click={attention.place_caret(opening.start)}>
+      {opening.of(desk.text)}
+    </button>
+    "”. Each parcel or exception needs a description of its own."
+  </p>
 }
 
 view NextCourse() {

@@ -128,3 +128,16 @@ test "a course with two distances is refused, and the page says how to settle it
   write(tab, written.replace("70 feet", "(70 feet)"))
   expect gap(tab)[0] == "50.00 ft"
 }
+
+test "a second parcel is marked, and the page says what to do about it" {
+  first = "Beginning at a pin; {lot.replace("the beginning", "the true point of beginning")}"
+  tab = open_with("{first} Parcel 2: Commencing at a pipe; {lot}")
+  expect headline(tab) == "A second parcel is refused"
+  expect explanation(tab) == [
+    "A second parcel starts with “Commencing at”. Each parcel or exception needs a description of its own.",
+  ]
+  expect marked(tab, "refused") == ["Commencing at"] and marked(tab, "sound").size == 4
+  expect gap(tab) == ["Unknown"] and area(tab) == ["Not given", "There's a second parcel"]
+  expect tab.texts(css(".courses strong")) == ["The table stops at the second parcel."]
+  expect tab.is_disabled("Download CSV") and tab.count(css(".land")) == 0
+}

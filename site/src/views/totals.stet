@@ -4,10 +4,11 @@ import ../figures
 import ../review { Status }
 
 table why_no_area(status: Status) -> Str {
-  :crossed(_) => "The outline crosses itself"
-  :unreadable => "A course can't be read"
-  :blank      => "No courses yet"
-  else        => "The outline is open"
+  :crossed(_)  => "The outline crosses itself"
+  :unreadable  => "A course can't be read"
+  :two_parcels => "There's a second parcel"
+  :blank       => "No courses yet"
+  else         => "The outline is open"
 }
 
 pub view Totals() {
@@ -38,7 +39,7 @@ pub view Totals() {
     </div>
     <div id="perimeter">
       <dt>"Length of courses"</dt>
-      if status is :blank | :unreadable {
+      if status is :blank | :unreadable | :two_parcels {
         <dd class="absent">"Unknown"</dd>
       } else {
         <dd>{system.length(F64(perimeter))}</dd>
