@@ -32,3 +32,18 @@ test "a deed that says Beginning at after its tie is one parcel" {
   )
   expect reviewed(text).description.ties.size == 1 and area_of(text) == "9,600 sq ft"
 }
+
+test "a triangle that begins at a sharp corner has an area" {
+  text = "Beginning at a pin; thence S 16°16' W 612.87 feet; thence N 55°09' E 247.39 feet; thence N 4°01' W 448.10 feet to the point of beginning."
+  expect reviewed(text).gap().map(gap => System.feet.length(gap)) == "0.05 ft"
+  expect area_of(text) == "47,588 sq ft"
+}
+
+// These cut the first course 0.83 and 1.23 feet from the start.
+test "the last course may cut the first up to ten times the tolerance from the start" {
+  first = "Beginning at a pin; thence North 100 feet; thence East"
+  near = `6 feet; thence S 3°27'44" W 100.18 feet to the point of beginning.`
+  far = `4 feet; thence S 2°19'09" W 100.08 feet to the point of beginning.`
+  expect area_of("{first} {near}") == "300 sq ft"
+  expect reviewed("{first} {far}").status is :crossed(_)
+}
