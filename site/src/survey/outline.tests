@@ -233,3 +233,35 @@ test "a crossing that's only made by drawing the last course to the start has no
   expect find_crossing(Outline(courses).sides, 3 * centimeter) is none
   expect judge(courses) is :crossed(Crossing { second: 7, .. })
 }
+
+type Corner = Int where 6 <= it <= 170
+type Side = Int where 20 <= it <= 300
+type Miss = Int where -18 <= it <= 18
+
+fn course_along(run: Point) -> Course {
+  Course { bearing: bearing_to(run), length: run.reach().round().to_int_clamped() }
+}
+
+fn corner_at(degrees: Int, meters: Int) -> Point {
+  (radians, length) = (F64(degrees).to_radians(), F64(meters) * 1e6)
+  Point {
+    east: (length * radians.sin()).to_int_clamped(),
+    north: (length * radians.cos()).to_int_clamped(),
+  }
+}
+
+// The miss is in millimeters, and stays within the tolerance when the bearings are rounded.
+test "a triangle that closes has an area, if it begins at a corner of six degrees or more" (
+  heading: u8,
+  corner: Corner,
+  out: Side,
+  home: Side,
+  east: Miss,
+  north: Miss,
+) {
+  end = Point { east: east * 1000, north: north * 1000 }
+  for turn in [corner, -corner] {
+    (first, last) = (corner_at(heading, out), corner_at(Int(heading) + turn, home))
+    expect judge([first, last.minus(first), end.minus(last)].map(course_along)) is :closed(_)
+  }
+}
