@@ -185,13 +185,13 @@ suggestion is checked on every search, by reading the whole corrected text again
   and the end is within the tolerance of the start. The gap is exactly the sum of the courses' runs.
   That's about the courses that were found. That none is passed over is only tested.
 - Proved: there's none if any two sides share a point, apart from the corner where one ends and the
-  next begins. The first and the last may also meet within the tolerance of the start. Once the last
-  is drawn to the start, as it is for the area, they may share only the start.
+  next begins. The first and the last may also meet within ten times the tolerance of the start. Once
+  the last is drawn to the start, as it is for the area, they may share only the start.
 - Proved: the area is the sum that the method of double meridian distances gives. That's exact until
   it's made a float, and the change to square meters rounds it by less than one part in 10¹².
 - Only tested: that a sound outline isn't taken for a crossed one, and that the two courses named
-  really do meet, against models that walk a grid and count pegs. So is the change to square feet,
-  acres and hectares.
+  really do meet, against models that walk a grid and count pegs, and on generated triangles. So is the
+  change to square feet, acres and hectares.
 
 **A course's run north and east is right to a micrometer.** The rules above are about these runs.
 
@@ -222,6 +222,9 @@ were. Saving the shelf and undo are only tested.
 
 - The tolerance is a distance, which is chosen for each parcel, and starts at 0.1 feet.
 - The area is measured with the last course drawn to the start, and nothing else is adjusted.
+- The last course may cut the first within ten times the tolerance of the start. That's enough for any
+  first corner of 6° or more. A sharper one can be within tolerance and still have no area, and so can
+  one whose first course is so short that the last cuts the second.
 - Sides that touch, or come within about a tenth of a millimeter, count as crossing.
 - A number has at most four decimals. `42.1530°` is decimal degrees, and not 42°15'30".
 - A foot is the international foot. Figures are in meters if most courses are, and else in feet.

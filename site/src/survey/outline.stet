@@ -92,6 +92,9 @@ pub fn Outline.verdict(self, tolerance: Int) -> Verdict {
   :closed(square_meters(F64(@doubled_area().abs())))
 }
 
+// At a sharp corner, a small miss cuts the first side much farther from the start than it ends.
+const tolerances_to_cut = 10
+
 // Neighbors share a corner, so they only clash if one runs back along the other. The last
 // side may miss its corner with the first, and so cut across that, but only close to the start.
 fn clash(sides: [Line], first: Size, second: Size, tolerance: Int) -> Bool {
@@ -100,7 +103,7 @@ fn clash(sides: [Line], first: Size, second: Size, tolerance: Int) -> Bool {
   if second == first + 1 { return sides[first].is_retraced_by(sides[second]) }
   if first == 0 and second == sides.size - 1 {
     return sides[second].is_retraced_by(sides[first])
-      or sides[second].crosses_beyond(sides[first], tolerance)
+      or sides[second].crosses_beyond(sides[first], i128(tolerance) * tolerances_to_cut)
   }
 
   sides[first].meets(sides[second])
@@ -164,7 +167,7 @@ pub fn Outline.is_clockwise(self) -> Bool { @doubled_area() <= 0 }
 
 // The harm to rule out is an area for a boundary whose sides share a point that they shouldn't.
 // `share_a_point` knows nothing of how crossings are found. A side may share its end with the next,
-// and the last may come to the first anywhere within the tolerance of the start.
+// and the last may come to the first anywhere within ten times the tolerance of the start.
 pub proof fn no_area_for_a_crossing(
   outline: Outline,
   tolerance: Int,
@@ -184,7 +187,7 @@ pub proof fn no_area_for_a_crossing(
   )
   require not (second == first + 1 and along_first == steps and along_second == 0)
   require if first == 0 and second == outline.sides.size - 1 {
-    plane.is_beyond(outline.sides[0], tolerance, along_first, steps)
+    plane.is_beyond(outline.sides[0], 10 * tolerance, along_first, steps)
   }
 
   claim outline.verdict(tolerance) is not :closed(_)
@@ -195,7 +198,7 @@ pub proof fn no_area_for_a_crossing(
   } else if first > 0 or second < outline.sides.size - 1 {
     plane.no_crossing_is_missed(a, b, along_first, along_second, steps)
   } else if outline.closes(tolerance) {
-    plane.no_far_crossing_is_missed(a, b, tolerance, along_first, along_second, steps)
+    plane.no_far_crossing_is_missed(a, b, 10 * tolerance, along_first, along_second, steps)
   }
 }
 

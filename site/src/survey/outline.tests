@@ -130,13 +130,20 @@ fn with_last_slanted(south: Int) -> List<Course> {
   ]
 }
 
-test "the last course may cut across the first as far as the tolerance from the start" {
+// The last course starts 20 cm east of the first, and ends level with the start.
+fn cut_at(centimeters: Int) -> List<Course> {
+  west = 20 * centimeter * 300 / (300 - centimeters)
+  [due(:north, 300), due(:east, 20), course_along(Point { east: -west, north: -300 * centimeter })]
+}
+
+test "the last course may cut across the first as far as ten tolerances from the start" {
   expect judge([due(:north, 300), due(:east, 400), due(:south, 297), due(:west, 400)])
     == :closed(11.94)
 
-  // These come in from the northeast, and cross 2 cm and then 4 cm north of the start.
-  expect judge(with_last_slanted(198)) is :closed(_)
-  expect judge(with_last_slanted(196)) == :crossed(Crossing { first: 0, second: 4 })
+  // These come in from the northeast, and cross 2, 4, 29 and 31 cm north of the start.
+  expect judge(with_last_slanted(each(198, 196))) is :closed(_)
+  expect judge(cut_at(29)) is :closed(_)
+  expect judge(cut_at(31)) == :crossed(Crossing { first: 0, second: 2 })
 }
 
 test "a boundary can begin partway along a straight side" {

@@ -69,7 +69,7 @@ pub fn Line.is_retraced_by(self, next: Line) -> Bool { @touches(next.to) or next
 
 // Whether this line crosses `first` farther than `radius` from where that starts. Two that lie
 // along each other don't count.
-pub fn Line.crosses_beyond(self, first: Line, radius: Int) -> Bool {
+pub fn Line.crosses_beyond(self, first: Line, radius: i128) -> Bool {
   (near, far) = (@turn(first.from), @turn(first.to))
   if near == far or @has_on_one_side(first) or first.has_on_one_side(self) { return false }
 
@@ -77,7 +77,7 @@ pub fn Line.crosses_beyond(self, first: Line, radius: Int) -> Bool {
   (part, whole) = (near.abs(), near.abs() + far.abs())
   east = share_rounded_up((first.to.east - first.from.east).abs(), part, whole)
   north = share_rounded_up((first.to.north - first.from.north).abs(), part, whole)
-  east * east + north * north > i128(radius) * radius
+  east * east + north * north > radius * radius
 }
 
 fn share_rounded_up(length: Int, part: i128, whole: i128) -> i128 {

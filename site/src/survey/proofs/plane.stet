@@ -57,7 +57,7 @@ proof fn touches_its_points(line: Line, point: Point, along: Int, steps: Int) {
 pub proof fn no_far_crossing_is_missed(
   first: Line,
   last: Line,
-  radius: Int,
+  radius: i128,
   along_first: Int,
   along_last: Int,
   steps: Int,
