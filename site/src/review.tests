@@ -47,3 +47,16 @@ test "the last course may cut the first up to ten times the tolerance from the s
   expect area_of("{first} {near}") == "300 sq ft"
   expect reviewed("{first} {far}").status is :crossed(_)
 }
+
+fn with_first(course: Str) -> Text { lot.replace("North 120 feet", course) }
+
+test "a witness tree isn't a course" {
+  oak = "to a pin, from which an oak bears N 10 E 12 feet"
+  (first, courses) = each(
+    ("North 120 feet {oak}, and a pine N 5 W 20 feet", 4),
+    ("North 120 feet to a pin witnessed by an oak South 10 degrees West 5 feet", 4),
+    ("North 50 feet {oak}, and running North 70 feet", 5),
+  )
+  expect reviewed(with_first(first)).description.calls.size == courses
+  expect area_of(with_first(first)) == "9,600 sq ft"
+}
