@@ -364,3 +364,79 @@ test "words that only look like a second parcel leave the lot alone" {
   )
   expect_lot(text, deed)
 }
+
+const things: List<Str> = [
+  "an oak",
+  "a 12 inch pine",
+  "a pine 2 feet in diameter",
+  "a pine, 12 inches in diameter,",
+  "the north corner of a barn",
+  "another oak,",
+  "a spike in a pole",
+  "Smith's well",
+  "white birch",
+  "a nail and cap",
+  "a line tree which bears",
+]
+
+const sights: List<Str> = [
+  "N 5 W 20 feet",
+  "South 10 degrees West, 5 feet",
+  "due East 40 links",
+  "North 8 feet",
+  "S 3°15' E 9'",
+]
+
+const next_witnesses: List<Str> = [", and", " and", ",", "; and", " and by"]
+
+data Tree { joiner: u8, thing: u8, sight: u8 }
+
+fn Tree.words(self) -> Text { "{pick_from(things, @thing)} {pick_from(sights, @sight)}" }
+
+data Witnesses { has_verb: Bool, first: Tree, others: List<Tree> } where others.size <= 2
+
+fn Witnesses.words(self) -> Text {
+  first = if @has_verb {
+    ", from which an oak bears {pick_from(sights, @first.sight)}"
+  } else {
+    " witnessed by {@first.words()}"
+  }
+
+  first + @others.map(it => "{pick_from(next_witnesses, it.joiner)} {it.words()}").join("")
+}
+
+// In each of these the length goes in place of the #, and the pin's witnesses in place of the %.
+const corners: List<Str> = [
+  "# feet to a pin%",
+  "# feet, continuing along the wall to a pin%",
+  "along the wall to a pin%, for a distance of # feet",
+]
+
+test "no witness tree changes the lot" (
+  lot: Lot,
+  layout: Layout,
+  has_slip: Bool,
+  corner: u8,
+  witnesses: [Witnesses?; 5],
+) {
+  set_time_limit(120s)
+  deed = Deed { lot, layout, has_slip, wordings: [Wording {}; 4] }
+  trees = witnesses.map(it => it?.words() else "")
+  var sides = List<Text>()
+  for i, heading in headings(lot) {
+    rest = pick_from(corners, corner).replace("#", "{deed.feet()[i]}").replace("%", trees[i])
+    sides.push("{heading} {rest}")
+  }
+
+  opening = layout.opening.replace("post", "post{trees[4]}")
+  expect_lot("{opening}{sides.join(layout.between)}, the point of beginning.", deed)
+}
+
+test "a witness tree is still one wherever its line wraps" {
+  deed = Deed { lot: :square, layout: :prose, has_slip: false, wordings: [Wording {}; 4] }
+  words = "witnessed by an oak S 10 W 5 feet, and a pine North 20 feet".words().list()
+  at = each(1..words.size)
+  trees = "{words[..at].join(" ")}\n{words[at..].join(" ")}"
+  corner = each("a post", "North, 120 feet")
+  expect_lot(deed.text().replace(corner, "{corner} {trees}"), deed)
+}

@@ -283,3 +283,30 @@ test "a straight course can still end at a curve" {
   )
   expect_drawn("thence N 42 E 120 feet to {corner}", ["N 42 E 120"])
 }
+
+test "a course that comes after a witness tree is still a course" {
+  set_time_limit(120s)
+  witness = each(
+    ", from which an oak bears N 10 E 12 feet",
+    " witnessed by an oak N 10 E 12 feet",
+    " witnessed by an oak",
+  )
+  for way in [
+    ", and", ", and running", ", and then", ", and continuing by the wall", ", and along the wall",
+    ", and leaving the pin", ", and finally", ", thense", ", and the line turns", ", by a line",
+    ", a corner of Lot 5, then", "; by the wall", "; thence by the wall", ".",
+  ] {
+    text = "thence North 50 feet to a pin{witness}{way} East 70 feet"
+    expect_drawn(text, ["due North 50", "due East 70"])
+  }
+
+  for opening in ["", "thence as follows:\n"] {
+    text = "{opening}North 50 feet to a pin{witness}\nEast 70 feet, by the wall South 9 feet"
+    expect_drawn(text, ["due North 50", "due East 70", "due South 9"])
+  }
+}
+
+test "a thing and a bearing are a course where nothing has been sighted" {
+  text = "thence North 50 feet to a pin, and by the wall East 70 feet"
+  expect_drawn(text, ["due North 50", "due East 70"])
+}
