@@ -77,8 +77,16 @@ Prose can't always be settled. These rules cover the usual wording, and each say
 used as one. A sighting isn't (`an oak bears N 10 E`), nor is one that places the corner (`to a pin
 N 10 E 12 feet from an oak`), nor a name (`Smith, E. Jones`, `northerly along Main Street East`). But
 `along land of John West 120 feet` is due west, `North to a wall which bears N 80 E` takes the wall's
-bearing, and a sighting with no verb, as in `and a pine N 5 W 20 feet`, is a course of its own. So is a
-bearing that comes over 200 words after the course's own.
+bearing, and a bearing that comes over 200 words after the course's own is a course itself.
+
+**Which bearings are witness trees.** After a sighting or the word `witnessed` in the same course, or
+in the words about the first corner, a thing and its bearing that directly follow `by`, `and` or a
+comma are a sighting too, as in `and a pine N 5 W 20 feet`. So is `and by the wall North 70 feet`, unless
+`then`, `running` or `continuing` comes first to say that the boundary moves on. A thing begins with
+`a`, `an`, `another`, `the`, `said`, an owner, a count or a size in inches, or ends in a common marker
+such as `oak` or `pipe`. Just after `witnessed by` it needs none of these. `A line` isn't a thing, and
+nor is anything with `to` or `along` in it. In a list, a bearing that starts a line is the next course.
+A tree that's worded in any other way is still taken for a course.
 
 **Which distance is the length.** The tint, the table and any correction go by this one.
 

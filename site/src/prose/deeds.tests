@@ -129,6 +129,7 @@ const two_distances: List<Str> = [
   "# feet along the wall, % feet",
   "# feet, or % feet",
   "# feet and continuing on a line bearing N 5 E % feet",
+  "# feet and continuing along a line which bears N 5 E % feet",
   "# feet in all, or a total distance of % feet",
 ]
 
@@ -375,6 +376,7 @@ const things: List<Str> = [
   "a spike in a pole",
   "Smith's well",
   "white birch",
+  "a large, dead chestnut, blazed,",
   "a nail and cap",
   "a line tree which bears",
 ]
@@ -384,6 +386,7 @@ const sights: List<Str> = [
   "South 10 degrees West, 5 feet",
   "due East 40 links",
   "North 8 feet",
+  "North, a distance of 8 feet",
   "S 3°15' E 9'",
 ]
 
@@ -422,14 +425,24 @@ test "no witness tree changes the lot" (
   set_time_limit(120s)
   deed = Deed { lot, layout, has_slip, wordings: [Wording {}; 4] }
   trees = witnesses.map(it => it?.words() else "")
+
+  // After "and running", a list's items are only read if each has its length first.
+  choices = if layout == :items { corners[..2] } else { corners[..] }
   var sides = List<Text>()
   for i, heading in headings(lot) {
-    rest = pick_from(corners, corner).replace("#", "{deed.feet()[i]}").replace("%", trees[i])
+    rest = pick_from(choices, corner).replace("#", "{deed.feet()[i]}").replace("%", trees[i])
     sides.push("{heading} {rest}")
   }
 
   opening = layout.opening.replace("post", "post{trees[4]}")
   expect_lot("{opening}{sides.join(layout.between)}, the point of beginning.", deed)
+}
+
+test "a semicolon between witness trees doesn't end an item of a list" {
+  deed = Deed { lot: :square, layout: :lines, has_slip: false, wordings: [Wording {}; 4] }
+  thing = each("a pine, 12 inches in diameter,", "a nail and cap")
+  trees = "witnessed by an oak N 5 W 20 feet; and {thing} N 5 W 20 feet"
+  expect_lot(deed.text().replace("West,", "West along the wall to a pin {trees},"), deed)
 }
 
 test "a witness tree is still one wherever its line wraps" {

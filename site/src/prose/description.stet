@@ -7,6 +7,7 @@ import ./lengths
 import ./number_words
 import ./phrase { Part, Phrase, Problem, Reading }
 import ./tokens { Span, Token, tokenize, without_asides }
+import ./witnesses
 import ../survey/bearing { Bearing }
 import ../survey/course { Course, Length }
 
@@ -61,6 +62,7 @@ pub fn courses_of(calls: [Call]) -> List<Course> {
 
 fn tokens_of(text: Str) -> List<Token> {
   var tokens = garbled.joined(text, without_asides(number_words.in_figures(tokenize(text))))
+  tokens = witnesses.with_verbs(tokens)
   if opening_verb(tokens) is some(at) { tokens[at].word = "thence" }
   tokens
 }

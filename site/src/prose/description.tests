@@ -334,7 +334,7 @@ const vocabulary: List<Str> = [
   "(", ")", "to", "the", "of", "by", "-", "beginning", "commencing", "N 42 E", "120 feet",
   ".", "true", "in all", "total", "wide", "from", "passing at", "bears", "1O5", "twnety five",
   "a hundred", "and running", "along", "northerly", "due", "on a bearing of", "mile", "6 inch",
-  ".5", "½", "curve", ":", "\u{a0}",
+  ".5", "½", "curve", ":", "\u{a0}", "witnessed by", "an oak", "beginning at",
 ]
 
 test "whatever is written, the calls are in order and don't overlap" (
@@ -357,6 +357,10 @@ test "no wording that's repeated without end stalls the reader" {
   heading = each("N 42 E", "West")
   for between in [",", "6 inch ,", "120 feet wide ,", "120 feet , recorded as"] {
     expect not read("thence {"{heading} {between} ".repeat(6000)}").calls.is_empty()
+  }
+
+  for between in ["120 feet , recorded as", "9 feet , and a pine", "bank , an oak bears"] {
+    expect read("thence North witnessed {"{between} {heading} ".repeat(6000)}").calls.size == 1
   }
 
   expect read("{heading} beginning ".repeat(20_000)).ties.is_empty()

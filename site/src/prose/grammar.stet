@@ -11,11 +11,10 @@ const ways: List<Str> = [
 pub fn tells_the_way(word: Str) -> Bool { ways.has(word) }
 
 pub fn comes_before_a_name(word: Str) -> Bool {
-  tells_the_way(word)
-    or word is "the" | "of" | "said"
-    or word.ends_with("'s")
-    or word.ends_with("\u{2019}s")
+  tells_the_way(word) or word is "the" | "of" | "said" or is_possessive(word)
 }
+
+pub fn is_possessive(word: Str) -> Bool { word.ends_with("'s") or word.ends_with("\u{2019}s") }
 
 // Whether the word at `at` could be what the one before it describes, as in "West Bay".
 pub fn could_be_noun(tokens: [Token], at: Size) -> Bool {

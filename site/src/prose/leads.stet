@@ -113,6 +113,11 @@ fn opens_course(passage: [Token], found: Direction) -> Bool {
       and own_distances(passage, found).any(it => it.could_be_length()))
 }
 
+// Whether a direction would begin the next course of a list.
+pub fn begins_course(passage: [Token], found: Direction) -> Bool {
+  stands_alone(passage, found) or is_item_with_way(passage, found, false)
+}
+
 // Whether a direction begins a course even though no "thence" announces it.
 fn stands_alone(passage: [Token], found: Direction) -> Bool {
   if direction.is_only_mentioned(passage, found) or is_side_of(passage, found) { return false }
@@ -176,14 +181,17 @@ fn own_distances(passage: [Token], found: Direction) -> List<Distance> {
     has_own =
       distance_after(passage, other) is some(length) and not lengths.is_width(passage, length)
     could_lead = other.form == :angled or passage[end].starts_line or has_own
-    if could_lead and not is_side_of(passage, other) { break }
+    if could_lead and not is_side_of(passage, other) and not direction.is_sighted(passage, other) {
+      break
+    }
+
     end = other.phrase.next
   }
 
   lengths.distances(passage, found.phrase.next, end)
 }
 
-fn distance_after(passage: [Token], found: Direction) -> Phrase<Length>? {
+pub fn distance_after(passage: [Token], found: Direction) -> Phrase<Length>? {
   lengths.distance_at(passage, skip(passage, found.phrase.next, before_a_distance))
 }
 

@@ -194,11 +194,16 @@ fn is_tail(earlier: Token, number: Token) -> Bool {
 fn is_sighting(words: [Token], other: Direction, since: Size, has_length: Bool) -> Bool {
   first = other.phrase.first
   if not direction.is_only_mentioned(words, other) { return false }
-  if words[since..first].any(it => it.word == "then" or it.word.starts_with("continu")) {
-    return false
+
+  // In "continuing to a pin from which an oak bears N 10 E", it's only the oak that has the
+  // bearing.
+  is_sighted = direction.is_sighted(words, other)
+  for _, token in reverse words[since..first] {
+    if is_sighted and token.word is "which" | "whence" | "witnessed" { break }
+    if token.word == "then" or token.word.starts_with("continu") { return false }
   }
 
-  direction.is_sighted(words, other) or (has_length and not begins_leg(words, first))
+  is_sighted or (has_length and not begins_leg(words, first))
 }
 
 // As in "and on a bearing of S 10 E", where the direction is at `first`.
