@@ -60,3 +60,18 @@ test "a witness tree isn't a course" {
   expect reviewed(with_first(first)).description.calls.size == courses
   expect area_of(with_first(first)) == "9,600 sq ft"
 }
+
+test "a course doesn't take the bearing of the wall that it ends at" {
+  first = each(
+    "North to a wall which bears N 80 E, 120 feet",
+    "northerly 120 feet to a wall which bears N 80 E",
+  )
+  expect reviewed(with_first(first)).description.calls.map(it => it.course() is none)
+    == [true, false, false, false]
+}
+
+test "a course with a bearing of its own, or only its line's, is still drawn" {
+  first =
+    each("North 120 feet to a wall which bears N 80 E", "along a line which bears N 0 E 120 feet")
+  expect area_of(with_first(first)) == "9,600 sq ft"
+}
