@@ -310,3 +310,33 @@ test "a thing and a bearing are a course where nothing has been sighted" {
   text = "thence North 50 feet to a pin, and by the wall East 70 feet"
   expect_drawn(text, ["due North 50", "due East 70"])
 }
+
+test "a course that names its direction is never drawn along what it ends at" {
+  set_time_limit(120s)
+  own = each(
+    "North",
+    "due North",
+    "northerly",
+    "running northeasterly",
+    "in a northerly direction",
+    "by the ditch North",
+    "northerly along the west line of Lot 5",
+    "North straight",
+  )
+  wall = "to a wall {each("which", "that")} bears{each(" ", ", ", " about ")}{each("S 80 E", "due East")}"
+  for text in ["thence {own} {wall}, 120 feet", "thence {own} 120 feet {wall}"] {
+    expect (text, drawn(text).all(it => it is none or it == "due North 120")) == (text, true)
+  }
+}
+
+test "a course that names no direction before its end still takes the one that's given" {
+  way = each(
+    "along the north line of Lot 5 to a pin",
+    "along West Street to a pin",
+    "along a line 25 feet west of the wall to a pin",
+    "passing a post from which an oak bears S 10 W 5 feet, to a pin",
+    "northerly along a line",
+    "northerly parallel to a line",
+  )
+  expect_drawn("thence {way} which bears N 2 E 120 feet", ["N 2 E 120"])
+}
