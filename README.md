@@ -76,8 +76,14 @@ Prose can't always be settled. These rules cover the usual wording, and each say
 **Which direction is the course's.** It's the first bearing, or else the first compass word that's
 used as one. A sighting isn't (`an oak bears N 10 E`), nor is one that places the corner (`to a pin
 N 10 E 12 feet from an oak`), nor a name (`Smith, E. Jones`, `northerly along Main Street East`). But
-`along land of John West 120 feet` is due west, `North to a wall which bears N 80 E` takes the wall's
-bearing, and a bearing that comes over 200 words after the course's own is a course itself.
+`along land of John West 120 feet` is due west, and a bearing that comes over 200 words after the
+course's own is a course itself.
+
+A course is refused if it names a direction before its `to`, and would take its bearing from a `which
+bears` or `that bears` after it, as in `North to a wall which bears N 80 E, 120 feet`. `The north line`
+and `west of the wall` name no direction, and `parallel to` isn't the course's `to`. Other wordings, such
+as `North to a wall bearing N 80 E, 120 feet`, still take the wall's bearing. In the middle of a list, a
+line that has no length before its `which bears` isn't tinted, and is passed over.
 
 **Which bearings are witness trees.** After a sighting or the word `witnessed` in the same course, or
 in the words about the first corner, a thing and its bearing that directly follow `by`, `and` or a
@@ -213,8 +219,8 @@ suggestion is checked on every search, by reading the whole corrected text again
 - Proved of every course and tie that's read from a description: its bearing is that of a direction
   in its own clause, and its length is the one total found there, or with no total, the one distance
   that's left. With none or with several it's refused, and with several the search is given none of
-  them to change. One with a sound bearing and one sound length is only refused for a curve, or for
-  a total that's promised and can't be read.
+  them to change. One with a sound bearing and one sound length is only refused for a curve, for
+  a total that's promised and can't be read, or for a bearing that's found to be the corner's.
 - Only tested, partly on generated deeds: where each course starts and ends, finding its direction
   and its distances, their sizes and what each one measures, and so that a width, an offset or a
   point passed changes nothing. So are the rules for curves, ties, closing remarks and unclear numbers.

@@ -14,6 +14,7 @@ pub table explain(problem: Problem) -> Str {
   :unclear_number               => "A number is unclear. Write it like 1,204.5, with at most four decimals, and make any words agree with their figures."
   :out_of_range                 => "A distance has to be between a millimeter and 1,000 kilometers."
   :several_distances            => "It has more than one distance. Those that aren't its length can go in brackets."
+  :two_directions               => "It has a direction, and then the bearing of what it ends at. Write its own bearing in full, or put the other in brackets."
   :length_first                 => "In a list, write each bearing before its distance."
   :curve                        => "Curves can't be drawn. Write this as one or more straight courses."
   :broken_direction             => "Write the whole bearing, as in North 42°15' East."

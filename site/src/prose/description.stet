@@ -95,6 +95,7 @@ spec fn Call.follows(self, words: [Token], lead: Direction, start: Size, end: Si
   if left.size > 1 and @parts != lead.phrase.parts { return false }
   match @reading {
     :good(course) => lead.phrase.reading == :good(course.bearing)
+      and not leads.belongs_to_corner(words, start, lead)
       and left.size == 1
       and left[0].phrase.reading == :good(course.length)
       and @parts == lead.phrase.parts + left[0].phrase.parts
@@ -103,6 +104,7 @@ spec fn Call.follows(self, words: [Token], lead: Direction, start: Size, end: Si
       or left[0].phrase.reading is :refused(_)
       or lengths.promises_total(words[..end], given, start)
       or mentions_curve(words[start..end])
+      or leads.belongs_to_corner(words, start, lead)
   }
 }
 
@@ -294,6 +296,8 @@ fn read_call(words: [Token], lead: Direction, start: Size, end: Size) -> Call {
     parts: lead.phrase.parts + (length?.parts else []),
     reading: if mentions_curve(words[start..corner]) or goes_on_to_curve(words[corner..end]) {
       :refused(:curve)
+    } else if leads.belongs_to_corner(words, start, lead) {
+      :refused(:two_directions)
     } else {
       course_of(lead.phrase, length)
     },

@@ -143,6 +143,10 @@ pub fn is_sighted(tokens: [Token], found: Direction) -> Bool {
   word_at(tokens, verb) is "bears" | "lies" and word_at(tokens, verb - 1) is not "which" | "that"
 }
 
+pub fn follows_which_bears(tokens: [Token], found: Direction) -> Bool {
+  word_at(tokens, verb_before(tokens, found)) == "bears" and not is_sighted(tokens, found)
+}
+
 fn verb_before(tokens: [Token], found: Direction) -> Int {
   at = skip_back(tokens, found.phrase.first, [",", "due", "about", "approximately"]) - 1
   if word_at(tokens, at) is "bears" | "lies" { at } else { found.phrase.first - 1 }

@@ -90,6 +90,36 @@ fn places_corner(passage: [Token], start: Size, found: Direction) -> Bool {
     and lengths.is_offset(passage, length)
 }
 
+// As in "North to a wall which bears N 80 E", where the course's words begin at `start`.
+pub fn belongs_to_corner(passage: [Token], start: Size, lead: Direction) -> Bool {
+  if not direction.follows_which_bears(passage, lead) { return false }
+  var at = start, has_direction = false
+  while at < lead.phrase.first {
+    if direction.read(passage, at) is some(other) and direction.is_sighted(passage, other) {
+      at = other.phrase.next
+      continue
+    }
+
+    if has_direction and passage[at].word == "to" and word_at(passage, at - 1) != "parallel" {
+      return true
+    }
+
+    has_direction = has_direction or names_direction(passage, at)
+    at += 1
+  }
+
+  false
+}
+
+// Such as "North" or "northerly", but not in "the north line" or "west of the wall".
+fn names_direction(passage: [Token], at: Size) -> Bool {
+  next = word_at(passage, at + 1)
+  is_name = grammar.comes_before_a_name(word_at(passage, at - 1))
+    and grammar.could_be_noun(passage, at + 1)
+    and next != "direction"
+  lengths.names_a_side(passage[at].word) and next != "of" and not is_name
+}
+
 // A course that goes "northerly along Main Street East" doesn't go east.
 fn ends_name(passage: [Token], found: Direction) -> Bool {
   heading = word_at(passage, skip(passage, 0, [",", "running", "in", "a", "an"]))

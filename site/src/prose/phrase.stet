@@ -10,6 +10,7 @@ pub type Problem =
   | unclear_number
   | out_of_range
   | several_distances
+  | two_directions
   | length_first
   | curve
   | broken_direction
