@@ -75,3 +75,17 @@ test "a course with a bearing of its own, or only its line's, is still drawn" {
     each("North 120 feet to a wall which bears N 80 E", "along a line which bears N 0 E 120 feet")
   expect area_of(with_first(first)) == "9,600 sq ft"
 }
+
+test "a length in words is refused if the figure after its unit disagrees" {
+  found = reviewed(with_first("North one hundred twenty feet {each("(210')", "(210)")}"))
+  expect found.description.calls[0].problem() == :unclear_number
+}
+
+test "a figure that agrees, and any other bracket, leaves a length alone" {
+  length = each(
+    "one hundred twenty feet (120.00')",
+    "one hundred twenty feet (121.5' by deed)",
+    "120 feet (121.5')",
+  )
+  expect area_of(with_first("North {length}")) == "9,600 sq ft"
+}
