@@ -340,3 +340,37 @@ test "a course that names no direction before its end still takes the one that's
   )
   expect_drawn("thence {way} which bears N 2 E 120 feet", ["N 2 E 120"])
 }
+
+test "a length in words is drawn just when the figure beside it agrees" {
+  set_time_limit(120s)
+  (words, right, wrong) = each(
+    ("forty-five", "45", "54"),
+    ("a hundred and twenty", "120.00", "120.01"),
+    ("one thousand two hundred", "1,200", "1,20"),
+    ("eight and one half", "8½", "8"),
+    ("ninety (90)", "90", "900"),
+  )
+  (unit, mark) = each(("feet", "'"), ("ft.", " feet"), ("rods", " poles"), ("meters", "m"))
+  for aside in [" (#)", " (#{mark})", " [#{mark}]", "\n(#)"] {
+    plain = "thence N 42 E {words} {unit}"
+    expect drawn("{plain}{aside.replace("#", right)} to a pin") == drawn(plain)
+    expect_refused("{plain}{aside.replace("#", wrong)} to a pin")
+  }
+}
+
+test "the figure after a length in two units is its last part, or the whole" {
+  (length, right, wrong): (Str, List<Str>, List<Str>) = each(
+    ("six chains twenty-five links", ["25", "25 lks", "6.25", "6.25 ch", "625"], ["52", "6.52 ch"]),
+    ("ten feet four inches", ["4", "4\"", "10.33", "10.333'", "124\""], ["10'", "10.4", "4'"]),
+  )
+  plain = "thence N 42 E {length}"
+  for figure in right { expect drawn("{plain} ({figure})") == drawn(plain) }
+  for figure in wrong { expect_refused("{plain} ({figure})") }
+}
+
+test "brackets that hold anything but the length's own figure are skipped" {
+  aside = each("(36.576 m)", "(121 by deed)", "(ninety)", "(Lot 5)", "to a pin (5)", ", (5)")
+  expect_drawn("thence North one hundred twenty feet {aside}", ["due North 120"])
+  list = "(1) North thirty feet{each("\n", ". ")}(2) East forty feet"
+  expect_drawn(list, ["due North 30", "due East 40"])
+}
