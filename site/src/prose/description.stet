@@ -6,6 +6,7 @@ import ./leads
 import ./lengths
 import ./number_words
 import ./phrase { Part, Phrase, Problem, Reading }
+import ./restated
 import ./tokens { Span, Token, tokenize, without_asides }
 import ./witnesses
 import ../survey/bearing { Bearing }
@@ -61,8 +62,9 @@ pub fn courses_of(calls: [Call]) -> List<Course> {
 }
 
 fn tokens_of(text: Str) -> List<Token> {
-  var tokens = garbled.joined(text, without_asides(number_words.in_figures(tokenize(text))))
-  tokens = witnesses.with_verbs(tokens)
+  var tokens = number_words.in_figures(tokenize(text))
+  restated.check(text, edit tokens)
+  tokens = witnesses.with_verbs(garbled.joined(text, without_asides(tokens)))
   if opening_verb(tokens) is some(at) { tokens[at].word = "thence" }
   tokens
 }

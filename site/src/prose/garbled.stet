@@ -96,7 +96,9 @@ fn piece_before(text: Str, tokens: [Token], at: Size) -> Size? {
   if is_number_word and is_in_words(text, tokens[at]) { last } else { none }
 }
 
-fn is_in_words(text: Str, token: Token) -> Bool { not numerals.starts_at(token.span.of(text), 0) }
+pub fn is_in_words(text: Str, token: Token) -> Bool {
+  not numerals.starts_at(token.span.of(text), 0)
+}
 
 fn is_round(text: Str, token: Token) -> Bool {
   if token.is_number() {
