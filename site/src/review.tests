@@ -89,3 +89,8 @@ test "a figure that agrees, and any other bracket, leaves a length alone" {
   )
   expect area_of(with_first("North {length}")) == "9,600 sq ft"
 }
+
+test "a list can be numbered with periods" {
+  expect area_of("1. North 120 feet\n2. East 80 feet\n3. South 120 feet\n4. West 80 feet")
+    == "9,600 sq ft"
+}
