@@ -374,3 +374,38 @@ test "brackets that hold anything but the length's own figure are skipped" {
   list = "(1) North thirty feet{each("\n", ". ")}(2) East forty feet"
   expect_drawn(list, ["due North 30", "due East 40"])
 }
+
+const list_lines: List<Str> = [
+  "North 120 feet",
+  "East 80'",
+  "due South 12 feet to a pin",
+  "W. 8 ft. along Main Street North",
+  "N 42°15' E 5 feet.",
+  "S 8 W 4 chains to the point of beginning",
+  "South, 5 feet;",
+  "East along the wall, 30 feet",
+  "West",
+  "North 42",
+  "N 95 E 9 feet",
+  "thence East 7 feet",
+  "by the wall South 9 feet",
+]
+
+test "a list reads the same whether it's numbered 1. or 1)" (picks: List<u8>, start: u8) {
+  set_time_limit(120s)
+  for opening in ["", "Beginning at a pin:\n", "Beginning at a pin; thence as follows:\n"] {
+    var lines = List<Text>()
+    for i, pick in picks {
+      lines.push("{Int(start) + i}# {list_lines[Int(pick) % list_lines.size]}")
+    }
+
+    text = opening + lines.join("\n")
+    expect (text, drawn(text.replace("#", "."))) == (text, drawn(text.replace("#", ")")))
+  }
+}
+
+test "a number that wraps onto a new line doesn't number a list" {
+  expect_drawn("thence N.\n42. E. 120 feet", ["N 42 E 120"])
+  expect_drawn("thence N. 42 deg.\n15. E. 120 feet", ["N 42°15'00\" E 120"])
+  expect_refused("thence N 42 E along the wall\n120. 50 feet")
+}
