@@ -131,7 +131,8 @@ can then still be taken for ties.
 **Where the courses start.** The first may follow `thence` or `and running`. With neither, it has to
 have a direction that can be read, so a list's first line is taken for prose if it says `Nroth 30 feet`.
 A full bearing that places the first corner is taken for a course, unless it's worded as a sighting
-or an offset. Number a list as `1)`, since `1. North 30 feet` is refused.
+or an offset. A list's lines may be numbered `1)` or `1.`, but a number with a period in the middle of
+a line, as in `; 2. East 80 feet`, still gets its course refused.
 
 **Where the courses end.** Once a description that uses `thence` has come back to its point of
 beginning and that sentence has ended, only another `thence` starts a course, so a remark such as

@@ -4,6 +4,7 @@ import ./direction { Direction }
 import ./garbled
 import ./leads
 import ./lengths
+import ./lists
 import ./number_words
 import ./phrase { Part, Phrase, Problem, Reading }
 import ./restated
@@ -64,7 +65,8 @@ pub fn courses_of(calls: [Call]) -> List<Course> {
 fn tokens_of(text: Str) -> List<Token> {
   var tokens = number_words.in_figures(tokenize(text))
   restated.check(text, edit tokens)
-  tokens = witnesses.with_verbs(garbled.joined(text, without_asides(tokens)))
+  tokens = lists.with_numbers_closed(text, without_asides(tokens))
+  tokens = witnesses.with_verbs(garbled.joined(text, tokens))
   if opening_verb(tokens) is some(at) { tokens[at].word = "thence" }
   tokens
 }

@@ -404,6 +404,12 @@ test "a list reads the same whether it's numbered 1. or 1)" (picks: List<u8>, st
   }
 }
 
+test "a line's number doesn't end the sentence that arrives at the beginning" {
+  expect_drawn("1. West 8 feet to the point of beginning\n2. Thence East 7 feet\n3. North 9 feet", [
+    "due West 8", "due East 7", "due North 9",
+  ])
+}
+
 test "a number that wraps onto a new line doesn't number a list" {
   expect_drawn("thence N.\n42. E. 120 feet", ["N 42 E 120"])
   expect_drawn("thence N. 42 deg.\n15. E. 120 feet", ["N 42°15'00\" E 120"])
