@@ -94,3 +94,12 @@ test "a list can be numbered with periods" {
   expect area_of("1. North 120 feet\n2. East 80 feet\n3. South 120 feet\n4. West 80 feet")
     == "9,600 sq ft"
 }
+
+const list = "North 120 feet\nEast 80 feet\nSouth 120 feet\nWest 80 feet"
+
+test "a list's misspelled first line is refused, and not dropped" {
+  expect reviewed("Nroth 5 feet\n{list}").description.calls.map(it => it.course() is none)
+    == [true, false, false, false, false]
+  expect area_of("Nroth 5 feet\n{list}") is none
+  expect area_of("Beginning at a pin east of the road 5 feet\n{list}") == "9,600 sq ft"
+}
