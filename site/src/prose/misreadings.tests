@@ -415,3 +415,43 @@ test "a number that wraps onto a new line doesn't number a list" {
   expect_drawn("thence N. 42 deg.\n15. E. 120 feet", ["N 42°15'00\" E 120"])
   expect_refused("thence N 42 E along the wall\n120. 50 feet")
 }
+
+const square_lines: List<Str> = ["East 9 feet", "South 9 feet", "West 9 feet", "North 9 feet"]
+
+test "a line that ends in a distance isn't dropped from the top of a list" {
+  set_time_limit(120s)
+  line =
+    each("Nroth 5 feet", "Northerly 5'", "Nroth 4 Esat, five rods", "Up the bank 5 ft (by tape)")
+  above = each(
+    "",
+    "Lot 9\n",
+    "Beginning at a pin.\n",
+    "Beginning at a pin\n\n",
+    "Commencing at an oak; thence East 2 feet to the point of beginning.\n\n",
+  )
+  for item in ["@", "@;", "@.", "#) @", "#. @", "(#) @", "Course #: @"] {
+    var lines = List<Text>()
+    for i, words in [line] + square_lines {
+      lines.push(item.replace("#", "{i + 1}").replace("@", words))
+    }
+
+    text = above + lines.join("\n")
+    expect (text, drawn(text).map(it => it is none)) == (text, [true, false, false, false, false])
+  }
+}
+
+test "what stands above a list is still prose, if it opens the description or has no distance" {
+  above = each(
+    "Beginning at a pin east of the road 5 feet",
+    "COMMENCING at a pin\neast of the road 5 feet:",
+    "Lot 9\nStarting from a pin east of the road 5 feet.",
+    "Parcel 1: Beginning at a pin east of the road 5 feet",
+    "Frontage 80 feet\n",
+    "Frontage 80 feet\nBeginning at a pin",
+    "From a pin 5 feet east of the road",
+    "From a pin witnessed by an oak S 10 W 5 feet",
+    "From a pin, from which an oak bears S 10 W 5 feet",
+  )
+  expect has_area("{above}\n{square_lines.join("\n")}")
+  expect_drawn("Declination 14°30'\nN 42 E 120 feet", ["N 42 E 120"])
+}
