@@ -129,7 +129,13 @@ opens in other words, such as `Starting at`, or that follows one whose words nev
 can then still be taken for ties.
 
 **Where the courses start.** The first may follow `thence` or `and running`. With neither, it has to
-have a direction that can be read, so a list's first line is taken for prose if it says `Nroth 30 feet`.
+have a direction that can be read. But a line that ends in a distance and stands directly above a list's
+first course, such as `Nroth 30 feet`, is refused, unless its sentence opens the description with
+`Beginning`, `Commencing` or `Starting`. A title or ties may come before that word. A numbered line is a
+sentence of its own. A witness tree's distance only counts if the line has another that could be a
+length. A misspelled line is still taken for prose if it ends in `to a pin`, has a blank line below it,
+or follows `Beginning at a pin` with no period between them.
+
 A full bearing that places the first corner is taken for a course, unless it's worded as a sighting
 or an offset. A list's lines may be numbered `1)` or `1.`, but a number with a period in the middle of
 a line, as in `; 2. East 80 feet`, still gets its course refused.

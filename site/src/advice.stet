@@ -16,6 +16,7 @@ pub table explain(problem: Problem) -> Str {
   :several_distances            => "It has more than one distance. Those that aren't its length can go in brackets."
   :two_directions               => "It has a direction, and then the bearing of what it ends at. Write its own bearing in full, or put the other in brackets."
   :length_first                 => "In a list, write each bearing before its distance."
+  :stray_line                   => "This line has a distance, but no bearing that can be read. Give it one, or put the line in brackets if it isn't a course."
   :curve                        => "Curves can't be drawn. Write this as one or more straight courses."
   :broken_direction             => "Write the whole bearing, as in North 42°15' East."
   :no_direction                 => "Give it a bearing, such as North 42 degrees East."

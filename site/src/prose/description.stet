@@ -114,7 +114,7 @@ spec fn Call.follows(self, words: [Token], lead: Direction, start: Size, end: Si
 
 pub spec fn Call.is_read_from(self, tokens: [Token]) -> Bool {
   opaque
-  it = @source else return @reading is :refused(:no_direction | :curve)
+  it = @source else return @reading is :refused(:no_direction | :stray_line | :curve)
   if not (0 <= it.from <= it.to <= tokens.size) { return false }
   words = tokens[it.from..it.to]
   0 <= it.start <= it.lead < it.end <= words.size
@@ -128,9 +128,9 @@ pub fn read(text: Str) -> Description {
   claim every call in result.calls { call.is_read_from(tokens_of(text)) }
 
   tokens = tokens_of(text)
-  var calls = calls_before(tokens, tokens.size)
+  var calls = calls_before(text, tokens, tokens.size)
   second = start_of_second_parcel(tokens, calls)
-  if second is some(at) { calls = calls_before(tokens, at) }
+  if second is some(at) { calls = calls_before(text, tokens, at) }
 
   tie_count = count_ties(tokens, calls)
   var boundary: List<Call> = calls[tie_count..]
@@ -143,13 +143,13 @@ pub fn read(text: Str) -> Description {
   Description { ties: calls[..tie_count], calls: boundary, second_parcel }
 }
 
-fn calls_before(tokens: [Token], limit: Size) -> List<Call> {
+fn calls_before(text: Str, tokens: [Token], limit: Size) -> List<Call> {
   claim every call in result { call.is_read_from(tokens) }
 
   var calls = List<Call>(), start = 0
   while start < limit {
     end = start + passage_size(tokens[start..limit])
-    calls.append(read_passage(tokens, start, end))
+    calls.append(read_passage(text, tokens, start, end))
     start = end
   }
 
@@ -244,7 +244,7 @@ fn is_followed(tokens: [Token], calls: [Call], arrival: Size) -> Bool {
 }
 
 // A passage usually holds one call, but may hold a list.
-fn read_passage(tokens: [Token], first: Size, to: Size) -> List<Call> {
+fn read_passage(text: Str, tokens: [Token], first: Size, to: Size) -> List<Call> {
   claim every call in result { call.is_read_from(tokens) }
 
   passage = tokens[first..to]
@@ -252,9 +252,15 @@ fn read_passage(tokens: [Token], first: Size, to: Size) -> List<Call> {
   from = if follows_thence { first + 1 } else { first }
   words = tokens[from..to]
   found = leads.find(words, follows_thence)
-  if found.is_empty() and follows_thence { return [call_without_direction(passage)] }
+  if found.is_empty() and follows_thence { return [call_without_direction(passage, true)] }
 
   var calls = List<Call>()
+  if not follows_thence
+      and found.first() is some(lead)
+      and lists.stray_line(text, words, lead.phrase.first) is some((start, end)) {
+    calls.push(call_without_direction(words[start..end], false))
+  }
+
   for i, lead in found {
     start = if i == 0 and follows_thence { 0 } else { lead.phrase.first }
     end = found.get(i + 1)?.phrase.first else words.size
@@ -271,14 +277,15 @@ fn read_passage(tokens: [Token], first: Size, to: Size) -> List<Call> {
   calls
 }
 
-fn call_without_direction(passage: [Token]) -> Call {
+fn call_without_direction(passage: [Token], follows_thence: Bool) -> Call {
+  problem: Problem = if follows_thence { :no_direction } else { :stray_line }
   clause = span_of(passage)
   Call {
     clause,
     phrase: clause,
     parts: [],
-    reading: :refused(if mentions_curve(passage) { :curve } else { :no_direction }),
-    follows_thence: true,
+    reading: :refused(if mentions_curve(passage) { :curve } else { problem }),
+    follows_thence,
     destination: beginning.destination(passage, 0),
     source: proof_only(none),
   }

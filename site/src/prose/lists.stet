@@ -1,7 +1,8 @@
 // What goes by the lines of a list, and not by its words.
 import ./direction
 import ./distance
-import ./tokens { Span, Token, word_at }
+import ./lengths
+import ./tokens { Span, Token, skip, word_at }
 
 // Keeps the period of a line's number, as a bracket, so that "1." reads as "1)" does.
 pub fn with_numbers_closed(text: Str, take tokens: List<Token>) -> List<Token> {
@@ -36,4 +37,49 @@ fn opens_list(earlier: [Token], token: Token) -> Bool {
     direction.compass(before) is some(:north | :south) or direction.marked_place(before, 0) == 0
   (direction.compass(token.word) is not none or token.word == "due")
     and (earlier[earlier.size - 1].word == "1" or not could_wrap)
+}
+
+// The line directly above a list's first course, whose direction is at `course`, if it looks like a
+// course that can't be read. This gives the positions of its first word and of the one after its
+// last.
+pub fn stray_line(text: Str, words: [Token], course: Size) -> (Size, Size)? {
+  end = start_of_line(text, words, course)
+  if end == 0 or breaks_before(text, words, end) > 1 { return none }
+  first = start_of_line(text, words, end - 1)
+  if not ends_in_distance(words[first..end]) { return none }
+
+  // A line that's numbered doesn't go on with the sentence above it.
+  var sentence = words[..end].find_last_where(it => it.starts_sentence) else 0
+  is_numbered = words[first].is_number() and (text.get(words[first].span.end) is some('.' | ')'))
+  if is_numbered { sentence = max(sentence, first) }
+  if any at in sentence..course { opens_description(words, at) } { none } else { (first, end) }
+}
+
+// This goes by the text, since a line that begins with a bracket has no token that starts it.
+fn start_of_line(text: Str, words: [Token], at: Size) -> Size {
+  var first = at
+  while first > 0 and breaks_before(text, words, first) == 0 { first -= 1 }
+  first
+}
+
+fn breaks_before(text: Str, words: [Token], at: Size) -> Size {
+  text[words[at - 1].span.end..words[at].span.start].count("\n")
+}
+
+// The minutes of an angle aren't feet, and a witness tree doesn't make its line a course.
+fn ends_in_distance(line: [Token]) -> Bool {
+  all = lengths.distances(line, 0, line.size)
+  last = all.last() else return false
+  is_of_something_else = direction.marked_place(word_at(line, last.phrase.first - 1), 0) == 0
+    or line.any(it => it.word is "bears" | "lies")
+  skip(line, last.phrase.next, [",", ";", ":"]) == line.size
+    and (all.any(it => it.could_be_length()) or not is_of_something_else)
+}
+
+// A title may come first, as in "Parcel 1: Beginning at".
+fn opens_description(words: [Token], at: Size) -> Bool {
+  words[at].word is "beginning" | "commencing" | "starting"
+    and (words[at].starts_sentence
+      or words[at].starts_line
+      or word_at(words, at - 1) is "" | ":" | ")" | "-")
 }

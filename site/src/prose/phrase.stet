@@ -12,6 +12,7 @@ pub type Problem =
   | several_distances
   | two_directions
   | length_first
+  | stray_line
   | curve
   | broken_direction
   | no_direction

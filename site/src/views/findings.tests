@@ -141,3 +141,12 @@ test "a second parcel is marked, and the page says what to do about it" {
   expect tab.texts(css(".courses strong")) == ["The table stops at the second parcel."]
   expect tab.is_disabled("Download CSV") and tab.count(css(".land")) == 0
 }
+
+test "a misspelled first line is marked as course 1" {
+  tab = open_with("Nroth 5 feet\nNorth 120 feet\nEast 80 feet\nSouth 120 feet\nWest 80 feet")
+  expect headline(tab) == "A course is refused" and marked(tab, "refused") == ["Nroth 5 feet"]
+  expect explanation(tab) == [
+    "Course 1. This line has a distance, but no bearing that can be read. Give it one, or put the line in brackets if it isn't a course.",
+  ]
+  expect area(tab)[0] == "Not given"
+}
