@@ -1,4 +1,5 @@
 // Whole descriptions, and the figures that are given for them.
+import ./closing
 import ./prose/corrections
 
 const tenth_of_a_foot = 30_480
@@ -102,4 +103,15 @@ test "a list's misspelled first line is refused, and not dropped" {
     == [true, false, false, false, false]
   expect area_of("Nroth 5 feet\n{list}") is none
   expect area_of("Beginning at a pin east of the road 5 feet\n{list}") == "9,600 sq ft"
+}
+
+test "a boundary that ends at its starting point or its point of commencement is finished" {
+  (opening, ending) = each(("Commencing", "point of commencement"), ("Starting", "starting point"))
+  text =
+    with_first("North 210 feet").replace("Beginning", opening).replace("point of beginning", ending)
+  found = reviewed(text)
+  expect found.status is :misses and found.gap().map(gap => found.system.length(gap)) == "90.00 ft"
+  best = corrections.find(text, tenth_of_a_foot)[0]
+  expect (best.changed.of(text), best.replacement) == ("210", "120")
+  expect closing.propose(text, found, tenth_of_a_foot) is none
 }
