@@ -453,3 +453,52 @@ test "a witness tree is still one wherever its line wraps" {
   corner = each("a post", "North, 120 feet")
   expect_lot(deed.text().replace(corner, "{corner} {trees}"), deed)
 }
+
+// The ties, the courses and the status, which tells an unfinished boundary from one that misses.
+fn outcome(text: Str) -> (List<Int?>, List<Int?>, Status) {
+  found = Review(text, tenth_of_a_foot)
+  (feet_of(found.description.ties), feet_of(found.description.calls), found.status)
+}
+
+// Each is what follows the last length, with the point's name in place of the #.
+const last_words: List<Str> = [
+  " to the #.",
+  " to said #. Bearings are from a line N 42 E, 500 feet.",
+  " to a pin, being the #",
+  " to a point 25 feet south of the #",
+  " to a pin 5 feet from the #",
+  ", passing the # at 2 feet",
+  " to the #. Excepting: Beginning at a pipe; thence North 10 feet.",
+]
+
+test "the other names for the point of beginning end a boundary just as it does" (
+  deed: Deed,
+  approach: Approach?,
+  pick: u8,
+) {
+  set_time_limit(120s)
+  written = (approach?.before(deed) else deed.text()).trim_suffix(" to the point of beginning.")
+  ending = pick_from(last_words, pick)
+  for name in ["starting point", "STARTING-POINT", "point of commencement"] {
+    text = written + ending.replace("#", name)
+    expect (text, outcome(text))
+      == (text, outcome(written + ending.replace("#", "point of beginning")))
+  }
+}
+
+test "a starting point ends ties as a plain point of beginning does, and no other name does" {
+  (opening, name, ties) = each(
+    ("Commencing", "the starting point", 1),
+    ("Commencing", "the starting point of this parcel", 1),
+    ("Starting", "the starting point", 0),
+    ("Starting", "the true starting point", 0),
+    ("Commencing", "the starting point of a curve", 0),
+    ("Commencing", "the point of commencement", 0),
+    ("Commencing", "the true point of commencement", 0),
+    ("Commencing", "the point of commencement; thence East 7 feet to the point of beginning", 2),
+    ("Commencing", "the point of beginning, east of the point of commencement", 1),
+    ("Commencing", "the point of beginning, being the point of commencement", 1),
+  )
+  text = "{opening} at an oak; thence East 7 feet to {name}; thence North 9 feet"
+  expect description.read(text).ties.size == ties
+}
