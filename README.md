@@ -118,7 +118,9 @@ decide, it goes with the later if that's the longer, and otherwise the course is
 follow, the courses up to that first arrival are ties, whichever word opens the description. After
 `Commencing`, a plain `point of beginning` does too. A course that only passes that point, or ends
 `25 feet south of` it, hasn't arrived. Other names, such as `the real point of beginning`, count as
-plain.
+plain. So do `starting point` and `point of commencement`, even after `true`, except that the latter never
+ends ties. `The starting point of a curve` is some other place, and `the start` and `the place of
+commencement` aren't known.
 
 **Where a second parcel starts.** Once three or more courses have arrived at a point of beginning, a
 later `Beginning at` or `Commencing at` with a course after it starts a second parcel. Those words are

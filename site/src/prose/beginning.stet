@@ -2,7 +2,8 @@
 import ./lengths
 import ./tokens { Token, skip_back, word_at }
 
-pub type Destination = elsewhere | beginning | true_beginning
+// The point of `commencement` finishes a boundary, but is where ties start, and so never ends them.
+pub type Destination = elsewhere | commencement | beginning | true_beginning
 
 const before_its_name: List<Str> = [
   "the", "said", "aforesaid", "true", "point", "and", "place", "of",
@@ -15,6 +16,12 @@ pub fn destination(words: [Token], next: Size) -> Destination {
   for at in 0..words.size {
     if not is_arrival(words, at) { continue }
     if at < next and not words[..at].any(it => it.word == "to") { continue }
+    if words[at].word == "commencement" {
+      if found == :elsewhere { found = :commencement }
+      continue
+    }
+
+    // This stops at a "starting", so "the true starting point" is plain.
     name = words[skip_back(words, at, before_its_name)..=at]
     if name.any(it => it.word is "true" | "tpob" | "t.p.o.b") { return :true_beginning }
     found = :beginning
@@ -25,19 +32,29 @@ pub fn destination(words: [Token], next: Size) -> Destination {
 
 // Whether the word at `at` names the point of beginning, and not to measure from it or to pass it.
 pub fn is_arrival(words: [Token], at: Size) -> Bool {
-  word = words[at].word
-  if word is not "beginning" | "pob" | "p.o.b" | "tpob" | "t.p.o.b" { return false }
-
-  // "The beginning of a curve" is some other place.
-  if word == "beginning" and word_at(words, at - 1) == "the" and word_at(words, at + 1) == "of" {
-    return false
-  }
-
-  first = skip_back(words, at, before_its_name)
+  first = skip_back(words, start_of_name(words, at) else return false, before_its_name)
   before = word_at(words, first - 1)
   is_offset = before == "from" or (lengths.names_a_side(before) and words[first].word == "of")
   comma = words[..at].find_last_where(it => it.word == ",") else 0
   not is_offset and not lengths.is_passing(words[comma..at])
+}
+
+// If the word at `at` ends a name for the point of beginning, this is where its own words start.
+// "The beginning of a curve" and "the starting point of a wall" are other places.
+fn start_of_name(words: [Token], at: Size) -> Size? {
+  (before, after) = (word_at(words, at - 1), word_at(words, at + 1))
+  is_of_another = after == "of" and word_at(words, at + 2) is "a" | "an"
+  match words[at].word {
+    "pob" | "p.o.b" | "tpob" | "t.p.o.b" => at
+    "beginning" if before != "the" or after != "of" => at
+    "commencement" if before == "of" and word_at(words, at - 2) == "point" and not is_of_another =>
+      at
+    "point" if not is_of_another => {
+      first = skip_back(words, at, ["-"]) - 1
+      if word_at(words, first) == "starting" { first } else { none }
+    }
+    else => none
+  }
 }
 
 // Whether "Beginning at" or "Commencing at" stands at `at`, and isn't the end of a name such as

@@ -227,7 +227,7 @@ fn count_ties(tokens: [Token], calls: [Call]) -> Size {
     return arrival + 1
   }
 
-  arrival = calls.find_where(call => call.reaches_beginning()) else return 0
+  arrival = calls.find_where(call => call.destination is :beginning | :true_beginning) else return 0
   commences = tokens.any(
     token => token.span.start < calls[0].phrase.start and token.word.starts_with("commenc")
   )
