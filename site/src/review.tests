@@ -115,3 +115,9 @@ test "a boundary that ends at its starting point or its point of commencement is
   expect (best.changed.of(text), best.replacement) == ("210", "120")
   expect closing.propose(text, found, tenth_of_a_foot) is none
 }
+
+test "102 for 12 is an extra digit" {
+  text = with_first("North 102 feet").replace("South 120", "South 12")
+  best = corrections.find(text, tenth_of_a_foot)[0]
+  expect (best.changed.of(text), best.replacement, best.slip) == ("102", "12", :extra_digit)
+}
