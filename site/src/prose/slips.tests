@@ -39,3 +39,23 @@ test "another unit is tried, with a space before it" {
   expect tried("East 9'", :wrong_unit).has("East 9 meters")
   expect not tried("East 9 ft", :wrong_unit).has("East 9 feet")
 }
+
+const digit_slips: List<Slip> = [:swapped_digits, :extra_digit, :wrong_digit, :missing_digit]
+
+test "no length is reworded with a zero in front, unless it was written with one" (whole: u16) {
+  set_time_limit(120s)
+  for written in ["{whole}", "{whole}.05", "{whole}½", Int(whole).with_commas()] {
+    for slip in digit_slips {
+      for text in tried("East {written} ft", slip) {
+        expect (text, text.bytes[5..] is ['0', '0'..='9' | ',', ..]) == (text, false)
+      }
+    }
+  }
+}
+
+test "a zero in front is kept where it's usual, or is the writer's own style" {
+  expect tried("N 50°30' E 9 ft", :swapped_digits) == ["N 05°30' E 9 ft", "N 50°03' E 9 ft"]
+  expect tried("N 102 E 9 ft", :swapped_digits) == ["N 120 E 9 ft"]
+  expect tried("East 012 ft", :swapped_digits) == ["East 102 ft", "East 021 ft"]
+  expect tried("East 5.0 ft", :swapped_digits) == ["East 0.5 ft"]
+}
