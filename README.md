@@ -67,7 +67,8 @@ The slips that it tries, likeliest first, are:
 4. One wrong digit.
 5. A missing digit.
 
-In a number such as `21½`, only the digits before the fraction are tried.
+In a number such as `21½`, only the digits before the fraction are tried. A correction never puts a
+zero in front of a number that had none, except to make two digits in an angle, as in `05'`.
 
 ## How the prose is read
 

@@ -54,12 +54,22 @@ pub fn rewordings(text: Str, parts: [Part]) -> List<Rewording> {
     }
 
     for (slip, words) in others {
+      if has_stray_zero(words, part) { continue }
       found.push(Rewording { slip, edits: [Edit { span: part.span, words }] })
     }
   }
 
   found
 }
+
+// Nobody who meant 12 feet wrote "012" first. But a part of an angle often has two digits, as in
+// 05'.
+fn has_stray_zero(number: Str, written: Part) -> Bool {
+  is_usual = written.role != :amount and number.get(2) is not some('0'..='9')
+  is_padded(number) and not is_padded(written.word) and not is_usual
+}
+
+fn is_padded(number: Str) -> Bool { number.bytes is ['0', '0'..='9' | ',', ..] }
 
 fn turnings(text: Str, parts: [Part]) -> List<Rewording> {
   var found = List<Rewording>(), flips = List<Edit>()

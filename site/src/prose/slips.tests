@@ -27,7 +27,7 @@ test "the point is moved by one or two places" {
 
 test "a digit is dropped, changed or added" {
   expect tried("East 12.5 ft", :extra_digit) == ["East 2.5 ft", "East 1.5 ft"]
-  expect tried("East 12 ft", :wrong_digit).size == 18
+  expect tried("East 12 ft", :wrong_digit).size == 17
   expect tried("East 12 ft", :missing_digit).has("East 192 ft")
 }
 
