@@ -150,3 +150,9 @@ test "a misspelled first line is marked as course 1" {
   ]
   expect area(tab)[0] == "Not given"
 }
+
+test "a gap that's just over the tolerance doesn't show as equal to it" {
+  tab = open_with(lot.replace("North 30", "North 30.104"))
+  expect headline(tab) == "The boundary doesn't close"
+  expect gap(tab)[0] == "0.104 ft"
+}
