@@ -156,3 +156,19 @@ test "a gap that's just over the tolerance doesn't show as equal to it" {
   expect headline(tab) == "The boundary doesn't close"
   expect gap(tab)[0] == "0.104 ft"
 }
+
+test "a gap shows as over the tolerance whenever it is, in either unit" {
+  set_time_limit(120s)
+  tab = open_with("")
+  for choice in [Tolerance.hundredth_foot, :tenth_foot, :one_centimeter, :one_meter] {
+    tab.type("Tolerance", choice.label)
+    for (unit, micrometers) in [("feet", 304_800.0), ("m", 1e6)] {
+      limit = F64(choice.micrometers) / micrometers
+      longer = (30.0001 + limit).to_fixed(4)
+      write(tab, lot.replace("North 30", "North {longer}").replace("feet", unit))
+      expect headline(tab) == "The boundary doesn't close"
+      shown = gap(tab)[0].cut(' ').0.to_float() else panic("the gap starts with a number")
+      expect (choice, unit, shown > limit + 1e-9) == (choice, unit, true)
+    }
+  }
+}
