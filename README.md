@@ -251,6 +251,8 @@ were. Saving the shelf and undo are only tested.
 ## What was decided where the brief is silent
 
 - The tolerance is a distance, which is chosen for each parcel, and starts at 0.1 feet.
+- A gap that's over the tolerance is shown with just enough more decimals to be over it, as in 0.104 ft.
+  A gap within the tolerance, and every other length, keeps two decimals in feet and three in meters.
 - The area is measured with the last course drawn to the start, and nothing else is adjusted.
 - The last course may cut the first within ten times the tolerance of the start. That's enough for any
   first corner of 6° or more. A sharper one can be within tolerance and still have no area, and so can

@@ -19,7 +19,7 @@ pub view Totals() {
     <div id="gap" class.fault={status is :misses}>
       <dt>"Misses the start by"</dt>
       if desk.review.gap() is some(gap) {
-        <dd>{system.length(gap)}</dd>
+        <dd>{system.gap(desk.review.outline.end(), desk.tolerance)}</dd>
         <dd>
           if status is :unfinished { "So far" } else { {figures.precision(gap, perimeter)} }
         </dd>
