@@ -83,3 +83,23 @@ test "saved text that's damaged gives way to the example" {
   tab.reload()
   expect tab.value("Parcel name") == "Gull Point lot"
 }
+
+const notice = "Your saved parcels couldn't be read."
+
+fn rescued(tab: BrowserTab) -> Text {
+  tab.click("Download the copy")
+  (tab.downloads().last() else panic("there should be a download")).text()
+}
+
+fn saved_text(tab: BrowserTab) -> Text { tab.stored(:local, "shelf") else panic("it's been saved") }
+
+test "saved parcels that can't be read are reported, and their words can be downloaded" {
+  tab = open_with(lot)
+  tab.store(:local, "shelf", saved_text(tab).cut_text(lot).0 + lot)
+  tab.reload()
+  expect tab.is_visible(notice) and rescued(tab).contains(lot)
+  write(tab, "North 5 feet")
+  expect rescued(tab).contains(lot)
+  tab.reload()
+  expect tab.value("Description") == "North 5 feet" and rescued(tab).contains(lot)
+}
