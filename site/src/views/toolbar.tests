@@ -103,3 +103,40 @@ test "saved parcels that can't be read are reported, and their words can be down
   tab.reload()
   expect tab.value("Description") == "North 5 feet" and rescued(tab).contains(lot)
 }
+
+test "however the saved data is damaged, and whatever happens next, all of it can be downloaded" {
+  set_time_limit(120s)
+  tab = open_with(lot)
+  sound = saved_text(tab)
+  var lost = List<Text>()
+  for damaged in [
+    sound[..sound.size - 1],
+    sound.replace("tenth_foot", "one_league"),
+    sound.replace(`"next_id":1`, `"next_id":0`),
+  ] {
+    // The first of these comes from another tab while the page is open.
+    tab.store(:local, "shelf", damaged)
+    if not lost.is_empty() { tab.reload() }
+    lost.push(damaged)
+    expect tab.is_visible(notice) and rescued(tab) == lost.join("\n\n")
+    write(tab, "North 5 feet")
+    expect tab.is_visible(notice) and rescued(tab) == lost.join("\n\n")
+  }
+}
+
+test "damaged data can still be downloaded when there's no room to copy it" {
+  tab = open_tab("/")
+  tab.store(:local, "shelf", lot)
+  tab.reload()
+  tab.set_storage_full(true)
+  write(tab, "North 5 feet")
+  expect rescued(tab) == lot
+}
+
+test "nothing is said of saved data that's sound, or that isn't there" {
+  tab = open_tab("/")
+  expect not tab.is_visible(notice)
+  write(tab, lot)
+  tab.reload()
+  expect not tab.is_visible(notice)
+}
