@@ -47,6 +47,11 @@ it. A correction is a lead and not a finding, so check it against the field note
 Parcels are saved in the browser as you type. There's also undo, a table of latitudes and
 departures to download, and a layout for printing. **Examples** has four parcels to try.
 
+If the saved parcels can't be read, the page says so, opens the example, and offers the saved text as a
+download, to rescue the words from. That's the text as it was stored, with `\n` for a line break. Later
+saves don't touch the copy, and if there are several, the file has them all. The notice can be hidden
+for a visit, and comes back for as long as the browser keeps a copy.
+
 | It reads | Such as |
 |-|-|
 | Bearings | `North 42 degrees East`, `N 42°15'30" E`, `N42-15-30E`, `S. 8½° W.`, `due West` |
@@ -246,7 +251,7 @@ offered adds one course, leaves the others as they were, and ends within the tol
 cross them. That it keeps the words before it is only tested.
 
 **The shelf.** It's proved that adding, changing or deleting a parcel leaves the others as they
-were. Saving the shelf and undo are only tested.
+were. Saving the shelf, rescuing one that can't be read, and undo are only tested.
 
 ## What was decided where the brief is silent
 

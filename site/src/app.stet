@@ -5,6 +5,7 @@ import widgets/dialog
 import ./screen
 import ./views/course_table { CourseTable }
 import ./views/plat { Plat }
+import ./views/rescue { Rescue }
 import ./views/toolbar { Toolbar }
 import ./views/totals { Totals }
 import ./views/words { Words, hear_undo_keys, hear_undo_menu }
@@ -18,6 +19,7 @@ view Page() {
       <p>"Draws a parcel as you describe it, and finds the slip if it won't close."</p>
       <Toolbar/>
     </header>
+    <Rescue/>
     <main>
       <div class="bench">
         if screen.is_narrow {

@@ -12,6 +12,21 @@ pub var history = History()
 live saved =
   storage.slot("shelf", Shelf(examples.gull_point), on.outside_change: @history = History())
 
+// Each saved text that couldn't be read.
+pub var unread = List<Text>()
+
+// The slot leaves such a text where it is until the next save, and then copies it to
+// "shelf.unread", or to "shelf.unread.2" and so on.
+task find_unread {
+  restart on @saved.is_unreadable
+
+  copies = Storage.keys(:local).filter(key => key.starts_with("shelf.unread"))
+  for key in (if @saved.is_unreadable { copies + ["shelf"] } else { copies }) {
+    words = Storage.get(:local, key) else continue
+    if not @unread.has(words) { @unread.push(words) }
+  }
+}
+
 // Each tab has its own parcel open.
 var chosen_id = @saved.value.last_opened
 

@@ -140,3 +140,13 @@ test "nothing is said of saved data that's sound, or that isn't there" {
   tab.reload()
   expect not tab.is_visible(notice)
 }
+
+test "hiding the notice keeps the copy, and lasts until the next visit" {
+  tab = open_tab("/")
+  tab.store(:local, "shelf", lot)
+  write(tab, "North 5 feet")
+  tab.click("Hide for now")
+  expect not tab.is_visible(notice)
+  tab.reload()
+  expect rescued(tab) == lot
+}
