@@ -42,19 +42,26 @@ pub fn is_arrival(words: [Token], at: Size) -> Bool {
 // If the word at `at` ends a name for the point of beginning, this is where its own words start.
 // "The beginning of a curve" and "the starting point of a wall" are other places.
 fn start_of_name(words: [Token], at: Size) -> Size? {
-  (before, after) = (word_at(words, at - 1), word_at(words, at + 1))
-  is_of_another = after == "of" and word_at(words, at + 2) is "a" | "an"
   match words[at].word {
     "pob" | "p.o.b" | "tpob" | "t.p.o.b" => at
-    "beginning" if before != "the" or after != "of" => at
-    "commencement" if before == "of" and word_at(words, at - 2) == "point" and not is_of_another =>
-      at
-    "point" if not is_of_another => {
+    "beginning" if word_at(words, at - 1) != "the" or word_at(words, at + 1) != "of" => at
+    "commencement" if not is_of_another(words, at) => {
+      if word_at(words, at - 2) == "point" and word_at(words, at - 1) == "of" {
+        at - 2
+      } else {
+        none
+      }
+    }
+    "point" if not is_of_another(words, at) => {
       first = skip_back(words, at, ["-"]) - 1
       if word_at(words, first) == "starting" { first } else { none }
     }
     else => none
   }
+}
+
+fn is_of_another(words: [Token], at: Size) -> Bool {
+  word_at(words, at + 1) == "of" and word_at(words, at + 2) is "a" | "an"
 }
 
 // Whether "Beginning at" or "Commencing at" stands at `at`, and isn't the end of a name such as

@@ -178,7 +178,7 @@ fn arrival_of(tokens: [Token], call: Call) -> Size? {
   first = tokens.partition_point(it => it.span.start < call.clause.start)
   words = tokens[first..tokens.partition_point(it => it.span.start < call.clause.end)]
   for at in 0..words.size {
-    if beginning.is_arrival(words, at) and not beginning.is_opening(words, at) { return first + at }
+    if not beginning.is_opening(words, at) and beginning.is_arrival(words, at) { return first + at }
   }
 
   none

@@ -6,6 +6,10 @@ import ./tokens { Span, Token, skip, word_at }
 
 // Keeps the period of a line's number, as a bracket, so that "1." reads as "1)" does.
 pub fn with_numbers_closed(text: Str, take tokens: List<Token>) -> List<Token> {
+  if not (any at in 1..tokens.size { follows_line_number(text, tokens[..at], tokens[at]) }) {
+    return tokens
+  }
+
   var kept = List<Token>(), is_numbered = false
   for token in take tokens {
     if follows_line_number(text, kept, token) and (is_numbered or opens_list(kept, token)) {

@@ -11,6 +11,7 @@ import ../survey/course { Length, Unit }
 
 // A distance that disagrees with its figure is left with a number that can't be made out.
 pub fn check(text: Str, edit tokens: List<Token>) {
+  if not text.has('(') and not text.has('[') { return }
   var next = 0
   for at in 0..tokens.size {
     if at < next or not tokens[at].is_number() or not is_in_words(text, tokens[at]) { continue }

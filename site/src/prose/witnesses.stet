@@ -25,6 +25,7 @@ data Thing { since: Size, start: Size, end: Size }
 // Puts the word "bears" in the place of each such thing. It's then read as any other sighting is,
 // and its size can't be taken for a length.
 pub fn with_verbs(take tokens: List<Token>) -> List<Token> {
+  if not tokens.any(it => it.word is "witnessed" | "bears" | "lies") { return tokens }
   var kept = List<Token>(), copied = 0
   for thing in things(tokens) {
     kept.extend(tokens[copied..thing.since])
@@ -39,7 +40,7 @@ pub fn with_verbs(take tokens: List<Token>) -> List<Token> {
     copied = thing.end
   }
 
-  if kept.is_empty() { tokens } else { kept + tokens[copied..] }
+  kept + tokens[copied..]
 }
 
 fn things(tokens: [Token]) -> List<Thing> {
