@@ -3,9 +3,7 @@
   flex-wrap: wrap;
   align-items: center;
   gap: 0.5rem;
-  padding: 0.5rem 1.25rem;
-  border-bottom: 1px solid var(--border);
-  background: color-mix(in srgb, var(--doubt) 12%, var(--background));
+  border-radius: 0;
 }
 
 p { flex: 1 1 20rem; margin: 0; }

@@ -12,7 +12,7 @@ fn download() {
 
 pub view Rescue() {
   if desk.unread.size > @hidden_count {
-    <div class="rescue" role="alert">
+    <div class="alert warning rescue" role="alert">
       <p>
         <strong>"Your saved parcels couldn't be read."</strong>
         " A copy has been kept, and you can rescue your words from it in any text editor."
