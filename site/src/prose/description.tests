@@ -335,6 +335,7 @@ const vocabulary: List<Str> = [
   ".", "true", "in all", "total", "wide", "from", "passing at", "bears", "1O5", "twnety five",
   "a hundred", "and running", "along", "northerly", "due", "on a bearing of", "mile", "6 inch",
   ".5", "½", "curve", ":", "\u{a0}", "witnessed by", "an oak", "beginning at",
+  "\n2. ", "(210')", "which bears", "starting point", "point of commencement", "and",
 ]
 
 test "whatever is written, the calls are in order and don't overlap" (
@@ -349,6 +350,8 @@ test "whatever is written, the calls are in order and don't overlap" (
     expect call.parts.all(part => call.phrase.join(part.span) == call.phrase)
     end = call.clause.end
   }
+
+  if found.second_parcel is some(opening) { expect end <= opening.start }
 }
 
 // These take far longer than the limit if each direction has the words around it read again.
