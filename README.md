@@ -10,32 +10,23 @@ has only been tried in Chromium.
     stet prove          # proves the claims
     stet release        # writes the site to site/dist
 
-## Open questions
+## What the owner has decided
 
-The brief doesn't settle these. The first four can put a wrong figure on the page and the fifth can
-lose work, so they need the owner's answer before a release.
+"How the prose is read" says where each rule about wording stops.
 
-1. **May the last course cut across the first?** A boundary that misses its start by a little often
-   does. It's allowed within the tolerance of the start, and gets an area, though the brief gives none
-   to an outline that crosses itself. Anywhere else it has no area, so a parcel that begins at a sharp
-   corner can be within tolerance and still get none.
-2. **Should a second parcel or an exception be refused?** The page reads one parcel. If the first
-   opens with `Commencing` or ends at the `true point of beginning`, it's taken for ties, and the area
-   is the second's. Refusing a second `Beginning at` would also refuse deeds that say it after their ties.
-3. **Should only known wordings be read?** Today words that the page doesn't know are prose, so a few
-   courses are misread, as "How the prose is read" lists. Refusing them all would refuse many sound
-   deeds until their prose was put in brackets.
-4. **Should figures in brackets always be checked against their words?** `one hundred twenty (210)
-   feet` is refused, but `one hundred twenty feet (210')` is 120 feet, since the brackets may hold what
-   an older deed said.
-5. **Is saving safe enough?** Undo is forgotten on a reload, on opening another parcel, and when
-   another tab saves anything, so words that were erased by mistake are then gone. A browser that's
-   killed can lose its last minute. Saved parcels that can't be read give way to the example with no
-   message, though a copy stays in the browser's storage. Keeping versions would mean a new saved format.
-6. **Should `120 inches` be a length?** It's refused as having no distance, so where it's a slip for
-   feet it gets no correction. Reading it would let the size of a pin pass for a length.
-7. **Do `point of commencement` and `starting point` mean the beginning?** Today they don't, so a
-   boundary that misses them is called unfinished, and is offered a closing course.
+1. **The last course may cut the first** within ten times the tolerance of the start. The gap still
+   has to be within the tolerance, and once the last course is drawn to the start, the two may share
+   only that.
+2. **A second parcel or an exception is refused,** and needs a description of its own.
+3. **Unknown words stay prose,** so a few courses are misread. The rule on which distance is the
+   length stays as it is, and so do the other limits below.
+4. **A length in words has to agree with its figure** in brackets, before its unit or just after it.
+5. **Saved parcels that can't be read are reported,** and their copy can be downloaded. Undo needn't
+   outlive a reload, a change of parcel or another tab's save. A browser that's killed can still lose
+   its last minute.
+6. **Inches alone aren't a length.** `120 inches` is refused as having no distance, and gets no
+   correction.
+7. **`Starting point` and `point of commencement` mean the beginning,** but the latter never ends ties.
 
 ## Using it
 
@@ -57,12 +48,13 @@ for a visit, and comes back for as long as the browser keeps a copy.
 | Bearings | `North 42 degrees East`, `N 42°15'30" E`, `N42-15-30E`, `S. 8½° W.`, `due West` |
 | Distances | `120 feet`, `120.00'`, `36.576 m`, `6 chains 25 links`, and yards and rods |
 | Numbers in words | `forty-two (42)`, `one hundred twenty and one half` |
-| Lists | One course to a line, bearing first, with no "thence" |
+| Lists | One course to a line, bearing first, with no "thence", and perhaps numbered |
 | Ties | `Beginning at … to the true point of beginning; thence …`, which isn't part of the boundary |
 
-It skips whatever is in brackets, and passing mentions such as "an oak bears N 10 E, 12 feet".
-That's done by the rules under "How the prose is read", so see that the right words are tinted.
-A course that's called a curve, an arc or a chord is refused, and azimuths aren't read.
+It skips whatever is in brackets, apart from a figure that repeats some words, and passing mentions
+such as "an oak bears N 10 E, 12 feet". That's done by the rules under "How the prose is read", so see
+that the right words are tinted. A course that's called a curve, an arc or a chord is refused, and
+azimuths aren't read.
 
 The slips that it tries, likeliest first, are:
 
@@ -86,19 +78,21 @@ N 10 E 12 feet from an oak`), nor a name (`Smith, E. Jones`, `northerly along Ma
 course's own is a course itself.
 
 A course is refused if it names a direction before its `to`, and would take its bearing from a `which
-bears` or `that bears` after it, as in `North to a wall which bears N 80 E, 120 feet`. `The north line`
-and `west of the wall` name no direction, and `parallel to` isn't the course's `to`. Other wordings, such
-as `North to a wall bearing N 80 E, 120 feet`, still take the wall's bearing. In the middle of a list, a
-line that has no length before its `which bears` isn't tinted, and is passed over.
+bears` or `that bears` after it, as in `North to a wall which bears N 80 E, 120 feet`. `The north
+line` and `west of the wall` name no direction, and `parallel to` isn't the course's `to`. Other
+wordings, such as `North to a wall bearing N 80 E, 120 feet`, still take the wall's bearing. In the
+middle of a list, a line that has no length before its `which bears` isn't tinted, and is passed over.
 
 **Which bearings are witness trees.** After a sighting or the word `witnessed` in the same course, or
 in the words about the first corner, a thing and its bearing that directly follow `by`, `and` or a
-comma are a sighting too, as in `and a pine N 5 W 20 feet`. So is `and by the wall North 70 feet`, unless
-`then`, `running` or `continuing` comes first to say that the boundary moves on. A thing begins with
-`a`, `an`, `another`, `the`, `said`, an owner, a count or a size in inches, or ends in a common marker
-such as `oak` or `pipe`. Just after `witnessed by` it needs none of these. `A line` isn't a thing, and
-nor is anything with `to` or `along` in it. In a list, a bearing that starts a line is the next course.
-A tree that's worded in any other way is still taken for a course.
+comma are a sighting too, as in `and a pine N 5 W 20 feet`. So is `and by the wall North 70 feet`,
+unless `then`, `running` or `continuing` comes first to say that the boundary moves on. A thing begins
+with `a`, `an`, `another`, `the`, `said`, an owner, a count or a size in inches, or ends in a common
+marker such as `oak` or `pipe`. Just after `witnessed by` it needs none of these. `A line` isn't a
+thing, and nor is anything with `to` or `along` in it. A bearing that starts a line is the next course
+once a list has begun, or if there's no `thence` at all, and otherwise is taken to have wrapped. A
+tree that's worded in any other way, or a second bearing with no thing before it, is still taken for a
+course.
 
 **Which distance is the length.** The tint, the table and any correction go by this one.
 
@@ -122,9 +116,9 @@ decide, it goes with the later if that's the longer, and otherwise the course is
 
 **Which courses are ties.** When a course arrives at the `true point of beginning` and more courses
 follow, the courses up to that first arrival are ties, whichever word opens the description. After
-`Commencing`, a plain `point of beginning` does too. A course that only passes that point, or ends
-`25 feet south of` it, hasn't arrived. Other names, such as `the real point of beginning`, count as
-plain. So do `starting point` and `point of commencement`, even after `true`, except that the latter never
+`Commencing`, a plain `point of beginning` does too. A course that only passes that point, or ends `25
+feet south of` it, hasn't arrived. Other names, such as `the real point of beginning`, count as plain.
+So do `starting point` and `point of commencement`, even after `true`, except that the latter never
 ends ties. `The starting point of a curve` is some other place, and `the start` and `the place of
 commencement` aren't known.
 
@@ -222,11 +216,13 @@ suggestion is checked on every search, by reading the whole corrected text again
 - Proved: there's none if any two sides share a point, apart from the corner where one ends and the
   next begins. The first and the last may also meet within ten times the tolerance of the start. Once
   the last is drawn to the start, as it is for the area, they may share only the start.
+- Proved: once a second parcel has been found, there's no gap, area or correction. Finding it is only
+  tested, partly on generated deeds.
 - Proved: the area is the sum that the method of double meridian distances gives. That's exact until
   it's made a float, and the change to square meters rounds it by less than one part in 10¹².
 - Only tested: that a sound outline isn't taken for a crossed one, and that the two courses named
   really do meet, against models that walk a grid and count pegs, and on generated triangles. So is the
-  change to square feet, acres and hectares.
+  change to square feet, acres and hectares, and how many decimals a gap is shown with.
 
 **A course's run north and east is right to a micrometer.** The rules above are about these runs.
 
@@ -242,9 +238,10 @@ suggestion is checked on every search, by reading the whole corrected text again
   that's left. With none or with several it's refused, and with several the search is given none of
   them to change. One with a sound bearing and one sound length is only refused for a curve, for
   a total that's promised and can't be read, or for a bearing that's found to be the corner's.
-- Only tested, partly on generated deeds: where each course starts and ends, finding its direction
-  and its distances, their sizes and what each one measures, and so that a width, an offset or a
-  point passed changes nothing. So are the rules for curves, ties, closing remarks and unclear numbers.
+- Only tested, partly on generated deeds: where each course starts and ends, finding its direction and
+  its distances, their sizes and what each one measures, and so that a width, an offset, a point
+  passed or a witness tree changes nothing. So are the rules for curves, a corner's bearing, lists,
+  ties, closing remarks and unclear numbers.
 
 **The closing course** is checked each time by reading the longer text. It's proved that one that's
 offered adds one course, leaves the others as they were, and ends within the tolerance. It may still
@@ -283,7 +280,8 @@ were. Saving the shelf, rescuing one that can't be read, and undo are only teste
 | desk, search, attention, screen | The page's state |
 | app, views/ | The markup and its styles |
 
-The page uses Stet's look, icons, panes, zoomable, data table, undo, menus and dialog. Two parts
+The page uses Stet's look, icons, panes, zoomable, data table, undo, menus and dialog. Three parts
 that might have fitted were left. `CodeField` doesn't wrap lines, which prose needs, so the editor
 is a textarea over a marked copy of its text. `widgets/shortcuts` ignores Ctrl+Z in a text field,
-which is the one place where this page needs it.
+which is the one place where this page needs it. A toast goes away when its button is pressed, and the
+notice of unreadable parcels has to stay.
