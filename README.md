@@ -49,16 +49,16 @@ for a visit, and comes back for as long as the browser keeps a copy.
 | Distances | `120 feet`, `120.00'`, `36.576 m`, `6 chains 25 links`, and yards and rods |
 | Numbers in words | `forty-two (42)`, `one hundred twenty and one half` |
 | Lists | One course to a line, bearing first, with no "thence", and perhaps numbered |
+| Curves | `thence along a curve to the right with a radius of 25 feet and a central angle of 90°` |
 | Ties | `Beginning at … to the true point of beginning; thence …`, which isn't part of the boundary |
 
 It skips whatever is in brackets, apart from a figure that repeats some words, and passing mentions
 such as "an oak bears N 10 E, 12 feet". That's done by the rules under "How the prose is read", so see
-that the right words are tinted. A course that's called a curve, an arc or a chord is refused, and
-azimuths aren't read.
+that the right words are tinted. Azimuths aren't read.
 
 The slips that it tries, likeliest first, are:
 
-1. East for west, north for south, or two neighboring digits swapped.
+1. East for west, north for south, left for right, or two neighboring digits swapped.
 2. A course written backward, a misplaced decimal point, or the wrong unit.
 3. Degrees, minutes or seconds that have traded places, or an extra digit.
 4. One wrong digit.
@@ -66,6 +66,34 @@ The slips that it tries, likeliest first, are:
 
 In a number such as `21½`, only the digits before the fraction are tried. A correction never puts a
 zero in front of a number that had none, except to make two digits in an angle, as in `05'`.
+
+Course numbers that would overlap on the drawing are left out until zooming makes room, but the
+likeliest correction's is always kept.
+
+## Curves
+
+A circular curve is read after `thence`, in ties too. It has a side, a radius, and one or more of a
+central angle, an arc and a chord, in any order. It may have a chord bearing.
+
+- **Size.** The central angle is the stated one, else the arc's, else the chord's, taken as at most
+  180°. It's over 0° and under 360°. With the radius it fixes the curve, and a stated arc or chord has
+  to be within the parcel's tolerance of that curve's.
+- **Direction.** A chord bearing sets it. Without one, the curve is tangent to the end of the course or
+  tie before it. It's refused if there's none, or if it's called non-tangent or has a radial bearing.
+- **Side.** It's `to the left` or `to the right`. Failing those, `concave easterly` picks the side that
+  puts the center more nearly east of the arc's middle, and the curve is refused if they fit equally.
+- **Straight courses.** One that only mentions a curve is straight. So is one that ends at a curve, and
+  what it says of the curve there belongs to the next course, if that's a curve.
+- **Refusals.** A curve is refused, with the reason, if it lacks something, can't exist, has two values
+  for one figure, or has a bearing or a distance that can't be placed.
+- **Area and crossing.** The area is that of the chords, with each curve's segment added or taken away.
+  Crossing goes by the arcs, and so does the length of the courses. Two courses can enclose an area if
+  one is a curve.
+- **Corrections.** The slips are tried on a curve's figures, also when they disagree. A correction
+  changes one course's words, though tangent curves after it may swing with it.
+- **What's shown.** A curve is one course, drawn as an arc with its radius and length. In the table and
+  its download, its bearing and distance are its chord's, and there are columns for side, radius, arc
+  and central angle only when there's a curve.
 
 ## How the prose is read
 
