@@ -8,7 +8,8 @@ const whole = 10_000  // The units in a Figure of 1.
 const second = whole
 const minute = 60 * second
 const degree = 60 * minute
-const right_angle = 90 * degree
+pub const right_angle = 90 * degree
+pub const full_turn = 4 * right_angle
 
 pub type Impossible =
   | negative
@@ -119,6 +120,39 @@ fn decimals(fraction: Int) -> Text {
   ".{fraction.zero_pad(4)}"
 }
 
+// A curve's central angle, in the same ticks as an Angle.
+pub data Sweep { ticks: Int } where 0 < ticks < full_turn
+
+// It's none unless it's over 0° and under 360°. Its minutes and seconds are as strict as an Angle's.
+pub fn Sweep.of(degrees: Figure, minutes: Figure, seconds: Figure) -> Sweep? fails Impossible {
+  spec written = degrees.units * 3600 + minutes.units * 60 + seconds.units
+  spec is_possible =
+    degrees >= 0 and 0 <= minutes < 60 and 0 <= seconds < 60 and 0 < written < 360 * 3600 * 10_000
+  spec is_plain = degrees.units % 10_000 == 0 and minutes.units % 10_000 == 0
+  claim if succeeds and result is some(sweep) { is_possible and sweep.ticks == written }
+  claim if is_possible and is_plain { succeeds and result is not none }
+
+  if not (0 <= degrees < 360) { return none }
+  quarters = degrees.units / (90 * whole)
+  rest = Angle.of(Figure.units(degrees.units % (90 * whole)), minutes, seconds)
+  Sweep.checked(quarters * right_angle + rest.ticks)
+}
+
+pub fn Sweep.nearest(radians: F64) -> Sweep? {
+  Sweep.checked(try (radians.to_degrees() * F64(degree)).round().to_int())
+}
+
+fn Sweep.checked(ticks: Int) -> Sweep? {
+  if 0 < ticks < full_turn { Sweep { ticks } } else { none }
+}
+
+pub fn Sweep.radians(self) -> F64 { (F64(@ticks) / F64(degree)).to_radians() }
+
+// Such as 286°15'37".
+pub fn Sweep.label(self) -> Text {
+  "{@ticks / degree}{Angle { ticks: @ticks % degree }.label().trim_prefix("0")}"
+}
+
 // A figure with no zeros at the end of its fraction.
 pub fn shortest(figure: Figure) -> Text { "{figure}".without_trailing_zeros() }
 
@@ -147,6 +181,24 @@ pub fn Bearing.due(point: Compass) -> Bearing {
     Bearing { from: point, angle: Angle { ticks: 0 }, toward: :east }
   } else {
     Bearing { from: :north, angle: Angle { ticks: right_angle }, toward: point }
+  }
+}
+
+// The ticks clockwise from north.
+pub fn Bearing.azimuth(self) -> Int {
+  from_north = if @from == :north { @angle.ticks } else { 2 * right_angle - @angle.ticks }
+  if @toward == :east { from_north } else { -from_north }
+}
+
+pub fn Bearing.at_azimuth(ticks: Int) -> Bearing {
+  claim (result.azimuth() - ticks) % full_turn == 0
+
+  clockwise = ticks.floor_mod(full_turn)
+  from_north = min(clockwise, full_turn - clockwise)
+  Bearing {
+    from: if from_north <= right_angle { :north } else { :south },
+    angle: Angle { ticks: min(from_north, 2 * right_angle - from_north) },
+    toward: if clockwise == from_north { :east } else { :west },
   }
 }
 

@@ -1,5 +1,6 @@
-// A course is one leg of a boundary: a bearing and a length.
+// A course is one leg of a boundary: a bearing and a length, which for a curve are its chord's.
 import ./bearing { Angle, Bearing, Figure }
+import ./curve { Curve }
 import ./plane { Point }
 
 pub const max_length = 1_000_000_000_000
@@ -27,7 +28,16 @@ pub fn Unit.times(self, amount: Figure) -> i128 {
   (i128(amount.units) * @micrometers + 5000) / 10_000
 }
 
-pub data Course { bearing: Bearing, length: Length }
+pub data Course { bearing: Bearing, length: Length, curve: Curve? = none }
+
+// How far it is along the ground, which for a curve is its arc.
+pub fn Course.distance(self) -> Int { @curve?.arc() else @length }
+
+// The azimuth that it has at its end.
+pub fn Course.last_heading(self) -> Int {
+  turn = @curve?.turn() else 0
+  @bearing.azimuth() + turn - turn / 2
+}
 
 // How far the course goes east and north, which surveyors call its departure and its latitude.
 // This is the only place where a description is rounded by way of floats.

@@ -1,0 +1,132 @@
+// Circular curves, and how the figures that a description gives for one make it a course.
+import ./bearing { Bearing, Sweep, full_turn, right_angle }
+import ./course { Course, Length }
+
+// The way that it turns, for someone who's walking along it.
+pub table Side | clockwise: Int {
+  left         | -1
+  right        | 1
+}
+
+// `is_tangent` says that its direction came from the course before it, and `is_angle_stated` that
+// its sweep didn't come from an arc or a chord.
+pub data Curve { side: Side, radius: Length, sweep: Sweep, is_tangent: Bool, is_angle_stated: Bool }
+
+// How far it turns clockwise, in ticks.
+pub fn Curve.turn(self) -> Int { @side.clockwise * @sweep.ticks }
+
+pub fn Curve.arc(self) -> Int { arc_of(@radius, @sweep) }
+
+fn arc_of(radius: Length, sweep: Sweep) -> Int {
+  (F64(radius) * sweep.radians()).round().to_int_clamped(0, 7 * radius)
+}
+
+fn chord_of(radius: Length, sweep: Sweep) -> Int {
+  (2.0 * F64(radius) * (sweep.radians() / 2.0).sin()).round().to_int_clamped(0, 2 * radius)
+}
+
+// What's said of a curve. `concave` is the azimuth from the middle of its arc toward its center.
+pub data Figures {
+  side: Side? = none,
+  concave: Int? = none,
+  radius: Length? = none,
+  angle: Sweep? = none,
+  arc: Length? = none,
+  chord: Length? = none,
+  chord_bearing: Bearing? = none,
+  is_non_tangent: Bool = false,
+}
+
+pub type Measure = arc | chord
+pub data Mismatch { measure: Measure, stated: Int, computed: Int }
+
+// Why some figures make no course.
+pub type Flaw =
+  | no_radius
+  | no_side
+  | no_size
+  | angle_out_of_range
+  | arc_out_of_range
+  | chord_out_of_range
+  | chord_over_diameter
+  | disagrees(Mismatch)
+  | non_tangent
+  | nothing_before
+  | either_side
+
+// The course is a curve with every one of these figures, its arc and chord to within the tolerance.
+pub spec fn Figures.agree_with(self, course: Course, tolerance: Int) -> Bool {
+  course.curve is some(curve)
+    and @radius == curve.radius
+    and course.length == chord_of(curve.radius, curve.sweep)
+    and (@side is none or @side == curve.side)
+    and (@angle is none or @angle == curve.sweep)
+    and (@chord_bearing is none or @chord_bearing == course.bearing)
+    and (if @arc is some(arc) { (arc - course.distance()).abs() <= tolerance })
+    and (if @chord is some(chord) { (chord - course.length).abs() <= tolerance })
+}
+
+// `heading` is the azimuth at the end of the course before, if there is one.
+pub fn Figures.course(self, heading: Int?, tolerance: Int) -> Course fails Flaw {
+  claim if succeeds { @agree_with(result, tolerance) }
+  claim if succeeds and @chord_bearing is none {
+    not @is_non_tangent
+      and heading is some(before)
+      and result.curve is some(curve)
+      and (result.last_heading() - before - curve.turn()) % full_turn == 0
+  }
+
+  radius = @radius else fail :no_radius
+  if @side is none and @concave is none { fail :no_side }
+  sweep = @sweep(radius)
+  chord = chord_of(radius, sweep)
+  compare(:arc, @arc, arc_of(radius, sweep), tolerance)
+  compare(:chord, @chord, chord, tolerance)
+  length = Length.of(chord) else fail :chord_out_of_range
+
+  (left, right) = (@chord_for(:left, sweep, heading), @chord_for(:right, sweep, heading))
+  side = @side else concave_side(@concave else never, left, right)
+  (is_tangent, is_angle_stated) = (@chord_bearing is none, @angle is not none)
+  Course {
+    bearing: if side == :left { left } else { right },
+    length,
+    curve: Curve { side, radius, sweep, is_tangent, is_angle_stated },
+  }
+}
+
+fn Figures.sweep(self, radius: Length) -> Sweep fails Flaw {
+  if @angle is some(stated) { return stated }
+  if @arc is some(arc) {
+    return Sweep.nearest(F64(arc) / F64(radius)) else fail :arc_out_of_range
+  }
+
+  chord = @chord else fail :no_size
+  if chord > 2 * radius { fail :chord_over_diameter }
+  Sweep.nearest(2.0 * (F64(chord) / F64(2 * radius)).asin()) else fail :chord_out_of_range
+}
+
+fn compare(measure: Measure, given: Length?, computed: Int, tolerance: Int) fails Flaw {
+  if given is some(stated) and (stated - computed).abs() > tolerance {
+    fail :disagrees(Mismatch { measure, stated, computed })
+  }
+}
+
+// The chord's bearing, if the curve turns to this side.
+fn Figures.chord_for(self, side: Side, sweep: Sweep, heading: Int?) -> Bearing fails Flaw {
+  if @chord_bearing is some(stated) { return stated }
+  if @is_non_tangent { fail :non_tangent }
+  Bearing.at_azimuth((heading else fail :nothing_before) + side.clockwise * sweep.ticks / 2)
+}
+
+// From the middle of an arc, its center is square to its chord, on the side that it turns to.
+fn concave_side(concave: Int, left: Bearing, right: Bearing) -> Side fails Flaw {
+  left_miss = ticks_between(concave, left.azimuth() - right_angle)
+  right_miss = ticks_between(concave, right.azimuth() + right_angle)
+  if left_miss == right_miss { fail :either_side }
+  if left_miss < right_miss { :left } else { :right }
+}
+
+fn ticks_between(first: Int, second: Int) -> Int {
+  clockwise = (second - first).floor_mod(full_turn)
+  min(clockwise, full_turn - clockwise)
+}
