@@ -17,6 +17,16 @@ pub fn Curve.turn(self) -> Int { @side.clockwise * @sweep.ticks }
 
 pub fn Curve.arc(self) -> Int { arc_of(@radius, @sweep) }
 
+// Twice the area between the arc and its chord, in square micrometers. It's negative for a curve to
+// the right, as the area of a ring that goes clockwise is.
+pub fn Curve.doubled_segment(self) -> i128 {
+  claim if @side == :left { result >= 0 } else { result <= 0 }
+
+  share = ((@sweep.radians() - @sweep.radians().sin()) * 1e18).to_int_clamped(low: 0)
+  area = (i128(@radius) * @radius).mul_div(share, 1_000_000_000_000_000_000, :floor)
+  -@side.clockwise * (area else panic("no radius is that long"))
+}
+
 fn arc_of(radius: Length, sweep: Sweep) -> Int {
   (F64(radius) * sweep.radians()).round().to_int_clamped(0, 7 * radius)
 }

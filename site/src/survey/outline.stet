@@ -1,8 +1,9 @@
 // The figure that some courses trace, and whether it has an area.
 import ./course { Course }
+import ./edge { Edge }
 import ./plane { Line, Point, origin }
 
-// Each side is its course, laid down where the one before it ended.
+// Each side is its course, or a curve's chord, laid down where the one before it ended.
 pub type Outline { pub readonly courses: List<Course>, pub readonly sides: List<Line> }
   claim @sides.size == @courses.size
   claim every i, side in @sides {
@@ -43,11 +44,18 @@ proof fn adds_up(outline: Outline, last: Size) {
   if last > 0 { adds_up(outline, last - 1) }
 }
 
-pub fn Outline.perimeter(self) -> Int { @courses.sum(course => course.length) }
+pub fn Outline.perimeter(self) -> Int { @courses.sum(course => course.distance()) }
 
-// It takes three courses to go around anything. The tolerance is in micrometers.
+pub fn Outline.has_curve(self) -> Bool { @courses.any(course => course.curve is not none) }
+
+// It takes three courses to go around anything, or two if one is a curve.
+pub fn Outline.could_enclose(self) -> Bool {
+  @sides.size >= (if @has_curve() { 2 } else { 3 })
+}
+
+// The tolerance is in micrometers.
 pub fn Outline.closes(self, tolerance: Int) -> Bool {
-  @sides.size >= 3 and @end().is_within(tolerance)
+  @could_enclose() and @end().is_within(tolerance)
 }
 
 // The sides, with the last one drawn to the start. These are what an area is measured from.
@@ -63,6 +71,23 @@ pub fn Outline.ring(self) -> List<Line> {
   ring
 }
 
+// The sides, with each curve's arc in place of its chord.
+pub fn Outline.edges(self) -> List<Edge> { @edges_along(@sides) }
+
+fn Outline.ring_edges(self) -> List<Edge> { @edges_along(@ring()) }
+
+fn Outline.edges_along(self, chords: [Line]) -> List<Edge> {
+  require chords.size == @courses.size
+  claim result.size == chords.size
+  claim every i, it in result {
+    it.chord == chords[i] and it.is_arc == (@courses[i].curve is not none)
+  }
+
+  var edges = List<Edge>()
+  for i, chord in chords { edges.push(Edge(chord, @courses[i].curve)) }
+  edges
+}
+
 // Two sides that run into each other, by their positions.
 pub data Crossing { first: Size, second: Size }
 
@@ -72,23 +97,25 @@ pub type Verdict = open | crossed(Crossing) | closed(square_meters: F64)
 
 pub fn Outline.verdict(self, tolerance: Int) -> Verdict {
   spec miss = @end()
+  spec has_enough =
+    @sides.size >= 3 or (@sides.size == 2 and @courses.any(it => it.curve is not none))
   spec is_shut =
-    @sides.size >= 3 and miss.east * miss.east + miss.north * miss.north <= tolerance * tolerance
+    has_enough and miss.east * miss.east + miss.north * miss.north <= tolerance * tolerance
   claim (result is :open) == not is_shut
   claim (result is :closed(_))
-    == (is_shut and is_simple(@sides, tolerance) and is_simple(@ring(), tolerance))
+    == (is_shut and is_simple(@edges(), tolerance) and is_simple(@ring_edges(), tolerance))
   claim if result is :closed(area) { identical(area, square_meters(F64(@doubled_area().abs()))) }
   claim if result is :crossed(it) {
     it.first < it.second < @sides.size
-      and (clash(@sides, it.first, it.second, tolerance)
-        or clash(@ring(), it.first, it.second, tolerance))
+      and (clash(@edges(), it.first, it.second, tolerance)
+        or clash(@ring_edges(), it.first, it.second, tolerance))
   }
 
   if not @closes(tolerance) { return :open }
 
   // Drawing the last side to the start moves it a little, which could hide a crossing or make one.
-  if find_crossing(@sides, tolerance) is some(crossing) { return :crossed(crossing) }
-  if find_crossing(@ring(), tolerance) is some(crossing) { return :crossed(crossing) }
+  if find_crossing(@edges(), tolerance) is some(crossing) { return :crossed(crossing) }
+  if find_crossing(@ring_edges(), tolerance) is some(crossing) { return :crossed(crossing) }
   :closed(square_meters(F64(@doubled_area().abs())))
 }
 
@@ -97,25 +124,45 @@ const tolerances_to_cut = 10
 
 // Neighbors share a corner, so they only clash if one runs back along the other. The last
 // side may miss its corner with the first, and so cut across that, but only close to the start.
-fn clash(sides: [Line], first: Size, second: Size, tolerance: Int) -> Bool {
+fn clash(sides: [Edge], first: Size, second: Size, tolerance: Int) -> Bool {
   require first < second < sides.size
 
-  if second == first + 1 { return sides[first].is_retraced_by(sides[second]) }
-  if first == 0 and second == sides.size - 1 {
-    return sides[second].is_retraced_by(sides[first])
-      or sides[second].crosses_beyond(sides[first], i128(tolerance) * tolerances_to_cut)
+  if sides[first].is_arc or sides[second].is_arc {
+    return arc_clash(sides, first, second, tolerance) is not none
   }
 
-  sides[first].meets(sides[second])
+  (a, b) = (sides[first].chord, sides[second].chord)
+  if second == first + 1 { return a.is_retraced_by(b) }
+  if first == 0 and second == sides.size - 1 {
+    return b.is_retraced_by(a) or b.crosses_beyond(a, i128(tolerance) * tolerances_to_cut)
+  }
+
+  a.meets(b)
 }
 
-spec fn is_simple(sides: [Line], tolerance: Int) -> Bool {
+// Where two sides clash, if one is an arc. An arc can also come round to cut its neighbor.
+fn arc_clash(sides: [Edge], first: Size, second: Size, tolerance: Int) -> Point? {
+  (a, b) = (sides[first], sides[second])
+  (are_next, are_ends) = (second == first + 1, first == 0 and second == sides.size - 1)
+  if are_ends and b.chord.to == origin {
+    return (if are_next {
+      a.contacts_between_corners(b)
+    } else {
+      b.contacts_past_corner(a)
+    }).first()
+  }
+
+  contacts = if are_next { a.contacts_past_corner(b) } else { a.contacts(b) }
+  contacts.first_where(it => not (are_ends and it.is_within(tolerance * tolerances_to_cut)))
+}
+
+spec fn is_simple(sides: [Edge], tolerance: Int) -> Bool {
   every second in 0..sides.size {
     every first in 0..second { not clash(sides, first, second, tolerance) }
   }
 }
 
-fn find_crossing(sides: [Line], tolerance: Int) -> Crossing? {
+fn find_crossing(sides: [Edge], tolerance: Int) -> Crossing? {
   claim (result is none) == is_simple(sides, tolerance)
   claim if result is some(found) {
     found.first < found.second < sides.size and clash(sides, found.first, found.second, tolerance)
@@ -136,9 +183,17 @@ spec fn doubled_strip(side: Line) -> Int {
   (side.from.east + side.to.east) * (side.to.north - side.from.north)
 }
 
-// This is the shoelace formula, in square micrometers. It's negative for a ring that goes
-// clockwise.
+// In square micrometers. It's negative for a ring that goes clockwise.
 fn Outline.doubled_area(self) -> i128 {
+  claim result == @ring().sum(doubled_strip) + @courses.sum(doubled_segment)
+
+  @doubled_area_of_chords() + @courses.sum(doubled_segment)
+}
+
+fn doubled_segment(course: Course) -> i128 { course.curve?.doubled_segment() else 0 }
+
+// This is the shoelace formula.
+fn Outline.doubled_area_of_chords(self) -> i128 {
   claim result == @ring().sum(doubled_strip)
 
   ring = @ring()
@@ -165,9 +220,10 @@ fn square_meters(doubled_area: F64) -> F64 {
 
 pub fn Outline.is_clockwise(self) -> Bool { @doubled_area() <= 0 }
 
-// The harm to rule out is an area for a boundary whose sides share a point that they shouldn't.
-// `share_a_point` knows nothing of how crossings are found. A side may share its end with the next,
-// and the last may come to the first anywhere within ten times the tolerance of the start.
+// The harm to rule out is an area for a boundary whose straight sides share a point that they
+// shouldn't. `share_a_point` knows nothing of how crossings are found. A side may share its end
+// with the next, and the last may come to the first anywhere within ten times the tolerance of the
+// start.
 pub proof fn no_area_for_a_crossing(
   outline: Outline,
   tolerance: Int,
@@ -178,6 +234,7 @@ pub proof fn no_area_for_a_crossing(
   steps: Int,
 ) {
   require first < second < outline.sides.size
+  require outline.courses[first].curve is none, outline.courses[second].curve is none
   require plane.share_a_point(
     outline.sides[first],
     outline.sides[second],
@@ -213,6 +270,7 @@ pub proof fn no_area_for_a_crossed_ring(
   steps: Int,
 ) {
   require first < second < outline.ring().size
+  require outline.courses[first].curve is none, outline.courses[second].curve is none
   require plane.share_a_point(
     outline.ring()[first],
     outline.ring()[second],

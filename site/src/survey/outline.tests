@@ -237,7 +237,7 @@ test "a crossing that's only made by drawing the last course to the start has no
     due(:north, 300), due(:east, 100), due(:south, 301), due(:east, 100), due(:north, 200),
     due(:east, 100), due(:south, 201), due(:west, 300),
   ]
-  expect find_crossing(Outline(courses).sides, 3 * centimeter) is none
+  expect find_crossing(Outline(courses).edges(), 3 * centimeter) is none
   expect judge(courses) is :crossed(Crossing { second: 7, .. })
 }
 

@@ -29,7 +29,7 @@ pub data Line { from: Point, to: Point }
 
 // Corners are rounded, so one that should lie on a line may miss it by a few micrometers. Anything
 // this close counts as touching.
-const hair = 100
+pub const hair = 100
 
 // This is positive if the point is to the left of the line, and zero if it's in line with it.
 fn Line.turn(self, point: Point) -> i128 {
@@ -42,14 +42,14 @@ fn Line.has_on_one_side(self, other: Line) -> Bool {
   (first > 0 and second > 0) or (first < 0 and second < 0)
 }
 
-fn are_ranges_near(a: Int, b: Int, c: Int, d: Int) -> Bool {
-  min(a, b) - hair <= max(c, d) and min(c, d) - hair <= max(a, b)
+fn are_ranges_near(a: Int, b: Int, c: Int, d: Int, margin: Int) -> Bool {
+  min(a, b) - margin <= max(c, d) and min(c, d) - margin <= max(a, b)
 }
 
-// Whether the boxes around the two lines come within a hair of each other.
-fn Line.is_near(self, other: Line) -> Bool {
-  are_ranges_near(@from.east, @to.east, other.from.east, other.to.east)
-    and are_ranges_near(@from.north, @to.north, other.from.north, other.to.north)
+// Whether the boxes around the two lines come within a margin of each other.
+pub fn Line.is_near(self, other: Line, margin: Int = hair) -> Bool {
+  are_ranges_near(@from.east, @to.east, other.from.east, other.to.east, margin)
+    and are_ranges_near(@from.north, @to.north, other.from.north, other.to.north, margin)
 }
 
 pub fn Line.touches(self, point: Point) -> Bool {
