@@ -1,5 +1,6 @@
 // Reads a whole description into its calls. A call is a course as it's written.
 import ./beginning { Destination }
+import ./curve_words { goes_on_to_curve, mentions_curve, runs_along }
 import ./direction { Direction }
 import ./garbled
 import ./leads
@@ -284,7 +285,7 @@ fn call_without_direction(passage: [Token], follows_thence: Bool) -> Call {
     clause,
     phrase: clause,
     parts: [],
-    reading: :refused(if mentions_curve(passage) { :curve } else { problem }),
+    reading: :refused(if runs_along(passage) { :curve } else { problem }),
     follows_thence,
     destination: beginning.destination(passage, 0),
     source: proof_only(none),
@@ -305,7 +306,7 @@ fn read_call(words: [Token], lead: Direction, start: Size, end: Size) -> Call {
     clause: span_of(words[start..end]),
     phrase: span_of(words[first..next]),
     parts: lead.phrase.parts + (length?.parts else []),
-    reading: if mentions_curve(words[start..corner]) or goes_on_to_curve(words[corner..end]) {
+    reading: if runs_along(words[start..corner]) or goes_on_to_curve(words[corner..end]) {
       :refused(:curve)
     } else if leads.belongs_to_corner(words, start, lead) {
       :refused(:two_directions)
@@ -327,20 +328,3 @@ fn course_of(heading: Phrase<Bearing>, distance: Phrase<Length>?) -> Reading<Cou
 }
 
 fn span_of(words: [Token]) -> Span { words[0].span.join(words[words.size - 1].span) }
-
-fn mentions_curve(words: [Token]) -> Bool {
-  words.any(
-    token => token.word is "curve" | "curves" | "curved" | "curving" | "arc" | "chord" | "radius"
-  )
-}
-
-// As in "to a pin, along a curve", where the words are about the course again after the comma.
-fn goes_on_to_curve(words: [Token]) -> Bool {
-  claim if result { mentions_curve(words) }
-
-  any at in 1..words.size {
-    words[at - 1].word is "," | "and"
-      and words[at].word is "along" | "curving"
-      and mentions_curve(words[at..min(at + 3, words.size)])
-  }
-}

@@ -284,6 +284,37 @@ test "a straight course can still end at a curve" {
   expect_drawn("thence N 42 E 120 feet to {corner}", ["N 42 E 120"])
 }
 
+test "a course that only mentions a curve is straight" {
+  mention = each(
+    "tangent to said curve",
+    "leaving said curve",
+    "departing from the last described curve",
+    "not tangent to said curve",
+    "along a line tangent with said arc",
+    "along a radial line of said curve",
+    "on a radius of said curve",
+    "leaving said curve having a radius of 300 feet",
+    "to the beginning of a curve",
+    "to a point on a curve to the left having a radius of 300 feet",
+  )
+  text = each("#, N 42 E 120 feet", "N 42 E, #, 120 feet", "N 42 E 120 feet #")
+  expect_drawn("thence {text.replace("#", mention)}", ["N 42 E 120"])
+}
+
+test "a course that mentions one curve and follows another is never drawn straight" {
+  way = each(
+    "tangent to said curve, along a curve",
+    "tangent to the last course on a curve",
+    "leaving the road on a curve",
+    "leaving said curve on a radius of 25 feet",
+    "to a pin along a curve",
+    "to a pin, on a curve",
+    "to the left on a curve",
+    "along the arc of said curve",
+  )
+  expect_refused("thence {way}, N 42 E 120 feet")
+}
+
 test "a course that comes after a witness tree is still a course" {
   set_time_limit(120s)
   witness = each(

@@ -1,0 +1,125 @@
+// The words that tell a course along a curve from one that only mentions a curve.
+import ./tokens { Token, skip, skip_back, word_at }
+
+// With no limit on how far back to look, the time to read a course would grow as its size squared.
+const reach = 200
+
+const before_a_curve: List<Str> = [
+  "-", "a", "above", "aforesaid", "an", "compound", "described", "last", "mentioned", "non",
+  "preceding", "previous", "reverse", "said", "tangent", "that", "the", "this",
+]
+
+pub fn mentions_curve(words: [Token]) -> Bool {
+  words.any(
+    token => token.word is "curve" | "curves" | "curved" | "curving" | "arc" | "chord" | "radius"
+  )
+}
+
+// As in "to a pin, along a curve", where the words are about the course again after the comma.
+pub fn goes_on_to_curve(words: [Token]) -> Bool {
+  claim if result { mentions_curve(words) }
+
+  any at in 1..words.size {
+    words[at - 1].word is "," | "and"
+      and words[at].word is "along" | "curving"
+      and mentions_curve(words[at..min(at + 3, words.size)])
+  }
+}
+
+// A curve is the course's own, unless it's worded as one that the course leaves or comes to.
+pub fn runs_along(words: [Token]) -> Bool {
+  claim if result { mentions_curve(words) }
+
+  mentions_curve(words) and any at in 0..words.size {
+    match words[at].word {
+      "curve" | "curves" | "curved" => not is_only_mentioned(words, at)
+      "arc" | "radius" => not is_only_mentioned(words, at) and not is_of_another_curve(words, at)
+      "curving" | "chord" => true
+      else => false
+    }
+  }
+}
+
+fn is_curve(word: Str) -> Bool { word is "curve" | "curvature" | "arc" }
+
+// As in "tangent to said curve", "along a radial line of said curve" and "to a point on a curve".
+fn is_only_mentioned(words: [Token], at: Size) -> Bool {
+  before = skip_back(words, at, before_a_curve) - 1
+  match word_at(words, before) {
+    "to" | "from" | "leaving" | "departing" => true
+    "with" if word_at(words, before - 1) == "tangent" => true
+    "of" if is_line(words, before - 1) => true
+    else => follows_corner(words, at, across_commas: false)
+  }
+}
+
+fn is_line(words: [Token], at: Int) -> Bool {
+  word_at(words, if word_at(words, at) == "line" { at - 1 } else { at })
+    is "tangent" | "radial" | "radius"
+}
+
+// Whether the words from a "to" up to `at` are all about where the course ends.
+fn follows_corner(words: [Token], at: Size, across_commas: Bool) -> Bool {
+  for i in reverse max(at - reach, 0)..at {
+    if is_corner(words, i) { return true }
+    word = words[i].word
+    starts_anew = words[i].starts_line or word_at(words, i - 1) is "and" | "then"
+    if goes_along(word)
+        or word == ";"
+        or (word == "," and not across_commas)
+        or (word is "on" | "with" | "by" and starts_anew) {
+      break
+    }
+  }
+
+  false
+}
+
+fn goes_along(word: Str) -> Bool { word is "along" | "around" | "following" | "curving" }
+
+// Whether the word at `at` is about a curve that the course only leaves or comes to.
+pub fn is_of_another_curve(words: [Token], at: Size) -> Bool {
+  // In "a 25 foot radius curve" and "a radius of said curve", the curve comes second.
+  ahead = skip(words, at + 1, ["of", "said"])
+  last = if word_at(words, ahead) == "curve" { ahead } else { at - 1 }
+  for i in reverse max(at - reach, 0)..last + 1 {
+    if goes_along(words[i].word) or words[i].word == "on" { break }
+    if is_curve(words[i].word)
+        and (is_only_mentioned(words, i) or follows_corner(words, i, across_commas: true)) {
+      return true
+    }
+
+    if words[i].word == "curve" { break }
+  }
+
+  false
+}
+
+// Whether the word at `at` is the "to" that says where a course ends.
+fn is_corner(words: [Token], at: Size) -> Bool {
+  words[at].word == "to"
+    and not is_line(words, at - 1)
+    and word_at(words, at - 1) is not "adjacent" | "angle" | "angles" | "bearing" | "concave"
+      | "equal" | "parallel" | "perpendicular"
+    and not is_side(words, at + 2)
+}
+
+// As in "to the left" and "curving right", but not "to the right of way" or "to the left bank".
+pub fn is_side(words: [Token], at: Size) -> Bool {
+  if word_at(words, at) is not "left" | "right" { return false }
+  after = skip(words, at + 1, ["-", "hand"])
+  if is_curve(word_at(words, after)) { return true }
+
+  before = word_at(words, at - 1)
+  is_turn = is_curve(before)
+    or before is "curves" | "curving"
+    or (before == "the" and word_at(words, at - 2) == "to" and word_at(words, at - 3) != "convex")
+  is_place = match word_at(words, after) {
+    "bank" | "edge" | "line" | "shore" | "side" => true
+    "of" => not words[after..min(after + 6, words.size)].any(it => it.word == "radius")
+      or word_at(words, skip(words, after + 1, ["-"])) == "way"
+    else => false
+  }
+
+  is_turn and not is_place
+}
