@@ -1,8 +1,13 @@
 // What the page says about a description that isn't right yet.
+import ./figures { System }
 import ./prose/corrections
 import ./prose/description { Description }
 import ./prose/phrase { Problem }
+import ./prose/statements { Kind }
 import ./prose/tokens { Span }
+import ./survey/curve { Flaw }
+import ./survey/plane { Point }
+import ./tolerance { Tolerance }
 
 pub table explain(problem: Problem) -> Str {
   :impossible(:over_90_degrees) => "A bearing can't be more than 90 degrees."
@@ -17,7 +22,26 @@ pub table explain(problem: Problem) -> Str {
   :two_directions               => "It has a direction, and then the bearing of what it ends at. Write its own bearing in full, or put the other in brackets."
   :length_first                 => "In a list, write each bearing before its distance."
   :stray_line                   => "This line has a distance, but no bearing that can be read. Give it one, or put the line in brackets if it isn't a course."
-  :curve                        => "Curves can't be drawn. Write this as one or more straight courses."
+  :curve                        => "A curve needs a “thence” of its own."
+  :flawed(:no_radius) => "Give the curve a radius, as in “a radius of 25 feet”."
+  :flawed(:no_side) => "Give the curve a side, as in “to the left” or “concave easterly”."
+  :flawed(:no_size) => "Give the curve a central angle, an arc length or a chord length."
+  :flawed(:angle_out_of_range) => "A central angle has to be over 0° and under 360°."
+  :flawed(:arc_out_of_range) => "Its arc would go all the way round a circle of that radius."
+  :flawed(:chord_out_of_range) => "Its chord would be under a millimeter or over 1,000 kilometers."
+  :flawed(:chord_over_diameter) => "A chord can't be longer than twice the radius."
+  :flawed(:disagrees(_)) => "Its figures disagree."
+  :flawed(:non_tangent) => "A curve that's non-tangent or has a radial bearing needs a chord bearing."
+  :flawed(:nothing_before) => "There's no course before this curve for it to be tangent to, so give it a chord bearing."
+  :flawed(:either_side) => "The way that it's concave fits both sides equally. Say “to the left” or “to the right”."
+  :two_values(:side | :concave) => "It has two different sides."
+  :two_values(:radius) => "It has two different radii."
+  :two_values(:angle) => "It has two different central angles."
+  :two_values(:arc) => "It has two different arc lengths. A distance with no label counts as one."
+  :two_values(:chord) => "It has two different chord lengths."
+  :two_values(_) => "It has two different chord bearings."
+  :unplaced => "It has a bearing, an angle or a distance that can't be placed. Give each of the curve's figures its label and its unit, and put any other in brackets."
+  :waiting => "It's tangent to a course that's refused."
   :broken_direction             => "Write the whole bearing, as in North 42°15' East."
   :no_direction                 => "Give it a bearing, such as North 42 degrees East."
   :no_distance                  => "Give it a distance with a unit, such as 120 feet."
@@ -25,10 +49,19 @@ pub table explain(problem: Problem) -> Str {
 
 pub data Refusal { key name: Text, problem: Problem, phrase: Span }
 
+pub fn Refusal.reason(self, system: System, tolerance: Tolerance) -> Text {
+  :flawed(:disagrees(it)) = @problem else return explain(@problem)
+  (stated, computed) = (system.length(F64(it.stated)), system.length(F64(it.computed)))
+  miss = system.gap(Point { east: it.stated - it.computed, north: 0 }, tolerance)
+  "{explain(@problem)} The {it.measure.name} is given as {stated}, but the other figures make it {computed}, which is {miss} off."
+}
+
+// A curve that's only waiting for the course before it has no fault of its own.
 pub fn refusals(found: Description) -> List<Refusal> {
   var all = List<Refusal>()
   for (kind, calls) in [("Tie", found.ties), ("Course", found.calls)] {
     for index, call in calls {
+      if call.problem() == :waiting { continue }
       all.push(Refusal {
         name: "{kind} {index + 1}",
         problem: call.problem() else continue,

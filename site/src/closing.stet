@@ -11,7 +11,7 @@ pub data Closing { phrase: Text, text: Text }
 // Its figures are rounded, so it's read back, and is only offered if it does close the boundary.
 pub fn propose(text: Str, reviewed: Review, tolerance: Int) -> Closing? {
   claim if result is some(offer) {
-    after = description.read(offer.text)
+    after = description.read(offer.text, tolerance)
     courses = courses_of(after.calls)
     after.is_readable()
       and courses.size == reviewed.outline.courses.size + 1
@@ -25,7 +25,7 @@ pub fn propose(text: Str, reviewed: Review, tolerance: Int) -> Closing? {
   space = if written.has('\n') { "\n" } else { " " }
   longer = "{written};{space}thence {phrase} to the point of beginning."
 
-  after = description.read(longer)
+  after = description.read(longer, tolerance)
   (earlier, courses) = (reviewed.outline.courses, courses_of(after.calls))
   is_extended = courses.size == earlier.size + 1 and courses[..earlier.size] == earlier
   if is_extended and after.is_readable() and Outline(courses).closes(tolerance) {

@@ -20,3 +20,12 @@ pub fn area(tab: BrowserTab) -> List<Text> { tab.texts(css("#area dd")) }
 
 // The phrases that the editor marks in one tone.
 pub fn marked(tab: BrowserTab, tone: Str) -> List<Text> { tab.texts(css("mark[data-tone={tone}]")) }
+
+// This has 9,866 square feet if its curve is a quarter turn to the right, of radius 25 feet.
+pub fn corner_lot(curve: Str) -> Text {
+  "Beginning at a pin; thence North 100 feet; thence {curve}; thence East 55 feet; thence South 125 feet; thence West 80 feet to the point of beginning."
+}
+
+pub const full_curve = `along a curve to the right having a radius of 25.00 feet, a central angle of 90°00'00", an arc length of 39.27 feet, and a chord which bears N 45°00'00" E, 35.36 feet`
+
+pub const reverse_curves = `Beginning at a pin on Shore Road; thence N 12°30'15" E 150.00 feet to a point of curvature; thence along a curve to the right having a radius of 300.00 feet and a central angle of 24°10'30", an arc distance of 126.58 feet to a point of reverse curvature; thence along a curve to the left having a radius of 450.00 feet and a central angle of 11°05'20", a distance of 87.09 feet; thence leaving said curve, S 64°24'35" E 140.00 feet; thence S 20°15' W 335.00 feet; thence N 74°11'36" W 145.54 feet to the point of beginning.`

@@ -57,5 +57,6 @@ pub fn tone_of(index: Size, reviewed: Review, found: [Correction]) -> Tone {
 }
 
 fn fault_in(call: Call) -> Tone? {
+  if call.problem() == :waiting { return none }
   if (try call.problem()).is_incomplete() { :incomplete } else { :refused }
 }

@@ -19,7 +19,7 @@ pub type Status =
 pub data Review { description: Description, outline: Outline, status: Status, system: System }
 
 pub fn Review.new(text: Str, tolerance: Int) -> Review {
-  claim result.description == description.read(text)
+  claim result.description == description.read(text, tolerance)
   claim result.outline == Outline(courses_of(result.description.calls))
 
   // An area is only given for the whole boundary, and not for the part before a refused course.
@@ -39,7 +39,7 @@ pub fn Review.new(text: Str, tolerance: Int) -> Review {
     agrees_with(result.status, result.outline.verdict(tolerance))
   }
 
-  found = description.read(text)
+  found = description.read(text, tolerance)
   traced = Outline(courses_of(found.calls))
   Review {
     status: status_of(found, traced, tolerance),

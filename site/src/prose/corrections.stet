@@ -46,15 +46,15 @@ spec fn Correction.shows_its_words(self, text: Str, before: Description) -> Bool
 
 // The outline and the verdict are those of the corrected text.
 spec fn Correction.shows_its_outcome(self, tolerance: Int) -> Bool {
-  @outline == Outline(courses_of(description.read(@text).calls))
+  @outline == Outline(courses_of(description.read(@text, tolerance).calls))
     and identical(@verdict, @outline.verdict(tolerance))
     and @verdict is not :open
 }
 
 // All that someone who's offered this correction for these words can rely on.
 pub spec fn Correction.is_sound(self, text: Str, tolerance: Int) -> Bool {
-  mends(description.read(text), description.read(@text), @call, tolerance)
-    and @shows_its_words(text, description.read(text))
+  mends(description.read(text, tolerance), description.read(@text, tolerance), @call, tolerance)
+    and @shows_its_words(text, description.read(text, tolerance))
     and @shows_its_outcome(tolerance)
 }
 
@@ -66,9 +66,9 @@ pub fn find(text: Str, tolerance: Int) -> List<Correction> {
     every i in 0..j { result[i].call != result[j].call }
   }
 
-  claim if description.read(text).second_parcel is not none { result.is_empty() }
+  claim if description.read(text, tolerance).second_parcel is not none { result.is_empty() }
 
-  before = description.read(text)
+  before = description.read(text, tolerance)
   if before.second_parcel is not none { return [] }
   if before.is_readable() and Outline(courses_of(before.calls)).closes(tolerance) { return [] }
 
@@ -102,7 +102,7 @@ fn confirm(
 ) -> Correction? {
   claim if result is some(found) {
     found.call == call
-      and mends(before, description.read(found.text), call, tolerance)
+      and mends(before, description.read(found.text, tolerance), call, tolerance)
       and found.shows_its_words(text, before)
       and found.shows_its_outcome(tolerance)
   }
@@ -112,7 +112,7 @@ fn confirm(
   if phrase.join(changed) != phrase { return none }
   replacement = rewording.applied_to(text, changed)
   reworded = "{text[..changed.start]}{replacement}{text[changed.end..]}"
-  after = description.read(reworded)
+  after = description.read(reworded, tolerance)
   if not after.is_readable() or not differ_only_at(before, after, call) { return none }
   traced = Outline(courses_of(after.calls))
   verdict = traced.verdict(tolerance)

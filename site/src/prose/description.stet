@@ -1,6 +1,7 @@
 // Reads a whole description into its calls. A call is a course as it's written.
 import ./beginning { Destination }
 import ./curve_words { goes_on_to_curve, mentions_curve, runs_along }
+import ./curves { Given }
 import ./direction { Direction }
 import ./garbled
 import ./leads
@@ -13,6 +14,7 @@ import ./tokens { Span, Token, tokenize, without_asides }
 import ./witnesses
 import ../survey/bearing { Bearing }
 import ../survey/course { Course, Length }
+import ../survey/curve { Figures }
 
 pub data Call {
   clause: Span,  // From its "thence" to the next call.
@@ -21,7 +23,8 @@ pub data Call {
   reading: Reading<Course>,
   follows_thence: Bool,
   destination: Destination,
-  source: ProofOnly<Source?>,  // It's none for a call that has no direction.
+  source: ProofOnly<Source?>,  // It's none for a curve, and for a call that has no direction.
+  curve: List<Given>? = none,
 }
 
 // Where a call was found. Its passage is the description's `tokens[from..to]`, without any
@@ -34,9 +37,10 @@ pub fn Call.course(self) -> Course? {
   if @reading is :good(course) { course } else { none }
 }
 
-pub fn Call.problem(self) -> Problem? {
-  if @reading is :refused(problem) { problem } else { none }
-}
+pub fn Call.problem(self) -> Problem? { @reading.problem() }
+
+// It's none unless the call is a curve.
+pub fn Call.figures(self) -> Reading<Figures>? { curves.figures_of(try @curve) }
 
 // The `ties` lead from a landmark to the point of beginning, and aren't part of the boundary.
 // `second_parcel` is the words that open another parcel. Nothing is read from there on.
@@ -115,6 +119,7 @@ spec fn Call.follows(self, words: [Token], lead: Direction, start: Size, end: Si
 
 pub spec fn Call.is_read_from(self, tokens: [Token]) -> Bool {
   opaque
+  if @curve is not none { return true }
   it = @source else return @reading is :refused(:no_direction | :stray_line | :curve)
   if not (0 <= it.from <= it.to <= tokens.size) { return false }
   words = tokens[it.from..it.to]
@@ -124,9 +129,23 @@ pub spec fn Call.is_read_from(self, tokens: [Token]) -> Bool {
     and @follows(words, lead, it.start, it.end)
 }
 
-pub fn read(text: Str) -> Description {
+// A curve is only a course if it has all of its figures, its arc and chord to within the tolerance.
+pub spec fn Call.is_in_agreement(self, tolerance: Int) -> Bool {
+  if @reading is :good(course) {
+    match @figures() {
+      some(:good(figures)) => figures.agree_with(course, tolerance)
+      some(:refused(_)) => false
+      none => course.curve is none
+    }
+  }
+}
+
+// The tolerance only matters to curves.
+pub fn read(text: Str, tolerance: Int = 0) -> Description {
   claim every tie in result.ties { tie.is_read_from(tokens_of(text)) }
   claim every call in result.calls { call.is_read_from(tokens_of(text)) }
+  claim every tie in result.ties { tie.is_in_agreement(tolerance) }
+  claim every call in result.calls { call.is_in_agreement(tolerance) }
 
   tokens = tokens_of(text)
   var calls = calls_before(text, tokens, tokens.size)
@@ -141,7 +160,19 @@ pub fn read(text: Str) -> Description {
   }
 
   second_parcel = second.map(at => span_of(tokens[at..at + 2]))
-  Description { ties: calls[..tie_count], calls: boundary, second_parcel }
+  ties = with_curves_laid(calls[..tie_count], none, tolerance)
+  Description { calls: with_curves_laid(boundary, ties.last(), tolerance), ties, second_parcel }
+}
+
+// A curve can depend on the call before it, so it's refused until the calls are all in order.
+fn with_curves_laid(take calls: List<Call>, last_tie: Call?, tolerance: Int) -> List<Call> {
+  for i in 0..calls.size {
+    figures = calls[i].figures() else continue
+    before = if i == 0 { last_tie } else { calls[i - 1] }
+    calls[i].reading = curves.course_of(figures, before?.reading, tolerance)
+  }
+
+  calls
 }
 
 fn calls_before(text: Str, tokens: [Token], limit: Size) -> List<Call> {
@@ -244,8 +275,39 @@ fn is_followed(tokens: [Token], calls: [Call], arrival: Size) -> Bool {
     or rest.count(call => call.problem() != :no_distance) >= 3
 }
 
-// A passage usually holds one call, but may hold a list.
+// A passage usually holds one call, but may hold a list. Only one that follows "thence" is a curve.
 fn read_passage(text: Str, tokens: [Token], first: Size, to: Size) -> List<Call> {
+  claim every call in result { call.is_read_from(tokens) }
+
+  calls = straight_calls(text, tokens, first, to)
+  if tokens[first].word != "thence" or calls[0].problem() != :curve { return calls }
+  end = first + leads.end_of_curve(tokens[first..to])
+  [curve_call(tokens[first..end])]
+    + (if end < to { straight_calls(text, tokens, end, to) } else { [] })
+}
+
+fn curve_call(passage: [Token]) -> Call {
+  words = passage[1..]
+  given = curves.given_in(words)
+  named = words.find_where(it => mentions_curve([it])) else 0
+  var phrase = span_of(words[..=named])
+  for it in given { phrase = phrase.join(it.span) }
+  Call {
+    clause: span_of(passage),
+    phrase,
+    parts: given.flat_map(it => it.parts),
+    reading: :refused(:curve),
+    follows_thence: true,
+    destination: beginning.destination(
+      words,
+      words.partition_point(it => it.span.end <= phrase.end),
+    ),
+    source: proof_only(none),
+    curve: given,
+  }
+}
+
+fn straight_calls(text: Str, tokens: [Token], first: Size, to: Size) -> List<Call> {
   claim every call in result { call.is_read_from(tokens) }
 
   passage = tokens[first..to]

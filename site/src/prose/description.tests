@@ -202,13 +202,18 @@ test "a sound number isn't spoiled by what comes before it" {
   expect calls_in(text) == ["N 42 E 120"]
 }
 
-test "a curve is refused, and never drawn as its chord" {
-  text = each(
-    "thence along a curve of radius 50 feet",
-    "thence along an arc whose chord is N 42 E 30 feet",
-    "thence N 42 E 30 feet along a curve to the left",
+test "a curve that lacks something is refused, and never drawn as its chord" {
+  (text, problem) = each(
+    ("thence along a curve of radius 50 feet", Problem.flawed(:no_side)),
+    ("thence along an arc whose chord is N 42 E 30 feet", :flawed(:no_radius)),
+    ("thence N 42 E 30 feet along a curve to the left", :unplaced),
   )
-  expect calls_in(text) == ["curve"]
+  expect read(text).calls.map(call => call.problem()) == [some(problem)]
+}
+
+test "a curve with no thence is refused" {
+  expect calls_in("North 9 feet\nN 42 E 30 feet along a curve to the left, radius 25 feet")
+    == ["due North 9", "curve"]
 }
 
 test "courses stop at the first call that's refused" {
@@ -322,7 +327,8 @@ test "feet in a list aren't taken for minutes" {
 }
 
 test "a course that's curving is refused too" {
-  expect calls_in("thence curving to the left N 42 E 120 feet") == ["curve"]
+  expect read("thence curving to the left N 42 E 120 feet").calls.map(call => call.problem())
+    == [some(:unplaced)]
 }
 
 test "thousands of bearings with no length between them are read in good time" {

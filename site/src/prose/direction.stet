@@ -7,7 +7,7 @@ import ./grammar
 import ./lengths
 import ./phrase { Part, Phrase, Problem, Reading, Role, part }
 import ./tokens { Token, skip, skip_back, word_at }
-import ../survey/bearing { Angle, Bearing, Compass, Figure }
+import ../survey/bearing { Angle, Bearing, Compass, Figure, Sweep }
 
 // A `lone` compass word is often just prose, and a `broken` direction may be half typed.
 pub type Form = angled | lone | broken
@@ -222,7 +222,7 @@ fn follows_angle(tokens: [Token], at: Size) -> Bool {
 
 // A number with no mark takes the next role, as in "N 42-15-30 E". This also gives the position
 // after the angle, and whether each such number is clearly a part of its own.
-fn read_angle(tokens: [Token], start: Size) -> (List<Part>, Size, Bool) {
+pub fn read_angle(tokens: [Token], start: Size) -> (List<Part>, Size, Bool) {
   require start <= tokens.size
   claim start <= result.1 <= tokens.size
   claim result.0 == numbers_between(tokens, start, result.1) and are_in_order(result.0)
@@ -281,8 +281,7 @@ pub table marked_place(word: Str, expected: Int) -> Int? {
 }
 
 fn bearing_of(from: Compass, numbers: [Part], toward: Compass) -> Reading<Bearing> {
-  proved require are_in_order(numbers)
-  claim if result is :good(it) {
+  claim if are_in_order(numbers) and result is :good(it) {
     it.from == from and it.toward == toward and add_up_to(numbers, it.angle)
   }
 
@@ -293,8 +292,24 @@ fn bearing_of(from: Compass, numbers: [Part], toward: Compass) -> Reading<Bearin
   // The figure of "-0" has lost its sign.
   if numbers.any(it => it.word.starts_with("-")) { return :refused(:impossible(:negative)) }
   angle = Angle.of(degrees, minutes, seconds) catch reason { return :refused(:impossible(reason)) }
-  proof each_counts_once(numbers, degrees, minutes, seconds)
+  proof if are_in_order(numbers) { each_counts_once(numbers, degrees, minutes, seconds) }
   :good(Bearing { from, angle, toward })
+}
+
+// The bearing that a direction's parts give, once some of them have been reworded.
+pub fn bearing_in(parts: [Part]) -> Reading<Bearing> {
+  from = compass(parts.first()?.word else "") else return :refused(:broken_direction)
+  if parts.size == 1 { return :good(Bearing.due(from)) }
+  toward = compass(parts[parts.size - 1].word) else return :refused(:broken_direction)
+  bearing_of(from, parts[1..parts.size - 1], toward)
+}
+
+pub fn sweep_in(numbers: [Part]) -> Reading<Sweep> {
+  [degrees, minutes, seconds] =
+    angle_roles.filter_map(role => figure_for(numbers, role)) else return :refused(:unclear_number)
+  if numbers.any(it => it.word.starts_with("-")) { return :refused(:flawed(:angle_out_of_range)) }
+  sweep = Sweep.of(degrees, minutes, seconds) catch reason { return :refused(:impossible(reason)) }
+  :good(sweep else return :refused(:flawed(:angle_out_of_range)))
 }
 
 // A part that's left out is zero.

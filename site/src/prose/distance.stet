@@ -42,7 +42,7 @@ fn unit_after_number(tokens: [Token], at: Size) -> Unit? {
 }
 
 // The parts are amounts and units in turn.
-fn total(parts: [Part]) -> Reading<Length> {
+pub fn total(parts: [Part]) -> Reading<Length> {
   var micrometers: i128 = 0
   for pair in parts.chunks(2) {
     amount = pair[0].figure() else return :refused(:unclear_number)

@@ -1,5 +1,6 @@
 // Tells the directions that begin courses from those that are only mentioned, as in
 // "along the north line" or "from which an oak bears N 10 E, 12 feet".
+import ./curve_words
 import ./direction { Direction }
 import ./distance
 import ./grammar
@@ -58,6 +59,22 @@ pub fn find(passage: [Token], follows_thence: Bool) -> List<Direction> {
   }
 
   leads
+}
+
+// A curve has bearings and distances of its own, so a list only goes on from it after a semicolon.
+pub fn end_of_curve(passage: [Token]) -> Size {
+  claim result <= passage.size
+
+  named = passage.find_where(it => curve_words.mentions_curve([it])) else passage.size
+  for at in named + 1..passage.size {
+    if passage[at - 1].word == ";"
+        and direction.read(passage, at) is some(found)
+        and begins_course(passage, found) {
+      return at
+    }
+  }
+
+  passage.size
 }
 
 // A course goes on until it has its distance, or until the next item of a list.

@@ -1,7 +1,9 @@
 // What the readers of directions and distances have in common.
 import ./numerals
+import ./statements { Kind }
 import ./tokens { Span, Token }
 import ../survey/bearing { Figure, Impossible }
+import ../survey/curve { Flaw }
 
 // Why a course can't be drawn.
 pub type Problem =
@@ -13,7 +15,11 @@ pub type Problem =
   | two_directions
   | length_first
   | stray_line
-  | curve
+  | curve  // It has no "thence".
+  | flawed(Flaw)
+  | two_values(Kind)
+  | unplaced
+  | waiting  // It's tangent to a course that's refused.
   | broken_direction
   | no_direction
   | no_distance
@@ -25,7 +31,16 @@ pub fn Problem.is_incomplete(self) -> Bool {
 
 pub type Reading<T> = good(T) | refused(Problem)
 
-pub type Role = pole | degrees | minutes | seconds | side | amount | unit
+pub fn Reading.problem(self) -> Problem? { if self is :refused(problem) { problem } else { none } }
+
+pub fn Reading.map<T, U>(self, change: fn(T) -> U) -> Reading<U> {
+  match self {
+    :good(it) => :good(change(it))
+    :refused(problem) => :refused(problem)
+  }
+}
+
+pub type Role = pole | degrees | minutes | seconds | side | amount | unit | turn | concave
 
 // One word or number that a course depends on, and so one that a slip could be in.
 pub data Part { role: Role, span: Span, word: Text }

@@ -48,7 +48,7 @@ pub fn rewordings(text: Str, parts: [Part]) -> List<Rewording> {
   var found = turnings(text, parts) + swapped_parts(parts)
   for part in parts {
     others = match part.role {
-      :pole | :side => []
+      :pole | :side | :turn | :concave => []
       :unit => other_units(part.word)
       :degrees | :minutes | :seconds | :amount => other_numbers(part.word)
     }

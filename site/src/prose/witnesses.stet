@@ -5,6 +5,7 @@ import ./direction
 import ./distance
 import ./garbled
 import ./grammar
+import ./labels
 import ./leads
 import ./tokens { Token, skip_back, word_at }
 
@@ -35,8 +36,11 @@ pub fn with_verbs(take tokens: List<Token>) -> List<Token> {
       kept.push(if token.word == ";" { Token { ..token, word: "," } } else { token })
     }
 
-    span = tokens[thing.start].span.join(tokens[thing.end - 1].span)
-    kept.push(Token { ..tokens[thing.start], word: "bears", span })
+    // A curve's "and a chord N 45 E" keeps its words.
+    has_label = any at in thing.start..thing.end { labels.label_at(tokens, at) is not none }
+    if has_label { kept.extend(tokens[thing.start..thing.end]) }
+    first = tokens[if has_label { thing.end - 1 } else { thing.start }]
+    kept.push(Token { ..first, word: "bears", span: first.span.join(tokens[thing.end - 1].span) })
     copied = thing.end
   }
 

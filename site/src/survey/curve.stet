@@ -47,6 +47,20 @@ pub data Figures {
   is_non_tangent: Bool = false,
 }
 
+// These figures, with the other's where they have none.
+pub fn Figures.filled_from(self, other: Figures) -> Figures {
+  Figures {
+    side: @side else other.side,
+    concave: @concave else other.concave,
+    radius: @radius else other.radius,
+    angle: @angle else other.angle,
+    arc: @arc else other.arc,
+    chord: @chord else other.chord,
+    chord_bearing: @chord_bearing else other.chord_bearing,
+    is_non_tangent: @is_non_tangent or other.is_non_tangent,
+  }
+}
+
 pub type Measure = arc | chord
 pub data Mismatch { measure: Measure, stated: Int, computed: Int }
 

@@ -61,7 +61,7 @@ view Explanation() {
           <button class="link" on.click={attention.place_caret(refusal.phrase.end)}>
             {refusal.name}
           </button>". "
-          {advice.explain(refusal.problem)}
+          {refusal.reason(desk.review.system, desk.tolerance)}
         </li>
       }
     </ul>

@@ -1,0 +1,128 @@
+// Reads a course along a curve: gathers its figures, and makes them a course.
+import ./curve_words
+import ./direction
+import ./distance
+import ./labels
+import ./phrase { Part, Problem, Reading }
+import ./statements { Kind, Statement }
+import ./tokens { Span, Token, word_at }
+import ../survey/bearing { right_angle }
+import ../survey/course { Course }
+import ../survey/curve { Figures, Side }
+
+// One of a curve's figures as it's written. Its reading has that figure and no other.
+pub data Given { kind: Kind, span: Span, parts: List<Part>, reading: Reading<Figures> }
+
+// What a curve's own words give.
+pub fn given_in(written: [Token]) -> List<Given> {
+  words = without_hyphens(written)
+  placed(words, statements.find(words))
+}
+
+// This makes "a 25-foot radius" read as "a 25 foot radius" does.
+fn without_hyphens(words: [Token]) -> List<Token> {
+  var kept = List<Token>()
+  for at, token in words {
+    is_inside = token.word == "-"
+      and kept.last() is some(number)
+      and number.is_number()
+      and distance.unit(word_at(words, at + 1)) is not none
+      and labels.after(words, at + 2) is not none
+    if not is_inside { kept.push(token) }
+  }
+
+  kept
+}
+
+// Settles what each distance with no label is, and leaves out what isn't the curve's.
+fn placed(words: [Token], found: [Statement]) -> List<Given> {
+  chord = found.find_where(it => it.kind == :chord).map(i => distance.total(found[i].parts))
+  kinds = found.map(it => match it.kind {
+    :after_chord_bearing if chord is none or chord == distance.total(it.parts) => Kind.chord
+    :after_chord_bearing => :plain
+    else => it.kind
+  })
+
+  unlabeled: Kind = if kinds.has(:total) { :total } else { :plain }
+  is_single = kinds.count(it => it == unlabeled) == 1
+  var all = List<Given>()
+  for i, it in found {
+    kind: Kind = if kinds[i] != unlabeled { kinds[i] } else if is_single { :arc } else { :unplaced }
+    if kind is :plain | :witness | :aside { continue }
+    reading: Reading<Figures> = if it.problem is some(problem) and kind != :unplaced {
+      :refused(problem)
+    } else {
+      figure_in(kind, it.parts)
+    }
+
+    span = words[it.first].span.join(words[it.next - 1].span)
+    all.push(Given { kind, span, parts: it.parts, reading })
+  }
+
+  all
+}
+
+fn figure_in(kind: Kind, parts: [Part]) -> Reading<Figures> {
+  match kind {
+    :side => :good(Figures { side: Side.from_name(parts[0].word) })
+    :concave => :good(Figures { concave: azimuth_toward(parts) })
+    :radius => distance.total(parts).map(it => Figures { radius: it })
+    :arc => distance.total(parts).map(it => Figures { arc: it })
+    :chord => distance.total(parts).map(it => Figures { chord: it })
+    :angle => direction.sweep_in(parts).map(it => Figures { angle: it })
+    :chord_bearing => direction.bearing_in(parts).map(it => Figures { chord_bearing: it })
+    :radial | :non_tangent => :good(Figures { is_non_tangent: true })
+    else => :refused(:unplaced)
+  }
+}
+
+const eighths: List<(Int, Int)> = [
+  (0, 1), (1, 1), (1, 0), (1, -1), (0, -1), (-1, -1), (-1, 0), (-1, 1),
+]
+
+fn azimuth_toward(parts: [Part]) -> Int? {
+  steps = parts.filter_map(it => statements.toward(it.word))
+  (try eighths.find((steps.sum(it => it.0), steps.sum(it => it.1)))) * right_angle / 2
+}
+
+// The figures together. None is passed over, so one that's given twice has to have one value.
+pub fn figures_of(all: [Given]) -> Reading<Figures> {
+  has_side = all.any(it => it.kind == :side)
+  var sum = Figures {}
+  for given in all {
+    one = match given.reading {
+      :good(it) => it
+      :refused(problem) => return :refused(problem)
+    }
+
+    // "Concave" only counts where there's no left or right.
+    if given.kind == :concave and has_side { continue }
+    if sum.filled_from(one) != one.filled_from(sum) { return :refused(:two_values(given.kind)) }
+    sum = sum.filled_from(one)
+  }
+
+  :good(sum)
+}
+
+// `before` is the course or the tie before the curve, if there is one.
+pub fn course_of(
+  written: Reading<Figures>,
+  before: Reading<Course>?,
+  tolerance: Int,
+) -> Reading<Course> {
+  claim if result is :good(course) {
+    written is :good(figures) and figures.agree_with(course, tolerance)
+  }
+
+  figures = match written {
+    :good(it) => it
+    :refused(problem) => return :refused(problem)
+  }
+
+  heading = if before is some(:good(it)) { some(it.last_heading()) } else { none }
+  :good(figures.course(heading, tolerance) catch flaw {
+    return :refused(
+      if flaw == :nothing_before and before is not none { :waiting } else { :flawed(flaw) }
+    )
+  })
+}

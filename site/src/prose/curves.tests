@@ -1,0 +1,218 @@
+// Descriptions that have curves, and the figures that are given for them.
+import ./description
+import ../helpers { corner_lot, full_curve, reverse_curves }
+import ../review { Review }
+import ../survey/outline { Crossing }
+
+const tenth_of_a_foot = 30_480
+
+fn reviewed(text: Str) -> Review { Review(text, tenth_of_a_foot) }
+
+// The gap and the area, or else why there's none.
+fn outcome(text: Str, tolerance: Int = tenth_of_a_foot) -> Text {
+  found = Review(text, tolerance)
+  gap = found.system.length(found.gap() else return "refused")
+  if found.status is :closed(area) { "{gap}, {found.system.area(area)}" } else { gap }
+}
+
+fn expect_corner(curve: Str) {
+  expect (curve, outcome(corner_lot(curve))) == (curve, "0.00 ft, 9,866 sq ft")
+}
+
+fn expect_refused(curve: Str, problem: Problem) {
+  problems = reviewed(corner_lot(curve)).description.calls.map(call => call.problem())
+  expect (curve, problems) == (curve, [none, some(problem), none, none, none])
+}
+
+test "a rounded corner has its segment added or taken away, and its arc counted" {
+  found = reviewed(corner_lot(full_curve))
+  expect found.description.calls[1].phrase.of(corner_lot(full_curve)) == full_curve
+  expect found.system.length(F64(found.outline.perimeter())) == "399.27 ft"
+  expect_corner(full_curve)
+  expect outcome(corner_lot(full_curve.replace("right", "left"))) == "0.00 ft, 9,509 sq ft"
+  expect outcome(
+    corner_lot("along a curve to the right with a radius of 25 feet and a chord of 35.36 feet")
+  ) == "0.01 ft, 9,867 sq ft"
+}
+
+test "a curve is read in each of these wordings" {
+  expect_corner(
+    each(
+      "northeasterly 39.27 feet along the arc of a 25 foot radius curve to the right",
+      "along a curve to the right, delta 90°, radius 7.62 m, tangent 25.00 feet",
+      "along a non-tangent curve to the right, R=25.00', L=39.27', chord bearing N 45 E",
+      `along a curve right, Δ=90°00'00" R=25.00' T=25.00' A=39.27' CB=N45°00'00"E CH=35.36'`,
+      "L=39.27', R=25', along a curve to the right",
+      "along a 25-foot radius curve to the right a distance of 39.27 feet",
+      "along a right-hand curve of 25 foot radius, 39.27 feet",
+      "along a curve to the right of radius 25 feet through an angle of ninety degrees",
+      "along an arc of 25 feet radius, curving to the right, through an arc of 90°",
+      "along a tangent curve to the right, the radius of which is 25 feet, 39.27 feet",
+      "along a curve to the right with a 25' radius and a 90° central angle",
+      "along a curve to the right, radius 25 feet, delta 90°, 39.27'",
+      "along a curve to the right, radius 25 feet, delta 90-00-00",
+      "along a curve to the right; radius: 1 rod 8.5 feet; central angle: 89 deg. 59 min. 59.9 sec.",
+      "east along a curve concave to the south-east, radius twenty-five (25) feet, arc 39.27 feet",
+      "along a curve concave easterly, tangent to the last course, radius 25 feet, 39.27 feet",
+      "ALONG A CURVE TO THE RIGHT, RAD. 25 FT., LENGTH 39.27 FT.",
+      "along a curve to the right whose center bears East 25 feet, delta 90°, chord N 45 E",
+      "on a curve to the right, radius 25 feet, 39.27 feet to a pin, the chord of said arc being N 45 E 35.36 feet",
+      "on a curve to the right, radius 25 feet, delta 90°, with a chord bearing and distance of N 45 E, 35.36 feet",
+      "on a curve to the right, radius 25 feet, with a chord of 35.36 feet which bears N 45 E, a distance of 39.27 feet",
+      "along the east line of West Street, 50 feet wide, on a curve to the right, radius 25 feet, 39.27 feet to the right of way",
+      "along a curve to the right, radius 25 feet, passing a pin at 9 feet, 39.27 feet to a 5/8\" rod 3 feet north of a wall",
+      "along a curve to the right, radius 25 feet, 9 feet to a pin and on for a total distance of 39.27 feet",
+      "along a curve to the right, radius 25 feet, 39.27 feet to a pin, from which an oak bears N 10 E, 12 feet, and a pine S 5 W 9 feet",
+      "along a curve to the right, radius 25 feet, central angle 90°\n3.",
+    )
+  )
+}
+
+const wordings: List<List<Str>> = [
+  [
+    "a radius of 25.00 feet",
+    "R=25'",
+    "radius 7.62 m",
+    "a 25 foot radius",
+    "whose radius is 25 ft.",
+  ],
+  ["a central angle of 90°", `Δ=90°00'00"`, "delta 90 degrees", "a 90° central angle"],
+  ["an arc length of 39.27 feet", "L=39.27'", "arc 11.97 m", "an arc distance of 39.27 feet"],
+  ["a chord of 35.36 feet", "C=35.36'", "a long chord of 35.36 feet", "chord length 35.36 ft"],
+  ["a chord bearing of N 45 E", "CB=N45°E", "whose chord bears North 45 degrees East"],
+  ["a tangent of 25 feet", "T=25'", "a tangent length of 25 feet"],
+  ["to the right", "concave southeasterly", "curving to the right"],
+]
+
+// Every figure, each in one of its wordings, in the order that the picks sort them.
+fn shuffled(picks: [u8; 7], separator: Str) -> Text {
+  figures = List.filled_by(7, i => (picks[i], wordings[i][Int(picks[i]) % wordings[i].size]))
+  "along a curve, {figures.sorted_by(it => it.0).map(it => it.1).join(separator)}"
+}
+
+test "a curve's figures come in any order and style" (picks: [u8; 7]) {
+  set_time_limit(120s)
+  for separator in [", ", " and ", "; ", ",\n"] { expect_corner(shuffled(picks, separator)) }
+}
+
+test "whichever figure disagrees, there's no gap or area" (picks: [u8; 7]) {
+  set_time_limit(120s)
+  sound = shuffled(picks, ", ")
+  for (right, wrong) in [("90", "91"), ("39.27", "39.72"), ("35.36", "35.63"), ("7.62", "7.26")] {
+    curve = sound.replace(right, wrong)
+    if curve != sound {
+      expect (curve, outcome(corner_lot(curve))) == (curve, "refused")
+    }
+  }
+}
+
+test "a stated arc has to be within the parcel's tolerance" {
+  expect_corner(full_curve.replace("39.27", "39.36"))
+  text = corner_lot(full_curve.replace("39.27", "39.38"))
+  expect outcome(text) == "refused" and reviewed(text).outline.courses.size == 1
+  expect outcome(text, tolerance: 5 * tenth_of_a_foot) == "0.00 ft, 9,866 sq ft"
+}
+
+test "a curve that lacks something or can't exist is refused for that" {
+  expect_refused("along a curve to the right, 39.27 feet", :flawed(:no_radius))
+  expect_refused("along a curve with a radius of 25 feet, 39.27 feet", :flawed(:no_side))
+  (rest, problem) = each(
+    ("", Problem.flawed(:no_size)),
+    ("and a chord of 60 feet", :flawed(:chord_over_diameter)),
+    ("and a central angle of 89°60'", :impossible(:over_59_minutes)),
+    ("and a central angle of 360°", :flawed(:angle_out_of_range)),
+    ("and a central angle of -90°", :flawed(:angle_out_of_range)),
+    ("and a central angle of 9O°", :unclear_number),
+    ("and a central angle of 1.57 radians", :unclear_number),
+    ("and an arc of 3 9.27 feet", :unplaced),
+    ("and an arc of 39 feet 3 in.", :unclear_number),
+    ("and an arc of 160 feet", :flawed(:arc_out_of_range)),
+    ("and a chord of N 95 E 35.36 feet", :impossible(:over_90_degrees)),
+  )
+  expect_refused("along a curve to the right with a radius of 25 feet {rest}", problem)
+}
+
+test "no second value, and nothing that can't be placed, is passed over" {
+  (rest, problem) = each(
+    ("radius 26 feet", Problem.two_values(:radius)),
+    ("delta 90°01'", :two_values(:angle)),
+    ("arc 39.27 feet, 39.28 feet", :two_values(:arc)),
+    ("chord 35.36 feet, chord 35.35 feet", :two_values(:chord)),
+    ("chord N 45 E, chord N 46 E", :two_values(:chord_bearing)),
+    ("curving to the left", :two_values(:side)),
+    ("N 45 E", :unplaced),
+    ("due East", :unplaced),
+    ("East 35.36 feet", :unplaced),
+    ("whose tangent bears N 10 E", :unplaced),
+    ("20 feet and 19.27 feet", :unplaced),
+    ("at an angle of 45°", :unplaced),
+    ("an arc length of 93.27", :unplaced),
+    ("a distance of 93.27", :unplaced),
+    ("E=10.36'", :unplaced),
+    ("a middle ordinate of 7.32 feet", :unplaced),
+  )
+  expect_refused("along a curve to the right, radius 25 feet, delta 90°, {rest}", problem)
+}
+
+test "a curve that isn't tangent needs a chord bearing" {
+  said = each(
+    "non-tangent",
+    "nontangent",
+    "not tangent to the last course",
+    "with a radial bearing of N 90 W",
+    "a radial line to said point bears West",
+    "whose radius point bears S 80 E",
+    "the center of which bears East 25 feet",
+  )
+  curve = "along a curve to the right, {said}, radius 25 feet, delta 90°"
+  expect_refused(curve, :flawed(:non_tangent))
+  expect_corner("{curve}, and a chord which bears N 45 E")
+}
+
+const quarter = "along a curve to the right, radius 25 feet, delta 90°"
+
+test "a curve is tangent to the course or the tie before it, and is refused if there's none" {
+  expect reviewed("Beginning at a pin; thence {quarter}").description.calls[0].problem()
+    == :flawed(:nothing_before)
+  found = reviewed(
+    "Commencing at an oak; thence North 5 feet; thence {quarter} to the point of beginning; thence {quarter}; thence West 25 feet; thence North 25 feet"
+  )
+  expect found.description.ties.map(it => it.course()?.bearing.label())
+    == ["due North", `N 45°00'00" E`]
+  expect found.outline.courses[0].bearing.label() == `S 45°00'00" E`
+  expect found.status is :closed(area) and found.system.area(area) == "491 sq ft"
+}
+
+test "a curve after a refused course waits for it, unless it has a fault of its own" {
+  calls =
+    reviewed("thence N 95 E 9 feet; thence {quarter}; thence {quarter}, 9 feet").description.calls
+  expect calls[1].problem() == :waiting and calls[2].problem() is some(:flawed(:disagrees(_)))
+}
+
+test "a list goes on from a curve after a semicolon" {
+  expect outcome(
+    corner_lot(quarter).replace("; thence East", "; East").replace("; thence South", "; South")
+  ) == "0.00 ft, 9,866 sq ft"
+}
+
+test "crossing goes by the arcs, and two courses can enclose an area" {
+  dented = "Beginning at a pin; thence North 20 feet; thence East 100 feet; thence South 20 feet; thence along a curve to the left with a radius of 100 feet and a chord of West 100 feet to the point of beginning."
+  expect outcome(dented) == "0.00 ft, 1,094 sq ft"
+  expect reviewed(dented.replace("radius of 100", "radius of 60")).status
+    == :crossed(Crossing { first: 1, second: 3 })
+  expect outcome(
+    "Beginning at a pin; thence along a curve to the right with a radius of 50 feet, a central angle of 180° and a chord bearing North; thence along a curve to the left with a radius of 100 feet and a chord of South 100 feet to the point of beginning."
+  ) == "0.00 ft, 3,021 sq ft"
+  expect outcome(
+    `Beginning at a pin; thence East 60 feet; thence along a curve to the left with a radius of 50 feet, a central angle of 286°15'37" and a chord bearing West to the point of beginning.`
+  ) == "0.00 ft, 7,445 sq ft"
+}
+
+test "a reverse curve is tangent to the curve before it" {
+  found = reviewed(reverse_curves)
+  expect outcome(reverse_curves) == "0.00 ft, 54,500 sq ft"
+  expect found.system.length(F64(found.outline.perimeter())) == "984.21 ft"
+  expect found.outline.courses[1..3].map(
+    it => "{it.bearing.label()} {found.system.number(F64(it.length))}"
+  ) == [`N 24°35'30" E 125.64`, `N 31°08'05" E 86.96`]
+}
