@@ -83,7 +83,7 @@ pub fn is_of_another_curve(words: [Token], at: Size) -> Bool {
   ahead = skip(words, at + 1, ["of", "said"])
   last = if word_at(words, ahead) == "curve" { ahead } else { at - 1 }
   for i in reverse max(at - reach, 0)..last + 1 {
-    if goes_along(words[i].word) or words[i].word == "on" { break }
+    if goes_along(words[i].word) or words[i].word is "on" | ";" { break }
     if is_curve(words[i].word)
         and (is_only_mentioned(words, i) or follows_corner(words, i, across_commas: true)) {
       return true
@@ -93,6 +93,41 @@ pub fn is_of_another_curve(words: [Token], at: Size) -> Bool {
   }
 
   false
+}
+
+// Where the words about a course's end begin.
+pub fn corner(words: [Token]) -> Size {
+  for at in 0..words.size {
+    if is_corner(words, at) { return at }
+  }
+
+  words.size
+}
+
+// Where a curve's words begin to describe another that it ends at, as in "to the beginning of a
+// reverse curve having". After a bare "point of reverse curve", they're still about its own.
+pub fn start_of_next_curve(words: [Token]) -> Size {
+  var article: Size? = none
+  for at in corner(words)..words.size {
+    word = words[at].word
+    if word is "a" | "an" | "another" | "reverse" | "compound" {
+      article = at
+    } else if word is "," | "said" | "the" | "this" or goes_along(word) {
+      article = none
+    } else if article is some(start) and word is "curve" | "curvature" and is_described(words, at) {
+      if is_of_another_curve(words, at + 1) { return start }
+    }
+  }
+
+  words.size
+}
+
+fn is_described(words: [Token], curve: Size) -> Bool {
+  next = skip(words, curve + 1, [",", "being", "curve", "is", "said", "that", "the", "which"])
+  word_at(words, next) is "concave" | "has" | "having" | "of" | "radius" | "r" | "whose" | "with"
+    or is_side(words, next)
+    or is_side(words, next + 2)
+    or words[skip_back(words, curve, before_a_curve) - 1].word == "radius"
 }
 
 // Whether the word at `at` is the "to" that says where a course ends.

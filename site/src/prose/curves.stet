@@ -16,7 +16,37 @@ pub data Given { kind: Kind, span: Span, parts: List<Part>, reading: Reading<Fig
 // What a curve's own words give.
 pub fn given_in(written: [Token]) -> List<Given> {
   words = without_hyphens(written)
-  placed(words, statements.find(words))
+  (corner, next_curve) = (curve_words.corner(words), curve_words.start_of_next_curve(words))
+  placed(words, statements.find(words).filter(it => not is_ahead(words, it, corner, next_curve)))
+}
+
+// What a course's words give for the curve that it ends at.
+pub fn given_ahead(written: [Token], is_curve: Bool) -> List<Given> {
+  words = without_hyphens(written)
+  corner = curve_words.corner(words)
+  next_curve = if is_curve {
+    curve_words.start_of_next_curve(words)
+  } else if words[corner..].any(it => it.word is "arc" | "curvature" | "curve" | "radius") {
+    corner
+  } else {
+    words.size
+  }
+
+  // A radial bearing at the corner could be either curve's, so it counts for both.
+  ahead = statements.find(words).filter(it => {
+    is_ahead(words, it, corner, next_curve) or (it.kind == :radial and it.first > corner)
+  })
+
+  placed(words, ahead)
+}
+
+// A distance with no label is always the course's own.
+fn is_ahead(words: [Token], it: Statement, corner: Size, next_curve: Size) -> Bool {
+  match it.kind {
+    :plain | :total | :unplaced => false
+    :non_tangent => it.first > corner and words[it.first - 1].word != "said"
+    else => it.first >= next_curve
+  }
 }
 
 // This makes "a 25-foot radius" read as "a 25 foot radius" does.

@@ -19,9 +19,12 @@ fn expect_corner(curve: Str) {
   expect (curve, outcome(corner_lot(curve))) == (curve, "0.00 ft, 9,866 sq ft")
 }
 
+fn problems(text: Str) -> List<Problem?> {
+  reviewed(text).description.calls.map(it => it.problem())
+}
+
 fn expect_refused(curve: Str, problem: Problem) {
-  problems = reviewed(corner_lot(curve)).description.calls.map(call => call.problem())
-  expect (curve, problems) == (curve, [none, some(problem), none, none, none])
+  expect (curve, problems(corner_lot(curve))) == (curve, [none, some(problem), none, none, none])
 }
 
 test "a rounded corner has its segment added or taken away, and its arc counted" {
@@ -215,4 +218,76 @@ test "a reverse curve is tangent to the curve before it" {
   expect found.outline.courses[1..3].map(
     it => "{it.bearing.label()} {found.system.number(F64(it.length))}"
   ) == [`N 24°35'30" E 125.64`, `N 31°08'05" E 86.96`]
+}
+
+// The corner lot, with its first course ending in these words.
+fn ending_at(corner: Str, curve: Str) -> Text {
+  corner_lot(curve).replace("North 100 feet", "North 100 feet {corner}")
+}
+
+test "what a straight course says of the curve that it ends at is that curve's" {
+  text = "Beginning at a pin; thence North 100 feet to the beginning of a tangent curve concave southeasterly and having a radius of 25 feet; thence northeasterly along said curve through a central angle of 90°, an arc distance of 39.27 feet; thence tangent to said curve, East 55 feet; thence South 125 feet; thence West 80 feet to the point of beginning."
+  expect reviewed(text).description.calls.size == 5 and outcome(text) == "0.00 ft, 9,866 sq ft"
+  expect problems(text.replace("southeasterly", "southerly"))
+    == [none, :flawed(:either_side), none, none, none]
+  expect problems(text.replace("a tangent curve", "a non-tangent curve"))
+    == [none, :flawed(:non_tangent), none, none, none]
+}
+
+test "the curve that a course ends at is read in each of these wordings" {
+  corner = each(
+    "to a curve to the right, R=25.00'",
+    "to the beginning of a 25 foot radius curve to the right",
+    "to a pin, being the beginning of a curve concave east, whose radius is 25 feet",
+    "to a point of curvature of a curve to the right of 25-foot radius",
+    `to a curve to the right having a radius of 25 feet, a delta of 90°00'00", an arc length of 39.27 feet and a chord N 45 E 35.36 feet`,
+  )
+  text = ending_at(corner, "along said curve 39.27 feet")
+  expect (corner, outcome(text)) == (corner, "0.00 ft, 9,866 sq ft")
+}
+
+test "what's said at the corner can get the curve refused, and never the straight course" {
+  (corner, problem) = each(
+    ("to a curve having a radius of 26 feet", Problem.two_values(:radius)),
+    ("to a curve to the left", :two_values(:side)),
+    ("to a curve having a central angle of 80°", :two_values(:angle)),
+    ("to a point of non-tangency", :flawed(:non_tangent)),
+    ("to a pin, a radial line to which bears N 80 W", :flawed(:non_tangent)),
+    ("to a point on a curve whose center bears S 80 E, 25 feet", :flawed(:non_tangent)),
+    ("to a curve having a radius of 2O feet", :unclear_number),
+    ("to a curve having a radius of 26", :unplaced),
+  )
+  expect (corner, problems(ending_at(corner, quarter)))
+    == (corner, [none, some(problem), none, none, none])
+}
+
+test "nothing is handed on past a straight course, or from a corner that's no curve" {
+  expect problems(
+    "thence North 9 feet to a curve to the right, R=25'; thence East 9 feet; thence along said curve 9 feet"
+  ) == [none, none, :flawed(:no_radius)]
+  expect outcome(ending_at("to a gate on the lane to the left", quarter)) == "0.00 ft, 9,866 sq ft"
+}
+
+test "a curve's words can describe the next curve too" {
+  text = reverse_curves
+    .replace(
+      "a point of reverse curvature",
+      each("the beginning of a reverse curve #", "a point of reverse curvature, #"),
+    )
+    .replace("#", "concave northwesterly and having a radius of 450.00 feet")
+    .replace("a curve to the left having a radius of 450.00 feet and", "said curve through")
+  expect outcome(text) == "0.00 ft, 54,500 sq ft"
+}
+
+test "a curve's own figures may follow its corner" {
+  corner = each("a pin, said curve having", "a point of reverse curve,", "a point on a curve,")
+  expect_corner(
+    "along a curve to the right, radius 25 feet, to {corner} an arc length of 39.27 feet"
+  )
+}
+
+test "a second curve in a straight course's words is never passed over for its corner" {
+  way = each("then along", "and on", "; along", "\nalong", "\non")
+  expect outcome("thence North 9 feet to a pin {way} a curve to the right, R=25', L=39.27'")
+    == "refused"
 }

@@ -17,9 +17,9 @@ import ../survey/course { Course, Length }
 import ../survey/curve { Figures }
 
 pub data Call {
-  clause: Span,  // From its "thence" to the next call.
-  phrase: Span,  // From its direction to its distance.
-  parts: List<Part>,
+  clause: Span,       // From its "thence" to the next call.
+  phrase: Span,       // From its direction to its distance.
+  parts: List<Part>,  // Some of a curve's may be in the clause before.
   reading: Reading<Course>,
   follows_thence: Bool,
   destination: Destination,
@@ -160,19 +160,43 @@ pub fn read(text: Str, tolerance: Int = 0) -> Description {
   }
 
   second_parcel = second.map(at => span_of(tokens[at..at + 2]))
-  ties = with_curves_laid(calls[..tie_count], none, tolerance)
-  Description { calls: with_curves_laid(boundary, ties.last(), tolerance), ties, second_parcel }
+  ties = with_curves_laid(tokens, calls[..tie_count], none, tolerance)
+  Description {
+    calls: with_curves_laid(tokens, boundary, ties.last(), tolerance),
+    ties,
+    second_parcel,
+  }
 }
 
 // A curve can depend on the call before it, so it's refused until the calls are all in order.
-fn with_curves_laid(take calls: List<Call>, last_tie: Call?, tolerance: Int) -> List<Call> {
+fn with_curves_laid(
+  tokens: [Token],
+  take calls: List<Call>,
+  last_tie: Call?,
+  tolerance: Int,
+) -> List<Call> {
   for i in 0..calls.size {
-    figures = calls[i].figures() else continue
+    own = calls[i].curve else continue
     before = if i == 0 { last_tie } else { calls[i - 1] }
-    calls[i].reading = curves.course_of(figures, before?.reading, tolerance)
+    earlier = before.map(it => curves.given_ahead(words_of(tokens, it), it.curve is not none))
+    given = (earlier else []) + own
+    calls[i] = Call {
+      ..calls[i],
+      parts: given.flat_map(it => it.parts),
+      reading: curves.course_of(curves.figures_of(given), before?.reading, tolerance),
+      curve: given,
+    }
   }
 
   calls
+}
+
+fn words_of(tokens: [Token], call: Call) -> [Token] {
+  tokens[position_of(tokens, call.clause.start)..position_of(tokens, call.clause.end)]
+}
+
+fn position_of(tokens: [Token], offset: Size) -> Size {
+  tokens.partition_point(it => it.span.start < offset)
 }
 
 fn calls_before(text: Str, tokens: [Token], limit: Size) -> List<Call> {
@@ -207,8 +231,7 @@ fn start_of_second_parcel(tokens: [Token], calls: [Call]) -> Size? {
 // The position of the word by which a call arrives at the point of beginning.
 fn arrival_of(tokens: [Token], call: Call) -> Size? {
   if not call.reaches_beginning() { return none }
-  first = tokens.partition_point(it => it.span.start < call.clause.start)
-  words = tokens[first..tokens.partition_point(it => it.span.start < call.clause.end)]
+  (first, words) = (position_of(tokens, call.clause.start), words_of(tokens, call))
   for at in 0..words.size {
     if not beginning.is_opening(words, at) and beginning.is_arrival(words, at) { return first + at }
   }
@@ -295,7 +318,7 @@ fn curve_call(passage: [Token]) -> Call {
   Call {
     clause: span_of(passage),
     phrase,
-    parts: given.flat_map(it => it.parts),
+    parts: [],
     reading: :refused(:curve),
     follows_thence: true,
     destination: beginning.destination(

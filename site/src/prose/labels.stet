@@ -1,4 +1,5 @@
 // The labels of a curve's figures, as in "a radius of 25 feet", "R=25'" and "a 25 foot radius".
+import ./curve_words
 import ./direction
 import ./distance
 import ./lengths
@@ -42,12 +43,12 @@ fn spelled_at(words: [Token], at: Int) -> Label? {
   }
 }
 
-// A letter may also be a name, as in "Lot C", and a "CB" may be a concrete bound.
+// A letter may also be a name, as in "Lot C", a "CB" a concrete bound, and "4 ch" is in chains.
 pub fn label_at(words: [Token], at: Int) -> Label? {
   word = word_at(words, at)
   short = abbreviated(word) else return spelled_at(words, at)
   is_name =
-    word is "a" | "d" or word_at(words, at - 1) is "a" | "an" | "the" | "lot" | "parcel" | "tract"
+    word is "a" | "d" or (words.get(at - 1)?.is_number() else false) or word_at(words, at - 1) is "a" | "an" | "the" | "lot" | "parcel" | "tract"
   if word_at(words, at + 1) == "=" or not is_name { short } else { none }
 }
 
@@ -59,29 +60,31 @@ pub fn of_figure(words: [Token], first: Size, next: Size) -> Label? {
 // The label that leads up to the figure or the bearing at `first`.
 pub fn before(words: [Token], first: Size) -> Label? {
   var at = first - 1, is_close = true
-  while label_at(words, at) is none {
+  loop {
     word = word_at(words, at)
 
-    // As in "the radius of said curve is" and "a chord bearing northeasterly".
-    if word == "curve" and word_at(words, at - 1) is "said" | "the" | "this" | "which" {
-      if word_at(words, at - 2) != "of" { return none }
-      (at, is_close) = (at - 2, false)
+    // These pass over "of said curve", and the last word of "a chord bearing northeasterly".
+    if word is "curve" | "arc"
+        and word_at(words, at - 1) is "said" | "the" | "this" | "which"
+        and word_at(words, at - 2) == "of" {
+      // "Along a radius of said curve, 120 feet" gives no radius.
+      has_verb = words[at + 1].word is "is" | "being" | "measures" | "measuring" | "=" | ":"
+      if words[first].is_number() and not has_verb { return none }
+      at -= 2
+    } else if label_at(words, at) is not none {
+      break
     } else if links.has(word) or (lengths.names_a_side(word) and direction.compass(word) is none) {
       (at, is_close) = (at - 1, is_close and close_links.has(word))
     } else {
-      return none
+      break
     }
   }
 
   label = try label_at(words, at)
-  if label == :arc and word_at(words, at - 2) == "of" and before(words, at - 2) is some(outer) {
-    return outer
-  }
-
   is_loose = not is_close and (label is :arc | :tangent or abbreviated(words[at].word) is not none)
 
   // The chord of "a 35 foot chord bearing N 45 E" has a length before it and a bearing after it.
-  is_taken = words[first].is_number() and after(words, skip_back(words, at, fillers)) is not none
+  is_taken = (words[first].is_number() or label != :chord) and after(words, skip_back(words, at, fillers)) is not none
   if is_loose or is_taken { none } else { label }
 }
 
@@ -107,4 +110,15 @@ pub fn after(words: [Token], next: Size) -> Label? {
 // In "25' radius 39.27'" there's no telling which of the two is the radius.
 pub fn comes_between(words: [Token], next: Size) -> Bool {
   spelled_at(words, next) is not none and words.get(next + 1) is some(it) and it.is_number()
+}
+
+// Whether a figure or a bearing is labeled as one of a curve that the course leaves or comes to.
+pub fn is_of_another_curve(words: [Token], first: Size, next: Size) -> Bool {
+  if not words[first].is_number() {
+    return before(words, first) is some(:chord | :radial | :radius)
+      and curve_words.is_of_another_curve(words, first)
+  }
+
+  of_figure(words, first, next) is some(:radius | :arc | :chord | :tangent)
+    and curve_words.is_of_another_curve(words, if after(words, next) is none { first } else { next })
 }

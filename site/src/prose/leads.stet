@@ -4,6 +4,7 @@ import ./curve_words
 import ./direction { Direction }
 import ./distance
 import ./grammar
+import ./labels
 import ./lengths { Distance, before_a_distance }
 import ./numerals
 import ./phrase { Phrase }
@@ -38,6 +39,8 @@ pub fn find(passage: [Token], follows_thence: Bool) -> List<Direction> {
     }
 
     if is_side_of(passage, found) and found.form == :lone { continue }
+    has_course = follows_thence and not leads.is_empty()
+    if has_course and labels.is_of_another_curve(passage, found.phrase.first, at) { continue }
     if leads.last() is some(earlier) and is_repeated(passage, earlier, found) { continue }
     if leads.last() is some(earlier) and is_same_course(passage, earlier, found) {
       // In "thence North along the wall, N 2 E 120 feet", the bearing takes the place of "North".

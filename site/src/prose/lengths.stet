@@ -3,6 +3,7 @@
 import ./direction { Direction }
 import ./distance
 import ./grammar
+import ./labels
 import ./phrase { Phrase, Reading }
 import ./remnants
 import ./tokens { Token, could_be_abbreviation, skip, skip_back, word_at }
@@ -193,6 +194,7 @@ fn is_tail(earlier: Token, number: Token) -> Bool {
 // such as "a fence which bears N 10 E, 12 feet" may be the course's own, unless it already has one.
 fn is_sighting(words: [Token], other: Direction, since: Size, has_length: Bool) -> Bool {
   first = other.phrase.first
+  if labels.is_of_another_curve(words, first, other.phrase.next) { return true }
   if not direction.is_only_mentioned(words, other) { return false }
 
   // In "continuing to a pin from which an oak bears N 10 E", it's only the oak that has the
@@ -225,6 +227,7 @@ fn sense_of(words: [Token], found: Phrase<Length>, start: Size) -> Sense {
   is_mention = before is "at" | "a" | "an" | "the"
     or distance.unit(unit) == :inch
     or introduction(words, found) == "radius"
+    or labels.is_of_another_curve(words, found.first, found.next)
     or (unit == "'" and direction.marked_place(before, 0) == 0)
   if is_mention { :mention } else { :plain }
 }

@@ -181,10 +181,12 @@ fn has_unknown_label(words: [Token], first: Size) -> Bool {
 // A number where a figure goes mustn't be passed over for want of its unit.
 fn unitless(words: [Token], first: Size, last: Statement) -> Statement? {
   numbers_a_line = words[first].starts_line or words[first].starts_sentence
-  is_figure = labels.before(words, first) is not none
+  label = labels.before(words, first)
+  is_figure = label is not none
     or word_at(words, skip_back(words, first, ["of"]) - 1) is "=" | "distance" | "length"
     or (skip(words, last.next, before_a_distance) == first and not numbers_a_line)
-  if is_figure { Statement { kind: :unplaced, first, next: first + 1 } } else { none }
+  kind: Kind = if label == :radius { :radius } else { :unplaced }
+  if is_figure { Statement { kind, first, next: first + 1, problem: :unplaced } } else { none }
 }
 
 fn bearing(words: [Token], found: Direction, last: Statement) -> Statement? {
@@ -229,7 +231,8 @@ fn is_meant_as_bearing(words: [Token], found: Direction) -> Bool {
 // As in "a radial line to said point" and "whose center", but not "the center of a well".
 fn names_center(words: [Token]) -> Bool {
   any at in 0..words.size {
-    words[at].word is "radial" | "radially" | "radius"
+    words[at].word is "radial" | "radially"
+      or (words[at].word == "radius" and word_at(words, at + 1) == "point")
       or (words[at].word is "center" | "centre"
         and (word_at(words, at + 1) != "of"
           or words[at..min(at + 4, words.size)].any(it => it.word is "which" | "curve" | "circle")))
