@@ -291,3 +291,14 @@ test "a second curve in a straight course's words is never passed over for its c
   expect outcome("thence North 9 feet to a pin {way} a curve to the right, R=25', L=39.27'")
     == "refused"
 }
+
+test "a curve in a list is never drawn as its chord" {
+  text = "North 100 feet to a pin\nalong a curve to the right, radius 25 feet, chord N 45 E 35.36 feet\nEast 55 feet"
+  expect problems(text) == [none, :curve, none]
+}
+
+test "a parcel of two courses is never taken for the ties to a second" {
+  first = "Beginning at a pin; thence East 50 feet; thence along a curve to the left, radius 25 feet, chord West 50 feet to the true point of beginning."
+  expect outcome(first) == "0.00 ft, 982 sq ft"
+  expect reviewed("{first} Parcel 2: {corner_lot(quarter)}").status is :two_parcels
+}

@@ -4,6 +4,7 @@ import ./curve_words { goes_on_to_curve, mentions_curve, runs_along }
 import ./curves { Given }
 import ./direction { Direction }
 import ./garbled
+import ./labels
 import ./leads
 import ./lengths
 import ./lists
@@ -113,6 +114,7 @@ spec fn Call.follows(self, words: [Token], lead: Direction, start: Size, end: Si
       or left[0].phrase.reading is :refused(_)
       or lengths.promises_total(words[..end], given, start)
       or mentions_curve(words[start..end])
+      or labels.follows_chord(words, lead.phrase.first)
       or leads.belongs_to_corner(words, start, lead)
   }
 }
@@ -212,10 +214,11 @@ fn calls_before(text: Str, tokens: [Token], limit: Size) -> List<Call> {
   calls
 }
 
-// Ties count toward the three courses, since a whole parcel can look like ties to the next.
+// It takes three courses to make a parcel, or two with a curve. Ties count toward those, since a
+// whole parcel can look like ties to the next.
 fn start_of_second_parcel(tokens: [Token], calls: [Call]) -> Size? {
   if calls.size < 3 { return none }
-  for call in calls[2..] {
+  for call in calls[(if calls[..2].any(it => it.curve is not none) { 1 } else { 2 })..] {
     arrival = arrival_of(tokens, call) else continue
     for at in arrival..tokens.size {
       if not beginning.is_opening(tokens, at) { continue }
@@ -391,7 +394,9 @@ fn read_call(words: [Token], lead: Direction, start: Size, end: Size) -> Call {
     clause: span_of(words[start..end]),
     phrase: span_of(words[first..next]),
     parts: lead.phrase.parts + (length?.parts else []),
-    reading: if runs_along(words[start..corner]) or goes_on_to_curve(words[corner..end]) {
+    reading: if runs_along(words[start..corner])
+        or goes_on_to_curve(words[corner..end])
+        or labels.follows_chord(words, lead.phrase.first) {
       :refused(:curve)
     } else if leads.belongs_to_corner(words, start, lead) {
       :refused(:two_directions)
