@@ -83,11 +83,14 @@ pub table about_corrections(count: Size) -> Str {
 pub fn where_to_look(found: Description, tolerance: Int) -> Text {
   var places = List<Text>()
   for lead in corrections.leads(found.calls, tolerance) {
-    if lead.in_distance { places.push("the distance of course {lead.call + 1}") }
+    measure = if found.calls[lead.call].curve is none { "distance" } else { "size" }
+    if lead.in_distance { places.push("the {measure} of course {lead.call + 1}") }
     if lead.in_bearing { places.push("the bearing of course {lead.call + 1}") }
   }
 
-  if found.calls.size < 3 {
+  if found.calls.any(call => call.curve is not none) {
+    if found.calls.size < 2 { return "It takes at least two courses to enclose a parcel." }
+  } else if found.calls.size < 3 {
     return "It takes at least three courses to enclose a parcel."
   }
 

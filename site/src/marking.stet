@@ -7,7 +7,7 @@ import ./review { Review }
 pub type Tone = tie | sound | suspect | likeliest | incomplete | refused | crossing
 
 // A call's phrase, cut around the words that a correction would change. `call` is none for a tie,
-// and for the words that open a second parcel.
+// for the words that open a second parcel, and for a curve's slip that's outside its phrase.
 pub data Mark { call: Size?, label: Text, tone: Tone, before: Text, doubted: Text, after: Text }
 
 pub type Piece = prose(Text) | marked(Mark)
@@ -19,8 +19,20 @@ pub fn pieces(text: Str, reviewed: Review, found: [Correction]) -> List<Piece> {
   }
 
   for index, call in reviewed.description.calls {
-    doubted = found.first_where(it => it.call == index)?.changed
+    var doubted = found.first_where(it => it.call == index)?.changed
     tone = tone_of(index, reviewed, found)
+
+    // A curve's slip may be in the clause before it, and is marked there if no other mark is.
+    if doubted is some(words) and words.start < call.phrase.start {
+      early = Span { start: words.start, end: min(words.end, call.phrase.start) }
+      is_clear = (marks.last()?.0.end else 0) <= early.start
+      if is_clear {
+        marks.push((early, mark(text, early, none, "", tone, early)))
+      }
+
+      doubted = Span { start: call.phrase.start, end: max(words.end, call.phrase.start) }
+    }
+
     marks.push((call.phrase, mark(text, call.phrase, index, "{index + 1}", tone, doubted)))
   }
 

@@ -1,9 +1,12 @@
 // Finds the slips whose undoing would close a boundary. The search is free to guess and to cut
 // corners, since `confirm` reads the whole reworded text again before anything is offered.
+import ./curves { Given }
 import ./description { Call, Description, courses_of }
+import ./phrase { Part, Reading }
 import ./slips { Rewording, Slip }
 import ./tokens { Span }
 import ../survey/course { Course, max_length }
+import ../survey/curve { Figures }
 import ../survey/outline { Outline, Verdict }
 import ../survey/plane { Point, origin }
 
@@ -17,28 +20,41 @@ pub data Correction {
   verdict: Verdict,
 }
 
-// One call reads differently, no other does, and the boundary closes.
+// A curve says its figures, and a straight call its course.
+fn says_the_same(a: Call, b: Call) -> Bool {
+  a.figures() == b.figures() and (a.curve is not none or a.reading == b.reading)
+}
+
+// Only the call that's changed says anything new, and only a tangent curve after it may swing.
+fn keeps_to(before: Call, after: Call, index: Size, changed: Size) -> Bool {
+  if index == changed { return not says_the_same(before, after) }
+  says_the_same(before, after)
+    and (after.reading == before.reading
+      or (index > changed and after.tangent_figures() is not none))
+}
+
+// One call reads differently, no other does, every curve's figures agree, and the boundary closes.
 spec fn mends(before: Description, after: Description, call: Size, tolerance: Int) -> Bool {
   spec miss = Outline(courses_of(after.calls)).end()
   call < before.calls.size
     and after.calls.size == before.calls.size
     and after.ties.map(it => it.reading) == before.ties.map(it => it.reading)
-    and (every i in 0..before.calls.size {
-      (after.calls[i].reading != before.calls[i].reading) == (i == call)
-    })
+    and (every i in 0..before.calls.size { keeps_to(before.calls[i], after.calls[i], i, call) })
     and after.second_parcel is none
     and (every tie in after.ties { tie.reading is :good(_) })
     and courses_of(after.calls).size == after.calls.size
-    and after.calls.size >= 3
+    and (every it in after.ties { it.is_in_agreement(tolerance) })
+    and (every it in after.calls { it.is_in_agreement(tolerance) })
+    and after.calls.size >= (if Outline(courses_of(after.calls)).has_curve() { 2 } else { 3 })
     and miss.east * miss.east + miss.north * miss.north <= tolerance * tolerance
 }
 
-// The words that are struck out lie in the call's own phrase, and putting the new ones in their
+// The words that are struck out lie among the call's own, and putting the new ones in their
 // place gives the corrected text.
 spec fn Correction.shows_its_words(self, text: Str, before: Description) -> Bool {
   @call < before.calls.size
-    and before.calls[@call].phrase.start <= @changed.start
-    and @changed.end <= before.calls[@call].phrase.end
+    and before.calls[@call].extent().start <= @changed.start
+    and @changed.end <= before.calls[@call].extent().end
     and @changed.end <= text.size
     and @text.bytes
       == text.bytes[..@changed.start] + @replacement.bytes + text.bytes[@changed.end..]
@@ -80,7 +96,7 @@ pub fn find(text: Str, tolerance: Int) -> List<Correction> {
       every i in 0..j { found[i].call != found[j].call }
     }
 
-    for rewording in promising(text, before.calls[lead.call], lead, tolerance) {
+    for rewording in promising(text, before, lead, tolerance) {
       found.push(confirm(text, before, lead.call, rewording, tolerance) else continue)
       break
     }
@@ -108,8 +124,8 @@ fn confirm(
   }
 
   changed = rewording.span()
-  phrase = before.calls[call].phrase
-  if phrase.join(changed) != phrase { return none }
+  extent = before.calls[call].extent()
+  if extent.join(changed) != extent { return none }
   replacement = rewording.applied_to(text, changed)
   reworded = "{text[..changed.start]}{replacement}{text[changed.end..]}"
   after = description.read(reworded, tolerance)
@@ -133,21 +149,20 @@ fn differ_only_at(before: Description, after: Description, call: Size) -> Bool {
     call < before.calls.size
       and after.calls.size == before.calls.size
       and after.ties.map(it => it.reading) == before.ties.map(it => it.reading)
-      and (every i in 0..before.calls.size {
-        (after.calls[i].reading != before.calls[i].reading) == (i == call)
-      })
+      and (every i in 0..before.calls.size { keeps_to(before.calls[i], after.calls[i], i, call) })
   }
 
   if call >= before.calls.size or after.calls.size != before.calls.size { return false }
   for i in 0..before.calls.size {
-    if (after.calls[i].reading == before.calls[i].reading) == (i == call) { return false }
+    if not keeps_to(before.calls[i], after.calls[i], i, call) { return false }
   }
 
   after.ties.map(it => it.reading) == before.ties.map(it => it.reading)
 }
 
-// A call that could be to blame by itself. To close the boundary it would have to go by `needed`.
-pub data Lead { call: Size, needed: Point, in_bearing: Bool, in_distance: Bool }
+// A call that could be to blame by itself. To close the boundary it would have to go by `needed`,
+// together with the tangent curves after it, of which there are `swinging`.
+pub data Lead { call: Size, swinging: Size, needed: Point, in_bearing: Bool, in_distance: Bool }
 
 pub fn leads(calls: [Call], tolerance: Int) -> List<Lead> {
   claim every j in 0..result.size {
@@ -156,56 +171,123 @@ pub fn leads(calls: [Call], tolerance: Int) -> List<Lead> {
 
   var end = origin
   for call in calls { end = end.plus(call.course()?.offset() else origin) }
+  runs = runs_of(calls)
 
   // A call that's refused has to be the one that's changed.
   if calls.find_where(call => call.reading is :refused(_)) is some(call) {
-    return [Lead { call, needed: origin.minus(end), in_bearing: true, in_distance: true }]
+    (swinging, run) = runs[call]
+    return [Lead { call, swinging, needed: run.minus(end), in_bearing: true, in_distance: true }]
   }
 
   var found = List<Lead>()
   for call, course in courses_of(calls) {
-    lead = lead_for(call, course, course.offset().minus(end), tolerance)
-    if lead.in_bearing or lead.in_distance { found.push(lead) }
+    lead = lead_for(call, course, runs[call], end, tolerance)
+    if lead.in_bearing or lead.in_distance or lead.bends(calls) { found.push(lead) }
   }
 
   found
 }
 
+// With a curve, one slip can change both how far the boundary goes and which way.
+fn Lead.bends(self, calls: [Call]) -> Bool { @swinging > 0 or calls[@call].curve is not none }
+
+// For each call, how many tangent curves follow it, and how far it goes together with those.
+fn runs_of(calls: [Call]) -> List<(Size, Point)> {
+  var runs = calls.map(call => (Size(0), call.course()?.offset() else origin))
+  for i in reverse 1..calls.size {
+    if calls[i].tangent_figures() is none { continue }
+    runs[i - 1] = (runs[i].0 + 1, runs[i - 1].1.plus(runs[i].1))
+  }
+
+  runs
+}
+
 // A wrong bearing leaves the length right, and a wrong distance leaves the gap along the course.
-fn lead_for(call: Size, course: Course, needed: Point, tolerance: Int) -> Lead {
+fn lead_for(call: Size, course: Course, run: (Size, Point), end: Point, tolerance: Int) -> Lead {
   // The longest course there can be gives this one's direction without much rounding.
   heading = Course { ..course, length: max_length }.offset()
   (east, north) = (F64(heading.east) / F64(max_length), F64(heading.north) / F64(max_length))
-  along = east * F64(needed.east) + north * F64(needed.north)
-  aside = east * F64(needed.north) - north * F64(needed.east)
+  (alone, needed) = (course.offset().minus(end), run.1.minus(end))
+  along = east * F64(alone.east) + north * F64(alone.north)
+  aside = east * F64(alone.north) - north * F64(alone.east)
   slack = F64(tolerance) + 2.0
   Lead {
     call,
+    swinging: run.0,
     needed,
-    in_bearing: (needed.reach() - F64(course.length)).abs() <= slack,
+    in_bearing: (needed.reach() - run.1.reach()).abs() <= slack
+      and course.curve?.is_tangent != true,
     in_distance: aside.abs() <= slack and along > -slack,
   }
 }
 
 // The rewordings that look right when the course is read by itself, with the likeliest first.
-fn promising(text: Str, call: Call, lead: Lead, tolerance: Int) -> List<Rewording> {
-  parts = call.parts.filter(part => if part.role is :amount | :unit {
-    lead.in_distance
+fn promising(text: Str, before: Description, lead: Lead, tolerance: Int) -> List<Rewording> {
+  call = before.calls[lead.call]
+  tries = if call.curve is some(given) {
+    earlier = before.calls.get(lead.call - 1)?.reading else before.ties.last()?.reading
+    tries_at_curve(text, call.parts, given, earlier, tolerance)
   } else {
-    lead.in_bearing
-  })
+    tries_at_line(text, call, lead)
+  }
 
-  bare = bare_course(call)
+  swinging = before.calls[lead.call + 1..][..lead.swinging].filter_map(it => it.tangent_figures())
   var found = List<(Rewording, Int)>()
-  for rewording in slips.rewordings(text, parts) {
-    alone = description.read("thence " + bare.map(it => rewording.applied_to(text, it)).join(", "))
-    course = alone.calls.first()?.course() else continue
-    miss = course.offset().minus(lead.needed)
-    if miss.is_within(tolerance) { found.push((rewording, miss.reach().to_int_clamped())) }
+  for it in take tries {
+    miss = (run_of(it.course, swinging, tolerance) else continue).minus(lead.needed)
+    if miss.is_within(tolerance) {
+      found.push((it.rewording, miss.reach().to_int_clamped() + it.discrepancy))
+    }
   }
 
   found.sort_by(((rewording, miss)) => (rewording.slip.rarity, miss))
   found.map(((rewording, _)) => rewording)
+}
+
+// A rewording that can be read, with how far it leaves a curve's figures from each other.
+data Try { rewording: Rewording, course: Course, discrepancy: Int = 0 }
+
+fn tries_at_line(text: Str, call: Call, lead: Lead) -> List<Try> {
+  // A curve that swings may also change sides, if it's only called concave.
+  parts = call.parts.filter(part => if part.role is :amount | :unit {
+    lead.in_distance
+  } else {
+    lead.in_bearing or lead.swinging > 0
+  })
+
+  bare = bare_course(call)
+  slips.rewordings(text, parts).filter_map(rewording => {
+    alone = description.read("thence " + bare.map(it => rewording.applied_to(text, it)).join(", "))
+    Try { rewording, course: try alone.calls.first()?.course() }
+  })
+}
+
+fn tries_at_curve(
+  text: Str,
+  parts: [Part],
+  given: [Given],
+  earlier: Reading<Course>?,
+  tolerance: Int,
+) -> List<Try> {
+  var rewordings = given.flat_map(it => slips.rewordings(text, it.parts))
+  if slips.every_side_turned(text, parts) is some(turned) { rewordings.push(turned) }
+  rewordings.filter_map(rewording => {
+    written = curves.figures_with(given, rewording)
+    (:good(figures), :good(course)) =
+      (written, curves.course_of(written, earlier, tolerance)) else return none
+    Try { rewording, course, discrepancy: figures.discrepancy(course) }
+  })
+}
+
+// How far a course goes together with the tangent curves after it, if they can all be drawn.
+fn run_of(first: Course, swinging: [Figures], tolerance: Int) -> Point? {
+  var run = first.offset(), heading = first.last_heading()
+  for figures in swinging {
+    next = figures.course(heading, tolerance) catch _ { return none }
+    (run, heading) = (run.plus(next.offset()), next.last_heading())
+  }
+
+  run
 }
 
 // A call's direction and its length, without the other distances that may stand between them.

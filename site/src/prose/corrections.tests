@@ -1,3 +1,5 @@
+import ../figures { System }
+import ../helpers { corner_lot, full_curve, reverse_curves }
 import ../survey/bearing { Angle, Bearing, Compass, Figure }
 import ../survey/course { bearing_to }
 
@@ -87,7 +89,7 @@ test "a tie is never corrected, and one that's refused stops all corrections" {
 
 // This takes no short cuts: it confirms every rewording of every call.
 fn calls_to_blame(text: Str, tolerance: Int) -> List<Size> {
-  before = description.read(text)
+  before = description.read(text, tolerance)
   var found = List<Size>()
   for i, call in before.calls {
     if slips.rewordings(text, call.parts)
@@ -220,4 +222,86 @@ test "a slip in any parcel gets its course blamed, unless the boundary still clo
 
   if wrong.is_readable() and Outline(courses_of(wrong.calls)).closes(tenth_of_a_foot) { return }
   expect (text, find(text, tenth_of_a_foot).any(it => it.call == call)) == (text, true)
+}
+
+// The likeliest correction, as its course, its slip, its old and new words and its area.
+fn likeliest(text: Str) -> (Int, Slip, Text, Text, Text?)? {
+  it = try find(text, tenth_of_a_foot).first()
+  area = if it.verdict is :closed(area) { some(System.feet.area(area)) } else { none }
+  (it.call + 1, it.slip, it.changed.of(text), it.replacement, area)
+}
+
+const turning_right =
+  "along a curve to the right with a radius of 25 feet and a central angle of 90°"
+
+test "a curve's figures are corrected when they disagree" {
+  (right, wrong, slip) = each(
+    ("39.27", "93.27", Slip.swapped_digits),
+    ("25.00", "52.00", :swapped_digits),
+    ("35.36", "353.6", :moved_point),
+    ("90", "190", :extra_digit),
+  )
+  expect likeliest(corner_lot(full_curve.replace(right, wrong)))
+    == (2, slip, wrong, right, "9,866 sq ft")
+}
+
+test "of the corrections that fit, the one whose figures agree best is offered" {
+  expect likeliest(corner_lot(full_curve.replace("39.27", "39.47")))?.3 == "39.27"
+}
+
+test "left is tried for right, and a tangent curve swings with the course before it" {
+  to_left = corner_lot(turning_right.replace("right", "left"))
+  expect likeliest(to_left) == (2, :left_for_right, "left", "right", "9,866 sq ft")
+  southward = corner_lot(turning_right).replace("North 100", "South 100")
+  expect likeliest(southward) == (1, :north_for_south, "South", "North", "9,866 sq ft")
+
+  // This curve changes sides too.
+  concave = southward.replace("to the right", "concave easterly")
+  expect likeliest(concave) == (1, :north_for_south, "South", "North", "9,866 sq ft")
+}
+
+test "a slip is found in what the course before says of a curve" {
+  (corner, curve, slip, old_words, new_words) = each(
+    ("to the right, R=52'", "", Slip.swapped_digits, "52", "25"),
+    ("concave Southwesterly, R=25'", "", :east_for_west, "Southwesterly", "Southeasterly"),
+    ("concave SW, R=25'", "", :east_for_west, "SW", "SE"),
+    ("TO THE LEFT, R=25'", "", :left_for_right, "LEFT", "RIGHT"),
+    ("to the left, R=25'", "to the right", :left_for_right, "left", "right"),
+    (
+      "to the left, R=25'",
+      "to the left",
+      :left_for_right,
+      "left, R=25'; thence along it on an arc to the left",
+      "right, R=25'; thence along it on an arc to the right",
+    ),
+  )
+  text = corner_lot("along it on an arc {curve}, delta 90°")
+    .replace("100 feet", "100 feet to a curve {corner}")
+  expect likeliest(text) == (2, slip, old_words, new_words, "9,866 sq ft")
+}
+
+test "no correction is offered while another curve's figures disagree" {
+  text = reverse_curves.replace("87.09", "87.90")
+  expect likeliest(text) == (3, :swapped_digits, "87.90", "87.09", "54,500 sq ft")
+  expect likeliest(text.replace(each("126.58", "335.00"), "162.58")) is none
+}
+
+test "whichever digit of a lot with curves is miscopied, its call is blamed" {
+  set_time_limit(120s)
+  sound = each(reverse_curves, corner_lot(full_curve))
+  at = each(0..sound.size)
+  digit = sound[at].to_digit(10) else return
+  text = "{sound[..at]}{(digit + 7) % 10}{sound[at + 1..]}"
+  found = description.read(text, tenth_of_a_foot)
+  if found.is_readable() and Outline(courses_of(found.calls)).closes(tenth_of_a_foot) { return }
+  blamed = find(text, tenth_of_a_foot).map(it => it.call)
+  expect (text, blamed.has(sound[..at].count("thence") - 1)) == (text, true)
+}
+
+test "the short cuts miss no curve that a full search would blame" {
+  set_time_limit(120s)
+  (right, wrong) = each(("12°30", "12°33"), ("24°10", "24°13"), ("145.54", "145.34"))
+  text = reverse_curves.replace(right, wrong)
+  expect find(text, tenth_of_a_foot).map(it => it.call).sorted()
+    == calls_to_blame(text, tenth_of_a_foot)
 }

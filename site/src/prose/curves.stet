@@ -4,6 +4,7 @@ import ./direction
 import ./distance
 import ./labels
 import ./phrase { Part, Problem, Reading }
+import ./slips { Rewording }
 import ./statements { Kind, Statement }
 import ./tokens { Span, Token, word_at }
 import ../survey/bearing { right_angle }
@@ -115,12 +116,14 @@ fn azimuth_toward(parts: [Part]) -> Int? {
   (try eighths.find((steps.sum(it => it.0), steps.sum(it => it.1)))) * right_angle / 2
 }
 
+pub fn figures_of(all: [Given]) -> Reading<Figures> { sum_of(all, given => given.reading) }
+
 // The figures together. None is passed over, so one that's given twice has to have one value.
-pub fn figures_of(all: [Given]) -> Reading<Figures> {
+fn sum_of(all: [Given], reading_of: fn(Given) -> Reading<Figures>) -> Reading<Figures> {
   has_side = all.any(it => it.kind == :side)
   var sum = Figures {}
   for given in all {
-    one = match given.reading {
+    one = match reading_of(given) {
       :good(it) => it
       :refused(problem) => return :refused(problem)
     }
@@ -132,6 +135,20 @@ pub fn figures_of(all: [Given]) -> Reading<Figures> {
   }
 
   :good(sum)
+}
+
+// The figures that these would give with a slip undone, which is much quicker than reading them.
+pub fn figures_with(all: [Given], rewording: Rewording) -> Reading<Figures> {
+  sum_of(all, given => {
+    if not rewording.edits.any(it => given.span.join(it.span) == given.span) {
+      return given.reading
+    }
+
+    figure_in(given.kind, given.parts.map(part => {
+      change = rewording.edits.first_where(it => it.span == part.span) else return part
+      Part { ..part, word: change.words.trim().lower_ascii() }
+    }))
+  })
 }
 
 // `before` is the course or the tie before the curve, if there is one.

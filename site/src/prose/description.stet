@@ -43,6 +43,17 @@ pub fn Call.problem(self) -> Problem? { @reading.problem() }
 // It's none unless the call is a curve.
 pub fn Call.figures(self) -> Reading<Figures>? { curves.figures_of(try @curve) }
 
+// Its figures, if it's a curve that takes its direction from the call before it.
+pub fn Call.tangent_figures(self) -> Figures? {
+  if @figures() is some(:good(it)) and it.chord_bearing is none { it } else { none }
+}
+
+// Its phrase, with any of a curve's figures that the call before it gives.
+pub fn Call.extent(self) -> Span {
+  first = @curve?.first() else return @phrase
+  @phrase.join(first.span)
+}
+
 // The `ties` lead from a landmark to the point of beginning, and aren't part of the boundary.
 // `second_parcel` is the words that open another parcel. Nothing is read from there on.
 pub data Description { ties: List<Call>, calls: List<Call>, second_parcel: Span? }

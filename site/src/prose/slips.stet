@@ -13,6 +13,7 @@ import ../survey/course { Unit }
 pub table Slip    | rarity: Int | title: Str {
   east_for_west   | 0           | "East and west mixed up"
   north_for_south | 0           | "North and south mixed up"
+  left_for_right  | 0           | "Left and right mixed up"
   swapped_digits  | 0           | "Two digits swapped"
   backward        | 1           | "Written backward"
   moved_point     | 1           | "Decimal point misplaced"
@@ -48,7 +49,9 @@ pub fn rewordings(text: Str, parts: [Part]) -> List<Rewording> {
   var found = turnings(text, parts) + swapped_parts(parts)
   for part in parts {
     others = match part.role {
-      :pole | :side | :turn | :concave => []
+      :pole | :side => []
+      :turn => [(Slip.left_for_right, other_side(text, part))]
+      :concave => other_concavities(part.span.of(text))
       :unit => other_units(part.word)
       :degrees | :minutes | :seconds | :amount => other_numbers(part.word)
     }
@@ -90,9 +93,38 @@ fn turnings(text: Str, parts: [Part]) -> List<Rewording> {
 }
 
 fn spelled_like(model: Str, point: Compass) -> Text {
-  word = if model.size == 1 { point.letter } else { point.word }
+  in_case_of(model, if model.size == 1 { point.letter } else { point.word })
+}
+
+fn in_case_of(model: Str, word: Str) -> Text {
   if model == model.lower_ascii() { return word.lower_ascii() }
   if model == model.upper_ascii() { word.upper_ascii() } else { word }
+}
+
+fn other_side(text: Str, part: Part) -> Text {
+  in_case_of(part.span.of(text), if part.word == "left" { "Right" } else { "Left" })
+}
+
+// A curve whose side is given more than once only turns the other way if they all change.
+pub fn every_side_turned(text: Str, parts: [Part]) -> Rewording? {
+  edits = parts
+    .filter(part => part.role == :turn)
+    .map(part => Edit { span: part.span, words: other_side(text, part) })
+  if edits.size > 1 { Rewording { slip: :left_for_right, edits } } else { none }
+}
+
+// Such as "southwesterly" and "northeasterly" for "southeasterly", or "SW" and "NE" for "SE".
+fn other_concavities(written: Str) -> List<(Slip, Text)> {
+  var found = List<(Slip, Text)>()
+  for point in Compass.all {
+    name = if written.size <= 2 { point.letter } else { point.word }
+    at = written.lower_ascii().find_bytes(name.lower_ascii()) else continue
+    (start, rest) = (written[..at], written[at + name.size..])
+    turned = "{start}{spelled_like(written[at..at + name.size], point.opposite())}{rest}"
+    found.push((if point.is_pole() { :north_for_south } else { :east_for_west }, turned))
+  }
+
+  found
 }
 
 fn swapped_parts(parts: [Part]) -> List<Rewording> {

@@ -140,10 +140,13 @@ fn is_next_figure(words: [Token], next: Size) -> Bool {
 fn distance_at(words: [Token], first: Size, last: Statement) -> Statement? {
   whole = lengths.distance_at(words, first) else return unitless(words, first, last)
   label = labels.of_figure(words, first, whole.next)
-  start = if label is none { last.next } else { max(last.next, skip_back(words, first, ["-", ":"])) }
-  found = lengths.distances(words, start, min(whole.next + reach, words.size))
-    .first_where(it => it.phrase.first == first)
-  (sense, phrase) = found.map(it => (it.sense, it.phrase)) else (lengths.Sense.plain, whole)
+  start = if label is none { last.next } else { first }
+  near = lengths.distances(words, start, min(whole.next + reach, words.size))
+  (sense, phrase) = if near.first() is some(it) and it.phrase.first == first {
+    (it.sense, it.phrase)
+  } else {
+    (lengths.Sense.plain, whole)
+  }
 
   follows_last = skip(words, last.next, labels.links) >= first
   kind: Kind = match label {
@@ -216,7 +219,7 @@ fn bearing(words: [Token], found: Direction, last: Statement) -> Statement? {
 
 // Otherwise it's a name or a general direction, as in "West Street" and "east along a curve".
 fn is_meant_as_bearing(words: [Token], found: Direction) -> Bool {
-  (first, next) = (found.phrase.first, found.phrase.next)
+  first = found.phrase.first
   match found.form {
     :angled => true
     :lone => word_at(words, first - 1) is "due" | "bears" | "bearing"

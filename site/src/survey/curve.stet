@@ -118,6 +118,12 @@ pub fn Figures.course(self, heading: Int?, tolerance: Int) -> Course fails Flaw 
   }
 }
 
+// How far the stated arc and chord are from the course's, together.
+pub fn Figures.discrepancy(self, course: Course) -> Int {
+  ((@arc else course.distance()) - course.distance()).abs()
+    + ((@chord else course.length) - course.length).abs()
+}
+
 fn Figures.sweep(self, radius: Length) -> Sweep fails Flaw {
   if @angle is some(stated) { return stated }
   if @arc is some(arc) {

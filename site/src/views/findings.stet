@@ -114,8 +114,8 @@ view NextCourse() {
 }
 
 view Suggestion(correction: Correction) {
-  phrase = (desk.review.description.calls.get(correction.call) else return).phrase
   changed = correction.changed
+  phrase = (desk.review.description.calls.get(correction.call) else return).phrase.join(changed)
   number = correction.call + 1
 
   <li
