@@ -23,25 +23,25 @@ pub table explain(problem: Problem) -> Str {
   :length_first                 => "In a list, write each bearing before its distance."
   :stray_line                   => "This line has a distance, but no bearing that can be read. Give it one, or put the line in brackets if it isn't a course."
   :curve                        => "A curve needs a “thence” of its own."
-  :flawed(:no_radius) => "Give the curve a radius, as in “a radius of 25 feet”."
-  :flawed(:no_side) => "Give the curve a side, as in “to the left” or “concave easterly”."
-  :flawed(:no_size) => "Give the curve a central angle, an arc length or a chord length."
-  :flawed(:angle_out_of_range) => "A central angle has to be over 0° and under 360°."
-  :flawed(:arc_out_of_range) => "Its arc would go all the way round a circle of that radius."
-  :flawed(:chord_out_of_range) => "Its chord would be under a millimeter or over 1,000 kilometers."
+  :flawed(:no_radius)           => "Give the curve a radius, as in “a radius of 25 feet”."
+  :flawed(:no_side)             => "Give the curve a side, as in “to the left” or “concave easterly”."
+  :flawed(:no_size)             => "Give the curve a central angle, an arc length or a chord length."
+  :flawed(:angle_out_of_range)  => "A central angle has to be over 0° and under 360°."
+  :flawed(:arc_out_of_range)    => "Its arc would go all the way round a circle of that radius."
+  :flawed(:chord_out_of_range)  => "Its chord would be under a millimeter or over 1,000 kilometers."
   :flawed(:chord_over_diameter) => "A chord can't be longer than twice the radius."
-  :flawed(:disagrees(_)) => "Its figures disagree."
-  :flawed(:non_tangent) => "A curve that's non-tangent or has a radial bearing needs a chord bearing."
-  :flawed(:nothing_before) => "There's no course before this curve for it to be tangent to, so give it a chord bearing."
-  :flawed(:either_side) => "The way that it's concave fits both sides equally. Say “to the left” or “to the right”."
+  :flawed(:disagrees(_))        => "Its figures disagree."
+  :flawed(:non_tangent)         => "A curve that's non-tangent or has a radial bearing needs a chord bearing."
+  :flawed(:nothing_before)      => "There's no course before this curve for it to be tangent to, so give it a chord bearing."
+  :flawed(:either_side)         => "The way that it's concave fits both sides equally. Say “to the left” or “to the right”."
   :two_values(:side | :concave) => "It has two different sides."
-  :two_values(:radius) => "It has two different radii."
-  :two_values(:angle) => "It has two different central angles."
-  :two_values(:arc) => "It has two different arc lengths. A distance with no label counts as one."
-  :two_values(:chord) => "It has two different chord lengths."
-  :two_values(_) => "It has two different chord bearings."
-  :unplaced => "It has a bearing, an angle or a distance that can't be placed. Give each of the curve's figures its label and its unit, and put any other in brackets."
-  :waiting => "It's tangent to a course that's refused."
+  :two_values(:radius)          => "It has two different radii."
+  :two_values(:angle)           => "It has two different central angles."
+  :two_values(:arc)             => "It has two different arc lengths. A distance with no label counts as one."
+  :two_values(:chord)           => "It has two different chord lengths."
+  :two_values(_)                => "It has two different chord bearings."
+  :unplaced                     => "It has a bearing, an angle or a distance that can't be placed. Give each of the curve's figures its label and its unit, and put any other in brackets."
+  :waiting                      => "It's tangent to a course that's refused."
   :broken_direction             => "Write the whole bearing, as in North 42°15' East."
   :no_direction                 => "Give it a bearing, such as North 42 degrees East."
   :no_distance                  => "Give it a distance with a unit, such as 120 feet."

@@ -49,9 +49,23 @@ const sand_spit = Parcel {
     """,
 }
 
+const shore_road = Parcel {
+  name: "Shore Road lot",
+  text: """
+    Beginning at a pin on Shore Road;
+    thence N 12°30'15" E 150.00 feet to a point of curvature;
+    thence along a curve to the right having a radius of 300.00 feet and a central angle of 24°10'30", an arc distance of 126.58 feet to a point of reverse curvature;
+    thence along a curve to the left having a radius of 450.00 feet and a central angle of 11°05'20", a distance of 87.09 feet;
+    thence leaving said curve, S 64°24'35" E 140.00 feet;
+    thence S 20°15' W 335.00 feet;
+    thence N 74°11'36" W 145.54 feet to the point of beginning.
+    """,
+}
+
 pub const all: List<Example> = [
   Example { lesson: "Swapped digits", parcel: gull_point },
   Example { lesson: "East for west, in chains", parcel: salt_marsh },
   Example { lesson: "Metric, from a landmark", parcel: boatyard },
+  Example { lesson: "Curves along a road", parcel: shore_road },
   Example { lesson: "Crosses itself", parcel: sand_spit },
 ]

@@ -3,6 +3,7 @@ import ./figures { System }
 import ./prose/corrections { Correction }
 import ./prose/description { Description, courses_of }
 import ./prose/distance
+import ./survey/edge { Edge }
 import ./survey/outline { Crossing, Outline, Verdict }
 import ./survey/plane { Line }
 
@@ -69,13 +70,14 @@ fn system_of(found: Description) -> System {
 }
 
 // The ties, laid out so that they end at the point of beginning.
-pub fn Review.tie_lines(self) -> List<Line> {
+pub fn Review.tie_edges(self) -> List<Edge> {
   courses = courses_of(@description.ties)
   if courses.size < @description.ties.size { return [] }
   traced = Outline(courses)
-  traced.sides.map(side => Line {
-    from: side.from.minus(traced.end()),
-    to: side.to.minus(traced.end()),
+  end = traced.end()
+  traced.edges().map(it => Edge {
+    ..it,
+    chord: Line { from: it.chord.from.minus(end), to: it.chord.to.minus(end) },
   })
 }
 

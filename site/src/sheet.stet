@@ -1,5 +1,6 @@
 // Fits the ground onto a sheet of drawing paper, with north at the top.
 import ./figures { System }
+import ./survey/edge { Edge }
 import ./survey/plane { Line, Point }
 
 // A place on the sheet, from its top left corner.
@@ -7,7 +8,7 @@ pub data Spot { x: F64, y: F64 }
 
 pub fn Spot.coordinates(self) -> Text { "{@x.to_fixed(2)},{@y.to_fixed(2)}" }
 
-fn Spot.apart_from(self, other: Spot) -> F64 { (@x - other.x).hypot(@y - other.y) }
+pub fn Spot.apart_from(self, other: Spot) -> F64 { (@x - other.x).hypot(@y - other.y) }
 
 // `scale` is the sheet's units to a micrometer, and is the same both ways.
 pub data Sheet { width: F64, height: F64, middle: Point, scale: F64 }
@@ -41,6 +42,11 @@ pub fn Sheet.path(self, lines: [Line]) -> Text {
   ([first.from] + lines.map(line => line.to)).map(point => @spot(point).coordinates()).join(" ")
 }
 
+// The edges in lines that are short enough for an arc to look round at the closest zoom.
+pub fn Sheet.lines(self, edges: [Edge]) -> List<Line> {
+  edges.flat_map(it => it.lines((F64(it.bulge) * @scale * 100.0).sqrt().to_int_clamped(2, 360)))
+}
+
 // Where two lines that meet do so. It's none if they lie along each other.
 pub fn Sheet.meeting(self, first: Line, second: Line) -> Spot? {
   (a, b, c, d) = (@spot(first.from), @spot(first.to), @spot(second.from), @spot(second.to))
@@ -51,8 +57,9 @@ pub fn Sheet.meeting(self, first: Line, second: Line) -> Spot? {
 }
 
 // Where a line's label goes. It's turned by `degrees` to lie along the line without being upside
-// down, and `outward` is -1 if the outside of the figure is then above it, or else 1.
-pub data Caption { middle: Spot, degrees: F64, outward: F64, room: F64 }
+// down, and `outward` is -1 if the outside of the figure is then above it, or else 1. An arc's
+// center is `center_below` it, which is negative for one that's above.
+pub data Caption { middle: Spot, degrees: F64, outward: F64, room: F64, center_below: F64? = none }
 
 // If there's an obstacle on the line, the label goes on the longer stretch beside it.
 pub fn Sheet.caption(self, line: Line, is_clockwise: Bool, obstacle: Spot? = none) -> Caption {
@@ -71,6 +78,30 @@ pub fn Sheet.caption(self, line: Line, is_clockwise: Bool, obstacle: Spot? = non
     room: across.hypot(down),
   }
 }
+
+// An arc's label lies along its tangent, at the middle of the arc or of its longer stretch.
+pub fn Sheet.arc_caption(self, arc: Edge, is_clockwise: Bool, obstacle: Point? = none) -> Caption {
+  cut = obstacle.map(point => arc.share_to(point)) else 0.0
+  (from, to) = if cut > 0.5 { (0.0, cut) } else { (cut, 1.0) }
+  flat = @caption(Line { from: arc.at(from), to: arc.at(to) }, is_clockwise)
+  radius = arc.radius() * @scale
+  bulges_out = (arc.turn > 0.0) == is_clockwise
+  Caption {
+    ..flat,
+    middle: @spot(arc.at((from + to) / 2.0)),
+    room: radius * min(arc.turn.abs() * (to - from), 2.0),
+    center_below: flat.outward * (if bulges_out { -radius } else { radius }),
+  }
+}
+
+// How far below the caption to put what's meant to be `offset` below the line. An arc bends toward
+// the lettering on its inner side, which has to stand clear of it.
+pub fn Caption.below(self, offset: F64, zoom: F64) -> F64 {
+  radius = (@center_below else return offset) * zoom
+  if radius * offset > 0.0 { offset + half_a_label * half_a_label / (2.0 * radius) } else { offset }
+}
+
+const half_a_label = 32.0
 
 // Which of eight ways from a point has the most room for a label, in radians clockwise from the
 // right.

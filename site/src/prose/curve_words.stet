@@ -54,8 +54,8 @@ fn is_only_mentioned(words: [Token], at: Size) -> Bool {
 }
 
 fn is_line(words: [Token], at: Int) -> Bool {
-  word_at(words, if word_at(words, at) == "line" { at - 1 } else { at })
-    is "tangent" | "radial" | "radius"
+  word_at(words, if word_at(words, at) == "line" { at - 1 } else { at }) is "tangent" | "radial"
+    | "radius"
 }
 
 // Whether the words from a "to" up to `at` are all about where the course ends.

@@ -1,5 +1,4 @@
 // Descriptions that have curves, and the figures that are given for them.
-import ./description
 import ../helpers { corner_lot, full_curve, reverse_curves }
 import ../review { Review }
 import ../survey/outline { Crossing }

@@ -15,17 +15,16 @@ const close_links: List<Str> = [
 ]
 
 // So may these, except after "arc" and "tangent", which are often no label at all.
-pub const links: List<Str> = close_links + [
-  ",", "a", "an", "and", "course", "for", "has", "having", "line", "whose", "with",
-]
+pub const links: List<Str> =
+  close_links + [",", "a", "an", "and", "course", "for", "has", "having", "line", "whose", "with"]
 
 table abbreviated(word: Str) -> Label? {
-  "r" or "rad"                                            => :radius
-  "d"                                                     => :angle
-  "a" or "al" or "l"                                      => :arc
+  "r" or "rad"       => :radius
+  "d"                => :angle
+  "a" or "al" or "l" => :arc
   "c" or "cb" or "c.b" or "ch" or "chd" or "lc" or "l.c" => :chord
-  "t" or "tan"                                            => :tangent
-  else                                                    => none
+  "t" or "tan"       => :tangent
+  else               => none
 }
 
 fn spelled_at(words: [Token], at: Int) -> Label? {
@@ -47,8 +46,9 @@ fn spelled_at(words: [Token], at: Int) -> Label? {
 pub fn label_at(words: [Token], at: Int) -> Label? {
   word = word_at(words, at)
   short = abbreviated(word) else return spelled_at(words, at)
-  is_name =
-    word is "a" | "d" or (words.get(at - 1)?.is_number() else false) or word_at(words, at - 1) is "a" | "an" | "the" | "lot" | "parcel" | "tract"
+  is_name = word is "a" | "d"
+    or (words.get(at - 1)?.is_number() else false)
+    or word_at(words, at - 1) is "a" | "an" | "the" | "lot" | "parcel" | "tract"
   if word_at(words, at + 1) == "=" or not is_name { short } else { none }
 }
 
@@ -84,7 +84,8 @@ pub fn before(words: [Token], first: Size) -> Label? {
   is_loose = not is_close and (label is :arc | :tangent or abbreviated(words[at].word) is not none)
 
   // The chord of "a 35 foot chord bearing N 45 E" has a length before it and a bearing after it.
-  is_taken = (words[first].is_number() or label != :chord) and after(words, skip_back(words, at, fillers)) is not none
+  is_taken = (words[first].is_number() or label != :chord)
+    and after(words, skip_back(words, at, fillers)) is not none
   if is_loose or is_taken { none } else { label }
 }
 
@@ -120,7 +121,10 @@ pub fn is_of_another_curve(words: [Token], first: Size, next: Size) -> Bool {
   }
 
   of_figure(words, first, next) is some(:radius | :arc | :chord | :tangent)
-    and curve_words.is_of_another_curve(words, if after(words, next) is none { first } else { next })
+    and curve_words.is_of_another_curve(
+      words,
+      if after(words, next) is none { first } else { next },
+    )
 }
 
 // Whether the bearing at `first` is a chord's, and so mustn't be drawn as a course of a list.

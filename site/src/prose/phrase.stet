@@ -31,7 +31,9 @@ pub fn Problem.is_incomplete(self) -> Bool {
 
 pub type Reading<T> = good(T) | refused(Problem)
 
-pub fn Reading.problem(self) -> Problem? { if self is :refused(problem) { problem } else { none } }
+pub fn Reading.problem(self) -> Problem? {
+  if self is :refused(problem) { problem } else { none }
+}
 
 pub fn Reading.map<T, U>(self, change: fn(T) -> U) -> Reading<U> {
   match self {

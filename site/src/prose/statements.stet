@@ -59,14 +59,20 @@ pub fn find(words: [Token]) -> List<Statement> {
 }
 
 fn statement_at(words: [Token], first: Size, last: Statement) -> Statement? {
-  if words[first].is_number() { return angle_at(words, first) else distance_at(words, first, last) }
+  if words[first].is_number() {
+    return angle_at(words, first) else distance_at(words, first, last)
+  }
+
   if curve_words.is_side(words, first) {
     return Statement { kind: :side, first, next: first + 1, parts: [part(words[first], :turn)] }
   }
 
   word = words[first].word
   if word == "concave" { return concave_at(words, first) }
-  if word.starts_with("nontangen") { return Statement { kind: :non_tangent, first, next: first + 1 } }
+  if word.starts_with("nontangen") {
+    return Statement { kind: :non_tangent, first, next: first + 1 }
+  }
+
   if word is "non" | "not" {
     next = skip(words, first + 1, ["-", "being"]) + 1
     if word_at(words, next - 1).starts_with("tangen") {
@@ -113,10 +119,16 @@ fn angle_at(words: [Token], first: Size) -> Statement? {
   }
 
   // This is what's left of "9O°" or "1.57 radians".
-  is_cut_short = words[next - 1].is_number() and words.get(next) is some(it)
-    and (it.word is "radian" | "radians" or (words[next - 1].touches(it) and it.word is not "," | ";"))
+  is_cut_short = words[next - 1].is_number()
+    and words.get(next) is some(it)
+    and (it.word is "radian" | "radians"
+      or (words[next - 1].touches(it) and it.word is not "," | ";"))
   Statement {
-    kind: if labels.of_figure(words, first, next) is some(:angle | :arc) { :angle } else { :unplaced },
+    kind: if labels.of_figure(words, first, next) is some(:angle | :arc) {
+      :angle
+    } else {
+      :unplaced
+    },
     first,
     next,
     parts,
@@ -189,7 +201,11 @@ fn unitless(words: [Token], first: Size, last: Statement) -> Statement? {
     or word_at(words, skip_back(words, first, ["of"]) - 1) is "=" | "distance" | "length"
     or (skip(words, last.next, before_a_distance) == first and not numbers_a_line)
   kind: Kind = if label == :radius { :radius } else { :unplaced }
-  if is_figure { Statement { kind, first, next: first + 1, problem: :unplaced } } else { none }
+  if is_figure {
+    Statement { kind, first, next: first + 1, problem: :unplaced }
+  } else {
+    none
+  }
 }
 
 fn bearing(words: [Token], found: Direction, last: Statement) -> Statement? {
@@ -214,7 +230,13 @@ fn bearing(words: [Token], found: Direction, last: Statement) -> Statement? {
     :unplaced
   }
 
-  Statement { kind, first, next, parts: found.phrase.parts, problem: found.phrase.reading.problem() }
+  Statement {
+    kind,
+    first,
+    next,
+    parts: found.phrase.parts,
+    problem: found.phrase.reading.problem(),
+  }
 }
 
 // Otherwise it's a name or a general direction, as in "West Street" and "east along a curve".

@@ -123,7 +123,8 @@ fn decimals(fraction: Int) -> Text {
 // A curve's central angle, in the same ticks as an Angle.
 pub data Sweep { ticks: Int } where 0 < ticks < full_turn
 
-// It's none unless it's over 0° and under 360°. Its minutes and seconds are as strict as an Angle's.
+// It's none unless it's over 0° and under 360°. Its minutes and seconds are as strict as an
+// Angle's.
 pub fn Sweep.of(degrees: Figure, minutes: Figure, seconds: Figure) -> Sweep? fails Impossible {
   spec written = degrees.units * 3600 + minutes.units * 60 + seconds.units
   spec is_possible =

@@ -53,7 +53,7 @@ fn Place.steps_to(self, other: Place, step: Place) -> (F64, F64) {
 fn Edge.start(self) -> Place { place_of(@chord.from) }
 fn Edge.run(self) -> Place { place_of(@chord.to.minus(@chord.from)) }
 fn Edge.center(self) -> Place { @start().moved(@run(), 0.5, 0.5 / (@turn / 2.0).tan()) }
-fn Edge.radius(self) -> F64 { @run().length() / 2.0 / (@turn / 2.0).sin().abs() }
+pub fn Edge.radius(self) -> F64 { @run().length() / 2.0 / (@turn / 2.0).sin().abs() }
 
 fn Edge.place_at(self, share: F64) -> Place {
   if not @is_arc { return @start().moved(@run(), share, 0.0) }
@@ -64,6 +64,15 @@ fn Edge.place_at(self, share: F64) -> Place {
 // The point that's this share of the way along, from 0 to 1.
 pub fn Edge.at(self, share: F64) -> Point { @place_at(share).rounded() }
 
+// The edge in so many straight lines, or in one if it's straight.
+pub fn Edge.lines(self, count: Size) -> List<Line> {
+  if not @is_arc { return [@chord] }
+  List.filled_by(count, i => Line {
+    from: @at(F64(i) / F64(count)),
+    to: @at(F64(i + 1) / F64(count)),
+  })
+}
+
 // How far along the edge comes nearest to a place.
 fn Edge.share_at(self, place: Place) -> F64 {
   if not @is_arc { return @start().steps_to(place, @run()).0.clamp(0.0, 1.0) }
@@ -71,6 +80,8 @@ fn Edge.share_at(self, place: Place) -> F64 {
   (ahead, aside) = center.steps_to(place, @place_at(0.5).minus(center))
   (0.5 + aside.atan2(ahead) / @turn).clamp(0.0, 1.0)
 }
+
+pub fn Edge.share_to(self, point: Point) -> F64 { @share_at(place_of(point)) }
 
 fn Edge.touches(self, place: Place) -> Bool {
   @place_at(@share_at(place)).minus(place).length() <= F64(hair)

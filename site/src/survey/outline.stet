@@ -119,6 +119,13 @@ pub fn Outline.verdict(self, tolerance: Int) -> Verdict {
   :closed(square_meters(F64(@doubled_area().abs())))
 }
 
+// Where a crossing is, if one of its sides is an arc.
+pub fn Outline.place_on_arc(self, it: Crossing, tolerance: Int) -> Point? {
+  if @courses[it.first].curve is none and @courses[it.second].curve is none { return none }
+  arc_clash(@edges(), it.first, it.second, tolerance)
+    else arc_clash(@ring_edges(), it.first, it.second, tolerance)
+}
+
 // At a sharp corner, a small miss cuts the first side much farther from the start than it ends.
 const tolerances_to_cut = 10
 

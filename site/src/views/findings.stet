@@ -115,7 +115,7 @@ view NextCourse() {
 
 view Suggestion(correction: Correction) {
   changed = correction.changed
-  phrase = (desk.review.description.calls.get(correction.call) else return).phrase.join(changed)
+  phrase = (desk.review.description.calls.get(correction.call) else return).extent()
   number = correction.call + 1
 
   <li

@@ -1,5 +1,5 @@
 import test_tabs { css, open_tab }
-import ../helpers { area, gap, lot, marked, open_with, write }
+import ../helpers { area, corner_lot, full_curve, gap, lot, marked, open_with, write }
 
 with test_tabs
 
@@ -171,4 +171,57 @@ test "a gap shows as over the tolerance whenever it is, in either unit" {
       expect (choice, unit, shown > limit + 1e-9) == (choice, unit, true)
     }
   }
+}
+
+test "a curve whose figures disagree shows both, until the tolerance allows it" {
+  tab = open_with(corner_lot(full_curve.replace("39.27", "39.38")))
+  expect headline(tab) == "A course is refused" and gap(tab) == ["Unknown"]
+  expect explanation(tab) == [
+    "Course 2. Its figures disagree. The arc is given as 39.38 ft, but the other figures make it 39.27 ft, which is 0.11 ft off.",
+  ]
+  tab.type("Tolerance", "0.5 ft")
+  expect area(tab)[0] == "9,866 sq ft"
+  expect tab.texts(css("#perimeter dd")) == ["399.27 ft", "5 courses"]
+}
+
+test "a curve's corrections are offered and applied" {
+  short = "along a curve to the right with a radius of 25 feet and a central angle of 90°"
+  tab = open_with("")
+  for (text, miss, offer) in [
+    (corner_lot(full_curve.replace("39.27", "93.27")), "Unknown", "Course 2: Two digits swapped"),
+    (corner_lot(short.replace("right", "left")), "50.00 ft", "Course 2: Left and right mixed up"),
+    (
+      corner_lot(short).replace("North", "South"),
+      "254.95 ft",
+      "Course 1: North and south mixed up",
+    ),
+  ] {
+    write(tab, text)
+    expect gap(tab)[0] == miss and tab.texts(css(".corrections h3"))[0].starts_with(offer)
+    tab.click(css(".corrections li:first-child button"))
+    expect area(tab)[0] == "9,866 sq ft"
+  }
+}
+
+test "each refused curve has its own reason, and one that only waits for another has none" {
+  right = "along a curve to the right with a radius of 25 feet"
+  curves: List<Text> = [
+    "{right} and a central angle of 90°",
+    "along a curve to the right, 39.27 feet",
+    "along a curve with a radius of 25 feet, 39.27 feet",
+    right,
+    "{right} and a chord of 60 feet",
+    "{right} and a central angle of 89°60'",
+    "{right} and a central angle of 360°",
+    "{right} and a central angle of 90°",
+  ]
+  expect explanation(open_with("thence {curves.join("; thence ")}")) == [
+    "Course 1. There's no course before this curve for it to be tangent to, so give it a chord bearing.",
+    "Course 2. Give the curve a radius, as in “a radius of 25 feet”.",
+    "Course 3. Give the curve a side, as in “to the left” or “concave easterly”.",
+    "Course 4. Give the curve a central angle, an arc length or a chord length.",
+    "Course 5. A chord can't be longer than twice the radius.",
+    "Course 6. Minutes have to be less than 60.",
+    "Course 7. A central angle has to be over 0° and under 360°.",
+  ]
 }

@@ -21,7 +21,7 @@ text {
 }
 
 /* A rim of the ground's color keeps lettering clear of any line that runs behind it. */
-.side > g > text, .beginning text {
+.side > g > text, .preview-label text, .beginning text {
   stroke: var(--chart);
   stroke-width: 4px;
   stroke-linejoin: round;
@@ -65,6 +65,7 @@ text {
 
 .ties { stroke: var(--muted-foreground); }
 .preview { stroke: var(--mended); opacity: 0.8; }
+.preview-label text { fill: var(--mended); }
 .crossing { fill: none; stroke: var(--fault); stroke-width: 2; }
 
 .legend, .invitation { position: absolute; margin: 0; pointer-events: none; }

@@ -5,25 +5,55 @@ import ../desk
 import ../marking
 import ../screen
 import ../search
-import ../sheet { Sheet, Spot }
+import ../sheet { Caption, Sheet, Spot }
+import ../survey/curve { Curve }
+import ../survey/edge { Edge }
+import ../survey/outline { Crossing }
 import ../survey/plane { Line, Point, origin }
 
 var zoom = Zoom()
 
 // Pens and lettering keep their size while the ground is enlarged.
 live pen = 1.0 / @zoom.scale
-live sides = desk.review.outline.sides
-live ties = desk.review.tie_lines()
-live previewed = attention.preview.map(it => it.outline.sides[it.call..].list()) else []
+live sides = desk.review.outline.edges()
+live ties = desk.review.tie_edges()
+live previewed = attention.preview.map(it => it.outline.edges()[it.call..].list()) else []
 live paper = if screen.is_narrow { (420.0, 340.0) } else { (720.0, 560.0) }
 live sheet = Sheet.fitting(points_to_show(), @paper.0, @paper.1)
 live is_clockwise = desk.review.outline.is_clockwise()
 
-live crossing_spot = if desk.review.status is :crossed(crossing) {
-  @sheet.meeting(@sides[crossing.first], @sides[crossing.second])
+live crossing: Crossing? = if desk.review.status is :crossed(it) { it } else { none }
+live arc_crossing = desk.review.outline.place_on_arc(try @crossing, desk.tolerance.micrometers)
+
+live crossing_spot: Spot? = if @arc_crossing is some(point) {
+  @sheet.spot(point)
+} else if @crossing is some(it) {
+  @sheet.meeting(@sides[it.first].chord, @sides[it.second].chord)
 } else {
   none
 }
+
+live captions = List.filled_by(@sides.size, index => caption_of(index))
+
+fn caption_of(index: Size) -> Caption {
+  (side, is_crossed) = (@sides[index], @crossing?.involves(index) else false)
+  if side.is_arc {
+    @sheet.arc_caption(side, @is_clockwise, obstacle: if is_crossed { @arc_crossing } else { none })
+  } else {
+    @sheet.caption(
+      side.chord,
+      @is_clockwise,
+      obstacle: if is_crossed { @crossing_spot } else { none },
+    )
+  }
+}
+
+// A radius takes less room to write than a bearing.
+fn has_room(caption: Caption) -> Bool {
+  caption.room * @zoom.scale > (if caption.center_below is none { 104.0 } else { 70.0 })
+}
+
+fn path(edges: [Edge]) -> Text { @sheet.path(@sheet.lines(edges)) }
 
 task show_all_of_each_parcel {
   restart on desk.open_id
@@ -35,10 +65,12 @@ task show_all_of_each_parcel {
 // that's far away is left off, since the parcel would shrink to a dot.
 fn points_to_show() -> List<Point> {
   reach = F64(desk.review.outline.perimeter()) / 3.0
-  near_ties = @ties.map(tie => tie.from).filter(point => point.reach() <= reach)
-  previews = search.found.flat_map(it => it.outline.sides)
-  [origin] + (@sides + previews).map(side => side.to) + near_ties
+  near_ties = @ties.flat_map(rough_lines).map(it => it.from).filter(point => point.reach() <= reach)
+  previews = search.found.flat_map(it => it.outline.edges())
+  [origin] + (@sides + previews).flat_map(rough_lines).map(it => it.to) + near_ties
 }
+
+fn rough_lines(edge: Edge) -> List<Line> { edge.lines(24) }
 
 pub view Plat() {
   <div class="plat" style.--pen={@pen}>
@@ -63,15 +95,18 @@ pub view Plat() {
 
 // These go from the bottom up.
 view Layers() {
-  if desk.review.status is :closed(_) { <polygon class="land" points={@sheet.path(@sides)}/> }
-  if not @ties.is_empty() { <polyline class="ties" points={@sheet.path(@ties)}/> }
+  if desk.review.status is :closed(_) { <polygon class="land" points={path(@sides)}/> }
+  if not @ties.is_empty() { <polyline class="ties" points={path(@ties)}/> }
   if not @previewed.is_empty() {
-    <polyline class="preview" points={@sheet.path(@previewed)}/>
+    <polyline class="preview" points={path(@previewed)}/>
+  }
+  for index, side in @previewed key index {
+    if side.is_arc { <PreviewLabel index={index}/> }
   }
   if desk.review.status is :unfinished | :misses { <Gap/> }
   for index, _ in @sides key index { <Side index={index}/> }
   for index, side in @sides key index {
-    <circle class="corner" r="3.5" transform={pinned(@sheet.spot(side.to))}/>
+    <circle class="corner" r="3.5" transform={pinned(@sheet.spot(side.chord.to))}/>
   }
   if @crossing_spot is some(spot) { <circle class="crossing" r="13" transform={pinned(spot)}/> }
   <Beginning/>
@@ -84,10 +119,8 @@ view Side(index: Size) {
   side = @sides.get(index) else return
   course = desk.review.outline.courses[index]
   tone = marking.tone_of(index, desk.review, search.found)
-  obstacle = if tone == :crossing { @crossing_spot } else { none }
-  caption = @sheet.caption(side, @is_clockwise, obstacle: obstacle)
-  has_room = caption.room * @zoom.scale > 104.0
-  badge_offset = caption.outward * (if has_room { 33.0 } else { 15.0 })
+  caption = @captions[index]
+  badge_offset = badge_offset_of(caption)
 
   <g
     class="side"
@@ -99,10 +132,12 @@ view Side(index: Size) {
     on.pointerleave={attention.point_at(none)}
     on.click={attention.go_to_course(index)}
   >
-    <polyline class="halo" points={@sheet.path([side])}/>
-    <polyline class="ink" points={@sheet.path([side])}/>
+    <polyline class="halo" points={path([side])}/>
+    <polyline class="ink" points={path([side])}/>
     <g transform="{pinned(caption.middle)} rotate({caption.degrees})">
-      if has_room {
+      if has_room(caption) and course.curve is some(curve) {
+        <CurveLabel curve={curve} caption={caption}/>
+      } else if has_room(caption) {
         <text y={caption.outward * 12.0}>{course.bearing.label()}</text>
         <text class="inner" y={caption.outward * -12.0}>
           {desk.review.system.length(F64(course.length))}
@@ -114,6 +149,39 @@ view Side(index: Size) {
       </g>
     </g>
   </g>
+}
+
+fn badge_offset_of(caption: Caption) -> F64 {
+  if has_room(caption) {
+    caption.below(caption.outward * 33.0, @zoom.scale)
+  } else {
+    caption.outward * 15.0
+  }
+}
+
+view CurveLabel(curve: Curve, caption: Caption) {
+  system = desk.review.system
+
+  <text y={caption.below(caption.outward * 12.0, @zoom.scale)}>
+    "R {system.length(F64(curve.radius))}"
+  </text>
+  <text class="inner" y={caption.below(caption.outward * -12.0, @zoom.scale)}>
+    "L {system.length(F64(curve.arc()))}"
+  </text>
+}
+
+// A curve in the sketch goes without its label if that would run into one of the boundary's.
+view PreviewLabel(index: Size) {
+  correction = attention.preview else return
+  curve = correction.outline.courses.get(correction.call + index)?.curve else return
+  caption = @sheet.arc_caption(@previewed[index], correction.outline.is_clockwise())
+  is_clear = @captions.all(it => it.middle.apart_from(caption.middle) * @zoom.scale > 70.0)
+
+  if has_room(caption) and is_clear {
+    <g class="preview-label" transform="{pinned(caption.middle)} rotate({caption.degrees})">
+      <CurveLabel curve={curve} caption={caption}/>
+    </g>
+  }
 }
 
 view Gap() {
@@ -128,7 +196,7 @@ view Gap() {
 view Beginning() {
   spot = @sheet.spot(origin)
   gap = Line { from: desk.review.outline.end(), to: origin }
-  away = @sheet.clearest_way(origin, @sides + @ties + @previewed + [gap])
+  away = @sheet.clearest_way(origin, @sheet.lines(@sides + @ties + @previewed) + [gap])
 
   <g class="beginning" transform={pinned(spot)}>
     <title>"Point of beginning"</title>

@@ -1,5 +1,5 @@
 import test_tabs { BrowserTab, css, open_tab, wait }
-import ../helpers { lot, open_with, write }
+import ../helpers { corner_lot, full_curve, lot, marked, open_with, write }
 
 with test_tabs
 
@@ -78,4 +78,54 @@ test "a short course gets its label once it's zoomed in on, until another parcel
   tab.click("New")
   write(tab, "North 100 ft\nEast 15 ft")
   expect tab.texts(labels) == ["2"]
+}
+
+fn spots(tab: BrowserTab, selector: Str) -> List<Spot> {
+  (points(tab, selector) else "").words().list().map(pair => {
+    (x, y) = pair.cut(',')
+    Spot { x: x.to_float() else panic("it has an x"), y: y?.to_float() else panic("it has a y") }
+  })
+}
+
+// The corner lot's 125 feet fill 448 units, so its curve has a radius of 89.6 about this center.
+fn expect_rounded_corner(drawn: [Spot]) {
+  on_arc = drawn.filter(it => it.x < 306.2 and it.y < 145.5)
+  expect on_arc.size > 20
+  expect on_arc.all(it => it.apart_from(Spot { x: 306.24, y: 145.6 }).is_near(89.6, 0.02))
+}
+
+test "a curve is one course, drawn as an arc with its radius and length" {
+  tab = open_with(corner_lot(full_curve))
+  expect marked(tab, "sound").size == 5 and marked(tab, "sound")[1] == full_curve
+  expect tab.texts(css(`.side[data-course="2"] text`)) == ["R 25.00 ft", "L 39.27 ft", "2"]
+  expect_rounded_corner(spots(tab, `.side[data-course="2"] .ink`))
+  expect_rounded_corner(spots(tab, ".land"))
+}
+
+test "a curve whose figures disagree is only drawn in its correction's sketch" {
+  tab = open_with(corner_lot(full_curve.replace("39.27", "93.27")))
+  expect tab.count(css(".side")) == 1
+  expect_rounded_corner(spots(tab, ".preview"))
+  expect tab.texts(css(".preview-label text")) == ["R 25.00 ft", "L 39.27 ft"]
+}
+
+test "the sheet has room for an arc that goes far beyond its ends, and a tie's is drawn too" {
+  tab = open_with(
+    `Commencing at an oak; thence along a curve to the right, radius 10 feet, chord East 20 feet to the point of beginning; thence East 60 feet; thence along a curve to the left, radius 50 feet, delta 286°15'37", chord bearing West`
+  )
+  expect (spots(tab, ".land") + spots(tab, ".ties")).all(it => 55.0 < it.y < 505.0)
+  expect spots(tab, ".ties").size > 20
+}
+
+// The arc comes up to the top side 11.85 feet to either side of its middle.
+test "an arc's crossing is ringed on the arc" {
+  tab = open_with(
+    "thence North 20 feet; thence East 100 feet; thence South 20 feet; thence along a curve to the left, radius 70 feet, chord West 100 feet"
+  )
+  top = spots(tab, `.side[data-course="2"] .ink`)[0]
+  place =
+    (tab.attribute(css(".crossing"), "transform") else "").trim_prefix("translate(").cut(')').0
+  (x, y) = place.cut(',')
+  expect ((x.to_float() else 0.0) - 360.0).abs().is_near(11.85 * 6.08, 0.1)
+  expect y == top.y.to_fixed(2)
 }

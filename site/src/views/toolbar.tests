@@ -40,6 +40,8 @@ test "the other examples show what their names say" {
   expect area(tab)[1] == "7.060 acres"
   pick(tab, "Examples", "Metric, from a landmark")
   expect area(tab) == ["1,857.8 sq m", "0.186 hectares"]
+  pick(tab, "Examples", "Curves along a road")
+  expect area(tab)[0] == "54,500 sq ft"
 }
 
 test "pressing New twice makes one blank parcel" {
