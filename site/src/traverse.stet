@@ -2,9 +2,11 @@
 import csv
 import fields
 import ./figures { System }
+import ./survey/curve { Curve }
 import ./survey/outline { Outline }
 
-// `northing` and `easting` are where the course ends, measured from the point of beginning.
+// `northing` and `easting` are where the course ends, measured from the point of beginning. A
+// curve has its chord's bearing and distance, and a straight course has the last four fields empty.
 pub data Row {
   number: Int,
   bearing: Text,
@@ -13,6 +15,10 @@ pub data Row {
   departure: Text,
   northing: Text,
   easting: Text,
+  side: Text = "",
+  radius: Text = "",
+  arc: Text = "",
+  angle: Text = "",
 }
 
 pub Row is fields.Fields
@@ -21,26 +27,44 @@ pub fn rows(traced: Outline, system: System) -> List<Row> {
   var all = List<Row>()
   for index, course in traced.courses {
     (offset, end) = (course.offset(), traced.sides[index].to)
-    all.push(Row {
+    is_worked_out = course.curve?.is_tangent else false
+    row = Row {
       number: index + 1,
-      bearing: course.bearing.label(),
+      bearing: if is_worked_out { course.bearing.rounded_label() } else { course.bearing.label() },
       distance: system.number(F64(course.length)),
       latitude: system.number(F64(offset.north)),
       departure: system.number(F64(offset.east)),
       northing: system.number(F64(end.north)),
       easting: system.number(F64(end.east)),
-    })
+    }
+
+    all.push(if course.curve is some(curve) { row.with_curve(curve, system) } else { row })
   }
 
   all
 }
 
+fn Row.with_curve(self, curve: Curve, system: System) -> Row {
+  Row {
+    ..self,
+    side: curve.side.name,
+    radius: system.number(F64(curve.radius)),
+    arc: system.number(F64(curve.arc())),
+    angle: if curve.is_angle_stated { curve.sweep.label() } else { curve.sweep.rounded_label() },
+  }
+}
+
 pub fn to_csv(all: [Row], system: System) -> Text {
   var out = csv.Writer.for_people(',')
   measures = ["Distance", "Latitude", "Departure", "Northing", "Easting"]
-  out.write_row(["Course", "Bearing"] + measures.map(name => "{name} ({system.symbol})"))
+  var headings: List<Text> = ["Course", "Bearing"] + measures.map(name => "{name} ({system.symbol})")
+  if all.any(row => not row.side.is_empty()) {
+    headings.extend(["Side", "Radius ({system.symbol})", "Arc ({system.symbol})", "Central angle"])
+  }
+
+  out.write_row(headings)
   for row in all {
-    out.write_row([
+    cells: List<Text> = [
       "{row.number}",
       row.bearing,
       row.distance,
@@ -48,7 +72,12 @@ pub fn to_csv(all: [Row], system: System) -> Text {
       row.departure,
       row.northing,
       row.easting,
-    ])
+      row.side,
+      row.radius,
+      row.arc,
+      row.angle,
+    ]
+    out.write_row(cells[..headings.size])
   }
 
   // Excel needs this mark to read the degree signs.

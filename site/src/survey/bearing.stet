@@ -150,8 +150,18 @@ fn Sweep.checked(ticks: Int) -> Sweep? {
 pub fn Sweep.radians(self) -> F64 { (F64(@ticks) / F64(degree)).to_radians() }
 
 // Such as 286°15'37".
-pub fn Sweep.label(self) -> Text {
-  "{@ticks / degree}{Angle { ticks: @ticks % degree }.label().trim_prefix("0")}"
+pub fn Sweep.label(self) -> Text { label_of(@ticks) }
+
+// For an angle that's worked out rather than written.
+pub fn Sweep.rounded_label(self) -> Text { label_of(to_the_second(@ticks)) }
+
+fn label_of(ticks: Int) -> Text {
+  "{ticks / degree}{Angle { ticks: ticks % degree }.label().trim_prefix("0")}"
+}
+
+// Half of a written angle may end in half a second, which is exact, and so is kept.
+fn to_the_second(ticks: Int) -> Int {
+  if ticks % (second / 2) == 0 { ticks } else { (ticks + second / 2) / second * second }
 }
 
 // A figure with no zeros at the end of its fraction.
@@ -205,6 +215,11 @@ pub fn Bearing.at_azimuth(ticks: Int) -> Bearing {
 
 // Such as N 42°05'30" E.
 pub fn Bearing.label(self) -> Text { @spelled(@from.letter, @toward.letter) }
+
+// For a bearing that's worked out rather than written.
+pub fn Bearing.rounded_label(self) -> Text {
+  Bearing { ..self, angle: Angle { ticks: to_the_second(@angle.ticks) } }.label()
+}
 
 // Such as North 42°05'30" East.
 pub fn Bearing.in_words(self) -> Text { @spelled(@from.word, @toward.word) }

@@ -1,12 +1,12 @@
 // The table of courses under the bench.
 import browser
 import icons { Icon }
-import extra/data_table { column }
+import extra/data_table { Column, column }
 import ../attention
 import ../desk
 import ../traverse
 
-const columns = [
+const straight_columns: List<Column> = [
   column("number", "Course", sortable: false, width: 72),
   column("bearing", "Bearing", sortable: false, width: 200),
   column("distance", "Distance", sortable: false, numeric: true),
@@ -16,6 +16,15 @@ const columns = [
   column("easting", "Easting", sortable: false, numeric: true),
 ]
 
+const curve_columns: List<Column> = [
+  column("side", "Side", sortable: false, width: 72),
+  column("radius", "Radius", sortable: false, numeric: true),
+  column("arc", "Arc", sortable: false, numeric: true),
+  column("angle", "Central angle", sortable: false, numeric: true),
+]
+
+live has_curve = desk.review.outline.has_curve()
+live columns = if @has_curve { straight_columns + curve_columns } else { straight_columns }
 live rows = traverse.rows(desk.review.outline, desk.review.system)
 
 fn download() {
@@ -23,7 +32,7 @@ fn download() {
 }
 
 pub view CourseTable() {
-  live table = data_table.table(@rows, row => "{row.number}", columns, is_paged: false)
+  live table = data_table.table(@rows, row => "{row.number}", @columns, is_paged: false)
   has_every_call = @rows.size == desk.review.description.calls.size
   is_whole = has_every_call and desk.review.status is not :two_parcels
 
@@ -62,6 +71,7 @@ pub view CourseTable() {
       }
       "Figures are in {desk.review.system.name}. Latitude and departure are how far a course goes north and east. "
       "Northing and easting are where it ends, from the point of beginning."
+      if @has_curve { " A curve's bearing and distance are those of its chord." }
     </p>
   </section>
 }

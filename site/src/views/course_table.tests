@@ -1,6 +1,6 @@
 import csv
-import test_tabs { css }
-import ../helpers { lot, open_with }
+import test_tabs { BrowserTab, css }
+import ../helpers { corner_lot, full_curve, lot, open_with, reverse_curves, write }
 
 with test_tabs
 
@@ -38,4 +38,34 @@ test "a course's number goes to its words" {
   tab = open_with(lot)
   tab.click("Go to course 3")
   expect tab.texts(css("mark.current")) == ["South 30 feet"]
+}
+
+fn curve_rows(tab: BrowserTab) -> List<Text> {
+  tab.texts(css("tbody td")).chunks(11).map(row => row.join("|"))
+}
+
+test "a curve's row has its chord, and four more columns while there's a curve" {
+  tab = open_with(corner_lot(full_curve))
+  expect tab.texts(css("th"))[7..] == ["Side", "Radius", "Arc", "Central angle"]
+  expect curve_rows(tab)[..2] == [
+    "1|due North|100.00|100.00|0.00|100.00|0.00||||",
+    `2|N 45°00'00" E|35.36|25.00|25.00|125.00|25.00|right|25.00|39.27|90°00'00"`,
+  ]
+  tab.click("Download CSV")
+  cells = csv.rows(tab.downloads()[0].text().trim_prefix("\u{feff}"), ',')
+  expect cells[0][7..] == ["Side", "Radius (ft)", "Arc (ft)", "Central angle"]
+  expect cells[1..].map(row => row.join("|")) == curve_rows(tab)
+  write(tab, lot)
+  expect tab.count(css("th")) == 7
+}
+
+test "a curve's angles are exact if they're written, and to the second if they're worked out" {
+  (size, bearing, angle) = each(
+    ("39.27 feet", `N 45°00'00" E`, `90°00'01"`),
+    (`delta 90°00'01"`, `N 45°00'00.5" E`, `90°00'01"`),
+    (`delta 90°00'00.25", chord N 45°00'00.25" E`, `N 45°00'00.25" E`, `90°00'00.25"`),
+  )
+  cells = open_with(corner_lot("along a curve to the right, radius 25 feet, {size}"))
+    .texts(css("tbody td"))
+  expect cells[12] == bearing and cells[21] == angle
 }
