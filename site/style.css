@@ -68,4 +68,7 @@
   }
 
   .drawing { break-inside: avoid; }
+
+  /* A curve's eleven columns have to fit the paper. */
+  .courses.curved :is(th, td) { width: auto; padding-inline: 4px; font-size: 0.75rem; }
 }

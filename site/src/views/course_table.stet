@@ -1,30 +1,36 @@
 // The table of courses under the bench.
 import browser
 import icons { Icon }
-import extra/data_table { Column, column }
+import extra/data_table { Column, Width, column }
 import ../attention
 import ../desk
+import ../screen
 import ../traverse
 
-const straight_columns: List<Column> = [
+live has_curve = desk.review.outline.has_curve()
+
+// These let a phone show the first three columns, and a laptop all of a curve's.
+live bearing_width: Width = if screen.is_narrow { 184 } else { 200 }
+live width: Width? = if screen.is_narrow or @has_curve { 100 } else { none }
+
+live usual_columns: List<Column> = [
   column("number", "Course", sortable: false, width: 72),
-  column("bearing", "Bearing", sortable: false, width: 200),
-  column("distance", "Distance", sortable: false, numeric: true),
-  column("latitude", "Latitude", sortable: false, numeric: true),
-  column("departure", "Departure", sortable: false, numeric: true),
-  column("northing", "Northing", sortable: false, numeric: true),
-  column("easting", "Easting", sortable: false, numeric: true),
+  column("bearing", "Bearing", sortable: false, width: @bearing_width),
+  column("distance", "Distance", sortable: false, width: @width, numeric: true),
+  column("latitude", "Latitude", sortable: false, width: @width, numeric: true),
+  column("departure", "Departure", sortable: false, width: @width, numeric: true),
+  column("northing", "Northing", sortable: false, width: @width, numeric: true),
+  column("easting", "Easting", sortable: false, width: @width, numeric: true),
 ]
 
 const curve_columns: List<Column> = [
-  column("side", "Side", sortable: false, width: 72),
-  column("radius", "Radius", sortable: false, numeric: true),
-  column("arc", "Arc", sortable: false, numeric: true),
+  column("side", "Side", sortable: false, width: 100),
+  column("radius", "Radius", sortable: false, width: 100, numeric: true),
+  column("arc", "Arc", sortable: false, width: 100, numeric: true),
   column("angle", "Central angle", sortable: false, numeric: true),
 ]
 
-live has_curve = desk.review.outline.has_curve()
-live columns = if @has_curve { straight_columns + curve_columns } else { straight_columns }
+live columns = if @has_curve { @usual_columns + curve_columns } else { @usual_columns }
 live rows = traverse.rows(desk.review.outline, desk.review.system)
 
 fn download() {
@@ -36,7 +42,7 @@ pub view CourseTable() {
   has_every_call = @rows.size == desk.review.description.calls.size
   is_whole = has_every_call and desk.review.status is not :two_parcels
 
-  <section class="courses">
+  <section class="courses" class.curved={@has_curve}>
     <header>
       <h2>"Table of courses"</h2>
       <button class="ghost" disabled={@rows.is_empty() or not is_whole} on.click={download()}>

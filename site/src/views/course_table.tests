@@ -1,5 +1,5 @@
 import csv
-import test_tabs { BrowserTab, css }
+import test_tabs { BrowserTab, css, open_tab }
 import ../helpers { corner_lot, full_curve, lot, open_with, reverse_curves, write }
 
 with test_tabs
@@ -68,4 +68,21 @@ test "a curve's angles are exact if they're written, and to the second if they'r
   cells = open_with(corner_lot("along a curve to the right, radius 25 feet, {size}"))
     .texts(css("tbody td"))
   expect cells[12] == bearing and cells[21] == angle
+}
+
+test "a phone shows the whole of the course, bearing and distance columns" {
+  tab = open_tab("/")
+  if each(false, true) { write(tab, reverse_curves) }
+  tab.resize(390, 800)
+  distance = tab.bounding_box(css("th:nth-child(3)"))
+  heading = tab.bounding_box(css(".courses header"))
+  expect distance.x + distance.width <= heading.x + heading.width
+  for column in 1..=3 {
+    expect not tab.overflows_horizontally(css("th:nth-child({column})"))
+    for row in 1..=6 {
+      expect not tab.overflows_horizontally(
+        css("tbody tr:nth-of-type({row}) td:nth-child({column})")
+      )
+    }
+  }
 }
