@@ -103,6 +103,36 @@ pub fn Caption.below(self, offset: F64, zoom: F64) -> F64 {
 
 const half_a_label = 32.0
 
+// Where something that's `offset` below the caption comes, on the sheet as the zoom enlarges it.
+pub fn Caption.spot_below(self, offset: F64, zoom: F64) -> Spot {
+  radians = @degrees.to_radians()
+  Spot {
+    x: @middle.x * zoom - offset * radians.sin(),
+    y: @middle.y * zoom + offset * radians.cos(),
+  }
+}
+
+// A course's number is in a circle 18 across, and three figures are a little wider.
+fn would_overlap(a: Spot, b: Spot) -> Bool { (a.x - b.x).abs() < 22.0 and (a.y - b.y).abs() < 19.0 }
+
+// The positions of the numbers to draw. `favorite` is always one, and the rest get in by their
+// order.
+pub fn uncrowded(numbers: [Spot], favorite: Size?) -> List<Size> {
+  claim every it in result { it < numbers.size }
+  claim if favorite is some(it) and it < numbers.size { result.has(it) }
+  claim every j in 0..result.size {
+    every i in 0..j { not would_overlap(numbers[result[i]], numbers[result[j]]) }
+  }
+
+  var shown = List<Size>()
+  if favorite is some(it) and it < numbers.size { shown.push(it) }
+  for index, spot in numbers {
+    if not shown.any(other => would_overlap(numbers[other], spot)) { shown.push(index) }
+  }
+
+  shown
+}
+
 // Which of eight ways from a point has the most room for a label, in radians clockwise from the
 // right.
 pub fn Sheet.clearest_way(self, point: Point, lines: [Line]) -> F64 {

@@ -34,3 +34,9 @@ test "a caption keeps clear of a crossing" {
   caption = sheet.caption(line, true, obstacle: sheet.spot(meters(40, 0)))
   expect caption.middle.coordinates() == "336.00,296.00"
 }
+
+test "a number is only left out for one that it would overlap" {
+  spots = [0.0, 10.0, 25.0, 40.0, 70.0].map(x => Spot { x, y: 0.0 })
+  expect uncrowded(spots, none) == [0, 2, 4]
+  expect uncrowded(spots, 1) == [1, 3, 4]
+}

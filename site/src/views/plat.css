@@ -1,7 +1,10 @@
+/* The legend has a strip of its own above the drawing, so that it never covers a number. */
 .plat {
   position: relative;
   flex: 1;
+  box-sizing: content-box;
   min-height: 0;
+  padding-top: 1.75rem;
   background:
     linear-gradient(var(--grid) 1px, transparent 0) center / 32px 32px,
     linear-gradient(90deg, var(--grid) 1px, transparent 0) center / 32px 32px,
@@ -69,7 +72,15 @@ text {
 .crossing { fill: none; stroke: var(--fault); stroke-width: 2; }
 
 .legend, .invitation { position: absolute; margin: 0; pointer-events: none; }
-.legend { top: 14px; left: 16px; color: var(--mended); font-size: 0.8125rem; font-weight: 600; }
+
+.legend {
+  top: 0.5rem;
+  left: 16px;
+  color: var(--mended);
+  font-size: 0.8125rem;
+  font-weight: 600;
+  line-height: 1.25rem;
+}
 
 .legend::before {
   content: "";
@@ -100,7 +111,7 @@ text {
 @media (max-width: 760px) {
   .plat { flex: none; aspect-ratio: 420 / 340; max-height: 24rem; width: 100%; }
   .north-arrow { top: 8px; right: 10px; width: 20px; }
-  .legend { top: 8px; left: 12px; }
+  .legend { left: 12px; }
 }
 
 @media print {

@@ -5,7 +5,7 @@ import ../desk
 import ../marking
 import ../screen
 import ../search
-import ../sheet { Caption, Sheet, Spot }
+import ../sheet { Caption, Sheet, Spot, uncrowded }
 import ../survey/curve { Curve }
 import ../survey/edge { Edge }
 import ../survey/outline { Crossing }
@@ -34,6 +34,9 @@ live crossing_spot: Spot? = if @arc_crossing is some(point) {
 }
 
 live captions = List.filled_by(@sides.size, index => caption_of(index))
+
+live number_spots = @captions.map(it => it.spot_below(badge_offset_of(it), @zoom.scale))
+live numbered = Set.of(uncrowded(@number_spots, search.found.first()?.call))
 
 fn caption_of(index: Size) -> Caption {
   (side, is_crossed) = (@sides[index], @crossing?.involves(index) else false)
@@ -143,10 +146,12 @@ view Side(index: Size) {
           {desk.review.system.length(F64(course.length))}
         </text>
       }
-      <g class="number-tag" transform="translate(0 {badge_offset}) rotate({-caption.degrees})">
-        <circle r="9"/>
-        <text>{index + 1}</text>
-      </g>
+      if @numbered.has(index) {
+        <g class="number-tag" transform="translate(0 {badge_offset}) rotate({-caption.degrees})">
+          <circle r="9"/>
+          <text>{index + 1}</text>
+        </g>
+      }
     </g>
   </g>
 }

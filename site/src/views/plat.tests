@@ -1,4 +1,4 @@
-import test_tabs { BrowserTab, css, open_tab, wait }
+import test_tabs { BrowserTab, becomes_true, css, open_tab, wait }
 import ../helpers { corner_lot, full_curve, lot, marked, open_with, write }
 
 with test_tabs
@@ -128,4 +128,55 @@ test "an arc's crossing is ringed on the arc" {
   (x, y) = place.cut(',')
   expect ((x.to_float() else 0.0) - 360.0).abs().is_near(11.85 * 6.08, 0.1)
   expect y == top.y.to_fixed(2)
+}
+
+// 97 courses of about 35 feet wander east, and three more come home. Course 60 has a slip.
+fn shoreline() -> Text {
+  shore = List.filled_by(97, i => match i {
+    59 => "thence S 70 E 53.12 feet"
+    96 => "thence East 35 feet"
+    else => if i % 2 == 0 { "thence N 70 E 35.12 feet" } else { "thence S 70 E 35.12 feet" }
+  })
+
+  "{shore.join("; ")}; thence South 400 feet; thence West 3203.19 feet; thence North 400 feet to the point of beginning."
+}
+
+fn numbers(tab: BrowserTab) -> List<Text> { tab.texts(css(".number-tag text")) }
+
+fn expect_apart(tab: BrowserTab, others: [Text]) {
+  selectors = numbers(tab).map(it => `.side[data-course="#"] .number-tag`.replace("#", it)) + others
+  boxes = selectors.map(it => tab.bounding_box(css(it)))
+  for j, b in boxes {
+    for a in boxes[..j] {
+      expect a.x + a.width <= b.x
+        or b.x + b.width <= a.x
+        or a.y + a.height <= b.y
+        or b.y + b.height <= a.y
+    }
+  }
+}
+
+test "no two numbers overlap, the likeliest correction's stays, and zooming brings the rest back" {
+  set_time_limit(120s)
+  tab = open_with(shoreline())
+  tab.resize(each(390, 1366), 800)
+  expect becomes_true(30s, () => tab.is_visible("With course 60 corrected"))
+  expect numbers(tab).has("60") and 10 < numbers(tab).size < 50
+  expect_apart(tab, [".legend"])
+  for _ in 0..4 {
+    tab.click("Zoom in")
+    wait(1s)
+  }
+
+  expect numbers(tab).size == 100
+  expect_apart(tab, [])
+}
+
+test "the legend is clear of the drawing, and so of a number in its top left corner" {
+  tab = open_with("North 100 ft\nEast 70 ft\nSouth 9 ft\nEast 65 ft\nSouth 19 ft\nWest 135 ft")
+  tab.resize(390, 800)
+  legend = tab.bounding_box(css(".legend"))
+  expect legend.y + legend.height <= tab.bounding_box(css(`svg[role="img"]`)).y
+  expect numbers(tab).has("2")
+  expect_apart(tab, [".legend"])
 }
