@@ -10,8 +10,8 @@ import ../traverse
 live has_curve = desk.review.outline.has_curve()
 
 // These let a phone show the first three columns, and a laptop all of a curve's.
-live bearing_width: Width = if screen.is_narrow { 184 } else { 200 }
-live width: Width? = if screen.is_narrow or @has_curve { 100 } else { none }
+live bearing_width: Width = if screen.is_narrow { 176 } else { 200 }
+live width: Width? = if screen.is_narrow { 94 } else if @has_curve { 100 } else { none }
 
 live usual_columns: List<Column> = [
   column("number", "Course", sortable: false, width: 72),

@@ -73,7 +73,7 @@ test "a curve's angles are exact if they're written, and to the second if they'r
 test "a phone shows the whole of the course, bearing and distance columns" {
   tab = open_tab("/")
   if each(false, true) { write(tab, reverse_curves) }
-  tab.resize(390, 800)
+  tab.resize(each(375, 390), 800)
   distance = tab.bounding_box(css("th:nth-child(3)"))
   heading = tab.bounding_box(css(".courses header"))
   expect distance.x + distance.width <= heading.x + heading.width
