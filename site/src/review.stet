@@ -30,6 +30,16 @@ pub fn Review.new(text: Str, tolerance: Int) -> Review {
       and identical(result.outline.verdict(tolerance), Verdict.closed(area))
   }
 
+  // A curve whose figures disagree is never drawn, and its parcel gets no gap or area.
+  claim every i, course in result.outline.courses {
+    result.description.calls[i].reading == :good(course)
+      and result.description.calls[i].is_in_agreement(tolerance)
+  }
+
+  claim if result.gap() is not none or result.status is :closed(_) {
+    all_agree(result.description, tolerance)
+  }
+
   // Words that go on to a second parcel get no figure for either.
   claim if result.description.second_parcel is not none {
     result.status is :two_parcels and result.gap() is none
@@ -48,6 +58,11 @@ pub fn Review.new(text: Str, tolerance: Int) -> Review {
     description: found,
     outline: traced,
   }
+}
+
+spec fn all_agree(found: Description, tolerance: Int) -> Bool {
+  (every tie in found.ties { tie.reading is :good(_) and tie.is_in_agreement(tolerance) })
+    and (every call in found.calls { call.reading is :good(_) and call.is_in_agreement(tolerance) })
 }
 
 fn status_of(found: Description, traced: Outline, tolerance: Int) -> Status {
@@ -87,11 +102,13 @@ pub fn Review.gap(self) -> F64? {
 }
 
 // Whoever applies a correction then sees the outline that was sketched, and the area or the
-// crossing that was promised.
+// crossing that was promised, with every curve's figures in agreement.
 pub proof fn a_correction_keeps_its_word(it: Correction, text: Str, tolerance: Int) {
   require it.is_sound(text, tolerance)
   claim if Review(it.text, tolerance) returns applied {
-    applied.outline == it.outline and agrees_with(applied.status, it.verdict)
+    applied.outline == it.outline
+      and agrees_with(applied.status, it.verdict)
+      and all_agree(applied.description, tolerance)
   }
 }
 

@@ -57,7 +57,8 @@ fn Row.with_curve(self, curve: Curve, system: System) -> Row {
 pub fn to_csv(all: [Row], system: System) -> Text {
   var out = csv.Writer.for_people(',')
   measures = ["Distance", "Latitude", "Departure", "Northing", "Easting"]
-  var headings: List<Text> = ["Course", "Bearing"] + measures.map(name => "{name} ({system.symbol})")
+  var headings: List<Text> =
+    ["Course", "Bearing"] + measures.map(name => "{name} ({system.symbol})")
   if all.any(row => not row.side.is_empty()) {
     headings.extend(["Side", "Radius ({system.symbol})", "Arc ({system.symbol})", "Central angle"])
   }

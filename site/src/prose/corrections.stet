@@ -33,7 +33,7 @@ fn keeps_to(before: Call, after: Call, index: Size, changed: Size) -> Bool {
       or (index > changed and after.tangent_figures() is not none))
 }
 
-// One call reads differently, no other does, every curve's figures agree, and the boundary closes.
+// One call reads differently, no other does, and the boundary closes.
 spec fn mends(before: Description, after: Description, call: Size, tolerance: Int) -> Bool {
   spec miss = Outline(courses_of(after.calls)).end()
   call < before.calls.size
@@ -43,9 +43,8 @@ spec fn mends(before: Description, after: Description, call: Size, tolerance: In
     and after.second_parcel is none
     and (every tie in after.ties { tie.reading is :good(_) })
     and courses_of(after.calls).size == after.calls.size
-    and (every it in after.ties { it.is_in_agreement(tolerance) })
-    and (every it in after.calls { it.is_in_agreement(tolerance) })
-    and after.calls.size >= (if Outline(courses_of(after.calls)).has_curve() { 2 } else { 3 })
+    and (after.calls.size >= 3
+      or (after.calls.size == 2 and courses_of(after.calls).any(it => it.curve is not none)))
     and miss.east * miss.east + miss.north * miss.north <= tolerance * tolerance
 }
 

@@ -116,6 +116,7 @@ spec fn Call.follows(self, words: [Token], lead: Direction, start: Size, end: Si
   if left.size > 1 and @parts != lead.phrase.parts { return false }
   match @reading {
     :good(course) => lead.phrase.reading == :good(course.bearing)
+      and course.curve is none
       and not leads.belongs_to_corner(words, start, lead)
       and left.size == 1
       and left[0].phrase.reading == :good(course.length)
@@ -130,6 +131,7 @@ spec fn Call.follows(self, words: [Token], lead: Direction, start: Size, end: Si
   }
 }
 
+// This is about straight calls.
 pub spec fn Call.is_read_from(self, tokens: [Token]) -> Bool {
   opaque
   if @curve is not none { return true }
@@ -144,6 +146,7 @@ pub spec fn Call.is_read_from(self, tokens: [Token]) -> Bool {
 
 // A curve is only a course if it has all of its figures, its arc and chord to within the tolerance.
 pub spec fn Call.is_in_agreement(self, tolerance: Int) -> Bool {
+  opaque
   if @reading is :good(course) {
     match @figures() {
       some(:good(figures)) => figures.agree_with(course, tolerance)
@@ -188,20 +191,34 @@ fn with_curves_laid(
   last_tie: Call?,
   tolerance: Int,
 ) -> List<Call> {
-  for i in 0..calls.size {
-    own = calls[i].curve else continue
-    before = if i == 0 { last_tie } else { calls[i - 1] }
-    earlier = before.map(it => curves.given_ahead(words_of(tokens, it), it.curve is not none))
-    given = (earlier else []) + own
-    calls[i] = Call {
-      ..calls[i],
-      parts: given.flat_map(it => it.parts),
-      reading: curves.course_of(curves.figures_of(given), before?.reading, tolerance),
-      curve: given,
-    }
+  proved require every call in calls { call.is_read_from(tokens) }
+  claim every call in result {
+    call.is_read_from(tokens) and call.is_in_agreement(tolerance)
   }
 
-  calls
+  var done = List<Call>()
+  for call in take calls {
+    before: read Call? = if done.is_empty() { last_tie } else { done.last() }
+    next = laid(tokens, call, before, tolerance)
+    done.push(next)
+  }
+
+  done
+}
+
+fn laid(tokens: [Token], take call: Call, before: read Call?, tolerance: Int) -> Call {
+  proved require call.is_read_from(tokens)
+  claim result.is_read_from(tokens) and result.is_in_agreement(tolerance)
+
+  own = call.curve else return call
+  earlier = before.map(it => curves.given_ahead(words_of(tokens, it), it.curve is not none))
+  given = (earlier else []) + own
+  Call {
+    ..call,
+    parts: given.flat_map(it => it.parts),
+    reading: curves.course_of(curves.figures_of(given), before?.reading, tolerance),
+    curve: given,
+  }
 }
 
 fn words_of(tokens: [Token], call: Call) -> [Token] {
@@ -324,6 +341,8 @@ fn read_passage(text: Str, tokens: [Token], first: Size, to: Size) -> List<Call>
 }
 
 fn curve_call(passage: [Token]) -> Call {
+  claim result.curve is not none
+
   words = passage[1..]
   given = curves.given_in(words)
   named = words.find_where(it => mentions_curve([it])) else 0
