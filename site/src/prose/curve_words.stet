@@ -1,13 +1,12 @@
 // The words that tell a course along a curve from one that only mentions a curve.
+import ./grammar
+import ./lengths
 import ./tokens { Token, skip, skip_back, word_at }
 
 // With no limit on how far back to look, the time to read a course would grow as its size squared.
 const reach = 200
 
-const before_a_curve: List<Str> = [
-  "-", "a", "above", "aforesaid", "an", "compound", "described", "last", "mentioned", "non",
-  "preceding", "previous", "reverse", "said", "tangent", "that", "the", "this",
-]
+const articles: List<Str> = ["a", "an", "aforesaid", "last", "said", "that", "the", "this"]
 
 pub fn mentions_curve(words: [Token]) -> Bool {
   words.any(
@@ -44,13 +43,24 @@ fn is_curve(word: Str) -> Bool { word is "curve" | "curvature" | "arc" }
 
 // As in "tangent to said curve", "along a radial line of said curve" and "to a point on a curve".
 fn is_only_mentioned(words: [Token], at: Size) -> Bool {
-  before = skip_back(words, at, before_a_curve) - 1
+  before = start_of_name(words, at) - 1
   match word_at(words, before) {
-    "to" | "from" | "leaving" | "departing" => true
+    "to" | "from" | "leaving" | "departing" | "off" | "beyond" => true
     "with" if word_at(words, before - 1) == "tangent" => true
-    "of" if is_line(words, before - 1) => true
+    "of" if is_line(words, before - 1) or word_at(words, before - 1) == "end" => true
     else => follows_corner(words, at, across_commas: false)
   }
+}
+
+// Where a name such as "the last described curve" or "said 25 foot radius curve" starts.
+fn start_of_name(words: [Token], noun: Size) -> Size {
+  for at in reverse max(noun - 7, 0)..noun {
+    word = words[at].word
+    if articles.has(word) { return skip_back(words, at, articles) }
+    if grammar.tells_the_way(word) or goes_along(word) or word is "," | ";" | "and" | "of" { break }
+  }
+
+  noun
 }
 
 fn is_line(words: [Token], at: Int) -> Bool {
@@ -75,7 +85,7 @@ fn follows_corner(words: [Token], at: Size, across_commas: Bool) -> Bool {
   false
 }
 
-fn goes_along(word: Str) -> Bool { word is "along" | "around" | "following" | "curving" }
+fn goes_along(word: Str) -> Bool { word is "along" | "around" | "follow" | "following" | "curving" }
 
 // Whether the word at `at` is about a curve that the course only leaves or comes to.
 pub fn is_of_another_curve(words: [Token], at: Size) -> Bool {
@@ -127,7 +137,7 @@ fn is_described(words: [Token], curve: Size) -> Bool {
   word_at(words, next) is "concave" | "has" | "having" | "of" | "radius" | "r" | "whose" | "with"
     or is_side(words, next)
     or is_side(words, next + 2)
-    or words[skip_back(words, curve, before_a_curve) - 1].word == "radius"
+    or words[start_of_name(words, curve)..curve].any(it => it.word == "radius")
 }
 
 // Whether the word at `at` is the "to" that says where a course ends.
@@ -137,6 +147,14 @@ fn is_corner(words: [Token], at: Size) -> Bool {
     and word_at(words, at - 1) is not "adjacent" | "angle" | "angles" | "bearing" | "concave"
       | "equal" | "parallel" | "perpendicular"
     and not is_side(words, at + 2)
+    and not is_general_direction(words, at + 2)
+}
+
+// As in "to the northeast on a curve", but not "to the north line".
+fn is_general_direction(words: [Token], at: Size) -> Bool {
+  lengths.names_a_side(word_at(words, at))
+    and words[at - 1].word == "the"
+    and not grammar.could_be_noun(words, at + 1)
 }
 
 // As in "to the left" and "curving right", but not "to the right of way" or "to the left bank".

@@ -45,6 +45,7 @@ test "a curve is read in each of these wordings" {
       "along a non-tangent curve to the right, R=25.00', L=39.27', chord bearing N 45 E",
       `along a curve right, Δ=90°00'00" R=25.00' T=25.00' A=39.27' CB=N45°00'00"E CH=35.36'`,
       "L=39.27', R=25', along a curve to the right",
+      "to the northeast on a curve to the right, radius 25 feet, length of tangent 25 feet, 39.27 feet",
       "along a 25-foot radius curve to the right a distance of 39.27 feet",
       "along a right-hand curve of 25 foot radius, 39.27 feet",
       "along a curve to the right of radius 25 feet through an angle of ninety degrees",
@@ -151,6 +152,8 @@ test "no second value, and nothing that can't be placed, is passed over" {
     ("an arc length of 93.27", :unplaced),
     ("a distance of 93.27", :unplaced),
     ("E=10.36'", :unplaced),
+    ("a chord that spans 39.27 feet", :unplaced),
+    ("the chord across said arc being 39.27 feet", :unplaced),
     ("a middle ordinate of 7.32 feet", :unplaced),
   )
   expect_refused("along a curve to the right, radius 25 feet, delta 90°, {rest}", problem)

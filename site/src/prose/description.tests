@@ -331,6 +331,12 @@ test "a course that's curving is refused too" {
     == [some(:unplaced)]
 }
 
+test "a witness that has a curve's label among its words is still a sighting" {
+  expect calls_in(
+    "By the curve an oak bears S 5 W 9 feet and Smith's CB S 1 E 3 feet N 10 W 50 feet"
+  ) == ["N 10 W 50"]
+}
+
 test "thousands of bearings with no length between them are read in good time" {
   expect read("m 6 inch ° N 42 E ".repeat(10_000)).calls.all(call => call.course() is none)
 }
@@ -342,6 +348,8 @@ const vocabulary: List<Str> = [
   "a hundred", "and running", "along", "northerly", "due", "on a bearing of", "mile", "6 inch",
   ".5", "½", "curve", ":", "\u{a0}", "witnessed by", "an oak", "beginning at",
   "\n2. ", "(210')", "which bears", "starting point", "point of commencement", "and",
+  "thence along a curve", "to the left", "concave", "radius", "R=", "arc", "chord", "delta",
+  "non-tangent", "radial", "said", "of a reverse curve", "25-foot", "90°", "CB",
 ]
 
 test "whatever is written, the calls are in order and don't overlap" (
@@ -353,7 +361,7 @@ test "whatever is written, the calls are in order and don't overlap" (
   var end = 0
   for call in found.ties + found.calls {
     expect end <= call.clause.start <= call.phrase.start < call.phrase.end <= call.clause.end
-    expect call.parts.all(part => call.phrase.join(part.span) == call.phrase)
+    expect call.parts.all(part => call.extent().join(part.span) == call.extent())
     end = call.clause.end
   }
 
@@ -373,4 +381,25 @@ test "no wording that's repeated without end stalls the reader" {
   }
 
   expect read("{heading} beginning ".repeat(20_000)).ties.is_empty()
+}
+
+test "no wording of a curve that's repeated without end stalls the reader" {
+  set_time_limit(120s)
+  opening = each("thence along a curve", "thence North 9 feet to a curve")
+  for words in [
+    "radius 25 feet ,",
+    "R=25'",
+    "9 feet",
+    "90°",
+    "chord N 42 E",
+    "to a curve having",
+    "concave east",
+    "to the left",
+    "of the arc",
+    "radial",
+    "; thence along said curve",
+    "West ,",
+  ] {
+    expect not read("{opening} {"{words} ".repeat(3000)}; thence along said curve").calls.is_empty()
+  }
 }

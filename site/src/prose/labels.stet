@@ -35,8 +35,8 @@ fn spelled_at(words: [Token], at: Int) -> Label? {
     "angle" if before is "central" | "delta" | "included" => :angle
     "angle" if before == "an" and word_at(words, at - 2) == "through" => :angle
     "arc" => :arc
-    "chord" => :chord
-    "tangent" | "semitangent" if before != "of" => :tangent
+    "chord" | "cord" => :chord
+    "tangent" | "semitangent" if before != "of" or word_at(words, at - 2) != "point" => :tangent
     "radial" => :radial
     else => none
   }

@@ -290,6 +290,9 @@ test "a course that only mentions a curve is straight" {
     "leaving said curve",
     "departing from the last described curve",
     "not tangent to said curve",
+    "tangent to the aforementioned curve",
+    "tangent to said 25 foot radius curve",
+    "beyond the end of said curve",
     "along a line tangent with said arc",
     "along a radial line of said curve",
     "on a radius of said curve",
@@ -310,6 +313,8 @@ test "a course that mentions one curve and follows another is never drawn straig
     "to a pin along a curve",
     "to a pin, on a curve",
     "to the left on a curve",
+    "to the northeast on a curve",
+    "continuing to follow said curve",
     "along the arc of said curve",
   )
   expect_refused("thence {way}, N 42 E 120 feet")

@@ -163,7 +163,7 @@ fn distance_at(words: [Token], first: Size, last: Statement) -> Statement? {
   follows_last = skip(words, last.next, labels.links) >= first
   kind: Kind = match label {
     some(:radius) => :radius
-    some(:arc) => :arc
+    some(:arc) => if awaits_chord(words, first, last.next) { :unplaced } else { :arc }
     some(:chord) => :chord
     some(:tangent) => :aside
     some(:angle | :radial) => :unplaced
@@ -171,7 +171,7 @@ fn distance_at(words: [Token], first: Size, last: Statement) -> Statement? {
     none if follows_last and last.kind == :radial => :radius
     none if follows_last and last.kind == :witness => :aside
     none if sense is not :plain | :total => :aside
-    none if has_unknown_label(words, first) or labels.comes_between(words, whole.next) => :unplaced
+    none if has_unknown_label(words, first, last.next) or labels.comes_between(words, whole.next) => :unplaced
     none => if sense == :total { :total } else { :plain }
   }
 
@@ -184,13 +184,19 @@ fn distance_at(words: [Token], first: Size, last: Statement) -> Statement? {
   Statement { kind, first, next: phrase.next, parts: phrase.parts, problem }
 }
 
-// As in "E=10.36'" and "a middle ordinate of 7.32 feet".
-fn has_unknown_label(words: [Token], first: Size) -> Bool {
+// As in "E=10.36'", "a middle ordinate of 7.32 feet" and "a chord that spans 35.36 feet".
+fn has_unknown_label(words: [Token], first: Size, since: Size) -> Bool {
   before = word_at(words, skip_back(words, first, [":", "of", "distance", "length"]) - 1)
   word_at(words, first - 1) == "="
     or before == "external"
+    or awaits_chord(words, first, since)
     or (word_at(words, first - 1) == "of"
       and word_at(words, first - 2) is not "distance" | "length" | "total")
+}
+
+// The word at `since` may be the label of the figure before it.
+fn awaits_chord(words: [Token], first: Size, since: Size) -> Bool {
+  words[min(since + 1, first)..first].any(it => it.word == "chord")
 }
 
 // A number where a figure goes mustn't be passed over for want of its unit.

@@ -1,13 +1,14 @@
 // Finds the sightings that have no verb, as in "witnessed by an oak S 10 W 5 feet, and a pine N 5 W
 // 20 feet".
 import ./beginning
+import ./curve_words
 import ./direction
 import ./distance
 import ./garbled
 import ./grammar
 import ./labels
 import ./leads
-import ./tokens { Token, skip_back, word_at }
+import ./tokens { Span, Token, skip_back, word_at }
 
 // These are known for things even with no "a" or "the" before them.
 const markers: List<Str> = [
@@ -27,6 +28,7 @@ data Thing { since: Size, start: Size, end: Size }
 // and its size can't be taken for a length.
 pub fn with_verbs(take tokens: List<Token>) -> List<Token> {
   if not tokens.any(it => it.word is "witnessed" | "bears" | "lies") { return tokens }
+  has_curve = curve_words.mentions_curve(tokens)
   var kept = List<Token>(), copied = 0
   for thing in things(tokens) {
     kept.extend(tokens[copied..thing.since])
@@ -36,11 +38,21 @@ pub fn with_verbs(take tokens: List<Token>) -> List<Token> {
       kept.push(if token.word == ";" { Token { ..token, word: "," } } else { token })
     }
 
-    // A curve's "and a chord N 45 E" keeps its words.
-    has_label = any at in thing.start..thing.end { labels.label_at(tokens, at) is not none }
-    if has_label { kept.extend(tokens[thing.start..thing.end]) }
-    first = tokens[if has_label { thing.end - 1 } else { thing.start }]
-    kept.push(Token { ..first, word: "bears", span: first.span.join(tokens[thing.end - 1].span) })
+    // A curve's "and a chord N 45 E" keeps its words, and the verb comes after them.
+    (first, end) = (tokens[thing.start], tokens[thing.end - 1].span.end)
+    if has_curve and any at in thing.start..thing.end { labels.label_at(tokens, at) is not none } {
+      kept.extend(tokens[thing.start..thing.end])
+      kept.push(Token {
+        span: Span { start: end, end },
+        word: "bears",
+        starts_line: false,
+        starts_sentence: false,
+        follows_period: false,
+      })
+    } else {
+      kept.push(Token { ..first, word: "bears", span: Span { start: first.span.start, end } })
+    }
+
     copied = thing.end
   }
 
