@@ -126,6 +126,9 @@ test "a curve that lacks something or can't exist is refused for that" {
     ("and a central angle of 360°", :flawed(:angle_out_of_range)),
     ("and a central angle of -90°", :flawed(:angle_out_of_range)),
     ("and a central angle of 9O°", :unclear_number),
+    ("and a central angle of l5°", :unclear_number),
+    ("and a central angle of ninty degrees, 39.27 feet", :unplaced),
+    ("and a central angle of 90° and an arc of fourty feet", :unplaced),
     ("and a central angle of 1.57 radians", :unclear_number),
     ("and an arc of 3 9.27 feet", :unplaced),
     ("and an arc of 39 feet 3 in.", :unclear_number),

@@ -68,6 +68,7 @@ fn statement_at(words: [Token], first: Size, last: Statement) -> Statement? {
   }
 
   word = words[first].word
+  if has_lost_its_number(words, first) { return Statement { kind: :unplaced, first, next: first + 1 } }
   if word == "concave" { return concave_at(words, first) }
   if word.starts_with("nontangen") {
     return Statement { kind: :non_tangent, first, next: first + 1 }
@@ -81,6 +82,13 @@ fn statement_at(words: [Token], first: Size, last: Statement) -> Statement? {
   }
 
   bearing(words, try direction.read(words, first), last)
+}
+
+// Such as the last word of "ninty degrees" or "an arc of fourty feet".
+fn has_lost_its_number(words: [Token], at: Size) -> Bool {
+  word = words[at].word
+  is_unit = word is "feet" | "ft" | "meters" | "metres" | "yards" | "rods" | "chains" | "links"
+  word is "°" | "degrees" or (is_unit and at > 0 and labels.before(words, at - 1) is not none)
 }
 
 // As in "concave easterly" and "concave to the south-east".
@@ -118,7 +126,8 @@ fn angle_at(words: [Token], first: Size) -> Statement? {
     (parts, next, is_clear) = direction.read_angle(words[..start_of_last(words, next)], first)
   }
 
-  // This is what's left of "9O°" or "1.57 radians".
+  // These are what's left of "l5°", "9O°" or "1.57 radians".
+  is_tail = words.get(first - 1) is some(it) and it.touches(words[first]) and it.word[0] is 'a'..='z'
   is_cut_short = words[next - 1].is_number()
     and words.get(next) is some(it)
     and (it.word is "radian" | "radians"
@@ -132,7 +141,7 @@ fn angle_at(words: [Token], first: Size) -> Statement? {
     first,
     next,
     parts,
-    problem: if is_clear and not is_cut_short { none } else { :unclear_number },
+    problem: if is_clear and not is_tail and not is_cut_short { none } else { :unclear_number },
   }
 }
 
