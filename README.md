@@ -36,7 +36,7 @@ would close it are underlined, the likeliest correction is sketched in green, an
 it. A correction is a lead and not a finding, so check it against the field notes.
 
 Parcels are saved in the browser as you type. There's also undo, a table of latitudes and
-departures to download, and a layout for printing. **Examples** has four parcels to try.
+departures to download, and a layout for printing. **Examples** has five parcels to try.
 
 If the saved parcels can't be read, the page says so, opens the example, and offers the saved text as a
 download, to rescue the words from. That's the text as it was stored, with `\n` for a line break. Later
@@ -68,7 +68,8 @@ In a number such as `21½`, only the digits before the fraction are tried. A cor
 zero in front of a number that had none, except to make two digits in an angle, as in `05'`.
 
 Course numbers that would overlap on the drawing are left out until zooming makes room, but the
-likeliest correction's is always kept.
+likeliest correction's is always kept. A course that's too short for its lettering, straight or
+curved, gets that on zooming too. The legend has a strip of its own above the drawing.
 
 ## Curves
 
@@ -94,6 +95,46 @@ central angle, an arc and a chord, in any order. It may have a chord bearing.
 - **What's shown.** A curve is one course, drawn as an arc with its radius and length. In the table and
   its download, its bearing and distance are its chord's, and there are columns for side, radius, arc
   and central angle only when there's a curve.
+
+| Figure | Known wordings |
+|-|-|
+| Side | `to the left`, `curving right`, `a right-hand curve`, `concave easterly`, `concave to the SE` |
+| Radius | `a radius of`, `whose radius is`, `the radius of said curve being`, `a 25-foot radius`, `R=`, `Rad.` |
+| Central angle | `a central angle of`, `delta`, `Δ=`, `D=`, `included angle`, `through an angle of`, `an arc of 90°` |
+| Arc | `an arc length of`, `an arc distance of`, `L=`, `A=`, or one distance with no label |
+| Chord | `a chord of`, `chord length`, `C=`, `CH=`, `LC=`, or the distance just after the chord's bearing |
+| Chord bearing | `a chord which bears`, `chord bearing`, `a chord of West 100 feet`, `CB=`, or the bearing just after the chord's length |
+| Not tangent | `non-tangent`, `not tangent`, or the bearing of a `radial`, a `radius point` or the `center` |
+| Skipped | `a tangent of`, `T=`, `northeasterly`, widths, offsets, points passed and witness trees |
+| Only a mention | `tangent to`, `radial to`, `leaving`, `from`, `off`, `beyond` or `a radial line of` a curve, or `to` one |
+
+These wordings have limits.
+
+- **No "thence".** A curve in a list is refused, and so is a bearing that's called a chord's. But a
+  curve with no bearing is passed over if it follows a corner, as in `to a pin; along a curve`, unless
+  a comma or `and` joins it or it gives a second distance. A list can go on from a curve after a
+  semicolon, so an unlabeled bearing there is the next course.
+- **What can't be placed** is a bearing or an angle with no label, a second distance with none, a
+  figure with no unit, a tangent's bearing, or one under another label, such as `E=` or `a middle
+  ordinate of`. `East 39.27 feet along a curve` has a bearing, and `east along a curve` hasn't. Any other
+  wording leaves a single distance with no label, which is taken for the arc.
+- **After a chord's bearing,** a distance with no label is the chord, unless the chord has been given
+  another length. After the center's bearing it's the radius. In `90°, 30'` the `30'` is feet.
+- **Brackets are skipped** here too, so a curve that's only called non-tangent in them is drawn tangent.
+- **At a corner,** every labeled figure of the curve that a course ends at goes to the next course, and
+  not just its side and radius. It goes there whether that says `said curve` or `a curve`, so a
+  different value is refused. Those words aren't tinted unless a correction changes them. A curve hands
+  figures on as well, once it describes the next, as in `to a reverse curve having`. A radial bearing at
+  a curve's end counts for both curves, unless it's in such a description.
+- **Nothing else is handed on,** neither from the words about the first corner, nor by `continuing along
+  said curve`, so give the side and the radius again.
+- **A straight course's bearing** is the first that it gives, so `to a pin on a curve, N 45 E 35 feet`
+  is straight. `Along the chord of said curve` is taken for a curve.
+
+An arc touches whatever comes within a tenth of a millimeter of it. At a corner that it shares with
+the next course or the one before, it only crosses that if the two part by more than a tenth of a
+millimeter before they meet again, so a cusp is a corner. A last course that's a curve keeps its
+central angle when it's drawn to the start. A cusp at the start is a sharp corner, as in decision 1.
 
 ## How the prose is read
 
@@ -150,13 +191,13 @@ So do `starting point` and `point of commencement`, even after `true`, except th
 ends ties. `The starting point of a curve` is some other place, and `the start` and `the place of
 commencement` aren't known.
 
-**Where a second parcel starts.** Once three or more courses have arrived at a point of beginning, a
-later `Beginning at` or `Commencing at` with a course after it starts a second parcel. Those words are
-marked, nothing after them is read, and there's no gap, area or correction. Ties count toward the
-three, so a deed that says `Beginning at that point` after three ties is refused until that's taken
-out. A bearing with no `thence` and no distance isn't a course here. The rule misses a parcel that
-opens in other words, such as `Starting at`, or that follows one whose words never arrive. The first
-can then still be taken for ties.
+**Where a second parcel starts.** Once three or more courses have arrived at a point of beginning, or
+two if one is a curve, a later `Beginning at` or `Commencing at` with a course after it starts a second
+parcel. Those words are marked, nothing after them is read, and there's no gap, area or correction. Ties
+count toward the three, so a deed that says `Beginning at that point` after three ties is refused until
+that's taken out. A bearing with no `thence` and no distance isn't a course here. The rule misses a
+parcel that opens in other words, such as `Starting at`, or that follows one whose words never arrive.
+The first can then still be taken for ties.
 
 **Where the courses start.** The first may follow `thence` or `and running`. With neither, it has to
 have a direction that can be read. But a line that ends in a distance and stands directly above a list's
@@ -217,6 +258,8 @@ Page tests read that back.
   numbers with whole degrees and minutes make an angle, and come back unchanged.
 - Proved: a plain number such as `42` or `30.25` is read exactly, with up to nine digits before the
   point and four after it. An angle is printed so that it reads back as the same angle.
+- Proved: three numbers make a central angle only if it's over 0° and under 360°, with minutes and
+  seconds under 60, and it's then exactly their sum. Finding those numbers is only tested.
 - Only tested: cutting the text into words and numbers, what each compass word and mark means, and
   numbers with commas, fractions or words. So is telling a compass word by itself from a spoiled
   bearing, that a possible bearing is accepted in each style, and the letters printed around an angle.
@@ -224,11 +267,13 @@ Page tests read that back.
 **A suggested correction changes one course, and brings the gap within tolerance.** Every
 suggestion is checked on every search, by reading the whole corrected text again.
 
-- Proved of each one that's offered: exactly one course reads differently, the ties read the same,
-  they all can be read, and the end is within the tolerance of the start. Its old words lie in that
-  course's phrase, and putting its new words in their place gives the corrected text. Its outline,
-  and its area or its crossing, are the ones that the page works out for that text. No course is
-  offered twice, and the list is in order of rank.
+- Proved of each one that's offered: exactly one course reads differently, and the only others that
+  turn are tangent curves after it. The ties read the same, they all can be read, every curve's figures
+  agree, and the end is within the tolerance of the start. Its old words lie in that course's phrase,
+  or for a curve, between its first figure at the corner before and that phrase's end. Putting its new
+  words in their place gives the corrected text. Its outline, and its area or its crossing, are the
+  ones that the page works out for that text. No course is offered twice, and the list is in order of
+  rank.
 - Proved: an answer, from the worker or not, gives out corrections only when it's asked about the
   very words and tolerance that it was found for, and then gives all that the search found.
 - Only tested: that the page asks about the open parcel's words and tolerance, which is checked after
@@ -238,19 +283,33 @@ suggestion is checked on every search, by reading the whole corrected text again
 
 **No area is given for an outline that crosses itself or stays open.**
 
-- Proved: there's no area unless there are at least three courses, they and the ties can all be read,
-  and the end is within the tolerance of the start. The gap is exactly the sum of the courses' runs.
-  That's about the courses that were found. That none is passed over is only tested.
-- Proved: there's none if any two sides share a point, apart from the corner where one ends and the
-  next begins. The first and the last may also meet within ten times the tolerance of the start. Once
-  the last is drawn to the start, as it is for the area, they may share only the start.
+- Proved: there's no area unless there are at least three courses, or two with a curve, they and the
+  ties can all be read, and the end is within the tolerance of the start. The gap is exactly the sum of
+  the courses' runs. That's about the courses that were found. That none is passed over is only tested.
+- Proved: there's none if any two straight sides share a point, apart from the corner where one ends and
+  the next begins. The first and the last may also meet within ten times the tolerance of the start.
+  Once the last is drawn to the start, as it is for the area, they may share only the start.
+- Proved: there's none if the test for arcs finds a contact, and that's run on every pair of sides
+  with an arc. The test itself is in floats, and is only tested, partly against a model that walks each
+  arc in short straight steps.
 - Proved: once a second parcel has been found, there's no gap, area or correction. Finding it is only
   tested, partly on generated deeds.
-- Proved: the area is the sum that the method of double meridian distances gives. That's exact until
-  it's made a float, and the change to square meters rounds it by less than one part in 10¹².
+- Proved: the area is the sum that the method of double meridian distances gives for the chords, with
+  each curve's segment added or taken away by its side. The sum is exact until it's made a float, and
+  the change to square meters rounds it by less than one part in 10¹². A segment's size is only tested.
 - Only tested: that a sound outline isn't taken for a crossed one, and that the two courses named
   really do meet, against models that walk a grid and count pegs, and on generated triangles. So is the
   change to square feet, acres and hectares, and how many decimals a gap is shown with.
+
+**A curve whose figures disagree is never drawn, and its parcel gets no gap or area.**
+
+- Proved: each curve in the outline has the side, radius, central angle and chord bearing that were
+  found for it, and an arc and a chord within the tolerance of any that were. There's no gap or area
+  unless that holds for every curve, in the ties too. One with no chord bearing isn't called
+  non-tangent, and starts in the direction that it's given.
+- Only tested: finding the figures, partly in generated orders and styles, and refusing two values for
+  one. So are the formulas for an arc and a chord, the concave side, which course a curve is tangent
+  to, and that a tie is only drawn if it can be read.
 
 **A course's run north and east is right to a micrometer.** The rules above are about these runs.
 
@@ -261,19 +320,23 @@ suggestion is checked on every search, by reading the whole corrected text again
 
 **A course that's left with two possible lengths is refused.**
 
-- Proved of every course and tie that's read from a description: its bearing is that of a direction
-  in its own clause, and its length is the one total found there, or with no total, the one distance
-  that's left. With none or with several it's refused, and with several the search is given none of
-  them to change. One with a sound bearing and one sound length is only refused for a curve, for
-  a total that's promised and can't be read, or for a bearing that's found to be the corner's.
+- Proved of every straight course and tie that's read from a description: its bearing is that of a
+  direction in its own clause, and its length is the one total found there, or with no total, the one
+  distance that's left. With none or with several it's refused, and with several the search is given
+  none of them to change. One with a sound bearing and one sound length is only refused for a curve or a
+  chord, for a total that's promised and can't be read, or for a bearing that's found to be the
+  corner's.
 - Only tested, partly on generated deeds: where each course starts and ends, finding its direction and
-  its distances, their sizes and what each one measures, and so that a width, an offset, a point
-  passed or a witness tree changes nothing. So are the rules for curves, a corner's bearing, lists,
-  ties, closing remarks and unclear numbers.
+  its distances, their sizes and what each one measures, and so that a width, an offset, a point passed
+  or a witness tree changes nothing. So are telling a curve from a mention of one, a corner's bearing,
+  lists, ties, closing remarks and unclear numbers.
 
 **The closing course** is checked each time by reading the longer text. It's proved that one that's
 offered adds one course, leaves the others as they were, and ends within the tolerance. It may still
 cross them. That it keeps the words before it is only tested.
+
+**Course numbers.** It's proved that none of those chosen are within a number's size of each other, and
+that the one asked for is among them. Where they're drawn, and which is asked for, are only tested.
 
 **The shelf.** It's proved that adding, changing or deleting a parcel leaves the others as they
 were. Saving the shelf, rescuing one that can't be read, and undo are only tested.
@@ -288,6 +351,11 @@ were. Saving the shelf, rescuing one that can't be read, and undo are only teste
   first corner of 6° or more. A sharper one can be within tolerance and still have no area, and so can
   one whose first course is so short that the last cuts the second.
 - Sides that touch, or come within about a tenth of a millimeter, count as crossing.
+- A curve's length is the arc that its radius and central angle give, and not the stated one. An angle
+  that's worked out is shown to the nearest second, but an exact half second is kept.
+- A tangent curve after a refused course isn't listed as refused too, unless it has a fault of its own.
+- East for west and north for south are tried on `concave southeasterly` too. A side that's given
+  twice is changed in both places by one correction.
 - A number has at most four decimals. `42.1530°` is decimal degrees, and not 42°15'30".
 - A foot is the international foot. Figures are in meters if most courses are, and else in feet.
 - The drawing stops at a course that's refused, since the next has nowhere to start.
@@ -300,7 +368,7 @@ were. Saving the shelf, rescuing one that can't be read, and undo are only teste
 
 | In site/src | |
 |-|-|
-| survey/ | Bearings, courses and exact geometry |
+| survey/ | Bearings, courses, curves and geometry |
 | prose/ | Reading a description, and finding its corrections |
 | survey/proofs/, prose/proofs/ | Lemmas |
 | answer, review, marking, sheet, traverse, closing, advice, figures | What the page shows, as plain functions |

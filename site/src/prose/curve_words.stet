@@ -85,7 +85,9 @@ fn follows_corner(words: [Token], at: Size, across_commas: Bool) -> Bool {
   false
 }
 
-fn goes_along(word: Str) -> Bool { word is "along" | "around" | "follow" | "following" | "curving" }
+fn goes_along(word: Str) -> Bool {
+  word is "along" | "around" | "follow" | "following" | "curving"
+}
 
 // Whether the word at `at` is about a curve that the course only leaves or comes to.
 pub fn is_of_another_curve(words: [Token], at: Size) -> Bool {

@@ -68,7 +68,10 @@ fn statement_at(words: [Token], first: Size, last: Statement) -> Statement? {
   }
 
   word = words[first].word
-  if has_lost_its_number(words, first) { return Statement { kind: :unplaced, first, next: first + 1 } }
+  if has_lost_its_number(words, first) {
+    return Statement { kind: :unplaced, first, next: first + 1 }
+  }
+
   if word == "concave" { return concave_at(words, first) }
   if word.starts_with("nontangen") {
     return Statement { kind: :non_tangent, first, next: first + 1 }
@@ -127,7 +130,8 @@ fn angle_at(words: [Token], first: Size) -> Statement? {
   }
 
   // These are what's left of "l5°", "9O°" or "1.57 radians".
-  is_tail = words.get(first - 1) is some(it) and it.touches(words[first]) and it.word[0] is 'a'..='z'
+  is_tail =
+    words.get(first - 1) is some(it) and it.touches(words[first]) and it.word[0] is 'a'..='z'
   is_cut_short = words[next - 1].is_number()
     and words.get(next) is some(it)
     and (it.word is "radian" | "radians"
@@ -180,7 +184,8 @@ fn distance_at(words: [Token], first: Size, last: Statement) -> Statement? {
     none if follows_last and last.kind == :radial => :radius
     none if follows_last and last.kind == :witness => :aside
     none if sense is not :plain | :total => :aside
-    none if has_unknown_label(words, first, last.next) or labels.comes_between(words, whole.next) => :unplaced
+    none if has_unknown_label(words, first, last.next) or labels.comes_between(words, whole.next) =>
+      :unplaced
     none => if sense == :total { :total } else { :plain }
   }
 
