@@ -281,7 +281,8 @@ pub table marked_place(word: Str, expected: Int) -> Int? {
 }
 
 fn bearing_of(from: Compass, numbers: [Part], toward: Compass) -> Reading<Bearing> {
-  claim if are_in_order(numbers) and result is :good(it) {
+  proved require are_in_order(numbers)
+  claim if result is :good(it) {
     it.from == from and it.toward == toward and add_up_to(numbers, it.angle)
   }
 
@@ -292,7 +293,7 @@ fn bearing_of(from: Compass, numbers: [Part], toward: Compass) -> Reading<Bearin
   // The figure of "-0" has lost its sign.
   if numbers.any(it => it.word.starts_with("-")) { return :refused(:impossible(:negative)) }
   angle = Angle.of(degrees, minutes, seconds) catch reason { return :refused(:impossible(reason)) }
-  proof if are_in_order(numbers) { each_counts_once(numbers, degrees, minutes, seconds) }
+  proof each_counts_once(numbers, degrees, minutes, seconds)
   :good(Bearing { from, angle, toward })
 }
 
@@ -301,7 +302,11 @@ pub fn bearing_in(parts: [Part]) -> Reading<Bearing> {
   from = compass(parts.first()?.word else "") else return :refused(:broken_direction)
   if parts.size == 1 { return :good(Bearing.due(from)) }
   toward = compass(parts[parts.size - 1].word) else return :refused(:broken_direction)
-  bearing_of(from, parts[1..parts.size - 1], toward)
+  var numbers = List<Part>()
+  if parts.first_where(it => it.role == :degrees) is some(number) { numbers.push(number) }
+  if parts.first_where(it => it.role == :minutes) is some(number) { numbers.push(number) }
+  if parts.first_where(it => it.role == :seconds) is some(number) { numbers.push(number) }
+  bearing_of(from, numbers, toward)
 }
 
 pub fn sweep_in(numbers: [Part]) -> Reading<Sweep> {
