@@ -10,6 +10,12 @@ has only been tried in Chromium.
     stet prove          # proves the claims
     stet release        # writes the site to site/dist
 
+## An open question
+
+**Should an outline that's open or crossed get a balanced area?** Balanced courses always close, but
+the brief gives no area for an outline that crosses itself or stays open, and balancing would turn a
+45-foot slip into a believable figure. So for now its table is balanced, and it gets no area.
+
 ## What the owner has decided
 
 "How the prose is read" says where each rule about wording stops.
@@ -135,6 +141,26 @@ An arc touches whatever comes within a tenth of a millimeter of it. At a corner 
 the next course or the one before, it only crosses that if the two part by more than a tenth of a
 millimeter before they meet again, so a cusp is a corner. A last course that's a curve keeps its
 central angle when it's drawn to the start. A cusp at the start is a sharp corner, as in decision 1.
+
+## Balancing
+
+**Balance by the compass rule,** above the table, spreads the gap over the courses. It's off when the
+page opens, isn't saved, and stays as it's set through edits and changes of parcel. It changes only the
+table, its note and its download, and never the description or the gap that's reported for it.
+
+- **Shares.** Each course gives up a share of the gap, north and east, which is its length over the
+  length of all the courses. A curve's length is its arc, and ties take none. The balanced courses end
+  exactly at the point of beginning.
+- **What's shown.** Latitude, Departure, Northing and Easting are balanced, and in the download their
+  headings begin with "Balanced". Like every run, they're kept to a micrometer until they're shown. The
+  other columns stay as they are. The note under the table says that the figures are balanced, on paper
+  too.
+- **Area.** The note gives the area that the balanced corners enclose, with each curve's segment added
+  or taken away at the size that it has unbalanced. There's none if the totals give none, or if the
+  balanced outline crosses itself, and the note says why. For that test, an arc keeps its central angle.
+- **Any known gap is spread,** even one that's over the tolerance, or that of a description that isn't
+  finished. While the gap is unknown, nothing is balanced, the note says so, and a download has its
+  plain headings.
 
 ## How the prose is read
 
@@ -346,7 +372,8 @@ were. Saving the shelf, rescuing one that can't be read, and undo are only teste
 - The tolerance is a distance, which is chosen for each parcel, and starts at 0.1 feet.
 - A gap that's over the tolerance is shown with just enough more decimals to be over it, as in 0.104 ft.
   A gap within the tolerance, and every other length, keeps two decimals in feet and three in meters.
-- The area is measured with the last course drawn to the start, and nothing else is adjusted.
+- The area in the totals is measured with the last course drawn to the start, and nothing else is
+  adjusted.
 - The last course may cut the first within ten times the tolerance of the start. That's enough for any
   first corner of 6° or more. A sharper one can be within tolerance and still have no area, and so can
   one whose first course is so short that the last cuts the second.
