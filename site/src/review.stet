@@ -3,6 +3,7 @@ import ./figures { System }
 import ./prose/corrections { Correction }
 import ./prose/description { Description, courses_of }
 import ./prose/distance
+import ./survey/compass_rule
 import ./survey/edge { Edge }
 import ./survey/outline { Crossing, Outline, Verdict }
 import ./survey/plane { Line }
@@ -99,6 +100,17 @@ pub fn Review.tie_edges(self) -> List<Edge> {
 // In micrometers. It's none while part of the boundary can't be read, since the end isn't known.
 pub fn Review.gap(self) -> F64? {
   if @status is :blank | :unreadable | :two_parcels { none } else { @outline.end().reach() }
+}
+
+// The courses once the compass rule has spread the gap over them.
+pub data Balance { sides: List<Line> }
+
+pub fn Review.balance(self) -> Balance? {
+  claim (result is none) == (@gap() is none)
+  claim if result is some(it) { it.sides == compass_rule.balanced_sides(@outline) }
+
+  if @gap() is none { return none }
+  Balance { sides: compass_rule.balanced_sides(@outline) }
 }
 
 // Whoever applies a correction then sees the outline that was sketched, and the area or the

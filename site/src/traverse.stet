@@ -4,6 +4,7 @@ import fields
 import ./figures { System }
 import ./survey/curve { Curve }
 import ./survey/outline { Outline }
+import ./survey/plane { Line }
 
 // `northing` and `easting` are where the course ends, measured from the point of beginning. A
 // curve has its chord's bearing and distance, and a straight course has the last four fields empty.
@@ -23,10 +24,13 @@ pub data Row {
 
 pub Row is fields.Fields
 
-pub fn rows(traced: Outline, system: System) -> List<Row> {
+// `sides` are where the courses lie, either as they're written or balanced.
+pub fn rows(traced: Outline, sides: [Line], system: System) -> List<Row> {
+  require sides.size == traced.courses.size
+
   var all = List<Row>()
   for index, course in traced.courses {
-    (offset, end) = (course.offset(), traced.sides[index].to)
+    (offset, end) = (sides[index].to.minus(sides[index].from), sides[index].to)
     is_worked_out = course.curve?.is_tangent else false
     row = Row {
       number: index + 1,
@@ -54,11 +58,14 @@ fn Row.with_curve(self, curve: Curve, system: System) -> Row {
   }
 }
 
-pub fn to_csv(all: [Row], system: System) -> Text {
+pub fn to_csv(all: [Row], system: System, is_balanced: Bool) -> Text {
   var out = csv.Writer.for_people(',')
-  measures = ["Distance", "Latitude", "Departure", "Northing", "Easting"]
-  var headings: List<Text> =
-    ["Course", "Bearing"] + measures.map(name => "{name} ({system.symbol})")
+  var headings: List<Text> = ["Course", "Bearing", "Distance ({system.symbol})"]
+  for name in ["Latitude", "Departure", "Northing", "Easting"] {
+    title = if is_balanced { "Balanced {name.lower_ascii()}" } else { name }
+    headings.push("{title} ({system.symbol})")
+  }
+
   if all.any(row => not row.side.is_empty()) {
     headings.extend(["Side", "Radius ({system.symbol})", "Arc ({system.symbol})", "Central angle"])
   }

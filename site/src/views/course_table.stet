@@ -7,6 +7,9 @@ import ../desk
 import ../screen
 import ../traverse
 
+var wants_balance = false
+
+live balance = if @wants_balance { desk.review.balance() } else { none }
 live has_curve = desk.review.outline.has_curve()
 
 // These let a phone show the first three columns, and a laptop all of a curve's.
@@ -31,10 +34,12 @@ const curve_columns: List<Column> = [
 ]
 
 live columns = if @has_curve { @usual_columns + curve_columns } else { @usual_columns }
-live rows = traverse.rows(desk.review.outline, desk.review.system)
+live sides = @balance?.sides else desk.review.outline.sides
+live rows = traverse.rows(desk.review.outline, @sides, desk.review.system)
 
 fn download() {
-  Files.download(File([traverse.to_csv(@rows, desk.review.system)], "courses.csv"))
+  text = traverse.to_csv(@rows, desk.review.system, @balance is not none)
+  Files.download(File([text], "courses.csv"))
 }
 
 pub view CourseTable() {
@@ -45,6 +50,10 @@ pub view CourseTable() {
   <section class="courses" class.curved={@has_curve}>
     <header>
       <h2>"Table of courses"</h2>
+      <label>
+        <input type="checkbox" autocomplete="off" checked={edit @wants_balance}/>
+        "Balance by the compass rule"
+      </label>
       <button class="ghost" disabled={@rows.is_empty() or not is_whole} on.click={download()}>
         <Icon name={icons.download}/>"Download CSV"
       </button>
@@ -74,6 +83,13 @@ pub view CourseTable() {
         <strong>"The table stops at course {@rows.size + 1}, which can't be read. "</strong>
       } else if not is_whole {
         <strong>"The table stops at the second parcel. "</strong>
+      }
+      if @balance is not none {
+        <strong>
+          "Latitudes, departures, northings and eastings are balanced by the compass rule. "
+        </strong>
+      } else if @wants_balance {
+        <strong>"Nothing is balanced, because the gap is unknown. "</strong>
       }
       "Figures are in {desk.review.system.name}. Latitude and departure are how far a course goes north and east. "
       "Northing and easting are where it ends, from the point of beginning."
