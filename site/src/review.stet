@@ -103,14 +103,25 @@ pub fn Review.gap(self) -> F64? {
 }
 
 // The courses once the compass rule has spread the gap over them.
-pub data Balance { sides: List<Line> }
+pub data Balance { sides: List<Line>, square_meters: F64? }
 
 pub fn Review.balance(self) -> Balance? {
   claim (result is none) == (@gap() is none)
   claim if result is some(it) { it.sides == compass_rule.balanced_sides(@outline) }
 
+  // Balanced courses always close, but that doesn't earn an open or crossed outline an area.
+  claim if result is some(it) {
+    if @status is :closed(_) {
+      identical(it.square_meters, @outline.area_along(it.sides))
+    } else {
+      it.square_meters is none
+    }
+  }
+
   if @gap() is none { return none }
-  Balance { sides: compass_rule.balanced_sides(@outline) }
+  sides = compass_rule.balanced_sides(@outline)
+  square_meters = if @status is :closed(_) { @outline.area_along(sides) } else { none }
+  Balance { sides, square_meters }
 }
 
 // Whoever applies a correction then sees the outline that was sketched, and the area or the

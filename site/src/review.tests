@@ -121,3 +121,32 @@ test "102 for 12 is an extra digit" {
   best = corrections.find(text, tenth_of_a_foot)[0]
   expect (best.changed.of(text), best.replacement, best.slip) == ("102", "12", :extra_digit)
 }
+
+fn balanced_area(courses: Str) -> Text? {
+  found =
+    Review("Beginning at a pin; thence {courses} to the point of beginning.", 50 * tenth_of_a_foot)
+  expect found.status is :closed(_)
+  found.system.area(try found.balance()?.square_meters)
+}
+
+// The corners enclose 9,998.05 square feet, and the segment has 1,426.99.
+test "a balanced area has a curve's segment added or taken away, at its unbalanced size" {
+  (side, expected) = each(("right", "11,425 sq ft"), ("left", "8,571 sq ft"))
+  bend = "along a curve to the {side}, radius 70.7107 feet, delta 90°, chord bearing East"
+  expect balanced_area("North 102 ft; thence {bend}; thence South 98 ft; thence West 100 ft")
+    == expected
+}
+
+test "two courses have a balanced area if one is a curve" {
+  bend = "along a curve to the right, radius 50 feet, delta 180°, chord bearing East"
+  expect balanced_area("{bend}; thence West 96 ft") == "3,927 sq ft"
+}
+
+test "there's no balanced area if balancing pushes an arc across a course, though not its chord" {
+  (depth, has_area) = each(("89.5", false), ("87.5", true))
+  notch = "West {depth} ft; thence along a curve to the left, radius 10 feet, delta 180°; thence East {depth} ft"
+  found = balanced_area(
+    "North 100 ft; thence East 100 ft; thence South 40 ft; thence {notch}; thence South 40 ft; thence West 96 ft"
+  )
+  expect (found is not none) == has_area
+}

@@ -104,7 +104,10 @@ pub fn Outline.verdict(self, tolerance: Int) -> Verdict {
   claim (result is :open) == not is_shut
   claim (result is :closed(_))
     == (is_shut and is_simple(@edges(), tolerance) and is_simple(@ring_edges(), tolerance))
-  claim if result is :closed(area) { identical(area, square_meters(F64(@doubled_area().abs()))) }
+  claim if result is :closed(area) {
+    identical(area, square_meters(F64(@doubled_area(@ring()).abs())))
+  }
+
   claim if result is :crossed(it) {
     it.first < it.second < @sides.size
       and (clash(@edges(), it.first, it.second, tolerance)
@@ -116,7 +119,27 @@ pub fn Outline.verdict(self, tolerance: Int) -> Verdict {
   // Drawing the last side to the start moves it a little, which could hide a crossing or make one.
   if find_crossing(@edges(), tolerance) is some(crossing) { return :crossed(crossing) }
   if find_crossing(@ring_edges(), tolerance) is some(crossing) { return :crossed(crossing) }
-  :closed(square_meters(F64(@doubled_area().abs())))
+  :closed(square_meters(F64(@doubled_area(@ring()).abs())))
+}
+
+// The square meters that the courses enclose when they're laid along other chords, which end just
+// where they begin. Such a ring needs no tolerance. It's none if they cross there.
+pub fn Outline.area_along(self, ring: [Line]) -> F64? {
+  require ring.size == @courses.size, is_ring(ring)
+  claim (result is not none) == is_simple(@edges_along(ring), 0)
+  claim if result is some(area) {
+    identical(area, square_meters(F64(@doubled_area(ring).abs())))
+  }
+
+  if find_crossing(@edges_along(ring), 0) is not none { return none }
+  square_meters(F64(@doubled_area(ring).abs()))
+}
+
+// Each side starts where the one before it ends, and they go from the origin back to it.
+pub fn is_ring(sides: [Line]) -> Bool {
+  (every i, side in sides {
+    side.from == (if i == 0 { origin } else { sides[i - 1].to })
+  }) and (sides.last()?.to else origin) == origin
 }
 
 // Where a crossing is, if one of its sides is an arc.
@@ -191,19 +214,20 @@ spec fn doubled_strip(side: Line) -> Int {
 }
 
 // In square micrometers. It's negative for a ring that goes clockwise.
-fn Outline.doubled_area(self) -> i128 {
-  claim result == @ring().sum(doubled_strip) + @courses.sum(doubled_segment)
+fn Outline.doubled_area(self, ring: [Line]) -> i128 {
+  require is_ring(ring)
+  claim result == ring.sum(doubled_strip) + @courses.sum(doubled_segment)
 
-  @doubled_area_of_chords() + @courses.sum(doubled_segment)
+  doubled_area_of_chords(ring) + @courses.sum(doubled_segment)
 }
 
 fn doubled_segment(course: Course) -> i128 { course.curve?.doubled_segment() else 0 }
 
 // This is the shoelace formula.
-fn Outline.doubled_area_of_chords(self) -> i128 {
-  claim result == @ring().sum(doubled_strip)
+fn doubled_area_of_chords(ring: [Line]) -> i128 {
+  require is_ring(ring)
+  claim result == ring.sum(doubled_strip)
 
-  ring = @ring()
   var sum: i128 = 0
   for done, side in ring {
     spec corner = if done == 0 { origin } else { ring[done - 1].to }
@@ -225,7 +249,7 @@ fn square_meters(doubled_area: F64) -> F64 {
   doubled_area / 2e12
 }
 
-pub fn Outline.is_clockwise(self) -> Bool { @doubled_area() <= 0 }
+pub fn Outline.is_clockwise(self) -> Bool { @doubled_area(@ring()) <= 0 }
 
 // The harm to rule out is an area for a boundary whose straight sides share a point that they
 // shouldn't. `share_a_point` knows nothing of how crossings are found. A side may share its end

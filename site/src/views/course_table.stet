@@ -4,6 +4,7 @@ import icons { Icon }
 import extra/data_table { Column, Width, column }
 import ../attention
 import ../desk
+import ../review { Status }
 import ../screen
 import ../traverse
 
@@ -40,6 +41,12 @@ live rows = traverse.rows(desk.review.outline, @sides, desk.review.system)
 fn download() {
   text = traverse.to_csv(@rows, desk.review.system, @balance is not none)
   Files.download(File([text], "courses.csv"))
+}
+
+table why_no_balanced_area(status: Status) -> Str {
+  :closed(_)  => "the balanced outline crosses itself"
+  :crossed(_) => "the outline as written crosses itself"
+  else        => "the outline as written is open"
 }
 
 pub view CourseTable() {
@@ -84,10 +91,15 @@ pub view CourseTable() {
       } else if not is_whole {
         <strong>"The table stops at the second parcel. "</strong>
       }
-      if @balance is not none {
+      if @balance is some(balance) {
         <strong>
           "Latitudes, departures, northings and eastings are balanced by the compass rule. "
         </strong>
+        if balance.square_meters is some(area) {
+          <strong>"Balanced area: {desk.review.system.area(area)}. "</strong>
+        } else {
+          <strong>"No area is given, because {why_no_balanced_area(desk.review.status)}. "</strong>
+        }
       } else if @wants_balance {
         <strong>"Nothing is balanced, because the gap is unknown. "</strong>
       }

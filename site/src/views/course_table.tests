@@ -138,7 +138,7 @@ test "the table and its download are balanced while the box is on" {
 
   tab.click(box)
   expect shown_rows(tab) == balanced_old_lot
-  expect notes(tab) == [is_balanced]
+  expect notes(tab) == [is_balanced, "Balanced area: 59,998 sq ft."]
   expect (gap(tab)[0], area(tab)[0]) == ("4.00 ft", "60,000 sq ft")
   download = downloaded_rows(tab)
   expect download[0]
@@ -153,7 +153,42 @@ test "the table and its download are balanced while the box is on" {
 test "ties take no share of the gap" {
   tie = "Commencing at a bound; thence East 500 feet to the point of beginning;"
   tab = open_balanced(old_lot.replace("Beginning at a pin;", tie), "5 ft")
+  expect shown_rows(tab) == balanced_old_lot and notes(tab)[1] == "Balanced area: 59,998 sq ft."
+}
+
+test "the balanced area doesn't depend on the corner that the deed starts from" {
+  (courses, total) = each(
+    (
+      "East 200 feet; thence South 298 feet; thence West 200 feet; thence North 302",
+      "59,600 sq ft",
+    ),
+    (
+      "West 200 feet; thence North 302 feet; thence East 200 feet; thence South 298",
+      "60,400 sq ft",
+    ),
+  )
+  tab = open_balanced(
+    "Beginning at a pin; thence {courses} feet to the point of beginning.",
+    "5 ft",
+  )
+  expect (notes(tab)[1], area(tab)[0]) == ("Balanced area: 59,998 sq ft.", total)
+}
+
+test "an open outline is balanced, but gets no area" {
+  tab = open_balanced(each(old_lot, old_lot.replace(" to the point of beginning.", "")), "1 ft")
   expect shown_rows(tab) == balanced_old_lot
+  expect notes(tab) == [is_balanced, "No area is given, because the outline as written is open."]
+}
+
+// The notch comes to within half a foot of the first course, and balancing moves it by about two.
+test "there's no balanced area if the outline crosses itself, before balancing or after" {
+  (depth, last, which) =
+    each(("99.5", "96", "the balanced outline"), ("100.5", "104", "the outline as written"))
+  tab = open_balanced(
+    "North 100 ft\nEast 100 ft\nSouth 40 ft\nWest {depth} ft\nSouth 20 ft\nEast {depth} ft\nSouth 40 ft\nWest {last} ft",
+    "5 ft",
+  )
+  expect notes(tab) == [is_balanced, "No area is given, because {which} crosses itself."]
 }
 
 test "slanted courses are balanced north and east, and end at zero with no minus sign" {
@@ -164,7 +199,7 @@ test "slanted courses are balanced north and east, and end at zero with no minus
   expect shown_column(tab, "Latitude") == ["146.56", "-43.13", "-146.62", "43.18"]
   expect shown_column(tab, "Departure") == ["32.51", "195.32", "-32.48", "-195.36"]
   expect (shown_column(tab, "Northing")[3], shown_column(tab, "Easting")[3]) == ("0.00", "0.00")
-  expect area(tab)[0] == "30,030 sq ft"
+  expect (notes(tab)[1], area(tab)[0]) == ("Balanced area: 30,037 sq ft.", "30,030 sq ft")
 }
 
 test "a curve's share goes by its arc, and it keeps its own figures" {
@@ -173,7 +208,7 @@ test "a curve's share goes by its arc, and it keeps its own figures" {
   expect shown_column(tab, "Latitude") == ["98.99", "24.60", "-0.56", "-122.22", "-0.81"]
   expect shown_rows(tab)[1]
     == `2|N 45°00'00" E|35.36|24.60|25.00|123.59|25.00|right|25.00|39.27|90°00'00"`
-  expect area(tab)[0] == "9,706 sq ft"
+  expect (notes(tab)[1], area(tab)[0]) == ("Balanced area: 9,710 sq ft.", "9,706 sq ft")
   download = downloaded_rows(tab)
   expect download[0].ends_with("|Balanced easting (ft)|Side|Radius (ft)|Arc (ft)|Central angle")
   expect download[1..] == shown_rows(tab)
@@ -185,6 +220,7 @@ test "a description in meters is balanced in meters" {
     "1 m",
   )
   expect shown_column(tab, "Latitude") == ["60.158", "-0.160", "-59.838", "-0.160"]
+  expect notes(tab)[1] == "Balanced area: 2,399.9 sq m."
   expect downloaded_rows(tab)[0].contains("|Balanced latitude (m)|")
 }
 
@@ -194,7 +230,7 @@ test "nothing is balanced while a course is refused, and a reload turns the box 
   expect shown_column(tab, "Latitude") == ["302.00"]
   expect notes(tab) == ["The table stops at course 2, which can't be read.", is_not_balanced]
   write(tab, old_lot)
-  expect shown_rows(tab) == balanced_old_lot
+  expect shown_rows(tab) == balanced_old_lot and notes(tab)[1] == "Balanced area: 59,998 sq ft."
   tab.reload()
   expect not tab.is_checked(box) and notes(tab).is_empty()
   expect shown_column(tab, "Latitude") == ["302.00", "0.00", "-298.00", "0.00"]
@@ -246,5 +282,6 @@ test "the note is printed, and the box isn't" {
   tab = open_balanced(old_lot, "5 ft")
   expect tab.is_visible(box)
   tab.set_printing(true)
-  expect tab.is_visible(is_balanced) and not tab.is_visible(box)
+  expect tab.is_visible(is_balanced) and tab.is_visible("Balanced area: 59,998 sq ft.")
+  expect not tab.is_visible(box)
 }
