@@ -125,7 +125,7 @@ pub fn Outline.verdict(self, tolerance: Int) -> Verdict {
 // The square meters that the courses enclose when they're laid along other chords, which end just
 // where they begin. Such a ring needs no tolerance. It's none if they cross there.
 pub fn Outline.area_along(self, ring: [Line]) -> F64? {
-  require ring.size == @courses.size, is_ring(ring)
+  proved require ring.size == @courses.size and is_ring(ring)
   claim (result is not none) == is_simple(@edges_along(ring), 0)
   claim if result is some(area) {
     identical(area, square_meters(F64(@doubled_area(ring).abs())))
@@ -136,7 +136,7 @@ pub fn Outline.area_along(self, ring: [Line]) -> F64? {
 }
 
 // Each side starts where the one before it ends, and they go from the origin back to it.
-pub fn is_ring(sides: [Line]) -> Bool {
+pub spec fn is_ring(sides: [Line]) -> Bool {
   (every i, side in sides {
     side.from == (if i == 0 { origin } else { sides[i - 1].to })
   }) and (sides.last()?.to else origin) == origin
@@ -215,7 +215,7 @@ spec fn doubled_strip(side: Line) -> Int {
 
 // In square micrometers. It's negative for a ring that goes clockwise.
 fn Outline.doubled_area(self, ring: [Line]) -> i128 {
-  require is_ring(ring)
+  proved require is_ring(ring)
   claim result == ring.sum(doubled_strip) + @courses.sum(doubled_segment)
 
   doubled_area_of_chords(ring) + @courses.sum(doubled_segment)
@@ -225,7 +225,7 @@ fn doubled_segment(course: Course) -> i128 { course.curve?.doubled_segment() els
 
 // This is the shoelace formula.
 fn doubled_area_of_chords(ring: [Line]) -> i128 {
-  require is_ring(ring)
+  proved require is_ring(ring)
   claim result == ring.sum(doubled_strip)
 
   var sum: i128 = 0
@@ -320,6 +320,36 @@ pub proof fn no_area_for_a_crossed_ring(
   if second == first + 1 {
     plane.no_retracing_is_missed(a, b, along_first, along_second, steps)
   } else if first > 0 or second < outline.ring().size - 1 {
+    plane.no_crossing_is_missed(a, b, along_first, along_second, steps)
+  } else {
+    plane.no_retracing_is_missed(b, a, along_second, along_first, steps)
+  }
+}
+
+// The same goes for any other ring that the courses are laid along, such as the balanced one.
+pub proof fn no_area_along_a_crossed_ring(
+  outline: Outline,
+  ring: [Line],
+  first: Size,
+  second: Size,
+  along_first: Int,
+  along_second: Int,
+  steps: Int,
+) {
+  require ring.size == outline.courses.size, is_ring(ring), first < second < ring.size
+  require outline.courses[first].curve is none, outline.courses[second].curve is none
+  require plane.share_a_point(ring[first], ring[second], along_first, along_second, steps)
+  require not (second == first + 1 and along_first == steps and along_second == 0)
+  require not (first == 0
+    and second == ring.size - 1
+    and along_first == 0
+    and along_second == steps)
+  claim outline.area_along(ring) is none
+
+  (a, b) = (ring[first], ring[second])
+  if second == first + 1 {
+    plane.no_retracing_is_missed(a, b, along_first, along_second, steps)
+  } else if first > 0 or second < ring.size - 1 {
     plane.no_crossing_is_missed(a, b, along_first, along_second, steps)
   } else {
     plane.no_retracing_is_missed(b, a, along_second, along_first, steps)
