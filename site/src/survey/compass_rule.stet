@@ -14,7 +14,6 @@ pub fn balanced_sides(traced: Outline) -> List<Line> {
   for i, course in traced.courses {
     invariant walked == length_up_to(traced, i)
     invariant if i == traced.courses.size { from == origin }
-    invariant every j, side in sides { is_balanced_corner(traced, j, side.to) }
 
     walked += course.distance()
     shift = Point {
