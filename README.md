@@ -42,7 +42,7 @@ would close it are underlined, the likeliest correction is sketched in green, an
 it. A correction is a lead and not a finding, so check it against the field notes.
 
 Parcels are saved in the browser as you type. There's also undo, a table of latitudes and
-departures to download, and a layout for printing. **Examples** has five parcels to try.
+departures to balance and download, and a layout for printing. **Examples** has five parcels to try.
 
 If the saved parcels can't be read, the page says so, opens the example, and offers the saved text as a
 download, to rescue the words from. That's the text as it was stored, with `\n` for a line break. Later
@@ -157,7 +157,8 @@ table, its note and its download, and never the description or the gap that's re
   too.
 - **Area.** The note gives the area that the balanced corners enclose, with each curve's segment added
   or taken away at the size that it has unbalanced. There's none if the totals give none, or if the
-  balanced outline crosses itself, and the note says why. For that test, an arc keeps its central angle.
+  balanced outline crosses itself, and the note says why. For that test, an arc keeps its central angle,
+  so balancing can turn a cusp into a crossing.
 - **Any known gap is spread,** even one that's over the tolerance, or that of a description that isn't
   finished. While the gap is unknown, nothing is balanced, the note says so, and a download has its
   plain headings.
@@ -337,6 +338,21 @@ suggestion is checked on every search, by reading the whole corrected text again
   one. So are the formulas for an arc and a chord, the concave side, which course a curve is tangent
   to, and that a tie is only drawn if it can be read.
 
+**The balanced courses end exactly at the point of beginning.**
+
+- Proved: they start there, each starts where the one before it ends, and the last ends there exactly.
+  What each gives up, north and east, is the gap times its length over the length of them all, to within
+  a micrometer. They're balanced just when the gap is known.
+- Proved: there's a balanced area just when the totals have an area and the tests for crossing find
+  nothing in the balanced outline. There's none if two straight balanced sides share a point, apart from
+  their corner. It's the sum of double meridian distances for the balanced chords, with each curve's
+  unbalanced segment.
+- Only tested: that a curve's length is its arc, partly against a model on generated courses, and that
+  the table, the note and the download show these figures. So is the test for arcs, as above.
+
+**Balancing never changes the description, or its gap.** The function that balances can only read them.
+That the checkbox changes nothing above the table, and nothing that's saved, is only tested.
+
 **A course's run north and east is right to a micrometer.** The rules above are about these runs.
 
 - Proved: each goes the way that the bearing names, and no farther than the course is long. Turning
@@ -395,7 +411,7 @@ were. Saving the shelf, rescuing one that can't be read, and undo are only teste
 
 | In site/src | |
 |-|-|
-| survey/ | Bearings, courses, curves and geometry |
+| survey/ | Bearings, courses, curves, geometry and the compass rule |
 | prose/ | Reading a description, and finding its corrections |
 | survey/proofs/, prose/proofs/ | Lemmas |
 | answer, review, marking, sheet, traverse, closing, advice, figures | What the page shows, as plain functions |
