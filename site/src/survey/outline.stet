@@ -288,6 +288,9 @@ pub proof fn no_area_for_a_crossing(
   } else if outline.closes(tolerance) {
     plane.no_far_crossing_is_missed(a, b, 10 * tolerance, along_first, along_second, steps)
   }
+
+  // So the two clash, unless the outline is open and has no area anyway.
+  prove if outline.closes(tolerance) { clash(outline.edges(), first, second, tolerance) }
 }
 
 // The ring that an area is measured from has no leeway: its sides only share their corners.
@@ -324,6 +327,9 @@ pub proof fn no_area_for_a_crossed_ring(
   } else {
     plane.no_retracing_is_missed(b, a, along_second, along_first, steps)
   }
+
+  // So the two clash in the ring, which the verdict looks for.
+  prove clash(outline.ring_edges(), first, second, tolerance)
 }
 
 // The same goes for any other ring that the courses are laid along, such as the balanced one.
