@@ -274,114 +274,107 @@ is missed, so `North along the wall 42 degrees` is due north.
 
 ## Its rules, and how they're kept
 
-Each proof is about calls that return, so none rules out a panic. No proof covers what a view draws.
-Page tests read that back.
+Three gaps are shared by all the rules below.
+
+- **Reading the prose is mostly only tested,** partly on generated deeds. The proofs are about the courses
+  and figures that the page found. A misread deed can still close, with a wrong area, and REVIEWS.md has
+  some that do. So check the tinted words and the drawing against the deed.
+- **What's shown, printed and downloaded is only tested.** That includes the figure for the gap, all
+  rounding, and the change to feet, acres and hectares.
+- **No proof rules out a crash.**
 
 **Degrees, minutes and seconds are kept exactly, and impossible bearings are refused.**
 
-- Proved: a bearing has the two compass words that it's written with, and its angle is exactly the
-  sum of all the numbers between them, each counted as its mark or its place says. It's refused if
-  one is negative, if it has 60 or more minutes or seconds, or if it's over 90°. Any other three
-  numbers with whole degrees and minutes make an angle, and come back unchanged.
+- Proved: a straight course's bearing has the two compass words that it's written with, and its angle is
+  exactly the degrees, minutes and seconds between them. It's refused if one of those is negative, if it
+  has 60 or more minutes or seconds, or if it's over 90°. Any other angle with whole degrees and minutes
+  can be kept, and comes back unchanged.
 - Proved: a plain number such as `42` or `30.25` is read exactly, with up to nine digits before the
-  point and four after it. An angle is printed so that it reads back as the same angle.
-- Proved: three numbers make a central angle only if it's over 0° and under 360°, with minutes and
-  seconds under 60, and it's then exactly their sum. Finding those numbers is only tested.
-- Only tested: cutting the text into words and numbers, what each compass word and mark means, and
-  numbers with commas, fractions or words. So is telling a compass word by itself from a spoiled
-  bearing, that a possible bearing is accepted in each style, and the letters printed around an angle.
+  point and four after it. A written bearing's angle is put into text that reads back as the same angle.
+- Proved: degrees, minutes and seconds make a central angle only if it's over 0° and under 360°, with
+  minutes and seconds under 60. It's then exactly their sum.
+- Only tested: that a curve's chord bearing and central angle are the ones written, and a central angle's
+  text. So are numbers with commas, fractions or words, and that each style of bearing is accepted.
 
 **A suggested correction changes one course, and brings the gap within tolerance.** Every
 suggestion is checked on every search, by reading the whole corrected text again.
 
-- Proved of each one that's offered: exactly one course reads differently, and the only others that
-  turn are tangent curves after it. The ties read the same, they all can be read, every curve's figures
-  agree, and the end is within the tolerance of the start. Its old words lie in that course's phrase,
-  or for a curve, between its first figure at the corner before and that phrase's end. Putting its new
-  words in their place gives the corrected text. Its outline, and its area or its crossing, are the
-  ones that the page works out for that text. No course is offered twice, and the list is in order of
-  rank.
-- Proved: an answer, from the worker or not, gives out corrections only when it's asked about the
-  very words and tolerance that it was found for, and then gives all that the search found.
-- Only tested: that the page asks about the open parcel's words and tolerance, which is checked after
-  every event of every page test, and that it shows and applies what it's given. So is that the search
-  finds the slips above, partly on generated parcels, and how each slip is ranked. The proofs would
-  let it find nothing.
+- Proved: with the correction made, exactly one course reads differently, and only tangent curves after
+  it can swing with it. The ties are unchanged, everything can be read, every curve's figures agree, and
+  the end is within the tolerance of the start.
+- Proved: it replaces only words of that course. For a curve, those start at any figure that's given for
+  it at the corner before. Applying it gives the outline that was promised, and the same area or crossing.
+- Proved: no course is offered twice, and the list is in order of rank. A search gives out all that it
+  found, but only for the very words and tolerance that it searched.
+- Only tested: that the search finds the slips above, and how each is ranked. The proofs would let it find
+  nothing. So is that the page asks about the open parcel, and applies the correction that it shows.
 
 **No area is given for an outline that crosses itself or stays open.**
 
 - Proved: there's no area unless there are at least three courses, or two with a curve, they and the
-  ties can all be read, and the end is within the tolerance of the start. The gap is exactly the sum of
-  the courses' runs. That's about the courses that were found. That none is passed over is only tested.
+  ties can all be read, and the end is within the tolerance of the start. That end is exactly the sum of
+  the courses' runs north and east.
 - Proved: there's none if any two straight sides share a point, apart from the corner where one ends and
   the next begins. The first and the last may also meet within ten times the tolerance of the start.
   Once the last is drawn to the start, as it is for the area, they may share only the start.
-- Proved: there's none if the test for arcs finds a contact, and that's run on every pair of sides
-  with an arc. The test itself is in floats, and is only tested, partly against a model that walks each
-  arc in short straight steps.
-- Proved: once a second parcel has been found, there's no gap, area or correction. Finding it is only
-  tested, partly on generated deeds.
-- Proved: the area is the sum that the method of double meridian distances gives for the chords, with
-  each curve's segment added or taken away by its side. The sum is exact until it's made a float, and
-  the change to square meters rounds it by less than one part in 10¹². A segment's size is only tested.
-- Only tested: that a sound outline isn't taken for a crossed one, and that the two courses named
-  really do meet, against models that walk a grid and count pegs, and on generated triangles. So is the
-  change to square feet, acres and hectares, and how many decimals a gap is shown with.
+- Proved: once a second parcel has been found, there's no gap, area or correction.
+- Proved: the area is the one that the method of double meridian distances gives for the chords, with
+  each curve's segment added or taken away by its side. The sum is exact until it's changed to square meters.
+- Only tested: every crossing that involves an arc, partly against a model that walks each arc in short
+  straight steps. So are the size of a curve's segment, that a sound outline isn't taken for a crossed one,
+  and that the two courses named really do meet.
 
 **A curve whose figures disagree is never drawn, and its parcel gets no gap or area.**
 
-- Proved: each curve in the outline has the side, radius, central angle and chord bearing that were
-  found for it, and an arc and a chord within the tolerance of any that were. There's no gap or area
-  unless that holds for every curve, in the ties too. One with no chord bearing isn't called
-  non-tangent, and starts in the direction that it's given.
-- Only tested: finding the figures, partly in generated orders and styles, and refusing two values for
-  one. So are the formulas for an arc and a chord, the concave side, which course a curve is tangent
-  to, and that a tie is only drawn if it can be read.
+- Proved: each curve in the outline has the left or right, radius, central angle and chord bearing that
+  were found for it. Any arc or chord that was found is within the tolerance of the one worked out.
+  There's no gap or area unless that holds for every curve, in the ties too.
+- Proved: a curve with no chord bearing is refused if it was found to be non-tangent. Otherwise it starts
+  in the direction that it's given. Taking that direction from the course before is only tested.
+- Only tested: the formulas for an arc and a chord, the side that `concave` picks, and that a sound curve is
+  accepted. So are refusing two values for one figure, and that a tie is only drawn if it can be read.
 
 **The balanced courses end exactly at the point of beginning.**
 
 - Proved: they start there, each starts where the one before it ends, and the last ends there exactly.
   What each gives up, north and east, is the gap times its length over the length of them all, to within
-  a micrometer. They're balanced just when the gap is known.
-- Proved: there's a balanced area just when the totals have an area and the tests for crossing find
-  nothing in the balanced outline. There's none if two straight balanced sides share a point, apart from
-  their corner. It's the sum of double meridian distances for the balanced chords, with each curve's
-  unbalanced segment.
-- Only tested: that a curve's length is its arc, partly against a model on generated courses, and that
-  the table, the note and the download show these figures. So is the test for arcs, as above.
+  a micrometer. They're balanced whenever the gap is known, and only then.
+- Proved: there's a balanced area if the totals have an area and no crossing is found in the balanced
+  outline, and only then. There's none if two straight balanced sides share a point, apart from their
+  corner. It's worked out as above, from the balanced chords and each curve's unbalanced segment.
+- Only tested: that the length used is the course's own, or a curve's arc, and that the gap is known
+  whenever everything can be read.
 
 **Balancing never changes the description, or its gap.** The function that balances can only read them.
 That the checkbox changes nothing above the table, and nothing that's saved, is only tested.
 
-**A course's run north and east is right to a micrometer.** The rules above are about these runs.
+**A course's run north and east is right to a micrometer.**
 
-- Proved: each goes the way that the bearing names, and no farther than the course is long. Turning
-  a course mirrors them exactly. They're the length times the library's cosine and sine, to 0.501
-  micrometers, so long as those are from 0 to 1, and the angle is put in radians correctly.
-- Only tested: the library's sine and cosine, against a series that's summed in whole numbers.
+- Proved: each run goes the way that the bearing names, and no farther than the course is long. East for
+  west, or north for south, mirrors it exactly. It's the length times the cosine or sine of the angle, to
+  0.501 micrometers, so long as Stet's cosine and sine are from 0 to 1.
+- Only tested: Stet's cosine and sine, against a series that's summed in whole numbers.
 
 **A course that's left with two possible lengths is refused.**
 
-- Proved of every straight course and tie that's read from a description: its bearing is that of a
-  direction in its own clause, and its length is the one total found there, or with no total, the one
-  distance that's left. With none or with several it's refused, and with several the search is given
-  none of them to change. One with a sound bearing and one sound length is only refused for a curve or a
-  chord, for a total that's promised and can't be read, or for a bearing that's found to be the
-  corner's.
-- Only tested, partly on generated deeds: where each course starts and ends, finding its direction and
-  its distances, their sizes and what each one measures, and so that a width, an offset, a point passed
-  or a witness tree changes nothing. So are telling a curve from a mention of one, a corner's bearing,
-  lists, ties, closing remarks and unclear numbers.
+- Proved: a straight course or tie takes its bearing from its own words. Its length is the one distance
+  there that was found to be the total, or with no total, the one that's left. With none or with several
+  it's refused, and with several, none is handed to the search for slips.
+- Proved: one with a sound bearing and one sound length is only refused if it mentions a curve or a chord,
+  promises a total that can't be read, or was found to have the bearing of what it ends at.
+- Only tested: how long each distance is, and telling a length from a width, an offset, a point passed or a
+  witness tree.
 
 **The closing course** is checked each time by reading the longer text. It's proved that one that's
 offered adds one course, leaves the others as they were, and ends within the tolerance. It may still
-cross them. That it keeps the words before it is only tested.
+cross them. That one is offered at all, and that it keeps the words before it, are only tested.
 
-**Course numbers.** It's proved that none of those chosen are within a number's size of each other, and
-that the one asked for is among them. Where they're drawn, and which is asked for, are only tested.
+**Course numbers.** It's proved that no two of the numbers chosen for the drawing are judged to overlap,
+and that the one asked for is kept. That judgment is only tested. So is that the others are kept where
+there's room, and that the one asked for is the likeliest correction's.
 
-**The shelf.** It's proved that adding, changing or deleting a parcel leaves the others as they
-were. Saving the shelf, rescuing one that can't be read, and undo are only tested.
+**Saved parcels.** It's proved that adding, changing or deleting a parcel leaves the others as they
+were. Saving them in the browser, rescuing those that can't be read, and undo are only tested.
 
 ## What was decided where the brief is silent
 
