@@ -113,3 +113,129 @@ README.md names each of these limits, but each could hurt a user.
    tolerance of 5 ft closes with 10,336 sq ft. `35.36 feet on the chord` is taken for the arc in the same way.
 6. **Should a curve with no "thence" always be refused?** The plain lot still closes with 9,600 sq ft with
    `to a pin; along a curve to the right with a radius of 25 feet and a delta of 90°` after its first course.
+
+## 2027-01-09, a second look, at 9cb4819
+
+Eight more bugs, numbered on from the first seven. Bugs 8 and 9 give a wrong area under "The boundary
+closes", and bug 10 loses typed words. The code hasn't changed since the first review, whose bugs stand.
+
+### What was tried
+
+Everything was run on the released page, in Chromium, with the lots and the tolerance above.
+
+- About 400 more wordings: fractions and mixed units, marks from word processors, townships, street
+  names, coordinates, lists, ways to name the point of beginning, and other words for a curve.
+- What the description says after Apply and after "Add this course", each clicked twice.
+- Undo after steady typing, and across look-alike characters. A NUL and half a surrogate pair, through a
+  reload. Deleting a parcel that's open in another tab.
+- Going to a course in a long description, five widths from 320 to 1,400 px, and dark mode. Nothing was
+  wrong there, but for a figure of -124980.56 that's a pixel too wide on a phone.
+- Shorelines where most courses have a correction. The search took 2 s for 300 courses, 7 s for 600 and
+  22 s for 1,000, and never held the page for over 0.6 s.
+
+None of it caused a panic.
+
+### Bugs, worst first
+
+**8. A fraction or some inches after a length's unit are dropped.**
+
+- Input: the plain lot, with `7 rods and two thirds` for both of its lengths of `120 feet`.
+- Right: 10,120 sq ft, or a refusal. README.md says that a distance is refused if a piece of it would be
+  left over, and `120 feet and one half` is.
+- Seen: "The boundary closes", with 9,240 sq ft. These are each read as 120 feet, for 9,600 sq ft in
+  place of 9,640:
+  - `120 feet and five tenths of a foot`, `120 feet, five tenths` and `one hundred twenty feet and five
+    tenths (120.5)`
+  - `120 feet and 50/100`, `120 feet and 1/2` and `120 feet ½`
+  - `120 feet & 6 inches`, `120 ft. & 6 in.` and `120 feet plus 6 inches`
+
+**9. A course that's "parallel to" a curve, or follows a "curvature", is drawn straight.**
+
+- Input: the corner lot, with any of these.
+  - `parallel to said curve to the right, R=25', CB=N 45 E 35.36'`
+  - `concentric to said curve to the right, R=25', CB=N 45 E 35.36'`
+  - `N 45 E 35.36 feet following the curvature of the road`
+- Right: 9,866 sq ft for the first two, as with `with` for `to`. They give their own radius and chord, and
+  don't go to a curve. The third should be refused, as it is with `the curve of the road`.
+- Seen: "The boundary closes", with 9,688 sq ft.
+
+**10. Undo can't bring back words that are wiped just after they're typed.**
+
+- Input: press New, and type the plain lot at five keys a second, which takes 28 s. Within a second of the
+  last key, press Ctrl+A and then `l`, as someone might who meant Shift+A. Then press Ctrl+Z.
+- Right: the deed comes back, as it does if there's a pause of 1.3 s before the `l`.
+- Seen: Undo gives an empty description, and Redo gives `l`. The deed is gone from the saved parcels too.
+  All that was typed since the last pause of a second is lost.
+
+**11. A course that plainly arrives at the point of beginning is taken not to.**
+
+- Input: the plain lot, opening with `Commencing at a bound; thence East 500 feet` and one of these.
+  - `to the beginning of the tract herein described`, or `to the beginning of this description`
+  - `to a pin at the railroad crossing and the true point of beginning`
+  - `to a pin on the bank of Sabine Pass for the true point of beginning`
+- Right: one tie, and 9,600 sq ft, as with `Sabine Lake`, or without `crossing`. Nothing is passed here.
+- Seen: the tie becomes course 1, the lot misses by 500.00 ft, and it's told to change the sound 80 to 580.
+- The last course has the same trouble. With `North 107 feet` first, and `to the beginning of this
+  description` last, the plain lot "is still open". It's offered a closing course of 13.00 feet, which
+  hides the slip, though README.md says that none is offered once the words have reached the beginning.
+
+**12. A neighbor's point of beginning, or a point opposite this one, ends the ties.**
+
+- Input: the plain lot, with `North 120 feet to the true point of beginning of the tract conveyed to
+  Smith` as its first course, or `North 120 feet to a point opposite the true point of beginning`. After
+  `Commencing at a pin`, so does `North 120 feet to the beginning corner of the Smith tract`.
+- Right: four courses and 9,600 sq ft. None of those is this parcel's point of beginning.
+- Seen: the first course becomes a tie, and the lot misses by 120.00 ft. Real ties end early too:
+  `Commencing at a bound; thence East 500 feet to the point of beginning of the Smith tract; thence North
+  50 feet to the point of beginning;` before the plain lot's courses leaves a gap of 50.00 ft, and an offer
+  to change 120 to 170, for 13,600 sq ft.
+
+**13. An offset with "more or less" in it is drawn as a course.**
+
+- Input: the plain lot, opening with `Beginning at a point N 10 E 100 feet, more or less, from the SW
+  corner;`. So is `100 feet along the section line from the SW corner`.
+- Right: four courses and 9,600 sq ft, as with `100 feet from the SW corner`. It only places the first corner.
+- Seen: five courses, and a gap of 100.00 ft.
+
+**14. Where a course says a thing twice, a correction changes it once, or isn't found.**
+
+- Input: the plain lot, with `North two hundred ten feet (210')` as its first course. Apply course 1's
+  correction. Do the same with `South 50 feet to a pin, and continuing South for a total distance of 120 feet`.
+- Right: a course that agrees with itself, as `two hundred ten (210) feet` gives `120 feet`.
+- Seen: the deed is left saying `North 120 feet (210')`, or `North 50 feet to a pin, and continuing South
+  for a total distance of 120 feet`, under "The boundary closes".
+- With an angle, the slip isn't found. `Beginning at a pin; thence N 10 W 50 feet to a pin, and continuing
+  N 10 W for a total distance of 120 feet; thence S 80 E 90 feet; thence S 14°45'49" W 120.42 feet; thence
+  N 80 W 80 feet to the point of beginning.` gets "No common slip explains the gap". East for west closes
+  it with 10,200 sq ft, and is offered if the course is just `N 10 W 120 feet`.
+
+**15. Seconds that are marked with two curly apostrophes are refused.**
+
+- Input: bug 14's last lot, with `N 10°00’00’’ E 120 feet` as its first course. That's what a word
+  processor makes of `''`.
+- Right: 10,200 sq ft, as with `N 10°00'00'' E`. A single `’` is read as minutes.
+- Seen: "A course is unfinished". Courses 1 and 2 are both told to "Write the whole bearing".
+
+### More inputs for the first review's findings
+
+- Bug 1: `along a curve concave southeasterly, with the river to the left, with a radius of 25 feet, a delta
+  of 90°, chord bearing N 45 E` closes the corner lot with 9,509 sq ft.
+- Bug 5: `that isn't tangent` and `not a tangent curve` are drawn tangent.
+- Question 2: `Commence at` and `Beginning on` don't open a second parcel either. The plain lot, opening with
+  `Commence at a pin`, and followed by `LESS AND EXCEPT: Commence at a pipe;` and a lot of 10 by 20 feet,
+  closes with 200 sq ft.
+
+### For the owner to decide
+
+README.md allows each of these, but each could hurt a user.
+
+7. **Should a total that covers two courses be the second one's length?** The plain lot with `North 50 feet
+   to a pin; thence continuing North 70 feet, for a total distance of 120 feet` misses by 50.00 ft. Its one
+   correction changes the sound `South 120` to 170, for 13,600 sq ft.
+8. **Should an angle in words have to agree with its figure?** Decision 4 is only about lengths. Bug 14's
+   last lot closes with `North ten degrees (40°) East 120 feet`, though `North ten (40) degrees East` is refused.
+9. **Should other openings have ties?** After `Starting at a bound`, `From a bound` or `Beginning for
+   reference at a bound`, a course `to the point of beginning` is drawn as a part of the boundary, even
+   though more courses follow it. The plain lot then misses by the length of its tie.
+10. **Should `to the first mentioned bound` finish a boundary?** The plain lot that ends so, with `North 107
+    feet` first, "is still open", and is offered a closing course that hides the slip.
