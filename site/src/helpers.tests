@@ -21,6 +21,9 @@ pub fn area(tab: BrowserTab) -> List<Text> { tab.texts(css("#area dd")) }
 // The phrases that the editor marks in one tone.
 pub fn marked(tab: BrowserTab, tone: Str) -> List<Text> { tab.texts(css("mark[data-tone={tone}]")) }
 
+// This has 9,600 square feet.
+pub const plain_lot = "Beginning at a pin; thence North 120 feet; thence East 80 feet; thence South 120 feet; thence West 80 feet to the point of beginning."
+
 // This has 9,866 square feet if its curve is a quarter turn to the right, of radius 25 feet.
 pub fn corner_lot(curve: Str) -> Text {
   "Beginning at a pin; thence North 100 feet; thence {curve}; thence East 55 feet; thence South 125 feet; thence West 80 feet to the point of beginning."

@@ -1,5 +1,5 @@
 // Descriptions that have curves, and the figures that are given for them.
-import ../helpers { corner_lot, full_curve, reverse_curves }
+import ../helpers { corner_lot, full_curve, plain_lot, reverse_curves }
 import ../review { Review }
 import ../survey/outline { Crossing }
 
@@ -306,4 +306,38 @@ test "a parcel of two courses is never taken for the ties to a second" {
   first = "Beginning at a pin; thence East 50 feet; thence along a curve to the left, radius 25 feet, chord West 50 feet to the true point of beginning."
   expect outcome(first) == "0.00 ft, 982 sq ft"
   expect reviewed("{first} Parcel 2: {corner_lot(quarter)}").status is :two_parcels
+}
+
+test "a course that's parallel to a curve, or next to a road on one, is that curve" {
+  expect_corner(
+    each(
+      "parallel to said curve to the right, R=25', CB=N 45 E 35.36'",
+      "concentric to said curve to the right, R=25', CB=N 45 E 35.36'",
+      "next to the road on a curve to the right, R=25', L=39.27', CB=N 45 E 35.36'",
+    )
+  )
+}
+
+test "a course that gives a plain bearing, and then says that it curves, is refused" {
+  rest = each(
+    "to a pin, along a tangent curve to the right with a radius of 25 feet",
+    "to a pin, along a 25 foot radius curve to the right",
+    "to a pin, following a curve to the right with a radius of 25 feet",
+    "to a pin, said course being the chord of a curve to the right having a radius of 25 feet and an arc length of 39.27 feet",
+    "following the curvature of the road",
+  )
+  expect_refused("N 45 E 35.36 feet {rest}", :unplaced)
+}
+
+test "a course that only ends at a curve is straight, and hands its figures on" {
+  corner =
+    each("to a point of curvature", "to a pin on a curve to the right having a radius of 500 feet")
+  expect outcome(plain_lot.replace("North 120 feet", "North 120 feet {corner}"))
+    == "0.00 ft, 9,600 sq ft"
+  expect outcome(
+    ending_at(
+      "to a pin, said pin being the beginning of a tangent curve to the right having a radius of 25 feet",
+      "along said curve through a central angle of 90°",
+    )
+  ) == "0.00 ft, 9,866 sq ft"
 }
