@@ -90,7 +90,8 @@ central angle, an arc and a chord, in any order. It may have a chord bearing.
 - **Side.** It's `to the left` or `to the right`. Failing those, `concave easterly` picks the side that
   puts the center more nearly east of the arc's middle, and the curve is refused if they fit equally.
 - **Straight courses.** One that only mentions a curve is straight. So is one that ends at a curve, and
-  what it says of the curve there belongs to the next course, if that's a curve.
+  what it says of the curve there belongs to the next course, if that's a curve. One that says it goes
+  along a curve or a curvature, or is called a curve's chord, is read as that curve or refused.
 - **Refusals.** A curve is refused, with the reason, if it lacks something, can't exist, has two values
   for one figure, or has a bearing or a distance that can't be placed.
 - **Area and crossing.** The area is that of the chords, with each curve's segment added or taken away.
@@ -112,14 +113,21 @@ central angle, an arc and a chord, in any order. It may have a chord bearing.
 | Chord bearing | `a chord which bears`, `chord bearing`, `a chord of West 100 feet`, `CB=`, or the bearing just after the chord's length |
 | Not tangent | `non-tangent`, `not tangent`, or the bearing of a `radial`, a `radius point` or the `center` |
 | Skipped | `a tangent of`, `T=`, `northeasterly`, widths, offsets, points passed and witness trees |
+| Along a curve | `along`, `around`, `following`, `parallel to`, `concentric with and 25 feet from`, `next to`, `being the chord of` |
 | Only a mention | `tangent to`, `radial to`, `leaving`, `from`, `off`, `beyond` or `a radial line of` a curve, or `to` one |
 
 These wordings have limits.
 
 - **No "thence".** A curve in a list is refused, and so is a bearing that's called a chord's. But a
   curve with no bearing is passed over if it follows a corner, as in `to a pin; along a curve`, unless
-  a comma or `and` joins it or it gives a second distance. A list can go on from a curve after a
-  semicolon, so an unlabeled bearing there is the next course.
+  a comma or `and` joins it or it gives a second distance. A period parts it as the semicolon does, and so
+  does a line break before `along`. A list can go on from a curve after a semicolon, so an unlabeled
+  bearing there is the next course.
+- **After a corner,** words are about the course again if they have no subject, as in `to a pin, following
+  a curve`, or if that's `said course` or `this line`. They're about the corner if they have another, as in
+  `said pin lying along a curve` and `to a wall that follows a curve`. So is `to a pin, on a curve`, and so
+  is `to a point along the curve of Shore Road`, with no comma, unless that curve is given a side or a
+  radius. Once the corner has named a curve or `a line`, it's that which is `parallel` or `concentric`.
 - **What can't be placed** is a bearing or an angle with no label, a second distance with none, a
   figure with no unit, a tangent's bearing, or one under another label, such as `E=` or `a middle
   ordinate of`. `East 39.27 feet along a curve` has a bearing, and `east along a curve` hasn't. Any other

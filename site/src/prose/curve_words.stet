@@ -6,23 +6,12 @@ import ./tokens { Token, skip, skip_back, word_at }
 // With no limit on how far back to look, the time to read a course would grow as its size squared.
 const reach = 200
 
-const articles: List<Str> = ["a", "an", "aforesaid", "last", "said", "that", "the", "this"]
+pub const articles: List<Str> = ["a", "an", "aforesaid", "last", "said", "that", "the", "this"]
 
 pub fn mentions_curve(words: [Token]) -> Bool {
   words.any(
-    token => token.word is "curve" | "curves" | "curved" | "curving" | "arc" | "chord" | "radius"
+    token => token.word is "curve" | "curves" | "curved" | "curving" | "curvature" | "curvatures" | "arc" | "chord" | "radius"
   )
-}
-
-// As in "to a pin, along a curve", where the words are about the course again after the comma.
-pub fn goes_on_to_curve(words: [Token]) -> Bool {
-  claim if result { mentions_curve(words) }
-
-  any at in 1..words.size {
-    words[at - 1].word is "," | "and"
-      and words[at].word is "along" | "curving"
-      and mentions_curve(words[at..min(at + 3, words.size)])
-  }
 }
 
 // A curve is the course's own, unless it's worded as one that the course leaves or comes to.
@@ -31,7 +20,8 @@ pub fn runs_along(words: [Token]) -> Bool {
 
   mentions_curve(words) and any at in 0..words.size {
     match words[at].word {
-      "curve" | "curves" | "curved" => not is_only_mentioned(words, at)
+      "curve" | "curves" | "curved" | "curvatures" => not is_only_mentioned(words, at)
+      "curvature" => not is_only_mentioned(words, at) and not names_a_point(words, at)
       "arc" | "radius" => not is_only_mentioned(words, at) and not is_of_another_curve(words, at)
       "curving" | "chord" => true
       else => false
@@ -41,16 +31,40 @@ pub fn runs_along(words: [Token]) -> Bool {
 
 fn is_curve(word: Str) -> Bool { word is "curve" | "curvature" | "arc" }
 
+// As in "a point of reverse curvature", whose last word is at `at`.
+fn names_a_point(words: [Token], at: Size) -> Bool {
+  of = skip_back(words, at, ["compound", "reverse", "reversed"]) - 1
+  word_at(words, of) == "of" and word_at(words, of - 1) != "line"
+}
+
 // As in "tangent to said curve", "along a radial line of said curve" and "to a point on a curve".
 fn is_only_mentioned(words: [Token], at: Size) -> Bool {
   before = start_of_name(words, at) - 1
   match word_at(words, before) {
-    "to" | "from" | "leaving" | "departing" | "off" | "beyond" => true
+    "to" | "from" if not runs_beside(words, before) => true
+    "leaving" | "departing" | "off" | "beyond" => true
     "with" if word_at(words, before - 1) == "tangent" => true
     "of" if is_line(words, before - 1) or word_at(words, before - 1) == "end" => true
     else => follows_corner(words, at, across_commas: false)
   }
 }
+
+// Whether the word at `at` is the "to" of "parallel to" or "next to", or the "from" of "concentric
+// with and 25 feet from".
+pub fn runs_beside(words: [Token], at: Int) -> Bool {
+  before = word_at(words, at - 1)
+  match word_at(words, at) {
+    "to" => is_parallel(before) or before is "adjacent" | "conforming" | "contiguous" | "next"
+    "from" => {
+      near = words[max(at - 16, 0)..at]
+      last = near.find_last_where(it => is_parallel(it.word) or it.word == "from") else return false
+      is_parallel(near[last].word) and word_at(near, skip(near, last + 1, [",", "to", "with"])) == "and"
+    }
+    else => false
+  }
+}
+
+pub fn is_parallel(word: Str) -> Bool { word.starts_with("parallel") or word.starts_with("concentric") }
 
 // Where a name such as "the last described curve" or "said 25 foot radius curve" starts.
 fn start_of_name(words: [Token], noun: Size) -> Size {
@@ -85,7 +99,7 @@ fn follows_corner(words: [Token], at: Size, across_commas: Bool) -> Bool {
   false
 }
 
-fn goes_along(word: Str) -> Bool {
+pub fn goes_along(word: Str) -> Bool {
   word is "along" | "around" | "follow" | "following" | "curving"
 }
 
@@ -143,11 +157,12 @@ fn is_described(words: [Token], curve: Size) -> Bool {
 }
 
 // Whether the word at `at` is the "to" that says where a course ends.
-fn is_corner(words: [Token], at: Size) -> Bool {
+pub fn is_corner(words: [Token], at: Size) -> Bool {
   words[at].word == "to"
     and not is_line(words, at - 1)
-    and word_at(words, at - 1) is not "adjacent" | "angle" | "angles" | "bearing" | "concave"
-      | "equal" | "parallel" | "perpendicular"
+    and not runs_beside(words, at)
+    and word_at(words, at - 1) is not "angle" | "angles" | "bearing" | "concave" | "equal"
+      | "perpendicular"
     and not is_side(words, at + 2)
     and not is_general_direction(words, at + 2)
 }

@@ -1,6 +1,7 @@
 // Reads a whole description into its calls. A call is a course as it's written.
+import ./afterthoughts { goes_on_to_curve, leads_along_curve }
 import ./beginning { Destination }
-import ./curve_words { goes_on_to_curve, mentions_curve, runs_along }
+import ./curve_words { mentions_curve, runs_along }
 import ./curves { Given }
 import ./direction { Direction }
 import ./garbled
@@ -126,6 +127,7 @@ spec fn Call.follows(self, words: [Token], lead: Direction, start: Size, end: Si
       or left[0].phrase.reading is :refused(_)
       or lengths.promises_total(words[..end], given, start)
       or mentions_curve(words[start..end])
+      or leads_along_curve(words, start)
       or labels.follows_chord(words, lead.phrase.first)
       or leads.belongs_to_corner(words, start, lead)
   }
@@ -425,7 +427,8 @@ fn read_call(words: [Token], lead: Direction, start: Size, end: Size) -> Call {
     phrase: span_of(words[first..next]),
     parts: lead.phrase.parts + (length?.parts else []),
     reading: if runs_along(words[start..corner])
-        or goes_on_to_curve(words[corner..end])
+        or goes_on_to_curve(words[start..end])
+        or leads_along_curve(words, start)
         or labels.follows_chord(words, lead.phrase.first) {
       :refused(:curve)
     } else if leads.belongs_to_corner(words, start, lead) {

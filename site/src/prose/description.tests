@@ -350,6 +350,7 @@ const vocabulary: List<Str> = [
   "\n2. ", "(210')", "which bears", "starting point", "point of commencement", "and",
   "thence along a curve", "to the left", "concave", "radius", "R=", "arc", "chord", "delta",
   "non-tangent", "radial", "said", "of a reverse curve", "25-foot", "90°", "CB",
+  "parallel to", "curvature", "said course", "following",
 ]
 
 test "whatever is written, the calls are in order and don't overlap" (
@@ -399,6 +400,8 @@ test "no wording of a curve that's repeated without end stalls the reader" {
     "radial",
     "; thence along said curve",
     "West ,",
+    "parallel with and from said curve",
+    "to a pin , along said course",
   ] {
     expect not read("{opening} {"{words} ".repeat(3000)}; thence along said curve").calls.is_empty()
   }

@@ -505,6 +505,7 @@ const ways_along: List<Str> = [
   "parallel with and 25 feet from",
   "concentric to and distant 25 feet easterly from",
   "along the east line of Elm Street on",
+  "along Elm Street, on",
   "said course running along",
   "which course follows",
   "this line being parallel to",
@@ -551,12 +552,14 @@ test "however a course says that it goes along a curve, it's never drawn straigh
 test "a course that goes along a curve needs no comma to say so" {
   rest = each(
     "to a pin following the curvature of the road",
-    "to a pin parallel to said curve",
+    "to a pin\nparallel to said curve",
+    "to a pin, running\nalong said curve",
     "to a pin along a curve to the right",
     "to a pin along a curve having a radius of 25 feet",
     "to a pin being the chord of a curve",
     "to a pin; said course being the chord of a curve",
     "to a pin. This line follows a curve",
+    "to a pin in the line of Elm Street following a curve",
     "tangent to the last course on a curve",
     "to the right on a curve",
   )
@@ -581,6 +584,8 @@ test "a curve that's only where a course ends leaves it straight, whatever is sa
     "a curve having a chord of 35.36 feet",
     "a curve, the chord of said curve being N 45 E 35.36 feet",
     "the east line of Elm Street, said line being a curve to the right",
+    "the east line of Elm Street, said line following a curve",
+    "a line 25 feet from and parallel to said curve",
     "a pin, said course being tangent to said curve",
     "a pin, along a radial line of said curve",
     "a pin, and along the wall to a curve",
