@@ -3,6 +3,7 @@
 // alike.
 import ./description
 import ../review { Review }
+import ../survey/course { Course }
 
 // Each course as its bearing and its feet, or none if it's refused.
 fn drawn(text: Str) -> List<Text?> {
@@ -603,4 +604,97 @@ test "a course that's parallel to a straight line of a curve is straight" {
 test "a curve at the first corner leaves a first course with no thence straight" {
   place = each("a point along a curve", "a point of curvature", "a line parallel to a curve")
   expect_drawn("Beginning at {place}, N 42 E 120 feet", ["N 42 E 120"])
+}
+
+const joiners: List<Str> = [" ", ", ", " and ", ", and ", " & ", " plus ", " + ", "\nand "]
+
+// Each is a part of a foot.
+const pieces: List<Str> = [
+  "two thirds",
+  "three-fourths",
+  "a quarter",
+  "one half",
+  "half a foot",
+  "five tenths of a foot",
+  "5 tenths",
+  "fifty one-hundredths",
+  "twenty-five hundredths (.25)",
+  "five one hundredths",
+  "50/100",
+  "50/100ths",
+  "1/2 foot",
+  "½",
+  "⅝",
+  "0.5",
+  "6 inches",
+  "6 in.",
+  "6⅛ inches",
+  "six (6) ins.",
+  "an inch",
+  "half an inch",
+]
+
+// A length is drawn with its piece added, or not at all. The piece is less than a foot.
+fn expect_kept(text: Str, feet: Int, measure: fn(Course) -> Int?) {
+  for call in description.read(text, 30_480).calls {
+    course = call.course() else continue
+    whole = feet * 304_800
+    expect (text, measure(course) is some(it) and whole < it < whole + 304_800) == (text, true)
+  }
+}
+
+test "no fraction or inches after a length's unit are dropped" {
+  set_time_limit(120s)
+  piece = "{each(joiners)}{each(pieces)}"
+  for text in [
+    "thence N 42 E 120 feet#",
+    "thence N 42 E 120 ft.# to a pin",
+    "thence North 120'# northerly along the wall",
+    "thence 120 feet# N 42 E",
+    "thence N 42 E 50 feet to a pin, and on for a total distance of 120 feet#",
+    "N 42 E 120 feet#, more or less",
+  ] {
+    expect_kept(text.replace("#", piece), 120, it => it.length)
+  }
+}
+
+test "no fraction or inches after the unit of a curve's figure are dropped" {
+  set_time_limit(120s)
+  piece = "{each(joiners)}{each(pieces)}"
+  curve = "thence along a curve to the right, chord bearing N 45 E,"
+  for rest in [
+    ", delta 90°",
+    " delta 90°",
+    " having a central angle of 90°",
+    " and a delta of 90°",
+  ] {
+    expect_kept("{curve} radius 25 feet{piece}{rest}", 25, it => it.curve?.radius)
+  }
+
+  for rest in [", radius 25 feet", " radius 25 feet", " R=25'"] {
+    expect_kept("{curve} chord 35 feet{piece}{rest}", 35, it => it.length)
+    expect_kept("{curve} arc 39 feet{piece}{rest}", 39, it => it.distance() - 1000)
+  }
+}
+
+test "a fraction that's the size or the name of something leaves a length alone" {
+  rest = each(
+    " to a 1/2 inch iron rod",
+    " to a ½\" pipe",
+    " to a half-inch rod",
+    " to the 1/4 corner",
+    ", a 1/2 inch iron rod",
+    ", a half inch iron rod",
+    ", three-quarter inch pipe",
+    ", ½\" pipe",
+    ", 1/2 in. pipe",
+    ", 5/8 rebar",
+    ", a quarter corner",
+    ", 1/2 acre",
+    ", plus or minus 6 inches",
+    " and 1/2 foot from the wall",
+    " along Third Street",
+    ". Five tenths of an acre",
+  )
+  expect_drawn("thence N 42 E 120 feet{rest}", ["N 42 E 120"])
 }
