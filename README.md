@@ -272,6 +272,13 @@ in.`, `ten rods and a half`, `120 or 130 feet` and `1, 200 feet`, or if its last
 of something, as in `120 feet, 18 inch oak`. After other words a number may belong to a name, so `along
 the wall, 1, 200 feet` is 200 feet, as `along Lot 1, 200 feet` is.
 
+A piece after the unit may follow it directly, or after a comma, `and`, `&`, `plus`, `+` or `less`, in a
+curve's figures too. A smaller unit is added, as in `120 feet & 6 inches`, but never taken away. A fraction
+gets the course refused, as in `7 rods and two thirds`, `120 feet, five tenths` and `120 feet ½`, so write it
+before the unit. It's left alone if it's the size of something, as in `, a half inch pipe`, or follows just a
+comma and names something, as in `, a quarter corner`. A piece is still missed if its name is misspelled, if it's a
+whole number with no unit, as in `120 feet and 6`, or if other words part it from the unit.
+
 **Which angles are unclear.** A number with no mark is the next part of the angle, as in `N 42°30 E`,
 unless it could finish the number before it. So `N 42°.5 E`, `N 42° 1/2 E` and `North five and twenty
 East` are refused. So is any part with a minus sign, and an angle that can't be made out, as in `North

@@ -23,12 +23,15 @@ table can_follow(larger: Unit, smaller: Unit) -> Bool {
   _              | _     => false
 }
 
+// These may stand between the parts of a distance.
+pub const joiners: List<Str> = [",", "-", "and", "&", "plus", "+"]
+
 pub fn read(tokens: [Token], first: Size) -> Phrase<Length>? {
   var last_unit = try unit_after_number(tokens, first)
   var parts = List<Part>(), at = first
   loop {
     parts.extend([part(tokens[at], :amount), part(tokens[at + 1], :unit)])
-    more = skip(tokens, at + 2, [",", "-", "and"])
+    more = skip(tokens, at + 2, joiners)
     smaller = unit_after_number(tokens, more) else break
     if not can_follow(last_unit, smaller) { break }
     (last_unit, at) = (smaller, more)

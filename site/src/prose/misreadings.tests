@@ -133,7 +133,7 @@ test "a length in two units is refused if either can't be read" {
     ("12 m", "50 cm"),
     ("10 rods", "6 inches"),
   )
-  length = "{larger}{each(" ", ", ", " and ")}{smaller}"
+  length = "{larger}{each(" ", ", ", " and ", " & ")}{smaller}"
   expect_length_refused(length)
   expect_refused("thence N 42 E along the wall {length}")
 }
@@ -612,6 +612,7 @@ const joiners: List<Str> = [" ", ", ", " and ", ", and ", " & ", " plus ", " + "
 const pieces: List<Str> = [
   "two thirds",
   "three-fourths",
+  "threee quarters",
   "a quarter",
   "one half",
   "half a foot",
@@ -651,6 +652,7 @@ test "no fraction or inches after a length's unit are dropped" {
     "thence N 42 E 120 ft.# to a pin",
     "thence North 120'# northerly along the wall",
     "thence 120 feet# N 42 E",
+    "thence N 42 E 120 feet# running along the wall",
     "thence N 42 E 50 feet to a pin, and on for a total distance of 120 feet#",
     "N 42 E 120 feet#, more or less",
   ] {

@@ -18,6 +18,7 @@ test area_with {
   "120 feet and 1/2"                                => none
   "120 feet ½"                                      => none
   "120 ft. & 6 in."                                 => none
+  "120 feet less 6 inches"                          => none
   "120 feet & 6 inches"                             => "9,640 sq ft"
   "120 feet plus 6 inches"                          => "9,640 sq ft"
   "120 feet and 6 inches"                           => "9,640 sq ft"
