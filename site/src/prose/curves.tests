@@ -341,3 +341,30 @@ test "a course that only ends at a curve is straight, and hands its figures on" 
     )
   ) == "0.00 ft, 9,866 sq ft"
 }
+
+const concave = "concave southeasterly having a radius of 25 feet, a central angle of 90° and a chord bearing N 45 E"
+
+test "a place that's called the left doesn't turn a curve" {
+  place = each(
+    "the left margin of Elm Street",
+    "the left right-of-way line of Route 1",
+    "the left descending bank of Mill Creek",
+    "a point where the road turns to the left",
+  )
+  expect_corner("along a curve {concave} to {place}")
+  side = each("to the right", "concave southeasterly")
+  expect_corner(
+    "along a curve {side} having a radius of 25 feet and a central angle of 90° to {place}"
+  )
+}
+
+test "a curve with a chord bearing is refused if its side and its concavity disagree" {
+  expect outcome(corner_lot("along a curve to the left, {concave}")) == "refused"
+  (side, facing, area) = each(
+    ("right", "southeasterly", "9,866"),
+    ("right", "southerly", "9,866"),
+    ("left", "northwesterly", "9,509"),
+  )
+  curve = "along a curve to the {side}, {concave.replace("southeasterly", facing)}"
+  expect outcome(corner_lot(curve)) == "0.00 ft, {area} sq ft"
+}
