@@ -86,8 +86,14 @@ pub spec fn Figures.agree_with(self, course: Course, tolerance: Int) -> Bool {
     and (@side is none or @side == curve.side)
     and (@angle is none or @angle == curve.sweep)
     and (@chord_bearing is none or @chord_bearing == course.bearing)
+    and (if @chord_bearing is some(chord) and @concave is some(it) { curve.side.faces(chord, it) })
     and (if @arc is some(arc) { (arc - course.distance()).abs() <= tolerance })
     and (if @chord is some(chord) { (chord - course.length).abs() <= tolerance })
+}
+
+// Whether an azimuth points to this side of a chord, or else straight along it.
+spec fn Side.faces(self, chord: Bearing, azimuth: Int) -> Bool {
+  (@clockwise * (azimuth - chord.azimuth())).floor_mod(full_turn) <= 2 * right_angle
 }
 
 // `heading` is the azimuth at the end of the course before, if there is one.
