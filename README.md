@@ -88,7 +88,9 @@ central angle, an arc and a chord, in any order. It may have a chord bearing.
 - **Direction.** A chord bearing sets it. Without one, the curve is tangent to the end of the course or
   tie before it. It's refused if there's none, or if it's called non-tangent or has a radial bearing.
 - **Side.** It's `to the left` or `to the right`. Failing those, `concave easterly` picks the side that
-  puts the center more nearly east of the arc's middle, and the curve is refused if they fit equally.
+  puts the center more nearly east of the arc's middle, and the curve is refused if they fit equally. A
+  curve with a chord bearing is refused if a concavity picks the other side than its left or right. If the
+  concavity fits both equally, or there's no chord bearing, the left or right stands.
 - **Straight courses.** One that only mentions a curve is straight. So is one that ends at a curve, and
   what it says of the curve there belongs to the next course, if that's a curve. One that says it goes
   along a curve or a curvature, or is called a curve's chord, is read as that curve or refused.
@@ -134,6 +136,11 @@ These wordings have limits.
   wording leaves a single distance with no label, which is taken for the arc.
 - **After a chord's bearing,** a distance with no label is the chord, unless the chord has been given
   another length. After the center's bearing it's the radius. In `90°, 30'` the `30'` is feet.
+- **A place's left or right** isn't the curve's side, and no correction changes it. It's a place's if a
+  noun follows, as in `to the left margin` or `to the left descending bank`, and any word that the page
+  doesn't know is taken for a noun, so put a comma after a side. It's also a place's if it follows the
+  corner's `to` with no comma, `and` or curve between, as in `to a pin where the road turns to the left`. Any
+  other, such as `with the river to the left`, is taken for the side, and only a concavity can show that.
 - **Brackets are skipped** here too, so a curve that's only called non-tangent in them is drawn tangent.
 - **At a corner,** every labeled figure of the curve that a course ends at goes to the next course, and
   not just its side and radius. It goes there whether that says `said curve` or `a curve`, so a

@@ -268,7 +268,9 @@ fn tries_at_curve(
   earlier: Reading<Course>?,
   tolerance: Int,
 ) -> List<Try> {
-  var rewordings = given.flat_map(it => slips.rewordings(text, it.parts))
+  // A concavity comes last, since changing one may only leave it fitting both sides.
+  var rewordings =
+    given.sorted_by(it => it.kind == :concave).flat_map(it => slips.rewordings(text, it.parts))
   if slips.every_side_turned(text, parts) is some(turned) { rewordings.push(turned) }
   rewordings.filter_map(rewording => {
     written = curves.figures_with(given, rewording)

@@ -305,3 +305,9 @@ test "the short cuts miss no curve that a full search would blame" {
   expect find(text, tenth_of_a_foot).map(it => it.call).sorted()
     == calls_to_blame(text, tenth_of_a_foot)
 }
+
+test "a side that disagrees with the concavity is turned, whichever comes first" {
+  sides = each("to the left, concave southeasterly", "concave southeasterly, curving left")
+  expect likeliest(corner_lot(full_curve.replace("to the right", sides)))
+    == (2, :left_for_right, "left", "right", "9,866 sq ft")
+}

@@ -96,7 +96,8 @@ fn placed(words: [Token], found: [Statement]) -> List<Given> {
 fn figure_in(kind: Kind, parts: [Part]) -> Reading<Figures> {
   match kind {
     :side => :good(Figures { side: Side.from_name(parts[0].word) })
-    :concave => :good(Figures { concave: azimuth_toward(parts) })
+    :concave =>
+      :good(Figures { concave: if azimuth_toward(parts) is some(it) { [it] } else { [] } })
     :radius => distance.total(parts).map(it => Figures { radius: it })
     :arc => distance.total(parts).map(it => Figures { arc: it })
     :chord => distance.total(parts).map(it => Figures { chord: it })
@@ -121,20 +122,21 @@ pub fn figures_of(all: [Given]) -> Reading<Figures> { sum_of(all, given => given
 // The figures together. None is passed over, so one that's given twice has to have one value.
 fn sum_of(all: [Given], reading_of: fn(Given) -> Reading<Figures>) -> Reading<Figures> {
   has_side = all.any(it => it.kind == :side)
-  var sum = Figures {}
+  var sum = Figures {}, concave = List<Int>()
   for given in all {
     one = match reading_of(given) {
       :good(it) => it
       :refused(problem) => return :refused(problem)
     }
 
-    // "Concave" only counts where there's no left or right.
-    if given.kind == :concave and has_side { continue }
+    // With a left or right, each "concave" only has to fit that, so they needn't be the same.
+    concave.extend(one.concave.filter(it => not concave.has(it)))
+    if concave.size > 1 and not has_side { return :refused(:two_values(:concave)) }
     if sum.filled_from(one) != one.filled_from(sum) { return :refused(:two_values(given.kind)) }
     sum = sum.filled_from(one)
   }
 
-  :good(sum)
+  :good(Figures { ..sum, concave })
 }
 
 // The figures that these would give with a slip undone, which is much quicker than reading them.

@@ -360,7 +360,7 @@ test "a place that's called the left doesn't turn a curve" {
 }
 
 test "a curve with a chord bearing is refused if its side and its concavity disagree" {
-  expect outcome(corner_lot("along a curve to the left, {concave}")) == "refused"
+  expect_refused("along a curve to the left, {concave}", :flawed(:against_concavity))
   (side, facing, area) = each(
     ("right", "southeasterly", "9,866"),
     ("right", "southerly", "9,866"),
@@ -376,6 +376,7 @@ const places: List<Str> = [
   "the #\nmargin of Elm Street",
   "the #-hand abutment",
   "the # right of way line",
+  "the # R/W line",
   "the # descending bank",
   "the # or north bank",
   "the # westerly line of Lot 5",
@@ -424,6 +425,7 @@ test "a side is still the curve's, whatever goes on from it" {
     "northeasterly 39.27 feet, radius 25 feet",
     "tangent to the last course, radius 25 feet, delta 90°",
     "concave southeasterly, radius 25 feet, delta 90°",
+    "following Elm Street, radius 25 feet, delta 90°",
     "central angle 90°, radius 25 feet",
     "length 39.27 feet, radius 25 feet",
     "R=25' L=39.27'",

@@ -19,8 +19,11 @@ pub fn is_possessive(word: Str) -> Bool { word.ends_with("'s") or word.ends_with
 // Whether the word at `at` could be what the one before it describes, as in "West Bay".
 pub fn could_be_noun(tokens: [Token], at: Size) -> Bool {
   token = tokens.get(at) else return false
-  token.word[0] is 'a'..='z'
-    and not token.starts_line
-    and not tells_the_way(token.word)
-    and token.word is not "a" | "about" | "and" | "approximately" | "distant" | "for" | "more"
+  not token.starts_line and is_noun_like(token.word)
+}
+
+pub fn is_noun_like(word: Str) -> Bool {
+  word.get(0) is some('a'..='z')
+    and not tells_the_way(word)
+    and word is not "a" | "about" | "and" | "approximately" | "distant" | "for" | "more"
 }

@@ -110,17 +110,19 @@ pub fn after(words: [Token], next: Size) -> Label? {
 
 // Besides labels and directions, these go on with what's said of a course.
 const continuations: List<Str> = [
-  "adjacent", "also", "an", "around", "as", "bearing", "bears", "being", "central", "concave",
-  "concentric", "continuing", "convex", "distance", "due", "has", "having", "included", "is", "its",
-  "length", "long", "measuring", "next", "non", "nontangent", "not", "of", "onto", "running", "said",
-  "so", "straight", "that", "the", "then", "thereof", "this", "until", "using", "where", "which",
-  "whose", "within",
+  "adjacent", "also", "an", "around", "as", "bearing", "bears", "being", "central", "clockwise",
+  "concave", "concentric", "continuing", "convex", "counterclockwise", "distance", "due", "has",
+  "having", "included", "is", "its", "length", "long", "lying", "measuring", "next", "non",
+  "nontangent", "not", "of", "onto", "running", "said", "so", "some", "straight", "that", "the",
+  "then", "thereof", "this", "thru", "until", "using", "where", "which", "whose", "within",
 ]
 
 // Whether the word at `at` goes on with a course, as in "having a radius", and so names no thing.
 pub fn goes_on(words: [Token], at: Size) -> Bool {
   word = word_at(words, at)
-  continuations.has(word) or lengths.names_a_side(word) or label_at(words, at) is not none
+  continuations.has(word)
+    or lengths.names_a_side(word)
+    or (label_at(words, at) is not none and word_at(words, at + 1) != "/")  // "R/W" is no radius.
 }
 
 // In "25' radius 39.27'" there's no telling which of the two is the radius.

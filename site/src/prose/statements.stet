@@ -63,7 +63,7 @@ fn statement_at(words: [Token], first: Size, last: Statement) -> Statement? {
     return angle_at(words, first) else distance_at(words, first, last)
   }
 
-  if curve_words.is_side(words, first) {
+  if curve_words.gives_side(words, first) {
     return Statement { kind: :side, first, next: first + 1, parts: [part(words[first], :turn)] }
   }
 

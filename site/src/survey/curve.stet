@@ -35,10 +35,11 @@ fn chord_of(radius: Length, sweep: Sweep) -> Int {
   (2.0 * F64(radius) * (sweep.radians() / 2.0).sin()).round().to_int_clamped(0, 2 * radius)
 }
 
-// What's said of a curve. `concave` is the azimuth from the middle of its arc toward its center.
+// What's said of a curve. Each of `concave` is an azimuth from the middle of its arc toward its
+// center.
 pub data Figures {
   side: Side? = none,
-  concave: Int? = none,
+  concave: List<Int> = [],
   radius: Length? = none,
   angle: Sweep? = none,
   arc: Length? = none,
@@ -47,11 +48,10 @@ pub data Figures {
   is_non_tangent: Bool = false,
 }
 
-// These figures, with the other's where they have none.
+// These figures, with the other's where they have none. It leaves out `concave`, which may be many.
 pub fn Figures.filled_from(self, other: Figures) -> Figures {
   Figures {
     side: @side else other.side,
-    concave: @concave else other.concave,
     radius: @radius else other.radius,
     angle: @angle else other.angle,
     arc: @arc else other.arc,
@@ -77,6 +77,7 @@ pub type Flaw =
   | non_tangent
   | nothing_before
   | either_side
+  | against_concavity
 
 // The course is a curve with every one of these figures, its arc and chord to within the tolerance.
 pub spec fn Figures.agree_with(self, course: Course, tolerance: Int) -> Bool {
@@ -86,7 +87,9 @@ pub spec fn Figures.agree_with(self, course: Course, tolerance: Int) -> Bool {
     and (@side is none or @side == curve.side)
     and (@angle is none or @angle == curve.sweep)
     and (@chord_bearing is none or @chord_bearing == course.bearing)
-    and (if @chord_bearing is some(chord) and @concave is some(it) { curve.side.faces(chord, it) })
+    and (if @chord_bearing is some(chord) {
+      every it in @concave { curve.side.faces(chord, it) }
+    })
     and (if @arc is some(arc) { (arc - course.distance()).abs() <= tolerance })
     and (if @chord is some(chord) { (chord - course.length).abs() <= tolerance })
 }
@@ -107,7 +110,7 @@ pub fn Figures.course(self, heading: Int?, tolerance: Int) -> Course fails Flaw 
   }
 
   radius = @radius else fail :no_radius
-  if @side is none and @concave is none { fail :no_side }
+  if @side is none and @concave.is_empty() { fail :no_side }
   sweep = @sweep(radius)
   chord = chord_of(radius, sweep)
   compare(:arc, @arc, arc_of(radius, sweep), tolerance)
@@ -115,7 +118,14 @@ pub fn Figures.course(self, heading: Int?, tolerance: Int) -> Course fails Flaw 
   length = Length.of(chord) else fail :chord_out_of_range
 
   (left, right) = (@chord_for(:left, sweep, heading), @chord_for(:right, sweep, heading))
-  side = @side else concave_side(@concave else never, left, right)
+  side = @side else concave_side(@concave[0], left, right) else fail :either_side
+
+  // Both sides of a chord end at the same corner, so no gap would show that one was wrong.
+  if @chord_bearing is not none
+      and @concave.any(it => (concave_side(it, left, right) else side) != side) {
+    fail :against_concavity
+  }
+
   (is_tangent, is_angle_stated) = (@chord_bearing is none, @angle is not none)
   Course {
     bearing: if side == :left { left } else { right },
@@ -154,11 +164,12 @@ fn Figures.chord_for(self, side: Side, sweep: Sweep, heading: Int?) -> Bearing f
   Bearing.at_azimuth((heading else fail :nothing_before) + side.clockwise * sweep.ticks / 2)
 }
 
-// From the middle of an arc, its center is square to its chord, on the side that it turns to.
-fn concave_side(concave: Int, left: Bearing, right: Bearing) -> Side fails Flaw {
+// From the middle of an arc, its center is square to its chord, on the side that it turns to. This
+// is none if both sides fit equally.
+fn concave_side(concave: Int, left: Bearing, right: Bearing) -> Side? {
   left_miss = ticks_between(concave, left.azimuth() - right_angle)
   right_miss = ticks_between(concave, right.azimuth() + right_angle)
-  if left_miss == right_miss { fail :either_side }
+  if left_miss == right_miss { return none }
   if left_miss < right_miss { :left } else { :right }
 }
 

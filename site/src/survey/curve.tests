@@ -69,13 +69,13 @@ test "a chord bearing sets the direction, whatever came before" {
 
 test "a concave side goes by the middle of the arc, and gives way to left or right" {
   sideless = Figures { ..quarter, side: none }
-  expect after_north(Figures { ..sideless, concave: azimuth(135) }).curve?.side == :right
-  expect after_north(Figures { ..sideless, concave: azimuth(-90) }).curve?.side == :left
-  expect flaw_in(Figures { ..sideless, concave: azimuth(each(0, 180)) }) == :either_side
-  expect after_north(Figures { ..quarter, concave: azimuth(-90) }).curve?.side == :right
+  expect after_north(Figures { ..sideless, concave: [azimuth(135)] }).curve?.side == :right
+  expect after_north(Figures { ..sideless, concave: [azimuth(-90)] }).curve?.side == :left
+  expect flaw_in(Figures { ..sideless, concave: [azimuth(each(0, 180))] }) == :either_side
+  expect after_north(Figures { ..quarter, concave: [azimuth(-90)] }).curve?.side == :right
 
   // Three quarters of the way round to the left, the middle is northwest of the center.
-  long = Figures { ..sideless, angle: sweep(270), concave: azimuth(90) }
+  long = Figures { ..sideless, angle: sweep(270), concave: [azimuth(90)] }
   expect after_north(long).curve?.side == :left
 }
 

@@ -225,3 +225,11 @@ test "each refused curve has its own reason, and one that only waits for another
     "Course 7. A central angle has to be over 0° and under 360°.",
   ]
 }
+
+test "a curve's side and its concavity are said to disagree" {
+  tab = open_with(corner_lot(full_curve.replace("right", "left, concave southeasterly")))
+  expect headline(tab) == "A course is refused" and area(tab)[0] == "Not given"
+  expect explanation(tab)[0].starts_with("Course 2. Its side and its concavity disagree.")
+  tab.click("Apply to course 2")
+  expect area(tab)[0] == "9,866 sq ft"
+}
