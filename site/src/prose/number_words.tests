@@ -1,6 +1,8 @@
 import ./corrections
 import ./description
 import ./tokens { tokenize }
+import ../helpers { plain_lot }
+import ../review { Review }
 
 fn words(text: Str) -> Text {
   in_figures(tokenize(text)).map(token => token.word).join("|")
@@ -22,6 +24,17 @@ test "a fraction can follow with an and" {
 test "figures in brackets have to agree with their words" {
   expect words("forty-two (42) feet") == "42|feet"
   expect description.read("thence North forty-two (24) feet").calls[0].problem() == :unclear_number
+}
+
+fn lot_with(figure: Str) -> Review {
+  Review(plain_lot.replace("North 120", "North one hundred twenty {figure}"), 30_480)
+}
+
+test "so does a length's figure that has a unit, or is in square brackets" {
+  wrong = lot_with(each("(210.00')", "(210')", "(210 ft.)", "[210]"))
+  expect wrong.description.calls[0].problem() == :unclear_number
+  right = lot_with(each("(120.00')", "(120 ft.)", "[120]"))
+  expect right.status is :closed(area) and right.system.area(area) == "9,600 sq ft"
 }
 
 test "a slip in words is corrected in figures" {
