@@ -395,6 +395,42 @@ test "a length in words is drawn just when the figure beside it agrees" {
   }
 }
 
+test "so is one whose figure comes before its unit, in a curve too" {
+  set_time_limit(120s)
+  (words, right, wrong) = each(
+    ("forty-five", "45", "54"),
+    ("a hundred and twenty", "120.00", "120.01"),
+    ("one thousand two hundred", "1,200", "1,20"),
+    ("eight and one half", "8½", "8"),
+  )
+  (unit, mark) = each(("feet", "'"), ("ft.", " feet"), ("rods", " poles"), ("meters", "m"))
+  for aside in [
+    "(#)",
+    "[#]",
+    "(#{mark})",
+    "[#{mark}]",
+    "\n(#{mark})\n",
+    "({right}) [#{mark}]",
+    "(by tape) (#)",
+  ] {
+    for text in [
+      "thence N 42 E @ {unit} to a pin",
+      "thence along a curve to the left, radius @ {unit}, delta 90°, chord bearing N 42 E",
+    ] {
+      plain = drawn(text.replace("@", words))
+      expect plain != [none]
+      expect drawn(text.replace("@", "{words} {aside.replace("#", right)}")) == plain
+      expect_refused(text.replace("@", "{words} {aside.replace("#", wrong)}"))
+    }
+  }
+}
+
+test "other brackets before a unit or in an angle are skipped" {
+  aside = each("(36.576 m)", "[36.576 m]", "(121' by deed)", "(ninety)")
+  expect_drawn("thence North one hundred twenty {aside} feet", ["due North 120"])
+  expect_drawn("thence North ten {each("(40°)", "[40]")} degrees East 9 feet", ["N 10 E 9"])
+}
+
 test "the figure after a length in two units is its last part, or the whole" {
   (length, right, wrong): (Str, List<Str>, List<Str>) = each(
     ("six chains twenty-five links", ["25", "25 lks", "6.25", "6.25 ch", "625"], ["52", "6.52 ch"]),
