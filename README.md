@@ -268,11 +268,11 @@ words don't make one number (`one hundred twnety five feet`). `a hundred and twe
 within one letter of `twenty` to `ninety`, `hundred` or `thousand`. A worse one at the start, as in
 `tweeeny five feet`, is taken for prose.
 
-A length in words is refused if brackets just after its unit hold only a figure, bare or in the same
-unit, that doesn't agree, as in `one hundred twenty feet (210')`. After a length in two units, the
-figure may be its last part, or the whole to a hundredth. Other brackets are skipped, as in `one hundred
-twenty feet (121.5' by deed)`, `120 feet (121.5')`, a figure in another unit, and the `(2)` that numbers
-a list's next line.
+A length in words is refused if round or square brackets before its unit, or just after it, hold only a
+figure, bare or in the same unit, that doesn't agree, as in `one hundred twenty (210') feet` or `one
+hundred twenty feet [210]`. After a length in two units, the figure may be its last part, or the whole to a
+hundredth. Other brackets are skipped, as in `one hundred twenty feet (121.5' by deed)`, `120 feet
+(121.5')`, a figure in another unit, and the `(2)` that numbers a list's next line.
 
 A distance is also refused if a piece of it would be left over, as in `1 mile 200 feet`, `120 ft. 6
 in.`, `ten rods and a half`, `120 or 130 feet` and `1, 200 feet`, or if its last part could be the size

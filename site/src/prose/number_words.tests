@@ -41,4 +41,6 @@ test "a slip in words is corrected in figures" {
   text = "thence North thirty feet; thence East 30 feet; thence South 45 West twenty-four (24) feet"
   expect corrections.find(text, 304_800).map(it => it.text)
     == [text.replace("twenty-four (24)", "42")]
+  expect corrections.find(text.replace("(24)", "[24']"), 304_800).map(it => it.text)
+    == [text.replace("twenty-four (24)", "42")]
 }
