@@ -502,3 +502,95 @@ test "a starting point ends ties as a plain point of beginning does, and no othe
   text = "{opening} at an oak; thence East 7 feet to {name}; thence North 9 feet"
   expect description.read(text).ties.size == ties
 }
+
+const offset_legs: List<Str> = [
+  "North 100 feet",
+  "due East 50'",
+  "N 10 E 100 feet",
+  "South 10 degrees West, 6 chains 25 links",
+  "N. 42°15' W. a distance of one hundred (100) ft.",
+  "West 50 feet, more or less",
+  "S 80 E along the section line 50 feet",
+]
+
+const before_offsets: List<Str> = [
+  "Beginning at a point ",
+  "BEGINNING at a pin located ",
+  "Beginning at a point which is ",
+  "Parcel 1: Commencing at a pipe in land deeded to Smith, ",
+  "Starting from a post 5 feet from the road and ",
+]
+
+const before_landmarks: List<Str> = [
+  " from",
+  ", from",
+  " distant from",
+  ", more or less, from",
+  " along the section line from",
+  ", as measured along a road 50 feet wide, from",
+  " of",
+]
+
+data Offset { opening: u8, legs: List<u8>, joiner: u8, ending: u8 } where 1 <= legs.size <= 3
+
+fn Offset.words(self) -> Text {
+  legs = @legs.map(it => pick_from(offset_legs, it))
+  joined = legs.join(pick_from([" and ", ", ", ", and ", " & ", " and\n"], @joiner))
+  "{pick_from(before_offsets, @opening)}{joined}{pick_from(before_landmarks, @ending)} the SW corner"
+}
+
+test "no offset that places the first corner changes the lot" (deed: Deed, offset: Offset) {
+  set_time_limit(120s)
+  onward = match deed.layout {
+    :prose => "; thence "
+    :lines => "\n"
+    :items => " and running "
+  }
+
+  // Where there's no "thence", a bearing after a comma may be the first course of a list.
+  words = offset.words()
+  opening = if deed.layout == :lines { words.replace("Smith,", "Smith") } else { words }
+  text = "{opening}{onward}{deed.text().trim_prefix(deed.layout.opening)}"
+  expect (text, description.read(text).ties.size, description.read(text).calls.size) == (text, 0, 4)
+  expect_lot(text, deed)
+}
+
+test "an offset is still one wherever its line wraps" {
+  deed = Deed { lot: :square, layout: :prose, has_slip: false, wordings: [Wording {}; 4] }
+  words = "a post N 10 E 100 feet and East 50 feet along the wall from the corner".words().list()
+  at = each(1..words.size)
+  expect_lot(
+    deed.text().replace("a post", "{words[..at].join(" ")}\n{words[at..].join(" ")}"),
+    deed,
+  )
+}
+
+test "a first course with no thence is kept, whatever it says is from something" {
+  set_time_limit(120s)
+  deed = Deed { lot: :square, layout: :prose, has_slip: false, wordings: [Wording {}; 4] }
+  rest = each(
+    "to a pin 5 feet from an oak",
+    "to a pin across the road from the church",
+    "along a line 5 feet from the wall",
+    "along a line 5 feet east from the wall",
+    "parallel with and 5 feet from the wall",
+    "along the wall from said post",
+    "along the wall from the point of beginning",
+    "along the wall from the gate to a pin",
+    "along the road leading from Salem",
+    "along the wall, from which an oak bears N 10 E 12 feet",
+    ", where an oak lies N 10 E 12 feet from the wall",
+  )
+  for way in [", ", " ", "; ", ":\n", "\n", " and running "] {
+    expect_lot(deed.text().replace("; thence North, 120 feet", "{way}North 120 feet {rest}"), deed)
+  }
+}
+
+test "a list's courses are kept, though one goes along something from somewhere" {
+  deed = Deed { lot: :square, layout: :lines, has_slip: false, wordings: [Wording {}; 4] }
+  side = each("North, 120 feet", "East, 80 feet", "South, 120 feet")
+  lines = deed.text().replace(side, "{side} along the wall from the gate")
+  between = each("\n", ",\n", "; ", ", ")
+  expect_lot("Beginning at a post{between}{lines.replace("\n", between)}", deed)
+  expect_lot(lines, deed)
+}
