@@ -249,9 +249,23 @@ sentence of its own. A witness tree's distance only counts if the line has anoth
 length. A misspelled line is still taken for prose if it ends in `to a pin`, has a blank line below it,
 or follows `Beginning at a pin` with no period between them.
 
-A full bearing that places the first corner is taken for a course, unless it's worded as a sighting
-or an offset. A list's lines may be numbered `1)` or `1.`, but a number with a period in the middle of
-a line, as in `; 2. East 80 feet`, still gets its course refused.
+A list's lines may be numbered `1)` or `1.`, but a number with a period in the middle of a line, as in
+`; 2. East 80 feet`, still gets its course refused.
+
+**Which bearings place the first corner.** After `Beginning`, `Commencing`, `Starting` or a line's opening
+`From`, and before any `thence` or `and running`, the bearings and distances that lead up to a `from` are an
+offset, as in `a point North 100 feet and East 50 feet, more or less, from the SW corner`. An `of` just after
+the last distance does as well. They're no courses, and aren't tinted. But they're read as courses if:
+
+- A `to`, a semicolon, a sighting or a distance with no bearing comes before the `from`, as in `North 120 feet
+  to a pin 5 feet from an oak`, or a later bearing starts a line with no comma or `and` before it.
+- The first length comes after the `from`, or that's the `from` of `from which` or `leading from`.
+- The last one goes along something, as in `100 feet along the wall from`, and one of these holds too.
+  - It goes `from said pin`, `from the point of beginning`, or `from` something `to a` corner.
+  - The first follows a semicolon, a colon or a line's number, or starts a line where there's no `thence`.
+  - The first follows a comma or a verb, and what it's from isn't called a `corner` or an `intersection`.
+
+Any other full bearing that places the first corner is taken for a course, unless it's worded as a sighting.
 
 **Where the courses end.** Once a description that uses `thence` has come back to its point of
 beginning and that sentence has ended, only another `thence` starts a course, so a remark such as

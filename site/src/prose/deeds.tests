@@ -518,6 +518,7 @@ const before_offsets: List<Str> = [
   "BEGINNING at a pin located ",
   "Beginning at a point which is ",
   "Parcel 1: Commencing at a pipe in land deeded to Smith, ",
+  "From a point ",
   "Starting from a post 5 feet from the road and ",
 ]
 
@@ -547,10 +548,7 @@ test "no offset that places the first corner changes the lot" (deed: Deed, offse
     :items => " and running "
   }
 
-  // Where there's no "thence", a bearing after a comma may be the first course of a list.
-  words = offset.words()
-  opening = if deed.layout == :lines { words.replace("Smith,", "Smith") } else { words }
-  text = "{opening}{onward}{deed.text().trim_prefix(deed.layout.opening)}"
+  text = "{offset.words()}{onward}{deed.text().trim_prefix(deed.layout.opening)}"
   expect (text, description.read(text).ties.size, description.read(text).calls.size) == (text, 0, 4)
   expect_lot(text, deed)
 }
@@ -584,6 +582,19 @@ test "a first course with no thence is kept, whatever it says is from something"
   for way in [", ", " ", "; ", ":\n", "\n", " and running "] {
     expect_lot(deed.text().replace("; thence North, 120 feet", "{way}North 120 feet {rest}"), deed)
   }
+}
+
+test "a first course that's set off from the opening words can go from anywhere but a corner" {
+  deed = Deed { lot: :square, layout: :prose, has_slip: false, wordings: [Wording {}; 4] }
+  course = each(
+    "North 120 feet along the road from Salem",
+    "North 120 feet away from the road",
+    "North 120 feet and 5 feet west of the wall",
+    "N 0 E from the post 120 feet",
+    "N 0 E along a line 5 feet from the wall, 120 feet",
+  )
+  way = each(", ", "; ", " running ", " then ")
+  expect_lot(deed.text().replace("; thence North, 120 feet", "{way}{course}"), deed)
 }
 
 test "a list's courses are kept, though one goes along something from somewhere" {

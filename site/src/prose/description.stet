@@ -4,6 +4,7 @@ import ./beginning { Destination }
 import ./curve_words { mentions_curve, runs_along }
 import ./curves { Given }
 import ./direction { Direction }
+import ./first_corner
 import ./garbled
 import ./labels
 import ./leads
@@ -85,6 +86,7 @@ fn tokens_of(text: Str) -> List<Token> {
   restated.check(text, edit tokens)
   tokens = lists.with_numbers_closed(text, without_asides(tokens))
   tokens = witnesses.with_verbs(garbled.joined(text, tokens))
+  tokens = first_corner.without_offset(tokens)
   if opening_verb(tokens) is some(at) { tokens[at].word = "thence" }
   tokens
 }

@@ -350,7 +350,8 @@ const vocabulary: List<Str> = [
   "\n2. ", "(210')", "which bears", "starting point", "point of commencement", "and",
   "thence along a curve", "to the left", "concave", "radius", "R=", "arc", "chord", "delta",
   "non-tangent", "radial", "said", "of a reverse curve", "25-foot", "90°", "CB",
-  "parallel to", "curvature", "said course", "following",
+  "parallel to", "curvature", "said course", "following", "&", "two thirds", "[", "]",
+  "more or less",
 ]
 
 test "whatever is written, the calls are in order and don't overlap" (
@@ -382,6 +383,9 @@ test "no wording that's repeated without end stalls the reader" {
   }
 
   expect read("{heading} beginning ".repeat(20_000)).ties.is_empty()
+  for offset in ["9 feet and", "9 feet , more or less , from the corner and"] {
+    expect read("Beginning {"{heading} {offset} ".repeat(6000)} from a pin").ties.is_empty()
+  }
 }
 
 test "no wording of a curve that's repeated without end stalls the reader" {

@@ -18,6 +18,19 @@ test "the offset that places the first corner is no course" {
   expect_plain_lot(plain_lot.replace("a pin", "a point {offset}"))
 }
 
+test "a list's line that comes to its length by way of an offset is still a course" {
+  (first, second) = each(
+    ("N 0 E, 5 feet from the wall, along Main Street East, 50 feet wide, 120 feet", "East 80 feet"),
+    ("North 120 feet", "East, 25 feet from the wall, 80 feet"),
+  )
+  expect_plain_lot("Beginning at a pin,\n{first},\n{second},\nSouth 120 feet,\nWest 80 feet")
+}
+
+test "an offset doesn't lend its bearing to the first course" {
+  opening = "a point which is North 9 feet and S 80 E along the line 50 feet from the corner"
+  expect_plain_lot(plain_lot.replace("a pin; thence", "{opening} and running"))
+}
+
 test "a first course with no thence is still a course, though it has a from" {
   way = each(" and running", ",")
   expect_plain_lot(

@@ -101,7 +101,7 @@ fn things(tokens: [Token]) -> List<Thing> {
 }
 
 // Whether a word says that the boundary moves on from the corner.
-fn goes_on(word: Str) -> Bool {
+pub fn goes_on(word: Str) -> Bool {
   word is "then" | "run" | "runs" | "running" | "turns" | "turning"
     or (word != "whence" and garbled.is_nearly(word, "thence"))
     or word.starts_with("continu")

@@ -233,3 +233,10 @@ test "a curve's side and its concavity are said to disagree" {
   tab.click("Apply to course 2")
   expect area(tab)[0] == "9,866 sq ft"
 }
+
+test "the offset that places the first corner isn't tinted" {
+  tab = open_with("Beginning at a point North 100 feet and East 50 feet from the SW corner; {lot}")
+  expect headline(tab) == "The boundary closes" and area(tab)[0] == "1,200 sq ft"
+  expect tab.texts(css("mark"))
+    == ["North 30 feet", "East 40 feet", "South 30 feet", "West 40 feet"]
+}
