@@ -34,7 +34,7 @@ pub table explain(problem: Problem) -> Str {
   :flawed(:non_tangent)         => "A curve that's non-tangent or has a radial bearing needs a chord bearing."
   :flawed(:nothing_before)      => "There's no course before this curve for it to be tangent to, so give it a chord bearing."
   :flawed(:either_side)         => "The way that it's concave fits both sides equally. Say “to the left” or “to the right”."
-  :flawed(:against_concavity) => "Its side and its concavity disagree. Change one of them, or if the “left” or “right” is about something else, put that in brackets."
+  :flawed(:against_concavity)   => "Its side and its concavity disagree. Change one of them, or if the “left” or “right” is about something else, put that in brackets."
   :two_values(:side | :concave) => "It has two different sides."
   :two_values(:radius)          => "It has two different radii."
   :two_values(:angle)           => "It has two different central angles."

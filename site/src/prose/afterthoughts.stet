@@ -116,7 +116,8 @@ fn is_this_line(words: [Token], since: Size, noun: Size) -> Bool {
 
 fn names_line(words: [Token]) -> Bool {
   any at in 0..words.size {
-    words[at].word is "curve" | "arc" or (words[at].word == "line" and word_at(words, at - 1) == "a")
+    words[at].word is "curve" | "arc"
+      or (words[at].word == "line" and word_at(words, at - 1) == "a")
   }
 }
 

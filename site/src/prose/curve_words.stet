@@ -11,7 +11,8 @@ pub const articles: List<Str> = ["a", "an", "aforesaid", "last", "said", "that",
 
 pub fn mentions_curve(words: [Token]) -> Bool {
   words.any(
-    token => token.word is "curve" | "curves" | "curved" | "curving" | "curvature" | "curvatures" | "arc" | "chord" | "radius"
+    token => token.word is "curve" | "curves" | "curved" | "curving" | "curvature" | "curvatures"
+      | "arc" | "chord" | "radius"
   )
 }
 
@@ -59,13 +60,16 @@ pub fn runs_beside(words: [Token], at: Int) -> Bool {
     "from" => {
       near = words[max(at - 16, 0)..at]
       last = near.find_last_where(it => is_parallel(it.word) or it.word == "from") else return false
-      is_parallel(near[last].word) and word_at(near, skip(near, last + 1, [",", "to", "with"])) == "and"
+      is_parallel(near[last].word)
+        and word_at(near, skip(near, last + 1, [",", "to", "with"])) == "and"
     }
     else => false
   }
 }
 
-pub fn is_parallel(word: Str) -> Bool { word.starts_with("parallel") or word.starts_with("concentric") }
+pub fn is_parallel(word: Str) -> Bool {
+  word.starts_with("parallel") or word.starts_with("concentric")
+}
 
 // Where a name such as "the last described curve" or "said 25 foot radius curve" starts.
 fn start_of_name(words: [Token], noun: Size) -> Size {
@@ -221,7 +225,8 @@ fn leads_to_radius(words: [Token], of: Size) -> Bool {
 // there, as in "to a gate on the lane to the left".
 pub fn gives_side(words: [Token], at: Size) -> Bool {
   if not is_side(words, at) { return false }
-  if word_at(words, at - 2) != "to" or is_curve(word_at(words, skip(words, at + 1, ["-", "hand"]))) {
+  if word_at(words, at - 2) != "to"
+      or is_curve(word_at(words, skip(words, at + 1, ["-", "hand"]))) {
     return true
   }
 
