@@ -173,12 +173,7 @@ pub fn read(text: Str, tolerance: Int = 0) -> Description {
   if second is some(at) { calls = calls_before(text, tokens, at) }
 
   tie_count = count_ties(tokens, calls)
-  var boundary: List<Call> = calls[tie_count..]
-  if boundary.first_where(call => call.reaches_beginning()) is some(last) {
-    remarks = start_of_remarks(tokens, last)
-    boundary.retain(call => not call.is_remark(remarks))
-  }
-
+  boundary = without_remarks(tokens, calls[tie_count..])
   second_parcel = second.map(at => span_of(tokens[at..at + 2]))
   ties = with_curves_laid(tokens, calls[..tie_count], none, tolerance)
   Description {
@@ -186,6 +181,15 @@ pub fn read(text: Str, tolerance: Int = 0) -> Description {
     ties,
     second_parcel,
   }
+}
+
+fn without_remarks(tokens: [Token], calls: [Call]) -> List<Call> {
+  proved require every call in calls { call.is_read_from(tokens) }
+  claim every call in result { call.is_read_from(tokens) }
+
+  last = calls.first_where(call => call.reaches_beginning()) else return calls
+  remarks = start_of_remarks(tokens, last)
+  calls.filter(call => not call.is_remark(remarks))
 }
 
 // A curve can depend on the call before it, so it's refused until the calls are all in order.
