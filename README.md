@@ -10,12 +10,6 @@ has only been tried in Chromium.
     stet prove          # proves the claims
     stet release        # writes the site to site/dist
 
-## An open question
-
-**Should an outline that's open or crossed get a balanced area?** Balanced courses always close, but
-the brief gives no area for an outline that crosses itself or stays open, and balancing would turn a
-45-foot slip into a believable figure. So for now its table is balanced, and it gets no area.
-
 ## What the owner has decided
 
 "How the prose is read" says where each rule about wording stops.
@@ -23,7 +17,9 @@ the brief gives no area for an outline that crosses itself or stays open, and ba
 1. **The last course may cut the first** within ten times the tolerance of the start. The gap still
    has to be within the tolerance, and once the last course is drawn to the start, the two may share
    only that.
-2. **A second parcel or an exception is refused,** and needs a description of its own.
+2. **A second parcel, or an exception with courses of its own, is refused,** and needs its own
+   description. An exception with no courses of its own, such as `LESS the North 20 feet thereof.`, is
+   skipped, and the area still includes it.
 3. **Unknown words stay prose,** so a few courses are misread. The rule on which distance is the
    length stays as it is, and so do the other limits below.
 4. **A length in words has to agree with its figure** in brackets, before its unit or just after it.
@@ -33,6 +29,9 @@ the brief gives no area for an outline that crosses itself or stays open, and ba
 6. **Inches alone aren't a length.** `120 inches` is refused as having no distance, and gets no
    correction.
 7. **`Starting point` and `point of commencement` mean the beginning,** but the latter never ends ties.
+8. **An open or crossed outline gets no balanced area,** though its table is still balanced. Balanced
+   courses always close, so an area would turn a 45-foot slip into a believable figure.
+9. **The other questions in REVIEWS.md are settled as things stand.**
 
 ## Using it
 
@@ -139,8 +138,9 @@ These wordings have limits.
 - **A place's left or right** isn't the curve's side, and no correction changes it. It's a place's if a
   noun follows, as in `to the left margin` or `to the left descending bank`, and any word that the page
   doesn't know is taken for a noun, so put a comma after a side. It's also a place's if it follows the
-  corner's `to` with no comma, `and` or curve between, as in `to a pin where the road turns to the left`. Any
-  other, such as `with the river to the left`, is taken for the side, and only a concavity can show that.
+  corner's `to` with no comma, `and` or curve between, as in `to a pin where the road turns to the left`.
+  Any other, such as `with the river to the left`, is taken for the side, and only a concavity can show
+  that.
 - **Brackets are skipped** here too, so a curve that's only called non-tangent in them is drawn tangent.
 - **At a corner,** every labeled figure of the curve that a course ends at goes to the next course, and
   not just its side and radius. It goes there whether that says `said curve` or `a curve`, so a
@@ -252,13 +252,14 @@ or follows `Beginning at a pin` with no period between them.
 A list's lines may be numbered `1)` or `1.`, but a number with a period in the middle of a line, as in
 `; 2. East 80 feet`, still gets its course refused.
 
-**Which bearings place the first corner.** After `Beginning`, `Commencing`, `Starting` or a line's opening
-`From`, and before any `thence` or `and running`, the bearings and distances that lead up to a `from` are an
-offset, as in `a point North 100 feet and East 50 feet, more or less, from the SW corner`. An `of` just after
-the last distance does as well. They're no courses, and aren't tinted. But they're read as courses if:
+**Which bearings place the first corner.** After `Beginning`, `Commencing`, `Starting` or a line's
+opening `From`, and before any `thence` or `and running`, the bearings and distances that lead up to a
+`from` are an offset, as in `a point North 100 feet and East 50 feet, more or less, from the SW corner`.
+An `of` just after the last distance does as well. They're no courses, and aren't tinted. But they're
+read as courses if:
 
-- A `to`, a semicolon, a sighting or a distance with no bearing comes before the `from`, as in `North 120 feet
-  to a pin 5 feet from an oak`, or a later bearing starts a line with no comma or `and` before it.
+- A `to`, a semicolon, a sighting or a distance with no bearing comes before the `from`, as in `North 120
+  feet to a pin 5 feet from an oak`, or a later bearing starts a line with no comma or `and` before it.
 - The first length comes after the `from`, or that's the `from` of `from which` or `leading from`.
 - The last one goes along something, as in `100 feet along the wall from`, and one of these holds too.
   - It goes `from said pin`, `from the point of beginning`, or `from` something `to a` corner.
@@ -294,11 +295,12 @@ of something, as in `120 feet, 18 inch oak`. After other words a number may belo
 the wall, 1, 200 feet` is 200 feet, as `along Lot 1, 200 feet` is.
 
 A piece after the unit may follow it directly, or after a comma, `and`, `&`, `plus`, `+` or `less`, in a
-curve's figures too. A smaller unit is added, as in `120 feet & 6 inches`, but never taken away. A fraction
-gets the course refused, as in `7 rods and two thirds`, `120 feet, five tenths` and `120 feet ½`, so write it
-before the unit. It's left alone if it's the size of something, as in `, a half inch pipe`, or follows just a
-comma and names something, as in `, a quarter corner`. A piece is still missed if its name is misspelled, if it's a
-whole number with no unit, as in `120 feet and 6`, or if other words part it from the unit.
+curve's figures too. A smaller unit is added, as in `120 feet & 6 inches`, but never taken away. A
+fraction gets the course refused, as in `7 rods and two thirds`, `120 feet, five tenths` and `120 feet
+½`, so write it before the unit. It's left alone if it's the size of something, as in `, a half inch
+pipe`, or follows just a comma and names something, as in `, a quarter corner`. A piece is still missed
+if its name is misspelled, if it's a whole number with no unit, as in `120 feet and 6`, or if other words
+part it from the unit.
 
 **Which angles are unclear.** A number with no mark is the next part of the angle, as in `N 42°30 E`,
 unless it could finish the number before it. So `N 42°.5 E`, `N 42° 1/2 E` and `North five and twenty
@@ -364,11 +366,14 @@ suggestion is checked on every search, by reading the whole corrected text again
 
 - Proved: each curve in the outline has the left or right, radius, central angle and chord bearing that
   were found for it. Any arc or chord that was found is within the tolerance of the one worked out.
-  There's no gap or area unless that holds for every curve, in the ties too.
+  If it has a chord bearing, no concavity that was found points to the side of the chord that's away from
+  its center. There's no gap or area unless that holds for every curve, in the ties too.
 - Proved: a curve with no chord bearing is refused if it was found to be non-tangent. Otherwise it starts
   in the direction that it's given. Taking that direction from the course before is only tested.
-- Only tested: the formulas for an arc and a chord, the side that `concave` picks, and that a sound curve is
-  accepted. So are refusing two values for one figure, and that a tie is only drawn if it can be read.
+- Only tested: the formulas for an arc and a chord, the side that `concave` picks, and that a sound curve
+  is accepted. So are refusing two values for one figure, and that a tie is only drawn if it can be read.
+  So are telling a curve's side from a place's left or right, and a course along a curve from one that
+  ends at it.
 
 **The balanced courses end exactly at the point of beginning.**
 
@@ -397,9 +402,11 @@ That the checkbox changes nothing above the table, and nothing that's saved, is 
   there that was found to be the total, or with no total, the one that's left. With none or with several
   it's refused, and with several, none is handed to the search for slips.
 - Proved: one with a sound bearing and one sound length is only refused if it mentions a curve or a chord,
-  promises a total that can't be read, or was found to have the bearing of what it ends at.
+  promises a total that can't be read, or was found to have the bearing of what it ends at, or to come just
+  after words that lead along a curve.
 - Only tested: how long each distance is, and telling a length from a width, an offset, a point passed or a
-  witness tree.
+  witness tree. So are noticing a piece after its unit or a figure that contradicts its words, and leaving
+  out the offset to the first corner.
 
 **The closing course** is checked each time by reading the longer text. It's proved that one that's
 offered adds one course, leaves the others as they were, and ends within the tolerance. It may still

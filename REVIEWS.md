@@ -1,5 +1,8 @@
 # Reviews
 
+Bugs 1, 2, 3, 6, 8, 9 and 13 are fixed, and the owner has left the others. The questions are all settled:
+question 3's curve is refused, and the rest stay as they are. Each review describes the page as it was then.
+
 ## 2027-01-09, at 7b88199
 
 Seven bugs, all in reading the prose. The first two give a wrong area under "The boundary closes".

@@ -213,6 +213,7 @@ const remarks: List<Str> = [
   "(See the plat.) The west line runs North 95 degrees East.",
   "North is taken from a line N 1 E.",
   "Subject to an easement of 10 feet.",
+  "LESS the North 20 feet thereof.",
   "The road frontage is 400 feet in all.",
   "The road follows a curve, S 3 W 20 feet, to the true point of beginning.",
 ]
