@@ -148,7 +148,7 @@ fn gives_figure(words: [Token], first: Size) -> Bool {
 
 // As in "said pin lying" and "which is", but not "by the road" or "in a northerly direction".
 fn has_subject(words: [Token]) -> Bool {
-  words.any(it => articles.has(it.word) or it.word is "which" | "located" | "lying" | "set")
+  words.any(it => articles.has(it.word) or it.word is "which" | "containing" | "located" | "lying" | "set")
     and word_at(words, 0) is not "by" | "with"
     and not words.any(it => it.word == "direction")
 }

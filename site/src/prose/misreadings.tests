@@ -611,6 +611,7 @@ test "a curve that's only where a course ends leaves it straight, whatever is sa
     "the following curve",
     "a pin, on a curve to the right",
     "a pin, said pin lying along a curve",
+    "the point of beginning, containing 2 acres along the curve of the road",
     "a pin, which is along the curve of the road",
     "a wall that follows the curve of the road",
     "a point on a line parallel to said curve",
@@ -733,6 +734,7 @@ test "a fraction that's the size or the name of something leaves a length alone"
     " and 1/2 foot from the wall",
     " along Third Street",
     ". Five tenths of an acre",
+    ". Less 1/2 of the road",
   )
   expect_drawn("thence N 42 E 120 feet{rest}", ["N 42 E 120"])
 }

@@ -60,7 +60,7 @@ pub fn come_after(words: [Token], next: Size) -> Bool {
   at = skip(words, joined, ["about", "less", "minus"])
   piece = words.get(at) else return false
   is_added = words[next..joined].any(it => it.word is not "," | "-")
-  if piece.starts_sentence and not is_added { return false }
+  if words[joined].starts_sentence and not is_added { return false }
   if is_fraction_of_length(words, at, is_added) { return true }
 
   unit = skip(words, at + 1, ["-"])
