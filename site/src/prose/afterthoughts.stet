@@ -8,6 +8,8 @@ import ./tokens { Token, skip, skip_back, word_at }
 // With no limit on how far to look, the time to read a course would grow as its size squared.
 const reach = 50
 
+const about_a_place: List<Str> = ["containing", "located", "lying", "set", "which"]
+
 // The words are a course's, from its start to its end.
 pub fn goes_on_to_curve(words: [Token]) -> Bool {
   claim if result { mentions_curve(words) }
@@ -148,7 +150,7 @@ fn gives_figure(words: [Token], first: Size) -> Bool {
 
 // As in "said pin lying" and "which is", but not "by the road" or "in a northerly direction".
 fn has_subject(words: [Token]) -> Bool {
-  words.any(it => articles.has(it.word) or it.word is "which" | "containing" | "located" | "lying" | "set")
+  words.any(it => articles.has(it.word) or about_a_place.has(it.word))
     and word_at(words, 0) is not "by" | "with"
     and not words.any(it => it.word == "direction")
 }
