@@ -1,4 +1,4 @@
-import ./helpers { corner_lot }
+import ./helpers { corner_lot, reviewed, tenth_of_a_foot }
 
 const vocabulary: List<Str> = [
   "thence",
@@ -35,7 +35,7 @@ test "a slip in what the course before says of a curve is picked out there, if i
     ("North to a curve to the right, R=52', 100 feet", ""),
   )
   text = corner_lot("along said curve, delta 90°").replace("North 100 feet", first)
-  all = pieces(text, Review(text, 30_480), corrections.find(text, 30_480))
+  all = pieces(text, reviewed(text), corrections.find(text, tenth_of_a_foot))
   marks = all.filter_map(piece => if piece is :marked(it) { it } else { none })
   expect marks.map(it => it.doubted).join("") == picked
   expect marks.first_where(it => it.call == 1)?.tone == :likeliest

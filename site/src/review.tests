@@ -1,33 +1,23 @@
 // Whole descriptions, and the figures that are given for them.
 import ./closing
+import ./helpers { area_of, gap_in, plain_lot, plain_lot_with, reviewed, tenth_of_a_foot }
 import ./prose/corrections
-
-const tenth_of_a_foot = 30_480
-
-const lot = "Beginning at a pin; thence North 120 feet; thence East 80 feet; thence South 120 feet; thence West 80 feet to the point of beginning."
-
-fn reviewed(text: Str) -> Review { Review(text, tenth_of_a_foot) }
-
-fn area_of(text: Str) -> Text? {
-  found = reviewed(text)
-  if found.status is :closed(area) { found.system.area(area) } else { none }
-}
 
 const small_lot = "Beginning at a pipe; thence North 10 feet; thence East 20 feet; thence South 10 feet; thence West 20 feet to the point of beginning."
 
 test "a deed of two parcels has no gap, area or correction" {
-  to_true = lot.replace("the point", "the true point")
+  to_true = plain_lot.replace("the point", "the true point")
   text = each(
     "{to_true} Parcel 2: {small_lot}",
     "{to_true.replace("North 120", "North 210")} Parcel 2: {small_lot}",
-    "{lot} EXCEPTING: {small_lot}",
+    "{plain_lot} EXCEPTING: {small_lot}",
   )
   expect (area_of(text), reviewed(text).gap()) == (none, none)
   expect corrections.find(text, tenth_of_a_foot).is_empty()
 }
 
 test "a deed that says Beginning at after its tie is one parcel" {
-  text = lot.replace(
+  text = plain_lot.replace(
     "Beginning at a pin",
     "Commencing at a stone; thence East 50 feet to the point of beginning. Beginning at that point",
   )
@@ -36,7 +26,7 @@ test "a deed that says Beginning at after its tie is one parcel" {
 
 test "a triangle that begins at a sharp corner has an area" {
   text = "Beginning at a pin; thence S 16°16' W 612.87 feet; thence N 55°09' E 247.39 feet; thence N 4°01' W 448.10 feet to the point of beginning."
-  expect reviewed(text).gap().map(gap => System.feet.length(gap)) == "0.05 ft"
+  expect gap_in(reviewed(text)) == "0.05 ft"
   expect area_of(text) == "47,588 sq ft"
 }
 
@@ -49,8 +39,6 @@ test "the last course may cut the first up to ten times the tolerance from the s
   expect reviewed("{first} {far}").status is :crossed(_)
 }
 
-fn with_first(course: Str) -> Text { lot.replace("North 120 feet", course) }
-
 test "a witness tree isn't a course" {
   oak = "to a pin, from which an oak bears N 10 E 12 feet"
   (first, courses) = each(
@@ -58,8 +46,8 @@ test "a witness tree isn't a course" {
     ("North 120 feet to a pin witnessed by an oak South 10 degrees West 5 feet", 4),
     ("North 50 feet {oak}, and running North 70 feet", 5),
   )
-  expect reviewed(with_first(first)).description.calls.size == courses
-  expect area_of(with_first(first)) == "9,600 sq ft"
+  expect reviewed(plain_lot_with(first)).description.calls.size == courses
+  expect area_of(plain_lot_with(first)) == "9,600 sq ft"
 }
 
 test "a course doesn't take the bearing of the wall that it ends at" {
@@ -67,18 +55,18 @@ test "a course doesn't take the bearing of the wall that it ends at" {
     "North to a wall which bears N 80 E, 120 feet",
     "northerly 120 feet to a wall which bears N 80 E",
   )
-  expect reviewed(with_first(first)).description.calls.map(it => it.course() is none)
+  expect reviewed(plain_lot_with(first)).description.calls.map(it => it.course() is none)
     == [true, false, false, false]
 }
 
 test "a course with a bearing of its own, or only its line's, is still drawn" {
   first =
     each("North 120 feet to a wall which bears N 80 E", "along a line which bears N 0 E 120 feet")
-  expect area_of(with_first(first)) == "9,600 sq ft"
+  expect area_of(plain_lot_with(first)) == "9,600 sq ft"
 }
 
 test "a length in words is refused if the figure after its unit disagrees" {
-  found = reviewed(with_first("North one hundred twenty feet {each("(210')", "(210)")}"))
+  found = reviewed(plain_lot_with("North one hundred twenty feet {each("(210')", "(210)")}"))
   expect found.description.calls[0].problem() == :unclear_number
 }
 
@@ -88,7 +76,7 @@ test "a figure that agrees, and any other bracket, leaves a length alone" {
     "one hundred twenty feet (121.5' by deed)",
     "120 feet (121.5')",
   )
-  expect area_of(with_first("North {length}")) == "9,600 sq ft"
+  expect area_of(plain_lot_with("North {length}")) == "9,600 sq ft"
 }
 
 test "a list can be numbered with periods" {
@@ -107,17 +95,18 @@ test "a list's misspelled first line is refused, and not dropped" {
 
 test "a boundary that ends at its starting point or its point of commencement is finished" {
   (opening, ending) = each(("Commencing", "point of commencement"), ("Starting", "starting point"))
-  text =
-    with_first("North 210 feet").replace("Beginning", opening).replace("point of beginning", ending)
+  text = plain_lot_with("North 210 feet")
+    .replace("Beginning", opening)
+    .replace("point of beginning", ending)
   found = reviewed(text)
-  expect found.status is :misses and found.gap().map(gap => found.system.length(gap)) == "90.00 ft"
+  expect found.status is :misses and gap_in(found) == "90.00 ft"
   best = corrections.find(text, tenth_of_a_foot)[0]
   expect (best.changed.of(text), best.replacement) == ("210", "120")
   expect closing.propose(text, found, tenth_of_a_foot) is none
 }
 
 test "102 for 12 is an extra digit" {
-  text = with_first("North 102 feet").replace("South 120", "South 12")
+  text = plain_lot_with("North 102 feet").replace("South 120", "South 12")
   best = corrections.find(text, tenth_of_a_foot)[0]
   expect (best.changed.of(text), best.replacement, best.slip) == ("102", "12", :extra_digit)
 }

@@ -1,9 +1,7 @@
 import ../figures { System }
-import ../helpers { corner_lot, full_curve, reverse_curves }
+import ../helpers { corner_lot, full_curve, reverse_curves, tenth_of_a_foot }
 import ../survey/bearing { Angle, Bearing, Compass, Figure }
 import ../survey/course { bearing_to }
-
-const tenth_of_a_foot = 30_480
 
 // This closes to within a hundredth of a foot.
 const parcel = """

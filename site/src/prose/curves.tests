@@ -1,18 +1,16 @@
 // Descriptions that have curves, and the figures that are given for them.
 import ./corrections
-import ../helpers { corner_lot, full_curve, plain_lot, reverse_curves }
+import ../helpers {
+  area_in, corner_lot, full_curve, gap_in, plain_lot, reverse_curves, reviewed, tenth_of_a_foot,
+}
 import ../review { Review }
 import ../survey/outline { Crossing }
-
-const tenth_of_a_foot = 30_480
-
-fn reviewed(text: Str) -> Review { Review(text, tenth_of_a_foot) }
 
 // The gap and the area, or else why there's none.
 fn outcome(text: Str, tolerance: Int = tenth_of_a_foot) -> Text {
   found = Review(text, tolerance)
-  gap = found.system.length(found.gap() else return "refused")
-  if found.status is :closed(area) { "{gap}, {found.system.area(area)}" } else { gap }
+  gap = gap_in(found) else return "refused"
+  if area_in(found) is some(area) { "{gap}, {area}" } else { gap }
 }
 
 fn expect_corner(curve: Str) {
@@ -189,7 +187,7 @@ test "a curve is tangent to the course or the tie before it, and is refused if t
   expect found.description.ties.map(it => it.course()?.bearing.label())
     == ["due North", `N 45°00'00" E`]
   expect found.outline.courses[0].bearing.label() == `S 45°00'00" E`
-  expect found.status is :closed(area) and found.system.area(area) == "491 sq ft"
+  expect area_in(found) == "491 sq ft"
 }
 
 test "a curve after a refused course waits for it, unless it has a fault of its own" {

@@ -4,9 +4,8 @@ import ./description { Call }
 import ./phrase { Problem }
 import ./slips { Slip }
 import ../advice
-import ../review { Review, Status }
-
-const tenth_of_a_foot = 30_480
+import ../helpers { reviewed, tenth_of_a_foot }
+import ../review { Status }
 
 fn pick_from(all: [Str], pick: u8) -> Str { all[Int(pick) % all.size] }
 
@@ -102,7 +101,7 @@ fn offered(text: Str) -> List<(Int, Slip, Text, Text)> {
 // The text has this deed's four sides, and the gap, area and corrections of its plain wording.
 fn expect_lot(text: Str, deed: Deed) {
   plain_text = deed.plain().text()
-  (found, plain) = (Review(text, tenth_of_a_foot), Review(plain_text, tenth_of_a_foot))
+  (found, plain) = (reviewed(text), reviewed(plain_text))
   expect feet_of(found.description.calls) == deed.feet().map(feet => some(feet))
   expect found.outline.courses == plain.outline.courses
   expect (found.status, found.gap()) == (plain.status, plain.gap())
@@ -341,7 +340,7 @@ test "no figure or correction is given for a deed that goes on to a second parce
   first = (approach?.before(deed) else deed.text()).trim_suffix("the point of beginning.")
     + pick_from(first_endings, ending)
   text = "{first}{pick_from(second_openings, opening)} a pipe{pick_from(second_courses, courses)}"
-  found = Review(text, tenth_of_a_foot)
+  found = reviewed(text)
   expect (text, found.status is :closed(_), found.gap(), offered(text)) == (text, false, none, [])
 }
 
@@ -457,7 +456,7 @@ test "a witness tree is still one wherever its line wraps" {
 
 // The ties, the courses and the status, which tells an unfinished boundary from one that misses.
 fn outcome(text: Str) -> (List<Int?>, List<Int?>, Status) {
-  found = Review(text, tenth_of_a_foot)
+  found = reviewed(text)
   (feet_of(found.description.ties), feet_of(found.description.calls), found.status)
 }
 

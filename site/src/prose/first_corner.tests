@@ -1,10 +1,8 @@
-import ../helpers { plain_lot }
-import ../review { Review }
+import ../helpers { area_in, plain_lot, reviewed }
 
 fn expect_plain_lot(text: Str) {
-  found = Review(text, 30_480)
-  area = if found.status is :closed(it) { some(found.system.area(it)) } else { none }
-  expect (text, found.description.ties.size, found.description.calls.size, area)
+  found = reviewed(text)
+  expect (text, found.description.ties.size, found.description.calls.size, area_in(found))
     == (text, 0, 4, some("9,600 sq ft"))
 }
 

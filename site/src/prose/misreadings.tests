@@ -2,22 +2,8 @@
 // builds one kind of wording from its parts, and another beside it has sound wordings that look
 // alike.
 import ./description
-import ../review { Review }
+import ../helpers { closes_exactly, drawn, expect_drawn, expect_refused, tenth_of_a_foot }
 import ../survey/course { Course }
-
-// Each course as its bearing and its feet, or none if it's refused.
-fn drawn(text: Str) -> List<Text?> {
-  description.read(text).calls.map(call => call.course().map(course => {
-    feet = (F64(course.length) / 304_800.0).to_fixed(2).without_trailing_zeros()
-    "{course.bearing.label().replace("°00'00\"", "")} {feet}"
-  }))
-}
-
-fn expect_drawn(text: Str, meant: [Str]) {
-  expect (text, drawn(text)) == (text, meant.map(it => some(Text(it))))
-}
-
-fn expect_refused(text: Str) { expect (text, drawn(text)) == (text, [none]) }
 
 const lead_ins: List<Str> = ["thence", "thence along the wall,", "thence by the wall"]
 
@@ -195,8 +181,6 @@ test "inches still finish a length, whatever goes on from there" {
 
 const square = "thence East 9 feet; thence South 9 feet; thence West 9 feet; thence North 9 feet"
 
-fn has_area(text: Str) -> Bool { Review(text, 1000).status is :closed(_) }
-
 test "a course that leaves the outline open isn't passed over to give an area" {
   set_time_limit(120s)
   course = each(
@@ -216,7 +200,7 @@ test "a course that leaves the outline open isn't passed over to give an area" {
     "{square}, and {course}",
     "{square}\n{course}",
   )
-  expect not has_area(text)
+  expect not closes_exactly(text)
 }
 
 test "each line of a list is a course, whichever way it says that it goes" {
@@ -234,7 +218,7 @@ test "what's said of the first corner still isn't a course" {
     "Beginning at a pin that's found by going\nNorth along the road 50 feet;",
     "North Street lot\nBeginning at a pin 50 feet along the road;",
   )
-  expect has_area("{opening} {square}")
+  expect closes_exactly("{opening} {square}")
 }
 
 test "however a list is laid out, no course is drawn with a part of another" {
@@ -525,7 +509,7 @@ test "what stands above a list is still prose, if it opens the description or ha
     "From a pin witnessed by an oak S 10 W 5 feet",
     "From a pin, from which an oak bears S 10 W 5 feet",
   )
-  expect has_area("{above}\n{square_lines.join("\n")}")
+  expect closes_exactly("{above}\n{square_lines.join("\n")}")
   expect_drawn("Declination 14°30'\nN 42 E 120 feet", ["N 42 E 120"])
 }
 
@@ -674,7 +658,7 @@ const pieces: List<Str> = [
 
 // A length is drawn with its piece added, or not at all. The piece is less than a foot.
 fn expect_kept(text: Str, feet: Int, measure: fn(Course) -> Int?) {
-  for call in description.read(text, 30_480).calls {
+  for call in description.read(text, tenth_of_a_foot).calls {
     course = call.course() else continue
     whole = feet * 304_800
     expect (text, measure(course) is some(it) and whole < it < whole + 304_800) == (text, true)

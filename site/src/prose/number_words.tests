@@ -1,7 +1,7 @@
 import ./corrections
 import ./description
 import ./tokens { tokenize }
-import ../helpers { plain_lot }
+import ../helpers { area_in, plain_lot_with, reviewed }
 import ../review { Review }
 
 fn words(text: Str) -> Text {
@@ -27,14 +27,14 @@ test "figures in brackets have to agree with their words" {
 }
 
 fn lot_with(figure: Str) -> Review {
-  Review(plain_lot.replace("North 120", "North one hundred twenty {figure}"), 30_480)
+  reviewed(plain_lot_with("North one hundred twenty {figure} feet"))
 }
 
 test "so does a length's figure that has a unit, or is in square brackets" {
   wrong = lot_with(each("(210.00')", "(210')", "(210 ft.)", "[210]"))
   expect wrong.description.calls[0].problem() == :unclear_number
   right = lot_with(each("(120.00')", "(120 ft.)", "[120]"))
-  expect right.status is :closed(area) and right.system.area(area) == "9,600 sq ft"
+  expect area_in(right) == "9,600 sq ft"
 }
 
 test "a slip in words is corrected in figures" {

@@ -1,7 +1,6 @@
 import ./bearing { Figure }
 import ./course { Unit }
-
-const tenth_of_a_foot = 30_480
+import ../helpers { tenth_of_a_foot }
 
 fn feet(amount: Figure) -> Length { Int(Unit.foot.times(amount)) }
 fn azimuth(degrees: Int) -> Int { degrees * 3600 * 10_000 }
