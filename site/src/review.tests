@@ -1,6 +1,6 @@
 // Whole descriptions, and the figures that are given for them.
 import ./closing
-import ./helpers { area_of, gap_in, plain_lot, plain_lot_with, reviewed, tenth_of_a_foot }
+import ./helpers { area_in, area_of, gap_in, plain_lot, plain_lot_with, reviewed, tenth_of_a_foot }
 import ./prose/corrections
 
 const small_lot = "Beginning at a pipe; thence North 10 feet; thence East 20 feet; thence South 10 feet; thence West 20 feet to the point of beginning."
@@ -109,6 +109,21 @@ test "102 for 12 is an extra digit" {
   text = plain_lot_with("North 102 feet").replace("South 120", "South 12")
   best = corrections.find(text, tenth_of_a_foot)[0]
   expect (best.changed.of(text), best.replacement, best.slip) == ("102", "12", :extra_digit)
+}
+
+test "a lot whose courses are in four old units has its area in square feet and acres" {
+  found = reviewed(
+    "Beginning at a pin; thence North 8 perches; thence East 2 chains 50 lks; thence South 44 yds; thence West 10 poles to the point of beginning."
+  )
+  expect area_in(found) == "21,780 sq ft"
+  expect found.status is :closed(area) and found.system.plots(area) == "0.500 acres"
+}
+
+test "the area is in square meters only if over half of the courses are in meters" {
+  (east, area) = each(("25 metres", "1,000.0 sq m"), ("82.02 feet", "10,764 sq ft"))
+  expect area_of(
+    "Beginning at a pin; thence North 40 metres; thence East {east}; thence South 40 metres; thence West 82.02 feet to the point of beginning."
+  ) == area
 }
 
 fn balanced_area(courses: Str) -> Text? {

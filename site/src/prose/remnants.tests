@@ -9,6 +9,7 @@ test "a length is unclear if a piece after its unit can't be added to it" {
     "120 feet and 50/100",
     "120 feet and 1/2",
     "120 feet ½",
+    "120 feet ⅓",
     "120 ft. & 6 in.",
     "120 feet less 6 inches",
   )

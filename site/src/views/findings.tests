@@ -59,6 +59,17 @@ test "a gap that no slip explains still gets a lead" {
     .ends_with("A course may be missing, or more than one thing may be wrong.")
 }
 
+test "a boundary with too few courses is told how many it takes" {
+  (courses, miss, needed) = each(
+    ("North 120 feet; thence East 80 feet", "144.22 ft", "three"),
+    ("along a curve to the right, R=25', CB=N 45 E 35.36'", "35.36 ft", "two"),
+  )
+  tab = open_with("Beginning at a pin; thence {courses} to the point of beginning.")
+  expect gap(tab)[0] == miss
+  expect explanation(tab)
+    == ["No common slip explains the gap. It takes at least {needed} courses to enclose a parcel."]
+}
+
 test "each refused course is listed with its reason" {
   tab = open_with("thence N 42°75' E 5 feet; thence West 5 feet; thence N 4 S 5 feet; thence N 4 E")
   expect headline(tab) == "A course is refused"

@@ -1,0 +1,8 @@
+import ../helpers { area_of, plain_lot_with, reviewed }
+
+test "a length in words with a figure on each side of its unit has to agree with both" {
+  expect area_of(plain_lot_with("North one hundred twenty (120) feet [120']")) == "9,600 sq ft"
+  figures = each("(120) feet (210')", "(210) feet (120')")
+  found = reviewed(plain_lot_with("North one hundred twenty {figures}"))
+  expect found.description.calls[0].problem() == :unclear_number
+}
