@@ -1,4 +1,5 @@
 // Finds where the words come to the point of beginning.
+import ./compass_words { is_compass_word }
 import ./lengths
 import ./tokens { Token, skip_back, word_at }
 
@@ -34,7 +35,7 @@ pub fn destination(words: [Token], next: Size) -> Destination {
 pub fn is_arrival(words: [Token], at: Size) -> Bool {
   first = skip_back(words, start_of_name(words, at) else return false, before_its_name)
   before = word_at(words, first - 1)
-  is_offset = before == "from" or (lengths.names_a_side(before) and words[first].word == "of")
+  is_offset = before == "from" or (is_compass_word(before) and words[first].word == "of")
   comma = words[..at].find_last_where(it => it.word == ",") else 0
   not is_offset and not lengths.is_passing(words[comma..at])
 }

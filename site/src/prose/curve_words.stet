@@ -1,7 +1,7 @@
 // The words that tell a course along a curve from one that only mentions a curve.
+import ./compass_words { is_compass_word }
 import ./grammar
 import ./labels
-import ./lengths
 import ./tokens { Token, skip, skip_back, word_at }
 
 // With no limit on how far back to look, the time to read a course would grow as its size squared.
@@ -174,7 +174,7 @@ pub fn is_corner(words: [Token], at: Size) -> Bool {
 
 // As in "to the northeast on a curve", but not "to the north line".
 fn is_general_direction(words: [Token], at: Size) -> Bool {
-  lengths.names_a_side(word_at(words, at))
+  is_compass_word(word_at(words, at))
     and words[at - 1].word == "the"
     and not grammar.could_be_noun(words, at + 1)
 }
@@ -209,7 +209,7 @@ fn names_place(words: [Token], first: Size) -> Bool {
 fn could_qualify(words: [Token], at: Size) -> Bool {
   word = words[at].word
   has_ending = word.size > 5 and ["ing", "ed", "ly"].any(it => word.ends_with(it))
-  lengths.names_a_side(word)
+  is_compass_word(word)
     or (has_ending and grammar.is_noun_like(word) and not labels.goes_on(words, at))
 }
 

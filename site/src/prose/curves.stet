@@ -1,9 +1,10 @@
 // Reads a course along a curve: gathers its figures, and makes them a course.
+import ./compass_words
 import ./curve_words
 import ./direction
 import ./distance
 import ./labels
-import ./phrase { Part, Problem, Reading }
+import ./phrase { Part, Reading }
 import ./slips { Rewording }
 import ./statements { Kind, Statement }
 import ./tokens { Span, Token, word_at }
@@ -113,7 +114,7 @@ const eighths: List<(Int, Int)> = [
 ]
 
 fn azimuth_toward(parts: [Part]) -> Int? {
-  steps = parts.filter_map(it => statements.toward(it.word))
+  steps = parts.filter_map(it => compass_words.concavity(it.word))
   (try eighths.find((steps.sum(it => it.0), steps.sum(it => it.1)))) * right_angle / 2
 }
 

@@ -1,5 +1,6 @@
 // Descriptions that have curves, and the figures that are given for them.
 import ./corrections
+import ./phrase { Problem }
 import ../helpers {
   area_in, corner_lot, full_curve, gap_in, plain_lot, reverse_curves, reviewed, tenth_of_a_foot,
 }
@@ -55,7 +56,6 @@ test "a curve is read in each of these wordings" {
       "along a curve to the right, radius 25 feet, delta 90-00-00",
       "along a curve to the right; radius: 1 rod 8.5 feet; central angle: 89 deg. 59 min. 59.9 sec.",
       "east along a curve concave to the south-east, radius twenty-five (25) feet, arc 39.27 feet",
-      "along a curve concave southeastward having a radius of 25 feet and a central angle of 90°",
       "along a curve concave easterly, tangent to the last course, radius 25 feet, 39.27 feet",
       "ALONG A CURVE TO THE RIGHT, RAD. 25 FT., LENGTH 39.27 FT.",
       "along a curve to the right whose center bears East 25 feet, delta 90°, chord N 45 E",

@@ -1,11 +1,11 @@
 // Reads a direction, such as "North 42 degrees East", "N42°15'30"E" or "West".
 part proofs/direction
 
+import ./compass_words { cardinal, is_compass_word }
 import ./distance
 import ./garbled
 import ./grammar
-import ./lengths
-import ./phrase { Part, Phrase, Problem, Reading, Role, part }
+import ./phrase { Part, Phrase, Reading, Role, part }
 import ./tokens { Token, skip, skip_back, word_at }
 import ../survey/bearing { Angle, Bearing, Compass, Figure, Sweep }
 
@@ -16,14 +16,6 @@ pub data Direction { form: Form, phrase: Phrase<Bearing> }
 
 const separators: List<Str> = [",", "-", ":", "and"]
 const angle_roles = [Role.degrees, Role.minutes, Role.seconds]
-
-pub table compass(word: Str) -> Compass? {
-  "north" or "n" => :north
-  "east" or "e"  => :east
-  "south" or "s" => :south
-  "west" or "w"  => :west
-  else           => none
-}
 
 // Every number from `start` to `end`, with the role that the mark after it gives. One with no mark
 // takes the role after the last number's.
@@ -80,15 +72,15 @@ pub fn read(tokens: [Token], first: Size) -> Direction? {
   claim if result is some(found) and found.phrase.reading is :good(it) {
     last = found.phrase.next - 1
     if last == first {
-      compass(tokens[first].word) is some(point) and it == Bearing.due(point)
+      cardinal(tokens[first].word) is some(point) and it == Bearing.due(point)
     } else {
-      compass(tokens[first].word) == it.from
-        and compass(word_at(tokens, last)) == it.toward
+      cardinal(tokens[first].word) == it.from
+        and cardinal(word_at(tokens, last)) == it.toward
         and add_up_to(numbers_between(tokens, first + 1, last), it.angle)
     }
   }
 
-  from = try compass(tokens[first].word)
+  from = try cardinal(tokens[first].word)
   (numbers, after_angle, is_clear) = read_angle(tokens, first + 1)
   last = skip(tokens, after_angle, separators)
   proof if last < tokens.size {
@@ -97,7 +89,7 @@ pub fn read(tokens: [Token], first: Size) -> Direction? {
 
   opening = part(tokens[first], if from.is_pole() { :pole } else { :side })
 
-  if compass(word_at(tokens, last)) is some(toward) and not numbers.is_empty() {
+  if cardinal(word_at(tokens, last)) is some(toward) and not numbers.is_empty() {
     // A bearing may wrap, but in a list the next line is a course of its own, as in "East 50'".
     could_wrap = numbers[0].role == :degrees and not toward.is_pole()
 
@@ -158,15 +150,15 @@ fn verb_before(tokens: [Token], found: Direction) -> Int {
 fn broken_end(tokens: [Token], first: Size, after_angle: Size) -> Size? {
   second = skip(tokens, first + 1, ["-", "by"])
   word = word_at(tokens, second)
-  if compass(word) is some(point) and not (point.is_pole() and tokens[second].starts_line) {
+  if cardinal(word) is some(point) and not (point.is_pole() and tokens[second].starts_line) {
     return second + 1
   }
 
-  if compass(word) is none and lengths.names_a_side(word) { return second + 1 }
+  if cardinal(word) is none and is_compass_word(word) { return second + 1 }
   if follows_angle(tokens, first) or is_turned_from(tokens, first) { return first + 1 }
 
   // Such as "North fourty East" or "N ½ E".
-  if compass(word_at(tokens, second + 1)) is some(:east | :west)
+  if cardinal(word_at(tokens, second + 1)) is some(:east | :west)
       and garbled.is_spoiled_number(word) {
     return second + 2
   }
@@ -183,7 +175,7 @@ fn broken_end(tokens: [Token], first: Size, after_angle: Size) -> Size? {
 fn is_turned_from(tokens: [Token], at: Size) -> Bool {
   before = skip_back(tokens, at, ["due", "true", "magnetic"]) - 1
   word_at(tokens, before) == "of"
-    and lengths.names_a_side(word_at(tokens, before - 1))
+    and is_compass_word(word_at(tokens, before - 1))
     and not grammar.could_be_noun(tokens, at + 1)
 }
 
@@ -199,9 +191,9 @@ fn end_of_turn(tokens: [Token], first: Size) -> Size? {
 
     if distance.read(tokens, at) is not none { break }
     if marked_place(word, 0) == 0 { return at + 1 }
-    if lengths.names_a_side(word) {
+    if is_compass_word(word) {
       // A pole may begin the bearing itself, as in "North, N 2 E", and a new line the next course.
-      is_separate = compass(word) is some(point) and (point.is_pole() or tokens[at].starts_line)
+      is_separate = cardinal(word) is some(point) and (point.is_pole() or tokens[at].starts_line)
       return if is_separate or grammar.could_be_noun(tokens, at + 1) { none } else { at + 1 }
     }
   }
@@ -299,9 +291,9 @@ fn bearing_of(from: Compass, numbers: [Part], toward: Compass) -> Reading<Bearin
 
 // The bearing that a direction's parts give, once some of them have been reworded.
 pub fn bearing_in(parts: [Part]) -> Reading<Bearing> {
-  from = compass(parts.first()?.word else "") else return :refused(:broken_direction)
+  from = cardinal(parts.first()?.word else "") else return :refused(:broken_direction)
   if parts.size == 1 { return :good(Bearing.due(from)) }
-  toward = compass(parts[parts.size - 1].word) else return :refused(:broken_direction)
+  toward = cardinal(parts[parts.size - 1].word) else return :refused(:broken_direction)
   var numbers = List<Part>()
   if parts.first_where(it => it.role == :degrees) is some(number) { numbers.push(number) }
   if parts.first_where(it => it.role == :minutes) is some(number) { numbers.push(number) }

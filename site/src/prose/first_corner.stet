@@ -1,5 +1,6 @@
 // Finds the offset that places the first corner, as in "Beginning at a point North 100 feet and
 // East 50 feet from the SW corner". Its bearings would otherwise be taken for courses.
+import ./compass_words { is_compass_word }
 import ./curve_words { articles }
 import ./direction { Direction }
 import ./distance
@@ -72,7 +73,7 @@ fn way_from(words: [Token], lead: Direction) -> Way? {
       if lengths.is_width(words, found) or words[found.first - 1].word is "a" | "an" { continue }
 
       // A second distance is about something else, unless it's as in "and 50 feet east".
-      is_leg = word_at(words, found.first - 1) == "and" and lengths.names_a_side(word_at(words, at))
+      is_leg = word_at(words, found.first - 1) == "and" and is_compass_word(word_at(words, at))
       if measured is some(end) and not (is_leg and found.first == end + 1) { break }
       (measured, is_direct) = (at, skip(words, bearing, before_a_distance) == found.first)
     } else {
@@ -108,7 +109,7 @@ fn end_of_next_bearing(words: [Token], at: Size, measured: Size?) -> Size? {
 
   before = skip_back(words, at, ["due", "then"]) - 1
   is_joined = measured is not none and joiners.has(word_at(words, before))
-  if is_joined and lengths.names_a_side(words[at].word) { at + 1 } else { none }
+  if is_joined and is_compass_word(words[at].word) { at + 1 } else { none }
 }
 
 // As in "N 10 E along a line 25 feet from the wall, 120 feet".

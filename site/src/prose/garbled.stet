@@ -1,5 +1,6 @@
 // Finds a number that a scanner or a typist has broken into pieces, as in "1O5 feet" or "one
 // hundred twnety five feet". Its last piece would otherwise be read as the whole.
+import ./compass_words { cardinal }
 import ./direction
 import ./distance
 import ./number_words
@@ -42,7 +43,7 @@ pub fn is_spoiled_number(word: Str) -> Bool {
 
 fn is_expected(word: Str) -> Bool {
   before_a_number.has(word)
-    or direction.compass(word) is not none
+    or cardinal(word) is not none
     or direction.marked_place(word, 0) is not none
     or distance.unit(word) is not none
 }

@@ -1,8 +1,8 @@
 // The labels of a curve's figures, as in "a radius of 25 feet", "R=25'" and "a 25 foot radius".
+import ./compass_words { cardinal, is_compass_word }
 import ./curve_words
 import ./direction
 import ./distance
-import ./lengths
 import ./tokens { Token, skip, skip_back, word_at }
 
 pub type Label = radius | angle | arc | chord | tangent | radial
@@ -73,7 +73,7 @@ pub fn before(words: [Token], first: Size) -> Label? {
       at -= 2
     } else if label_at(words, at) is not none {
       break
-    } else if links.has(word) or (lengths.names_a_side(word) and direction.compass(word) is none) {
+    } else if links.has(word) or (is_compass_word(word) and cardinal(word) is none) {
       (at, is_close) = (at - 1, is_close and close_links.has(word))
     } else {
       break
@@ -104,7 +104,7 @@ pub fn after(words: [Token], next: Size) -> Label? {
   }
 
   value = skip(words, at + 1, close_links + ["angle"])
-  has_own = words.get(value) is some(it) and (it.is_number() or lengths.names_a_side(it.word))
+  has_own = words.get(value) is some(it) and (it.is_number() or is_compass_word(it.word))
   if describes_it or not has_own { label } else { none }
 }
 
@@ -121,7 +121,7 @@ const continuations: List<Str> = [
 pub fn goes_on(words: [Token], at: Size) -> Bool {
   word = word_at(words, at)
   continuations.has(word)
-    or lengths.names_a_side(word)
+    or is_compass_word(word)
     or (label_at(words, at) is not none and word_at(words, at + 1) != "/")  // "R/W" is no radius.
 }
 

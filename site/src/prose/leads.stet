@@ -1,5 +1,6 @@
 // Tells the directions that begin courses from those that are only mentioned, as in
 // "along the north line" or "from which an oak bears N 10 E, 12 feet".
+import ./compass_words { cardinal, is_compass_word }
 import ./curve_words
 import ./direction { Direction }
 import ./distance
@@ -137,18 +138,17 @@ fn names_direction(passage: [Token], at: Size) -> Bool {
   is_name = grammar.comes_before_a_name(word_at(passage, at - 1))
     and grammar.could_be_noun(passage, at + 1)
     and next != "direction"
-  lengths.names_a_side(passage[at].word) and next != "of" and not is_name
+  is_compass_word(passage[at].word) and next != "of" and not is_name
 }
 
 // A course that goes "northerly along Main Street East" doesn't go east.
 fn ends_name(passage: [Token], found: Direction) -> Bool {
   heading = word_at(passage, skip(passage, 0, [",", "running", "in", "a", "an"]))
   found.form == :lone
-    and lengths.names_a_side(heading)
+    and is_compass_word(heading)
     and word_before(passage, found.phrase) is not "," | ";" | ":" | "due"
     and not passage[found.phrase.first].starts_line
-    and direction.compass(heading.trim_suffix("erly"))
-      != direction.compass(passage[found.phrase.first].word)
+    and cardinal(heading.trim_suffix("erly")) != cardinal(passage[found.phrase.first].word)
 }
 
 fn opens_course(passage: [Token], found: Direction) -> Bool {

@@ -1,5 +1,6 @@
 // Tells a course's length from the other distances that its words give, as in "along Shore Road, 50
 // feet wide, 120 feet to a point 25 feet south of a pin".
+import ./compass_words { cardinal, is_compass_word }
 import ./direction { Direction }
 import ./distance
 import ./grammar
@@ -73,7 +74,7 @@ fn follows_its_length(passage: [Token], lead: Direction) -> Bool {
   unit = skip_back(passage, first, [",", "due"]) - 1
   if distance.unit(word_at(passage, unit)) is none { return false }
   item = start_of_item(passage, first)
-  item < unit and not passage[item..first].any(it => direction.compass(it.word) is not none)
+  item < unit and not passage[item..first].any(it => cardinal(it.word) is not none)
 }
 
 fn start_of_item(passage: [Token], at: Size) -> Size {
@@ -179,7 +180,7 @@ fn could_end_in_size(words: [Token], found: Phrase<Length>) -> Bool {
   found.parts.size > 2
     and words[found.next - 1].word is "inch" | "\"" | "foot" | "ft" | "'"
     and grammar.could_be_noun(words, found.next)
-    and not (next.starts_sentence or next.word == "due" or names_a_side(next.word))
+    and not (next.starts_sentence or next.word == "due" or is_compass_word(next.word))
 }
 
 // "1 200 feet" and "S20 feet" mustn't leave just the last digits. A letter such as that S may be a
@@ -264,7 +265,7 @@ pub fn is_offset(words: [Token], found: Phrase<Length>) -> Bool {
     }
 
     if word == "of" { return names_side }
-    if names_a_side(word) {
+    if is_compass_word(word) {
       names_side = true
     } else if word is not "distant" | "due" | "-" {
       return false
@@ -272,13 +273,6 @@ pub fn is_offset(words: [Token], found: Phrase<Length>) -> Bool {
 
     at += 1
   }
-}
-
-// Such as "W", "NW", "west", "westerly" or "southwesterly".
-pub fn names_a_side(word: Str) -> Bool {
-  plain = word.trim_suffix("erly")
-  last = plain.strip_prefix("north") else plain.trim_prefix("south")
-  direction.compass(plain) is not none or last is "east" | "west" | "ne" | "nw" | "se" | "sw"
 }
 
 // Whether what comes after these words is passed on the way. After a "to" it's where the course

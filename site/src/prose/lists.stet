@@ -1,4 +1,5 @@
 // What goes by the lines of a list, and not by its words.
+import ./compass_words { cardinal }
 import ./direction
 import ./distance
 import ./lengths
@@ -37,9 +38,8 @@ fn follows_line_number(text: Str, earlier: [Token], token: Token) -> Bool {
 // Until there's a list, a line such as "42. E. 120 feet" may only be a bearing that has wrapped.
 fn opens_list(earlier: [Token], token: Token) -> Bool {
   before = word_at(earlier, earlier.size - 2)
-  could_wrap =
-    direction.compass(before) is some(:north | :south) or direction.marked_place(before, 0) == 0
-  (direction.compass(token.word) is not none or token.word == "due")
+  could_wrap = cardinal(before) is some(:north | :south) or direction.marked_place(before, 0) == 0
+  (cardinal(token.word) is not none or token.word == "due")
     and (earlier[earlier.size - 1].word == "1" or not could_wrap)
 }
 

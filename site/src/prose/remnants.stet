@@ -1,5 +1,6 @@
 // Finds what's left over beside a distance when only a part of it could be read, as in "1 mile 200
 // feet" or "120 feet 6 in."
+import ./compass_words { cardinal }
 import ./direction
 import ./distance
 import ./garbled
@@ -81,7 +82,7 @@ pub fn come_after(words: [Token], next: Size) -> Bool {
   // Nor is the number of the next item in a list.
   begins_item = piece.starts_line
     or after == ")"
-    or (direction.compass(after) is not none and not words[unit].starts_line)
+    or (cardinal(after) is not none and not words[unit].starts_line)
   at == next and not begins_item
 }
 

@@ -1,6 +1,6 @@
 // Checks a distance in words against the figure after its unit, as in "one hundred twenty feet
 // (120')".
-import ./direction
+import ./compass_words { cardinal }
 import ./distance
 import ./garbled { is_in_words }
 import ./numerals
@@ -54,5 +54,5 @@ fn numbers_an_item(tokens: [Token], bracket: Size) -> Bool {
   (tokens[bracket].starts_line or is_after_stop)
     and tokens.get(bracket + 3) is some(first)
     and not first.starts_line
-    and (direction.compass(first.word) is not none or first.word is "due" | "thence")
+    and (cardinal(first.word) is not none or first.word is "due" | "thence")
 }

@@ -1,6 +1,6 @@
 // The slips that people make in copying a course, each as the rewording that would undo it. These
 // are only guesses, and corrections.stet decides which to offer.
-import ./direction
+import ./compass_words { cardinal }
 import ./distance
 import ./numerals
 import ./phrase { Part }
@@ -78,7 +78,7 @@ fn turnings(text: Str, parts: [Part]) -> List<Rewording> {
   var found = List<Rewording>(), flips = List<Edit>()
   for part in parts {
     if part.role is not :pole | :side { continue }
-    point = direction.compass(part.word) else continue
+    point = cardinal(part.word) else continue
     flip = Edit { span: part.span, words: spelled_like(part.span.of(text), point.opposite()) }
     found.push(Rewording {
       slip: if point.is_pole() { :north_for_south } else { :east_for_west },

@@ -1,10 +1,9 @@
 // Finds each thing that some words say about a curve.
+import ./compass_words
 import ./curve_words
 import ./direction { Direction }
-import ./distance
 import ./garbled
-import ./grammar
-import ./labels { Label }
+import ./labels
 import ./leads
 import ./lengths { before_a_distance }
 import ./phrase { Part, Problem, part }
@@ -97,27 +96,12 @@ fn has_lost_its_number(words: [Token], at: Size) -> Bool {
 // As in "concave easterly" and "concave to the south-east".
 fn concave_at(words: [Token], first: Size) -> Statement? {
   at = skip(words, first + 1, [",", "the", "to", "toward", "towards"])
-  (east, _) = try toward(word_at(words, at))
+  (east, _) = try compass_words.concavity(word_at(words, at))
   second = skip(words, at + 1, ["-", "and"])
-  is_half = east == 0 and toward(word_at(words, second)) is some((_, 0))
+  is_half = east == 0 and compass_words.concavity(word_at(words, second)) is some((_, 0))
   places: List<Size> = if is_half { [at, second] } else { [at] }
   next = places[places.size - 1] + 1
   Statement { kind: :concave, first, next, parts: places.map(i => part(words[i], :concave)) }
-}
-
-// How many steps east and north a word such as "southeasterly" points.
-pub fn toward(word: Str) -> (Int, Int)? {
-  match word.trim_suffix("ly").trim_suffix("ward").trim_suffix("er") {
-    "north" | "n" => (0, 1)
-    "northeast" | "ne" => (1, 1)
-    "east" | "e" => (1, 0)
-    "southeast" | "se" => (1, -1)
-    "south" | "s" => (0, -1)
-    "southwest" | "sw" => (-1, -1)
-    "west" | "w" => (-1, 0)
-    "northwest" | "nw" => (-1, 1)
-    else => none
-  }
 }
 
 fn angle_at(words: [Token], first: Size) -> Statement? {
