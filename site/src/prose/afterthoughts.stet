@@ -1,8 +1,9 @@
 // Finds a curve that a course is said to go along away from its bearing and its length, where most
 // words are about a corner, as in "N 45 E 35 feet to a pin, following a curve".
-import ./curve_words { articles, is_corner, is_parallel, is_side, mentions_curve, runs_beside }
-import ./grammar
+import ./curve_words { is_corner, is_parallel, is_side, mentions_curve, runs_beside }
+import ./grammar { before_a_known_name }
 import ./leads
+import ./lists
 import ./tokens { Token, skip, skip_back, word_at }
 
 // With no limit on how far to look, the time to read a course would grow as its size squared.
@@ -25,19 +26,15 @@ pub fn goes_on_to_curve(words: [Token]) -> Bool {
 // As in a list's "along a curve, N 45 E 35 feet", whose bearing is at `lead`.
 pub fn leads_along_curve(words: [Token], lead: Size) -> Bool {
   var first = lead
-  while first > lead - reach and not starts_item(words, first) { first -= 1 }
+  while first > lead - reach and not lists.could_start_item(words, first) { first -= 1 }
   item = words[first..lead]
 
   // With another bearing in it, the item is about that course.
   if not mentions_curve(item) or not leads.find(item, false).is_empty() { return false }
-  starts_item(words, first) and any at in 0..item.size {
+  lists.could_start_item(words, first) and any at in 0..item.size {
     (if at == 0 { starts_way(item, at) } else { turns_to_course(item, 0, at) })
       and names_curve(item, at)
   }
-}
-
-fn starts_item(words: [Token], at: Size) -> Bool {
-  words[at].starts_line or word_at(words, at - 1) is "" | ";" | ":"
 }
 
 fn follows(word: Str) -> Bool {
@@ -57,7 +54,7 @@ fn names_curve(words: [Token], first: Size) -> Bool {
   var end = first + 1
   while end < min(words.size, first + reach) and not ends_way(words, end) { end += 1 }
   is_beside_chord = is_parallel(words[first].word)
-    and word_at(words, skip(words, first + 1, articles + ["to", "with"])) == "chord"
+    and word_at(words, skip(words, first + 1, before_a_known_name + ["to", "with"])) == "chord"
   not is_beside_chord and curve_words.runs_along(words[first..end])
 }
 
@@ -74,7 +71,7 @@ fn ends_way(words: [Token], at: Size) -> Bool {
 fn is_called(words: [Token], at: Size) -> Bool {
   if words[at].word == "course" { return is_subject(words, at) }
   if words[at].word != "chord" { return false }
-  before = word_at(words, skip_back(words, at, articles + ["long"]) - 1)
+  before = word_at(words, skip_back(words, at, before_a_known_name + ["long"]) - 1)
   before is "being" | "is" | "as"
     or (before is "," | "" and word_at(words, at + 1) == "of" and word_at(words, at + 2) == "a")
 }
@@ -92,9 +89,9 @@ fn turns_to_course(words: [Token], corner: Size, at: Size) -> Bool {
   word = words[at].word
   is_with_curve = word == "with"
     and word_at(words, at - 1) == ","
-    and word_at(words, skip(words, at + 1, articles)) is "curve" | "curvature"
+    and word_at(words, skip(words, at + 1, before_a_known_name)) is "curve" | "curvature"
   if is_with_curve { return true }
-  if not follows(word) or articles.has(word_at(words, at - 1)) { return false }
+  if not follows(word) or before_a_known_name.has(word_at(words, at - 1)) { return false }
 
   since = max(corner, at - reach)
   var first = at
@@ -150,7 +147,7 @@ fn gives_figure(words: [Token], first: Size) -> Bool {
 
 // As in "said pin lying" and "which is", but not "by the road" or "in a northerly direction".
 fn has_subject(words: [Token]) -> Bool {
-  words.any(it => articles.has(it.word) or about_a_place.has(it.word))
+  words.any(it => before_a_known_name.has(it.word) or about_a_place.has(it.word))
     and word_at(words, 0) is not "by" | "with"
     and not words.any(it => it.word == "direction")
 }

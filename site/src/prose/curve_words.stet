@@ -1,13 +1,11 @@
 // The words that tell a course along a curve from one that only mentions a curve.
 import ./compass_words { is_compass_word }
-import ./grammar
+import ./grammar { before_a_known_name }
 import ./labels
 import ./tokens { Token, skip, skip_back, word_at }
 
 // With no limit on how far back to look, the time to read a course would grow as its size squared.
 const reach = 200
-
-pub const articles: List<Str> = ["a", "an", "aforesaid", "last", "said", "that", "the", "this"]
 
 pub fn mentions_curve(words: [Token]) -> Bool {
   words.any(
@@ -75,7 +73,7 @@ pub fn is_parallel(word: Str) -> Bool {
 fn start_of_name(words: [Token], noun: Size) -> Size {
   for at in reverse max(noun - 7, 0)..noun {
     word = words[at].word
-    if articles.has(word) { return skip_back(words, at, articles) }
+    if before_a_known_name.has(word) { return skip_back(words, at, before_a_known_name) }
     if grammar.tells_the_way(word) or goes_along(word) or word is "," | ";" | "and" | "of" { break }
   }
 

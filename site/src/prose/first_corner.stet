@@ -1,9 +1,10 @@
 // Finds the offset that places the first corner, as in "Beginning at a point North 100 feet and
 // East 50 feet from the SW corner". Its bearings would otherwise be taken for courses.
 import ./compass_words { is_compass_word }
-import ./curve_words { articles }
+import ./curve_words
 import ./direction { Direction }
 import ./distance
+import ./grammar { before_a_known_name }
 import ./leads
 import ./lengths { before_a_distance }
 import ./tokens { Token, could_be_abbreviation, skip, skip_back, word_at }
@@ -134,7 +135,7 @@ fn place_after(words: [Token], from: Size) -> [Token] {
 
 // As in "from said pin" after "Beginning at a pin", and "from the gate to a post".
 fn is_own_end(place: [Token], opening: [Token]) -> Bool {
-  name = word_at(place, skip(place, 0, articles))
+  name = word_at(place, skip(place, 0, before_a_known_name))
   is_named = word_at(place, 0) is "said" | "that" | "this"
     and opening[..min(opening.size, 6)].any(it => it.word == name)
   is_named or any at in 0..min(place.size, 6) {

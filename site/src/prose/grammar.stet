@@ -14,7 +14,19 @@ pub fn comes_before_a_name(word: Str) -> Bool {
   tells_the_way(word) or word is "the" | "of" | "said" or is_possessive(word)
 }
 
-pub fn is_possessive(word: Str) -> Bool { word.ends_with("'s") or word.ends_with("\u{2019}s") }
+// Any name may begin with one of these. Which other words count depends on what it names.
+const articles: List<Str> = ["a", "an", "said", "the"]
+
+// A curve or a place may have been named before, as in "the last described curve" and "that pin".
+pub const before_a_known_name: List<Str> = articles + ["aforesaid", "last", "that", "this"]
+
+// A witness tree is new, as in "another oak" and "Smith's well". So in "and this wall East 70 feet"
+// the boundary goes on.
+pub fn begins_new_name(word: Str) -> Bool {
+  articles.has(word) or word == "another" or is_possessive(word)
+}
+
+fn is_possessive(word: Str) -> Bool { word.ends_with("'s") or word.ends_with("\u{2019}s") }
 
 // Whether the word at `at` could be what the one before it describes, as in "West Bay".
 pub fn could_be_noun(tokens: [Token], at: Size) -> Bool {

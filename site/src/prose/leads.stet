@@ -7,6 +7,7 @@ import ./distance
 import ./grammar
 import ./labels
 import ./lengths { Distance, before_a_distance }
+import ./lists
 import ./numerals
 import ./phrase { Phrase }
 import ./tokens { Token, skip, word_at }
@@ -83,7 +84,7 @@ pub fn end_of_curve(passage: [Token]) -> Size {
 
 // A course goes on until it has its distance, or until the next item of a list.
 fn is_same_course(passage: [Token], earlier: Direction, later: Direction) -> Bool {
-  not starts_item(passage, later)
+  not lists.starts_item(passage, later.phrase.first)
     and later.phrase.first - earlier.phrase.next <= reach
     and not lengths.distances(passage, earlier.phrase.next, later.phrase.first)
       .any(it => it.could_be_length())
@@ -92,13 +93,9 @@ fn is_same_course(passage: [Token], earlier: Direction, later: Direction) -> Boo
 // As in "N 42 E, 50 feet to a pin, and continuing N 42 E for a total distance of 120 feet".
 fn is_repeated(passage: [Token], earlier: Direction, later: Direction) -> Bool {
   later.phrase.reading == earlier.phrase.reading
-    and not starts_item(passage, later)
+    and not lists.starts_item(passage, later.phrase.first)
     and (is_same_course(passage, earlier, later)
       or own_distances(passage, later).any(it => it.sense == :total))
-}
-
-fn starts_item(passage: [Token], found: Direction) -> Bool {
-  word_before(passage, found.phrase) == ";" or passage[found.phrase.first].starts_line
 }
 
 // As in "to a pin N 10 E, 12 feet from an oak", where the course's words begin at `start`.
@@ -184,7 +181,7 @@ fn stands_alone(passage: [Token], found: Direction) -> Bool {
   if is_location { return false }
   is_half_typed =
     found.form == :broken and numerals.starts_at(word_at(passage, found.phrase.first + 1), 0)
-  found.form == :angled or (is_half_typed and starts_item(passage, found))
+  found.form == :angled or (is_half_typed and lists.starts_item(passage, found.phrase.first))
 }
 
 // Such as a line that reads "North along the wall, 30 feet".
@@ -193,7 +190,7 @@ fn is_item_with_way(passage: [Token], found: Direction, opens_list: Bool) -> Boo
   could_wrap = opens_list
     and word_before(passage, found.phrase) is not "" | ";" | ":"
     and not passage[found.phrase.first].starts_sentence
-  starts_item(passage, found)
+  lists.starts_item(passage, found.phrase.first)
     and not could_wrap
     and not direction.is_only_mentioned(passage, found)
     and grammar.tells_the_way(word_at(passage, skip(passage, found.phrase.next, [","])))
@@ -202,7 +199,8 @@ fn is_item_with_way(passage: [Token], found: Direction, opens_list: Bool) -> Boo
 
 // An item of a list can come to its length by way of a width, an offset or a point passed.
 fn is_item_with_asides(passage: [Token], found: Direction) -> Bool {
-  if not starts_item(passage, found) and word_before(passage, found.phrase) is not ":" | "running" {
+  if not lists.starts_item(passage, found.phrase.first)
+      and word_before(passage, found.phrase) is not ":" | "running" {
     return false
   }
 

@@ -5,6 +5,7 @@ import ./direction { Direction }
 import ./distance
 import ./grammar
 import ./labels
+import ./lists
 import ./phrase { Phrase, Reading }
 import ./remnants
 import ./tokens { Token, could_be_abbreviation, skip, skip_back, word_at }
@@ -60,7 +61,7 @@ pub fn distances_around(
     if remnants.come_after(passage, it.phrase.next) {
       it.phrase.reading = :refused(:unclear_number)
     } else if follows_its_length(passage, lead)
-        and start_of_item(passage, it.phrase.first) > lead.phrase.first {
+        and lists.start_of_item(passage, it.phrase.first) > lead.phrase.first {
       it.phrase.reading = :refused(:length_first)
     }
   }
@@ -73,12 +74,8 @@ fn follows_its_length(passage: [Token], lead: Direction) -> Bool {
   first = lead.phrase.first
   unit = skip_back(passage, first, [",", "due"]) - 1
   if distance.unit(word_at(passage, unit)) is none { return false }
-  item = start_of_item(passage, first)
+  item = lists.start_of_item(passage, first)
   item < unit and not passage[item..first].any(it => cardinal(it.word) is not none)
-}
-
-fn start_of_item(passage: [Token], at: Size) -> Size {
-  passage[..=at].find_last_where(it => it.starts_line or it.word == ";") else 0
 }
 
 // A part of the way mustn't stand in for a total that comes after it, and can't be read.

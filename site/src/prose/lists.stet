@@ -1,9 +1,26 @@
-// What goes by the lines of a list, and not by its words.
+// What goes by the items and the lines of a list, and not by its words.
 import ./compass_words { cardinal }
 import ./direction
 import ./distance
 import ./lengths
 import ./tokens { Span, Token, skip, word_at }
+
+// An item starts a line, or follows a semicolon. Only then is a direction sure to be the next
+// course's, since the one in "North along the wall: N 2 E 120 feet" is the same course's.
+pub fn starts_item(words: [Token], at: Size) -> Bool {
+  words[at].starts_line or word_at(words, at - 1) == ";"
+}
+
+// A list's first item may also open the words or follow a colon, as in "as follows: along a curve".
+pub fn could_start_item(words: [Token], at: Size) -> Bool {
+  words[at].starts_line or word_at(words, at - 1) is "" | ";" | ":"
+}
+
+// Where the item that has the word at `at` starts. This takes in its semicolon, so even the "feet"
+// of "30; feet North" has a word before it there.
+pub fn start_of_item(words: [Token], at: Size) -> Size {
+  words[..=at].find_last_where(it => it.starts_line or it.word == ";") else 0
+}
 
 // Keeps the period of a line's number, as a bracket, so that "1." reads as "1)" does.
 pub fn with_numbers_closed(text: Str, take tokens: List<Token>) -> List<Token> {

@@ -5,7 +5,7 @@ import ./curve_words
 import ./direction
 import ./distance
 import ./garbled
-import ./grammar
+import ./grammar { begins_new_name }
 import ./labels
 import ./leads
 import ./tokens { Span, Token, skip_back, word_at }
@@ -148,7 +148,7 @@ fn is_thing(words: [Token], is_witness: Bool) -> Bool {
     first.is_number() and words.size > 1 and distance.unit(words[1].word) is none | some(:inch)
   is_witness
     or is_count_or_size
-    or is_article(first.word)
+    or begins_new_name(first.word)
     or (markers.has(last.word) and not says_how(first.word))
 }
 
@@ -158,16 +158,12 @@ fn last_joiner(words: [Token]) -> Size? {
   for at, token in words {
     next = word_at(words, at + 1)
     is_inside = last is some(joiner)
-      and is_article(word_at(words, joiner + 1))
-      and not (is_article(next) or says_how(next))
+      and begins_new_name(word_at(words, joiner + 1))
+      and not (begins_new_name(next) or says_how(next))
     if token.word is "by" | "and" or (token.word == "," and not is_inside) { last = at }
   }
 
   last
-}
-
-fn is_article(word: Str) -> Bool {
-  word is "a" | "an" | "another" | "the" | "said" or grammar.is_possessive(word)
 }
 
 fn says_how(word: Str) -> Bool { grammar.tells_the_way(word) or word.ends_with("ing") }
