@@ -64,12 +64,3 @@ fn start_of_name(words: [Token], at: Size) -> Size? {
 fn is_of_another(words: [Token], at: Size) -> Bool {
   word_at(words, at + 1) == "of" and word_at(words, at + 2) is "a" | "an"
 }
-
-// Whether "Beginning at" or "Commencing at" stands at `at`, and isn't the end of a name such as
-// "the point of beginning at a pin".
-pub fn is_opening(words: [Token], at: Size) -> Bool {
-  words[at].word is "beginning" | "commencing"
-    and word_at(words, at + 1) == "at"
-    and (words[at].starts_sentence
-      or word_at(words, at - 1) is not "of" | "the" | "said" | "true" | "to")
-}

@@ -11,6 +11,7 @@ import ./leads
 import ./lengths
 import ./lists
 import ./number_words
+import ./openings
 import ./phrase { Part, Phrase, Problem, Reading }
 import ./restated
 import ./tokens { Span, Token, tokenize, without_asides }
@@ -257,7 +258,7 @@ fn start_of_second_parcel(tokens: [Token], calls: [Call]) -> Size? {
   for call in calls[(if calls[..2].any(it => it.curve is not none) { 1 } else { 2 })..] {
     arrival = arrival_of(tokens, call) else continue
     for at in arrival..tokens.size {
-      if not beginning.is_opening(tokens, at) { continue }
+      if not openings.opens_parcel(tokens, at) { continue }
       return if has_course_after(tokens, calls, at) { at } else { none }
     }
 
@@ -272,7 +273,9 @@ fn arrival_of(tokens: [Token], call: Call) -> Size? {
   if not call.reaches_beginning() { return none }
   (first, words) = (position_of(tokens, call.clause.start), words_of(tokens, call))
   for at in 0..words.size {
-    if not beginning.is_opening(words, at) and beginning.is_arrival(words, at) { return first + at }
+    if not openings.opens_parcel(words, at) and beginning.is_arrival(words, at) {
+      return first + at
+    }
   }
 
   none
@@ -322,9 +325,8 @@ fn count_ties(tokens: [Token], calls: [Call]) -> Size {
   }
 
   arrival = calls.find_where(call => call.destination is :beginning | :true_beginning) else return 0
-  commences = tokens.any(
-    token => token.span.start < calls[0].phrase.start and token.word.starts_with("commenc")
-  )
+  commences =
+    tokens.any(token => token.span.start < calls[0].phrase.start and openings.opens_ties(token))
   if commences and is_followed(tokens, calls, arrival) { arrival + 1 } else { 0 }
 }
 

@@ -7,6 +7,7 @@ import ./distance
 import ./grammar { before_a_known_name }
 import ./leads
 import ./lengths { before_a_distance }
+import ./openings
 import ./tokens { Token, could_be_abbreviation, skip, skip_back, word_at }
 import ./witnesses
 
@@ -15,7 +16,7 @@ const after_a_distance: List<Str> = [",", "distant", "less", "more", "or", "±"]
 
 pub fn without_offset(take tokens: List<Token>) -> List<Token> {
   words = tokens[..(tokens.find_where(it => it.word == "thence") else tokens.size)]
-  opening = words.find_where(opens) else return tokens
+  opening = words.find_where(openings.opens_offset) else return tokens
   if not (any at in opening..words.size { ends_way(words, at) }) { return tokens }
   has_thence = words.size < tokens.size
 
@@ -35,11 +36,6 @@ pub fn without_offset(take tokens: List<Token>) -> List<Token> {
 
   if start is some(first) { tokens.remove_range(first, end) }
   tokens
-}
-
-fn opens(token: Token) -> Bool {
-  token.word is "begin" | "beginning" | "commence" | "commencing" | "start" | "starting"
-    or (token.word == "from" and token.starts_line)
 }
 
 // As in "and running", but not "on a wall running east".

@@ -3,6 +3,7 @@ import ./compass_words { cardinal }
 import ./direction
 import ./distance
 import ./lengths
+import ./openings
 import ./tokens { Span, Token, skip, word_at }
 
 // An item starts a line, or follows a semicolon. Only then is a direction sure to be the next
@@ -73,7 +74,11 @@ pub fn stray_line(text: Str, words: [Token], course: Size) -> (Size, Size)? {
   var sentence = words[..end].find_last_where(it => it.starts_sentence) else 0
   is_numbered = words[first].is_number() and (text.get(words[first].span.end) is some('.' | ')'))
   if is_numbered { sentence = max(sentence, first) }
-  if any at in sentence..course { opens_description(words, at) } { none } else { (first, end) }
+  if any at in sentence..course { openings.opens_sentence(words, at) } {
+    none
+  } else {
+    (first, end)
+  }
 }
 
 // This goes by the text, since a line that begins with a bracket has no token that starts it.
@@ -95,12 +100,4 @@ fn ends_in_distance(line: [Token]) -> Bool {
     or line.any(it => it.word is "bears" | "lies")
   skip(line, last.phrase.next, [",", ";", ":"]) == line.size
     and (all.any(it => it.could_be_length()) or not is_of_something_else)
-}
-
-// A title may come first, as in "Parcel 1: Beginning at".
-fn opens_description(words: [Token], at: Size) -> Bool {
-  words[at].word is "beginning" | "commencing" | "starting"
-    and (words[at].starts_sentence
-      or words[at].starts_line
-      or word_at(words, at - 1) is "" | ":" | ")" | "-")
 }

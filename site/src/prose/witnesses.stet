@@ -8,6 +8,7 @@ import ./garbled
 import ./grammar { begins_new_name }
 import ./labels
 import ./leads
+import ./openings
 import ./tokens { Span, Token, skip_back, word_at }
 
 // These are known for things even with no "a" or "the" before them.
@@ -67,7 +68,7 @@ fn things(tokens: [Token]) -> List<Thing> {
     if at < next { continue }
     if token.word == "thence" { (is_list, awaits_direction) = (false, true) }
     if token.word == "witnessed" { since = at }
-    if since is not none and (goes_on(token.word) or beginning.is_opening(tokens, at)) {
+    if since is not none and (goes_on(token.word) or openings.opens_parcel(tokens, at)) {
       since = none
     }
 
