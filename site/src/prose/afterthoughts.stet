@@ -1,9 +1,10 @@
 // Finds a curve that a course is said to go along away from its bearing and its length, where most
 // words are about a corner, as in "N 45 E 35 feet to a pin, following a curve".
-import ./curve_words { is_corner, is_parallel, is_side, mentions_curve, runs_beside }
+import ./curve_words { is_corner, is_parallel, mentions_curve, runs_beside }
 import ./grammar { before_a_known_name }
 import ./leads
 import ./lists
+import ./sides
 import ./tokens { Token, skip, skip_back, word_at }
 
 // With no limit on how far to look, the time to read a course would grow as its size squared.
@@ -60,7 +61,7 @@ fn names_curve(words: [Token], first: Size) -> Bool {
 
 fn ends_way(words: [Token], at: Size) -> Bool {
   match words[at].word {
-    "to" => not runs_beside(words, at) and not is_side(words, at + 2)
+    "to" => not runs_beside(words, at) and not sides.is_side(words, at + 2)
     "," => word_at(words, at + 1) is "at" | "being" | "said" | "the" | "this" | "which"
       and word_at(words, at - 1) != "from"
     else => words[at].word == ";"
@@ -141,7 +142,7 @@ fn leaves_corner(words: [Token], first: Size, at: Size) -> Bool {
 
 fn gives_figure(words: [Token], first: Size) -> Bool {
   any at in first..min(words.size, first + reach) {
-    words[at].word is "radius" | "r" | "concave" or is_side(words, at)
+    words[at].word is "radius" | "r" | "concave" or sides.is_side(words, at)
   }
 }
 

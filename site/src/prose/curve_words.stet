@@ -1,18 +1,24 @@
 // The words that tell a course along a curve from one that only mentions a curve.
 import ./compass_words { is_compass_word }
 import ./grammar { before_a_known_name }
-import ./labels
+import ./sides
 import ./tokens { Token, skip, skip_back, word_at }
 
 // With no limit on how far back to look, the time to read a course would grow as its size squared.
-const reach = 200
+pub const reach = 200
 
-pub fn mentions_curve(words: [Token]) -> Bool {
-  words.any(
-    token => token.word is "curve" | "curves" | "curved" | "curving" | "curvature" | "curvatures"
-      | "arc" | "chord" | "radius"
-  )
+// What a curve itself is called.
+pub fn is_name(word: Str) -> Bool { word is "curve" | "curvature" | "arc" }
+
+// At a corner, a radius shows that there's a curve ahead too, as in "to a pin, radius 25 feet".
+pub fn shows_curve_ahead(word: Str) -> Bool { is_name(word) or word == "radius" }
+
+// The rest of these show none, as in "to a curving wall", but a course may go along them.
+pub fn is_mention(word: Str) -> Bool {
+  shows_curve_ahead(word) or word is "curves" | "curved" | "curving" | "curvatures" | "chord"
 }
+
+pub fn mentions_curve(words: [Token]) -> Bool { words.any(token => is_mention(token.word)) }
 
 // A curve is the course's own, unless it's worded as one that the course leaves or comes to.
 pub fn runs_along(words: [Token]) -> Bool {
@@ -28,8 +34,6 @@ pub fn runs_along(words: [Token]) -> Bool {
     }
   }
 }
-
-fn is_curve(word: Str) -> Bool { word is "curve" | "curvature" | "arc" }
 
 // As in "a point of reverse curvature", whose last word is at `at`.
 fn names_a_point(words: [Token], at: Size) -> Bool {
@@ -113,7 +117,7 @@ pub fn is_of_another_curve(words: [Token], at: Size) -> Bool {
   last = if word_at(words, ahead) == "curve" { ahead } else { at - 1 }
   for i in reverse max(at - reach, 0)..last + 1 {
     if goes_along(words[i].word) or words[i].word is "on" | ";" { break }
-    if is_curve(words[i].word)
+    if is_name(words[i].word)
         and (is_only_mentioned(words, i) or follows_corner(words, i, across_commas: true)) {
       return true
     }
@@ -154,8 +158,8 @@ pub fn start_of_next_curve(words: [Token]) -> Size {
 fn is_described(words: [Token], curve: Size) -> Bool {
   next = skip(words, curve + 1, [",", "being", "curve", "is", "said", "that", "the", "which"])
   word_at(words, next) is "concave" | "has" | "having" | "of" | "radius" | "r" | "whose" | "with"
-    or is_side(words, next)
-    or is_side(words, next + 2)
+    or sides.is_side(words, next)
+    or sides.is_side(words, next + 2)
     or words[start_of_name(words, curve)..curve].any(it => it.word == "radius")
 }
 
@@ -166,7 +170,7 @@ pub fn is_corner(words: [Token], at: Size) -> Bool {
     and not runs_beside(words, at)
     and word_at(words, at - 1) is not "angle" | "angles" | "bearing" | "concave" | "equal"
       | "perpendicular"
-    and not is_side(words, at + 2)
+    and not sides.is_side(words, at + 2)
     and not is_general_direction(words, at + 2)
 }
 
@@ -175,64 +179,4 @@ fn is_general_direction(words: [Token], at: Size) -> Bool {
   is_compass_word(word_at(words, at))
     and words[at - 1].word == "the"
     and not grammar.could_be_noun(words, at + 1)
-}
-
-// As in "to the left" and "curving right", but not "to the right of way" or "to the left bank".
-pub fn is_side(words: [Token], at: Size) -> Bool {
-  if word_at(words, at) is not "left" | "right" { return false }
-  after = skip(words, at + 1, ["-", "hand"])
-  if is_curve(word_at(words, after)) { return true }
-
-  before = word_at(words, at - 1)
-  is_turn = is_curve(before)
-    or before is "curves" | "curving"
-    or (before == "the" and word_at(words, at - 2) == "to" and word_at(words, at - 3) != "convex")
-  is_turn and not names_place(words, after)
-}
-
-// Whether the words from `first` finish a name, as in "left margin" or "left descending bank", and
-// don't go on with the curve, as in "left containing a central angle".
-fn names_place(words: [Token], first: Size) -> Bool {
-  var at = first
-  while at < words.size and could_qualify(words, at) { at += 1 }
-  word = word_at(words, at)
-  if word == "of" { return not leads_to_radius(words, at) }
-  if word is "" | "," | ";" or words[at].starts_sentence {
-    return at > first and words[at - 1].word.ends_with("ing")
-  }
-
-  grammar.is_noun_like(word) and not labels.goes_on(words, at)
-}
-
-fn could_qualify(words: [Token], at: Size) -> Bool {
-  word = words[at].word
-  has_ending = word.size > 5 and ["ing", "ed", "ly"].any(it => word.ends_with(it))
-  is_compass_word(word)
-    or (has_ending and grammar.is_noun_like(word) and not labels.goes_on(words, at))
-}
-
-// As in "of radius 25 feet" and "of 25 foot radius", but not "of the gate, radius 25 feet".
-fn leads_to_radius(words: [Token], of: Size) -> Bool {
-  at = skip(words, of + 1, ["a", "the", "which"])
-  words.get(at) is some(next)
-    and (next.is_number() or next.word == "radius")
-    and words[at..min(of + 6, words.size)].any(it => it.word == "radius")
-}
-
-// A side is a curve's unless it's among the words that name a corner, with no curve before it
-// there, as in "to a gate on the lane to the left".
-pub fn gives_side(words: [Token], at: Size) -> Bool {
-  if not is_side(words, at) { return false }
-  if word_at(words, at - 2) != "to"
-      or is_curve(word_at(words, skip(words, at + 1, ["-", "hand"]))) {
-    return true
-  }
-
-  for i in reverse max(at - reach, 0)..at {
-    if is_corner(words, i) { return false }
-    is_curve_named = mentions_curve(words[i..=i]) or words[i].word is "p.c" | "pc"
-    if is_curve_named or words[i].word is "," | ";" | "and" or words[i].starts_sentence { break }
-  }
-
-  true
 }

@@ -28,7 +28,7 @@ pub fn given_ahead(written: [Token], is_curve: Bool) -> List<Given> {
   corner = curve_words.corner(words)
   next_curve = if is_curve {
     curve_words.start_of_next_curve(words)
-  } else if words[corner..].any(it => it.word is "arc" | "curvature" | "curve" | "radius") {
+  } else if words[corner..].any(it => curve_words.shows_curve_ahead(it.word)) {
     corner
   } else {
     words.size

@@ -355,7 +355,7 @@ fn curve_call(passage: [Token]) -> Call {
 
   words = passage[1..]
   given = curves.given_in(words)
-  named = words.find_where(it => mentions_curve([it])) else 0
+  named = words.find_where(it => curve_words.is_mention(it.word)) else 0
   var phrase = span_of(words[..=named])
   for it in given { phrase = phrase.join(it.span) }
   Call {

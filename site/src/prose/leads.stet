@@ -70,7 +70,7 @@ pub fn find(passage: [Token], follows_thence: Bool) -> List<Direction> {
 pub fn end_of_curve(passage: [Token]) -> Size {
   claim result <= passage.size
 
-  named = passage.find_where(it => curve_words.mentions_curve([it])) else passage.size
+  named = passage.find_where(it => curve_words.is_mention(it.word)) else passage.size
   for at in named + 1..passage.size {
     if passage[at - 1].word == ";"
         and direction.read(passage, at) is some(found)

@@ -1,6 +1,5 @@
 // Finds each thing that some words say about a curve.
 import ./compass_words
-import ./curve_words
 import ./direction { Direction }
 import ./garbled
 import ./labels
@@ -8,6 +7,7 @@ import ./leads
 import ./lengths { before_a_distance }
 import ./phrase { Part, Problem, part }
 import ./remnants
+import ./sides
 import ./tokens { Token, skip, skip_back, word_at }
 
 // A distance with no label is `plain` or a `total`, or comes `after_chord_bearing`. An `aside` is a
@@ -62,7 +62,7 @@ fn statement_at(words: [Token], first: Size, last: Statement) -> Statement? {
     return angle_at(words, first) else distance_at(words, first, last)
   }
 
-  if curve_words.gives_side(words, first) {
+  if sides.gives_side(words, first) {
     return Statement { kind: :side, first, next: first + 1, parts: [part(words[first], :turn)] }
   }
 
