@@ -1,7 +1,8 @@
 // Finds a curve that a course is said to go along away from its bearing and its length, where most
 // words are about a corner, as in "N 45 E 35 feet to a pin, following a curve".
-import ./curve_words { is_corner, is_parallel, mentions_curve, runs_beside }
-import ./grammar { before_a_known_name }
+import ./corners
+import ./curve_words { mentions_curve }
+import ./grammar { before_a_known_name, goes_along, is_parallel, runs_beside }
 import ./leads
 import ./lists
 import ./sides
@@ -17,7 +18,7 @@ pub fn goes_on_to_curve(words: [Token]) -> Bool {
   claim if result { mentions_curve(words) }
 
   if not mentions_curve(words) { return false }
-  corner = curve_words.corner(words)
+  corner = corners.start(words)
   any at in 0..words.size {
     (if at < corner { starts_way(words, at) } else { turns_to_course(words, corner, at) })
       and names_curve(words, at)
@@ -39,7 +40,7 @@ pub fn leads_along_curve(words: [Token], lead: Size) -> Bool {
 }
 
 fn follows(word: Str) -> Bool {
-  curve_words.goes_along(word) or is_parallel(word) or word is "follows" | "alongside"
+  goes_along(word) or is_parallel(word) or word is "follows" | "alongside"
 }
 
 // Until a corner is named, these can only be about the course.
@@ -101,7 +102,7 @@ fn turns_to_course(words: [Token], corner: Size, at: Size) -> Bool {
 
   // In "to a curve, concentric with", it's that curve which is concentric.
   if is_parallel(word) and names_line(words[since..at]) { return false }
-  if is_corner(words, first) { return leaves_corner(words, first, at) }
+  if corners.begins_at(words, first) { return leaves_corner(words, first, at) }
 
   // After a semicolon or a period, it's a curve of its own that has no "thence".
   word_at(words, first - 1) is "" | "," | "and" | "then" and not has_subject(words[first..at])
@@ -122,7 +123,7 @@ fn names_line(words: [Token]) -> Bool {
 }
 
 fn starts_clause(words: [Token], at: Size) -> Bool {
-  is_corner(words, at)
+  corners.begins_at(words, at)
     or words[at].starts_sentence
     or word_at(words, at - 1) is "," | ";" | "and" | "then"
 }

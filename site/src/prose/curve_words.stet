@@ -1,6 +1,6 @@
 // The words that tell a course along a curve from one that only mentions a curve.
-import ./compass_words { is_compass_word }
-import ./grammar { before_a_known_name }
+import ./corners
+import ./grammar { before_a_known_name, goes_along, runs_beside }
 import ./sides
 import ./tokens { Token, skip, skip_back, word_at }
 
@@ -48,29 +48,9 @@ fn is_only_mentioned(words: [Token], at: Size) -> Bool {
     "to" | "from" if not runs_beside(words, before) => true
     "leaving" | "departing" | "off" | "beyond" => true
     "with" if word_at(words, before - 1) == "tangent" => true
-    "of" if is_line(words, before - 1) or word_at(words, before - 1) == "end" => true
-    else => follows_corner(words, at, across_commas: false)
+    "of" if is_straight_line(words, before - 1) or word_at(words, before - 1) == "end" => true
+    else => corners.is_about_corner(words, at, across_commas: false)
   }
-}
-
-// Whether the word at `at` is the "to" of "parallel to" or "next to", or the "from" of "concentric
-// with and 25 feet from".
-pub fn runs_beside(words: [Token], at: Int) -> Bool {
-  before = word_at(words, at - 1)
-  match word_at(words, at) {
-    "to" => is_parallel(before) or before is "adjacent" | "conforming" | "contiguous" | "next"
-    "from" => {
-      near = words[max(at - 16, 0)..at]
-      last = near.find_last_where(it => is_parallel(it.word) or it.word == "from") else return false
-      is_parallel(near[last].word)
-        and word_at(near, skip(near, last + 1, [",", "to", "with"])) == "and"
-    }
-    else => false
-  }
-}
-
-pub fn is_parallel(word: Str) -> Bool {
-  word.starts_with("parallel") or word.starts_with("concentric")
 }
 
 // Where a name such as "the last described curve" or "said 25 foot radius curve" starts.
@@ -84,30 +64,10 @@ fn start_of_name(words: [Token], noun: Size) -> Size {
   noun
 }
 
-fn is_line(words: [Token], at: Int) -> Bool {
+// Whether the word at `at` ends a name such as "tangent" or "radial line", which is straight.
+pub fn is_straight_line(words: [Token], at: Int) -> Bool {
   word_at(words, if word_at(words, at) == "line" { at - 1 } else { at }) is "tangent" | "radial"
     | "radius"
-}
-
-// Whether the words from a "to" up to `at` are all about where the course ends.
-fn follows_corner(words: [Token], at: Size, across_commas: Bool) -> Bool {
-  for i in reverse max(at - reach, 0)..at {
-    if is_corner(words, i) { return true }
-    word = words[i].word
-    starts_anew = words[i].starts_line or word_at(words, i - 1) is "and" | "then"
-    if goes_along(word)
-        or word == ";"
-        or (word == "," and not across_commas)
-        or (word is "on" | "with" | "by" and starts_anew) {
-      break
-    }
-  }
-
-  false
-}
-
-pub fn goes_along(word: Str) -> Bool {
-  word is "along" | "around" | "follow" | "following" | "curving"
 }
 
 // Whether the word at `at` is about a curve that the course only leaves or comes to.
@@ -118,7 +78,8 @@ pub fn is_of_another_curve(words: [Token], at: Size) -> Bool {
   for i in reverse max(at - reach, 0)..last + 1 {
     if goes_along(words[i].word) or words[i].word is "on" | ";" { break }
     if is_name(words[i].word)
-        and (is_only_mentioned(words, i) or follows_corner(words, i, across_commas: true)) {
+        and (is_only_mentioned(words, i)
+          or corners.is_about_corner(words, i, across_commas: true)) {
       return true
     }
 
@@ -128,20 +89,11 @@ pub fn is_of_another_curve(words: [Token], at: Size) -> Bool {
   false
 }
 
-// Where the words about a course's end begin.
-pub fn corner(words: [Token]) -> Size {
-  for at in 0..words.size {
-    if is_corner(words, at) { return at }
-  }
-
-  words.size
-}
-
 // Where a curve's words begin to describe another that it ends at, as in "to the beginning of a
 // reverse curve having". After a bare "point of reverse curve", they're still about its own.
 pub fn start_of_next_curve(words: [Token]) -> Size {
   var article: Size? = none
-  for at in corner(words)..words.size {
+  for at in corners.start(words)..words.size {
     word = words[at].word
     if word is "a" | "an" | "another" | "reverse" | "compound" {
       article = at
@@ -161,22 +113,4 @@ fn is_described(words: [Token], curve: Size) -> Bool {
     or sides.is_side(words, next)
     or sides.is_side(words, next + 2)
     or words[start_of_name(words, curve)..curve].any(it => it.word == "radius")
-}
-
-// Whether the word at `at` is the "to" that says where a course ends.
-pub fn is_corner(words: [Token], at: Size) -> Bool {
-  words[at].word == "to"
-    and not is_line(words, at - 1)
-    and not runs_beside(words, at)
-    and word_at(words, at - 1) is not "angle" | "angles" | "bearing" | "concave" | "equal"
-      | "perpendicular"
-    and not sides.is_side(words, at + 2)
-    and not is_general_direction(words, at + 2)
-}
-
-// As in "to the northeast on a curve", but not "to the north line".
-fn is_general_direction(words: [Token], at: Size) -> Bool {
-  is_compass_word(word_at(words, at))
-    and words[at - 1].word == "the"
-    and not grammar.could_be_noun(words, at + 1)
 }

@@ -1,5 +1,6 @@
 // Reads a course along a curve: gathers its figures, and makes them a course.
 import ./compass_words
+import ./corners
 import ./curve_words
 import ./direction
 import ./distance
@@ -18,14 +19,14 @@ pub data Given { kind: Kind, span: Span, parts: List<Part>, reading: Reading<Fig
 // What a curve's own words give.
 pub fn given_in(written: [Token]) -> List<Given> {
   words = without_hyphens(written)
-  (corner, next_curve) = (curve_words.corner(words), curve_words.start_of_next_curve(words))
+  (corner, next_curve) = (corners.start(words), curve_words.start_of_next_curve(words))
   placed(words, statements.find(words).filter(it => not is_ahead(words, it, corner, next_curve)))
 }
 
 // What a course's words give for the curve that it ends at.
 pub fn given_ahead(written: [Token], is_curve: Bool) -> List<Given> {
   words = without_hyphens(written)
-  corner = curve_words.corner(words)
+  corner = corners.start(words)
   next_curve = if is_curve {
     curve_words.start_of_next_curve(words)
   } else if words[corner..].any(it => curve_words.shows_curve_ahead(it.word)) {

@@ -1,6 +1,7 @@
 // Reads a whole description into its calls. A call is a course as it's written.
 import ./afterthoughts { goes_on_to_curve, leads_along_curve }
 import ./beginning { Destination }
+import ./corners
 import ./curve_words { mentions_curve, runs_along }
 import ./curves { Given }
 import ./direction { Direction }
@@ -429,7 +430,8 @@ fn read_call(words: [Token], lead: Direction, start: Size, end: Size) -> Call {
   next = max(lead.phrase.next, length?.next else start)
 
   // What follows "to" describes the corner, which may well be the start of a curve.
-  corner = next + (words[next..end].find_where(token => token.word == "to") else (end - next))
+  corner = next
+    + (words[next..end].find_where(it => corners.begins_after_length(it.word)) else (end - next))
   Call {
     clause: span_of(words[start..end]),
     phrase: span_of(words[first..next]),

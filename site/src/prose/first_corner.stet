@@ -1,7 +1,7 @@
 // Finds the offset that places the first corner, as in "Beginning at a point North 100 feet and
 // East 50 feet from the SW corner". Its bearings would otherwise be taken for courses.
 import ./compass_words { is_compass_word }
-import ./curve_words
+import ./corners
 import ./direction { Direction }
 import ./distance
 import ./grammar { before_a_known_name }
@@ -93,7 +93,7 @@ fn follows_unit(words: [Token], at: Size) -> Bool {
 // An offset goes to no corner of its own, and sights nothing.
 fn rules_out_offset(words: [Token], at: Size) -> Bool {
   words[at].word is ";" | ":" | "bears" | "lies"
-    or curve_words.is_corner(words, at)
+    or corners.begins_at(words, at)
     or (words[at].starts_sentence and not could_be_abbreviation(words[at - 1].word))
 }
 

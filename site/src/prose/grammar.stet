@@ -1,5 +1,5 @@
 // The little that the readers know about how English phrases begin and end.
-import ./tokens { Token }
+import ./tokens { Token, skip, word_at }
 
 const ways: List<Str> = [
   "across", "adjoining", "along", "at", "beside", "between", "bounded", "by", "crossing", "down",
@@ -9,6 +9,30 @@ const ways: List<Str> = [
 
 // Whether a word begins to say which way a course goes, as in "along the wall" or "to a pin".
 pub fn tells_the_way(word: Str) -> Bool { ways.has(word) }
+
+pub fn goes_along(word: Str) -> Bool {
+  word is "along" | "around" | "follow" | "following" | "curving"
+}
+
+pub fn is_parallel(word: Str) -> Bool {
+  word.starts_with("parallel") or word.starts_with("concentric")
+}
+
+// Whether the word at `at` is the "to" of "parallel to" or "next to", or the "from" of "concentric
+// with and 25 feet from".
+pub fn runs_beside(words: [Token], at: Int) -> Bool {
+  before = word_at(words, at - 1)
+  match word_at(words, at) {
+    "to" => is_parallel(before) or before is "adjacent" | "conforming" | "contiguous" | "next"
+    "from" => {
+      near = words[max(at - 16, 0)..at]
+      last = near.find_last_where(it => is_parallel(it.word) or it.word == "from") else return false
+      is_parallel(near[last].word)
+        and word_at(near, skip(near, last + 1, [",", "to", "with"])) == "and"
+    }
+    else => false
+  }
+}
 
 pub fn comes_before_a_name(word: Str) -> Bool {
   tells_the_way(word) or word is "the" | "of" | "said" or is_possessive(word)

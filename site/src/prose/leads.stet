@@ -1,6 +1,7 @@
 // Tells the directions that begin courses from those that are only mentioned, as in
 // "along the north line" or "from which an oak bears N 10 E, 12 feet".
 import ./compass_words { cardinal, is_compass_word }
+import ./corners
 import ./curve_words
 import ./direction { Direction }
 import ./distance
@@ -102,8 +103,7 @@ fn is_repeated(passage: [Token], earlier: Direction, later: Direction) -> Bool {
 fn places_corner(passage: [Token], start: Size, found: Direction) -> Bool {
   words = passage[start..found.phrase.first]
   to = words.find_last_where(it => it.word is "to" | "along" | ";" | ":") else return false
-  words[to].word == "to"
-    and word_at(words, to - 1) is not "parallel" | "perpendicular" | "adjacent" | "angle" | "angles"
+  corners.begins_before_offset(words, to)
     and distance_after(passage, found) is some(length)
     and lengths.is_offset(passage, length)
 }
@@ -118,10 +118,7 @@ pub fn belongs_to_corner(passage: [Token], start: Size, lead: Direction) -> Bool
       continue
     }
 
-    if has_direction and passage[at].word == "to" and word_at(passage, at - 1) != "parallel" {
-      return true
-    }
-
+    if has_direction and corners.begins_before_which_bears(passage, at) { return true }
     has_direction = has_direction or names_direction(passage, at)
     at += 1
   }

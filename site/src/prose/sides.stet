@@ -1,5 +1,6 @@
 // Finds a curve's side, which is its left or right, and tells that from a place's.
 import ./compass_words { is_compass_word }
+import ./corners
 import ./curve_words
 import ./grammar
 import ./labels
@@ -57,7 +58,7 @@ pub fn gives_side(words: [Token], at: Size) -> Bool {
   }
 
   for i in reverse max(at - curve_words.reach, 0)..at {
-    if curve_words.is_corner(words, i) { return false }
+    if corners.begins_at(words, i) { return false }
     is_curve_named = curve_words.is_mention(words[i].word) or words[i].word is "p.c" | "pc"
     if is_curve_named or words[i].word is "," | ";" | "and" or words[i].starts_sentence { break }
   }
