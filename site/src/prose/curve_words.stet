@@ -1,4 +1,5 @@
-// The words that tell a course along a curve from one that only mentions a curve.
+// The words for a curve, and which curve one of them is about: the course's own, or another that it
+// only leaves or comes to.
 import ./corners
 import ./grammar { before_a_known_name, goes_along, runs_beside }
 import ./sides
@@ -20,29 +21,8 @@ pub fn is_mention(word: Str) -> Bool {
 
 pub fn mentions_curve(words: [Token]) -> Bool { words.any(token => is_mention(token.word)) }
 
-// A curve is the course's own, unless it's worded as one that the course leaves or comes to.
-pub fn runs_along(words: [Token]) -> Bool {
-  claim if result { mentions_curve(words) }
-
-  mentions_curve(words) and any at in 0..words.size {
-    match words[at].word {
-      "curve" | "curves" | "curved" | "curvatures" => not is_only_mentioned(words, at)
-      "curvature" => not is_only_mentioned(words, at) and not names_a_point(words, at)
-      "arc" | "radius" => not is_only_mentioned(words, at) and not is_of_another_curve(words, at)
-      "curving" | "chord" => true
-      else => false
-    }
-  }
-}
-
-// As in "a point of reverse curvature", whose last word is at `at`.
-fn names_a_point(words: [Token], at: Size) -> Bool {
-  of = skip_back(words, at, ["compound", "reverse", "reversed"]) - 1
-  word_at(words, of) == "of" and word_at(words, of - 1) != "line"
-}
-
 // As in "tangent to said curve", "along a radial line of said curve" and "to a point on a curve".
-fn is_only_mentioned(words: [Token], at: Size) -> Bool {
+pub fn is_only_mentioned(words: [Token], at: Size) -> Bool {
   before = start_of_name(words, at) - 1
   match word_at(words, before) {
     "to" | "from" if not runs_beside(words, before) => true

@@ -1,13 +1,11 @@
 // Reads a whole description into its calls. A call is a course as it's written.
-import ./afterthoughts { goes_on_to_curve, leads_along_curve }
+import ./along_curve
 import ./beginning { Destination }
-import ./corners
-import ./curve_words { mentions_curve, runs_along }
+import ./curve_words { mentions_curve }
 import ./curves { Given }
 import ./direction { Direction }
 import ./first_corner
 import ./garbled
-import ./labels
 import ./leads
 import ./lengths
 import ./lists
@@ -131,8 +129,8 @@ spec fn Call.follows(self, words: [Token], lead: Direction, start: Size, end: Si
       or left[0].phrase.reading is :refused(_)
       or lengths.promises_total(words[..end], given, start)
       or mentions_curve(words[start..end])
-      or leads_along_curve(words, start)
-      or labels.follows_chord(words, lead.phrase.first)
+      or along_curve.is_said_before_course(words, start)
+      or along_curve.is_bearing_of_chord(words, lead.phrase.first)
       or leads.belongs_to_corner(words, start, lead)
   }
 }
@@ -414,7 +412,7 @@ fn call_without_direction(passage: [Token], follows_thence: Bool) -> Call {
     clause,
     phrase: clause,
     parts: [],
-    reading: :refused(if runs_along(passage) { :curve } else { problem }),
+    reading: :refused(if along_curve.names_own_curve(passage) { :curve } else { problem }),
     follows_thence,
     destination: beginning.destination(passage, 0),
     source: proof_only(none),
@@ -428,18 +426,11 @@ fn read_call(words: [Token], lead: Direction, start: Size, end: Size) -> Call {
   length = lengths.of_course(words, lead, start, end)
   first = min(lead.phrase.first, length?.first else end)
   next = max(lead.phrase.next, length?.next else start)
-
-  // What follows "to" describes the corner, which may well be the start of a curve.
-  corner = next
-    + (words[next..end].find_where(it => corners.begins_after_length(it.word)) else (end - next))
   Call {
     clause: span_of(words[start..end]),
     phrase: span_of(words[first..next]),
     parts: lead.phrase.parts + (length?.parts else []),
-    reading: if runs_along(words[start..corner])
-        or goes_on_to_curve(words[start..end])
-        or leads_along_curve(words, start)
-        or labels.follows_chord(words, lead.phrase.first) {
+    reading: if along_curve.is_said(words, start, lead.phrase.first, next, end) {
       :refused(:curve)
     } else if leads.belongs_to_corner(words, start, lead) {
       :refused(:two_directions)

@@ -143,8 +143,3 @@ pub fn is_of_another_curve(words: [Token], first: Size, next: Size) -> Bool {
       if after(words, next) is none { first } else { next },
     )
 }
-
-// Whether the bearing at `first` is a chord's, and so mustn't be drawn as a course of a list.
-pub fn follows_chord(words: [Token], first: Size) -> Bool {
-  word_at(words, skip_back(words, first, links) - 1) == "chord"
-}

@@ -1,8 +1,8 @@
-// Finds a curve that a course is said to go along away from its bearing and its length, where most
-// words are about a corner, as in "N 45 E 35 feet to a pin, following a curve".
+// Whether a course goes along a curve, and so mustn't be drawn straight.
 import ./corners
-import ./curve_words { mentions_curve }
+import ./curve_words { is_of_another_curve, is_only_mentioned, mentions_curve }
 import ./grammar { before_a_known_name, goes_along, is_parallel, runs_beside }
+import ./labels
 import ./leads
 import ./lists
 import ./sides
@@ -13,54 +13,101 @@ const reach = 50
 
 const about_a_place: List<Str> = ["containing", "located", "lying", "set", "which"]
 
-// The words are a course's, from its start to its end.
-pub fn goes_on_to_curve(words: [Token]) -> Bool {
-  claim if result { mentions_curve(words) }
+// A course's words are `words[start..end]`. Its bearing is at `bearing`, and that and its length
+// are over at `next`. There are four ways for it to say that it goes along a curve.
+pub fn is_said(words: [Token], start: Size, bearing: Size, next: Size, end: Size) -> Bool {
+  claim if result {
+    mentions_curve(words[start..end])
+      or is_said_before_course(words, start)
+      or is_bearing_of_chord(words, bearing)
+  }
 
-  if not mentions_curve(words) { return false }
+  own = words[start..end]
+  (mentions_curve(own) and (is_said_before_corner(own, next - start) or is_said_by_phrase(own)))
+    or is_said_before_course(words, start)
+    or is_bearing_of_chord(words, bearing)
+}
+
+// Up to the corner, it's enough to name a curve, as in "N 45 E 35 feet, a curved line, to a pin".
+fn is_said_before_corner(words: [Token], next: Size) -> Bool {
+  rest = words[next..]
+  corner = next + (rest.find_where(it => corners.begins_after_length(it.word)) else rest.size)
+  names_own_curve(words[..corner])
+}
+
+// Past a "to", most words are about the corner. So there it takes a phrase that's about the course,
+// as in "N 45 E 35 feet to a pin, following a curve".
+fn is_said_by_phrase(words: [Token]) -> Bool {
   corner = corners.start(words)
   any at in 0..words.size {
-    (if at < corner { starts_way(words, at) } else { turns_to_course(words, corner, at) })
-      and names_curve(words, at)
+    (if at < corner { starts_phrase(words, at) } else { turns_to_course(words, corner, at) })
+      and phrase_names_curve(words, at)
   }
 }
 
-// As in a list's "along a curve, N 45 E 35 feet", whose bearing is at `lead`.
-pub fn leads_along_curve(words: [Token], lead: Size) -> Bool {
-  var first = lead
-  while first > lead - reach and not lists.could_start_item(words, first) { first -= 1 }
-  item = words[first..lead]
+// A list's course only starts at its bearing, so such a phrase may stand before `start` in the same
+// item, as in "along a curve, N 45 E 35 feet".
+pub fn is_said_before_course(words: [Token], start: Size) -> Bool {
+  var first = start
+  while first > start - reach and not lists.could_start_item(words, first) { first -= 1 }
+  item = words[first..start]
 
   // With another bearing in it, the item is about that course.
   if not mentions_curve(item) or not leads.find(item, false).is_empty() { return false }
   lists.could_start_item(words, first) and any at in 0..item.size {
-    (if at == 0 { starts_way(item, at) } else { turns_to_course(item, 0, at) })
-      and names_curve(item, at)
+    (if at == 0 { starts_phrase(item, at) } else { turns_to_course(item, 0, at) })
+      and phrase_names_curve(item, at)
   }
 }
 
-fn follows(word: Str) -> Bool {
+// As in "a chord of N 45 E", wherever that stands.
+pub fn is_bearing_of_chord(words: [Token], bearing: Size) -> Bool {
+  word_at(words, skip_back(words, bearing, labels.links) - 1) == "chord"
+}
+
+// A curve is the course's own, unless it's worded as one that the course leaves or comes to. For a
+// course that has no bearing, this is all that there is to ask.
+pub fn names_own_curve(words: [Token]) -> Bool {
+  claim if result { mentions_curve(words) }
+
+  any at in 0..words.size {
+    curve_words.is_mention(words[at].word) and match words[at].word {
+      "curving" | "chord" => true
+      "curvature" => not is_only_mentioned(words, at) and not names_a_point(words, at)
+      "arc" | "radius" => not is_only_mentioned(words, at) and not is_of_another_curve(words, at)
+      else => not is_only_mentioned(words, at)
+    }
+  }
+}
+
+// As in "a point of reverse curvature", whose last word is at `at`.
+fn names_a_point(words: [Token], at: Size) -> Bool {
+  of = skip_back(words, at, ["compound", "reverse", "reversed"]) - 1
+  word_at(words, of) == "of" and word_at(words, of - 1) != "line"
+}
+
+fn says_along(word: Str) -> Bool {
   goes_along(word) or is_parallel(word) or word is "follows" | "alongside"
 }
 
 // Until a corner is named, these can only be about the course.
-fn starts_way(words: [Token], at: Size) -> Bool {
-  follows(words[at].word)
+fn starts_phrase(words: [Token], at: Size) -> Bool {
+  says_along(words[at].word)
     or words[at].word is "on" | "upon"
     or runs_beside(words, at + 1)
     or is_called(words, at)
 }
 
-// Whether the way that starts at `first` is along a curve. A line beside a chord is straight.
-fn names_curve(words: [Token], first: Size) -> Bool {
+// Whether the phrase that starts at `first` is along a curve. A line beside a chord is straight.
+fn phrase_names_curve(words: [Token], first: Size) -> Bool {
   var end = first + 1
-  while end < min(words.size, first + reach) and not ends_way(words, end) { end += 1 }
+  while end < min(words.size, first + reach) and not ends_phrase(words, end) { end += 1 }
   is_beside_chord = is_parallel(words[first].word)
     and word_at(words, skip(words, first + 1, before_a_known_name + ["to", "with"])) == "chord"
-  not is_beside_chord and curve_words.runs_along(words[first..end])
+  not is_beside_chord and names_own_curve(words[first..end])
 }
 
-fn ends_way(words: [Token], at: Size) -> Bool {
+fn ends_phrase(words: [Token], at: Size) -> Bool {
   match words[at].word {
     "to" => not runs_beside(words, at) and not sides.is_side(words, at + 2)
     "," => word_at(words, at + 1) is "at" | "being" | "said" | "the" | "this" | "which"
@@ -93,7 +140,7 @@ fn turns_to_course(words: [Token], corner: Size, at: Size) -> Bool {
     and word_at(words, at - 1) == ","
     and word_at(words, skip(words, at + 1, before_a_known_name)) is "curve" | "curvature"
   if is_with_curve { return true }
-  if not follows(word) or before_a_known_name.has(word_at(words, at - 1)) { return false }
+  if not says_along(word) or before_a_known_name.has(word_at(words, at - 1)) { return false }
 
   since = max(corner, at - reach)
   var first = at
