@@ -4,17 +4,13 @@ import ./beginning { Destination }
 import ./curve_words { mentions_curve }
 import ./curves { Given }
 import ./direction { Direction }
-import ./first_corner
-import ./garbled
 import ./leads
 import ./lengths
 import ./lists
-import ./number_words
 import ./openings
 import ./phrase { Part, Phrase, Problem, Reading }
-import ./restated
-import ./tokens { Span, Token, tokenize, without_asides }
-import ./witnesses
+import ./rewriting { opening_verb, tokens_of }
+import ./tokens { Span, Token }
 import ../survey/bearing { Bearing }
 import ../survey/course { Course, Length }
 import ../survey/curve { Figures }
@@ -79,34 +75,6 @@ pub fn courses_of(calls: [Call]) -> List<Course> {
   var courses = List<Course>()
   for call in calls { courses.push(call.course() else break) }
   courses
-}
-
-fn tokens_of(text: Str) -> List<Token> {
-  var tokens = number_words.in_figures(tokenize(text))
-  restated.check(text, edit tokens)
-  tokens = lists.with_numbers_closed(text, without_asides(tokens))
-  tokens = witnesses.with_verbs(garbled.joined(text, tokens))
-  tokens = first_corner.without_offset(tokens)
-  if opening_verb(tokens) is some(at) { tokens[at].word = "thence" }
-  tokens
-}
-
-// In "Beginning at a pin and running northerly 30 feet", the "running" does the work of a "thence".
-fn opening_verb(tokens: [Token]) -> Size? {
-  opening = tokens[..(tokens.find_where(it => it.word == "thence") else tokens.size)]
-  for at in 1..opening.size {
-    if opening[at].word is not "running" | "run" or opening[at - 1].word is not "and" | ";" {
-      continue
-    }
-
-    // What comes before a colon is about a whole list, and not its first course.
-    is_first_course = leads.find(opening[..at], false).is_empty()
-      and not opening[at..].any(it => it.word == ":")
-      and lengths.distances(opening, at, opening.size).any(it => it.could_be_length())
-    return if is_first_course { at } else { none }
-  }
-
-  none
 }
 
 // A course has the bearing of the direction in its clause, and the length of the one distance there
