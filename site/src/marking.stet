@@ -1,6 +1,6 @@
 // Cuts a description into the pieces that the editor tints and underlines.
+import ./prose/calls { Call }
 import ./prose/corrections { Correction }
-import ./prose/description { Call }
 import ./prose/tokens { Span }
 import ./review { Review }
 

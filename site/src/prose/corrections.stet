@@ -1,7 +1,8 @@
 // Finds the slips whose undoing would close a boundary. The search is free to guess and to cut
 // corners, since `confirm` reads the whole reworded text again before anything is offered.
+import ./calls { Call }
 import ./curves { Given }
-import ./description { Call, Description, courses_of }
+import ./description { Description, courses_of }
 import ./phrase { Part, Reading }
 import ./slips { Rewording, Slip }
 import ./tokens { Span }

@@ -1,6 +1,7 @@
 // Writes deeds for a lot whose sides are known, in many wordings, and checks what's read from them.
+import ./calls { Call }
 import ./corrections
-import ./description { Call }
+import ./description
 import ./phrase { Problem }
 import ./slips { Slip }
 import ../advice

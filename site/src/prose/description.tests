@@ -1,3 +1,5 @@
+import ./phrase { Problem }
+
 // Each call as its bearing and its feet, or else as its problem.
 fn summarize(calls: [Call]) -> List<Text> {
   calls.map(call => match call.reading {

@@ -28,6 +28,19 @@ pub fn Token.has_point_before(self, next: Token) -> Bool {
   next.follows_period and @span.end + 1 == next.span.start
 }
 
+// From the first of these words to the last.
+pub fn span_of(words: [Token]) -> Span { words[0].span.join(words[words.size - 1].span) }
+
+// The words that start within a part of the text.
+pub fn words_in(tokens: [Token], span: Span) -> [Token] {
+  tokens[position_of(tokens, span.start)..position_of(tokens, span.end)]
+}
+
+// The position of the first word that starts at this offset in the text, or after it.
+pub fn position_of(tokens: [Token], offset: Size) -> Size {
+  tokens.partition_point(it => it.span.start < offset)
+}
+
 // The word at a position, or "" past either end.
 pub fn word_at(tokens: [Token], at: Int) -> Str {
   token = tokens.get(at) else return ""
