@@ -22,7 +22,7 @@ pub table explain(problem: Problem) -> Str {
   :two_directions               => "It has a direction, and then the bearing of what it ends at. Write its own bearing in full, or put the other in brackets."
   :length_first                 => "In a list, write each bearing before its distance."
   :stray_line                   => "This line has a distance, but no bearing that can be read. Give it one, or put the line in brackets if it isn't a course."
-  :curve                        => "A curve needs a “thence” of its own."
+  :curve_without_thence         => "A curve needs a “thence” of its own."
   :flawed(:no_radius)           => "Give the curve a radius, as in “a radius of 25 feet”."
   :flawed(:no_side)             => "Give the curve a side, as in “to the left” or “concave easterly”."
   :flawed(:no_size)             => "Give the curve a central angle, an arc length or a chord length."

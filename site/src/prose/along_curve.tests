@@ -9,7 +9,7 @@ test "a course that says in any of the four ways that it goes along a curve is r
     "along a curve, N 45 E 35 feet",
     "a chord, N 45 E 35 feet",
   )
-  expect description.read(text).calls.map(it => it.problem()) == [:curve]
+  expect description.read(text).calls.map(it => it.problem()) == [:curve_without_thence]
   expect drawn(text.replace("curved", "ditch").replace("curve", "wall").replace("chord", "course"))
     != [none]
 }

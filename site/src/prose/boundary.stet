@@ -1,13 +1,13 @@
 // Tells the boundary from the ties before it, and from any remarks or second parcel after it.
 import ./beginning
-import ./calls { Call }
+import ./drafts { Draft }
 import ./openings
 import ./rewriting { opening_verb }
 import ./tokens { Token, position_of, words_in }
 
 // The ties end where a call first arrives at the true point of beginning, if more courses follow.
 // In a description that commences at a landmark, the word "true" can be left out.
-pub fn count_ties(tokens: [Token], calls: [Call]) -> Size {
+pub fn count_ties(tokens: [Token], calls: [Draft]) -> Size {
   if calls.find_where(call => call.destination == :true_beginning) is some(arrival)
       and is_followed(tokens, calls, arrival) {
     return arrival + 1
@@ -21,14 +21,14 @@ pub fn count_ties(tokens: [Token], calls: [Call]) -> Size {
 
 // What comes after an arrival may only be remarks. But a list that's long enough to enclose a
 // parcel is the boundary, even if it starts a sentence.
-fn is_followed(tokens: [Token], calls: [Call], arrival: Size) -> Bool {
+fn is_followed(tokens: [Token], calls: [Draft], arrival: Size) -> Bool {
   remarks = start_of_remarks(tokens, calls[arrival])
   rest = calls[arrival + 1..]
   rest.any(call => not is_remark(call, remarks))
-    or rest.count(call => call.problem() != :no_distance) >= 3
+    or rest.count(call => not call.is_only_a_bearing()) >= 3
 }
 
-pub fn without_remarks(tokens: [Token], calls: [Call]) -> List<Call> {
+pub fn without_remarks(tokens: [Token], calls: [Draft]) -> List<Draft> {
   proved require every call in calls { call.is_read_from(tokens) }
   claim every call in result { call.is_read_from(tokens) }
 
@@ -38,21 +38,21 @@ pub fn without_remarks(tokens: [Token], calls: [Call]) -> List<Call> {
 }
 
 // The offset in the text of the sentence after the last course's. A list has no remarks.
-fn start_of_remarks(tokens: [Token], last: Call) -> Size? {
+fn start_of_remarks(tokens: [Token], last: Draft) -> Size? {
   if not tokens.any(token => token.word == "thence") { return none }
   first = tokens.first_where(token => token.starts_sentence and token.span.start >= last.clause.end)
   first?.span.start
 }
 
-fn is_remark(call: Call, remarks: Size?) -> Bool {
+fn is_remark(call: Draft, remarks: Size?) -> Bool {
   remarks is some(start) and start <= call.clause.start and not call.follows_thence
 }
 
 // It takes three courses to make a parcel, or two with a curve. Ties count toward those, since a
 // whole parcel can look like ties to the next.
-pub fn start_of_second_parcel(tokens: [Token], calls: [Call]) -> Size? {
+pub fn start_of_second_parcel(tokens: [Token], calls: [Draft]) -> Size? {
   if calls.size < 3 { return none }
-  for call in calls[(if calls[..2].any(it => it.curve is not none) { 1 } else { 2 })..] {
+  for call in calls[(if calls[..2].any(it => it.shape is :curve(_)) { 1 } else { 2 })..] {
     arrival = arrival_of(tokens, call) else continue
     for at in arrival..tokens.size {
       if not openings.opens_parcel(tokens, at) { continue }
@@ -66,7 +66,7 @@ pub fn start_of_second_parcel(tokens: [Token], calls: [Call]) -> Size? {
 }
 
 // The position of the word by which a call arrives at the point of beginning.
-fn arrival_of(tokens: [Token], call: Call) -> Size? {
+fn arrival_of(tokens: [Token], call: Draft) -> Size? {
   if not call.reaches_beginning() { return none }
   (first, words) = (position_of(tokens, call.clause.start), words_in(tokens, call.clause))
   for at in 0..words.size {
@@ -79,9 +79,9 @@ fn arrival_of(tokens: [Token], call: Call) -> Size? {
 }
 
 // A bearing with no "thence" and no distance is only a remark.
-fn has_course_after(tokens: [Token], calls: [Call], at: Size) -> Bool {
+fn has_course_after(tokens: [Token], calls: [Draft], at: Size) -> Bool {
   opening_verb(tokens[at..]) is not none or calls.any(call => {
     call.phrase.start > tokens[at].span.start
-      and (call.follows_thence or call.problem() != :no_distance)
+      and (call.follows_thence or not call.is_only_a_bearing())
   })
 }

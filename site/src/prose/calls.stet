@@ -16,7 +16,6 @@ pub data Call {
   phrase: Span,       // From its direction to its distance.
   parts: List<Part>,  // Some of a curve's may be in the clause before.
   reading: Reading<Course>,
-  follows_thence: Bool,
   destination: Destination,
   source: ProofOnly<Source?>,  // It's none for a curve, and for a call that has no direction.
   curve: List<Given>? = none,
@@ -78,7 +77,7 @@ pub spec fn Call.follows(self, words: [Token], lead: Direction, start: Size, end
 pub spec fn Call.is_read_from(self, tokens: [Token]) -> Bool {
   opaque
   if @curve is not none { return true }
-  it = @source else return @reading is :refused(:no_direction | :stray_line | :curve)
+  it = @source else return @reading is :refused(:no_direction | :stray_line | :curve_without_thence)
   if not (0 <= it.from <= it.to <= tokens.size) { return false }
   words = tokens[it.from..it.to]
   0 <= it.start <= it.lead < it.end <= words.size

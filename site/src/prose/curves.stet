@@ -1,14 +1,16 @@
 // Reads a course along a curve: gathers its figures, and makes them a course.
+import ./beginning
 import ./compass_words
 import ./corners
 import ./curve_words
 import ./direction
 import ./distance
+import ./drafts { Draft }
 import ./labels
 import ./phrase { Part, Reading }
 import ./slips { Rewording }
 import ./statements { Kind, Statement }
-import ./tokens { Span, Token, word_at }
+import ./tokens { Span, Token, span_of, word_at }
 import ../survey/bearing { right_angle }
 import ../survey/course { Course }
 import ../survey/curve { Figures, Side }
@@ -16,8 +18,27 @@ import ../survey/curve { Figures, Side }
 // One of a curve's figures as it's written. Its reading has that figure and no other.
 pub data Given { kind: Kind, span: Span, parts: List<Part>, reading: Reading<Figures> }
 
+// The passage is a "thence" and the curve's own words.
+pub fn draft(passage: [Token]) -> Draft {
+  claim result.shape is :curve(_)
+
+  words = passage[1..]
+  given = given_in(words)
+  named = words.find_where(it => curve_words.is_mention(it.word)) else 0
+  var phrase = span_of(words[..=named])
+  for it in given { phrase = phrase.join(it.span) }
+  next = words.partition_point(it => it.span.end <= phrase.end)
+  Draft {
+    clause: span_of(passage),
+    phrase,
+    follows_thence: true,
+    destination: beginning.destination(words, next),
+    shape: :curve(given),
+  }
+}
+
 // What a curve's own words give.
-pub fn given_in(written: [Token]) -> List<Given> {
+fn given_in(written: [Token]) -> List<Given> {
   words = without_hyphens(written)
   (corner, next_curve) = (corners.start(words), curve_words.start_of_next_curve(words))
   placed(words, statements.find(words).filter(it => not is_ahead(words, it, corner, next_curve)))

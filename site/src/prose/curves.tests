@@ -299,7 +299,7 @@ test "a second curve in a straight course's words is never passed over for its c
 
 test "a curve in a list is never drawn as its chord" {
   text = "North 100 feet to a pin\nalong a curve to the right, radius 25 feet, chord N 45 E 35.36 feet\nEast 55 feet"
-  expect problems(text) == [none, :curve, none]
+  expect problems(text) == [none, :curve_without_thence, none]
 }
 
 test "a parcel of two courses is never taken for the ties to a second" {

@@ -149,7 +149,8 @@ test "a course with two distances that could be its length is refused, and never
     .replace("210 feet", both.replace("#", "120"))
   calls = description.read(text).calls
   expect feet_of(calls) == [none, 80, 120, 80]
-  expect advice.explain(calls[0].problem() else :curve).contains("more than one distance")
+  expect advice.explain(calls[0].problem() else :curve_without_thence)
+    .contains("more than one distance")
   expect offered(text).is_empty()
 }
 

@@ -7,7 +7,7 @@ fn summarize(calls: [Call]) -> List<Text> {
     :refused(:no_direction) => "no direction"
     :refused(:no_distance) => "no distance"
     :refused(:broken_direction) => "broken"
-    :refused(:curve) => "curve"
+    :refused(:curve_without_thence) => "curve"
     :refused(_) => "refused"
   })
 }

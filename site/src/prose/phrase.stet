@@ -15,7 +15,7 @@ pub type Problem =
   | two_directions
   | length_first
   | stray_line
-  | curve  // It has no "thence".
+  | curve_without_thence
   | flawed(Flaw)
   | two_values(Kind)
   | unplaced
