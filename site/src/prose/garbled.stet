@@ -36,7 +36,8 @@ pub fn joined(text: Str, take tokens: List<Token>) -> List<Token> {
 
 // Whether a word that isn't read as a number may have been meant as one.
 pub fn is_spoiled_number(word: Str) -> Bool {
-  word is "½" | "¼" | "¾" | "half"
+  word == "half"
+    or numerals.is_readable_sign(word)
     or word.bytes.all(byte => like_digits.has(byte))
     or is_like_number_word(word)
 }

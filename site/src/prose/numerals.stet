@@ -2,10 +2,19 @@
 import ../survey/bearing { Figure }
 
 const digits = ascii_set("0123456789")
+
+// Only these signs for fractions can be read. The others still show that a number has a fraction.
 const fractions: List<(Text, Text)> = [("½", "1/2"), ("¼", "1/4"), ("¾", "3/4")]
+const other_fractions = "⅓⅔⅕⅖⅗⅘⅙⅚⅛⅜⅝⅞⅒"
 
 // This stands for a number that can't be made out. It starts as one does, but has no figure.
 pub const unclear = "0?"
+
+pub fn is_readable_sign(word: Str) -> Bool { fractions.any(it => it.0 == word) }
+
+pub fn is_fraction_sign(word: Str) -> Bool {
+  is_readable_sign(word) or other_fractions.contains(word)
+}
 
 fn is_digit(text: Str, at: Int) -> Bool { text.get(at) is some('0'..='9') }
 

@@ -7,14 +7,13 @@ import ./garbled
 import ./grammar
 import ./labels
 import ./lengths { before_a_distance }
+import ./numerals
 import ./tokens { Token, skip, skip_back, word_at }
 
 const other_units: List<Str> = [
   "mile", "miles", "mi", "furlong", "furlongs", "vara", "varas", "rds", "l", "li", "lnks", "in",
   "ins", "km", "cm", "mm", "kilometers", "centimeters",
 ]
-
-const fraction_signs = "½⅓⅔¼¾⅕⅖⅗⅘⅙⅚⅛⅜⅝⅞⅒"
 
 const fraction_names: List<Str> = [
   "half", "halve", "third", "quarter", "fourth", "fifth", "sixth", "seventh", "eighth", "ninth",
@@ -46,7 +45,7 @@ fn is_joined(words: [Token]) -> Bool {
 }
 
 fn could_be_amount(token: Token) -> Bool {
-  token.is_number() or token.word is "l" | "i" | "half" | "½" | "¼" | "¾"
+  token.is_number() or token.word is "l" | "i" | "half" or numerals.is_readable_sign(token.word)
 }
 
 // Elsewhere a number may belong to a name, as in "along Lot 5, 200 feet".
@@ -114,7 +113,7 @@ fn end_of_fraction(words: [Token], at: Size) -> Size? {
     (whole, none) => whole.trim_prefix("0").starts_with(".")
   }
 
-  if is_in_figures or first.word == "half" or fraction_signs.contains(first.word) {
+  if is_in_figures or first.word == "half" or numerals.is_fraction_sign(first.word) {
     return skip(words, at + 1, ["th", "ths"])
   }
 
@@ -128,7 +127,7 @@ fn end_of_fraction(words: [Token], at: Size) -> Size? {
     and (name.ends_with("s") or (word_at(words, at - 1) == "and" and name is "half" | "quarter"))
   is_counted = first.is_number() or first.word is "a" | "an" or could_be_count
   is_named =
-    name == "ths" or fraction_names.has(name.trim_suffix("s")) or fraction_signs.contains(name)
+    name == "ths" or fraction_names.has(name.trim_suffix("s")) or numerals.is_fraction_sign(name)
   if is_counted and is_named { last + 1 } else { none }
 }
 
