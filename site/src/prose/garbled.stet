@@ -23,7 +23,7 @@ pub fn joined(text: Str, take tokens: List<Token>) -> List<Token> {
       first = min(start_of_figures(kept), start_of_words(text, kept))
       if first + 1 < kept.size and kept[first..].any(piece => piece.is_number()) {
         kept[first].span = kept[first].span.join(kept[kept.size - 1].span)
-        kept[first].word = numerals.unclear
+        kept[first].word = numerals.unclear()
         kept.truncate(first + 1)
       }
     }

@@ -1,6 +1,5 @@
 // Numbers in words, as in "one hundred twenty (120) feet" or "forty-two and one half degrees".
-import ./distance
-import ./numerals
+import ./restated
 import ./tokens { Token, skip, word_at }
 
 const small: List<Str> = [
@@ -36,46 +35,7 @@ fn number_at(tokens: [Token], at: Size) -> (Text, Size)? {
     return none
   }
 
-  // If a figure in brackets disagrees with the words, the two together read as no number.
-  (figures, end) = figures_after(tokens, next)
-  other = figures.first_where(it => numerals.read(it) != numerals.read(word))
-  (if other is some(figure) { "{word} or {figure}" } else { word }, end)
-}
-
-// The figures that repeat the words which end at `first`, and the position after the last of them.
-// A length's are in either kind of bracket, bare or in its own unit. An angle's is only as in
-// "(42)".
-fn figures_after(tokens: [Token], first: Size) -> (List<Text>, Size) {
-  var after = first
-  while end_of_aside(tokens, after) is some(end) { after = end }
-  unit = distance.unit(word_at(tokens, skip(tokens, after, ["-"])))
-
-  var figures = List<Text>(), at = first, next = first
-  while end_of_aside(tokens, at) is some(end) {
-    is_figure = match tokens[at..end] {
-      [bracket, number, _] =>
-        number.is_number() and (unit is not none or (at == first and bracket.word == "("))
-      [_, number, mark, _] =>
-        number.is_number() and unit is not none and distance.unit(mark.word) == unit
-      else => false
-    }
-
-    if is_figure {
-      figures.push(tokens[at + 1].word)
-      next = end
-    }
-
-    at = end
-  }
-
-  (figures, next)
-}
-
-// If brackets with no others inside them open at `at`, this is the position after them.
-fn end_of_aside(tokens: [Token], at: Size) -> Size? {
-  if word_at(tokens, at) is not "(" | "[" { return none }
-  last = at + 1 + (try tokens[at + 1..].find_where(it => it.word is "(" | "[" | ")" | "]"))
-  if tokens[last].word is ")" | "]" { last + 1 } else { none }
+  restated.check_before_unit(tokens, word, next)
 }
 
 fn with_fraction(tokens: [Token], whole: Str, at: Size) -> (Text, Size) {

@@ -7,8 +7,10 @@ const digits = ascii_set("0123456789")
 const fractions: List<(Text, Text)> = [("½", "1/2"), ("¼", "1/4"), ("¾", "3/4")]
 const other_fractions = "⅓⅔⅕⅖⅗⅘⅙⅚⅛⅜⅝⅞⅒"
 
-// This stands for a number that can't be made out. It starts as one does, but has no figure.
-pub const unclear = "0?"
+// This stands for a number that can't be made out. It starts as one does, but has no figure. If
+// another number could come next, give it its own first and last digits, since those tell whether
+// the two are pieces of one.
+pub fn unclear(first: Str = "0", last: Str = "") -> Text { "{first} ? {last}" }
 
 pub fn is_readable_sign(word: Str) -> Bool { fractions.any(it => it.0 == word) }
 

@@ -11,9 +11,9 @@ import ./tokens { Token, tokenize, without_asides }
 import ./witnesses
 
 pub fn tokens_of(text: Str) -> List<Token> {
-  // A figure that repeats some words is in brackets, so it's checked before those are dropped.
+  // These check the figures that repeat some words, so they come before brackets are dropped.
   var tokens = number_words.in_figures(tokenize(text))
-  restated.check(text, edit tokens)
+  restated.check_after_units(text, edit tokens)
   tokens = without_asides(tokens)
 
   // This adds a ")" to each line's number, which mustn't close an aside.
