@@ -80,13 +80,13 @@ pub table about_corrections(count: Size) -> Str {
   else  => "So many changes would close it that the gap says little about which is right."
 }
 
-// Where to look when no slip explains a gap. A long list of leads would be no help.
+// Where to look when no slip explains a gap. A long list of suspects would be no help.
 pub fn where_to_look(found: Description, tolerance: Int) -> Text {
   var places = List<Text>()
-  for lead in corrections.leads(found.calls, tolerance) {
-    measure = if found.calls[lead.call].curve is none { "distance" } else { "size" }
-    if lead.in_distance { places.push("the {measure} of course {lead.call + 1}") }
-    if lead.in_bearing { places.push("the bearing of course {lead.call + 1}") }
+  for suspect in corrections.suspects(found.calls, tolerance) {
+    measure = if found.calls[suspect.call].curve is none { "distance" } else { "size" }
+    if suspect.in_distance { places.push("the {measure} of course {suspect.call + 1}") }
+    if suspect.in_bearing { places.push("the bearing of course {suspect.call + 1}") }
   }
 
   if found.calls.any(call => call.curve is not none) {

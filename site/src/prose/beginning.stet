@@ -33,7 +33,7 @@ pub fn destination(words: [Token], next: Size) -> Destination {
 
 // Whether the word at `at` names the point of beginning, and not to measure from it or to pass it.
 pub fn is_arrival(words: [Token], at: Size) -> Bool {
-  first = skip_back(words, start_of_name(words, at) else return false, before_its_name)
+  first = skip_back(words, start_of_point_name(words, at) else return false, before_its_name)
   before = word_at(words, first - 1)
   is_offset = before == "from" or (is_compass_word(before) and words[first].word == "of")
   comma = words[..at].find_last_where(it => it.word == ",") else 0
@@ -42,18 +42,18 @@ pub fn is_arrival(words: [Token], at: Size) -> Bool {
 
 // If the word at `at` ends a name for the point of beginning, this is where its own words start.
 // "The beginning of a curve" and "the starting point of a wall" are other places.
-fn start_of_name(words: [Token], at: Size) -> Size? {
+fn start_of_point_name(words: [Token], at: Size) -> Size? {
   match words[at].word {
     "pob" | "p.o.b" | "tpob" | "t.p.o.b" => at
     "beginning" if word_at(words, at - 1) != "the" or word_at(words, at + 1) != "of" => at
-    "commencement" if not is_of_another(words, at) => {
+    "commencement" if not is_of_another_place(words, at) => {
       if word_at(words, at - 2) == "point" and word_at(words, at - 1) == "of" {
         at - 2
       } else {
         none
       }
     }
-    "point" if not is_of_another(words, at) => {
+    "point" if not is_of_another_place(words, at) => {
       first = skip_back(words, at, ["-"]) - 1
       if word_at(words, first) == "starting" { first } else { none }
     }
@@ -61,6 +61,6 @@ fn start_of_name(words: [Token], at: Size) -> Size? {
   }
 }
 
-fn is_of_another(words: [Token], at: Size) -> Bool {
+fn is_of_another_place(words: [Token], at: Size) -> Bool {
   word_at(words, at + 1) == "of" and word_at(words, at + 2) is "a" | "an"
 }

@@ -89,15 +89,18 @@ pub fn find(text: Str, tolerance: Int) -> List<Correction> {
   if before.is_readable() and Outline(courses_of(before.calls)).closes(tolerance) { return [] }
 
   var found = List<Correction>()
-  all_leads = leads(before.calls, tolerance)
-  for done, lead in all_leads {
-    invariant every it in found { done == all_leads.size or it.call < all_leads[done].call }
+  all_suspects = suspects(before.calls, tolerance)
+  for done, suspect in all_suspects {
+    invariant every it in found {
+      done == all_suspects.size or it.call < all_suspects[done].call
+    }
+
     invariant every j in 0..found.size {
       every i in 0..j { found[i].call != found[j].call }
     }
 
-    for rewording in promising(text, before, lead, tolerance) {
-      found.push(confirm(text, before, lead.call, rewording, tolerance) else continue)
+    for rewording in promising(text, before, suspect, tolerance) {
+      found.push(confirm(text, before, suspect.call, rewording, tolerance) else continue)
       break
     }
   }
@@ -162,9 +165,9 @@ fn differ_only_at(before: Description, after: Description, call: Size) -> Bool {
 
 // A call that could be to blame by itself. To close the boundary it would have to go by `needed`,
 // together with the tangent curves after it, of which there are `swinging`.
-pub data Lead { call: Size, swinging: Size, needed: Point, in_bearing: Bool, in_distance: Bool }
+pub data Suspect { call: Size, swinging: Size, needed: Point, in_bearing: Bool, in_distance: Bool }
 
-pub fn leads(calls: [Call], tolerance: Int) -> List<Lead> {
+pub fn suspects(calls: [Call], tolerance: Int) -> List<Suspect> {
   claim every j in 0..result.size {
     every i in 0..j { result[i].call < result[j].call }
   }
@@ -176,20 +179,20 @@ pub fn leads(calls: [Call], tolerance: Int) -> List<Lead> {
   // A call that's refused has to be the one that's changed.
   if calls.find_where(call => call.reading is :refused(_)) is some(call) {
     (swinging, run) = runs[call]
-    return [Lead { call, swinging, needed: run.minus(end), in_bearing: true, in_distance: true }]
+    return [Suspect { call, swinging, needed: run.minus(end), in_bearing: true, in_distance: true }]
   }
 
-  var found = List<Lead>()
+  var found = List<Suspect>()
   for call, course in courses_of(calls) {
-    lead = lead_for(call, course, runs[call], end, tolerance)
-    if lead.in_bearing or lead.in_distance or lead.bends(calls) { found.push(lead) }
+    suspect = suspect_for(call, course, runs[call], end, tolerance)
+    if suspect.in_bearing or suspect.in_distance or suspect.bends(calls) { found.push(suspect) }
   }
 
   found
 }
 
 // With a curve, one slip can change both how far the boundary goes and which way.
-fn Lead.bends(self, calls: [Call]) -> Bool { @swinging > 0 or calls[@call].curve is not none }
+fn Suspect.bends(self, calls: [Call]) -> Bool { @swinging > 0 or calls[@call].curve is not none }
 
 // For each call, how many tangent curves follow it, and how far it goes together with those.
 fn runs_of(calls: [Call]) -> List<(Size, Point)> {
@@ -203,7 +206,13 @@ fn runs_of(calls: [Call]) -> List<(Size, Point)> {
 }
 
 // A wrong bearing leaves the length right, and a wrong distance leaves the gap along the course.
-fn lead_for(call: Size, course: Course, run: (Size, Point), end: Point, tolerance: Int) -> Lead {
+fn suspect_for(
+  call: Size,
+  course: Course,
+  run: (Size, Point),
+  end: Point,
+  tolerance: Int,
+) -> Suspect {
   // The longest course there can be gives this one's direction without much rounding.
   heading = Course { ..course, length: max_length }.offset()
   (east, north) = (F64(heading.east) / F64(max_length), F64(heading.north) / F64(max_length))
@@ -211,7 +220,7 @@ fn lead_for(call: Size, course: Course, run: (Size, Point), end: Point, toleranc
   along = east * F64(alone.east) + north * F64(alone.north)
   aside = east * F64(alone.north) - north * F64(alone.east)
   slack = F64(tolerance) + 2.0
-  Lead {
+  Suspect {
     call,
     swinging: run.0,
     needed,
@@ -222,19 +231,20 @@ fn lead_for(call: Size, course: Course, run: (Size, Point), end: Point, toleranc
 }
 
 // The rewordings that look right when the course is read by itself, with the likeliest first.
-fn promising(text: Str, before: Description, lead: Lead, tolerance: Int) -> List<Rewording> {
-  call = before.calls[lead.call]
+fn promising(text: Str, before: Description, suspect: Suspect, tolerance: Int) -> List<Rewording> {
+  call = before.calls[suspect.call]
   tries = if call.curve is some(given) {
-    earlier = before.calls.get(lead.call - 1)?.reading else before.ties.last()?.reading
+    earlier = before.calls.get(suspect.call - 1)?.reading else before.ties.last()?.reading
     tries_at_curve(text, call.parts, given, earlier, tolerance)
   } else {
-    tries_at_line(text, call, lead)
+    tries_at_line(text, call, suspect)
   }
 
-  swinging = before.calls[lead.call + 1..][..lead.swinging].filter_map(it => it.tangent_figures())
+  swinging =
+    before.calls[suspect.call + 1..][..suspect.swinging].filter_map(it => it.tangent_figures())
   var found = List<(Rewording, Int)>()
   for it in take tries {
-    miss = (run_of(it.course, swinging, tolerance) else continue).minus(lead.needed)
+    miss = (run_of(it.course, swinging, tolerance) else continue).minus(suspect.needed)
     if miss.is_within(tolerance) {
       found.push((it.rewording, miss.reach().to_int_clamped() + it.discrepancy))
     }
@@ -247,12 +257,12 @@ fn promising(text: Str, before: Description, lead: Lead, tolerance: Int) -> List
 // A rewording that can be read, with how far it leaves a curve's figures from each other.
 data Try { rewording: Rewording, course: Course, discrepancy: Int = 0 }
 
-fn tries_at_line(text: Str, call: Call, lead: Lead) -> List<Try> {
+fn tries_at_line(text: Str, call: Call, suspect: Suspect) -> List<Try> {
   // A curve that swings may also change sides, if it's only called concave.
   parts = call.parts.filter(part => if part.role is :amount | :unit {
-    lead.in_distance
+    suspect.in_distance
   } else {
-    lead.in_bearing or lead.swinging > 0
+    suspect.in_bearing or suspect.swinging > 0
   })
 
   bare = bare_course(call)

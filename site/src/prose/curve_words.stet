@@ -23,7 +23,7 @@ pub fn mentions_curve(words: [Token]) -> Bool { words.any(token => is_mention(to
 
 // As in "tangent to said curve", "along a radial line of said curve" and "to a point on a curve".
 pub fn is_only_mentioned(words: [Token], at: Size) -> Bool {
-  before = start_of_name(words, at) - 1
+  before = start_of_curve_name(words, at) - 1
   match word_at(words, before) {
     "to" | "from" if not runs_beside(words, before) => true
     "leaving" | "departing" | "off" | "beyond" => true
@@ -34,7 +34,7 @@ pub fn is_only_mentioned(words: [Token], at: Size) -> Bool {
 }
 
 // Where a name such as "the last described curve" or "said 25 foot radius curve" starts.
-fn start_of_name(words: [Token], noun: Size) -> Size {
+fn start_of_curve_name(words: [Token], noun: Size) -> Size {
   for at in reverse max(noun - 7, 0)..noun {
     word = words[at].word
     if before_a_known_name.has(word) { return skip_back(words, at, before_a_known_name) }
@@ -92,5 +92,5 @@ fn is_described(words: [Token], curve: Size) -> Bool {
   word_at(words, next) is "concave" | "has" | "having" | "of" | "radius" | "r" | "whose" | "with"
     or sides.is_side(words, next)
     or sides.is_side(words, next + 2)
-    or words[start_of_name(words, curve)..curve].any(it => it.word == "radius")
+    or words[start_of_curve_name(words, curve)..curve].any(it => it.word == "radius")
 }

@@ -87,7 +87,7 @@ pub fn read(tokens: [Token], first: Size) -> Direction? {
     separators_are_not_numbers(tokens, first + 1, after_angle, last)
   }
 
-  opening = part(tokens[first], if from.is_pole() { :pole } else { :side })
+  opening = part(tokens[first], if from.is_pole() { :pole } else { :east_or_west })
 
   if cardinal(word_at(tokens, last)) is some(toward) and not numbers.is_empty() {
     // A bearing may wrap, but in a list the next line is a course of its own, as in "East 50'".
@@ -101,7 +101,7 @@ pub fn read(tokens: [Token], first: Size) -> Direction? {
       and word_at(tokens, last - 1) == ","
       and distance.unit(word_at(tokens, last - 2)) is not none
     if (could_wrap or not tokens[last].starts_line) and not is_offset and not is_list {
-      parts = [opening] + numbers + [part(tokens[last], :side)]
+      parts = [opening] + numbers + [part(tokens[last], :east_or_west)]
       reading: Reading<Bearing> = if is_clear {
         bearing_of(from, numbers, toward)
       } else {
@@ -180,7 +180,7 @@ fn is_turned_from(tokens: [Token], at: Size) -> Bool {
 }
 
 // The end of a phrase such as "North a little East" or "North about 42 degrees", which comes to
-// another side or an angle before it comes to anything else.
+// another compass word or an angle before it comes to anything else.
 fn end_of_turn(tokens: [Token], first: Size) -> Size? {
   if grammar.comes_before_a_name(word_at(tokens, first - 1)) { return none }
   for at in skip(tokens, first + 1, [","])..tokens.size {

@@ -17,7 +17,7 @@ const after_a_distance: List<Str> = [",", "distant", "less", "more", "or", "±"]
 pub fn without_offset(take tokens: List<Token>) -> List<Token> {
   words = tokens[..(tokens.find_where(it => it.word == "thence") else tokens.size)]
   opening = words.find_where(openings.opens_offset) else return tokens
-  if not (any at in opening..words.size { ends_way(words, at) }) { return tokens }
+  if not (any at in opening..words.size { ends_offset(words, at) }) { return tokens }
   has_thence = words.size < tokens.size
 
   var start: Size? = none, end = opening
@@ -45,7 +45,9 @@ fn moves_on(words: [Token]) -> Bool {
   }
 }
 
-fn is_verb(word: Str) -> Bool { witnesses.goes_on(word) or word is "going" | "proceeding" }
+fn is_verb(word: Str) -> Bool {
+  witnesses.says_to_move_on(word) or word is "going" | "proceeding"
+}
 
 // Some bearings that lead up to a "from", the last of which ends at `bearing`. It's direct if that
 // comes to the "from" by way of its distance alone, and goes along nothing.
@@ -55,7 +57,7 @@ fn way_from(words: [Token], lead: Direction) -> Way? {
   var at = lead.phrase.next, is_direct = true, bearing = at
   var measured: Size? = none  // Where the last bearing's distance ends, once it has one.
   while at < words.size {
-    if ends_way(words, at) {
+    if ends_offset(words, at) {
       if words[at - 1].word == "leading" or word_at(words, at + 1) is "which" | "whence" { break }
       follows_distance = measured is some(end) and skip(words, end, after_a_distance) >= at
       return Way { bearing, from: at, is_direct: is_direct and follows_distance }
@@ -82,7 +84,7 @@ fn way_from(words: [Token], lead: Direction) -> Way? {
 }
 
 // As in "50 feet from the corner" and "50 feet of the corner".
-fn ends_way(words: [Token], at: Size) -> Bool {
+fn ends_offset(words: [Token], at: Size) -> Bool {
   words[at].word == "from" or (words[at].word == "of" and follows_unit(words, at))
 }
 

@@ -118,7 +118,7 @@ const continuations: List<Str> = [
 ]
 
 // Whether the word at `at` goes on with a course, as in "having a radius", and so names no thing.
-pub fn goes_on(words: [Token], at: Size) -> Bool {
+pub fn continues_course(words: [Token], at: Size) -> Bool {
   word = word_at(words, at)
   continuations.has(word)
     or is_compass_word(word)
@@ -131,7 +131,7 @@ pub fn comes_between(words: [Token], next: Size) -> Bool {
 }
 
 // Whether a figure or a bearing is labeled as one of a curve that the course leaves or comes to.
-pub fn is_of_another_curve(words: [Token], first: Size, next: Size) -> Bool {
+pub fn names_another_curve(words: [Token], first: Size, next: Size) -> Bool {
   if not words[first].is_number() {
     return before(words, first) is some(:chord | :radial | :radius)
       and curve_words.is_of_another_curve(words, first)

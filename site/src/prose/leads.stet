@@ -1,5 +1,5 @@
-// Tells the directions that begin courses from those that are only mentioned, as in
-// "along the north line" or "from which an oak bears N 10 E, 12 feet".
+// A lead is the direction that begins a course. This tells those from the ones that are only
+// mentioned, as in "along the north line" or "from which an oak bears N 10 E, 12 feet".
 import ./compass_words { cardinal, is_compass_word }
 import ./corners
 import ./curve_words
@@ -41,9 +41,9 @@ pub fn find(passage: [Token], follows_thence: Bool) -> List<Direction> {
       continue
     }
 
-    if is_side_of(passage, found) and found.form == :lone { continue }
+    if places_something(passage, found) and found.form == :lone { continue }
     has_course = follows_thence and not leads.is_empty()
-    if has_course and labels.is_of_another_curve(passage, found.phrase.first, at) { continue }
+    if has_course and labels.names_another_curve(passage, found.phrase.first, at) { continue }
     if leads.last() is some(earlier) and is_repeated(passage, earlier, found) { continue }
     if leads.last() is some(earlier) and is_same_course(passage, earlier, found) {
       // In "thence North along the wall, N 2 E 120 feet", the bearing takes the place of "North".
@@ -147,7 +147,7 @@ fn ends_name(passage: [Token], found: Direction) -> Bool {
 
 fn opens_course(passage: [Token], found: Direction) -> Bool {
   if found.form == :angled { return true }
-  if is_side_of(passage, found) { return false }
+  if places_something(passage, found) { return false }
   before = word_before(passage, found.phrase)
   is_name = found.form == :lone and grammar.could_be_noun(passage, found.phrase.next)
   before is "" | "due" | "running"
@@ -164,7 +164,9 @@ pub fn begins_course(passage: [Token], found: Direction) -> Bool {
 
 // Whether a direction begins a course even though no "thence" announces it.
 fn stands_alone(passage: [Token], found: Direction) -> Bool {
-  if direction.is_only_mentioned(passage, found) or is_side_of(passage, found) { return false }
+  if direction.is_only_mentioned(passage, found) or places_something(passage, found) {
+    return false
+  }
 
   // "S 10 W, 50 feet from the church" only says where something is.
   var is_location = false
@@ -210,7 +212,7 @@ fn is_item_with_asides(passage: [Token], found: Direction) -> Bool {
 }
 
 // As in "west of the wall".
-fn is_side_of(passage: [Token], found: Direction) -> Bool {
+fn places_something(passage: [Token], found: Direction) -> Bool {
   found.form != :angled and word_at(passage, found.phrase.next) == "of"
 }
 
@@ -226,7 +228,9 @@ fn own_distances(passage: [Token], found: Direction) -> List<Distance> {
     has_own =
       distance_after(passage, other) is some(length) and not lengths.is_width(passage, length)
     could_lead = other.form == :angled or passage[end].starts_line or has_own
-    if could_lead and not is_side_of(passage, other) and not direction.is_sighted(passage, other) {
+    if could_lead
+        and not places_something(passage, other)
+        and not direction.is_sighted(passage, other) {
       break
     }
 

@@ -192,7 +192,7 @@ fn is_tail(earlier: Token, number: Token) -> Bool {
 // such as "a fence which bears N 10 E, 12 feet" may be the course's own, unless it already has one.
 fn is_sighting(words: [Token], other: Direction, since: Size, has_length: Bool) -> Bool {
   first = other.phrase.first
-  if labels.is_of_another_curve(words, first, other.phrase.next) { return true }
+  if labels.names_another_curve(words, first, other.phrase.next) { return true }
   if not direction.is_only_mentioned(words, other) { return false }
 
   // In "continuing to a pin from which an oak bears N 10 E", it's only the oak that has the
@@ -225,7 +225,7 @@ fn sense_of(words: [Token], found: Phrase<Length>, start: Size) -> Sense {
   is_mention = before is "at" | "a" | "an" | "the"
     or distance.unit(unit) == :inch
     or introduction(words, found) == "radius"
-    or labels.is_of_another_curve(words, found.first, found.next)
+    or labels.names_another_curve(words, found.first, found.next)
     or (unit == "'" and direction.marked_place(before, 0) == 0)
   if is_mention { :mention } else { :plain }
 }
@@ -248,7 +248,7 @@ pub fn is_width(words: [Token], found: Phrase<Length>) -> Bool {
 }
 
 pub fn is_offset(words: [Token], found: Phrase<Length>) -> Bool {
-  var at = found.next, names_side = false
+  var at = found.next, has_direction = false
 
   // "120 feet. West of here is a well" has no offset, but "25 FT. WEST OF THE WALL" has.
   is_over = words.get(at)?.starts_sentence else true
@@ -261,9 +261,9 @@ pub fn is_offset(words: [Token], found: Phrase<Length>) -> Bool {
       return word_at(words, at + 1) is not "which" | "whence" | "there" | ""
     }
 
-    if word == "of" { return names_side }
+    if word == "of" { return has_direction }
     if is_compass_word(word) {
-      names_side = true
+      has_direction = true
     } else if word is not "distant" | "due" | "-" {
       return false
     }

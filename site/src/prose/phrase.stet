@@ -42,7 +42,8 @@ pub fn Reading.map<T, U>(self, change: fn(T) -> U) -> Reading<U> {
   }
 }
 
-pub type Role = pole | degrees | minutes | seconds | side | amount | unit | turn | concave
+// A bearing goes from its `pole` toward `east_or_west`. A curve's `turn` is its left or right.
+pub type Role = pole | degrees | minutes | seconds | east_or_west | amount | unit | turn | concave
 
 // One word or number that a course depends on, and so one that a slip could be in.
 pub data Part { role: Role, span: Span, word: Text }

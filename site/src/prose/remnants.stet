@@ -133,5 +133,5 @@ fn end_of_fraction(words: [Token], at: Size) -> Size? {
 
 // Such as the last word of "2 in. pipe" or "a quarter corner".
 fn could_be_thing(words: [Token], at: Size) -> Bool {
-  grammar.could_be_noun(words, at) and not labels.goes_on(words, at)
+  grammar.could_be_noun(words, at) and not labels.continues_course(words, at)
 }

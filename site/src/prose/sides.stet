@@ -30,14 +30,14 @@ fn names_place(words: [Token], first: Size) -> Bool {
     return at > first and words[at - 1].word.ends_with("ing")
   }
 
-  grammar.is_noun_like(word) and not labels.goes_on(words, at)
+  grammar.is_noun_like(word) and not labels.continues_course(words, at)
 }
 
 fn could_qualify(words: [Token], at: Size) -> Bool {
   word = words[at].word
   has_ending = word.size > 5 and ["ing", "ed", "ly"].any(it => word.ends_with(it))
   is_compass_word(word)
-    or (has_ending and grammar.is_noun_like(word) and not labels.goes_on(words, at))
+    or (has_ending and grammar.is_noun_like(word) and not labels.continues_course(words, at))
 }
 
 // As in "of radius 25 feet" and "of 25 foot radius", but not "of the gate, radius 25 feet".

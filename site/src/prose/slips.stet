@@ -49,7 +49,7 @@ pub fn rewordings(text: Str, parts: [Part]) -> List<Rewording> {
   var found = turnings(text, parts) + swapped_parts(parts)
   for part in parts {
     others = match part.role {
-      :pole | :side => []
+      :pole | :east_or_west => []
       :turn => [(Slip.left_for_right, other_side(text, part))]
       :concave => other_concavities(part.span.of(text))
       :unit => other_units(part.word)
@@ -77,7 +77,7 @@ fn is_padded(number: Str) -> Bool { number.bytes is ['0', '0'..='9' | ',', ..] }
 fn turnings(text: Str, parts: [Part]) -> List<Rewording> {
   var found = List<Rewording>(), flips = List<Edit>()
   for part in parts {
-    if part.role is not :pole | :side { continue }
+    if part.role is not :pole | :east_or_west { continue }
     point = cardinal(part.word) else continue
     flip = Edit { span: part.span, words: spelled_like(part.span.of(text), point.opposite()) }
     found.push(Rewording {

@@ -68,7 +68,7 @@ fn things(tokens: [Token]) -> List<Thing> {
     if at < next { continue }
     if token.word == "thence" { (is_list, awaits_direction) = (false, true) }
     if token.word == "witnessed" { since = at }
-    if since is not none and (goes_on(token.word) or openings.opens_parcel(tokens, at)) {
+    if since is not none and (says_to_move_on(token.word) or openings.opens_parcel(tokens, at)) {
       since = none
     }
 
@@ -102,7 +102,7 @@ fn things(tokens: [Token]) -> List<Thing> {
 }
 
 // Whether a word says that the boundary moves on from the corner.
-pub fn goes_on(word: Str) -> Bool {
+pub fn says_to_move_on(word: Str) -> Bool {
   word is "then" | "run" | "runs" | "running" | "turns" | "turning"
     or (word != "whence" and garbled.is_nearly(word, "thence"))
     or word.starts_with("continu")

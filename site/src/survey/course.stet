@@ -40,7 +40,7 @@ pub fn Course.last_heading(self) -> Int {
 }
 
 // How far the course goes east and north, which surveyors call its departure and its latitude.
-// This is the only place where a description is rounded by way of floats.
+// These are rounded to the micrometer by way of floats, as a curve's arc and chord are.
 pub fn Course.offset(self) -> Point {
   claim 0 <= (if @bearing.toward == :east { result.east } else { -result.east }) <= @length
   claim 0 <= (if @bearing.from == :north { result.north } else { -result.north }) <= @length

@@ -49,7 +49,7 @@ test "the tolerance decides whether a small gap closes" {
   expect area(tab)[0] == "Not given"
 }
 
-test "a gap that no slip explains still gets a lead" {
+test "a gap that no slip explains is still told where to look" {
   tab = open_with(lot.replace("West 40", "West 27.7"))
   expect explanation(tab) == [
     "No common slip explains the gap. The direction of the gap points to the distance of course 2, or the distance of course 4.",
