@@ -1,4 +1,5 @@
 import test_tabs { BrowserTab, css, open_tab }
+import ./prose/calls { Call }
 import ./prose/description
 import ./review { Review }
 
@@ -69,3 +70,17 @@ pub fn expect_refused(text: Str) { expect (text, drawn(text)) == (text, [none]) 
 
 // Whether it has an area at a tolerance of just a millimeter.
 pub fn closes_exactly(text: Str) -> Bool { area_in(Review(text, 1000)) is not none }
+
+// Each call as its bearing and its feet, or else as its problem.
+pub fn summarize(calls: [Call]) -> List<Text> {
+  calls.map(call => match call.reading {
+    :good(course) => "{course.bearing.label().replace("°00'00\"", "")} {course.length / 304_800}"
+    :refused(:no_direction) => "no direction"
+    :refused(:no_distance) => "no distance"
+    :refused(:broken_direction) => "broken"
+    :refused(:curve_without_thence) => "curve"
+    :refused(_) => "refused"
+  })
+}
+
+pub fn calls_in(text: Str) -> List<Text> { summarize(description.read(text).calls) }

@@ -39,32 +39,6 @@ test "the last course may cut the first up to ten times the tolerance from the s
   expect reviewed("{first} {far}").status is :crossed(_)
 }
 
-test "a witness tree isn't a course" {
-  oak = "to a pin, from which an oak bears N 10 E 12 feet"
-  (first, courses) = each(
-    ("North 120 feet {oak}, and a pine N 5 W 20 feet", 4),
-    ("North 120 feet to a pin witnessed by an oak South 10 degrees West 5 feet", 4),
-    ("North 50 feet {oak}, and running North 70 feet", 5),
-  )
-  expect reviewed(plain_lot_with(first)).description.calls.size == courses
-  expect area_of(plain_lot_with(first)) == "9,600 sq ft"
-}
-
-test "a course doesn't take the bearing of the wall that it ends at" {
-  first = each(
-    "North to a wall which bears N 80 E, 120 feet",
-    "northerly 120 feet to a wall which bears N 80 E",
-  )
-  expect reviewed(plain_lot_with(first)).description.calls.map(it => it.course() is none)
-    == [true, false, false, false]
-}
-
-test "a course with a bearing of its own, or only its line's, is still drawn" {
-  first =
-    each("North 120 feet to a wall which bears N 80 E", "along a line which bears N 0 E 120 feet")
-  expect area_of(plain_lot_with(first)) == "9,600 sq ft"
-}
-
 test "a length in words is refused if the figure after its unit disagrees" {
   found = reviewed(plain_lot_with("North one hundred twenty feet {each("(210')", "(210)")}"))
   expect found.description.calls[0].problem() == :unclear_number

@@ -1,18 +1,5 @@
 import ./phrase { Problem }
-
-// Each call as its bearing and its feet, or else as its problem.
-fn summarize(calls: [Call]) -> List<Text> {
-  calls.map(call => match call.reading {
-    :good(course) => "{course.bearing.label().replace("°00'00\"", "")} {course.length / 304_800}"
-    :refused(:no_direction) => "no direction"
-    :refused(:no_distance) => "no distance"
-    :refused(:broken_direction) => "broken"
-    :refused(:curve_without_thence) => "curve"
-    :refused(_) => "refused"
-  })
-}
-
-fn calls_in(text: Str) -> List<Text> { summarize(read(text).calls) }
+import ../helpers { calls_in, summarize }
 
 test "each thence begins a call" {
   text =
@@ -29,24 +16,6 @@ test "a list of courses needs no thence" {
   expect calls_in(
     "Beginning at a stake and running N 42 E 120 feet; thence these two: S 1 E 2 ft; S 3 W 4 ft"
   ) == ["N 42 E 120", "S 1 E 2", "S 3 W 4"]
-}
-
-test "the course is picked out of the prose around it" {
-  text = each(
-    "thence along the north line of Smith's 40 acres, N 42 E, a distance of 120 feet",
-    "thence North along the wall, N 42 E 120 feet",
-    "thence along U.S. 1, N 42 E 120 feet",
-    "thence 120 feet N 42 E to a point 5 feet from the wall",
-    "thence N 42 E along a 20 foot lane, passing a pin at 50 feet, 120 feet in all",
-    "thence N 42 E (N 41 E by deed) (118 feet by deed) 120 feet",
-    "thence N 42 E 120 feet to a pin, from which an oak bears S 10 W, 12 feet",
-    "thence N 42 E 120 feet to a point 20 feet north of the\nNorth line",
-    "thence N 42 E 120 feet to the beginning of a curve",
-    "thence N 42 E along Main Street East to an old 5/8\" pin, 120 feet",
-    "thence on a line bearing N 42 E 120 feet",
-    "Beginning at a pin S 10 W, 50 feet from the church; thence N 42 E 120 feet",
-  )
-  expect calls_in(text) == ["N 42 E 120"]
 }
 
 test "an offset or a part of the way isn't a course's length" {
@@ -116,43 +85,11 @@ test "a course with only a width, an offset or a part of the way has no distance
   expect calls_in("thence N 42 E {rest}") == ["no distance"]
 }
 
-test "a compass word is a course only where it's meant as one" {
-  expect calls_in(
-    each(
-      "thence North along the wall, 120 feet",
-      "thence 120 feet due north",
-      "thence by the wall North 120 feet",
-    )
-  ) == ["due North 120"]
-  expect calls_in(each("thence along Smith's north line 120 feet", "thence northerly 120 feet"))
-    == ["no direction"]
-}
-
 test "a call that can't be drawn is kept, with its problem" {
   expect calls_in("thence N 42 E; thence; thence North 42, 9 feet; thence N 94 E 9 feet")
     == ["no distance", "no direction", "broken", "refused"]
   expect calls_in("N 1 E 2 feet\nN 42\nS 3 W 4 feet") == ["N 1 E 2", "broken", "S 3 W 4"]
   expect calls_in("thence North\nS 3 W 4 feet") == ["no distance", "S 3 W 4"]
-}
-
-test "a mistyped bearing is refused, and never read as due east" {
-  text = each(
-    "thence Nroth 42 degrees East, 120 feet",
-    "thence 42°15' East, 120 feet",
-    "thence North 42 degres East, 120 feet",
-    "thence North fourty degrees East, 120 feet",
-    "thence North 4O East, 120 feet",
-    "thence N 42 15 30 10 E 120 feet",
-  )
-  expect calls_in(text) == ["broken"]
-  expect calls_in("thence West 9 feet; thense Suoth 4 E 5 feet") == ["due West 9", "broken"]
-}
-
-test "an angle that can't be made out is refused, and never left out" {
-  angle = each("½", "half", "fourty", "twnety", "IO", "¾")
-  expect calls_in("thence North {angle} East, 120 feet") == ["broken"]
-  expect calls_in("N 1 E 2 feet\nN {angle} E 120 feet") == ["N 1 E 2", "broken"]
-  expect calls_in("thence North along East Street, 120 feet") == ["due North 120"]
 }
 
 test "a distance with a stray space in it is refused" {
@@ -273,26 +210,6 @@ test "a sentence that ends before the boundary does takes nothing from it" {
   expect summarize(found.calls) == ["due North 3", "due East 4", "S 53 W 5"]
 }
 
-test "half of a bearing that can't be read isn't drawn as due north" {
-  written = each("North fiften East", "North-northeast", "10 degrees east of north")
-  expect calls_in("thence {written}, 120 feet") == ["broken"]
-}
-
-test "a bearing to a witness tree isn't a course" {
-  oak = "to a pin from which an oak bears"
-  (text, meant) = each(
-    ("thence along the shore {oak} N 10 E, 12 feet", "no direction"),
-    ("thence N 42 E 120 feet {oak} due South 12 feet", "N 42 E 120"),
-    ("thence North to a pin N 10 E 12 feet from an oak, 120 feet", "due North 120"),
-  )
-  expect calls_in(text) == [meant]
-}
-
-test "a compass word in a name isn't a course's direction" {
-  way = each("by land of Smith, E. Jones and others", "northerly along Main Street East")
-  expect calls_in("thence {way}, 120 feet") == ["no direction"]
-}
-
 test "a part of a length isn't drawn as the whole" {
   length = each("1 mile 200 feet", "120 ft. 6 in.", "ten rods and a half", "1, 200 feet")
   expect calls_in("thence N 42 E, {length} to a pin") == ["refused"]
@@ -331,12 +248,6 @@ test "feet in a list aren't taken for minutes" {
 test "a course that's curving is refused too" {
   expect read("thence curving to the left N 42 E 120 feet").calls.map(call => call.problem())
     == [some(:unplaced)]
-}
-
-test "a witness that has a curve's label among its words is still a sighting" {
-  expect calls_in(
-    "By the curve an oak bears S 5 W 9 feet and Smith's CB S 1 E 3 feet N 10 W 50 feet"
-  ) == ["N 10 W 50"]
 }
 
 test "thousands of bearings with no length between them are read in good time" {

@@ -1,5 +1,6 @@
 import ./description
 import ./tokens { tokenize }
+import ../helpers { calls_in, drawn, expect_drawn, expect_refused }
 
 fn reading(text: Str) -> Reading<Bearing> {
   (read(tokenize(text), 0) else panic("{text} should be a direction")).phrase.reading
@@ -155,4 +156,80 @@ test "in every style, a course keeps its angle exactly, or is refused as impossi
       expect call.problem() is some(:impossible(_))
     }
   }
+}
+
+test "a mistyped bearing is refused, and never read as due east" {
+  text = each(
+    "thence Nroth 42 degrees East, 120 feet",
+    "thence 42°15' East, 120 feet",
+    "thence North 42 degres East, 120 feet",
+    "thence North fourty degrees East, 120 feet",
+    "thence North 4O East, 120 feet",
+    "thence N 42 15 30 10 E 120 feet",
+  )
+  expect calls_in(text) == ["broken"]
+  expect calls_in("thence West 9 feet; thense Suoth 4 E 5 feet") == ["due West 9", "broken"]
+}
+
+test "an angle that can't be made out is refused, and never left out" {
+  angle = each("½", "half", "fourty", "twnety", "IO", "¾")
+  expect calls_in("thence North {angle} East, 120 feet") == ["broken"]
+  expect calls_in("N 1 E 2 feet\nN {angle} E 120 feet") == ["N 1 E 2", "broken"]
+  expect calls_in("thence North along East Street, 120 feet") == ["due North 120"]
+}
+
+test "half of a bearing that can't be read isn't drawn as due north" {
+  written = each("North fiften East", "North-northeast", "10 degrees east of north")
+  expect calls_in("thence {written}, 120 feet") == ["broken"]
+}
+
+const lead_ins: List<Str> = ["thence", "thence along the wall,", "thence by the wall"]
+
+test "a compass word that turns toward another is never drawn as due that way" {
+  set_time_limit(120s)
+  pole = each("North", "S.")
+  turn = each("frtyy", "fiften", "XLII", "??", "a little", "half a point", "about 95°", "and", "by")
+  side = each("East", "w", "westerly", "northeast")
+  for lead_in in lead_ins { expect_refused("{lead_in} {pole} {turn} {side}, 120 feet") }
+}
+
+test "a compass word that's turned from is never drawn as due that way" {
+  turn = each("10 degrees", "95°15'", "a little")
+  rest = each("east of north", "W. of S.", "north of due west")
+  expect_refused("{each(lead_ins)} {turn} {rest}, 120 feet")
+}
+
+test "a compass word is still due that way when the prose has others" {
+  text = each(
+    "thence North following East Street 120 feet",
+    "thence North, just west of the wall, 120 feet",
+    "thence North by Smith's north and east lines, 120 feet",
+    "thence North along a line 25 feet west of North Street, 120 feet",
+    "thence North, making an angle of 90 degrees, 120 feet",
+    "thence North along Main Street East, westerly side, 120 feet",
+    "thence along West Street North 120 feet",
+    "thence along Old West Road, North 120 feet",
+  )
+  expect_drawn(text, ["due North 120"])
+}
+
+type Degrees = Int where 1 <= it <= 99
+type Digit = Int where 1 <= it <= 9
+
+test "a stray space never makes one angle into another" (degrees: Degrees, digit: Digit) {
+  set_time_limit(120s)
+  for angle in ["{degrees}", "{degrees}°", "{degrees}.{digit}", "{degrees}°3{digit}"] {
+    meant = drawn("thence N {angle} E 120 feet")
+    for at in 1..angle.char_count() {
+      head = angle.first_chars(at)
+      text = "thence N {head} {angle[head.size..]} E 120 feet"
+      expect (text, drawn(text).all(it => it is none or it == meant[0])) == (text, true)
+    }
+  }
+}
+
+test "parts with one digit are still read where they can't be one number" {
+  expect_drawn("N {each("4°2", "4 2'", "4-2", "4 02", "4 2 00")} E 9 feet", ["N 4°02'00\" E 9"])
+  expect_drawn("N {each("42 5", "42 5 00")} E 9 feet", ["N 42°05'00\" E 9"])
+  expect_drawn("N {each("90 0 0", "90. 0. 0.")} E 9 feet", ["due East 9"])
 }

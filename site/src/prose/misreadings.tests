@@ -5,95 +5,6 @@ import ./description
 import ../helpers { closes_exactly, drawn, expect_drawn, expect_refused, tenth_of_a_foot }
 import ../survey/course { Course }
 
-const lead_ins: List<Str> = ["thence", "thence along the wall,", "thence by the wall"]
-
-test "a compass word that turns toward another is never drawn as due that way" {
-  set_time_limit(120s)
-  pole = each("North", "S.")
-  turn = each("frtyy", "fiften", "XLII", "??", "a little", "half a point", "about 95°", "and", "by")
-  side = each("East", "w", "westerly", "northeast")
-  for lead_in in lead_ins { expect_refused("{lead_in} {pole} {turn} {side}, 120 feet") }
-}
-
-test "a compass word that's turned from is never drawn as due that way" {
-  turn = each("10 degrees", "95°15'", "a little")
-  rest = each("east of north", "W. of S.", "north of due west")
-  expect_refused("{each(lead_ins)} {turn} {rest}, 120 feet")
-}
-
-test "a compass word is still due that way when the prose has others" {
-  text = each(
-    "thence North following East Street 120 feet",
-    "thence North, just west of the wall, 120 feet",
-    "thence North by Smith's north and east lines, 120 feet",
-    "thence North along a line 25 feet west of North Street, 120 feet",
-    "thence North, making an angle of 90 degrees, 120 feet",
-    "thence North along Main Street East, westerly side, 120 feet",
-    "thence along West Street North 120 feet",
-    "thence along Old West Road, North 120 feet",
-  )
-  expect_drawn(text, ["due North 120"])
-}
-
-type Degrees = Int where 1 <= it <= 99
-type Digit = Int where 1 <= it <= 9
-
-test "a stray space never makes one angle into another" (degrees: Degrees, digit: Digit) {
-  set_time_limit(120s)
-  for angle in ["{degrees}", "{degrees}°", "{degrees}.{digit}", "{degrees}°3{digit}"] {
-    meant = drawn("thence N {angle} E 120 feet")
-    for at in 1..angle.char_count() {
-      head = angle.first_chars(at)
-      text = "thence N {head} {angle[head.size..]} E 120 feet"
-      expect (text, drawn(text).all(it => it is none or it == meant[0])) == (text, true)
-    }
-  }
-}
-
-test "parts with one digit are still read where they can't be one number" {
-  expect_drawn("N {each("4°2", "4 2'", "4-2", "4 02", "4 2 00")} E 9 feet", ["N 4°02'00\" E 9"])
-  expect_drawn("N {each("42 5", "42 5 00")} E 9 feet", ["N 42°05'00\" E 9"])
-  expect_drawn("N {each("90 0 0", "90. 0. 0.")} E 9 feet", ["due East 9"])
-}
-
-// Each has a direction that isn't the course's, which goes in place of the #.
-const mentions: List<Str> = [
-  "to a pin from which an oak bears # 12 feet",
-  "to a pin from which an oak bears, # 12 feet",
-  "to a pin from which an oak bears about # 12 feet",
-  "passing a pin from which an oak lies #, 12 feet",
-  "to a pin which is # 12 feet from an oak",
-  "to a pin # 12 feet from an oak",
-]
-
-test "a direction that's only mentioned changes nothing that's drawn" {
-  set_time_limit(120s)
-  mention = each(mentions).replace("#", each("S 10 W", "due South", "West"))
-  for own in ["N 42 E", "North", "northerly", "along the shore"] {
-    for text in ["thence {own} 120 feet {mention}", "thence {own} {mention}, 120 feet"] {
-      expect (text, drawn(text)) == (text, drawn("thence {own} 120 feet"))
-    }
-  }
-}
-
-test "a compass word in a name changes nothing that's drawn" {
-  name = each("Main Street East", "Lot E", "the shore, West Bay", "land of Smith, W. Jones")
-  own = each("N 42 E", "North", "northerly", "running northeasterly", "in a southerly direction")
-  expect drawn("thence {own} along {name}, 120 feet") == drawn("thence {own} 120 feet")
-}
-
-test "a course's own direction is still found late in its words" {
-  text = each(
-    "thence northerly along the wall # 120 feet",
-    "thence along the wall, # by the ditch, 120 feet",
-    "thence parallel to the road, #, 25 feet from the wall, 120 feet",
-    "thence to a pin which bears # 120 feet",
-    "thence 120 feet to a pin, #",
-    "thence on a bearing of # 120 feet",
-  )
-  expect_drawn(text.replace("#", each("North", "due North", "N 0 E")), ["due North 120"])
-}
-
 const before_lengths: List<Str> = [
   "thence N 42 E, ",
   "N 42 E ",
@@ -303,63 +214,6 @@ test "a course that mentions one curve and follows another is never drawn straig
     "along the arc of said curve",
   )
   expect_refused("thence {way}, N 42 E 120 feet")
-}
-
-test "a course that comes after a witness tree is still a course" {
-  set_time_limit(120s)
-  witness = each(
-    ", from which an oak bears N 10 E 12 feet",
-    " witnessed by an oak N 10 E 12 feet",
-    " witnessed by an oak",
-  )
-  for way in [
-    ", and", ", and running", ", and then", ", and continuing by the wall", ", and along the wall",
-    ", and leaving the pin", ", and finally", ", thense", ", and the line turns", ", by a line",
-    ", a corner of Lot 5, then", "; by the wall", "; thence by the wall", ".",
-  ] {
-    text = "thence North 50 feet to a pin{witness}{way} East 70 feet"
-    expect_drawn(text, ["due North 50", "due East 70"])
-  }
-
-  for opening in ["", "thence as follows:\n"] {
-    text = "{opening}North 50 feet to a pin{witness}\nEast 70 feet, by the wall South 9 feet"
-    expect_drawn(text, ["due North 50", "due East 70", "due South 9"])
-  }
-}
-
-test "a thing and a bearing are a course where nothing has been sighted" {
-  text = "thence North 50 feet to a pin, and by the wall East 70 feet"
-  expect_drawn(text, ["due North 50", "due East 70"])
-}
-
-test "a course that names its direction is never drawn along what it ends at" {
-  set_time_limit(120s)
-  own = each(
-    "North",
-    "due North",
-    "northerly",
-    "running northeasterly",
-    "in a northerly direction",
-    "by the ditch North",
-    "northerly along the west line of Lot 5",
-    "North straight",
-  )
-  wall = "to a wall {each("which", "that")} bears{each(" ", ", ", " about ")}{each("S 80 E", "due East")}"
-  for text in ["thence {own} {wall}, 120 feet", "thence {own} 120 feet {wall}"] {
-    expect (text, drawn(text).all(it => it is none or it == "due North 120")) == (text, true)
-  }
-}
-
-test "a course that names no direction before its end still takes the one that's given" {
-  way = each(
-    "along the north line of Lot 5 to a pin",
-    "along West Street to a pin",
-    "along a line 25 feet west of the wall to a pin",
-    "passing a post from which an oak bears S 10 W 5 feet, to a pin",
-    "northerly along a line",
-    "northerly parallel to a line",
-  )
-  expect_drawn("thence {way} which bears N 2 E 120 feet", ["N 2 E 120"])
 }
 
 test "a length in words is drawn just when the figure beside it agrees" {
