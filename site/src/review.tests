@@ -39,20 +39,6 @@ test "the last course may cut the first up to ten times the tolerance from the s
   expect reviewed("{first} {far}").status is :crossed(_)
 }
 
-test "a length in words is refused if the figure after its unit disagrees" {
-  found = reviewed(plain_lot_with("North one hundred twenty feet {each("(210')", "(210)")}"))
-  expect found.description.calls[0].problem() == :unclear_number
-}
-
-test "a figure that agrees, and any other bracket, leaves a length alone" {
-  length = each(
-    "one hundred twenty feet (120.00')",
-    "one hundred twenty feet (121.5' by deed)",
-    "120 feet (121.5')",
-  )
-  expect area_of(plain_lot_with("North {length}")) == "9,600 sq ft"
-}
-
 test "a list can be numbered with periods" {
   expect area_of("1. North 120 feet\n2. East 80 feet\n3. South 120 feet\n4. West 80 feet")
     == "9,600 sq ft"

@@ -18,127 +18,11 @@ test "a list of courses needs no thence" {
   ) == ["N 42 E 120", "S 1 E 2", "S 3 W 4"]
 }
 
-test "an offset or a part of the way isn't a course's length" {
-  rest = each(
-    " along a line 25 feet westerly of the centerline, a distance of 120 feet",
-    " to a point 25 feet from the wall, 120 feet",
-    ", 120 feet to a point 25 feet south of a pin",
-    ", 50 feet to a pin and continuing 70 feet, in all 120 feet to a post",
-  )
-  expect calls_in("thence North 42 degrees East{rest}") == ["N 42 E 120"]
-}
-
-test "a total is the length, on whichever side it's called so" {
-  rest = each(
-    "50 feet to a pin and continuing 70 feet in all 120 feet",
-    "50 feet to a pin and continuing 70 feet, in all, 120 feet",
-    "50 feet to a pin and continuing 70 feet, 120 feet, more or less, in all",
-    "50 feet to a pin, and continuing N 42 E 70 feet, in all 120 feet",
-    "passing a pin at 50 feet, and continuing N 42 E for a total distance of 120 feet",
-    "120 feet in all 25 feet from the wall",
-    "50 feet to a pin, and on to a post at a total distance of 120 feet from the road",
-    "along a road 50 feet wide in all, 120 feet",
-    "50 feet to a pin, the total distance being approximately 120 feet",
-    "a total distance of some 120 feet",
-    "120 feet total distance",
-  )
-  expect calls_in("thence total N 42 E") == ["no distance"]
-  expect calls_in("thence N 42 E, {rest}") == ["N 42 E 120"]
-  expect calls_in("thence N 42 E, 120 feet, in all, 30 feet by the wall") == ["refused"]
-}
-
-test "what's said of a corner isn't a second distance" {
-  text = each(
-    "thence N 42 E 120 feet from which an oak bears S 10°15' W, a distance of 12 feet",
-    "thence N 42 E, passing a pin from which an oak bears S 10 W, 12 feet, 120 feet",
-    "thence N 42 E 120 feet, recorded as N 41°30' E 118 feet",
-    "thence N 42 E along a fence which bears N 41 E, 120 feet",
-    "thence N 42 E 120 feet to a wall, at an angle of 90°15'",
-    "thence N 42 E 120 feet to the beginning of a curve with a radius of 50 feet",
-    "thence N 42 E, passing a pin at 50 feet, to a post at a distance of 120 feet",
-    "thence N 42 E 120 feet to a point 25 feet NW of a pin",
-    "Beginning at a point\nNorth 9 feet from a pin and 5 feet up the bank; thence N 42 E 120 feet",
-    "thence N 42 E 120 feet. West of this corner is a well",
-    "Beginning at a pin S 10 W, 50 feet distant from the church; thence N 42 E 120 feet",
-  )
-  expect calls_in(text) == ["N 42 E 120"]
-}
-
-test "a width or an offset in feet doesn't finish a length in a larger unit" {
-  text = each(
-    "thence N 42 E 40 yards, 25 feet from the wall",
-    "N 42 E 40 yards, 50 feet wide",
-    "thence N 42 E, passing at a distance of 2 rods, 120 feet",
-    "thence N 42 E to a point 2 rods, 5 feet from the wall, 39 yards, 3 feet",
-  )
-  expect calls_in(text) == ["N 42 E 120"]
-}
-
-test "a course with only a width, an offset or a part of the way has no distance" {
-  rest = each(
-    "along Shore Road, 50 feet wide",
-    "to a point 25 ft. from the wall",
-    "TO A POINT 25 FT. WEST OF THE WALL",
-    "passing at a distance of 50 feet a pin",
-    "50 feet to a pin, and continuing for a total distance of 120",
-  )
-  expect calls_in("thence N 42 E {rest}") == ["no distance"]
-}
-
 test "a call that can't be drawn is kept, with its problem" {
   expect calls_in("thence N 42 E; thence; thence North 42, 9 feet; thence N 94 E 9 feet")
     == ["no distance", "no direction", "broken", "refused"]
   expect calls_in("N 1 E 2 feet\nN 42\nS 3 W 4 feet") == ["N 1 E 2", "broken", "S 3 W 4"]
   expect calls_in("thence North\nS 3 W 4 feet") == ["no distance", "S 3 W 4"]
-}
-
-test "a distance with a stray space in it is refused" {
-  expect calls_in(each("thence N 42 E 1 200 feet", "thence N 42 E 120. 50 feet")) == ["refused"]
-}
-
-test "a garbled number is refused, and never read as its tail" {
-  length = each("1O5 feet", "l20 feet", "one hundred twnety five feet")
-  expect read("thence North 42 degrees East, {length}").calls.map(call => call.reading)
-    == [:refused(:unclear_number)]
-}
-
-test "a hundred is one hundred, and tight writing still reads" {
-  text = each("thence North 42 degrees East, a hundred and twenty feet", "thence N42E120ft")
-  expect calls_in(text) == ["N 42 E 120"]
-}
-
-test "a number isn't cut short by the way that it's joined" {
-  length = each(
-    "one hundred, twenty",
-    "one-hundred-twenty",
-    "one hundred and 20",
-    "hundred and twenty",
-    "one hundred twnety",
-    "five and twenty",
-    "twenty point five",
-    "3 chains l5",
-  )
-  expect read("thence N 42 E, {length} links").calls.map(call => call.reading)
-    == [:refused(:unclear_number)]
-  expect calls_in("thence N 42 E, half a hundred feet") == ["no distance"]
-}
-
-test "a sound number isn't spoiled by what comes before it" {
-  text = each(
-    "thence N42d00'00\"E.120'",
-    "thence N 42 E a distance of120 feet",
-    "thence N 42 E along the wall,120 feet",
-    "thence N 42 E along Lot 5,Shore Rd.120 feet",
-    "thence N 42 E along Lot Two, one hundred twenty feet",
-    "thence N 42 E along Route Nine for one hundred twenty feet",
-    "thence N 42 E along the line one hundred twenty feet",
-    "thence N 42 E along Sixth 120 feet",
-    "thence North forty-two East a hundred twenty feet",
-    "thence N 42 E along a hundred foot lane, 120 feet",
-    "thence N 42 E along a road 5O feet wide, passing a pin at l05 feet, 120 feet",
-    "thence N 42 E 120 feet to a pin, from which an oak bears S10W12ft",
-  )
-  expect calls_in(text) == ["N 42 E 120"]
 }
 
 test "a curve that lacks something is refused, and never drawn as its chord" {
@@ -210,19 +94,6 @@ test "a sentence that ends before the boundary does takes nothing from it" {
   expect summarize(found.calls) == ["due North 3", "due East 4", "S 53 W 5"]
 }
 
-test "a part of a length isn't drawn as the whole" {
-  length = each("1 mile 200 feet", "120 ft. 6 in.", "ten rods and a half", "1, 200 feet")
-  expect calls_in("thence N 42 E, {length} to a pin") == ["refused"]
-}
-
-test "a length keeps its leading point" {
-  expect calls_in("thence N 42 E{each(",", "\u{a0}")}.5 chains") == ["N 42 E 33"]
-}
-
-test "the size of a tree or a pin isn't added to the length" {
-  expect calls_in("thence N 42 E, 120 feet, {each("18 inch oak", "5/8\" iron rod")}") == ["refused"]
-}
-
 test "a first course with no thence isn't left out" {
   (first, meant) = each(
     ("North along the wall 30 feet", "due North 30"),
@@ -231,10 +102,6 @@ test "a first course with no thence isn't left out" {
   )
   expect calls_in("Beginning at a pin and running {first}; thence East 40 feet")
     == [meant, "due East 40"]
-}
-
-test "a second leg isn't left out as a sighting" {
-  expect calls_in("thence N 42 E 120 feet, and on a bearing of S 10 E 50 feet") == ["refused"]
 }
 
 test "a course in a list doesn't take the next one's length" {

@@ -1,4 +1,5 @@
 import ./tokens { tokenize }
+import ../helpers { calls_in, expect_drawn }
 
 fn reading(text: Str) -> Reading<Length>? { read(tokenize(text), 0)?.reading }
 
@@ -21,4 +22,13 @@ test "a distance that's nothing, negative or vast is refused" {
   expect reading(each("0 feet", "-5 feet", "1,000,001 m", "900000000000000 chains"))
     == :refused(:out_of_range)
   expect reading("120,5 m") == :refused(:unclear_number)
+}
+
+test "a length keeps its leading point" {
+  expect calls_in("thence N 42 E{each(",", "\u{a0}")}.5 chains") == ["N 42 E 33"]
+}
+
+test "a leading point is kept after any space or punctuation" {
+  gap = each(" ", "\u{a0}", "\u{202f}", ",", ":", " ~", " =", "-")
+  expect_drawn("thence N 42 E{gap}.5 chains", ["N 42 E 33"])
 }

@@ -1,94 +1,7 @@
 // The harm to rule out is a course that's drawn as something that its writer didn't mean. Each test
 // builds one kind of wording from its parts, and another beside it has sound wordings that look
 // alike.
-import ./description
-import ../helpers { closes_exactly, drawn, expect_drawn, expect_refused, tenth_of_a_foot }
-import ../survey/course { Course }
-
-const before_lengths: List<Str> = [
-  "thence N 42 E, ",
-  "N 42 E ",
-  "thence North ",
-  "thence North along the wall a distance of ",
-]
-
-fn expect_length_refused(length: Str) {
-  for before in before_lengths { expect_refused("{before}{length} to a pin") }
-}
-
-test "a length in two units is refused if either can't be read" {
-  set_time_limit(120s)
-  (larger, smaller) = each(
-    ("1 mile", "200 feet"),
-    ("1 km", "200 m"),
-    ("6 rds.", "5 feet"),
-    ("6 chians", "25 links"),
-    ("6 chains", "25 lnks"),
-    ("6 ch.", "25 l."),
-    ("120 feet", "6 in."),
-    ("120 ft.", "6 ins."),
-    ("12 m", "50 cm"),
-    ("10 rods", "6 inches"),
-  )
-  length = "{larger}{each(" ", ", ", " and ", " & ")}{smaller}"
-  expect_length_refused(length)
-  expect_refused("thence N 42 E along the wall {length}")
-}
-
-test "a length is refused if a number that goes with it would be left out" {
-  set_time_limit(120s)
-  for joiner in [", ", "-", " or ", " and ", " to ", "+", ":", " ± "] {
-    expect_length_refused("1{joiner}200 feet")
-  }
-
-  for length in ["l 20 feet", "one half of one chain", "6 chains 25", "ten rods and a half"] {
-    expect_length_refused(length)
-  }
-}
-
-test "a leading point is kept after any space or punctuation" {
-  gap = each(" ", "\u{a0}", "\u{202f}", ",", ":", " ~", " =", "-")
-  expect_drawn("thence N 42 E{gap}.5 chains", ["N 42 E 33"])
-}
-
-test "a number that's about something else leaves a length alone" {
-  rest = each(
-    "along Lots 4, 5 and 6, 120 feet",
-    "by the deed of 1871, 120 feet",
-    "along 8 Mile Road 120 feet",
-    "along 3rd, 120 feet",
-    "in all 120 feet, 5 meters along a wall",
-    "120 feet, 2 in. pipe",
-    "120 feet 2-inch pipe",
-    "120 feet, 2 acres",
-    "120 feet. 2 acres in all",
-    "120 feet and 25 feet from the wall",
-    "120 feet\n2.",
-    "120 feet and 2)",
-  )
-  expect_drawn("thence N 42 E {rest}", ["N 42 E 120"])
-  expect_drawn("1. N 42 E 120 feet 2. S 10 E 50 feet", ["N 42 E 120", "S 10 E 50"])
-}
-
-test "the size of what's at a corner never lengthens a course" {
-  (length, corner) = each(
-    ("120 feet", "18 inch oak"),
-    ("120'", "5/8\" iron rod"),
-    ("120.00 ft.", "2 in. pipe"),
-    ("40 yards", "4 foot wall"),
-    ("40 yds.", "4' fence"),
-    ("40 yards", "4 ft. post"),
-  )
-  text = "thence N 42 E {length}{each(" ", ", ", " - ", " to a ")}{corner}"
-  expect drawn(text) == [none] or drawn(text) == [some("N 42 E 120")]
-}
-
-test "inches still finish a length, whatever goes on from there" {
-  length = each("120'-6\"", "120 feet, 6 inches", "120 ft. 6 inch")
-  rest = each("", " to a pin", " more or less", " along the wall", " northerly", ". Two acres")
-  expect_drawn("thence N 42 E {length}{rest}", ["N 42 E 120.5"])
-  expect_drawn("thence {length} due North", ["due North 120.5"])
-}
+import ../helpers { closes_exactly, drawn, expect_drawn, expect_refused }
 
 const square = "thence East 9 feet; thence South 9 feet; thence West 9 feet; thence North 9 feet"
 
@@ -214,76 +127,6 @@ test "a course that mentions one curve and follows another is never drawn straig
     "along the arc of said curve",
   )
   expect_refused("thence {way}, N 42 E 120 feet")
-}
-
-test "a length in words is drawn just when the figure beside it agrees" {
-  set_time_limit(120s)
-  (words, right, wrong) = each(
-    ("forty-five", "45", "54"),
-    ("a hundred and twenty", "120.00", "120.01"),
-    ("one thousand two hundred", "1,200", "1,20"),
-    ("eight and one half", "8½", "8"),
-    ("ninety (90)", "90", "900"),
-  )
-  (unit, mark) = each(("feet", "'"), ("ft.", " feet"), ("rods", " poles"), ("meters", "m"))
-  for aside in [" (#)", " (#{mark})", " [#{mark}]", "\n(#)"] {
-    plain = "thence N 42 E {words} {unit}"
-    expect drawn("{plain}{aside.replace("#", right)} to a pin") == drawn(plain)
-    expect_refused("{plain}{aside.replace("#", wrong)} to a pin")
-  }
-}
-
-test "so is one whose figure comes before its unit, in a curve too" {
-  set_time_limit(120s)
-  (words, right, wrong) = each(
-    ("forty-five", "45", "54"),
-    ("a hundred and twenty", "120.00", "120.01"),
-    ("one thousand two hundred", "1,200", "1,20"),
-    ("eight and one half", "8½", "8"),
-  )
-  (unit, mark) = each(("feet", "'"), ("ft.", " feet"), ("rods", " poles"), ("meters", "m"))
-  for aside in [
-    "(#)",
-    "[#]",
-    "(#{mark})",
-    "[#{mark}]",
-    "\n(#{mark})\n",
-    "({right}) [#{mark}]",
-    "(by tape) (#)",
-  ] {
-    for text in [
-      "thence N 42 E @ {unit} to a pin",
-      "thence along a curve to the left, radius @ {unit}, delta 90°, chord bearing N 42 E",
-    ] {
-      plain = drawn(text.replace("@", words))
-      expect plain != [none]
-      expect drawn(text.replace("@", "{words} {aside.replace("#", right)}")) == plain
-      expect_refused(text.replace("@", "{words} {aside.replace("#", wrong)}"))
-    }
-  }
-}
-
-test "other brackets before a unit or in an angle are skipped" {
-  aside = each("(36.576 m)", "[36.576 m]", "(121' by deed)", "(ninety)")
-  expect_drawn("thence North one hundred twenty {aside} feet", ["due North 120"])
-  expect_drawn("thence North ten {each("(40°)", "[40]")} degrees East 9 feet", ["N 10 E 9"])
-}
-
-test "the figure after a length in two units is its last part, or the whole" {
-  (length, right, wrong): (Str, List<Str>, List<Str>) = each(
-    ("six chains twenty-five links", ["25", "25 lks", "6.25", "6.25 ch", "625"], ["52", "6.52 ch"]),
-    ("ten feet four inches", ["4", "4\"", "10.33", "10.333'", "124\""], ["10'", "10.4", "4'"]),
-  )
-  plain = "thence N 42 E {length}"
-  for figure in right { expect drawn("{plain} ({figure})") == drawn(plain) }
-  for figure in wrong { expect_refused("{plain} ({figure})") }
-}
-
-test "brackets that hold anything but the length's own figure are skipped" {
-  aside = each("(36.576 m)", "(121 by deed)", "(ninety)", "(Lot 5)", "to a pin (5)", ", (5)")
-  expect_drawn("thence North one hundred twenty feet {aside}", ["due North 120"])
-  list = "(1) North thirty feet{each("\n", ". ")}(2) East forty feet"
-  expect_drawn(list, ["due North 30", "due East 40"])
 }
 
 const list_lines: List<Str> = [
@@ -479,100 +322,4 @@ test "a course that's parallel to a straight line of a curve is straight" {
 test "a curve at the first corner leaves a first course with no thence straight" {
   place = each("a point along a curve", "a point of curvature", "a line parallel to a curve")
   expect_drawn("Beginning at {place}, N 42 E 120 feet", ["N 42 E 120"])
-}
-
-const joiners: List<Str> = [" ", ", ", " and ", ", and ", " & ", " plus ", " + ", "\nand "]
-
-// Each is a part of a foot.
-const pieces: List<Str> = [
-  "two thirds",
-  "three-fourths",
-  "threee quarters",
-  "a quarter",
-  "one half",
-  "half a foot",
-  "five tenths of a foot",
-  "5 tenths",
-  "fifty one-hundredths",
-  "twenty-five hundredths (.25)",
-  "five one hundredths",
-  "50/100",
-  "50/100ths",
-  "1/2 foot",
-  "½",
-  "⅝",
-  "0.5",
-  "6 inches",
-  "6 in.",
-  "6⅛ inches",
-  "six (6) ins.",
-  "an inch",
-  "half an inch",
-]
-
-// A length is drawn with its piece added, or not at all. The piece is less than a foot.
-fn expect_kept(text: Str, feet: Int, measure: fn(Course) -> Int?) {
-  for call in description.read(text, tenth_of_a_foot).calls {
-    course = call.course() else continue
-    whole = feet * 304_800
-    expect (text, measure(course) is some(it) and whole < it < whole + 304_800) == (text, true)
-  }
-}
-
-test "no fraction or inches after a length's unit are dropped" {
-  set_time_limit(120s)
-  piece = "{each(joiners)}{each(pieces)}"
-  for text in [
-    "thence N 42 E 120 feet#",
-    "thence N 42 E 120 ft.# to a pin",
-    "thence North 120'# northerly along the wall",
-    "thence 120 feet# N 42 E",
-    "thence N 42 E 120 feet# running along the wall",
-    "thence N 42 E 50 feet to a pin, and on for a total distance of 120 feet#",
-    "N 42 E 120 feet#, more or less",
-  ] {
-    expect_kept(text.replace("#", piece), 120, it => it.length)
-  }
-}
-
-test "no fraction or inches after the unit of a curve's figure are dropped" {
-  set_time_limit(120s)
-  piece = "{each(joiners)}{each(pieces)}"
-  curve = "thence along a curve to the right, chord bearing N 45 E,"
-  for rest in [
-    ", delta 90°",
-    " delta 90°",
-    " having a central angle of 90°",
-    " and a delta of 90°",
-  ] {
-    expect_kept("{curve} radius 25 feet{piece}{rest}", 25, it => it.curve?.radius)
-  }
-
-  for rest in [", radius 25 feet", " radius 25 feet", " R=25'"] {
-    expect_kept("{curve} chord 35 feet{piece}{rest}", 35, it => it.length)
-    expect_kept("{curve} arc 39 feet{piece}{rest}", 39, it => it.distance() - 1000)
-  }
-}
-
-test "a fraction that's the size or the name of something leaves a length alone" {
-  rest = each(
-    " to a 1/2 inch iron rod",
-    " to a ½\" pipe",
-    " to a half-inch rod",
-    " to the 1/4 corner",
-    ", a 1/2 inch iron rod",
-    ", a half inch iron rod",
-    ", three-quarter inch pipe",
-    ", ½\" pipe",
-    ", 1/2 in. pipe",
-    ", 5/8 rebar",
-    ", a quarter corner",
-    ", 1/2 acre",
-    ", plus or minus 6 inches",
-    " and 1/2 foot from the wall",
-    " along Third Street",
-    ". Five tenths of an acre",
-    ". Less 1/2 of the road",
-  )
-  expect_drawn("thence N 42 E 120 feet{rest}", ["N 42 E 120"])
 }

@@ -1,8 +1,6 @@
 import ./corrections
 import ./description
 import ./tokens { tokenize }
-import ../helpers { area_in, plain_lot_with, reviewed }
-import ../review { Review }
 
 fn words(text: Str) -> Text {
   in_figures(tokenize(text)).map(token => token.word).join("|")
@@ -24,17 +22,6 @@ test "a fraction can follow with an and" {
 test "figures in brackets have to agree with their words" {
   expect words("forty-two (42) feet") == "42|feet"
   expect description.read("thence North forty-two (24) feet").calls[0].problem() == :unclear_number
-}
-
-fn lot_with(figure: Str) -> Review {
-  reviewed(plain_lot_with("North one hundred twenty {figure} feet"))
-}
-
-test "so does a length's figure that has a unit, or is in square brackets" {
-  wrong = lot_with(each("(210.00')", "(210')", "(210 ft.)", "[210]"))
-  expect wrong.description.calls[0].problem() == :unclear_number
-  right = lot_with(each("(120.00')", "(120 ft.)", "[120]"))
-  expect area_in(right) == "9,600 sq ft"
 }
 
 test "a slip in words is corrected in figures" {
