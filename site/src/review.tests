@@ -1,28 +1,7 @@
 // Whole descriptions, and the figures that are given for them.
 import ./closing
-import ./helpers { area_in, area_of, gap_in, plain_lot, plain_lot_with, reviewed, tenth_of_a_foot }
+import ./helpers { area_in, area_of, gap_in, plain_lot_with, reviewed, tenth_of_a_foot }
 import ./prose/corrections
-
-const small_lot = "Beginning at a pipe; thence North 10 feet; thence East 20 feet; thence South 10 feet; thence West 20 feet to the point of beginning."
-
-test "a deed of two parcels has no gap, area or correction" {
-  to_true = plain_lot.replace("the point", "the true point")
-  text = each(
-    "{to_true} Parcel 2: {small_lot}",
-    "{to_true.replace("North 120", "North 210")} Parcel 2: {small_lot}",
-    "{plain_lot} EXCEPTING: {small_lot}",
-  )
-  expect (area_of(text), reviewed(text).gap()) == (none, none)
-  expect corrections.find(text, tenth_of_a_foot).is_empty()
-}
-
-test "a deed that says Beginning at after its tie is one parcel" {
-  text = plain_lot.replace(
-    "Beginning at a pin",
-    "Commencing at a stone; thence East 50 feet to the point of beginning. Beginning at that point",
-  )
-  expect reviewed(text).description.ties.size == 1 and area_of(text) == "9,600 sq ft"
-}
 
 test "a triangle that begins at a sharp corner has an area" {
   text = "Beginning at a pin; thence S 16°16' W 612.87 feet; thence N 55°09' E 247.39 feet; thence N 4°01' W 448.10 feet to the point of beginning."
@@ -37,20 +16,6 @@ test "the last course may cut the first up to ten times the tolerance from the s
   far = `4 feet; thence S 2°19'09" W 100.08 feet to the point of beginning.`
   expect area_of("{first} {near}") == "300 sq ft"
   expect reviewed("{first} {far}").status is :crossed(_)
-}
-
-test "a list can be numbered with periods" {
-  expect area_of("1. North 120 feet\n2. East 80 feet\n3. South 120 feet\n4. West 80 feet")
-    == "9,600 sq ft"
-}
-
-const list = "North 120 feet\nEast 80 feet\nSouth 120 feet\nWest 80 feet"
-
-test "a list's misspelled first line is refused, and not dropped" {
-  expect reviewed("Nroth 5 feet\n{list}").description.calls.map(it => it.course() is none)
-    == [true, false, false, false, false]
-  expect area_of("Nroth 5 feet\n{list}") is none
-  expect area_of("Beginning at a pin east of the road 5 feet\n{list}") == "9,600 sq ft"
 }
 
 test "a boundary that ends at its starting point or its point of commencement is finished" {

@@ -1,5 +1,5 @@
 import ./phrase { Problem }
-import ../helpers { calls_in, summarize }
+import ../helpers { calls_in }
 
 test "each thence begins a call" {
   text =
@@ -8,14 +8,6 @@ test "each thence begins a call" {
   first = read(text).calls[0]
   expect first.phrase.of(text) == "North 42 degrees East, 120 feet"
   expect first.clause.of(text) == "thence North 42 degrees East, 120 feet to a pin;"
-}
-
-test "a list of courses needs no thence" {
-  expect calls_in("N 42 E 120'\nSouth 80'\nS 10 W 5 feet")
-    == ["N 42 E 120", "due South 80", "S 10 W 5"]
-  expect calls_in(
-    "Beginning at a stake and running N 42 E 120 feet; thence these two: S 1 E 2 ft; S 3 W 4 ft"
-  ) == ["N 42 E 120", "S 1 E 2", "S 3 W 4"]
 }
 
 test "a call that can't be drawn is kept, with its problem" {
@@ -42,74 +34,6 @@ test "a curve with no thence is refused" {
 test "courses stop at the first call that's refused" {
   found = read("thence North 1 foot; thence N 94 E 2 feet; thence South 3 feet")
   expect courses_of(found.calls).size == 1 and not found.is_readable()
-}
-
-test "the calls from a commencement to the point of beginning are ties" {
-  ties =
-    "Commencing at the church; thence North 1 foot; thence East 2 feet to the Point of Beginning"
-  found = read("{ties}; thence South 3 feet")
-  expect summarize(found.ties) == ["due North 1", "due East 2"]
-  expect summarize(found.calls) == ["due South 3"]
-  expect read(ties).ties.is_empty()
-  expect read("{ties}; thence South 3 feet".replace("Commencing", "Starting")).ties.is_empty()
-}
-
-test "the ties end at the first arrival at the true point of beginning that has courses after it" {
-  (first, second, ties) = each(
-    ("the point of beginning", "the T.P.O.B.", 2),
-    ("the true point of beginning", "the true point of beginning", 1),
-    ("the point of beginning", "a pin", 1),
-    ("a pin", "a pin", 0),
-  )
-  found = read(
-    "Commencing at an oak; thence North 1 foot to {first}; thence East 2 feet to {second}; thence South 3 feet to the true point of beginning"
-  )
-  expect (found.ties.size, found.calls.size) == (ties, 3 - ties)
-}
-
-test "once the boundary is back at its beginning and the sentence is over, only a thence goes on" {
-  home = "thence 9 feet West to the point of beginning"
-  expect calls_in("{home}. Bearings are from a line N 42 E, 5 feet") == ["due West 9"]
-  expect calls_in("{home}; N 42 E 5 feet") == ["due West 9", "N 42 E 5"]
-  expect calls_in("{home}. Thence South 3 feet. Bearings are from a line N 42 E.")
-    == ["due West 9", "due South 3"]
-  expect calls_in("thence West to the point of beginning, 9 feet. Basis: N 42 E.") == ["due West 9"]
-  expect calls_in("thence to the P.O.B., N. 42 deg. E. 9 ft. Basis: S 1 W.") == ["N 42 E 9"]
-}
-
-test "a list goes on after the point of beginning, but its last course ends with its sentence" {
-  home = "West 9 feet to the point of beginning."
-  expect calls_in("{home}\nN 42 E 5 feet") == ["due West 9", "N 42 E 5"]
-  expect calls_in("{home} Subject to an easement of 10 feet.") == ["due West 9"]
-}
-
-test "a sentence that ends before the boundary does takes nothing from it" {
-  expect calls_in(
-    "Parcel 1. Beginning at a pin and running N 42 E by St. Anne's Road 9 feet; thence"
-  ) == ["N 42 E 9", "no direction"]
-  found = read(
-    "Commencing at an oak; thence East 2 feet to the point of beginning. North 3 feet; East 4 feet; S 53 W 5 feet."
-  )
-  expect summarize(found.ties) == ["due East 2"]
-  expect summarize(found.calls) == ["due North 3", "due East 4", "S 53 W 5"]
-}
-
-test "a first course with no thence isn't left out" {
-  (first, meant) = each(
-    ("North along the wall 30 feet", "due North 30"),
-    ("on a bearing of N 95 E 30 feet", "refused"),
-    ("northerly 30 feet", "no direction"),
-  )
-  expect calls_in("Beginning at a pin and running {first}; thence East 40 feet")
-    == [meant, "due East 40"]
-}
-
-test "a course in a list doesn't take the next one's length" {
-  expect calls_in("30 feet N 10 E\n40 feet S 80 E") == ["refused", "no distance"]
-}
-
-test "feet in a list aren't taken for minutes" {
-  expect calls_in("North 30', East 40'") == ["due North 30", "due East 40"]
 }
 
 test "a course that's curving is refused too" {

@@ -1,4 +1,4 @@
-import ../helpers { area_in, plain_lot, reviewed }
+import ../helpers { area_in, calls_in, closes_exactly, plain_lot, reviewed }
 
 fn expect_plain_lot(text: Str) {
   found = reviewed(text)
@@ -37,4 +37,50 @@ test "a first course with no thence is still a course, though it has a from" {
   expect_plain_lot(
     "Beginning at a pin\nNorth 120 feet\nEast 80 feet to a pin 5 feet from an oak\nSouth 120 feet\nWest 80 feet"
   )
+}
+
+test "a first course with no thence isn't left out" {
+  (first, meant) = each(
+    ("North along the wall 30 feet", "due North 30"),
+    ("on a bearing of N 95 E 30 feet", "refused"),
+    ("northerly 30 feet", "no direction"),
+  )
+  expect calls_in("Beginning at a pin and running {first}; thence East 40 feet")
+    == [meant, "due East 40"]
+}
+
+const square = "thence East 9 feet; thence South 9 feet; thence West 9 feet; thence North 9 feet"
+
+test "a course that leaves the outline open isn't passed over to give an area" {
+  set_time_limit(120s)
+  course = each(
+    "North 30 feet",
+    "North along the wall 30 feet",
+    "due North by the wall, 30 feet",
+    "30 feet North",
+    "northerly 30 feet",
+    "Nroth 30 feet",
+    "along the shore 30 feet",
+    "on a bearing of N 5 E 30 feet",
+    "on a line bearing N 95 E 30 feet",
+  )
+  text = each(
+    "Beginning at a pin and running {course}; {square}",
+    "Begin at a pin; run {course}; {square}",
+    "{square}, and {course}",
+    "{square}\n{course}",
+  )
+  expect not closes_exactly(text)
+}
+
+test "what's said of the first corner still isn't a course" {
+  opening = each(
+    "Beginning at a pin 50 feet along the road and running",
+    "Beginning on a road 50 feet wide and running north and south;",
+    "Beginning on a wall running north 5 feet from the road;",
+    "Beginning at a pin 50 feet\nnorth from the church and 20 feet along the wall;",
+    "Beginning at a pin that's found by going\nNorth along the road 50 feet;",
+    "North Street lot\nBeginning at a pin 50 feet along the road;",
+  )
+  expect closes_exactly("{opening} {square}")
 }
