@@ -1,6 +1,7 @@
 import test_tabs { BrowserTab, css, open_tab }
 import ./prose/calls { Call }
 import ./prose/description
+import ./prose/phrase { Problem }
 import ./review { Review }
 
 // In micrometers. It's the tolerance that a new parcel has.
@@ -84,3 +85,22 @@ pub fn summarize(calls: [Call]) -> List<Text> {
 }
 
 pub fn calls_in(text: Str) -> List<Text> { summarize(description.read(text).calls) }
+
+// The gap, and the area if there is one. It's "refused" if there's no gap either.
+pub fn gap_and_area(text: Str, tolerance: Int = tenth_of_a_foot) -> Text {
+  found = Review(text, tolerance)
+  gap = gap_in(found) else return "refused"
+  if area_in(found) is some(area) { "{gap}, {area}" } else { gap }
+}
+
+pub fn expect_corner_lot(curve: Str) {
+  expect (curve, gap_and_area(corner_lot(curve))) == (curve, "0.00 ft, 9,866 sq ft")
+}
+
+pub fn problems(text: Str) -> List<Problem?> {
+  reviewed(text).description.calls.map(it => it.problem())
+}
+
+pub fn expect_curve_refused(curve: Str, problem: Problem) {
+  expect (curve, problems(corner_lot(curve))) == (curve, [none, some(problem), none, none, none])
+}

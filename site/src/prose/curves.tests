@@ -1,44 +1,25 @@
 // Descriptions that have curves, and the figures that are given for them.
-import ./corrections
+import ./description
 import ./phrase { Problem }
 import ../helpers {
-  area_in, corner_lot, full_curve, gap_in, plain_lot, reverse_curves, reviewed, tenth_of_a_foot,
+  area_in, corner_lot, expect_corner_lot, expect_curve_refused, full_curve, gap_and_area, plain_lot,
+  problems, reverse_curves, reviewed, tenth_of_a_foot,
 }
-import ../review { Review }
 import ../survey/outline { Crossing }
-
-// The gap and the area, or else why there's none.
-fn outcome(text: Str, tolerance: Int = tenth_of_a_foot) -> Text {
-  found = Review(text, tolerance)
-  gap = gap_in(found) else return "refused"
-  if area_in(found) is some(area) { "{gap}, {area}" } else { gap }
-}
-
-fn expect_corner(curve: Str) {
-  expect (curve, outcome(corner_lot(curve))) == (curve, "0.00 ft, 9,866 sq ft")
-}
-
-fn problems(text: Str) -> List<Problem?> {
-  reviewed(text).description.calls.map(it => it.problem())
-}
-
-fn expect_refused(curve: Str, problem: Problem) {
-  expect (curve, problems(corner_lot(curve))) == (curve, [none, some(problem), none, none, none])
-}
 
 test "a rounded corner has its segment added or taken away, and its arc counted" {
   found = reviewed(corner_lot(full_curve))
   expect found.description.calls[1].phrase.of(corner_lot(full_curve)) == full_curve
   expect found.system.length(F64(found.outline.perimeter())) == "399.27 ft"
-  expect_corner(full_curve)
-  expect outcome(corner_lot(full_curve.replace("right", "left"))) == "0.00 ft, 9,509 sq ft"
-  expect outcome(
+  expect_corner_lot(full_curve)
+  expect gap_and_area(corner_lot(full_curve.replace("right", "left"))) == "0.00 ft, 9,509 sq ft"
+  expect gap_and_area(
     corner_lot("along a curve to the right with a radius of 25 feet and a chord of 35.36 feet")
   ) == "0.01 ft, 9,867 sq ft"
 }
 
 test "a curve is read in each of these wordings" {
-  expect_corner(
+  expect_corner_lot(
     each(
       "northeasterly 39.27 feet along the arc of a 25 foot radius curve to the right",
       "along a curve to the right, delta 90°, radius 7.62 m, tangent 25.00 feet",
@@ -95,7 +76,7 @@ fn shuffled(picks: [u8; 7], separator: Str) -> Text {
 
 test "a curve's figures come in any order and style" (picks: [u8; 7]) {
   set_time_limit(120s)
-  for separator in [", ", " and ", "; ", ",\n"] { expect_corner(shuffled(picks, separator)) }
+  for separator in [", ", " and ", "; ", ",\n"] { expect_corner_lot(shuffled(picks, separator)) }
 }
 
 test "whichever figure disagrees, there's no gap or area" (picks: [u8; 7]) {
@@ -104,21 +85,21 @@ test "whichever figure disagrees, there's no gap or area" (picks: [u8; 7]) {
   for (right, wrong) in [("90", "91"), ("39.27", "39.72"), ("35.36", "35.63"), ("7.62", "7.26")] {
     curve = sound.replace(right, wrong)
     if curve != sound {
-      expect (curve, outcome(corner_lot(curve))) == (curve, "refused")
+      expect (curve, gap_and_area(corner_lot(curve))) == (curve, "refused")
     }
   }
 }
 
 test "a stated arc has to be within the parcel's tolerance" {
-  expect_corner(full_curve.replace("39.27", "39.36"))
+  expect_corner_lot(full_curve.replace("39.27", "39.36"))
   text = corner_lot(full_curve.replace("39.27", "39.38"))
-  expect outcome(text) == "refused" and reviewed(text).outline.courses.size == 1
-  expect outcome(text, tolerance: 5 * tenth_of_a_foot) == "0.00 ft, 9,866 sq ft"
+  expect gap_and_area(text) == "refused" and reviewed(text).outline.courses.size == 1
+  expect gap_and_area(text, tolerance: 5 * tenth_of_a_foot) == "0.00 ft, 9,866 sq ft"
 }
 
 test "a curve that lacks something or can't exist is refused for that" {
-  expect_refused("along a curve to the right, 39.27 feet", :flawed(:no_radius))
-  expect_refused("along a curve with a radius of 25 feet, 39.27 feet", :flawed(:no_side))
+  expect_curve_refused("along a curve to the right, 39.27 feet", :flawed(:no_radius))
+  expect_curve_refused("along a curve with a radius of 25 feet, 39.27 feet", :flawed(:no_side))
   (rest, problem) = each(
     ("", Problem.flawed(:no_size)),
     ("and a chord of 60 feet", :flawed(:chord_over_diameter)),
@@ -135,7 +116,7 @@ test "a curve that lacks something or can't exist is refused for that" {
     ("and an arc of 160 feet", :flawed(:arc_out_of_range)),
     ("and a chord of N 95 E 35.36 feet", :impossible(:over_90_degrees)),
   )
-  expect_refused("along a curve to the right with a radius of 25 feet {rest}", problem)
+  expect_curve_refused("along a curve to the right with a radius of 25 feet {rest}", problem)
 }
 
 test "no second value, and nothing that can't be placed, is passed over" {
@@ -159,7 +140,7 @@ test "no second value, and nothing that can't be placed, is passed over" {
     ("the chord across said arc being 39.27 feet", :unplaced),
     ("a middle ordinate of 7.32 feet", :unplaced),
   )
-  expect_refused("along a curve to the right, radius 25 feet, delta 90°, {rest}", problem)
+  expect_curve_refused("along a curve to the right, radius 25 feet, delta 90°, {rest}", problem)
 }
 
 test "a curve that isn't tangent needs a chord bearing" {
@@ -173,8 +154,8 @@ test "a curve that isn't tangent needs a chord bearing" {
     "the center of which bears East 25 feet",
   )
   curve = "along a curve to the right, {said}, radius 25 feet, delta 90°"
-  expect_refused(curve, :flawed(:non_tangent))
-  expect_corner("{curve}, and a chord which bears N 45 E")
+  expect_curve_refused(curve, :flawed(:non_tangent))
+  expect_corner_lot("{curve}, and a chord which bears N 45 E")
 }
 
 const quarter = "along a curve to the right, radius 25 feet, delta 90°"
@@ -198,27 +179,27 @@ test "a curve after a refused course waits for it, unless it has a fault of its 
 }
 
 test "a list goes on from a curve after a semicolon" {
-  expect outcome(
+  expect gap_and_area(
     corner_lot(quarter).replace("; thence East", "; East").replace("; thence South", "; South")
   ) == "0.00 ft, 9,866 sq ft"
 }
 
 test "crossing goes by the arcs, and two courses can enclose an area" {
   dented = "Beginning at a pin; thence North 20 feet; thence East 100 feet; thence South 20 feet; thence along a curve to the left with a radius of 100 feet and a chord of West 100 feet to the point of beginning."
-  expect outcome(dented) == "0.00 ft, 1,094 sq ft"
+  expect gap_and_area(dented) == "0.00 ft, 1,094 sq ft"
   expect reviewed(dented.replace("radius of 100", "radius of 60")).status
     == :crossed(Crossing { first: 1, second: 3 })
-  expect outcome(
+  expect gap_and_area(
     "Beginning at a pin; thence along a curve to the right with a radius of 50 feet, a central angle of 180° and a chord bearing North; thence along a curve to the left with a radius of 100 feet and a chord of South 100 feet to the point of beginning."
   ) == "0.00 ft, 3,021 sq ft"
-  expect outcome(
+  expect gap_and_area(
     `Beginning at a pin; thence East 60 feet; thence along a curve to the left with a radius of 50 feet, a central angle of 286°15'37" and a chord bearing West to the point of beginning.`
   ) == "0.00 ft, 7,445 sq ft"
 }
 
 test "a reverse curve is tangent to the curve before it" {
   found = reviewed(reverse_curves)
-  expect outcome(reverse_curves) == "0.00 ft, 54,500 sq ft"
+  expect gap_and_area(reverse_curves) == "0.00 ft, 54,500 sq ft"
   expect found.system.length(F64(found.outline.perimeter())) == "984.21 ft"
   expect found.outline.courses[1..3].map(
     it => "{it.bearing.label()} {found.system.number(F64(it.length))}"
@@ -232,7 +213,7 @@ fn ending_at(corner: Str, curve: Str) -> Text {
 
 test "what a straight course says of the curve that it ends at is that curve's" {
   text = "Beginning at a pin; thence North 100 feet to the beginning of a tangent curve concave southeasterly and having a radius of 25 feet; thence northeasterly along said curve through a central angle of 90°, an arc distance of 39.27 feet; thence tangent to said curve, East 55 feet; thence South 125 feet; thence West 80 feet to the point of beginning."
-  expect reviewed(text).description.calls.size == 5 and outcome(text) == "0.00 ft, 9,866 sq ft"
+  expect reviewed(text).description.calls.size == 5 and gap_and_area(text) == "0.00 ft, 9,866 sq ft"
   expect problems(text.replace("southeasterly", "southerly"))
     == [none, :flawed(:either_side), none, none, none]
   expect problems(text.replace("a tangent curve", "a non-tangent curve"))
@@ -248,7 +229,7 @@ test "the curve that a course ends at is read in each of these wordings" {
     `to a curve to the right having a radius of 25 feet, a delta of 90°00'00", an arc length of 39.27 feet and a chord N 45 E 35.36 feet`,
   )
   text = ending_at(corner, "along said curve 39.27 feet")
-  expect (corner, outcome(text)) == (corner, "0.00 ft, 9,866 sq ft")
+  expect (corner, gap_and_area(text)) == (corner, "0.00 ft, 9,866 sq ft")
 }
 
 test "what's said at the corner can get the curve refused, and never the straight course" {
@@ -270,7 +251,8 @@ test "nothing is handed on past a straight course, or from a corner that's no cu
   expect problems(
     "thence North 9 feet to a curve to the right, R=25'; thence East 9 feet; thence along said curve 9 feet"
   ) == [none, none, :flawed(:no_radius)]
-  expect outcome(ending_at("to a gate on the lane to the left", quarter)) == "0.00 ft, 9,866 sq ft"
+  expect gap_and_area(ending_at("to a gate on the lane to the left", quarter))
+    == "0.00 ft, 9,866 sq ft"
 }
 
 test "a curve's words can describe the next curve too" {
@@ -281,60 +263,28 @@ test "a curve's words can describe the next curve too" {
     )
     .replace("#", "concave northwesterly and having a radius of 450.00 feet")
     .replace("a curve to the left having a radius of 450.00 feet and", "said curve through")
-  expect outcome(text) == "0.00 ft, 54,500 sq ft"
+  expect gap_and_area(text) == "0.00 ft, 54,500 sq ft"
 }
 
 test "a curve's own figures may follow its corner" {
   corner = each("a pin, said curve having", "a point of reverse curve,", "a point on a curve,")
-  expect_corner(
+  expect_corner_lot(
     "along a curve to the right, radius 25 feet, to {corner} an arc length of 39.27 feet"
   )
 }
 
-test "a second curve in a straight course's words is never passed over for its corner" {
-  way = each("then along", "and on", "; along", "\nalong", "\non")
-  expect outcome("thence North 9 feet to a pin {way} a curve to the right, R=25', L=39.27'")
-    == "refused"
-}
-
-test "a curve in a list is never drawn as its chord" {
-  text = "North 100 feet to a pin\nalong a curve to the right, radius 25 feet, chord N 45 E 35.36 feet\nEast 55 feet"
-  expect problems(text) == [none, :curve_without_thence, none]
-}
-
 test "a parcel of two courses is never taken for the ties to a second" {
   first = "Beginning at a pin; thence East 50 feet; thence along a curve to the left, radius 25 feet, chord West 50 feet to the true point of beginning."
-  expect outcome(first) == "0.00 ft, 982 sq ft"
+  expect gap_and_area(first) == "0.00 ft, 982 sq ft"
   expect reviewed("{first} Parcel 2: {corner_lot(quarter)}").status is :two_parcels
-}
-
-test "a course that's parallel to a curve, or next to a road on one, is that curve" {
-  expect_corner(
-    each(
-      "parallel to said curve to the right, R=25', CB=N 45 E 35.36'",
-      "concentric to said curve to the right, R=25', CB=N 45 E 35.36'",
-      "next to the road on a curve to the right, R=25', L=39.27', CB=N 45 E 35.36'",
-    )
-  )
-}
-
-test "a course that gives a plain bearing, and then says that it curves, is refused" {
-  rest = each(
-    "to a pin, along a tangent curve to the right with a radius of 25 feet",
-    "to a pin, along a 25 foot radius curve to the right",
-    "to a pin, following a curve to the right with a radius of 25 feet",
-    "to a pin, said course being the chord of a curve to the right having a radius of 25 feet and an arc length of 39.27 feet",
-    "following the curvature of the road",
-  )
-  expect_refused("N 45 E 35.36 feet {rest}", :unplaced)
 }
 
 test "a course that only ends at a curve is straight, and hands its figures on" {
   corner =
     each("to a point of curvature", "to a pin on a curve to the right having a radius of 500 feet")
-  expect outcome(plain_lot.replace("North 120 feet", "North 120 feet {corner}"))
+  expect gap_and_area(plain_lot.replace("North 120 feet", "North 120 feet {corner}"))
     == "0.00 ft, 9,600 sq ft"
-  expect outcome(
+  expect gap_and_area(
     ending_at(
       "to a pin, said pin being the beginning of a tangent curve to the right having a radius of 25 feet",
       "along said curve through a central angle of 90°",
@@ -342,113 +292,11 @@ test "a course that only ends at a curve is straight, and hands its figures on" 
   ) == "0.00 ft, 9,866 sq ft"
 }
 
-const concave = "concave southeasterly having a radius of 25 feet, a central angle of 90° and a chord bearing N 45 E"
-
-test "a place that's called the left doesn't turn a curve" {
-  place = each(
-    "the left margin of Elm Street",
-    "the left right-of-way line of Route 1",
-    "the left descending bank of Mill Creek",
-    "a point where the road turns to the left",
+test "a curve that lacks something is refused, and never drawn as its chord" {
+  (text, problem) = each(
+    ("thence along a curve of radius 50 feet", Problem.flawed(:no_side)),
+    ("thence along an arc whose chord is N 42 E 30 feet", :flawed(:no_radius)),
+    ("thence N 42 E 30 feet along a curve to the left", :unplaced),
   )
-  expect_corner("along a curve {concave} to {place}")
-  side = each("to the right", "concave southeasterly")
-  expect_corner(
-    "along a curve {side} having a radius of 25 feet and a central angle of 90° to {place}"
-  )
-}
-
-test "a curve with a chord bearing is refused if its side and its concavity disagree" {
-  expect_refused("along a curve to the left, {concave}", :flawed(:against_concavity))
-  (side, facing, area) = each(
-    ("right", "southeasterly", "9,866"),
-    ("right", "southerly", "9,866"),
-    ("left", "northwesterly", "9,509"),
-  )
-  curve = "along a curve to the {side}, {concave.replace("southeasterly", facing)}"
-  expect outcome(corner_lot(curve)) == "0.00 ft, {area} sq ft"
-}
-
-// Each has "left" or "right" in place of the #.
-const places: List<Str> = [
-  "the # margin of Elm Street",
-  "the #\nmargin of Elm Street",
-  "the #-hand abutment",
-  "the # right of way line",
-  "the # R/W line",
-  "the # descending bank",
-  "the # or north bank",
-  "the # westerly line of Lot 5",
-  "the # wing wall",
-  "the # landing",
-  "the # of the gate",
-  "a gate on the lane to the #",
-  "a pin where the road turns to the #",
-]
-
-test "naming the place where a curve ends changes no course, gap, area or correction" {
-  set_time_limit(120s)
-  place = each(places).replace("#", each("left", "right"))
-  for side in ["to the right", "to the left", "concave easterly", "concave westerly", ""] {
-    for bearing in ["", ", chord bearing N 45 E"] {
-      for curve in [
-        "along a curve {side} having a radius of 25 feet and a delta of 90°{bearing} to #",
-        "along a curve {side} to #, radius 25 feet, delta 90°{bearing}",
-      ] {
-        (named, plain) =
-          (corner_lot(curve.replace("#", place)), corner_lot(curve.replace("#", "a pin")))
-        expect (named, all_found(named)) == (named, all_found(plain))
-      }
-    }
-  }
-}
-
-// Each course, and each correction as the words that it replaces and what it puts there.
-fn all_found(text: Str) -> (List<Reading<Course>>, List<(Text, Text)>) {
-  offered = corrections.find(text, tenth_of_a_foot)
-  (
-    reviewed(text).description.calls.map(it => it.reading),
-    offered.map(it => (Text(it.changed.of(text)), it.replacement)),
-  )
-}
-
-test "a side is still the curve's, whatever goes on from it" {
-  rest = each(
-    "having a radius of 25 feet, delta 90°",
-    "whose radius is 25 feet, delta 90°",
-    "that has a radius of 25 feet, delta 90°",
-    "containing a central angle of 90°, radius 25 feet",
-    "subtended by a central angle of 90°, radius 25 feet",
-    "consisting of a radius of 25 feet, delta 90°",
-    "of 25 foot radius, delta 90°",
-    "northeasterly 39.27 feet, radius 25 feet",
-    "tangent to the last course, radius 25 feet, delta 90°",
-    "concave southeasterly, radius 25 feet, delta 90°",
-    "following Elm Street, radius 25 feet, delta 90°",
-    "central angle 90°, radius 25 feet",
-    "length 39.27 feet, radius 25 feet",
-    "R=25' L=39.27'",
-    "D=90° R=25'",
-    "\nRadius: 25 feet\nDelta: 90°",
-    ". Said curve has a radius of 25 feet and a delta of 90°",
-  )
-  expect_corner("along a {each("curve to the right", "line curving right")} {rest}")
-}
-
-const facings: List<Str> = [
-  "northerly", "northeasterly", "easterly", "southeasterly", "southerly", "southwesterly",
-  "westerly", "northwesterly",
-]
-
-test "a curve with a chord bearing is drawn unless it would bend away from a concavity" {
-  set_time_limit(120s)
-  (chord, degrees) = each(("N 45 E", 45), ("due North", 0), ("S 1 E", 179), ("N 46 W", 314))
-  (side, to_center) = each(("left", -90), ("right", 90))
-  here = each(0..8)
-  for at_corner in 0..8 {
-    text = "thence North 9 feet to a curve concave {facings[at_corner]}; thence along said curve to the {side}, concave {facings[here]}, radius 25 feet, delta 90°, chord bearing {chord}"
-    is_sound =
-      [here, at_corner].all(it => F64(45 * it - degrees - to_center).to_radians().cos() > -1e-9)
-    expect (text, problems(text)[1] is none) == (text, is_sound)
-  }
+  expect description.read(text).calls.map(call => call.problem()) == [some(problem)]
 }

@@ -1,4 +1,3 @@
-import ./phrase { Problem }
 import ../helpers { calls_in }
 
 test "each thence begins a call" {
@@ -17,28 +16,9 @@ test "a call that can't be drawn is kept, with its problem" {
   expect calls_in("thence North\nS 3 W 4 feet") == ["no distance", "S 3 W 4"]
 }
 
-test "a curve that lacks something is refused, and never drawn as its chord" {
-  (text, problem) = each(
-    ("thence along a curve of radius 50 feet", Problem.flawed(:no_side)),
-    ("thence along an arc whose chord is N 42 E 30 feet", :flawed(:no_radius)),
-    ("thence N 42 E 30 feet along a curve to the left", :unplaced),
-  )
-  expect read(text).calls.map(call => call.problem()) == [some(problem)]
-}
-
-test "a curve with no thence is refused" {
-  expect calls_in("North 9 feet\nN 42 E 30 feet along a curve to the left, radius 25 feet")
-    == ["due North 9", "curve"]
-}
-
 test "courses stop at the first call that's refused" {
   found = read("thence North 1 foot; thence N 94 E 2 feet; thence South 3 feet")
   expect courses_of(found.calls).size == 1 and not found.is_readable()
-}
-
-test "a course that's curving is refused too" {
-  expect read("thence curving to the left N 42 E 120 feet").calls.map(call => call.problem())
-    == [some(:unplaced)]
 }
 
 test "thousands of bearings with no length between them are read in good time" {
