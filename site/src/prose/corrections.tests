@@ -43,7 +43,7 @@ test "each kind of slip is found and undone" {
   expect (best.call, best.slip, best.text) == (call, slip, parcel)
 }
 
-test "an impossible bearing gets a correction too" {
+test "a course with an impossible bearing gets a correction" {
   expect offered(parcel.replace("18°05'", "118°05'"))
     == [(3, :extra_digit, "South 18°05' West, 147.25 feet")]
 }

@@ -255,7 +255,7 @@ test "nothing is handed on past a straight course, or from a corner that's no cu
     == "0.00 ft, 9,866 sq ft"
 }
 
-test "a curve's words can describe the next curve too" {
+test "a curve's words can describe the next curve" {
   text = reverse_curves
     .replace(
       "a point of reverse curvature",

@@ -1,4 +1,4 @@
-import ../helpers { calls_in }
+import ../helpers { calls_in, plain_lot }
 
 test "each thence begins a call" {
   text =
@@ -43,7 +43,14 @@ test "whatever is written, the calls are in order and don't overlap" (
   is_tight: Bool,
 ) {
   words = picks.map(pick => vocabulary[Int(pick) % vocabulary.size])
-  found = read(words.join(if is_tight { "" } else { " " }))
+  text = words.join(if is_tight { "" } else { " " })
+  expect_in_order(read(text))
+
+  // The words alone seldom make a whole parcel, and so a second.
+  expect_in_order(read("{plain_lot} Beginning at {text}"))
+}
+
+fn expect_in_order(found: Description) {
   var end = 0
   for call in found.ties + found.calls {
     expect end <= call.clause.start <= call.phrase.start < call.phrase.end <= call.clause.end

@@ -68,7 +68,7 @@ test "a course with only a width, an offset or a part of the way has no distance
   expect calls_in("thence N 42 E {rest}") == ["no distance"]
 }
 
-test "a second leg isn't left out as a sighting" {
+test "a course's second leg isn't left out as a sighting" {
   expect calls_in("thence N 42 E 120 feet, and on a bearing of S 10 E 50 feet") == ["refused"]
 }
 
