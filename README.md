@@ -31,7 +31,6 @@ has only been tried in Chromium.
 7. **`Starting point` and `point of commencement` mean the beginning,** but the latter never ends ties.
 8. **An open or crossed outline gets no balanced area,** though its table is still balanced. Balanced
    courses always close, so an area would turn a 45-foot slip into a believable figure.
-9. **The other questions in REVIEWS.md are settled as things stand.**
 
 ## Using it
 
@@ -40,8 +39,9 @@ has the same number on the drawing. If the boundary doesn't close, the courses w
 would close it are underlined, the likeliest correction is sketched in green, and **Apply** makes
 it. A correction is a lead and not a finding, so check it against the field notes.
 
-Parcels are saved in the browser as you type. There's also undo, a table of latitudes and
-departures to balance and download, and a layout for printing. **Examples** has five parcels to try.
+Parcels are saved in the browser as you type. There's also undo, which goes back to the last pause of a
+second in the typing, a table of latitudes and departures to balance and download, and a layout for
+printing. **Examples** has five parcels to try.
 
 If the saved parcels can't be read, the page says so, opens the example, and offers the saved text as a
 download, to rescue the words from. That's the text as it was stored, with `\n` for a line break. Later
@@ -61,7 +61,8 @@ It skips whatever is in brackets, apart from a figure that repeats some words, a
 such as "an oak bears N 10 E, 12 feet". That's done by the rules under "How the prose is read", so see
 that the right words are tinted. Azimuths aren't read.
 
-The slips that it tries, likeliest first, are:
+The slips that it tries are these, likeliest first. "Known limits" says how it fails with a course that
+says a thing twice.
 
 1. East for west, north for south, left for right, or two neighboring digits swapped.
 2. A course written backward, a misplaced decimal point, or the wrong unit.
@@ -85,7 +86,8 @@ central angle, an arc and a chord, in any order. It may have a chord bearing.
   180°. It's over 0° and under 360°. With the radius it fixes the curve, and a stated arc or chord has
   to be within the parcel's tolerance of that curve's.
 - **Direction.** A chord bearing sets it. Without one, the curve is tangent to the end of the course or
-  tie before it. It's refused if there's none, or if it's called non-tangent or has a radial bearing.
+  tie before it. It's refused if there's none, or if it's called non-tangent or has a radial bearing in
+  one of the wordings below.
 - **Side.** It's `to the left` or `to the right`. Failing those, `concave easterly` picks the side that
   puts the center more nearly east of the arc's middle, and the curve is refused if they fit equally. A
   curve with a chord bearing is refused if a concavity picks the other side than its left or right. If the
@@ -112,7 +114,7 @@ central angle, an arc and a chord, in any order. It may have a chord bearing.
 | Arc | `an arc length of`, `an arc distance of`, `L=`, `A=`, or one distance with no label |
 | Chord | `a chord of`, `chord length`, `C=`, `CH=`, `LC=`, or the distance just after the chord's bearing |
 | Chord bearing | `a chord which bears`, `chord bearing`, `a chord of West 100 feet`, `CB=`, or the bearing just after the chord's length |
-| Not tangent | `non-tangent`, `not tangent`, or the bearing of a `radial`, a `radius point` or the `center` |
+| Not tangent | `non-tangent`, `not tangent`, or the bearing of a `radial`, a `radius point` or the `center`, but not the `center of curvature` |
 | Skipped | `a tangent of`, `T=`, `northeasterly`, widths, offsets, points passed and witness trees |
 | Along a curve | `along`, `around`, `following`, `parallel to`, `concentric with and 25 feet from`, `next to`, `being the chord of` |
 | Only a mention | `tangent to`, `radial to`, `leaving`, `from`, `off`, `beyond` or `a radial line of` a curve, or `to` one |
@@ -229,9 +231,10 @@ decide, it goes with the later if that's the longer, and otherwise the course is
 follow, the courses up to that first arrival are ties, whichever word opens the description. After
 `Commencing`, a plain `point of beginning` does too. A course that only passes that point, or ends `25
 feet south of` it, hasn't arrived. Other names, such as `the real point of beginning`, count as plain.
-So do `starting point` and `point of commencement`, even after `true`, except that the latter never
-ends ties. `The starting point of a curve` is some other place, and `the start` and `the place of
-commencement` aren't known.
+So do `starting point` and `point of commencement`, even after `true`, except that the latter never ends
+ties. `The starting point of a curve` and `the beginning of a curve` are other places, and `the start`,
+`the place of commencement` and `the first mentioned bound` aren't known. "Known limits" has the
+wordings in which an arrival is missed, or another place is taken for one.
 
 **Where a second parcel starts.** Once three or more courses have arrived at a point of beginning, or
 two if one is a curve, a later `Beginning at` or `Commencing at` with a course after it starts a second
@@ -285,9 +288,11 @@ within one letter of `twenty` to `ninety`, `hundred` or `thousand`. A worse one 
 
 A length in words is refused if round or square brackets before its unit, or just after it, hold only a
 figure, bare or in the same unit, that doesn't agree, as in `one hundred twenty (210') feet` or `one
-hundred twenty feet [210]`. After a length in two units, the figure may be its last part, or the whole to a
-hundredth. Other brackets are skipped, as in `one hundred twenty feet (121.5' by deed)`, `120 feet
-(121.5')`, a figure in another unit, and the `(2)` that numbers a list's next line.
+hundred twenty feet [210]`. After a length in two units, the figure may be its last part, or the whole
+to a hundredth. Other brackets are skipped, as in `one hundred twenty feet (121.5' by deed)`, `120 feet
+(121.5')`, a figure in another unit, and the `(2)` that numbers a list's next line. An angle in words is
+only checked against a bare figure in round brackets just after it, so `ten (40) degrees` is refused and
+`ten degrees (40°)` is 10°.
 
 A distance is also refused if a piece of it would be left over, as in `1 mile 200 feet`, `120 ft. 6
 in.`, `ten rods and a half`, `120 or 130 feet` and `1, 200 feet`, or if its last part could be the size
@@ -310,13 +315,41 @@ fourty East` or `N ½ E`, or whose last digit could belong to the number before 
 `10 degrees east of north` are refused too. But an angle that other phrases part from its compass word
 is missed, so `North along the wall 42 degrees` is due north.
 
+## Known limits
+
+These are faults that the owner has chosen to leave for now.
+
+- **The beginning of a curve can be taken for the point of beginning.** That happens with `the beginning
+  point of a curve`, `the point of beginning of a curve`, `a pin, beginning a curve` and `a point of
+  curvature and beginning of a curve`, so after `Commencing` the ties end there.
+- **Someone else's point of beginning can end the ties.** So do `the true point of beginning of the tract
+  conveyed to Smith` and `a point opposite the true point of beginning`, and after `Commencing`, `the
+  beginning corner of the Smith tract` and `the point of beginning of the Smith tract`.
+- **An arrival at the point of beginning can be missed,** as in `to the beginning of this description`, `to
+  the beginning of the tract herein described`, `to a pin at the railroad crossing and the true point of
+  beginning` and `to a pin on the bank of Sabine Pass for the true point of beginning`. A tie is then drawn
+  as a course, or a finished boundary is called still open and offered a closing course that hides its slip.
+- **A curve that isn't tangent can be drawn tangent.** The page doesn't know `whose center of curvature
+  bears S 80 E`, `that isn't tangent`, `not a tangent curve`, or `non-tangent` with a word processor's
+  non-breaking hyphen.
+- **A correction changes only one of two places that say the same thing,** so `two hundred ten feet (210')`
+  becomes `120 feet (210')`, and `South 50 feet to a pin, and continuing South for a total distance of 120
+  feet` keeps its second `South`. If the course repeats an angle, as in `N 10 W 50 feet to a pin, and
+  continuing N 10 W for a total distance of 120 feet`, a slip in that isn't found.
+- **A whole number `and 00/100` is refused as unclear,** as in `one hundred twenty and 00/100 (120.00)
+  feet`, though `and 01/100` is read.
+- **Seconds that are marked with two curly apostrophes are refused,** as in `N 10°00’00’’ E`. A word
+  processor makes those of `''`, which is read.
+- **Undo can't bring back words that are wiped within a second of typing them,** as by Ctrl+A and then a
+  letter. All that was typed since the last pause of a second is lost, from the saved parcel too.
+
 ## Its rules, and how they're kept
 
 Three gaps are shared by all the rules below.
 
-- **Reading the prose is mostly only tested,** partly on generated deeds. The proofs are about the courses
-  and figures that the page found. A misread deed can still close, with a wrong area, and REVIEWS.md has
-  some that do. So check the tinted words and the drawing against the deed.
+- **Reading the prose is mostly only tested,** partly on generated deeds. The proofs are about the
+  courses and figures that the page found. A misread deed can still close, with a wrong area, so check
+  the tinted words and the drawing against the deed.
 - **What's shown, printed and downloaded is only tested.** That includes the figure for the gap, all
   rounding, and the change to feet, acres and hectares.
 - **No proof rules out a crash.**
@@ -440,7 +473,7 @@ were. Saving them in the browser, rescuing those that can't be read, and undo ar
 - The drawing stops at a course that's refused, since the next has nowhere to start.
 - Each course gets only its best correction. One that would close the outline but make it cross
   itself is offered last, and says so.
-- The closing course is only offered until the words say that they've reached the beginning, since
+- The closing course is only offered until the words are found to have reached the beginning, since
   it would hide a slip.
 
 ## The code
