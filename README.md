@@ -1,8 +1,16 @@
 # Boundary Description Writer
 
-An editor for written land descriptions. It draws the boundary as each course is typed, reports
-the area and how far the end misses the start, and points to the phrase most likely to be wrong.
-It runs in the browser, with no server. It's written in Stet, whose pages are experimental, and it
+This is an editor for the written descriptions of land that surveyors put in deeds. Such a description
+walks around a parcel in *courses*, each of which gives a direction and a distance, as in "thence North 42
+degrees East, 120 feet". One slip in copying it leaves a *gap* between where the walk ends and where it
+began.
+
+The page draws the boundary as you type, and reports its gap and its area. If the gap is over the
+*tolerance* that you've chosen, it points to the phrase that's most likely to be wrong.
+
+## Running it
+
+The page runs in the browser, with no server. It's written in Stet, whose pages are experimental, and it
 has only been tried in Chromium.
 
     stet run --watch    # serves it at http://127.0.0.1:8080
@@ -10,27 +18,47 @@ has only been tried in Chromium.
     stet prove          # proves the claims
     stet release        # writes the site to site/dist
 
-## What the owner has decided
+## An example
 
-"How the prose is read" says where each rule about wording stops.
+Press **New**, and paste this into the description.
 
-1. **The last course may cut the first** within ten times the tolerance of the start. The gap still
-   has to be within the tolerance, and once the last course is drawn to the start, the two may share
-   only that.
-2. **A second parcel, or an exception with courses of its own, is refused,** and needs its own
-   description. An exception with no courses of its own, such as `LESS the North 20 feet thereof.`, is
-   skipped, and the area still includes it.
-3. **Unknown words stay prose,** so a few courses are misread. The rule on which distance is the
-   length stays as it is, and so do the other limits below.
-4. **A length in words has to agree with its figure** in brackets, before its unit or just after it.
-5. **Saved parcels that can't be read are reported,** and their copy can be downloaded. Undo needn't
-   outlive a reload, a change of parcel or another tab's save. A browser that's killed can still lose
-   its last minute.
-6. **Inches alone aren't a length.** `120 inches` is refused as having no distance, and gets no
-   correction.
-7. **`Starting point` and `point of commencement` mean the beginning,** but the latter never ends ties.
-8. **An open or crossed outline gets no balanced area,** though its table is still balanced. Balanced
-   courses always close, so an area would turn a 45-foot slip into a believable figure.
+```
+Beginning at an iron pin on Shore Road;
+thence North 10 degrees East, 210 feet to a stone wall;
+thence South 80 degrees East, 90 feet along the wall;
+thence South 14°45'49" West, 120.42 feet;
+thence North 80 degrees West, 80 feet to the point of beginning.
+```
+
+The page says "The boundary doesn't close", and shows a gap of 90.00 ft and no area. It offers one
+correction, "Course 1: Two digits swapped", which changes 210 to 120. Press **Apply**, and it says "The
+boundary closes", with an area of 10,200 sq ft.
+
+## What's proved, and what's only tested
+
+These are proved for every description, of the courses and figures that the page finds in it.
+
+- A straight course keeps its degrees, minutes and seconds exactly, and is refused if they're impossible.
+- A correction changes the words of one course, and brings the gap within the tolerance. That's checked
+  on every search, by reading the corrected text again.
+- No area is given if the boundary stays open, or if two of its straight sides cross anywhere but close to
+  the start.
+- A curve is never drawn if its stated arc or chord is off by more than the tolerance.
+- When the gap is spread over the courses to balance them, they end exactly where they began.
+
+The rest is mostly only tested, and these parts matter most.
+
+- Finding the courses in the prose is tested, partly on generated deeds. A misread deed can still close,
+  with a wrong area, so check the tinted words and the drawing against the deed. "Known limits" has the
+  faults that have been found.
+- That the search finds a slip is tested, and so is every crossing that involves a curve.
+- What's shown, printed and downloaded is tested. That includes the figure for the gap, all rounding, and
+  the change to feet, acres and hectares.
+
+No proof rules out a crash. "The proofs in detail" says just where each one stops.
+
+The sections below have all of the page's rules. The owner decided those that are marked †, and has
+accepted the limits that the others name.
 
 ## Using it
 
@@ -39,12 +67,13 @@ has the same number on the drawing. If the boundary doesn't close, the courses w
 would close it are underlined, the likeliest correction is sketched in green, and **Apply** makes
 it. A correction is a lead and not a finding, so check it against the field notes.
 
-Parcels are saved in the browser as you type. There's also undo, which goes back to the last pause of a
-second in the typing, a table of latitudes and departures to balance and download, and a layout for
-printing. **Examples** has five parcels to try.
+Parcels are saved in the browser as you type. There's also a table of latitudes and departures to
+balance and download, and a layout for printing. **Examples** has five parcels to try. Undo goes back to
+the last pause of a second in the typing. It needn't outlive a reload, a change of parcel or another
+tab's save, and a browser that's killed can still lose its last minute.†
 
 If the saved parcels can't be read, the page says so, opens the example, and offers the saved text as a
-download, to rescue the words from. That's the text as it was stored, with `\n` for a line break. Later
+download, to rescue the words from.† That's the text as it was stored, with `\n` for a line break. Later
 saves don't touch the copy, and if there are several, the file has them all. The notice can be hidden
 for a visit, and comes back for as long as the browser keeps a copy.
 
@@ -55,11 +84,37 @@ for a visit, and comes back for as long as the browser keeps a copy.
 | Numbers in words | `forty-two (42)`, `one hundred twenty and one half` |
 | Lists | One course to a line, bearing first, with no "thence", and perhaps numbered |
 | Curves | `thence along a curve to the right with a radius of 25 feet and a central angle of 90°` |
-| Ties | `Beginning at … to the true point of beginning; thence …`, which isn't part of the boundary |
+| Ties | `Beginning at … to the true point of beginning; thence …`, which lead from a landmark and aren't part of the boundary |
 
-It skips whatever is in brackets, apart from a figure that repeats some words, and passing mentions
-such as "an oak bears N 10 E, 12 feet". That's done by the rules under "How the prose is read", so see
-that the right words are tinted. Azimuths aren't read.
+It skips whatever is in brackets, apart from a figure that repeats some words, and passing mentions such
+as "an oak bears N 10 E, 12 feet". That's done by the rules under "How the prose is read", so see that
+the right words are tinted. Azimuths aren't read. A number has at most four decimals, and `42.1530°` is
+decimal degrees, and not 42°15'30".
+
+Course numbers that would overlap on the drawing are left out until zooming makes room, but the
+likeliest correction's is always kept. A course that's too short for its lettering, straight or
+curved, gets that on zooming too. The legend has a strip of its own above the drawing.
+
+## The gap and the area
+
+- **The tolerance** is a distance, which is chosen for each parcel, and starts at 0.1 feet.
+- **Units.** A foot is the international foot. Figures are in meters if most courses are, and else in feet.
+- **Decimals.** A gap that's over the tolerance is shown with just enough more decimals to be over it, as in
+  0.104 ft. A gap within the tolerance, and every other length, keeps two decimals in feet and three in
+  meters.
+- **The area** in the totals is measured with the last course drawn to the start, and nothing else is
+  adjusted.
+- **Crossing.** Sides that touch, or come within about a tenth of a millimeter, count as crossing.
+- **At the first corner,** the last course may cut the first within ten times the tolerance of the start.†
+  The gap still has to be within the tolerance, and once the last course is drawn to the start, the two may
+  share only that. That's enough for any first corner of 6° or more. A sharper one, or a curve's cusp, can be
+  within tolerance and still have no area, and so can one whose first course is so short that the last cuts
+  the second.
+- **A refused course** stops the drawing, since the next has nowhere to start.
+- **The closing course** is only offered until the words are found to have reached the beginning, since it
+  would hide a slip.
+
+## Corrections
 
 The slips that it tries are these, likeliest first. "Known limits" says how it fails with a course that
 says a thing twice.
@@ -73,9 +128,8 @@ says a thing twice.
 In a number such as `21½`, only the digits before the fraction are tried. A correction never puts a
 zero in front of a number that had none, except to make two digits in an angle, as in `05'`.
 
-Course numbers that would overlap on the drawing are left out until zooming makes room, but the
-likeliest correction's is always kept. A course that's too short for its lettering, straight or
-curved, gets that on zooming too. The legend has a strip of its own above the drawing.
+Each course gets only its best correction. One that would close the outline but make it cross itself is
+offered last, and says so.
 
 ## Curves
 
@@ -84,7 +138,8 @@ central angle, an arc and a chord, in any order. It may have a chord bearing.
 
 - **Size.** The central angle is the stated one, else the arc's, else the chord's, taken as at most
   180°. It's over 0° and under 360°. With the radius it fixes the curve, and a stated arc or chord has
-  to be within the parcel's tolerance of that curve's.
+  to be within the parcel's tolerance of that curve's. Its length is the arc that those two give, and
+  not the stated one.
 - **Direction.** A chord bearing sets it. Without one, the curve is tangent to the end of the course or
   tie before it. It's refused if there's none, or if it's called non-tangent or has a radial bearing in
   one of the wordings below.
@@ -96,15 +151,19 @@ central angle, an arc and a chord, in any order. It may have a chord bearing.
   what it says of the curve there belongs to the next course, if that's a curve. One that says it goes
   along a curve or a curvature, or is called a curve's chord, is read as that curve or refused.
 - **Refusals.** A curve is refused, with the reason, if it lacks something, can't exist, has two values
-  for one figure, or has a bearing or a distance that can't be placed.
+  for one figure, or has a bearing or a distance that can't be placed. A tangent curve after a refused
+  course isn't listed as refused too, unless it has a fault of its own.
 - **Area and crossing.** The area is that of the chords, with each curve's segment added or taken away.
   Crossing goes by the arcs, and so does the length of the courses. Two courses can enclose an area if
   one is a curve.
 - **Corrections.** The slips are tried on a curve's figures, also when they disagree. A correction
-  changes one course's words, though tangent curves after it may swing with it.
+  changes one course's words, though tangent curves after it may swing with it. East for west and north
+  for south are tried on `concave southeasterly` too. A side that's given twice is changed in both
+  places by one correction.
 - **What's shown.** A curve is one course, drawn as an arc with its radius and length. In the table and
   its download, its bearing and distance are its chord's, and there are columns for side, radius, arc
-  and central angle only when there's a curve.
+  and central angle only when there's a curve. An angle that's worked out is shown to the nearest
+  second, but an exact half second is kept.
 
 | Figure | Known wordings |
 |-|-|
@@ -157,7 +216,7 @@ These wordings have limits.
 An arc touches whatever comes within a tenth of a millimeter of it. At a corner that it shares with
 the next course or the one before, it only crosses that if the two part by more than a tenth of a
 millimeter before they meet again, so a cusp is a corner. A last course that's a curve keeps its
-central angle when it's drawn to the start. A cusp at the start is a sharp corner, as in decision 1.
+central angle when it's drawn to the start.
 
 ## Balancing
 
@@ -173,9 +232,11 @@ table, its note and its download, and never the description or the gap that's re
   other columns stay as they are. The note under the table says that the figures are balanced, on paper
   too.
 - **Area.** The note gives the area that the balanced corners enclose, with each curve's segment added
-  or taken away at the size that it has unbalanced. There's none if the totals give none, or if the
-  balanced outline crosses itself, and the note says why. For that test, an arc keeps its central angle,
-  so balancing can turn a cusp into a crossing.
+  or taken away at the size that it has unbalanced. There's none if the totals give none, so an open or
+  crossed outline gets none, though its table is still balanced.† Balanced courses always close, so an
+  area would turn a 45-foot slip into a believable figure. There's also none if the balanced outline
+  crosses itself. For that test, an arc keeps its central angle, so balancing can turn a cusp into a
+  crossing. When there's no area, the note says why.
 - **Any known gap is spread,** even one that's over the tolerance, or that of a description that isn't
   finished. While the gap is unknown, nothing is balanced, the note says so, and a download has its
   plain headings.
@@ -183,6 +244,7 @@ table, its note and its download, and never the description or the gap that's re
 ## How the prose is read
 
 Prose can't always be settled. These rules cover the usual wording, and each says where it stops.
+Unknown words stay prose, so a few courses are misread.†
 
 **Which direction is the course's.** It's the first bearing, or else the first compass word that's
 used as one. A sighting isn't (`an oak bears N 10 E`), nor is one that places the corner (`to a pin
@@ -219,30 +281,33 @@ course.
 3. If several are left, or several are called the total, the course is refused. Put those that
    aren't its length in brackets.
 
-Only these wordings are known. Any other, such as `a wall 4 feet high`, counts as a possible length,
-so it gets the course refused, or is taken for the length if the course gives no other. A length
-that's worded like an offset or a mention is left out too, so `North 120 feet from the pin` has no
-distance, and nor has `North 3 chains, 25 links from the wall`, where the two make one offset. A
-total is taken to be its own course's, even if the writer meant several courses together. If `in all`
-stands between two distances, it goes with the one that no comma parts it from. Where that doesn't
-decide, it goes with the later if that's the longer, and otherwise the course is refused.
+Inches alone aren't a length, so `120 inches` is refused as having no distance, and gets no correction.†
+Only these wordings are known. Any other, such as `a wall 4 feet high`, counts as a possible length, so
+it gets the course refused, or is taken for the length if the course gives no other. A length that's
+worded like an offset or a mention is left out too, so `North 120 feet from the pin` has no distance,
+and nor has `North 3 chains, 25 links from the wall`, where the two make one offset. A total is taken to
+be its own course's, even if the writer meant several courses together. If `in all` stands between two
+distances, it goes with the one that no comma parts it from. Where that doesn't decide, it goes with the
+later if that's the longer, and otherwise the course is refused.
 
 **Which courses are ties.** When a course arrives at the `true point of beginning` and more courses
 follow, the courses up to that first arrival are ties, whichever word opens the description. After
 `Commencing`, a plain `point of beginning` does too. A course that only passes that point, or ends `25
 feet south of` it, hasn't arrived. Other names, such as `the real point of beginning`, count as plain.
 So do `starting point` and `point of commencement`, even after `true`, except that the latter never ends
-ties. `The starting point of a curve` and `the beginning of a curve` are other places, and `the start`,
+ties.† `The starting point of a curve` and `the beginning of a curve` are other places, and `the start`,
 `the place of commencement` and `the first mentioned bound` aren't known. "Known limits" has the
 wordings in which an arrival is missed, or another place is taken for one.
 
-**Where a second parcel starts.** Once three or more courses have arrived at a point of beginning, or
-two if one is a curve, a later `Beginning at` or `Commencing at` with a course after it starts a second
+**Where a second parcel starts.** A second parcel, or an exception with courses of its own, is refused,
+and needs its own description.† Once three or more courses have arrived at a point of beginning, or two
+if one is a curve, a later `Beginning at` or `Commencing at` with a course after it starts a second
 parcel. Those words are marked, nothing after them is read, and there's no gap, area or correction. Ties
 count toward the three, so a deed that says `Beginning at that point` after three ties is refused until
 that's taken out. A bearing with no `thence` and no distance isn't a course here. The rule misses a
 parcel that opens in other words, such as `Starting at`, or that follows one whose words never arrive.
-The first can then still be taken for ties.
+The first can then still be taken for ties. An exception with no courses of its own, such as `LESS the
+North 20 feet thereof.`, is skipped, and the area still includes it.†
 
 **Where the courses start.** The first may follow `thence` or `and running`. With neither, it has to
 have a direction that can be read. But a line that ends in a distance and stands directly above a list's
@@ -288,7 +353,7 @@ within one letter of `twenty` to `ninety`, `hundred` or `thousand`. A worse one 
 
 A length in words is refused if round or square brackets before its unit, or just after it, hold only a
 figure, bare or in the same unit, that doesn't agree, as in `one hundred twenty (210') feet` or `one
-hundred twenty feet [210]`. After a length in two units, the figure may be its last part, or the whole
+hundred twenty feet [210]`.† After a length in two units, the figure may be its last part, or the whole
 to a hundredth. Other brackets are skipped, as in `one hundred twenty feet (121.5' by deed)`, `120 feet
 (121.5')`, a figure in another unit, and the `(2)` that numbers a list's next line. An angle in words is
 only checked against a bare figure in round brackets just after it, so `ten (40) degrees` is refused and
@@ -343,16 +408,7 @@ These are faults that the owner has chosen to leave for now.
 - **Undo can't bring back words that are wiped within a second of typing them,** as by Ctrl+A and then a
   letter. All that was typed since the last pause of a second is lost, from the saved parcel too.
 
-## Its rules, and how they're kept
-
-Three gaps are shared by all the rules below.
-
-- **Reading the prose is mostly only tested,** partly on generated deeds. The proofs are about the
-  courses and figures that the page found. A misread deed can still close, with a wrong area, so check
-  the tinted words and the drawing against the deed.
-- **What's shown, printed and downloaded is only tested.** That includes the figure for the gap, all
-  rounding, and the change to feet, acres and hectares.
-- **No proof rules out a crash.**
+## The proofs in detail
 
 **Degrees, minutes and seconds are kept exactly, and impossible bearings are refused.**
 
@@ -452,41 +508,38 @@ there's room, and that the one asked for is the likeliest correction's.
 **Saved parcels.** It's proved that adding, changing or deleting a parcel leaves the others as they
 were. Saving them in the browser, rescuing those that can't be read, and undo are only tested.
 
-## What was decided where the brief is silent
-
-- The tolerance is a distance, which is chosen for each parcel, and starts at 0.1 feet.
-- A gap that's over the tolerance is shown with just enough more decimals to be over it, as in 0.104 ft.
-  A gap within the tolerance, and every other length, keeps two decimals in feet and three in meters.
-- The area in the totals is measured with the last course drawn to the start, and nothing else is
-  adjusted.
-- The last course may cut the first within ten times the tolerance of the start. That's enough for any
-  first corner of 6° or more. A sharper one can be within tolerance and still have no area, and so can
-  one whose first course is so short that the last cuts the second.
-- Sides that touch, or come within about a tenth of a millimeter, count as crossing.
-- A curve's length is the arc that its radius and central angle give, and not the stated one. An angle
-  that's worked out is shown to the nearest second, but an exact half second is kept.
-- A tangent curve after a refused course isn't listed as refused too, unless it has a fault of its own.
-- East for west and north for south are tried on `concave southeasterly` too. A side that's given
-  twice is changed in both places by one correction.
-- A number has at most four decimals. `42.1530°` is decimal degrees, and not 42°15'30".
-- A foot is the international foot. Figures are in meters if most courses are, and else in feet.
-- The drawing stops at a course that's refused, since the next has nowhere to start.
-- Each course gets only its best correction. One that would close the outline but make it cross
-  itself is offered last, and says so.
-- The closing course is only offered until the words are found to have reached the beginning, since
-  it would hide a slip.
-
 ## The code
 
 | In site/src | |
 |-|-|
 | survey/ | Bearings, courses, curves, geometry and the compass rule |
-| prose/ | Reading a description, and finding its corrections |
+| prose/ | Reading a description, and finding its corrections, as the next table shows |
 | survey/proofs/, prose/proofs/ | Lemmas |
 | answer, review, marking, sheet, traverse, closing, advice, figures | What the page shows, as plain functions |
 | shelf, history, tolerance, examples | What's saved and undone |
 | desk, search, attention, screen | The page's state |
 | app, views/ | The markup and its styles |
+| helpers.tests | The lots and the helpers that the tests share |
+
+`description.read` takes the steps in the first five rows below, in that order. The rows after those
+answer the questions that come up on the way. The tests are filed under the same names, and deeds.tests
+tries whole generated deeds.
+
+| In site/src/prose | |
+|-|-|
+| tokens, rewriting | Cutting the text into words, and rewriting those so that there are fewer wordings |
+| passages | Cutting the words at each "thence", and telling a curve from a straight call |
+| straight, curves | Drafting each call, which is a course as it's written |
+| boundary | Setting apart the ties, the remarks and a second parcel |
+| drafts, calls, description | Laying each curve after the call before it, and what's claimed of the result |
+| numerals, number_words, restated, garbled | Numbers, their repeats in brackets, and those that can't be made out |
+| compass_words, direction, leads, witnesses, first_corner | Directions, and which of them begin courses |
+| distance, lengths, remnants | Distances, and which of them is the length |
+| curve_words, along_curve | Which curve a word is about, and whether a course goes along one |
+| statements, labels, sides | A curve's figures, and its left or right |
+| openings, lists, corners, beginning | Where a description, an item or a corner starts, and where a course arrives |
+| grammar, phrase | The words and types that the readers share |
+| slips, corrections | The search for a correction |
 
 The page uses Stet's look, icons, panes, zoomable, data table, undo, menus and dialog. Three parts
 that might have fitted were left. `CodeField` doesn't wrap lines, which prose needs, so the editor

@@ -10,6 +10,22 @@ test "the page opens on a description that misses its start" {
   expect tab.texts(css("#perimeter dd")) == ["799.96 ft", "6 courses"]
 }
 
+const readme: Str = embed "../../README.md"
+
+test "the example in README.md has the gap, the correction and the area that it gives" {
+  example = readme.split_text("```").list()[1].trim()
+  tab = open_tab("/")
+  tab.click("New")
+  tab.paste("Description", example)
+  expect tab.is_visible("The boundary doesn't close")
+  expect gap(tab)[0] == "90.00 ft" and area(tab)[0] == "Not given"
+  expect tab.texts(css(".corrections h3")) == ["Course 1: Two digits swapped"]
+  expect tab.texts(css(".corrections :is(del, ins)")) == ["210", "120"]
+
+  tab.click("Apply to course 1")
+  expect tab.is_visible("The boundary closes") and area(tab)[0] == "10,200 sq ft"
+}
+
 test "the boundary is drawn as each course is typed" {
   tab = open_with("thence North 30 feet")
   expect tab.count(css(".side")) == 1 and gap(tab) == ["30.00 ft", "So far"]
