@@ -28,13 +28,14 @@ fn is_followed(tokens: [Token], calls: [Draft], arrival: Size) -> Bool {
     or rest.count(call => not call.is_only_a_bearing()) >= 3
 }
 
-pub fn without_remarks(tokens: [Token], calls: [Draft]) -> List<Draft> {
+pub fn without_remarks(tokens: [Token], take calls: List<Draft>) -> List<Draft> {
   proved require every call in calls { call.is_read_from(tokens) }
   claim every call in result { call.is_read_from(tokens) }
 
   last = calls.first_where(call => call.reaches_beginning()) else return calls
   remarks = start_of_remarks(tokens, last)
-  calls.filter(call => not is_remark(call, remarks))
+  calls.retain(call => not is_remark(call, remarks))
+  calls
 }
 
 // The offset in the text of the sentence after the last course's. A list has no remarks.

@@ -46,7 +46,8 @@ pub fn read(text: Str, tolerance: Int = 0) -> Description {
 
   tie_count = boundary.count_ties(tokens, found)
   ties = drafts.finish(tokens, found[..tie_count], none, tolerance)
-  rest = boundary.without_remarks(tokens, found[tie_count..])
+  found.remove_range(0, tie_count)
+  rest = boundary.without_remarks(tokens, found)
   Description {
     calls: drafts.finish(tokens, rest, ties.last(), tolerance),
     ties,

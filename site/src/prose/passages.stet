@@ -60,9 +60,10 @@ fn after_thence(text: Str, tokens: [Token], thence: Size, to: Size) -> List<Draf
 
   stretch = straight.stretch_of(words, found[0], 0, found.get(1)?.phrase.first else words.size)
   if stretch.is_along_curve { return from_curve(text, tokens, thence, to) }
-  first = straight.draft(tokens, from, to, found[0], stretch)
-  [Draft { ..first, clause: first.clause.join(passage[0].span), follows_thence: true }]
-    + items(tokens, from, to, found[1..])
+  var first = straight.draft(tokens, from, to, found[0], stretch)
+  first.clause = first.clause.join(passage[0].span)
+  first.follows_thence = true
+  if found.size == 1 { [first] } else { [first] + items(tokens, from, to, found[1..]) }
 }
 
 // A passage that starts with a curve, and any list that goes on from it.
